@@ -1,0 +1,37 @@
+// How a caller describes an original.
+
+// A run of the original's bytes, which come first in each case, and what the view shows for them.
+pub type Piece =
+  // Text that the view shows as it is.
+  | shown(Str)
+  // Markup that the view leaves out, such as `<b>`. No edit removes it.
+  | hidden(Str, Role)
+  // Another spelling of some text, such as `&amp;` for `&`. An edit to that text replaces it.
+  | decoded(Str, Text)
+
+// What a hidden piece does, which decides the side of it that new text goes on.
+pub type Role =
+  // These surround a phrase, as `<b>` and `</b>` do. New words at their edges go outside.
+  | inline_start
+  | inline_end
+  // These surround all the text that's there, as `<p>` and `</p>` do. New text stays inside.
+  | block_start
+  | block_end
+  // This has no inside, as with a comment or a picture.
+  | other
+
+// The piece's bytes in the original.
+pub fn Piece.source(self) -> Str {
+  match self {
+    :shown(source) | :hidden(source, _) | :decoded(source, _) => source
+  }
+}
+
+// What the view shows for the piece.
+pub fn Piece.text(self) -> Str {
+  match self {
+    :shown(source) => source
+    :hidden(_, _) => ""
+    :decoded(_, text) => text
+  }
+}

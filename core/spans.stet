@@ -1,0 +1,13 @@
+// Ranges of bytes in a text.
+
+// The bytes from start up to, but not including, end.
+pub data Span { start: Size, end: Size } where start <= end
+
+pub fn Span.size(self) -> Size { @end - @start }
+pub fn Span.is_empty(self) -> Bool { @start == @end }
+
+pub fn Span.text_in(self, text: Str) -> Str {
+  from text
+
+  text[@start..@end]
+}

@@ -1,0 +1,59 @@
+// A format for everyday HTML, to copy and adapt. It isn't a full parser: it knows nothing of
+// `<pre>`, or of a `>` inside an attribute.
+import html
+import ../cleancopy { Format, Piece }
+
+pub const format = Format { split }
+
+const spaces = ascii_set(" \t\r\n")
+const text_ends = ascii_set("<& \t\r\n")
+const name_bytes = ascii_set_where(c => c.is_letter() or c.is_digit() or c == '#')
+
+fn split(page: Str) -> List<Piece> {
+  var pieces = List<Piece>(), rest = page
+  while not rest.is_empty() {
+    piece = first_piece(rest) else break
+    rest = rest[piece.source().size..]
+    pieces.push(piece)
+  }
+
+  pieces
+}
+
+// Returns none at a tag that never ends.
+fn first_piece(rest: Str) -> Piece? {
+  if rest.starts_with("<!--") { return :hidden(try through(rest, "-->"), :other) }
+  if rest[0] == '<' and rest.get(1) is some('a'..='z' | 'A'..='Z' | '/' | '!') { return tag(rest) }
+  if spaces.has(rest[0]) { return :decoded(rest[..rest.skip(0, spaces)], " ") }
+  if rest[0] == '&' {
+    name_end = rest.skip(1, name_bytes)
+    entity = rest[..if rest.get(name_end) == ';' { name_end + 1 } else { name_end }]
+    return :decoded(entity, html.unescape(entity))
+  }
+
+  :shown(rest[..1 + rest.bytes[1..].find_in_or_end(text_ends)])
+}
+
+fn tag(rest: Str) -> Piece? {
+  source = try through(rest, ">")
+  is_end = source.starts_with("</")
+  name_start = if is_end { 2 } else { 1 }
+  name = source[name_start..source.skip(name_start, name_bytes)].lower_ascii()
+
+  // A browser ignores the spaces at the start of a line.
+  with_spaces = rest[..rest.skip(source.size, spaces)]
+  match name {
+    "script" | "style" => :hidden(try through(rest, "</{name}>"), :other)
+    "br" => :decoded(with_spaces, "\n")
+    "" | "hr" | "img" | "input" | "link" | "meta" => :hidden(source, :other)
+    "html" | "head" | "title" | "body" | "div" | "p" | "h1" | "h2" | "h3" | "ul" | "li" | "td" =>
+      :hidden(with_spaces, if is_end { :block_end } else { :block_start })
+    else => :hidden(source, if is_end { :inline_end } else { :inline_start })
+  }
+}
+
+fn through(rest: Str, end: Str) -> Str? {
+  from rest
+
+  rest[..(try rest.find_bytes(end)) + end.size]
+}

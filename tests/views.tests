@@ -1,0 +1,27 @@
+// Building a view from pieces.
+import cleancopy { Document, Format, Misread, Piece }
+import ../demo/simple_html
+
+fn view(page: Str) -> Text { Document(page, simple_html.format).view() }
+
+test view {
+  ""                                     => ""
+  "Fish &amp; <b>chips</b>"              => "Fish & chips"
+  "one\n    two<br>three"                => "one two\nthree"
+  "caf&eacute; <!-- <b> --><img src=a>é" => "café é"
+  "a < b, AT&T<script>if (a<b) go()</script>" => "a < b, AT&T"
+}
+
+test "a malformed original is refused where its pieces stop" {
+  expect view("one <b two") fails Misread { at: 4 }
+}
+
+fn one_and_two(_original: Str) -> List<Piece> { [:shown("one"), :hidden("two", :other)] }
+
+test "the pieces have to spell out the original" {
+  format = Format { ..simple_html.format, split: one_and_two }
+  expect Document("onetwo", format).view() == "one"
+  expect Document("onetwo!", format) fails Misread { at: 6 }
+  expect Document("onetwa", format) fails Misread { at: 3 }
+  expect Document("on", format) fails Misread { at: 0 }
+}
