@@ -3,24 +3,67 @@
 
 pub module
 
+import ./core/carry
+import ./core/changes { Views }
+import ./core/edits
 import ./core/layout { Layout }
 import ./core/pieces
+import ./core/spans
 
 pub type Piece = pieces.Piece
 pub type Role = pieces.Role
+pub type Span = spans.Span
+pub type Edit = edits.Edit
 pub type Misread = layout.Misread
 
-// How to read one kind of original.
+// How to read and write one kind of original.
 pub data Format {
   // Cuts an original into pieces, in order. If it's malformed, return the pieces before the fault.
   split: fn(Str) -> List<Piece>,
+  // Spells new text as the original needs it, or returns none if it can't. The second argument is
+  // the original up to where the text goes, for a format whose escapes depend on that.
+  escape: fn(Str, Str) -> Text?,
 }
 
 // An original, and the plain view of it.
 pub type Document { format: Format, layout: Layout }
+
+// The updated original, and the edits that made it from the old one. They're in order, they don't
+// overlap, and their spans are all of the old original.
+pub data Update { text: Text, edits: List<Edit> }
+
+// A change that couldn't be carried back. Its spans say where it is in each of the three texts.
+pub data Refusal { reason: Reason, view: Span, edited: Span, original: Span }
+
+pub table Reason | message: Str {
+  cannot_escape  | "the format can't spell its text"
+}
+
+Refusal is Shown {
+  fn text(self) -> Text {
+    "can't make the change at byte {@edited.start} of the edited view: {@reason.message}"
+  }
+}
 
 pub fn Document.new(original: Str, take format: Format) -> Document fails Misread {
   Document { layout: Layout(original, format.split(original)), format }
 }
 
 pub fn Document.view(self) -> Str { @layout.view }
+
+// Carries the differences between the view and `edited` into the original. The document itself
+// doesn't change, so it can be given another edited view.
+pub fn Document.apply(self, edited: Str) -> Update fails Refusal {
+  if edited == @view() { return Update { text: @layout.original, edits: [] } }
+
+  views = Views { before: @view(), after: edited }
+  change = carry.widened(@layout, [views.trimmed(views.whole())])[0]
+  made = carry.edits_for(@layout, edited, change, @format.escape) else fail Refusal {
+    reason: :cannot_escape,
+    view: change.before,
+    edited: change.after,
+    original: @layout.site(change.before).source(),
+  }
+
+  Update { text: edits.splice(@layout.original, made), edits: made }
+}

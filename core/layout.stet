@@ -47,3 +47,72 @@ fn mark_kind(piece: Piece) -> Kind? {
     :decoded(_, text) => if text.is_empty() { :hidden(:other) } else { :decoded }
   }
 }
+
+// The indexes of the marks that a change to this span of the view would disturb: the hidden ones
+// that are strictly inside it, and the others that it overlaps.
+pub fn Layout.disturbed_by(self, span: Span) -> Span {
+  start = @marks.partition_point(mark => mark.view.end <= span.start)
+  end = @marks.partition_point(mark => mark.view.start < span.end)
+  Span { start, end: max(start, end) }
+}
+
+// Widens a span of the view so that it doesn't start or end in the middle of a piece's text.
+pub fn Layout.widened(self, span: Span) -> Span {
+  disturbed = @disturbed_by(span)
+  if disturbed.is_empty() { return span }
+
+  Span {
+    start: min(span.start, @marks[disturbed.start].view.start),
+    end: max(span.end, @marks[disturbed.end - 1].view.end),
+  }
+}
+
+// A stretch of the original that has no hidden piece in it, and its span of the view.
+pub data Slot { source: Span, view: Span }
+
+// Some slots in a row, and the roles of the hidden pieces between them.
+pub data Site { slots: List<Slot>, roles: List<Role> }
+
+// Where a widened span of the view is in the original. If the span is empty, there's a slot on each
+// side of every hidden piece at that point. Otherwise the hidden pieces at its ends are left out.
+pub fn Layout.site(self, span: Span) -> Site {
+  indexes = if span.is_empty() { @hidden_at(span.start) } else { @disturbed_by(span) }
+  var site = Site { slots: [], roles: [] }
+  var source_start = @source_offset(span.start, indexes.start), view_start = span.start
+  for mark in @marks[indexes.start..indexes.end] {
+    :hidden(role) = mark.kind else continue
+    site.roles.push(role)
+    site.slots.push(Slot {
+      source: Span { start: source_start, end: mark.source.start },
+      view: Span { start: view_start, end: mark.view.start },
+    })
+
+    source_start = mark.source.end
+    view_start = mark.view.end
+  }
+
+  site.slots.push(Slot {
+    source: Span { start: source_start, end: @source_offset(span.end, indexes.end) },
+    view: Span { start: view_start, end: span.end },
+  })
+
+  site
+}
+
+pub fn Site.source(self) -> Span { @slots[0].source.through(@slots[@slots.size - 1].source) }
+
+// The indexes of the hidden pieces at an offset of the view that isn't inside a piece's text.
+fn Layout.hidden_at(self, at: Size) -> Span {
+  Span {
+    start: @marks.partition_point(mark => mark.view.start < at),
+    end: @marks.partition_point(mark => mark.view.end <= at),
+  }
+}
+
+// Turns an offset of the view into one of the original, given how many marks come before it.
+fn Layout.source_offset(self, at: Size, marks_before: Size) -> Size {
+  if marks_before == 0 { return at }
+
+  mark = @marks[marks_before - 1]
+  mark.source.end + (at - mark.view.end)
+}

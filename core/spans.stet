@@ -11,3 +11,10 @@ pub fn Span.text_in(self, text: Str) -> Str {
 
   text[@start..@end]
 }
+
+// The span without its first `head` and last `tail` bytes. It grows if they're negative.
+pub fn Span.inset(self, head: Int, tail: Int) -> Span {
+  Span { start: @start + head, end: @end - tail }
+}
+
+pub fn Span.through(self, last: Span) -> Span { Span { start: @start, end: last.end } }

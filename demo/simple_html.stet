@@ -3,11 +3,15 @@
 import html
 import ../cleancopy { Format, Piece }
 
-pub const format = Format { split }
+pub const format = Format { split, escape }
 
 const spaces = ascii_set(" \t\r\n")
 const text_ends = ascii_set("<& \t\r\n")
 const name_bytes = ascii_set_where(c => c.is_letter() or c.is_digit() or c == '#')
+
+fn escape(text: Str, _before: Str) -> Text? {
+  text.replace("&", "&amp;").replace("<", "&lt;").replace("\n", "<br>")
+}
 
 fn split(page: Str) -> List<Piece> {
   var pieces = List<Piece>(), rest = page

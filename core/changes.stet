@@ -1,0 +1,43 @@
+// The differences between a view and its edited version.
+import unicode
+import ./spans { Span }
+
+// A span of the view, and the span of the edited view that took its place.
+pub data Change { before: Span, after: Span }
+
+// The two texts that are being compared.
+pub data Views { before: Str, after: Str }
+
+// A change that replaces all of the view.
+pub fn Views.whole(self) -> Change {
+  Change {
+    before: Span { start: 0, end: @before.size },
+    after: Span { start: 0, end: @after.size },
+  }
+}
+
+// Leaves out what the two sides of a change start and end with, in whole graphemes.
+pub fn Views.trimmed(self, change: Change) -> Change {
+  removed = change.before.text_in(@before)
+  added = change.after.text_in(@after)
+  var head = removed.common_prefix(added).size
+  while not is_grapheme_edge(removed, head) or not is_grapheme_edge(added, head) { head -= 1 }
+
+  var tail = removed[head..].common_suffix(added[head..]).size
+  while tail > 0
+      and not (is_grapheme_edge(removed, removed.size - tail)
+        and is_grapheme_edge(added, added.size - tail)) {
+    tail -= 1
+  }
+
+  Change { before: change.before.inset(head, tail), after: change.after.inset(head, tail) }
+}
+
+pub fn Change.is_empty(self) -> Bool { @before.is_empty() and @after.is_empty() }
+
+// The change that runs from the start of this one to the end of a later one.
+pub fn Change.through(self, last: Change) -> Change {
+  Change { before: @before.through(last.before), after: @after.through(last.after) }
+}
+
+fn is_grapheme_edge(text: Str, at: Size) -> Bool { unicode.grapheme_start(text, at) == at }

@@ -1,0 +1,48 @@
+// Carrying a change back, around hidden pieces and through decoded ones.
+import cleancopy { Document, Edit, Format, Refusal, Span }
+import ../demo/simple_html
+import ./formats { in_html, quoted, span, updated }
+
+test in_html {
+  "", ""                                      => ""
+  "", "new"                                   => "new"
+  "a  <b>b</b>&#99;", "a bc"                  => "a  <b>b</b>&#99;"
+  "Fish &#38;\n  <b>chps</b>", "Fish & chips" => "Fish &#38;\n  <b>chips</b>"
+  "<i>one</i>", "two"                         => "<i>two</i>"
+  "caf&eacute;", "cafe"                       => "cafe"
+  "a b", "a <&> b"                            => "a &lt;&amp;> b"
+  "<b>é</b>", "è"                             => "<b>è</b>"
+}
+
+test "deleting text leaves the hidden pieces that were in it" {
+  expect in_html("a<b>b<i>c</i></b><!-- d -->e", "") == "<b><i></i></b><!-- d -->"
+}
+
+test "changing part of a decoded piece rewrites the rest of it" {
+  expect updated(`"wait\e"`, quoted, "wait..") == `"wait.."`
+  expect updated(`"\e\e"`, quoted, "....-..") == `"\e.-.."`
+}
+
+test "the edits are small, and count bytes of the original" {
+  update = Document("<p>&eacute; recive", simple_html.format).apply("é receive")
+  expect update.edits == [Edit { span: span(15, 15), text: "e" }]
+}
+
+test "text that the format can't spell is refused" {
+  expect updated(`"\"a b"`, quoted, "\"a\tb") fails Refusal {
+    reason: :cannot_escape,
+    view: Span { start: 2, end: 3 },
+    edited: Span { start: 2, end: 3 },
+    original: Span { start: 4, end: 5 },
+  }
+}
+
+fn escape_by_context(text: Str, before: Str) -> Text? {
+  text.replace("\"", if before.contains("<q>") { "&quot;" } else { "&#34;" })
+}
+
+test "the escape function sees what comes before its text" {
+  format = Format { ..simple_html.format, escape: escape_by_context }
+  expect updated("a<q>b</q>", format, "\"b") == "&#34;<q>b</q>"
+  expect updated("a<q>b</q>", format, "a\"") == "a<q>&quot;</q>"
+}

@@ -1,0 +1,43 @@
+// Small formats and helpers that the tests share.
+import cleancopy { Document, Format, Piece, Span }
+import ../demo/simple_html
+
+pub fn span(start: Size, end: Size) -> Span { Span { start, end } }
+
+pub fn updated(original: Str, format: Format, edited: Str) -> Text {
+  Document(original, format).apply(edited).text
+}
+
+pub fn in_html(page: Str, edited: Str) -> Text { updated(page, simple_html.format, edited) }
+
+// A string in quotes. It has the escapes \" \\ \n and \e, which is an ellipsis, and can't hold a
+// tab.
+pub const quoted = Format { split: split_quoted, escape: escape_quoted }
+
+fn split_quoted(literal: Str) -> List<Piece> {
+  var pieces = List<Piece>(), rest = literal
+  while rest.chars.first() is some(c) {
+    piece: Piece = if c == '"' {
+      :hidden(rest[..1], if pieces.is_empty() { :block_start } else { :block_end })
+    } else if c == '\\' {
+      match rest.get(1) {
+        some('n') => :decoded(rest[..2], "\n")
+        some('e') => :decoded(rest[..2], "...")
+        some('"' | '\\') => :decoded(rest[..2], rest[1..2])
+        else => break
+      }
+    } else {
+      :shown(rest[..c.utf8_size()])
+    }
+
+    rest = rest[piece.source().size..]
+    pieces.push(piece)
+  }
+
+  pieces
+}
+
+fn escape_quoted(text: Str, _before: Str) -> Text? {
+  if text.has('\t') { return none }
+  text.replace(`\`, `\\`).replace(`"`, `\"`).replace("\n", `\n`)
+}
