@@ -4,7 +4,7 @@
 pub module
 
 import ./core/carry
-import ./core/changes { Views }
+import ./core/changes { Change, Views }
 import ./core/edits
 import ./core/layout { Layout }
 import ./core/pieces
@@ -37,6 +37,9 @@ pub data Refusal { reason: Reason, view: Span, edited: Span, original: Span }
 
 pub table Reason | message: Str {
   cannot_escape  | "the format can't spell its text"
+  unreadable     | "the format couldn't read the result"
+  changes_markup | "the result would have different markup"
+  changes_view   | "the result would show different text"
 }
 
 Refusal is Shown {
@@ -58,12 +61,23 @@ pub fn Document.apply(self, edited: Str) -> Update fails Refusal {
 
   views = Views { before: @view(), after: edited }
   change = carry.widened(@layout, [views.trimmed(views.whole())])[0]
-  made = carry.edits_for(@layout, edited, change, @format.escape) else fail Refusal {
-    reason: :cannot_escape,
-    view: change.before,
-    edited: change.after,
-    original: @layout.site(change.before).source(),
+  @attempt([change], edited) catch reason {
+    original = @layout.site(change.before).source()
+    fail Refusal { reason, view: change.before, edited: change.after, original }
+  }
+}
+
+// Makes the changes, and reads the result again. Text that's well escaped can still combine with
+// what's next to it, as when `a < b` loses a space, and only the format can tell.
+fn Document.attempt(self, changes: [Change], edited: Str) -> Update fails Reason {
+  var made = List<Edit>()
+  for change in changes {
+    made.append(carry.edits_for(@layout, edited, change, @format.escape) else fail :cannot_escape)
   }
 
-  Update { text: edits.splice(@layout.original, made), edits: made }
+  text = edits.splice(@layout.original, made)
+  reread = Layout(text, @format.split(text)) catch _ { fail :unreadable }
+  if reread.markup != @layout.markup { fail :changes_markup }
+  if reread.view != edited { fail :changes_view }
+  Update { text, edits: made }
 }

@@ -7,10 +7,14 @@ pub type Kind = hidden(Role) | decoded
 // A piece that looks different in the view. All that lies between two marks is shown as it is.
 pub data Mark { kind: Kind, source: Span, view: Span }
 
+// A piece that has to be the same after an edit.
+pub data Markup { kind: Kind, source: Text }
+
 pub type Layout {
   pub readonly original: Text,
   pub readonly view: Text,
   pub readonly marks: List<Mark>,
+  pub readonly markup: List<Markup>,
 }
 
 // The pieces don't spell out the original. `at` is where the first wrong or missing one starts.
@@ -21,19 +25,23 @@ pub Misread is Shown {
 }
 
 pub fn Layout.new(original: Str, pieces: [Piece]) -> Layout fails Misread {
-  var view = "", marks = List<Mark>(), at = 0
+  var view = "", marks = List<Mark>(), markup = List<Markup>(), at = 0
   for piece in pieces {
     if not original.bytes[at..].starts_with(piece.source()) { fail Misread { at } }
 
     source = Span { start: at, end: at + piece.source().size }
     shown = Span { start: view.size, end: view.size + piece.text().size }
-    if mark_kind(piece) is some(kind) { marks.push(Mark { kind, source, view: shown }) }
+    if mark_kind(piece) is some(kind) {
+      marks.push(Mark { kind, source, view: shown })
+      if kind is not :decoded { markup.push(Markup { kind, source: piece.source() }) }
+    }
+
     view.add(piece.text())
     at = source.end
   }
 
   if at < original.size { fail Misread { at } }
-  Layout { original, view, marks }
+  Layout { original, view, marks, markup }
 }
 
 // Returns none if the piece is the same in the original and the view. One that shows nothing is

@@ -1,5 +1,5 @@
 // Small formats and helpers that the tests share.
-import cleancopy { Document, Format, Piece, Span }
+import cleancopy { Document, Format, Piece, Refusal, Span }
 import ../demo/simple_html
 
 pub fn span(start: Size, end: Size) -> Span { Span { start, end } }
@@ -9,6 +9,36 @@ pub fn updated(original: Str, format: Format, edited: Str) -> Text {
 }
 
 pub fn in_html(page: Str, edited: Str) -> Text { updated(page, simple_html.format, edited) }
+
+pub fn refusal_in_html(page: Str, edited: Str) -> Refusal {
+  _ = Document(page, simple_html.format).apply(edited) catch Refusal(refusal) { return refusal }
+  panic("the edit wasn't refused")
+}
+
+// Marks bold text with `**`, and italic text with `*`. A star that follows a space can only open.
+pub const stars = Format { split: split_stars, escape: escape_stars }
+
+fn split_stars(text: Str) -> List<Piece> {
+  var pieces = List<Piece>(), at = 0
+  while at < text.size {
+    rest = text[at..]
+    piece: Piece = if rest.starts_with("*") {
+      opens = at == 0 or text[at - 1] == ' '
+      :hidden(rest[..rest.skip(0, "*")], if opens { :inline_start } else { :inline_end })
+    } else {
+      :shown(rest[..rest.find_or_end('*')])
+    }
+
+    at += piece.source().size
+    pieces.push(piece)
+  }
+
+  pieces
+}
+
+fn escape_stars(text: Str, _before: Str) -> Text? {
+  if text.has('*') { none } else { text }
+}
 
 // A string in quotes. It has the escapes \" \\ \n and \e, which is an ellipsis, and can't hold a
 // tab.
