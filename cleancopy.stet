@@ -36,6 +36,7 @@ pub data Update { text: Text, edits: List<Edit> }
 pub data Refusal { reason: Reason, view: Span, edited: Span, original: Span }
 
 pub table Reason | message: Str {
+  locked         | "it changes text that's locked"
   cannot_escape  | "the format can't spell its text"
   unreadable     | "the format couldn't read the result"
   changes_markup | "the result would have different markup"
@@ -72,6 +73,7 @@ pub fn Document.apply(self, edited: Str) -> Update fails Refusal {
 fn Document.attempt(self, changes: [Change], edited: Str) -> Update fails Reason {
   var made = List<Edit>()
   for change in changes {
+    if @layout.is_locked(change.before) { fail :locked }
     made.append(carry.edits_for(@layout, edited, change, @format.escape) else fail :cannot_escape)
   }
 

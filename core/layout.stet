@@ -2,9 +2,9 @@
 import ./pieces { Piece, Role }
 import ./spans { Span }
 
-pub type Kind = hidden(Role) | decoded
+pub type Kind = hidden(Role) | decoded | locked
 
-// A piece that looks different in the view. All that lies between two marks is shown as it is.
+// A piece that isn't just shown. All that lies between two marks is shown as it is.
 pub data Mark { kind: Kind, source: Span, view: Span }
 
 // A piece that has to be the same after an edit.
@@ -15,6 +15,8 @@ pub type Layout {
   pub readonly view: Text,
   pub readonly marks: List<Mark>,
   pub readonly markup: List<Markup>,
+  // Where the locked pieces are in the view.
+  locks: List<Span>,
 }
 
 // The pieces don't spell out the original. `at` is where the first wrong or missing one starts.
@@ -41,18 +43,20 @@ pub fn Layout.new(original: Str, pieces: [Piece]) -> Layout fails Misread {
   }
 
   if at < original.size { fail Misread { at } }
-  Layout { original, view, marks, markup }
+  locks = marks.filter(mark => mark.kind is :locked).map(mark => mark.view)
+  Layout { original, view, marks, markup, locks }
 }
 
-// Returns none if the piece is the same in the original and the view. One that shows nothing is
-// hidden, whatever it's called, since no edit to the view could have been meant for it.
+// Returns none if the piece is as good as shown. One that shows nothing is hidden, whatever it's
+// called, since no edit to the view could have been meant for it.
 fn mark_kind(piece: Piece) -> Kind? {
-  if piece.source() == piece.text() { return none }
-
   match piece {
-    :shown(_) => none
+    :shown(_) | :hidden("", _) => none
     :hidden(_, role) => :hidden(role)
-    :decoded(_, text) => if text.is_empty() { :hidden(:other) } else { :decoded }
+    :decoded(source, text) if source == text => none
+    :decoded(_, "") | :locked(_, "") => :hidden(:other)
+    :decoded(_, _) => :decoded
+    :locked(_, _) => :locked
   }
 }
 
@@ -62,6 +66,12 @@ pub fn Layout.disturbed_by(self, span: Span) -> Span {
   start = @marks.partition_point(mark => mark.view.end <= span.start)
   end = @marks.partition_point(mark => mark.view.start < span.end)
   Span { start, end: max(start, end) }
+}
+
+// Whether a change to this span of the view would change a locked piece's text.
+pub fn Layout.is_locked(self, span: Span) -> Bool {
+  next = @locks.get(@locks.partition_point(lock => lock.end <= span.start))
+  next is some(lock) and lock.start < span.end
 }
 
 // Widens a span of the view so that it doesn't start or end in the middle of a piece's text.

@@ -8,6 +8,9 @@ pub type Piece =
   | hidden(Str, Role)
   // Another spelling of some text, such as `&amp;` for `&`. An edit to that text replaces it.
   | decoded(Str, Text)
+  // Markup that shows as text, such as `</p>` for a line break, or a placeholder. It's kept as a
+  // hidden piece is, so an edit to its text is refused.
+  | locked(Str, Text)
 
 // What a hidden piece does, which decides the side of it that new text goes on.
 pub type Role =
@@ -23,7 +26,7 @@ pub type Role =
 // The piece's bytes in the original.
 pub fn Piece.source(self) -> Str {
   match self {
-    :shown(source) | :hidden(source, _) | :decoded(source, _) => source
+    :shown(source) | :hidden(source, _) | :decoded(source, _) | :locked(source, _) => source
   }
 }
 
@@ -32,6 +35,6 @@ pub fn Piece.text(self) -> Str {
   match self {
     :shown(source) => source
     :hidden(_, _) => ""
-    :decoded(_, text) => text
+    :decoded(_, text) | :locked(_, text) => text
   }
 }

@@ -1,5 +1,5 @@
 // Edits that are refused because the updated original wouldn't read back as it should.
-import cleancopy { Format, Refusal }
+import cleancopy { Format, Piece, Refusal }
 import ../demo/simple_html
 import ./formats { in_html, refusal_in_html, span, stars, updated }
 
@@ -36,4 +36,22 @@ test "a refusal says where the change is" {
   expect refusal.original == span(10, 11)
   expect "{refusal}"
     == "can't make the change at byte 3 of the edited view: the result would have different markup"
+}
+
+test "paragraphs can't be joined, since their tags are locked" {
+  expect refusal_in_html("<p>a</p><p>b</p>", "a b\n")
+    == Refusal { reason: :locked, view: span(1, 2), edited: span(1, 2), original: span(4, 8) }
+}
+
+fn greeting(letter: Str) -> List<Piece> {
+  (before, after) = letter.cut_text("$name")
+  rest = after else return [:shown(letter)]
+  [:shown(before), :locked("$name", "Ann"), :shown(rest)]
+}
+
+test "a placeholder can be written around, but not changed" {
+  format = Format { split: greeting, escape: unescaped }
+  expect updated("$name!", format, "Dear Ann!") == "Dear $name!"
+  expect updated("$name!", format, "Ann, hello!") == "$name, hello!"
+  expect updated("$name!", format, each("!", "Aun!", "An-n!")) fails Refusal { reason: :locked, .. }
 }

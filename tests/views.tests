@@ -5,6 +5,8 @@ import ../demo/simple_html
 fn view(page: Str) -> Text { Document(page, simple_html.format).view() }
 
 test view {
+  "<h1>A</h1>\n<p>\n  b</p><p></p>"      => "A\nb\n\n"
+  "<div>a<div>b</div></div>"             => "a\nb\n"
   ""                                     => ""
   "Fish &amp; <b>chips</b>"              => "Fish & chips"
   "one\n    two<br>three"                => "one two\nthree"
