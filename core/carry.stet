@@ -1,7 +1,8 @@
 // Turns changes to the view into edits to the original.
-import ./changes { Change }
+import ./changes { Change, Views }
 import ./edits { Edit }
 import ./layout { Layout }
+import ./sides
 
 // Widens the changes to whole decoded pieces, since half of an escape can't be rewritten, and joins
 // those that then overlap.
@@ -36,9 +37,12 @@ pub fn edits_for(
   change: Change,
   escape: fn(Str, Str) -> Text?,
 ) -> List<Edit>? {
-  var edits = List<Edit>()
-  for index, slot in layout.site(change.before).slots {
-    share = if index == 0 { change.after.text_in(edited) } else { "" }
+  site = layout.site(change.before)
+  var edits = List<Edit>(), rest = change.after.text_in(edited)
+  for index, size in sides.shares(Views { before: layout.view, after: edited }, change, site) {
+    slot = site.slots[index]
+    share = rest[..size]
+    rest = rest[size..]
     if not share.is_empty() {
       text = try escape(share, layout.original[..slot.source.start])
       edits.push(Edit { span: slot.source, text })

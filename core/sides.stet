@@ -1,0 +1,105 @@
+// Decides which side of a hidden piece new text goes on.
+import unicode
+import ./changes { Change, Views }
+import ./layout { Site }
+import ./pieces { Role }
+import ./spans { Span }
+import ./tokens { Class }
+
+// The neighbor that inserted text belongs with, if it can't be next to both.
+type Lean = left | right | neither
+
+// Shares a change's new text out among its site's slots, and returns the size of each one's share.
+pub fn shares(views: Views, change: Change, site: Site) -> List<Size> {
+  text = change.after.text_in(views.after)
+  if site.slots.size == 1 { return [text.size] }
+
+  removed = site.slots.map(slot => slot.view.text_in(views.before))
+  if letter_for_letter(removed, text) is some(sizes) { return sizes }
+
+  // Letters that extend a word stay with it, and the rest of the text is placed as a whole.
+  middle = without_joined_letters(views.after, change.after)
+  middle_slot = if change.before.is_empty() {
+    insertion_slot(site.roles, lean(views.after, middle))
+  } else {
+    removed.find_where(part => tokens.has_word(part)) else 0
+  }
+
+  var sizes = List.filled(site.slots.size, Size(0))
+  sizes[0] += middle.start - change.after.start
+  sizes[middle_slot] += middle.size()
+  sizes[sizes.size - 1] += change.after.end - middle.end
+  sizes
+}
+
+// If the text has as many graphemes as were removed, as after a change of case, each one takes the
+// place of its counterpart.
+fn letter_for_letter(removed: [Str], text: Str) -> List<Size>? {
+  counts = removed.map(part => unicode.grapheme_count(part))
+  if counts.sum() != unicode.grapheme_count(text) { return none }
+
+  var sizes = List<Size>(), rest = text
+  for count in counts {
+    size = unicode.first_graphemes(rest, count).size
+    sizes.push(size)
+    rest = rest[size..]
+  }
+
+  sizes
+}
+
+// Letters that are in the middle of one word belong to neither end of it, so those are left in.
+fn without_joined_letters(edited: Str, added: Span) -> Span {
+  text = added.text_in(edited)
+  joins_left = tokens.last_class(edited[..added.start]) == :word
+  joins_right = tokens.first_class(edited[added.end..]) == :word
+  head = if joins_left { tokens.first_word_size(text) } else { 0 }
+  tail = if joins_right { tokens.last_word_size(text) } else { 0 }
+  if head + tail > text.size { added } else { added.inset(head, tail) }
+}
+
+fn lean(edited: Str, added: Span) -> Lean {
+  text = added.text_in(edited)
+  has_left = is_visible(tokens.last_class(edited[..added.start]))
+  has_right = is_visible(tokens.first_class(edited[added.end..]))
+  if not has_right {
+    return if has_left { :left } else { :neither }
+  }
+
+  if not has_left { return :right }
+
+  // With a neighbor on each side, "Oh, " starts the one on the right, and " too" ends the left one.
+  is_prefix = tokens.last_class(text) == :space and tokens.first_class(text) != :space
+  if is_prefix { :right } else { :left }
+}
+
+fn is_visible(class: Class?) -> Bool { class is not none and class != :space }
+
+// Returns how many of the hidden pieces at a point come before text that's inserted there. The text
+// stays in its neighbor's block, or with no neighbor goes in the innermost one. Within that block,
+// it's outside as many inline pairs as it can be, and then as near to its neighbor as it can be.
+fn insertion_slot(roles: [Role], leaning: Lean) -> Size {
+  first = if leaning is :right and roles.find_last_where(is_block) is some(i) { i + 1 } else { 0 }
+  last = if leaning is :left and roles.find_where(is_block) is some(i) { i } else { roles.size }
+
+  var best = first, best_cost = (0, 0), blocks = 0, inlines = 0
+  for index in first..last {
+    match roles[index] {
+      :inline_start => inlines += 1
+      :inline_end => inlines -= 1
+      :block_start => blocks += 1
+      :block_end => blocks -= 1
+      :other => {}
+    }
+
+    cost = (-blocks, inlines)
+    if cost < best_cost or (cost == best_cost and leaning is :right) {
+      best = index + 1
+      best_cost = cost
+    }
+  }
+
+  best
+}
+
+fn is_block(role: Role) -> Bool { role is :block_start | :block_end }

@@ -1,0 +1,43 @@
+// Words, spaces and the rest, as a reader would tell them apart.
+import unicode
+
+// An `unspaced` grapheme is a letter of a script that has no spaces, such as Chinese. With no way
+// to find its word, it's treated as a word by itself.
+pub type Class = word | unspaced | space | symbol
+
+// The class of the grapheme that the text starts with.
+pub fn first_class(text: Str) -> Class? {
+  c = try text.chars.first()
+  if c.is_space() { return :space }
+  if not (unicode.is_letter(c) or unicode.is_digit(c) or c == '_') { return :symbol }
+
+  match unicode.script(c) {
+    :han | :hiragana | :katakana | :thai | :lao | :khmer | :myanmar | :tibetan => :unspaced
+    else => :word
+  }
+}
+
+pub fn last_class(text: Str) -> Class? {
+  first_class(text[unicode.grapheme_start(text, text.size - 1)..])
+}
+
+// The size of the word that the text starts with, or 0 if it doesn't start with one.
+pub fn first_word_size(text: Str) -> Size {
+  var size = 0
+  for grapheme in unicode.graphemes(text) {
+    if first_class(grapheme) != :word { break }
+    size += grapheme.size
+  }
+
+  size
+}
+
+pub fn last_word_size(text: Str) -> Size {
+  var start = text.size
+  while last_class(text[..start]) == :word { start = unicode.grapheme_start(text, start - 1) }
+  text.size - start
+}
+
+pub fn has_word(text: Str) -> Bool {
+  unicode.graphemes(text).any(grapheme => first_class(grapheme) is some(:word | :unspaced))
+}

@@ -1,0 +1,62 @@
+// Which side of a hidden piece new text goes on.
+import cleancopy { Format, Piece }
+import ../demo/simple_html
+import ./formats { in_html, quoted, updated }
+
+test "letters that extend a word stay with it" {
+  expect in_html("a <b>cat</b>.", "a cats.") == "a <b>cats</b>."
+  expect in_html("an <b>do</b>", "an undo") == "an <b>undo</b>"
+  expect in_html("<b><i>café</i></b>", "cafés") == "<b><i>cafés</i></b>"
+  expect in_html("<b>H</b>llo", "Hello") == "<b>H</b>ello"
+}
+
+test "new words and punctuation go outside inline tags" {
+  expect in_html("see <a>this</a>", "see this.") == "see <a>this</a>."
+  expect in_html("<b><i>dog</i></b>", "big dog") == "big <b><i>dog</i></b>"
+  expect in_html("<b>a</b><i>lot</i>", "a lot") == "<b>a</b> <i>lot</i>"
+  expect in_html("<i>x <b>a</b>b</i>", "x a-b") == "<i>x <b>a</b>-b</i>"
+  expect in_html("<b>中</b>文", "中国文") == "<b>中</b>国文"
+}
+
+test "one insertion can extend a word and add more" {
+  expect in_html("<b>cat</b>", "cats and dogs") == "<b>cats</b> and dogs"
+  expect in_html("<b>do</b>", "please undo") == "please <b>undo</b>"
+}
+
+test "new text stays inside its block" {
+  expect in_html("<body><p><b>hi</b></p></body>", "Oh, hi\n") == "<body><p>Oh, <b>hi</b></p></body>"
+  expect in_html("<p>a</p><p><b>hi</b></p>", "a\nhi!\n") == "<p>a</p><p><b>hi</b>!</p>"
+  expect in_html("<div><div></div></div><p>b</p>", "a b\n") == "<div><div></div></div><p>a b</p>"
+  expect updated(`"a"`, quoted, "a!") == `"a!"`
+}
+
+test "text with no neighbor goes in the innermost block" {
+  expect updated(`""`, quoted, "a") == `"a"`
+  expect in_html("<p>a</p><ul><li></li></ul>", "a\nb\n") == "<p>a</p><ul><li>b</li></ul>"
+}
+
+fn split_cells(row: Str) -> List<Piece> {
+  var pieces = List<Piece>()
+  for cell in row.split_inclusive(']') {
+    text = cell.trim_prefix("[").trim_suffix("]")
+    pieces.append([:hidden("[", :block_start), :shown(text), :hidden("]", :block_end)])
+  }
+
+  pieces
+}
+
+test "between two blocks, text goes with the one that it's spaced for" {
+  cells = Format { ..simple_html.format, split: split_cells }
+  expect updated("[One.][Two.]", cells, "One. More.Two.") == "[One. More.][Two.]"
+  expect updated("[One.][Two.]", cells, "One.Oh, Two.") == "[One.][Oh, Two.]"
+}
+
+test "a piece with no inside doesn't come between text and its neighbor" {
+  expect in_html("a<!-- -->", "a!") == "a!<!-- -->"
+  expect in_html("<!-- -->a", "(a") == "<!-- -->(a"
+}
+
+test "a replacement takes the place of what it replaces" {
+  expect in_html("un<b>believ</b>able", "UNBELIEVABLE") == "UN<b>BELIEV</b>ABLE"
+  expect in_html("(<a>here</a>", "manual") == "<a>manual</a>"
+}
