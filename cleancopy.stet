@@ -4,7 +4,8 @@
 pub module
 
 import ./core/carry
-import ./core/changes { Change, Views }
+import ./core/changes { Change }
+import ./core/compare
 import ./core/edits
 import ./core/layout { Layout }
 import ./core/pieces
@@ -60,12 +61,30 @@ pub fn Document.view(self) -> Str { @layout.view }
 pub fn Document.apply(self, edited: Str) -> Update fails Refusal {
   if edited == @view() { return Update { text: @layout.original, edits: [] } }
 
-  views = Views { before: @view(), after: edited }
-  change = carry.widened(@layout, [views.trimmed(views.whole())])[0]
-  @attempt([change], edited) catch reason {
-    original = @layout.site(change.before).source()
-    fail Refusal { reason, view: change.before, edited: change.after, original }
+  found = carry.widened(@layout, compare.find_changes(@layout, edited))
+  @attempt(found, edited) catch reason { fail @refusal(found, edited, reason) }
+}
+
+// Given changes that failed together, finds one that fails although all those before it work. Where
+// the result first goes wrong is no guide, since a change can alter how far-off text is read.
+fn Document.refusal(self, found: [Change], edited: Str, last_reason: Reason) -> Refusal {
+  var working = 0, failing = found.size, reason = last_reason
+  while failing - working > 1 {
+    count = working + (failing - working) / 2
+    last = found[count - 1]
+    partly_edited = edited[..last.after.end] + @view()[last.before.end..]
+    _ = @attempt(found[..count], partly_edited) catch why {
+      failing = count
+      reason = why
+      continue
+    }
+
+    working = count
   }
+
+  culprit = found[failing - 1]
+  original = @layout.site(culprit.before).source()
+  Refusal { reason, view: culprit.before, edited: culprit.after, original }
 }
 
 // Makes the changes, and reads the result again. Text that's well escaped can still combine with

@@ -1,6 +1,8 @@
 // The differences between a view and its edited version.
 import unicode
+import ./matching
 import ./spans { Span }
+import ./tokens { Unit }
 
 // A span of the view, and the span of the edited view that took its place.
 pub data Change { before: Span, after: Span }
@@ -14,6 +16,32 @@ pub fn Views.whole(self) -> Change {
     before: Span { start: 0, end: @before.size },
     after: Span { start: 0, end: @after.size },
   }
+}
+
+// Splits a change into smaller ones, around the units that its two sides have in common.
+pub fn Views.split(self, change: Change, unit: Unit) -> List<Change> {
+  if change.is_one_sided() { return [change] }
+
+  removed = tokens.units(@before, change.before, unit)
+  added = tokens.units(@after, change.after, unit)
+  pairs = matching.pairs(
+    removed.map(span => span.text_in(@before)),
+    added.map(span => span.text_in(@after)),
+  )
+
+  var found = List<Change>(), rest = change
+  for (i, j) in pairs {
+    gap = Change { before: rest.before.up_to(removed[i]), after: rest.after.up_to(added[j]) }
+    if @differ_in(gap) { found.push(gap) }
+    rest = Change { before: rest.before.past(removed[i]), after: rest.after.past(added[j]) }
+  }
+
+  if @differ_in(rest) { found.push(rest) }
+  found
+}
+
+pub fn Views.differ_in(self, change: Change) -> Bool {
+  change.before.text_in(@before) != change.after.text_in(@after)
 }
 
 // Leaves out what the two sides of a change start and end with, in whole graphemes.
@@ -33,7 +61,8 @@ pub fn Views.trimmed(self, change: Change) -> Change {
   Change { before: change.before.inset(head, tail), after: change.after.inset(head, tail) }
 }
 
-pub fn Change.is_empty(self) -> Bool { @before.is_empty() and @after.is_empty() }
+// Whether the change only inserts, or only deletes.
+pub fn Change.is_one_sided(self) -> Bool { @before.is_empty() or @after.is_empty() }
 
 // The change that runs from the start of this one to the end of a later one.
 pub fn Change.through(self, last: Change) -> Change {

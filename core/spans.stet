@@ -18,3 +18,7 @@ pub fn Span.inset(self, head: Int, tail: Int) -> Span {
 }
 
 pub fn Span.through(self, last: Span) -> Span { Span { start: @start, end: last.end } }
+
+// The parts of the span on each side of one that's inside it.
+pub fn Span.up_to(self, inner: Span) -> Span { Span { start: @start, end: inner.start } }
+pub fn Span.past(self, inner: Span) -> Span { Span { start: inner.end, end: @end } }

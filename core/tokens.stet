@@ -1,5 +1,6 @@
 // Words, spaces and the rest, as a reader would tell them apart.
 import unicode
+import ./spans { Span }
 
 // An `unspaced` grapheme is a letter of a script that has no spaces, such as Chinese. With no way
 // to find its word, it's treated as a word by itself.
@@ -40,4 +41,26 @@ pub fn last_word_size(text: Str) -> Size {
 
 pub fn has_word(text: Str) -> Bool {
   unicode.graphemes(text).any(grapheme => first_class(grapheme) is some(:word | :unspaced))
+}
+
+// What a text is compared by. Its tokens are its words and each grapheme between them.
+pub type Unit = word | token
+
+// Where each unit is, within a span of the text.
+pub fn units(text: Str, within: Span, unit: Unit) -> List<Span> {
+  var found = List<Span>(), at = within.start, is_in_word = false
+  for grapheme in unicode.graphemes(within.text_in(text)) {
+    class = first_class(grapheme)
+    span = Span { start: at, end: at + grapheme.size }
+    if is_in_word and class == :word {
+      found[found.size - 1].end = span.end
+    } else if unit is not :word or class is some(:word | :unspaced) {
+      found.push(span)
+    }
+
+    at = span.end
+    is_in_word = class == :word
+  }
+
+  found
 }

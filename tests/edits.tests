@@ -20,6 +20,7 @@ test "deleting text leaves the hidden pieces that were in it" {
 
 test "changing part of a decoded piece rewrites the rest of it" {
   expect updated(`"wait\e"`, quoted, "wait..") == `"wait.."`
+  expect updated(`"a\eb"`, quoted, "a.-.-.b") == `"a.-.-.b"`
   expect updated(`"\e\e"`, quoted, "....-..") == `"\e.-.."`
 }
 

@@ -55,3 +55,14 @@ test "a placeholder can be written around, but not changed" {
   expect updated("$name!", format, "Ann, hello!") == "$name, hello!"
   expect updated("$name!", format, each("!", "Aun!", "An-n!")) fails Refusal { reason: :locked, .. }
 }
+
+test "the change that's blamed is the one at fault, among many" {
+  page = "teh ".repeat(20) + "a < b> " + "teh ".repeat(11)
+  refusal = refusal_in_html(page, "the ".repeat(20) + "a <b> " + "the ".repeat(11))
+  expect refusal.reason == :changes_markup and refusal.view == span(83, 84)
+}
+
+test "of two faulty changes, the first is blamed, with its own reason" {
+  refusal = refusal_in_html("<p>a b c</p><p>d</p>", "a  b c d\n")
+  expect refusal.reason == :changes_view and refusal.edited == span(2, 3)
+}

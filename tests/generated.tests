@@ -1,0 +1,136 @@
+// Generated pages and edits, checked against a plain reader that shares no code with the package.
+import cleancopy { Document, Update }
+import ../demo/simple_html
+
+// With so few parts, words repeat and edits often land on a tag or an escape.
+table Part      | source: Str | text: Str {
+  a             | "a"         | "a"
+  cat           | "cat"       | "cat"
+  accented      | "é"         | "é"
+  accent        | "\u{301}"   | "\u{301}"
+  han           | "猫"        | "猫"
+  comma         | ","         | ","
+  gap           | "\u{2003}"  | "\u{2003}"
+  escaped       | "&eacute;"  | "é"
+  ampersand     | "&amp;"     | "&"
+  two_letters   | "&fjlig;"   | "fj"
+  f             | "f"         | "f"
+  line_break    | "<br>"      | "\n"
+  bold          | "<b>"       | ""
+  end_bold      | "</b>"      | ""
+  picture       | "<img>"     | ""
+  // An edit next to one of these may have to be refused.
+  space         | " "         | " "
+  spaces        | "\n\t"      | " "
+  end_paragraph | "</p>"      | "\n"
+}
+
+type SafePart = Part where it is not (:space | :spaces | :end_paragraph)
+
+// Removes a few characters of the view, and types some text there.
+data Keystrokes { at: u8, removed: u8, typed: List<Part> }
+
+fn edited_by(view: Str, strokes: [Keystrokes]) -> Text {
+  var chars = view.char_list()
+  for stroke in strokes {
+    at = Int(stroke.at) % (chars.size + 1)
+    end = min(at + Int(stroke.removed) % 5, chars.size)
+    typed = stroke.typed.first_items(3).flat_map(part => part.text.char_list())
+    chars = chars[..at] + typed + chars[end..]
+  }
+
+  chars.map(c => "{c}").join("")
+}
+
+// A page's text, and its tags other than `<br>`.
+fn plainly_read(page: Str) -> (Text, List<Text>) {
+  var text = "", tags = List<Text>(), rest = page, skips_spaces = false
+  while rest.chars.first() is some(c) {
+    if c is ' ' | '\n' | '\t' {
+      if not skips_spaces { text.add(" ") }
+      skips_spaces = true
+      rest = rest[1..]
+    } else if c is '<' | '&' {
+      part = Part.all.first_where(part => rest.starts_with(part.source)) else panic("stray {c}")
+      text.add(part.text)
+      if c == '<' and part != :line_break { tags.push(part.source) }
+      skips_spaces = part.text == "\n"
+      rest = rest[part.source.size..]
+    } else {
+      text.push_char(c)
+      skips_spaces = false
+      rest = rest[c.utf8_size()..]
+    }
+  }
+
+  (text, tags)
+}
+
+fn expect_faithful(page: Str, edited: Str, update: Update) {
+  (text, tags) = plainly_read(update.text)
+  expect text == edited and tags == plainly_read(page).1
+
+  // An editor that makes the edits from last to first gets the same text.
+  var bytes = copy page.bytes
+  for change in reverse update.edits {
+    expect not page[change.span.start..change.span.end].contains("b>")
+    bytes = concat([bytes[..change.span.start], change.text, bytes[change.span.end..]])
+  }
+
+  expect bytes == update.text.bytes
+}
+
+test "an edit is carried back exactly, or refused" (parts: List<Part>, strokes: List<Keystrokes>) {
+  page = parts.map(part => part.source).join("")
+  document = Document(page, simple_html.format)
+  expect document.view() == plainly_read(page).0
+
+  edited = edited_by(document.view(), strokes.first_items(4))
+  update = document.apply(edited) catch refusal {
+    removed = document.view()[refusal.view.start..refusal.view.end]
+    expect removed != edited[refusal.edited.start..refusal.edited.end]
+    expect refusal.original.end <= page.size
+    return
+  }
+
+  expect_faithful(page, edited, update)
+}
+
+test "an edit that the format can hold is never refused" (
+  parts: List<SafePart>,
+  strokes: List<Keystrokes>,
+) {
+  page = parts.map(part => part.source).join("")
+  document = Document(page, simple_html.format)
+  edited = edited_by(document.view(), strokes).replace(" ", Part.gap.text)
+  expect_faithful(page, edited, document.apply(edited))
+}
+
+test "a view can be replaced by any other" (parts: List<SafePart>, others: List<SafePart>) {
+  page = parts.map(part => part.source).join("")
+  edited = others.map(part => part.text).join("")
+  expect_faithful(page, edited, Document(page, simple_html.format).apply(edited))
+}
+
+// What happens to one word of a page.
+type Fate = kept | respelled | extended
+data Word { is_bold: Bool, is_wrapped: Bool, fate: Fate }
+
+test "fixing some words changes nothing else" (words: List<Word>) {
+  var page = "", edited = "", expected = ""
+  for index, word in words {
+    fixed = match word.fate {
+      :kept => "teh"
+      :respelled => "the"
+      :extended => "tehs"
+    }
+
+    (open, close) = if word.is_bold { ("<b>", "</b>") } else { ("", "") }
+    space = if word.is_wrapped { "\n  " } else { " " }
+    page.add("{open}&#233;{index}teh{close}{space}")
+    expected.add("{open}&#233;{index}{fixed}{close}{space}")
+    edited.add("é{index}{fixed} ")
+  }
+
+  expect Document(page, simple_html.format).apply(edited).text == expected
+}
