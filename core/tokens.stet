@@ -44,7 +44,7 @@ pub fn has_word(text: Str) -> Bool {
 }
 
 // What a text is compared by. Its tokens are its words and each grapheme between them.
-pub type Unit = word | token
+pub type Unit = word | token | grapheme
 
 // Where each unit is, within a span of the text.
 pub fn units(text: Str, within: Span, unit: Unit) -> List<Span> {
@@ -52,7 +52,7 @@ pub fn units(text: Str, within: Span, unit: Unit) -> List<Span> {
   for grapheme in unicode.graphemes(within.text_in(text)) {
     class = first_class(grapheme)
     span = Span { start: at, end: at + grapheme.size }
-    if is_in_word and class == :word {
+    if is_in_word and class == :word and unit is not :grapheme {
       found[found.size - 1].end = span.end
     } else if unit is not :word or class is some(:word | :unspaced) {
       found.push(span)

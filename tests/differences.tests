@@ -23,3 +23,19 @@ test "a grapheme is replaced whole" {
   expect in_html("<b>e</b> x", "e\u{301} x") == "<b>e\u{301}</b> x"
   expect in_html("<b>👩</b> x", "👩\u{200d}🚀 x") == "<b>👩\u{200d}🚀</b> x"
 }
+
+test "a respelled word keeps the escapes and tags inside it" {
+  expect in_html("r&eacute;sum&eacute;", "Résumés") == "R&eacute;sum&eacute;s"
+  expect in_html("un<b>beleiv</b>able", "Unbelievably") == "Un<b>believ</b>ably"
+  expect in_html("<b>in</b> <i>to</i>", "Into") == "<b>In</b><i>to</i>"
+}
+
+test "a word keeps its tags when the punctuation around it changes too" {
+  expect in_html(`"<b>teh</b>"`, "“the”") == "“<b>the</b>”"
+  expect in_html("<b>Hello</b>, you", "Hi; you") == "<b>Hi</b>; you"
+}
+
+test "letters that match by chance don't pull a tag into a word" {
+  expect in_html("<b>red</b> wine", "rose") == "<b>rose</b>"
+  expect in_html("<b>dog</b>", "big cat") == "<b>big cat</b>"
+}
