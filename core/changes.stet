@@ -1,8 +1,7 @@
 // The differences between a view and its edited version.
-import unicode
 import ./matching
 import ./spans { Span }
-import ./tokens { Unit }
+import ./tokens { Unit, is_grapheme_edge }
 
 // A span of the view, and the span of the edited view that took its place.
 pub data Change { before: Span, after: Span }
@@ -64,9 +63,11 @@ pub fn Views.trimmed(self, change: Change) -> Change {
 // Whether the change only inserts, or only deletes.
 pub fn Change.is_one_sided(self) -> Bool { @before.is_empty() or @after.is_empty() }
 
+pub fn Change.shifted(self, distance: Int) -> Change {
+  Change { before: @before.inset(distance, -distance), after: @after.inset(distance, -distance) }
+}
+
 // The change that runs from the start of this one to the end of a later one.
 pub fn Change.through(self, last: Change) -> Change {
   Change { before: @before.through(last.before), after: @after.through(last.after) }
 }
-
-fn is_grapheme_edge(text: Str, at: Size) -> Bool { unicode.grapheme_start(text, at) == at }

@@ -2,6 +2,7 @@
 // this looks for the one that leaves the markup with the text that it belongs to.
 import ./changes { Change, Views }
 import ./layout { Layout }
+import ./sliding
 import ./tokens
 
 // Returns the changes in order. Between them, the view and the edited view are the same.
@@ -11,7 +12,11 @@ pub fn find_changes(layout: Layout, edited: Str) -> List<Change> {
   // Words are matched first, or a few spaces that happen to line up would outweigh one.
   by_word = views.split(views.whole(), :word)
   by_token = by_word.flat_map(change => views.split(change, :token))
-  by_token.flat_map(change => refined(layout, views, change))
+
+  // Two changes that were joined may have tokens in common.
+  var found = sliding.joined(views, by_token).flat_map(change => views.split(change, :token))
+  sliding.settle(layout, views, edit found)
+  found.flat_map(change => refined(layout, views, change))
 }
 
 // Narrows a change to the letters that differ, so that the tags and escapes among the others stay

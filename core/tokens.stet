@@ -64,3 +64,15 @@ pub fn units(text: Str, within: Span, unit: Unit) -> List<Span> {
 
   found
 }
+
+// Whether a span starts and ends between two tokens.
+pub fn are_whole(text: Str, span: Span) -> Bool {
+  is_token_edge(text, span.start) and is_token_edge(text, span.end)
+}
+
+fn is_token_edge(text: Str, at: Size) -> Bool {
+  is_grapheme_edge(text, at)
+    and not (last_class(text[..at]) == :word and first_class(text[at..]) == :word)
+}
+
+pub fn is_grapheme_edge(text: Str, at: Size) -> Bool { unicode.grapheme_start(text, at) == at }

@@ -1,5 +1,5 @@
 // Finding what changed, so that markup stays with its words.
-import ./formats { in_html }
+import ./formats { in_html, stars, updated }
 
 test "what lies between two changes is kept" {
   expect in_html("Teh <b>caf&eacute;</b>\n  is clossed", "The café is closed")
@@ -38,4 +38,30 @@ test "a word keeps its tags when the punctuation around it changes too" {
 test "letters that match by chance don't pull a tag into a word" {
   expect in_html("<b>red</b> wine", "rose") == "<b>rose</b>"
   expect in_html("<b>dog</b>", "big cat") == "<b>big cat</b>"
+}
+
+test "a deleted word takes the space that's on its own side of a tag" {
+  expect updated("a **bold text** b", stars, "a bold b") == "a **bold** b"
+  expect updated("a **bold text** b", stars, "a text b") == "a **text** b"
+}
+
+test "a deleted word leaves the spacing that's more than a space" {
+  expect in_html("one two\n    three", "one three") == "one\n    three"
+  expect in_html("one\n    two three", "one three") == "one\n    three"
+}
+
+test "of a doubled word, the copy that's deleted is the one that leaves no empty tags" {
+  expect in_html("the <b>the</b> cat", "the cat") == "<b>the</b> cat"
+  expect in_html("<b>the</b> the cat", "the cat") == "<b>the</b> cat"
+}
+
+test "a deleted line takes the line break that isn't locked" {
+  expect in_html("<p>a<br>b</p><p>c</p>", "a\nc\n") == "<p>a</p><p>c</p>"
+  expect in_html("<p>a</p><p>b<br>c</p>", "a\nc\n") == "<p>a</p><p>c</p>"
+}
+
+test "a word that's fixed to match its neighbor doesn't take the neighbor's markup" {
+  expect in_html("x teh <b>the</b> m y", "z the the m w") == "z the <b>the</b> m w"
+  expect in_html("x m <b>the</b> teh y", "z m the the w") == "z m <b>the</b> the w"
+  expect in_html("go, <b>go</b> now", ", go now") == ", <b>go</b> now"
 }
