@@ -39,6 +39,11 @@ pub fn Views.split(self, change: Change, unit: Unit) -> List<Change> {
   found
 }
 
+// Words are matched first, or a few spaces that happen to line up would outweigh one.
+pub fn Views.split_by_words(self, change: Change) -> List<Change> {
+  @split(change, :word).flat_map(part => @split(part, :token))
+}
+
 pub fn Views.differ_in(self, change: Change) -> Bool {
   change.before.text_in(@before) != change.after.text_in(@after)
 }

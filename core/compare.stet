@@ -2,19 +2,15 @@
 // this looks for the one that leaves the markup with the text that it belongs to.
 import ./changes { Change, Views }
 import ./layout { Layout }
+import ./lines
 import ./sliding
 import ./tokens
 
 // Returns the changes in order. Between them, the view and the edited view are the same.
 pub fn find_changes(layout: Layout, edited: Str) -> List<Change> {
   views = Views { before: layout.view, after: edited }
-
-  // Words are matched first, or a few spaces that happen to line up would outweigh one.
-  by_word = views.split(views.whole(), :word)
-  by_token = by_word.flat_map(change => views.split(change, :token))
-
-  // Two changes that were joined may have tokens in common.
-  var found = sliding.joined(views, by_token).flat_map(change => views.split(change, :token))
+  by_word = sliding.joined(views, views.split_by_words(views.whole()))
+  var found = lines.kept_apart(layout, views, by_word)
   sliding.settle(layout, views, edit found)
   found.flat_map(change => refined(layout, views, change))
 }

@@ -74,6 +74,13 @@ pub fn Layout.is_locked(self, span: Span) -> Bool {
   next is some(lock) and lock.start < span.end
 }
 
+// Whether a locked piece, or a block's start or end, is in this span of the view or next to it.
+pub fn Layout.touches_block_edge(self, span: Span) -> Bool {
+  start = @marks.partition_point(mark => mark.view.end < span.start)
+  end = @marks.partition_point(mark => mark.view.start <= span.end)
+  @marks[start..end].any(mark => mark.kind is :locked | :hidden(:block_start | :block_end))
+}
+
 // Widens a span of the view so that it doesn't start or end in the middle of a piece's text.
 pub fn Layout.widened(self, span: Span) -> Span {
   disturbed = @disturbed_by(span)

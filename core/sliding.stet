@@ -18,7 +18,8 @@ pub fn joined(views: Views, changes: [Change]) -> List<Change> {
     done.push(current)
   }
 
-  done
+  // Two changes that were joined may have tokens in common.
+  done.flat_map(change => views.split(change, :token))
 }
 
 // The change that two make up, if one of them can slide over all the text between them.

@@ -1,5 +1,5 @@
 // Finding what changed, so that markup stays with its words.
-import ./formats { in_html, stars, updated }
+import ./formats { in_html, refusal_in_html, stars, updated }
 
 test "what lies between two changes is kept" {
   expect in_html("Teh <b>caf&eacute;</b>\n  is clossed", "The café is closed")
@@ -64,4 +64,29 @@ test "a word that's fixed to match its neighbor doesn't take the neighbor's mark
   expect in_html("x teh <b>the</b> m y", "z the the m w") == "z the <b>the</b> m w"
   expect in_html("x m <b>the</b> teh y", "z m the the w") == "z m <b>the</b> the w"
   expect in_html("go, <b>go</b> now", ", go now") == ", <b>go</b> now"
+}
+
+test "rewritten paragraphs stay apart, whatever they happen to share" {
+  expect in_html("<h1>a b c</h1><p>d</p>", "w\nx y z\n") == "<h1>w</h1><p>x y z</p>"
+  expect in_html("<h1>Some long title</h1><p>and the rest</p>", "Read the news\nSomething else\n")
+    == "<h1>Read the news</h1><p>Something else</p>"
+}
+
+test "a new line break elsewhere doesn't stop that" {
+  expect in_html("<p>q r</p><p>s</p><p>a b c</p><p>d</p>", "q\nr\ns\nw\nx y z\n")
+    == "<p>q<br>r</p><p>s</p><p>w</p><p>x y z</p>"
+}
+
+test "cells that trade values stay in place" {
+  expect in_html("<td>yes</td><td>no</td><td>yes</td><td>no</td>", "yes\nyes\nno\nno\n")
+    == "<td>yes</td><td>yes</td><td>no</td><td>no</td>"
+}
+
+test "a paragraph that moves is refused, and not poured into the others' tags" {
+  page = "<h1>Hi</h1><p>The <b>first</b> paragraph</p><p>And now for another</p>"
+  expect refusal_in_html(page, "The first paragraph\nAnd now for another\nHi\n").reason == :locked
+}
+
+test "wrapping the lines differently leaves the markup on its words" {
+  expect in_html("x <b>a</b><br>b y", "x\na b y") == "x<br><b>a</b> b y"
 }
