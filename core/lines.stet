@@ -5,13 +5,17 @@ import ./changes { Change, Views }
 import ./layout { Layout }
 import ./sliding
 import ./spans { Span }
+import ./tokens
 
 pub fn kept_apart(layout: Layout, views: Views, changes: [Change]) -> List<Change> {
+  has_same_lines = views.before.count("\n") == views.after.count("\n")
   var done = List<Change>(), start = 0, surplus = 0
 
   // Each group runs from a change that adds or removes line breaks to the one that makes up for it.
+  // If lines were really added or removed, there may be no such change, so an untouched line ends
+  // it.
   for index, change in changes {
-    if start < index and has_whole_line(views, changes[index - 1], change) {
+    if not has_same_lines and start < index and has_whole_line(views, changes[index - 1], change) {
       done.extend(changes[start..index])
       start = index
       surplus = 0
@@ -29,13 +33,14 @@ pub fn kept_apart(layout: Layout, views: Views, changes: [Change]) -> List<Chang
   done
 }
 
-// Whether a line between two changes is untouched, which shows that the lines are matched up there.
+// Whether there's an untouched line between two changes.
 fn has_whole_line(views: Views, first: Change, second: Change) -> Bool {
   views.before[first.before.end..second.before.start].count("\n") >= 2
 }
 
 fn best_for_group(layout: Layout, views: Views, group: [Change]) -> List<Change> {
-  if not group.any(change => removes_block_edge(layout, change)) { return group }
+  joining = group.filter(change => change.before.text_in(views.before).has('\n'))
+  if joining.is_empty() { return group }
 
   whole = group[0].through(group[group.size - 1])
   removed = line_spans(views.before, whole.before)
@@ -48,13 +53,13 @@ fn best_for_group(layout: Layout, views: Views, group: [Change]) -> List<Change>
     }
   }
 
-  // If this takes far more rewriting, the text really has moved from one line to another.
-  if rewritten(by_line) <= 2 * rewritten(group) { by_line } else { group }
-}
-
-// A line break in running text can be moved freely, as it is when a paragraph is wrapped again.
-fn removes_block_edge(layout: Layout, change: Change) -> Bool {
-  change.before.text_in(layout.view).has('\n') and layout.touches_block_edge(change.before)
+  // If this takes far more rewriting, the text really has moved from one line to another. That's
+  // usual when a paragraph is wrapped again, but seldom crosses a block's edge. There, replacing a
+  // word in each line isn't counted, since a column of short values often lines up by chance.
+  cost = words_rewritten(views, group)
+  is_across_blocks = joining.any(change => layout.touches_block_edge(change.before))
+  limit = if is_across_blocks { 2 * cost + 2 * removed.size } else { cost + cost / 4 }
+  if words_rewritten(views, by_line) <= limit { by_line } else { group }
 }
 
 // The parts of a span between its line breaks.
@@ -68,6 +73,7 @@ fn line_spans(text: Str, within: Span) -> List<Span> {
   spans
 }
 
-fn rewritten(changes: [Change]) -> Int {
-  changes.sum(change => change.before.size() + change.after.size())
+fn words_rewritten(views: Views, changes: [Change]) -> Int {
+  removed = changes.sum(change => tokens.units(views.before, change.before, :word).size)
+  removed + changes.sum(change => tokens.units(views.after, change.after, :word).size)
 }

@@ -67,6 +67,7 @@ test "a word that's fixed to match its neighbor doesn't take the neighbor's mark
 }
 
 test "rewritten paragraphs stay apart, whatever they happen to share" {
+  expect in_html("a b c<br><b>d</b>", "w\nx y z") == "w<br><b>x y z</b>"
   expect in_html("<h1>a b c</h1><p>d</p>", "w\nx y z\n") == "<h1>w</h1><p>x y z</p>"
   expect in_html("<h1>Some long title</h1><p>and the rest</p>", "Read the news\nSomething else\n")
     == "<h1>Read the news</h1><p>Something else</p>"
@@ -80,6 +81,8 @@ test "a new line break elsewhere doesn't stop that" {
 test "cells that trade values stay in place" {
   expect in_html("<td>yes</td><td>no</td><td>yes</td><td>no</td>", "yes\nyes\nno\nno\n")
     == "<td>yes</td><td>yes</td><td>no</td><td>no</td>"
+  expect in_html("<li>1</li><li>2</li><li>3</li><li>4</li>", "2\n3\n4\n5\n")
+    == "<li>2</li><li>3</li><li>4</li><li>5</li>"
 }
 
 test "a paragraph that moves is refused, and not poured into the others' tags" {

@@ -134,3 +134,14 @@ test "fixing some words changes nothing else" (words: List<Word>) {
 
   expect Document(page, simple_html.format).apply(edited).text == expected
 }
+
+test "any cells of a column can be changed" (cells: List<(Bool, Bool)>) {
+  var page = "", edited = "", expected = ""
+  for index, (was, now) in cells {
+    page.add("<td id={index}><b>{was}</b></td>")
+    expected.add("<td id={index}><b>{now}</b></td>")
+    edited.add("{now}\n")
+  }
+
+  expect Document(page, simple_html.format).apply(edited).text == expected
+}
