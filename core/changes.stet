@@ -1,7 +1,8 @@
 // The differences between a view and its edited version.
+import unicode
 import ./matching
 import ./spans { Span }
-import ./tokens { Unit, is_grapheme_edge }
+import ./tokens { Unit }
 
 // A span of the view, and the span of the edited view that took its place.
 pub data Change { before: Span, after: Span }
@@ -50,18 +51,13 @@ pub fn Views.differ_in(self, change: Change) -> Bool {
 
 // Leaves out what the two sides of a change start and end with, in whole graphemes.
 pub fn Views.trimmed(self, change: Change) -> Change {
-  removed = change.before.text_in(@before)
-  added = change.after.text_in(@after)
-  var head = removed.common_prefix(added).size
-  while not is_grapheme_edge(removed, head) or not is_grapheme_edge(added, head) { head -= 1 }
+  if change.is_one_sided() { return change }
 
-  var tail = removed[head..].common_suffix(added[head..]).size
-  while tail > 0
-      and not (is_grapheme_edge(removed, removed.size - tail)
-        and is_grapheme_edge(added, added.size - tail)) {
-    tail -= 1
-  }
-
+  removed = unicode.graphemes(change.before.text_in(@before)).list()
+  added = unicode.graphemes(change.after.text_in(@after)).list()
+  (head_count, tail_count) = matching.shared_ends(removed, added)
+  head = removed.first_items(head_count).sum(grapheme => grapheme.size)
+  tail = removed.last_items(tail_count).sum(grapheme => grapheme.size)
   Change { before: change.before.inset(head, tail), after: change.after.inset(head, tail) }
 }
 

@@ -71,8 +71,6 @@ pub fn are_whole(text: Str, span: Span) -> Bool {
 }
 
 fn is_token_edge(text: Str, at: Size) -> Bool {
-  is_grapheme_edge(text, at)
+  unicode.grapheme_start(text, at) == at
     and not (last_class(text[..at]) == :word and first_class(text[at..]) == :word)
 }
-
-pub fn is_grapheme_edge(text: Str, at: Size) -> Bool { unicode.grapheme_start(text, at) == at }

@@ -1,4 +1,5 @@
 // Finding what changed, so that markup stays with its words.
+import random
 import ./formats { in_html, refusal_in_html, stars, updated }
 
 test "what lies between two changes is kept" {
@@ -92,4 +93,24 @@ test "a paragraph that moves is refused, and not poured into the others' tags" {
 
 test "wrapping the lines differently leaves the markup on its words" {
   expect in_html("x <b>a</b><br>b y", "x\na b y") == "x<br><b>a</b> b y"
+}
+
+test "markup stays in place after a long deletion, even if no word is unique" {
+  var rng = random.new(1), page = "", edited = "", expected = ""
+  for index in 0..12_000 {
+    word = "w{rng.below(50)} "
+    if 4_000 <= index < 7_000 {
+      page.add(word)
+    } else if index % 100 == 50 {
+      page.add("<b>teh</b> ")
+      expected.add("<b>the</b> ")
+      edited.add("the ")
+    } else {
+      page.add(word)
+      expected.add(word)
+      edited.add(word)
+    }
+  }
+
+  expect in_html(page, edited) == expected
 }
