@@ -8,7 +8,7 @@ import ./core/changes { Change }
 import ./core/compare
 import ./core/edits
 import ./core/layout { Layout }
-import ./core/pieces
+import ./core/pieces { markup_of, source_of, view_of }
 import ./core/spans
 
 pub type Piece = pieces.Piece
@@ -28,6 +28,7 @@ pub data Format {
 
 // An original, and the plain view of it.
 pub type Document { format: Format, layout: Layout }
+  claim @layout.describes(@format.split(@layout.original))
 
 // The updated original, and the edits that made it from the old one. They're in order, they don't
 // overlap, and their spans are all of the old original.
@@ -51,14 +52,30 @@ Refusal is Shown {
 }
 
 pub fn Document.new(original: Str, take format: Format) -> Document fails Misread {
+  claim succeeds == (source_of((old format).split(original)) == original.bytes)
+  claim if succeeds {
+    result.layout.original == original and identical(result.format, old format)
+  }
+
   Document { layout: Layout(original, format.split(original)), format }
 }
 
-pub fn Document.view(self) -> Str { @layout.view }
+pub fn Document.view(self) -> Str {
+  claim result.bytes == view_of(@format.split(@layout.original))
+
+  @layout.view
+}
 
 // Carries the differences between the view and `edited` into the original. The document itself
 // doesn't change, so it can be given another edited view.
 pub fn Document.apply(self, edited: Str) -> Update fails Refusal {
+  claim if succeeds { @is_faithful(result, edited) }
+
+  // A view that comes back unchanged gives the original.
+  claim if edited == @view() {
+    succeeds and result.text == @layout.original and result.edits.is_empty()
+  }
+
   if edited == @view() { return Update { text: @layout.original, edits: [] } }
 
   found = carry.widened(@layout, compare.find_changes(@layout, edited))
@@ -90,6 +107,8 @@ fn Document.refusal(self, found: [Change], edited: Str, last_reason: Reason) -> 
 // Makes the changes, and reads the result again. Text that's well escaped can still combine with
 // what's next to it, as when `a < b` loses a space, and only the format can tell.
 fn Document.attempt(self, changes: [Change], edited: Str) -> Update fails Reason {
+  claim if succeeds { @is_faithful(result, edited) }
+
   var made = List<Edit>()
   for change in changes {
     if @layout.is_locked(change.before) { fail :locked }
@@ -101,4 +120,14 @@ fn Document.attempt(self, changes: [Change], edited: Str) -> Update fails Reason
   if reread.markup != @layout.markup { fail :changes_markup }
   if reread.view != edited { fail :changes_view }
   Update { text, edits: made }
+}
+
+// Read with the same format, the updated original shows exactly the edited view, and has the same
+// markup in the same order. It differs from the old one only by the edits that are listed.
+pub spec fn Document.is_faithful(self, update: Update, edited: Str) -> Bool {
+  reread = @format.split(update.text)
+  source_of(reread) == update.text.bytes
+    and view_of(reread) == edited.bytes
+    and markup_of(reread) == markup_of(@format.split(@layout.original))
+    and edits.is_edited(@layout.original, update.edits, update.text)
 }

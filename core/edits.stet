@@ -7,9 +7,13 @@ pub data Edit { span: Span, text: Text }
 pub fn splice(original: Str, edits: [Edit]) -> Text {
   require edits.all(change => original.slice(change.span.start, change.span.end) is not none)
   require every i in 1..edits.size { edits[i - 1].span.end <= edits[i].span.start }
+  claim is_edited(original, edits, result)
 
   var updated = "", at = 0
-  for change in edits {
+  for index, change in edits {
+    invariant at == end_of(edits[..index])
+    invariant updated.bytes == edited_start(original, edits[..index])
+
     updated.add(original[at..change.span.start])
     updated.add(change.text)
     at = change.span.end
@@ -17,4 +21,29 @@ pub fn splice(original: Str, edits: [Edit]) -> Text {
 
   updated.add(original[at..])
   updated
+}
+
+// Whether the edits are in order, and `updated` has each one's text in place of its span, with the
+// original's own bytes before, between and after them.
+pub spec fn is_edited(original: [u8], edits: [Edit], updated: [u8]) -> Bool {
+  (every change in edits { change.span.end <= original.size })
+    and (every i in 1..edits.size { edits[i - 1].span.end <= edits[i].span.start })
+    and updated == edited_start(original, edits) + between(original, end_of(edits), original.size)
+}
+
+// The updated text, up to the end of the last edit.
+spec fn edited_start(original: [u8], edits: [Edit]) -> [u8] {
+  last = edits.last() else return []
+  earlier = edits[..edits.size - 1]
+  edited_start(original, earlier)
+    + between(original, end_of(earlier), last.span.start)
+    + last.text.bytes
+}
+
+spec fn end_of(edits: [Edit]) -> Int {
+  if edits.size == 0 { 0 } else { edits[edits.size - 1].span.end }
+}
+
+spec fn between(bytes: [u8], start: Int, end: Int) -> [u8] {
+  if 0 <= start <= end <= bytes.size { bytes[start..end] } else { [] }
 }

@@ -1,5 +1,5 @@
 // An original with its view, and the map between the two.
-import ./pieces { Piece, Role }
+import ./pieces { Piece, Role, markup_of, source_of, view_of }
 import ./spans { Span }
 
 pub type Kind = hidden(Role) | decoded | locked
@@ -27,8 +27,16 @@ pub Misread is Shown {
 }
 
 pub fn Layout.new(original: Str, pieces: [Piece]) -> Layout fails Misread {
+  claim succeeds == (source_of(pieces) == original.bytes)
+  claim if succeeds { result.original == original and result.describes(pieces) }
+
   var view = "", marks = List<Mark>(), markup = List<Markup>(), at = 0
-  for piece in pieces {
+  for index, piece in pieces {
+    invariant 0 <= at <= original.size and source_of(pieces[..index]) == original.bytes[..at]
+    invariant view.bytes == view_of(pieces[..index])
+    invariant sources(markup) == markup_of(pieces[..index])
+
+    proof source_starts_with(pieces, index + 1)
     if not original.bytes[at..].starts_with(piece.source()) { fail Misread { at } }
 
     source = Span { start: at, end: at + piece.source().size }
@@ -51,7 +59,7 @@ pub fn Layout.new(original: Str, pieces: [Piece]) -> Layout fails Misread {
 // called, since no edit to the view could have been meant for it.
 fn mark_kind(piece: Piece) -> Kind? {
   match piece {
-    :shown(_) | :hidden("", _) => none
+    :shown(_) | :hidden("", _) | :locked("", "") => none
     :hidden(_, role) => :hidden(role)
     :decoded(source, text) if source == text => none
     :decoded(_, "") | :locked(_, "") => :hidden(:other)
@@ -140,4 +148,20 @@ fn Layout.source_offset(self, at: Size, marks_before: Size) -> Size {
 
   mark = @marks[marks_before - 1]
   mark.source.end + (at - mark.view.end)
+}
+
+// Whether these pieces spell out the original, and give this view and this markup.
+pub spec fn Layout.describes(self, pieces: [Piece]) -> Bool {
+  @original.bytes == source_of(pieces)
+    and @view.bytes == view_of(pieces)
+    and sources(@markup) == markup_of(pieces)
+}
+
+spec fn sources(markup: [Markup]) -> [[u8]] { markup.map(piece => piece.source.bytes) }
+
+proof fn source_starts_with(pieces: [Piece], count: Int) {
+  require 0 <= count <= pieces.size
+  claim source_of(pieces[..count]).is_prefix_of(source_of(pieces))
+
+  if count < pieces.size { source_starts_with(pieces[..pieces.size - 1], count) }
 }

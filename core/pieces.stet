@@ -38,3 +38,42 @@ pub fn Piece.text(self) -> Str {
     :decoded(_, text) | :locked(_, text) => text
   }
 }
+
+// The claims are written in terms of these definitions, which are never compiled.
+
+pub spec fn source_of(pieces: [Piece]) -> [u8] {
+  last = pieces.last() else return []
+  source_of(pieces[..pieces.size - 1]) + match last {
+    :shown(source) | :hidden(source, _) | :decoded(source, _) | :locked(source, _) => source.bytes
+  }
+}
+
+pub spec fn view_of(pieces: [Piece]) -> [u8] {
+  last = pieces.last() else return []
+  before = view_of(pieces[..pieces.size - 1])
+  match last {
+    :shown(text) => before + text.bytes
+    :hidden(_, _) => before
+    :decoded(_, text) | :locked(_, text) => before + text.bytes
+  }
+}
+
+// The bytes of each piece that's locked or shows nothing, in order, apart from wholly empty ones.
+pub spec fn markup_of(pieces: [Piece]) -> [[u8]] {
+  last = pieces.last() else return []
+  before = markup_of(pieces[..pieces.size - 1])
+  match last {
+    :shown(_) => before
+    :hidden(source, _) => if source.size > 0 { before + [source.bytes] } else { before }
+    :decoded(source, text) => if source.size > 0 and text.size == 0 {
+      before + [source.bytes]
+    } else {
+      before
+    }
+    :locked(source, text) => if source.size + text.size > 0 {
+      before + [source.bytes]
+    } else {
+      before
+    }
+  }
+}
