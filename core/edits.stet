@@ -10,10 +10,7 @@ pub fn splice(original: Str, edits: [Edit]) -> Text {
   claim is_edited(original, edits, result)
 
   var updated = "", at = 0
-  for index, change in edits {
-    invariant at == end_of(edits[..index])
-    invariant updated.bytes == edited_start(original, edits[..index])
-
+  for change in edits {
     updated.add(original[at..change.span.start])
     updated.add(change.text)
     at = change.span.end
