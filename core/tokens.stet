@@ -18,8 +18,19 @@ pub fn first_class(text: Str) -> Class? {
   }
 }
 
+// This passes over any accents to their letter. Finding where the last grapheme starts would do
+// too, but that takes a scan of every flag in a row.
 pub fn last_class(text: Str) -> Class? {
-  first_class(text[unicode.grapheme_start(text, text.size - 1)..])
+  var rest = text
+  while rest.next_back() is some(c) {
+    if not is_mark(c) { return first_class(text[rest.size..]) }
+  }
+
+  first_class(text)
+}
+
+fn is_mark(c: Char) -> Bool {
+  unicode.category(c) is :nonspacing_mark | :spacing_mark | :enclosing_mark
 }
 
 // The size of the word that the text starts with, or 0 if it doesn't start with one.

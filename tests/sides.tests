@@ -60,3 +60,7 @@ test "a replacement takes the place of what it replaces" {
   expect in_html("un<b>believ</b>able", "UNBELIEVABLE") == "UN<b>BELIEV</b>ABLE"
   expect in_html("(<a>here</a>", "manual") == "<a>manual</a>"
 }
+
+test "a letter with a separate accent still ends a word" {
+  expect in_html("<b>cafe\u{301}</b>", "cafe\u{301}s") == "<b>cafe\u{301}s</b>"
+}
