@@ -1,6 +1,7 @@
 // The differences between a view and its edited version.
 import unicode
 import ./matching
+import ./respellings
 import ./spans { Span }
 import ./tokens { Unit }
 
@@ -24,16 +25,11 @@ pub fn Views.split(self, change: Change, unit: Unit) -> List<Change> {
 
   removed = tokens.units(@before, change.before, unit)
   added = tokens.units(@after, change.after, unit)
-  pairs = matching.pairs(
-    removed.map(span => span.text_in(@before)),
-    added.map(span => span.text_in(@after)),
-  )
-
   var found = List<Change>(), rest = change
-  for (i, j) in pairs {
-    gap = Change { before: rest.before.up_to(removed[i]), after: rest.after.up_to(added[j]) }
-    if @differ_in(gap) { found.push(gap) }
-    rest = Change { before: rest.before.past(removed[i]), after: rest.after.past(added[j]) }
+  for (i, j) in matching.pairs(texts(@before, removed), texts(@after, added)) {
+    same = Change { before: removed[i], after: added[j] }
+    if @differ_in(rest.up_to(same)) { found.push(rest.up_to(same)) }
+    rest = rest.past(same)
   }
 
   if @differ_in(rest) { found.push(rest) }
@@ -42,7 +38,30 @@ pub fn Views.split(self, change: Change, unit: Unit) -> List<Change> {
 
 // Words are matched first, or a few spaces that happen to line up would outweigh one.
 pub fn Views.split_by_words(self, change: Change) -> List<Change> {
-  @split(change, :word).flat_map(part => @split(part, :token))
+  @split(change, :word).flat_map(part => @split_by_tokens(part))
+}
+
+// Gives each respelled word a change of its own, and splits what's between them by its tokens.
+pub fn Views.split_by_tokens(self, change: Change) -> List<Change> {
+  if change.is_one_sided() { return [change] }
+
+  removed = tokens.units(@before, change.before, :word)
+  added = tokens.units(@after, change.after, :word)
+  var parts = List<Change>(), rest = change
+  for (i, j) in respellings.pairs(texts(@before, removed), texts(@after, added)) {
+    word = Change { before: removed[i], after: added[j] }
+    parts.extend([rest.up_to(word), word])
+    rest = rest.past(word)
+  }
+
+  parts.push(rest)
+  parts.filter(part => @differ_in(part)).flat_map(part => @split(part, :token))
+}
+
+fn texts(text: Str, spans: [Span]) -> List<Str> {
+  from text
+
+  spans.map(span => span.text_in(text))
 }
 
 pub fn Views.differ_in(self, change: Change) -> Bool {
@@ -71,4 +90,13 @@ pub fn Change.shifted(self, distance: Int) -> Change {
 // The change that runs from the start of this one to the end of a later one.
 pub fn Change.through(self, last: Change) -> Change {
   Change { before: @before.through(last.before), after: @after.through(last.after) }
+}
+
+// The parts of the change on each side of one that's inside it.
+fn Change.up_to(self, inner: Change) -> Change {
+  Change { before: @before.up_to(inner.before), after: @after.up_to(inner.after) }
+}
+
+fn Change.past(self, inner: Change) -> Change {
+  Change { before: @before.past(inner.before), after: @after.past(inner.after) }
 }

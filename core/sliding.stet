@@ -19,7 +19,7 @@ pub fn joined(views: Views, changes: [Change]) -> List<Change> {
   }
 
   // Two changes that were joined may have tokens in common.
-  done.flat_map(change => views.split(change, :token))
+  done.flat_map(change => views.split_by_tokens(change))
 }
 
 // The change that two make up, if one of them can slide over all the text between them.

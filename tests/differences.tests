@@ -114,3 +114,18 @@ test "markup stays in place after a long deletion, even if no word is unique" {
 
   expect in_html(page, edited) == expected
 }
+
+test "a respelled word keeps its markup when words come and go next to it" {
+  expect in_html("&#233;0teh &#233;1teh ", "é0teh, and é1the ") == "&#233;0teh, and &#233;1the "
+  expect in_html("I <b>recieve</b> teh x", "I never receive the") == "I never <b>receive</b> the"
+  expect in_html("see <a>gogle</a>", "see the Google site") == "see the <a>Google</a> site"
+}
+
+test "words that are replaced one for one aren't shifted by a chance likeness" {
+  expect in_html("<b>123</b> 456", "789 321") == "<b>789</b> 321"
+}
+
+test "a word that's split or joined isn't taken for one of its halves" {
+  expect in_html("<b>alot</b>", "a lot") == "<b>a lot</b>"
+  expect in_html("<b>to</b> gether", "together") == "<b>to</b>gether"
+}

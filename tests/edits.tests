@@ -1,5 +1,5 @@
 // Carrying a change back, around hidden pieces and through decoded ones.
-import cleancopy { Document, Edit, Format, Refusal, Span }
+import cleancopy { Document, Edit, Format, Piece, Refusal, Span }
 import ../demo/simple_html
 import ./formats { in_html, quoted, span, updated }
 
@@ -46,4 +46,22 @@ test "the escape function sees what comes before its text" {
   format = Format { ..simple_html.format, escape: escape_by_context }
   expect updated("a<q>b</q>", format, "\"b") == "&#34;<q>b</q>"
   expect updated("a<q>b</q>", format, "a\"") == "a<q>&quot;</q>"
+}
+
+// Shows a line break after each `;`, and hides each `~` by decoding it to nothing.
+fn split_statements(code: Str) -> List<Piece> {
+  var pieces: List<Piece> = [:shown(""), :hidden("", :block_start), :locked("", "")]
+  for at, byte in code.bytes {
+    pieces.push(if byte == '~' { :decoded("~", "") } else { :shown(code[at..at + 1]) })
+    if byte == ';' { pieces.push(:decoded("", "\n")) }
+  }
+
+  pieces
+}
+
+test "a piece may be empty in the original, the view or both" {
+  format = Format { ..simple_html.format, split: split_statements }
+  expect updated("a;b", format, "x;\nyb") == "x;yb"
+  expect updated("a;~b", format, "") == "~"
+  expect updated("a;b", format, "a;b") fails Refusal { reason: :changes_view, .. }
 }

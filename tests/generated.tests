@@ -1,6 +1,7 @@
 // Generated pages and edits, checked against a plain reader that shares no code with the package.
 import cleancopy { Document, Update }
 import ../demo/simple_html
+import ./formats { quoted, updated }
 
 // With so few parts, words repeat and edits often land on a tag or an escape.
 table Part      | source: Str | text: Str {
@@ -9,6 +10,9 @@ table Part      | source: Str | text: Str {
   accented      | "é"         | "é"
   accent        | "\u{301}"   | "\u{301}"
   han           | "猫"        | "猫"
+  half_flag     | "🇫"         | "🇫"
+  emoji         | "👩"        | "👩"
+  joiner        | "\u{200d}"  | "\u{200d}"
   comma         | ","         | ","
   gap           | "\u{2003}"  | "\u{2003}"
   escaped       | "&eacute;"  | "é"
@@ -112,27 +116,54 @@ test "a view can be replaced by any other" (parts: List<SafePart>, others: List<
   expect_faithful(page, edited, Document(page, simple_html.format).apply(edited))
 }
 
+fn in_quotes(text: Str) -> Text {
+  "\"" + text.replace(`\`, `\\`).replace("\"", `\"`).replace("\n", `\n`) + "\""
+}
+
+// Here each text has only one spelling, so the whole answer is known.
+test "any text can be edited into any other" (start: Text, was: Text, now: Text, end: Text) {
+  edited = (start + now + end).replace("\t", "\r\n")
+  original = in_quotes((start + was + end).replace("\t", "\r\n"))
+  expect updated(original, quoted, edited) == in_quotes(edited)
+}
+
 // What happens to one word of a page.
-type Fate = kept | respelled | extended
+type Fate = kept | respelled | extended | followed
 data Word { is_bold: Bool, is_wrapped: Bool, fate: Fate }
 
 test "fixing some words changes nothing else" (words: List<Word>) {
   var page = "", edited = "", expected = ""
   for index, word in words {
     fixed = match word.fate {
-      :kept => "teh"
+      :kept | :followed => "teh"
       :respelled => "the"
       :extended => "tehs"
     }
 
     (open, close) = if word.is_bold { ("<b>", "</b>") } else { ("", "") }
     space = if word.is_wrapped { "\n  " } else { " " }
+    extra = if word.fate is :followed { ", and" } else { "" }
     page.add("{open}&#233;{index}teh{close}{space}")
-    expected.add("{open}&#233;{index}{fixed}{close}{space}")
-    edited.add("é{index}{fixed} ")
+    expected.add("{open}&#233;{index}{fixed}{close}{extra}{space}")
+    edited.add("é{index}{fixed}{extra} ")
   }
 
   expect Document(page, simple_html.format).apply(edited).text == expected
+}
+
+test "deleting some words leaves the others with their tags and escapes" (are_kept: List<Bool>) {
+  var page = "", edited = "", survivors = List<Text>()
+  for index, is_kept in are_kept {
+    source = "<a id={index}>&#233;{index}</a>"
+    page.add("{source} ")
+    if is_kept {
+      edited.add("é{index} ")
+      survivors.push(source)
+    }
+  }
+
+  text = Document(page, simple_html.format).apply(edited).text
+  expect survivors.all(source => text.contains(source))
 }
 
 test "any cells of a column can be changed" (cells: List<(Bool, Bool)>) {
