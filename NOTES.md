@@ -2,7 +2,8 @@
 
 ## Open questions
 - **What does "viewing the updated original" mean, if the caller made the pieces?** Updating the old pieces would miss an edit that turns `a < b` into a tag. So the caller gives a function that makes the pieces, and the updated original is read again with it.
-- **May an edit add hidden pieces?** The spec only forbids dropping and reordering them. A new tag could unpair the others, so adding one is refused too.
+- **May an edit add hidden pieces?** The spec only forbids dropping and reordering them. A new tag could unpair the others, so adding one is refused too. That means that an edit can't add a paragraph.
+- **Is a fourth kind of piece acceptable?** The spec has three. `</p>` has to show as a line break, or words run together, but as a decoded piece it could be deleted. So there's also `:locked`, which shows text and is kept as a hidden piece is.
 
 ## Rules that must always hold
 1. When I view my updated document, I see exactly the text that I sent back.
@@ -10,3 +11,13 @@
 3. What I didn't change stays byte for byte as it was, with its escapes and spacing.
 4. None of my tags is lost, added or put out of order.
 5. A view that comes back unchanged gives me my original.
+
+## Other rules
+- Originals and views are UTF-8, and a grapheme is compared as a whole.
+- A decoded or locked piece that shows nothing counts as hidden. A piece with no bytes and no text is ignored.
+- Editing part of a decoded piece's text rewrites the rest of that text through `escape`.
+- A respelled word keeps the escapes and tags among its unchanged letters. If most of its letters changed, those between the first and last change are rewritten too.
+- Text next to a change is never escaped afresh to make the change fit. The change is refused instead.
+- Where a deletion could be either of two copies of some text, as with the space on each side of a word, it's the one that disturbs the fewest pieces.
+- Neighboring lines that are rewritten are compared one for one. If a paragraph of more than a word or two has plainly moved past a locked piece, the edit is refused.
+- The change that a refusal names is one that fails when it's made after all those before it, which work. There may be other bad ones.

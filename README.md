@@ -1,3 +1,110 @@
 # cleancopy
 
 Carries edits made to a plain view of a text back into the original, and keeps the markup, escapes and spacing that the view left out.
+
+A spelling fixer wants plain words, but a real document is full of tags and escapes. You say how to cut the document into pieces, and how to escape new text. The package gives you the plain view, and when an edited one comes back, it makes small edits to the original.
+
+    original   <h1>Teh caf&eacute;</h1><p>Our <i>cat</i> love it</p>
+    view       Teh café⏎Our cat love it⏎
+    edited     The café⏎Our cats love it⏎
+    updated    <h1>The caf&eacute;</h1><p>Our <i>cats</i> love it</p>
+
+## Using it
+
+Add it to a Stet project with `stet add PATH/TO/THIS/FOLDER local/cleancopy`. This is a whole program, for a format that has `<b>`, `</b>`, `&lt;` and `&amp;`:
+
+```stet
+import local/cleancopy { Document, Format, Piece }
+
+fn first_piece(rest: Str) -> Piece {
+  if rest.starts_with("<b>") { return :hidden("<b>", :inline_start) }
+  if rest.starts_with("</b>") { return :hidden("</b>", :inline_end) }
+  if rest.starts_with("&lt;") { return :decoded("&lt;", "<") }
+  if rest.starts_with("&amp;") { return :decoded("&amp;", "&") }
+  :shown(rest.first_chars(1))
+}
+
+fn split(original: Str) -> List<Piece> {
+  var pieces = List<Piece>(), rest = original
+  while not rest.is_empty() {
+    piece = first_piece(rest)
+    rest = rest[piece.source().size..]
+    pieces.push(piece)
+  }
+
+  pieces
+}
+
+fn escape(text: Str, _before: Str) -> Text? { text.replace("&", "&amp;").replace("<", "&lt;") }
+
+fn main() {
+  document = Document("Teh <b>cat</b> &amp; I", Format { split, escape })
+  Console.print(document.view())  // Teh cat & I
+
+  update = document.apply("The cats & I <3 fish")
+  Console.print(update.text)  // The <b>cats</b> &amp; I &lt;3 fish
+}
+```
+
+demo/main.stet fixes the spelling of a web page, and handles a refusal. Its HTML format, demo/simple_html.stet, is there to copy.
+
+| Call | What it does |
+|-|-|
+| `Document(original, format)` | Reads the original. It fails with `Misread` if the pieces don't spell it out. |
+| `document.view()` | Returns the plain view. |
+| `document.apply(edited)` | Returns an `Update`, with the updated original as `text` and the `edits` that made it, or fails with a `Refusal`. The document doesn't change. |
+
+All spans and offsets count bytes.
+
+### Pieces
+
+| Piece | For | If its text is edited |
+|-|-|-|
+| `:shown(text)` | Plain text | The edit is made in place. |
+| `:hidden(source, role)` | `<b>`, a comment | It has no text, and always stays. |
+| `:decoded(source, text)` | `&amp;`, or a run of spaces that shows as one | The whole piece is replaced. |
+| `:locked(source, text)` | `</p>` shown as a line break, or a placeholder | The edit is refused. |
+
+Give each tag a piece of its own. Don't use `:decoded` for a tag that has to stay paired, since an edit can delete it. `split` is also given updated originals, which may be malformed, and should then return the pieces before the fault.
+
+`escape` gets each stretch of new text, and the original up to where it goes. It returns none if the format can't hold that text.
+
+### Which side of a tag
+
+- A replacement takes the place of what it replaces, and letters that extend a word stay with it: `<b>cats</b>`.
+- Other new text goes outside `:inline_start` and `:inline_end` (`<b>cat</b> food`), and inside `:block_start` and `:block_end`. A piece whose role is `:other` doesn't come between new text and the word next to it.
+- If all the text between two tags is deleted, the tags stay: `<b></b>`. Text that's moved counts as deleted and inserted, so its tags stay behind.
+
+### Refusals
+
+One bad change refuses the whole edit. The `Refusal` has that change's span in the `view`, the `edited` view and the `original`, so you can show it, or undo it and try again.
+
+| Its `reason` | For example |
+|-|-|
+| `:locked` | Two paragraphs were joined. |
+| `:cannot_escape` | `escape` returned none. |
+| `:unreadable` | `a < b` lost a space, and now has a tag that never ends. |
+| `:changes_markup` | `a < b >` lost a space, and now has a new tag. |
+| `:changes_view` | Two spaces were typed, and the format shows them as one. |
+
+A 10 MB page with 200,000 fixes takes about 1.5 seconds and 500 MB. Refusing it takes about 10 seconds, since the page is read again at each step of the search for the bad change.
+
+## What's proved
+
+The proofs take your `split` as the truth about the format. Here they're checked with the demo's.
+
+- The view is exactly the pieces' text, and an original is accepted exactly when its pieces spell it out.
+- An updated original differs from the old one only in the spans of the edits that are listed.
+- A view that comes back unchanged gives the original, with no edits.
+
+**Checked on every call,** by reading the updated original again. It's proved that no update is returned without passing:
+
+- It shows exactly the edited view.
+- It has the same hidden and locked pieces, in the same order.
+
+**Only tested,** by examples, and on generated pages against a separate reader:
+
+- That the edits are small, and leave the escapes and spacing of unchanged words alone.
+- Which side of a tag new text goes on. Where text repeats or is rewritten, what changed is a guess, and a wrong guess can leave a tag on other words.
+- That an edit which the format can hold isn't refused, and that a refusal points to the right change.
+- That nothing panics.

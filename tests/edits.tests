@@ -65,3 +65,10 @@ test "a piece may be empty in the original, the view or both" {
   expect updated("a;~b", format, "") == "~"
   expect updated("a;b", format, "a;b") fails Refusal { reason: :changes_view, .. }
 }
+
+test "the README's first example" {
+  expect in_html(
+    "<h1>Teh caf&eacute;</h1><p>Our <i>cat</i> love it</p>",
+    "The café\nOur cats love it\n",
+  ) == "<h1>The caf&eacute;</h1><p>Our <i>cats</i> love it</p>"
+}

@@ -16,6 +16,7 @@ test view {
 
 test "a malformed original is refused where its pieces stop" {
   expect view("one <b two") fails Misread { at: 4 }
+  expect "{Misread { at: 4 }}" == "the pieces don't match the original from byte 4"
 }
 
 fn one_and_two(_original: Str) -> List<Piece> { [:shown("one"), :hidden("two", :other)] }
