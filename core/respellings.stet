@@ -62,8 +62,11 @@ fn has_better(word: Letters, others: [Letters], candidate: Size, score: F64) -> 
     or neighbors.any(other => likeness(word, (other + others[candidate]).sorted()) > score)
 }
 
-// The share of the longer word's letters that the other has too.
+// The share of the longer word's letters that the other has too, or 0 if their sizes are far apart.
 fn likeness(a: [Char], b: [Char]) -> F64 {
+  // Otherwise one very long word would be read again for each short one.
+  if 2 * min(a.size, b.size) < max(a.size, b.size) { return 0.0 }
+
   var shared = 0, i = 0, j = 0
   while i < a.size and j < b.size {
     (x, y) = (a[i], b[j])

@@ -19,3 +19,9 @@ test "text is inserted next to every tag of a long line" {
   set_time_limit(120s)
   expect in_html("<b>,</b>".repeat(count), ",.".repeat(count)) == "<b>,</b>.".repeat(count)
 }
+
+test "one very long word is replaced by many short ones" {
+  set_time_limit(120s)
+  edited = "xyz ".repeat(5 * count)
+  expect in_html("ab".repeat(5 * count), edited) == edited
+}
