@@ -15,6 +15,13 @@ pub fn refusal_in_html(page: Str, edited: Str) -> Refusal {
   panic("the edit wasn't refused")
 }
 
+// Removes a few characters somewhere in the text, and types some others there.
+pub fn retyped(text: Str, at: u8, removed: u8, typed: Str) -> Text {
+  start = text.first_chars(Int(at) % (text.char_count() + 1))
+  rest = text[start.size..]
+  start + typed + rest[rest.first_chars(Int(removed) % 5).size..]
+}
+
 // Marks bold text with `**`, and italic text with `*`. A star that follows a space can only open.
 pub const stars = Format { split: split_stars, escape: escape_stars }
 

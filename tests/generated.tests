@@ -1,7 +1,7 @@
 // Generated pages and edits, checked against a plain reader that shares no code with the package.
 import cleancopy { Document, Update }
 import ../demo/simple_html
-import ./formats { quoted, updated }
+import ./formats { quoted, retyped, updated }
 
 // With so few parts, words repeat and edits often land on a tag or an escape.
 table Part      | source: Str | text: Str {
@@ -31,19 +31,16 @@ table Part      | source: Str | text: Str {
 
 type SafePart = Part where it is not (:space | :spaces | :end_paragraph)
 
-// Removes a few characters of the view, and types some text there.
 data Keystrokes { at: u8, removed: u8, typed: List<Part> }
 
 fn edited_by(view: Str, strokes: [Keystrokes]) -> Text {
-  var chars = view.char_list()
+  var text: Text = view
   for stroke in strokes {
-    at = Int(stroke.at) % (chars.size + 1)
-    end = min(at + Int(stroke.removed) % 5, chars.size)
-    typed = stroke.typed.first_items(3).flat_map(part => part.text.char_list())
-    chars = chars[..at] + typed + chars[end..]
+    typed = stroke.typed.first_items(3).map(part => part.text).join("")
+    text = retyped(text, stroke.at, stroke.removed, typed)
   }
 
-  chars.map(c => "{c}").join("")
+  text
 }
 
 // A page's text, and its tags other than `<br>`.
