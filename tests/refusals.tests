@@ -1,5 +1,5 @@
 // Edits that are refused because the updated original wouldn't read back as it should.
-import cleancopy { Format, Piece, Refusal }
+import cleancopy { Document, Format, Piece, Reason, Refusal, Span }
 import ../demo/simple_html
 import ./formats { in_html, refusal_in_html, span, stars, updated }
 
@@ -65,4 +65,81 @@ test "the change that's blamed is the one at fault, among many" {
 test "of two faulty changes, the first is blamed, with its own reason" {
   refusal = refusal_in_html("<p>a b c</p><p>d</p>", "a  b c d\n")
   expect refusal.reason == :changes_view and refusal.edited == span(2, 3)
+}
+
+// What happens to one word of a page. The last four can't be carried back.
+table Fate   | source: Str | text: Str | edited: Str | reason: Reason? {
+  kept       | "&#116;eh"  | "teh"     | "teh"       | none
+  respelled  | "&#116;eh"  | "teh"     | "the"       | none
+  lengthened | "<b>a</b>"  | "a"       | "aaaa"      | none
+  shortened  | "x&amp;y"   | "x&y"     | "xy"        | none
+  joined     | "</p>"      | "\n"      | ""          | :locked
+  tabbed     | "&#45;"     | "-"       | "\t"        | :cannot_escape
+  tagged     | "< i>"      | "< i>"    | "<i>"       | :changes_markup
+  spaced     | "&#45; "    | "- "      | "  "        | :changes_view
+}
+
+fn without_tabs(text: Str, before: Str) -> Text? {
+  if text.has('\t') { none } else { simple_html.format.escape(text, before) }
+}
+
+// Each word is between two that stay the same, so it's plain where each change is.
+test "among any changes, the first faulty one is blamed, in all three texts" (fates: List<Fate>) {
+  var page = "", view = "", edited = "", expected: Refusal? = none
+  for index, fate in fates {
+    page.add("<i>&#233;</i>{index}[")
+    view.add("é{index}[")
+    edited.add("é{index}[")
+    if expected is none and fate.reason is some(reason) {
+      // One byte of the view is changed, and only `tagged` has anything before it.
+      skipped = if fate is :tagged { 1 } else { 0 }
+      (page_at, view_at, edited_at) =
+        (page.size + skipped, view.size + skipped, edited.size + skipped)
+      expected = Refusal {
+        reason,
+        view: span(view_at, view_at + 1),
+        edited: span(edited_at, edited_at + 1 + fate.edited.size - fate.text.size),
+        original: span(page_at, page_at + 1 + fate.source.size - fate.text.size),
+      }
+    }
+
+    page.add("{fate.source}]z{index}\n  ")
+    view.add("{fate.text}]z{index} ")
+    edited.add("{fate.edited}]z{index} ")
+  }
+
+  document = Document(page, Format { ..simple_html.format, escape: without_tabs })
+  expect document.view() == view
+  _ = document.apply(edited) catch refusal {
+    expect refusal == expected
+    return
+  }
+
+  expect expected is none
+}
+
+fn is_balanced(text: Str) -> Bool { text.count("(") == text.count(")") }
+
+fn split_balanced(text: Str) -> List<Piece> {
+  if is_balanced(text) { [:shown(text)] } else { [] }
+}
+
+// A later bracket can make an earlier one good, so several changes may fit the rule.
+test "the change that's blamed fails after those before it, which work" (are_opening: List<Bool>) {
+  var original = "", edited = ""
+  for index, is_opening in are_opening {
+    original.add("w{index}-")
+    edited.add(if is_opening { "w{index}(" } else { "w{index})" })
+  }
+
+  format = Format { split: split_balanced, escape: unescaped }
+  _ = Document(original, format).apply(edited) catch Refusal(refusal) {
+    expect refusal.reason == :unreadable and refusal.edited.size() == 1
+    expect refusal.view == refusal.edited and refusal.original == refusal.edited
+    expect is_balanced(edited[..refusal.edited.start])
+    expect not is_balanced(edited[..refusal.edited.end])
+    return
+  }
+
+  expect is_balanced(edited)
 }
