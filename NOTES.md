@@ -4,6 +4,7 @@
 - **What does "viewing the updated original" mean, if the caller made the pieces?** Updating the old pieces would miss an edit that turns `a < b` into a tag. So the caller gives a function that makes the pieces, and the updated original is read again with it.
 - **May an edit add hidden pieces?** The spec only forbids dropping and reordering them. A new tag could unpair the others, so adding one is refused too. That means that an edit can't add a paragraph.
 - **Is a fourth kind of piece acceptable?** The spec has three. `</p>` has to show as a line break, or words run together, but as a decoded piece it could be deleted. So there's also `:locked`, which shows text and is kept as a hidden piece is.
+- **May an edit be refused though the format could hold it?** The spec allows any edit to be refused with its location. That happens when a locked piece is taken to have moved, as when `x $ y`, with `$` shown as `Ann`, is edited to `y Ann x`. Accepting it would mean guessing which `Ann` is the placeholder, and leaving the tags of `x` and `y` on each other's words, so it's still refused. README.md lists the known cases.
 
 ## Rules that must always hold
 1. When I view my updated document, I see exactly the text that I sent back.

@@ -87,6 +87,16 @@ One bad change refuses the whole edit. The `Refusal` has that change's span in t
 | `:changes_markup` | `a < b >` lost a space, and now has a new tag. |
 | `:changes_view` | Two spaces were typed, and the format shows them as one. |
 
+An edit can be refused as `:locked` even though the format could hold it, since the comparison may take the locked text to have changed or moved. With `$` locked and shown as `Ann`, and `%` as `|`, these are all refused:
+
+| Original | Edited view | Why |
+|-|-|-|
+| `x $ y` | `y Ann x` | Words have crossed it. |
+| `x % y z` | `x and \| z` | Words came and went on each side of it, and it shows no word to match. |
+| `x$y` | `abcAnndef` | It's in the middle of a word that's mostly rewritten. |
+
+Each of these works if it's made in two steps, one on each side of the locked piece.
+
 A 10 MB page with 200,000 fixes takes about 1.5 seconds and 500 MB. Refusing it takes about 10 seconds, since the page is read again at each step of the search for the bad change.
 
 ## What's proved
@@ -106,5 +116,6 @@ The proofs take your `split` as the truth about the format. Here they're checked
 
 - That the edits are small, and leave the escapes and spacing of unchanged words alone.
 - Which side of a tag new text goes on. Where text repeats or is rewritten, what changed is a guess, and a wrong guess can leave a tag on other words.
-- That an edit which the format can hold isn't refused, and that a refusal points to the right change.
+- That a good edit isn't refused. That's tested for any edit where there are no locked pieces. Around those it's only tested for respelling words, for rewriting the cells of a column, and for adding and deleting words beside a placeholder that shows as a word. Others [may be refused](#refusals).
+- That a refusal points to the right change.
 - That nothing panics.

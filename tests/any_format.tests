@@ -1,7 +1,7 @@
 // Generated formats. Each gives its own meaning to a few signs, which may be any kind of piece,
 // anywhere in a line, and may have a piece with no bytes after them.
 import cleancopy { Document, Format, Piece, Refusal, Role, Span, Update }
-import ./formats { retyped, span }
+import ./formats { retyped, span, updated }
 
 table Shows  | text: Str {
   nothing    | ""
@@ -9,6 +9,7 @@ table Shows  | text: Str {
   person     | "Ann"
   phrase     | "a cat a"
   dots       | "..."
+  bar        | "|"
   space      | " "
   line_break | "\n"
   accent     | "\u{301}"
@@ -180,4 +181,69 @@ test "in any format, that holds for a view that's replaced by any other" (
   others: List<Part>,
 ) {
   expect_carried_or_located(joined(parts).replace("\n?", "\n."), signs, joined(others))
+}
+
+// What happens to one word, which may have a sign after it.
+type Fate = kept | respelled | extended | followed | deleted
+type SignPart = Part where it is :dollar | :percent | :section
+data Word { fate: Fate, sign: SignPart? }
+
+// The whole answer is known, since the signs are in the expected original just as they were.
+fn expect_only_words_fixed(signs: Signs, words: [Word]) {
+  var original = "", expected = ""
+  for index, word in words {
+    fixed = match word.fate {
+      :kept => "w{index}teh "
+      :respelled => "w{index}the "
+      :extended => "w{index}tehs "
+      :followed => "w{index}teh and "
+      :deleted => ""
+    }
+
+    sign = if word.sign is some(part) { "{part.text} " } else { "" }
+    original.add("w{index}teh {sign}")
+    expected.add(fixed + sign)
+  }
+
+  edited = view_of(placed(expected, signs))
+  expect Document(original, signs.format()).apply(edited).text == expected
+}
+
+type Respelling = Word where it.fate is :kept | :respelled | :extended
+
+test "in any format, respelling words is never refused, and changes nothing else" (
+  signs: Signs,
+  words: List<Respelling>,
+) {
+  expect_only_words_fixed(signs, words)
+}
+
+test "words can come and go around placeholders that show as words" (words: List<Word>) {
+  signs = Signs {
+    dollar: Sign { meaning: :locked(:person), then: none },
+    percent: Sign { meaning: :locked(:phrase), then: none },
+    section: Sign { meaning: :shown, then: :locked(:letter) },
+  }
+
+  expect_only_words_fixed(signs, words)
+}
+
+// README.md lists these. If the comparison learns to accept them, change that too.
+test "some edits on both sides of a locked piece are refused, but work one side at a time" {
+  signs = Signs {
+    dollar: Sign { meaning: :locked(:person), then: none },
+    percent: Sign { meaning: :locked(:bar), then: none },
+    section: Sign { meaning: :shown, then: none },
+  }
+
+  (original, halfway, wanted) = each(
+    ("x $ y", "y $ y", "y $ x"),
+    ("x % y z", "x and % y z", "x and % z"),
+    ("x$y", "abc$y", "abc$def"),
+  )
+
+  edited = view_of(placed(wanted, signs))
+  expect updated(original, signs.format(), edited) fails Refusal { reason: :locked, .. }
+  expect updated(original, signs.format(), view_of(placed(halfway, signs))) == halfway
+  expect updated(halfway, signs.format(), edited) == wanted
 }
