@@ -4,7 +4,7 @@
 pub module
 
 import ./core/carry
-import ./core/changes { Change }
+import ./core/changes { Change, Views }
 import ./core/compare
 import ./core/edits
 import ./core/layout { Layout }
@@ -78,7 +78,8 @@ pub fn Document.apply(self, edited: Str) -> Update fails Refusal {
 
   if edited == @view() { return Update { text: @layout.original, edits: [] } }
 
-  found = carry.widened(@layout, compare.find_changes(@layout, edited))
+  views = Views { before: @view(), after: edited }
+  found = carry.widened(@layout, views, compare.find_changes(@layout, edited))
   @attempt(found, edited) catch reason { fail @refusal(found, edited, reason) }
 }
 

@@ -5,8 +5,8 @@ import ./layout { Layout }
 import ./sides
 
 // Widens the changes to whole decoded pieces, since half of an escape can't be rewritten, and joins
-// those that then overlap.
-pub fn widened(layout: Layout, changes: [Change]) -> List<Change> {
+// those that then overlap. Changes inside one piece can cancel out, and then it's left alone.
+pub fn widened(layout: Layout, views: Views, changes: [Change]) -> List<Change> {
   var joined = List<Change>()
   for change in changes {
     if joined.last() is some(last) and must_join(layout, last, change) {
@@ -16,11 +16,13 @@ pub fn widened(layout: Layout, changes: [Change]) -> List<Change> {
     }
   }
 
-  joined.map(change => {
-    before = layout.widened(change.before)
-    after = change.after.inset(before.start - change.before.start, change.before.end - before.end)
-    Change { before, after }
-  })
+  joined.map(change => whole_pieces(layout, change)).filter(change => views.differ_in(change))
+}
+
+fn whole_pieces(layout: Layout, change: Change) -> Change {
+  before = layout.widened(change.before)
+  after = change.after.inset(before.start - change.before.start, change.before.end - before.end)
+  Change { before, after }
 }
 
 // Two insertions at one point are joined too, or they could be put on the wrong sides of each

@@ -1,7 +1,7 @@
 // Carrying a change back, around hidden pieces and through decoded ones.
 import cleancopy { Document, Edit, Format, Piece, Refusal, Span }
 import ../demo/simple_html
-import ./formats { in_html, quoted, span, updated }
+import ./formats { in_html, quoted, span, unescaped, updated }
 
 test in_html {
   "", ""                                      => ""
@@ -22,6 +22,17 @@ test "changing part of a decoded piece rewrites the rest of it" {
   expect updated(`"wait\e"`, quoted, "wait..") == `"wait.."`
   expect updated(`"a\eb"`, quoted, "a.-.-.b") == `"a.-.-.b"`
   expect updated(`"\e\e"`, quoted, "....-..") == `"\e.-.."`
+}
+
+fn split_indents(text: Str) -> List<Piece> {
+  (before, after) = text.cut('>')
+  rest = after else return [:shown(text)]
+  [:shown(before), :decoded(">", "\n  ."), :shown(rest)]
+}
+
+test "a decoded piece is kept if the changes that were found inside it cancel out" {
+  format = Format { split: split_indents, escape: unescaped }
+  expect updated(" b> b", format, "\n  .b") == ">b"
 }
 
 test "the edits are small, and count bytes of the original" {

@@ -22,6 +22,8 @@ pub fn retyped(text: Str, at: u8, removed: u8, typed: Str) -> Text {
   start + typed + rest[rest.first_chars(Int(removed) % 5).size..]
 }
 
+pub fn unescaped(text: Str, _before: Str) -> Text? { text }
+
 // Marks bold text with `**`, and italic text with `*`. A star that follows a space can only open.
 pub const stars = Format { split: split_stars, escape: escape_stars }
 

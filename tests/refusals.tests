@@ -1,7 +1,7 @@
 // Edits that are refused because the updated original wouldn't read back as it should.
 import cleancopy { Document, Format, Piece, Reason, Refusal, Span }
 import ../demo/simple_html
-import ./formats { in_html, refusal_in_html, span, stars, updated }
+import ./formats { in_html, refusal_in_html, span, stars, unescaped, updated }
 
 test "a deletion can't make a tag out of text" {
   expect in_html("a < b > c", "a <b > c") fails Refusal { reason: :changes_markup, .. }
@@ -20,7 +20,6 @@ test "a deletion can't fuse a pair of marks into another one" {
   expect updated("a *b* c", stars, "a  c") fails Refusal { reason: :changes_markup, .. }
 }
 
-fn unescaped(text: Str, _before: Str) -> Text? { text }
 fn in_bold(text: Str, _before: Str) -> Text? { "<b>{text}" }
 
 test "a faulty escape function can't add markup" {
