@@ -1,4 +1,7 @@
 // Matches up the items that two lists have in common.
+
+must only panic explicitly
+
 import diff
 
 // An item's index in the first list and in the second.
@@ -13,19 +16,24 @@ const run_size = 8
 // Returns the pairs in order. What the lists start and end with is always matched, which `diff`
 // doesn't promise. Otherwise the space after a rewritten phrase could match one inside it.
 pub fn pairs(before: [Str], after: [Str]) -> List<Pair> {
-  (head, tail) = shared_ends(before, after)
-  var found = List<Pair>()
-  for i in 0..head { found.push((i, i)) }
-  for (i, j) in best_pairs(before[head..before.size - tail], after[head..after.size - tail]) {
-    found.push((head + i, head + j))
-  }
+  claim are_matches(result, before, after)
 
-  for back in reverse 0..tail { found.push((before.size - 1 - back, after.size - 1 - back)) }
+  (head, tail) = shared_ends(before, after)
+  var found: List<Pair> = List.filled_by(head, i => (i, i))
+  middle = best_pairs(before[head..before.size - tail], after[head..after.size - tail])
+  found.append(middle.map(((i, j)) => (head + i, head + j)))
+  found.append(List.filled_by(tail, i => (before.size - tail + i, after.size - tail + i)))
   found
 }
 
 // How many items the lists have in common at their start, and how many of the rest at their end.
 pub fn shared_ends(before: [Str], after: [Str]) -> (Size, Size) {
+  claim result.0 + result.1 <= min(before.size, after.size)
+  claim every i in 0..result.0 { before[i] == after[i] }
+  claim every i in before.size - result.1..before.size {
+    before[i] == after[i + after.size - before.size]
+  }
+
   shorter = min(before.size, after.size)
   var head = 0, tail = 0
   while head < shorter and before[head] == after[head] { head += 1 }
@@ -40,16 +48,25 @@ pub fn shared_ends(before: [Str], after: [Str]) -> (Size, Size) {
 // finds its place again after a long deletion, and all the markup after that would be misplaced.
 // Runs of items are far likelier to be unique, so those get a try too.
 fn best_pairs(before: [Str], after: [Str]) -> List<Pair> {
+  claim are_matches(result, before, after)
+
   by_item = diff_pairs(before, after)
   if before.size + after.size - 2 * by_item.size <= exact_limit { return by_item }
 
   var by_run = List<Pair>(), before_at = 0, after_at = 0
-  for (before_end, after_end) in diff_pairs(runs(before), runs(after))
-      + [(before.size, after.size)] {
-    for (i, j) in diff_pairs(before[before_at..before_end], after[after_at..after_end]) {
-      by_run.push((before_at + i, after_at + j))
+  ends = diff_pairs(runs(before), runs(after)) + [(before.size, after.size)]
+  for index, (before_end, after_end) in ends {
+    invariant if index == 0 {
+      before_at == 0 and after_at == 0
+    } else {
+      before_at == ends[index - 1].0 + 1 and after_at == ends[index - 1].1 + 1
     }
 
+    invariant are_matches(by_run, before, after)
+    invariant every pair in by_run { pair.0 < before_at and pair.1 < after_at }
+
+    between = diff_pairs(before[before_at..before_end], after[after_at..after_end])
+    by_run.append(between.map(((i, j)) => (before_at + i, after_at + j)))
     if before_end < before.size { by_run.push((before_end, after_end)) }
     before_at = before_end + 1
     after_at = after_end + 1
@@ -64,6 +81,35 @@ fn runs(items: [Str]) -> List<[Str]> {
 }
 
 fn diff_pairs<T: Key>(before: [T], after: [T]) -> List<Pair> {
+  claim are_matches(result, before, after)
+
   if before.is_empty() or after.is_empty() { return [] }
-  diff.items(before, after).filter_map(step => if step is :same(i, j) { (i, j) } else { none })
+
+  var found = List<Pair>()
+  for step in diff.items(before, after) {
+    invariant are_matches(found, before, after)
+
+    :same(i, j) = step else continue
+
+    // The library doesn't prove this.
+    is_next = found.last() is not some(last) or (last.0 < i and last.1 < j)
+    if not (is_next and i < before.size and j < after.size and before[i] == after[j]) {
+      panic("diff.items matches equal items, in order")
+    }
+
+    found.push((i, j))
+  }
+
+  found
+}
+
+// Whether the pairs are of items of both lists, and in the order of both.
+pub spec fn are_in_order(pairs: [Pair], before_size: Int, after_size: Int) -> Bool {
+  (every pair in pairs { pair.0 < before_size and pair.1 < after_size })
+    and every k in 1..pairs.size { pairs[k - 1].0 < pairs[k].0 and pairs[k - 1].1 < pairs[k].1 }
+}
+
+pub spec fn are_matches<T: Exact>(pairs: [Pair], before: [T], after: [T]) -> Bool {
+  are_in_order(pairs, before.size, after.size)
+    and every pair in pairs { before[pair.0] == after[pair.1] }
 }

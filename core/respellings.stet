@@ -1,5 +1,8 @@
 // Guesses which of some changed words became which, so that a word that's fixed keeps its markup
 // even if words are added or deleted next to it.
+
+must only panic explicitly
+
 import unicode
 import ./matching { Pair }
 
@@ -15,10 +18,17 @@ type Letters = List<Char>
 
 // Returns the pairs of words that are alike, in order.
 pub fn pairs(removed: [Str], added: [Str]) -> List<Pair> {
+  claim matching.are_in_order(result, removed.size, added.size)
+
   before = removed.map(word => unicode.lower(word).char_list().sorted())
   after = added.map(word => unicode.lower(word).char_list().sorted())
   var found = List<Pair>(), i = 0, j = 0
   while i < before.size and j < after.size {
+    invariant 0 <= i
+      and 0 <= j
+      and matching.are_in_order(found, min(i, before.size), min(j, after.size))
+    decreases before.size - i + after.size - j
+
     if nearest_pair(before, after, i, j) is some(pair) {
       found.push(pair)
       i = pair.0 + 1
@@ -36,6 +46,8 @@ pub fn pairs(removed: [Str], added: [Str]) -> List<Pair> {
 }
 
 fn nearest_pair(before: [Letters], after: [Letters], from_i: Size, from_j: Size) -> Pair? {
+  claim if result is some((i, j)) { from_i <= i < before.size and from_j <= j < after.size }
+
   for distance in 0..reach {
     for i in from_i..min(from_i + distance + 1, before.size) {
       j = from_j + distance - (i - from_i)
@@ -56,6 +68,8 @@ fn nearest_pair(before: [Letters], after: [Letters], from_i: Size, from_j: Size)
 // Whether a word is more like one that comes soon after its candidate, or like the candidate and a
 // neighbor together, as "alot" is like "a lot".
 fn has_better(word: Letters, others: [Letters], candidate: Size, score: F64) -> Bool {
+  require candidate < others.size
+
   later = others[candidate + 1..].first_items(reach)
   neighbors = others[..candidate].last_items(1) + later.first_items(1)
   later.any(other => likeness(word, other) > score)

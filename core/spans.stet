@@ -6,8 +6,12 @@ pub data Span { start: Size, end: Size } where start <= end
 pub fn Span.size(self) -> Size { @end - @start }
 pub fn Span.is_empty(self) -> Bool { @start == @end }
 
+// Whether the span is inside the text, and cuts no character in two.
+pub fn Span.fits(self, text: Str) -> Bool { text.is_boundary(@start) and text.is_boundary(@end) }
+
 pub fn Span.text_in(self, text: Str) -> Str {
   from text
+  require @fits(text)
 
   text[@start..@end]
 }

@@ -1,4 +1,7 @@
 // Words, spaces and the rest, as a reader would tell them apart.
+
+must only panic explicitly
+
 import unicode
 import ./spans { Span }
 
@@ -35,8 +38,12 @@ fn is_mark(c: Char) -> Bool {
 
 // The size of the word that the text starts with, or 0 if it doesn't start with one.
 pub fn first_word_size(text: Str) -> Size {
+  claim text.is_boundary(result)
+
   var size = 0
   for grapheme in unicode.graphemes(text) {
+    invariant text.is_boundary(size) and _rest.rest == text.bytes[size..]
+
     if first_class(grapheme) != :word { break }
     size += grapheme.size
   }
@@ -45,6 +52,8 @@ pub fn first_word_size(text: Str) -> Size {
 }
 
 pub fn last_word_size(text: Str) -> Size {
+  claim text.is_boundary(text.size - result)
+
   var start = text.size
   while last_class(text[..start]) == :word { start = unicode.grapheme_start(text, start - 1) }
   text.size - start
@@ -59,8 +68,18 @@ pub type Unit = word | token | grapheme
 
 // Where each unit is, within a span of the text.
 pub fn units(text: Str, within: Span, unit: Unit) -> List<Span> {
+  require within.fits(text)
+  claim are_in_order(result, text, within.start, within.end)
+  claim unit is :word or leave_no_gap(result, within.start, within.end)
+
   var found = List<Span>(), at = within.start, is_in_word = false
   for grapheme in unicode.graphemes(within.text_in(text)) {
+    invariant within.start <= at <= within.end and text.is_boundary(at)
+    invariant _rest.rest == text.bytes[at..within.end]
+    invariant are_in_order(found, text, within.start, at)
+    invariant unit is :word or leave_no_gap(found, within.start, at)
+    invariant not is_in_word or found.size > 0
+
     class = first_class(grapheme)
     span = Span { start: at, end: at + grapheme.size }
     if is_in_word and class == :word and unit is not :grapheme {
@@ -73,11 +92,31 @@ pub fn units(text: Str, within: Span, unit: Unit) -> List<Span> {
     is_in_word = class == :word
   }
 
+  // The library's claims leave this out.
+  if at < within.end { panic("unicode.graphemes covers the whole text") }
   found
+}
+
+// Whether the spans are of the text from start to end, in order, and none is empty.
+pub spec fn are_in_order(spans: [Span], text: Str, start: Int, end: Int) -> Bool {
+  (every span in spans { span.fits(text) and start <= span.start < span.end <= end })
+    and (every j in 0..spans.size {
+      every i in 0..j { spans[i].end <= spans[j].start }
+    })
+}
+
+pub spec fn leave_no_gap(spans: [Span], start: Int, end: Int) -> Bool {
+  if spans.size == 0 { return start == end }
+
+  spans[0].start == start
+    and spans[spans.size - 1].end == end
+    and every i in 1..spans.size { spans[i - 1].end == spans[i].start }
 }
 
 // Whether a span starts and ends between two tokens.
 pub fn are_whole(text: Str, span: Span) -> Bool {
+  claim if result { span.fits(text) }
+
   is_token_edge(text, span.start) and is_token_edge(text, span.end)
 }
 
