@@ -79,7 +79,7 @@ pub fn Document.apply(self, edited: Str) -> Update fails Refusal {
   if edited == @view() { return Update { text: @layout.original, edits: [] } }
 
   views = Views { before: @view(), after: edited }
-  found = carry.widened(@layout, views, compare.find_changes(@layout, edited))
+  found = carry.widened(@layout, views, compare.find_changes(@layout, views))
   @attempt(found, edited) catch reason { fail @refusal(found, edited, reason) }
 }
 

@@ -1,5 +1,9 @@
 // The differences between a view and its edited version.
-import unicode
+
+part proofs/changes
+
+must only panic explicitly
+
 import ./matching
 import ./respellings
 import ./spans { Span }
@@ -11,6 +15,11 @@ pub data Change { before: Span, after: Span }
 // The two texts that are being compared.
 pub data Views { before: Str, after: Str }
 
+// Whether the change's spans are inside their texts, and cut no character in two.
+pub fn Views.has(self, change: Change) -> Bool {
+  change.before.fits(@before) and change.after.fits(@after)
+}
+
 // A change that replaces all of the view.
 pub fn Views.whole(self) -> Change {
   Change {
@@ -21,14 +30,30 @@ pub fn Views.whole(self) -> Change {
 
 // Splits a change into smaller ones, around the units that its two sides have in common.
 pub fn Views.split(self, change: Change, unit: Unit) -> List<Change> {
+  require @has(change)
+  claim @differ_by(result, change.start(), change.end())
+
   if change.is_one_sided() { return [change] }
 
   removed = tokens.units(@before, change.before, unit)
   added = tokens.units(@after, change.after, unit)
+  pairs = matching.pairs(texts(@before, removed), texts(@after, added))
   var found = List<Change>(), rest = change
-  for (i, j) in matching.pairs(texts(@before, removed), texts(@after, added)) {
+  for index, (i, j) in pairs {
+    invariant @has(rest) and rest.end() == change.end()
+    invariant if index == 0 {
+      rest == change
+    } else {
+      rest.before.start == removed[pairs[index - 1].0].end
+        and rest.after.start == added[pairs[index - 1].1].end
+    }
+
+    invariant @differ_by(found, change.start(), rest.start())
+
     same = Change { before: removed[i], after: added[j] }
+    proof differ_by_push(self, found, change.start(), rest.up_to(same))
     if @differ_in(rest.up_to(same)) { found.push(rest.up_to(same)) }
+    proof differ_by_skip(self, found, change.start(), same.start(), same.end())
     rest = rest.past(same)
   }
 
@@ -38,52 +63,104 @@ pub fn Views.split(self, change: Change, unit: Unit) -> List<Change> {
 
 // Words are matched first, or a few spaces that happen to line up would outweigh one.
 pub fn Views.split_by_words(self, change: Change) -> List<Change> {
-  @split(change, :word).flat_map(part => @split_by_tokens(part))
+  require @has(change)
+  claim @differ_by(result, change.start(), change.end())
+
+  @each_by_tokens(@split(change, :word), change)
+}
+
+// Splits each of a change's parts by its tokens.
+pub fn Views.each_by_tokens(self, parts: [Change], _whole: Change) -> List<Change> {
+  proved require @differ_by(parts, _whole.start(), _whole.end())
+  claim @differ_by(result, _whole.start(), _whole.end())
+
+  var found = List<Change>()
+  for index, part in parts {
+    smaller = @split_by_tokens(part)
+    proof differ_by_parts(self, parts, index, found, smaller, _whole.start(), _whole.end())
+    found.append(smaller)
+  }
+
+  found
 }
 
 // Gives each respelled word a change of its own, and splits what's between them by its tokens.
-pub fn Views.split_by_tokens(self, change: Change) -> List<Change> {
+fn Views.split_by_tokens(self, change: Change) -> List<Change> {
+  require @has(change)
+  claim @differ_by(result, change.start(), change.end())
+
   if change.is_one_sided() { return [change] }
 
   removed = tokens.units(@before, change.before, :word)
   added = tokens.units(@after, change.after, :word)
+  pairs = respellings.pairs(texts(@before, removed), texts(@after, added))
   var parts = List<Change>(), rest = change
-  for (i, j) in respellings.pairs(texts(@before, removed), texts(@after, added)) {
+  for (i, j) in pairs {
+    invariant @has(rest) and rest.end() == change.end()
+    invariant @differ_by(parts, change.start(), rest.start())
+
     word = Change { before: removed[i], after: added[j] }
     parts.extend([rest.up_to(word), word])
     rest = rest.past(word)
   }
 
   parts.push(rest)
-  parts.filter(part => @differ_in(part)).flat_map(part => @split(part, :token))
+  var found = List<Change>()
+  for index, part in parts {
+    invariant @differ_by(found, change.start(), next_start(parts, index, change.end()))
+
+    smaller = if @differ_in(part) { @split(part, :token) } else { [] }
+    proof differ_by_parts(self, parts, index, found, smaller, change.start(), change.end())
+    found.append(smaller)
+  }
+
+  found
 }
 
 fn texts(text: Str, spans: [Span]) -> List<Str> {
   from text
+  proved require every span in spans { span.fits(text) }
 
   spans.map(span => span.text_in(text))
 }
 
 pub fn Views.differ_in(self, change: Change) -> Bool {
+  require @has(change)
+  claim result == not @agree(change.start(), change.end())
+
   change.before.text_in(@before) != change.after.text_in(@after)
 }
 
 // Leaves out what the two sides of a change start and end with, in whole graphemes.
 pub fn Views.trimmed(self, change: Change) -> Change {
+  require @has(change)
+  claim @differ_by([result], change.start(), change.end())
+
   if change.is_one_sided() { return change }
 
-  removed = unicode.graphemes(change.before.text_in(@before)).list()
-  added = unicode.graphemes(change.after.text_in(@after)).list()
-  (head_count, tail_count) = matching.shared_ends(removed, added)
-  head = removed.first_items(head_count).sum(grapheme => grapheme.size)
-  tail = removed.last_items(tail_count).sum(grapheme => grapheme.size)
-  Change { before: change.before.inset(head, tail), after: change.after.inset(head, tail) }
+  removed = tokens.units(@before, change.before, :grapheme)
+  added = tokens.units(@after, change.after, :grapheme)
+  (head, tail) = matching.shared_ends(texts(@before, removed), texts(@after, added))
+  var rest = change
+  for i in 0..head {
+    rest = rest.past(Change { before: removed[i], after: added[i] })
+  }
+
+  for back in 1..tail + 1 {
+    rest =
+      rest.up_to(Change { before: removed[removed.size - back], after: added[added.size - back] })
+  }
+
+  rest
 }
 
 // Whether the change only inserts, or only deletes.
 pub fn Change.is_one_sided(self) -> Bool { @before.is_empty() or @after.is_empty() }
 
 pub fn Change.shifted(self, distance: Int) -> Change {
+  proved require distance + min(@before.start, @after.start) >= 0
+  proved require distance + max(@before.end, @after.end) <= Size.max_items()
+
   Change { before: @before.inset(distance, -distance), after: @after.inset(distance, -distance) }
 }
 
@@ -99,4 +176,25 @@ fn Change.up_to(self, inner: Change) -> Change {
 
 fn Change.past(self, inner: Change) -> Change {
   Change { before: @before.past(inner.before), after: @after.past(inner.after) }
+}
+
+// An offset of the view, and one of the edited view.
+pub spec data Point { before: Int, after: Int }
+
+pub spec fn Change.start(self) -> Point { Point { before: @before.start, after: @after.start } }
+pub spec fn Change.end(self) -> Point { Point { before: @before.end, after: @after.end } }
+
+// Whether the two texts are the same from one point to a later one.
+pub spec fn Views.agree(self, start: Point, end: Point) -> Bool {
+  spans.are_same(@before, start.before, end.before, @after, start.after, end.after)
+}
+
+// Whether the changes are in order between two points, and the texts are the same around them.
+pub spec fn Views.differ_by(self, changes: [Change], start: Point, end: Point) -> Bool {
+  if changes.size == 0 { return @agree(start, end) }
+
+  (every change in changes { @has(change) })
+    and @agree(start, changes[0].start())
+    and (every i in 1..changes.size { @agree(changes[i - 1].end(), changes[i].start()) })
+    and @agree(changes[changes.size - 1].end(), end)
 }

@@ -1,33 +1,64 @@
 // Finds the changes that were made to a view. There are often many ways to explain an edit, and
 // this looks for the one that leaves the markup with the text that it belongs to.
-import ./changes { Change, Views }
+
+must only panic explicitly
+
+import ./changes { Change, Views, differ_by_parts, next_start, differ_by_sizes }
 import ./layout { Layout }
 import ./lines
 import ./sliding
 import ./tokens
 
 // Returns the changes in order. Between them, the view and the edited view are the same.
-pub fn find_changes(layout: Layout, edited: Str) -> List<Change> {
-  views = Views { before: layout.view, after: edited }
-  by_word = sliding.joined(views, views.split_by_words(views.whole()))
+pub fn find_changes(layout: Layout, views: Views) -> List<Change> {
+  spec start = views.whole().start()
+  spec end = views.whole().end()
+  claim views.differ_by(result, start, end)
+
+  by_word = sliding.split_and_joined(views, views.whole())
   var found = lines.kept_apart(layout, views, by_word)
   sliding.settle(layout, views, edit found)
-  found.flat_map(change => refined(layout, views, change))
+
+  var narrowed = List<Change>()
+  for index, change in found {
+    invariant views.differ_by(narrowed, start, next_start(found, index, end))
+
+    parts = refined(layout, views, change)
+    proof differ_by_parts(views, found, index, narrowed, parts, start, end)
+    narrowed.append(parts)
+  }
+
+  narrowed
 }
 
 // Narrows a change to the letters that differ, so that the tags and escapes among the others stay
 // where they are.
 fn refined(layout: Layout, views: Views, change: Change) -> List<Change> {
+  require views.has(change)
+  claim views.differ_by(result, change.start(), change.end())
+
   trimmed = views.trimmed(change)
   if change.is_one_sided() or layout.disturbed_by(change.before).is_empty() { return [trimmed] }
 
   parts = token_for_token(views, change) else [change]
-  parts.filter(part => views.differ_in(part)).flat_map(part => by_letter(views, part))
+  var found = List<Change>()
+  for index, part in parts {
+    invariant views.differ_by(found, change.start(), next_start(parts, index, change.end()))
+
+    letters = if views.differ_in(part) { by_letter(views, part) } else { [] }
+    proof differ_by_parts(views, parts, index, found, letters, change.start(), change.end())
+    found.append(letters)
+  }
+
+  found
 }
 
 // If the two sides have tokens of the same classes in the same order, as `"teh"` and `“the”` do,
 // pairs each token with its counterpart.
 fn token_for_token(views: Views, change: Change) -> List<Change>? {
+  require views.has(change)
+  claim if result is some(parts) { views.differ_by(parts, change.start(), change.end()) }
+
   removed = tokens.units(views.before, change.before, :token)
   added = tokens.units(views.after, change.after, :token)
   removed_classes = removed.map(span => tokens.first_class(span.text_in(views.before)))
@@ -40,7 +71,11 @@ fn token_for_token(views: Views, change: Change) -> List<Change>? {
 // Unrelated phrases share letters by chance, and keeping those would leave tags in the middle of
 // words. So letters are only matched up if most of them survive.
 fn by_letter(views: Views, change: Change) -> List<Change> {
+  require views.has(change)
+  claim views.differ_by(result, change.start(), change.end())
+
   narrow = views.split(change, :grapheme)
+  proof differ_by_sizes(views, narrow, change.start(), change.end())
   kept = change.before.size() - narrow.sum(part => part.before.size())
   if 2 * kept > max(change.before.size(), change.after.size()) { return narrow }
 

@@ -1,13 +1,26 @@
 // When neighboring paragraphs are rewritten, a word or a space of one can match another's by
 // chance. The changes would then move the line break between them, which would get the edit refused
 // or carry text out of its block. This compares such lines one for one instead.
-import ./changes { Change, Views }
+
+part proofs/lines
+
+must only panic explicitly
+
+import ./changes {
+  Change, Point, Views, next_start, differ_by_slice, differ_by_join, differ_by_skip,
+  differ_by_sizes,
+}
 import ./layout { Layout }
 import ./sliding
 import ./spans { Span }
 import ./tokens
 
 pub fn kept_apart(layout: Layout, views: Views, changes: [Change]) -> List<Change> {
+  spec first = views.whole().start()
+  spec last = views.whole().end()
+  proved require views.differ_by(changes, first, last)
+  claim views.differ_by(result, first, last)
+
   has_same_lines = views.before.count("\n") == views.after.count("\n")
   var done = List<Change>(), start = 0, surplus = 0
 
@@ -15,42 +28,88 @@ pub fn kept_apart(layout: Layout, views: Views, changes: [Change]) -> List<Chang
   // If lines were really added or removed, there may be no such change, so an untouched line ends
   // it.
   for index, change in changes {
+    invariant 0 <= start <= index and views.differ_by(done, first, next_start(changes, start, last))
+    invariant surplus
+      == surplus_at(views, next_start(changes, index, last))
+        - surplus_at(views, next_start(changes, start, last))
+
     if not has_same_lines and start < index and has_whole_line(views, changes[index - 1], change) {
+      proof differ_by_slice(views, changes, first, last, start, index)
+      proof differ_by_join(
+        views,
+        done,
+        changes[start..index],
+        first,
+        changes[start].start(),
+        change.start(),
+      )
       done.extend(changes[start..index])
       start = index
       surplus = 0
     }
 
-    surplus += change.after.text_in(views.after).count("\n")
-    surplus -= change.before.text_in(views.before).count("\n")
+    spec next = next_start(changes, index + 1, last)
+    proof surplus_grows(views, change.start(), change.end())
+    proof surplus_grows(views, change.end(), next)
+    surplus += line_breaks(change.after.text_in(views.after))
+    surplus -= line_breaks(change.before.text_in(views.before))
     if surplus == 0 {
-      done.append(best_for_group(layout, views, changes[start..index + 1]))
+      proof differ_by_slice(views, changes, first, last, start, index + 1)
+      best = best_for_group(layout, views, changes[start..index + 1])
+      proof differ_by_join(views, done, best, first, changes[start].start(), change.end())
+      proof differ_by_skip(views, done + best, first, change.end(), next)
+      done.append(best)
       start = index + 1
     }
   }
 
+  proof differ_by_slice(views, changes, first, last, start, changes.size)
+  proof differ_by_join(views, done, changes[start..], first, next_start(changes, start, last), last)
   done.extend(changes[start..])
   done
 }
 
 // Whether there's an untouched line between two changes.
 fn has_whole_line(views: Views, first: Change, second: Change) -> Bool {
+  proved require views.has(first), views.has(second), first.before.end <= second.before.start
+
   views.before[first.before.end..second.before.start].count("\n") >= 2
 }
 
+fn line_breaks(text: [u8]) -> Size { text.count(byte => byte == '\n') }
+
 fn best_for_group(layout: Layout, views: Views, group: [Change]) -> List<Change> {
+  proved require group.size > 0
+  spec first = group[0].start()
+  spec last = group[group.size - 1].end()
+  proved require views.differ_by(group, first, last),
+    surplus_at(views, first) == surplus_at(views, last)
+  claim views.differ_by(result, first, last)
+
   joining = group.filter(change => change.before.text_in(views.before).has('\n'))
   if joining.is_empty() { return group }
 
+  proof differ_by_sizes(views, group, first, last)
+  proof surplus_grows(views, first, last)
   whole = group[0].through(group[group.size - 1])
   removed = line_spans(views.before, whole.before)
   added = line_spans(views.after, whole.after)
   var by_line = List<Change>()
   for i, line in removed {
+    invariant views.differ_by(
+      by_line,
+      first,
+      if i < removed.size {
+        Point { before: removed[i].start, after: added[i].start }
+      } else {
+        last
+      },
+    )
+
     change = Change { before: line, after: added[i] }
-    if views.differ_in(change) {
-      by_line.append(sliding.joined(views, views.split_by_words(change)))
-    }
+    parts = if views.differ_in(change) { sliding.split_and_joined(views, change) } else { [] }
+    proof differ_by_join(views, by_line, parts, first, change.start(), change.end())
+    by_line.append(parts)
   }
 
   // If this takes far more rewriting, the text really has moved from one line to another. That's
@@ -64,16 +123,40 @@ fn best_for_group(layout: Layout, views: Views, group: [Change]) -> List<Change>
 
 // The parts of a span between its line breaks.
 fn line_spans(text: Str, within: Span) -> List<Span> {
-  var spans = List<Span>(), start = within.start
-  for line in within.text_in(text).split('\n') {
-    spans.push(Span { start, end: start + line.size })
-    start += line.size + 1
+  require within.fits(text)
+  claim result.size == breaks_in(text, within.start, within.end) + 1
+  claim result[0].start == within.start and result[result.size - 1].end == within.end
+  claim every line in result { line.fits(text) }
+  claim every i in 1..result.size {
+    result[i].start == result[i - 1].end + 1 and text[result[i - 1].end] == '\n'
   }
 
-  spans
+  var lines = List<Span>(), start = within.start
+  for at in within.start..within.end {
+    if text[at] == '\n' {
+      lines.push(Span { start, end: at })
+      start = at + 1
+    }
+  }
+
+  lines.push(Span { start, end: within.end })
+  lines
 }
 
 fn words_rewritten(views: Views, changes: [Change]) -> Int {
-  removed = changes.sum(change => tokens.units(views.before, change.before, :word).size)
-  removed + changes.sum(change => tokens.units(views.after, change.after, :word).size)
+  proved require changes.size == 0
+    or views.differ_by(changes, changes[0].start(), changes[changes.size - 1].end())
+  claim 0 <= result <= views.before.size + views.after.size
+
+  var count = 0
+  for index, change in changes {
+    spec done = if index == 0 { Point { before: 0, after: 0 } } else { changes[index - 1].end() }
+
+    invariant 0 <= count <= done.before + done.after
+
+    count += tokens.units(views.before, change.before, :word).size
+    count += tokens.units(views.after, change.after, :word).size
+  }
+
+  count
 }

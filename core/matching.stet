@@ -55,14 +55,7 @@ fn best_pairs(before: [Str], after: [Str]) -> List<Pair> {
 
   var by_run = List<Pair>(), before_at = 0, after_at = 0
   ends = diff_pairs(runs(before), runs(after)) + [(before.size, after.size)]
-  for index, (before_end, after_end) in ends {
-    invariant if index == 0 {
-      before_at == 0 and after_at == 0
-    } else {
-      before_at == ends[index - 1].0 + 1 and after_at == ends[index - 1].1 + 1
-    }
-
-    invariant are_matches(by_run, before, after)
+  for (before_end, after_end) in ends {
     invariant every pair in by_run { pair.0 < before_at and pair.1 < after_at }
 
     between = diff_pairs(before[before_at..before_end], after[after_at..after_end])
@@ -87,8 +80,6 @@ fn diff_pairs<T: Key>(before: [T], after: [T]) -> List<Pair> {
 
   var found = List<Pair>()
   for step in diff.items(before, after) {
-    invariant are_matches(found, before, after)
-
     :same(i, j) = step else continue
 
     // The library doesn't prove this.

@@ -1,16 +1,30 @@
 // Where text repeats, a change can slide along it and still give the same result. To shorten
 // "a big dog", you can delete "big " or " big". This chooses among those positions.
-import ./changes { Change, Views }
+
+must only panic explicitly
+
+import ./changes { Change, Point, Views, next_start }
 import ./layout { Layout }
 import ./tokens
 
-// Joins each two changes that can slide until they meet. Without this, fixing "teh the" could be
-// taken for deleting the first word and adding a third, which would move the second one's markup.
-pub fn joined(views: Views, changes: [Change]) -> List<Change> {
+// Splits a change by its words, and joins each two parts that can slide until they meet. Without
+// that, fixing "teh the" could be taken for deleting the first word and adding a third, which would
+// move the second one's markup.
+pub fn split_and_joined(views: Views, whole: Change) -> List<Change> {
+  require views.has(whole)
+  claim views.differ_by(result, whole.start(), whole.end())
+
+  parts = views.split_by_words(whole)
   var done = List<Change>()
-  for change in changes {
+  for index, change in parts {
+    invariant views.differ_by(done, whole.start(), next_start(parts, index, whole.end()))
+
+    spec next = next_start(parts, index + 1, whole.end())
     var current = change
     while done.last() is some(previous) and meeting(views, previous, current) is some(both) {
+      invariant views.differ_by(done, whole.start(), current.start())
+      invariant views.has(current) and views.agree(current.end(), next)
+
       current = both
       _ = done.pop()
     }
@@ -19,11 +33,14 @@ pub fn joined(views: Views, changes: [Change]) -> List<Change> {
   }
 
   // Two changes that were joined may have tokens in common.
-  done.flat_map(change => views.split_by_tokens(change))
+  views.each_by_tokens(done, whole)
 }
 
 // The change that two make up, if one of them can slide over all the text between them.
 fn meeting(views: Views, first: Change, second: Change) -> Change? {
+  proved require views.has(first), views.has(second), views.agree(first.end(), second.start())
+  claim if result is some(both) { views.differ_by([both], first.start(), second.end()) }
+
   gap = second.before.start - first.before.end
   if can_slide(views, second, -gap) { return first.through(second.shifted(-gap)) }
   if can_slide(views, first, gap) { return first.shifted(gap).through(second) }
@@ -32,6 +49,20 @@ fn meeting(views: Views, first: Change, second: Change) -> Change? {
 
 // The text that it slides over must be unchanged, and it can't end up in the middle of a word.
 fn can_slide(views: Views, change: Change, distance: Int) -> Bool {
+  proved require views.has(change)
+  proved require distance + min(change.before.start, change.after.start) >= 0
+  proved require change.before.end + distance <= views.before.size
+    and change.after.end + distance <= views.after.size
+  claim if result {
+    moved = change.shifted(distance)
+    views.has(moved)
+      and if distance < 0 {
+        views.agree(moved.end(), change.end())
+      } else {
+        views.agree(change.start(), moved.start())
+      }
+  }
+
   moved = change.shifted(distance)
   (before_at, after_at) = if distance < 0 {
     (moved.before.end, moved.after.end)
@@ -49,7 +80,12 @@ fn has_whole_tokens(views: Views, change: Change) -> Bool {
 
 // Slides each insertion and deletion to where it disturbs the fewest pieces.
 pub fn settle(layout: Layout, views: Views, edit changes: List<Change>) {
+  proved require views.differ_by(changes, views.whole().start(), views.whole().end())
+  claim views.differ_by(changes, views.whole().start(), views.whole().end())
+
   for index in 0..changes.size {
+    invariant views.differ_by(changes, views.whole().start(), views.whole().end())
+
     if not changes[index].is_one_sided() { continue }
 
     low = if index == 0 { 0 } else { changes[index - 1].before.end }
@@ -59,6 +95,13 @@ pub fn settle(layout: Layout, views: Views, edit changes: List<Change>) {
 }
 
 fn best_position(layout: Layout, views: Views, change: Change, low: Size, high: Size) -> Change {
+  spec start = Point { before: low, after: low + change.after.start - change.before.start }
+  spec end = Point { before: high, after: high + change.after.end - change.before.end }
+  proved require views.has(change),
+    views.agree(start, change.start()),
+    views.agree(change.end(), end)
+  claim views.has(result), views.agree(start, result.start()), views.agree(result.end(), end)
+
   var best = change, best_cost = disturbance(layout, change), moved = change
   if best_cost == (0, 0) { return change }
 
@@ -68,6 +111,8 @@ fn best_position(layout: Layout, views: Views, change: Change, low: Size, high: 
   }
 
   loop {
+    invariant views.agree(start, moved.start()) and views.agree(moved.end(), end)
+
     cost = disturbance(layout, moved)
     if cost < best_cost and has_whole_tokens(views, moved) {
       best = moved

@@ -26,3 +26,18 @@ pub fn Span.through(self, last: Span) -> Span { Span { start: @start, end: last.
 // The parts of the span on each side of one that's inside it.
 pub fn Span.up_to(self, inner: Span) -> Span { Span { start: @start, end: inner.start } }
 pub fn Span.past(self, inner: Span) -> Span { Span { start: inner.end, end: @end } }
+
+// Whether one text has the same bytes from `start` to `end` as another has from `other_start` to
+// `other_end`.
+pub spec fn are_same(
+  text: [u8],
+  start: Int,
+  end: Int,
+  other: [u8],
+  other_start: Int,
+  other_end: Int,
+) -> Bool {
+  0 <= start <= end <= text.size
+    and 0 <= other_start <= other_end <= other.size
+    and text[start..end] == other[other_start..other_end]
+}

@@ -70,6 +70,7 @@ pub type Unit = word | token | grapheme
 pub fn units(text: Str, within: Span, unit: Unit) -> List<Span> {
   require within.fits(text)
   claim are_in_order(result, text, within.start, within.end)
+  claim result.size <= within.size()
   claim unit is :word or leave_no_gap(result, within.start, within.end)
 
   var found = List<Span>(), at = within.start, is_in_word = false
@@ -78,6 +79,7 @@ pub fn units(text: Str, within: Span, unit: Unit) -> List<Span> {
     invariant _rest.rest == text.bytes[at..within.end]
     invariant are_in_order(found, text, within.start, at)
     invariant unit is :word or leave_no_gap(found, within.start, at)
+    invariant found.size <= at - within.start
     invariant not is_in_word or found.size > 0
 
     class = first_class(grapheme)

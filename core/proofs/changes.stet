@@ -1,0 +1,90 @@
+// Lemmas for building one list of changes from others.
+
+part of changes
+
+// Where the change at this index starts, or `end` if there are no more.
+pub spec fn next_start(changes: [Change], index: Int, end: Point) -> Point {
+  if 0 <= index < changes.size { changes[index].start() } else { end }
+}
+
+// The changes still hold up to a later point, if the texts agree that far.
+pub proof fn differ_by_skip(
+  views: Views,
+  changes: [Change],
+  start: Point,
+  middle: Point,
+  end: Point,
+) {
+  require views.differ_by(changes, start, middle), views.agree(middle, end)
+
+  claim views.differ_by(changes, start, end)
+}
+
+pub proof fn differ_by_join(
+  views: Views,
+  first: [Change],
+  second: [Change],
+  start: Point,
+  middle: Point,
+  end: Point,
+) {
+  require views.differ_by(first, start, middle), views.differ_by(second, middle, end)
+
+  claim views.differ_by(first + second, start, end)
+}
+
+// The next change can be added, or left out if its two sides are the same.
+pub proof fn differ_by_push(views: Views, changes: [Change], start: Point, next: Change) {
+  require views.differ_by(changes, start, next.start()), views.has(next)
+  claim views.differ_by(changes + [next], start, next.end())
+  claim if views.agree(next.start(), next.end()) { views.differ_by(changes, start, next.end()) }
+}
+
+// One step of a loop that puts parts in place of each change.
+pub proof fn differ_by_parts(
+  views: Views,
+  changes: [Change],
+  index: Int,
+  done: [Change],
+  parts: [Change],
+  start: Point,
+  end: Point,
+) {
+  require views.differ_by(changes, start, end), 0 <= index < changes.size
+  require views.differ_by(done, start, changes[index].start())
+  require views.differ_by(parts, changes[index].start(), changes[index].end())
+  claim views.differ_by(done + parts, start, next_start(changes, index + 1, end))
+
+  differ_by_join(views, done, parts, start, changes[index].start(), changes[index].end())
+}
+
+// A run of the changes holds for its own part of the texts.
+pub proof fn differ_by_slice(
+  views: Views,
+  changes: [Change],
+  start: Point,
+  end: Point,
+  first: Int,
+  next: Int,
+) {
+  require views.differ_by(changes, start, end), 0 <= first <= next <= changes.size
+  claim views.differ_by(
+    changes[first..next],
+    next_start(changes, first, end),
+    next_start(changes, next, end),
+  )
+  claim first == next
+    or views.differ_by(changes[first..next], changes[first].start(), changes[next - 1].end())
+}
+
+// The changes are in order, and take up no more room than there is.
+pub proof fn differ_by_sizes(views: Views, changes: [Change], start: Point, end: Point) {
+  require views.differ_by(changes, start, end)
+  claim changes.sum(change => change.before.end - change.before.start) <= end.before - start.before
+  claim changes.sum(change => change.after.end - change.after.start) <= end.after - start.after
+  claim start.before <= end.before and start.after <= end.after
+
+  if changes.last() is some(last) {
+    differ_by_sizes(views, changes[..changes.size - 1], start, last.start())
+  }
+}
