@@ -18,6 +18,8 @@ pub type Layout {
   // Where the locked pieces are in the view.
   locks: List<Span>,
 }
+  claim are_laid_out(@marks, @original, @view, @original.size, @view.size)
+  claim @locks == @marks.filter(mark => mark.kind is :locked).map(mark => mark.view)
 
 // The pieces don't spell out the original. `at` is where the first wrong or missing one starts.
 pub data Misread { at: Size }
@@ -35,10 +37,13 @@ pub fn Layout.new(original: Str, pieces: [Piece]) -> Layout fails Misread {
     invariant 0 <= at <= original.size and source_of(pieces[..index]) == original.bytes[..at]
     invariant view.bytes == view_of(pieces[..index])
     invariant sources(markup) == markup_of(pieces[..index])
+    invariant original.is_boundary(at) and are_laid_out(marks, original, view, at, view.size)
+    invariant are_marks_of(marks, pieces[..index])
 
     proof source_starts_with(pieces, index + 1)
     if not original.bytes[at..].starts_with(piece.source()) { fail Misread { at } }
 
+    proof utf8_match(original, piece.source(), at)
     source = Span { start: at, end: at + piece.source().size }
     shown = Span { start: view.size, end: view.size + piece.text().size }
     if mark_kind(piece) is some(kind) {
@@ -155,6 +160,76 @@ pub spec fn Layout.describes(self, pieces: [Piece]) -> Bool {
   @original.bytes == source_of(pieces)
     and @view.bytes == view_of(pieces)
     and sources(@markup) == markup_of(pieces)
+    and are_marks_of(@marks, pieces)
+}
+
+// Whether there's a mark for each piece that isn't as good as shown, which says where that piece
+// is.
+spec fn are_marks_of(marks: [Mark], pieces: [Piece]) -> Bool {
+  piece = pieces.last() else return marks.size == 0
+  earlier = pieces[..pieces.size - 1]
+  is_markup = markup_of(pieces).size > markup_of(earlier).size
+  is_respelled = piece is :decoded(source, text) and source != text
+  if not (is_markup or is_respelled) { return are_marks_of(marks, earlier) }
+
+  mark = marks.last() else return false
+  (mark.kind is not :decoded) == is_markup
+    and mark.source.start == source_of(earlier).size
+    and mark.source.end == source_of(pieces).size
+    and mark.view.start == view_of(earlier).size
+    and mark.view.end == view_of(pieces).size
+    and are_marks_of(marks[..marks.size - 1], earlier)
+}
+
+// Whether the marks are in order, and the two texts are the same around them.
+spec fn are_laid_out(
+  marks: [Mark],
+  original: [u8],
+  view: [u8],
+  source_end: Int,
+  view_end: Int,
+) -> Bool {
+  (every mark in marks {
+    original.is_boundary(mark.source.start)
+      and original.is_boundary(mark.source.end)
+      and view.is_boundary(mark.view.start)
+      and view.is_boundary(mark.view.end)
+      and mark.source.end <= source_end
+      and mark.view.end <= view_end
+      and (mark.kind is :hidden(_)) == (mark.view.start == mark.view.end)
+  })
+    and (every j in 0..marks.size {
+      every i in 0..j {
+        marks[i].view.end <= marks[j].view.start and marks[i].source.end <= marks[j].source.start
+      }
+    })
+    and (every i in 0..marks.size {
+      spans.are_same(
+        original,
+        source_past(marks, i),
+        marks[i].source.start,
+        view,
+        view_past(marks, i),
+        marks[i].view.start,
+      )
+    })
+    and spans.are_same(
+      original,
+      source_past(marks, marks.size),
+      source_end,
+      view,
+      view_past(marks, marks.size),
+      view_end,
+    )
+}
+
+// Where the first `count` marks end.
+spec fn source_past(marks: [Mark], count: Int) -> Int {
+  if 0 < count <= marks.size { marks[count - 1].source.end } else { 0 }
+}
+
+spec fn view_past(marks: [Mark], count: Int) -> Int {
+  if 0 < count <= marks.size { marks[count - 1].view.end } else { 0 }
 }
 
 spec fn sources(markup: [Markup]) -> [[u8]] { markup.map(piece => piece.source.bytes) }
