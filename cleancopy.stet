@@ -71,6 +71,9 @@ pub fn Document.view(self) -> Str {
 pub fn Document.apply(self, edited: Str) -> Update fails Refusal {
   claim if succeeds { @is_faithful(result, edited) }
 
+  // Only the stretches that changed are edited, and no markup in them.
+  claim if succeeds { @stays_within(result.edits, @stretches(edited)) }
+
   // A view that comes back unchanged gives the original.
   claim if edited == @view() {
     succeeds and result.text == @layout.original and result.edits.is_empty()
@@ -78,20 +81,30 @@ pub fn Document.apply(self, edited: Str) -> Update fails Refusal {
 
   if edited == @view() { return Update { text: @layout.original, edits: [] } }
 
-  views = Views { before: @view(), after: edited }
-  found = carry.widened(@layout, views, compare.find_changes(@layout, views))
+  found = @stretches(edited)
   @attempt(found, edited) catch reason { fail @refusal(found, edited, reason) }
+}
+
+// The stretches of the view that changed, each with the text that took its place.
+fn Document.stretches(self, edited: Str) -> List<Change> {
+  spec views = Views { before: @layout.view, after: edited }
+  claim carry.are_stretches(@layout, views, result)
+  claim every change in result { not views.agree(change.start(), change.end()) }
+
+  both = Views { before: @view(), after: edited }
+  carry.widened(@layout, both, compare.find_changes(@layout, both))
 }
 
 // Given changes that failed together, finds one that fails although all those before it work. Where
 // the result first goes wrong is no guide, since a change can alter how far-off text is read.
 fn Document.refusal(self, found: [Change], edited: Str, last_reason: Reason) -> Refusal {
+  proved require found.size > 0
+    and carry.are_stretches(@layout, Views { before: @layout.view, after: edited }, found)
+
   var working = 0, failing = found.size, reason = last_reason
   while failing - working > 1 {
     count = working + (failing - working) / 2
-    last = found[count - 1]
-    partly_edited = edited[..last.after.end] + @view()[last.before.end..]
-    _ = @attempt(found[..count], partly_edited) catch why {
+    _ = @attempt(found[..count], @partly_edited(found, edited, count)) catch why {
       failing = count
       reason = why
       continue
@@ -105,13 +118,40 @@ fn Document.refusal(self, found: [Change], edited: Str, last_reason: Reason) -> 
   Refusal { reason, view: culprit.before, edited: culprit.after, original }
 }
 
+// The view with only the first `count` of the changes made.
+fn Document.partly_edited(self, found: [Change], edited: Str, count: Size) -> Text {
+  proved require 0 < count <= found.size
+    and carry.are_stretches(@layout, Views { before: @layout.view, after: edited }, found)
+  claim carry.are_stretches(@layout, Views { before: @layout.view, after: result }, found[..count])
+
+  last = found[count - 1]
+  text = edited[..last.after.end] + @view()[last.before.end..]
+  proof changes.differ_by_prefix(Views { before: @layout.view, after: edited }, found, count, text)
+  text
+}
+
 // Makes the changes, and reads the result again. Text that's well escaped can still combine with
 // what's next to it, as when `a < b` loses a space, and only the format can tell.
 fn Document.attempt(self, changes: [Change], edited: Str) -> Update fails Reason {
-  claim if succeeds { @is_faithful(result, edited) }
+  proved require carry.are_stretches(
+    @layout,
+    Views { before: @layout.view, after: edited },
+    changes,
+  )
+  claim if succeeds {
+    @is_faithful(result, edited) and @stays_within(result.edits, changes)
+  }
 
   var made = List<Edit>()
-  for change in changes {
+  for index, change in changes {
+    invariant if made.last() is some(last) {
+      index > 0 and last.span.end <= @layout.source_end(changes[index - 1].before)
+    }
+
+    proof if index > 0 {
+      layout.sources_in_order(@layout, changes[index - 1].before, change.before)
+    }
+
     if @layout.is_locked(change.before) { fail :locked }
     made.append(carry.edits_for(@layout, edited, change, @format.escape) else fail :cannot_escape)
   }
@@ -121,6 +161,15 @@ fn Document.attempt(self, changes: [Change], edited: Str) -> Update fails Reason
   if reread.markup != @layout.markup { fail :changes_markup }
   if reread.view != edited { fail :changes_view }
   Update { text, edits: made }
+}
+
+// Whether each edit is inside the part of the original that one of the changes' text came from, and
+// is clear of every hidden and locked piece.
+spec fn Document.stays_within(self, made: [Edit], changes: [Change]) -> Bool {
+  every one in made {
+    @layout.spares_markup(one.span)
+      and any change in changes { @layout.is_source_of(one.span, change.before) }
+  }
 }
 
 // Read with the same format, the updated original shows exactly the edited view, and has the same

@@ -1,5 +1,8 @@
 // Turns changes to the view into edits to the original.
-import ./changes { Change, Views }
+
+must only panic explicitly
+
+import ./changes { Change, Views, next_start }
 import ./edits { Edit }
 import ./layout { Layout }
 import ./sides
@@ -7,27 +10,63 @@ import ./sides
 // Widens the changes to whole decoded pieces, since half of an escape can't be rewritten, and joins
 // those that then overlap. Changes inside one piece can cancel out, and then it's left alone.
 pub fn widened(layout: Layout, views: Views, changes: [Change]) -> List<Change> {
-  var joined = List<Change>()
-  for change in changes {
-    if joined.last() is some(last) and must_join(layout, last, change) {
-      joined[joined.size - 1] = last.through(change)
+  spec start = views.whole().start()
+  spec end = views.whole().end()
+  proved require views.before == layout.view, views.differ_by(changes, start, end)
+  claim are_stretches(layout, views, result)
+  claim every change in result { not views.agree(change.start(), change.end()) }
+
+  groups = joined(layout, views, changes)
+  var found = List<Change>()
+  for index, group in groups {
+    spec reached = if index == 0 { 0 } else { layout.edge_after(groups[index - 1].before.end) }
+
+    invariant views.differ_by(found, start, next_start(groups, index, end))
+    invariant if found.last() is some(last) {
+      index > 0
+        and last.before.end <= reached
+        and last.before.start <= groups[index - 1].before.start
+    }
+
+    before = layout.widened(group.before)
+    after = group.after.inset(before.start - group.before.start, group.before.end - before.end)
+    change = Change { before, after }
+    prove views.has(change)
+    prove views.agree(change.start(), group.start()) and views.agree(group.end(), change.end())
+    prove views.differ_by(found, start, change.start())
+    prove views.agree(change.end(), next_start(groups, index + 1, end))
+    if views.differ_in(change) { found.push(change) }
+  }
+
+  found
+}
+
+fn joined(layout: Layout, _views: Views, changes: [Change]) -> List<Change> {
+  spec start = _views.whole().start()
+  spec end = _views.whole().end()
+  proved require _views.before == layout.view, _views.differ_by(changes, start, end)
+  claim _views.differ_by(result, start, end) and are_apart(layout, result)
+
+  var groups = List<Change>()
+  for index, change in changes {
+    invariant _views.differ_by(groups, start, next_start(changes, index, end))
+      and are_apart(layout, groups)
+
+    if groups.last() is some(last) and must_join(layout, last, change) {
+      groups[groups.size - 1] = last.through(change)
     } else {
-      joined.push(change)
+      groups.push(change)
     }
   }
 
-  joined.map(change => whole_pieces(layout, change)).filter(change => views.differ_in(change))
-}
-
-fn whole_pieces(layout: Layout, change: Change) -> Change {
-  before = layout.widened(change.before)
-  after = change.after.inset(before.start - change.before.start, change.before.end - before.end)
-  Change { before, after }
+  groups
 }
 
 // Two insertions at one point are joined too, or they could be put on the wrong sides of each
 // other.
 fn must_join(layout: Layout, first: Change, second: Change) -> Bool {
+  proved require first.before.fits(layout.view), second.before.fits(layout.view)
+
   first.before == second.before
     or layout.widened(first.before).end > layout.widened(second.before).start
 }
@@ -39,14 +78,28 @@ pub fn edits_for(
   change: Change,
   escape: fn(Str, Str) -> Text?,
 ) -> List<Edit>? {
+  proved require layout.is_edge(change.before.start),
+    layout.is_edge(change.before.end),
+    change.after.fits(edited)
+  proved require not layout.is_locked(change.before)
+  claim if result is some(made) {
+    (every one in made {
+      one.span.fits(layout.original)
+        and layout.is_source_of(one.span, change.before)
+        and layout.spares_markup(one.span)
+    }) and every i in 1..made.size { made[i - 1].span.end <= made[i].span.start }
+  }
+
   site = layout.site(change.before)
-  var edits = List<Edit>(), rest = change.after.text_in(edited)
-  for index, size in sides.shares(Views { before: layout.view, after: edited }, change, site) {
+  var edits = List<Edit>()
+  for index, share in sides.shares(Views { before: layout.view, after: edited }, change, site) {
+    invariant if edits.last() is some(last) {
+      index > 0 and last.span.end <= site.slots[index - 1].source.end
+    }
+
     slot = site.slots[index]
-    share = rest[..size]
-    rest = rest[size..]
     if not share.is_empty() {
-      text = try escape(share, layout.original[..slot.source.start])
+      text = try escape(share.text_in(edited), layout.original[..slot.source.start])
       edits.push(Edit { span: slot.source, text })
     } else if not slot.source.is_empty() {
       edits.push(Edit { span: slot.source, text: "" })
@@ -54,4 +107,22 @@ pub fn edits_for(
   }
 
   edits
+}
+
+// Whether the changes are all that differs between the views, and each is of whole pieces. No two
+// are insertions at the same point.
+pub spec fn are_stretches(layout: Layout, views: Views, changes: [Change]) -> Bool {
+  views.differ_by(changes, views.whole().start(), views.whole().end())
+    and (every change in changes {
+      layout.is_edge(change.before.start) and layout.is_edge(change.before.end)
+    })
+    and every i in 1..changes.size { changes[i - 1].before.start < changes[i].before.end }
+}
+
+spec fn are_apart(layout: Layout, changes: [Change]) -> Bool {
+  every i in 1..changes.size {
+    changes[i - 1].before.start < changes[i].before.end
+      and layout.edge_after(changes[i - 1].before.end)
+        <= layout.edge_before(changes[i].before.start)
+  }
 }

@@ -1,12 +1,15 @@
 // Edits to an original.
+
+must only panic explicitly
+
 import ./spans { Span }
 
 // Puts text in place of a span of the original.
 pub data Edit { span: Span, text: Text }
 
 pub fn splice(original: Str, edits: [Edit]) -> Text {
-  require edits.all(change => original.slice(change.span.start, change.span.end) is not none)
-  require every i in 1..edits.size { edits[i - 1].span.end <= edits[i].span.start }
+  proved require every change in edits { change.span.fits(original) }
+  proved require every i in 1..edits.size { edits[i - 1].span.end <= edits[i].span.start }
   claim is_edited(original, edits, result)
 
   var updated = "", at = 0

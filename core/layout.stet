@@ -1,4 +1,9 @@
 // An original with its view, and the map between the two.
+
+part proofs/layout
+
+must only panic explicitly
+
 import ./pieces { Piece, Role, markup_of, source_of, view_of }
 import ./spans { Span }
 
@@ -35,10 +40,7 @@ pub fn Layout.new(original: Str, pieces: [Piece]) -> Layout fails Misread {
   var view = "", marks = List<Mark>(), markup = List<Markup>(), at = 0
   for index, piece in pieces {
     invariant 0 <= at <= original.size and source_of(pieces[..index]) == original.bytes[..at]
-    invariant view.bytes == view_of(pieces[..index])
-    invariant sources(markup) == markup_of(pieces[..index])
     invariant original.is_boundary(at) and are_laid_out(marks, original, view, at, view.size)
-    invariant are_marks_of(marks, pieces[..index])
 
     proof source_starts_with(pieces, index + 1)
     if not original.bytes[at..].starts_with(piece.source()) { fail Misread { at } }
@@ -76,6 +78,9 @@ fn mark_kind(piece: Piece) -> Kind? {
 // The indexes of the marks that a change to this span of the view would disturb: the hidden ones
 // that are strictly inside it, and the others that it overlaps.
 pub fn Layout.disturbed_by(self, span: Span) -> Span {
+  claim result.start == @marks_through(span.start)
+  claim result.end == max(result.start, @marks_before(span.end))
+
   start = @marks.partition_point(mark => mark.view.end <= span.start)
   end = @marks.partition_point(mark => mark.view.start < span.end)
   Span { start, end: max(start, end) }
@@ -83,6 +88,10 @@ pub fn Layout.disturbed_by(self, span: Span) -> Span {
 
 // Whether a change to this span of the view would change a locked piece's text.
 pub fn Layout.is_locked(self, span: Span) -> Bool {
+  claim result == any mark in @marks {
+    mark.kind is :locked and span.start < mark.view.end and mark.view.start < span.end
+  }
+
   next = @locks.get(@locks.partition_point(lock => lock.end <= span.start))
   next is some(lock) and lock.start < span.end
 }
@@ -96,6 +105,9 @@ pub fn Layout.touches_block_edge(self, span: Span) -> Bool {
 
 // Widens a span of the view so that it doesn't start or end in the middle of a piece's text.
 pub fn Layout.widened(self, span: Span) -> Span {
+  proved require span.fits(@view)
+  claim result.start == @edge_before(span.start) and result.end == @edge_after(span.end)
+
   disturbed = @disturbed_by(span)
   if disturbed.is_empty() { return span }
 
@@ -114,10 +126,61 @@ pub data Site { slots: List<Slot>, roles: List<Role> }
 // Where a widened span of the view is in the original. If the span is empty, there's a slot on each
 // side of every hidden piece at that point. Otherwise the hidden pieces at its ends are left out.
 pub fn Layout.site(self, span: Span) -> Site {
+  proved require @is_edge(span.start), @is_edge(span.end)
+  claim result.slots.size == result.roles.size + 1
+  claim result.slots[0].source.start == @source_start(span)
+  claim result.slots[result.roles.size].source.end == @source_end(span)
+  claim every slot in result.slots {
+    slot.view.fits(@view) and slot.source.fits(@original) and @is_source_of(slot.source, span)
+  }
+
+  claim every i in 1..result.slots.size {
+    result.slots[i - 1].source.end <= result.slots[i].source.start
+  }
+
+  claim @is_locked(span) or every slot in result.slots { @spares_markup(slot.source) }
+
   indexes = if span.is_empty() { @hidden_at(span.start) } else { @disturbed_by(span) }
+  proof edge_is_in_gaps(self, span.start)
+  proof edge_is_in_gaps(self, span.end)
+  proof gap_has_source(self, span.start, indexes.start)
+  proof offsets_in_order(self, span.start, span.end)
+  proof gap_has_source(self, span.end, indexes.end)
   var site = Site { slots: [], roles: [] }
   var source_start = @source_offset(span.start, indexes.start), view_start = span.start
-  for mark in @marks[indexes.start..indexes.end] {
+  for index in indexes.start..indexes.end {
+    invariant site.slots.size == site.roles.size
+    invariant @original.is_boundary(source_start) and @view.is_boundary(view_start)
+    invariant @source_start(span) <= source_start <= @source_end(span) and view_start <= span.end
+    invariant every i in index..indexes.end {
+      source_start <= @marks[i].source.start and view_start <= @marks[i].view.start
+    }
+
+    invariant every i in 0..index {
+      @marks[i].source.end <= source_start
+        or (i >= indexes.start and @marks[i].kind is not :hidden(_))
+    }
+
+    invariant if site.slots.size == 0 {
+      source_start == @source_start(span)
+    } else {
+      site.slots[0].source.start == @source_start(span)
+    }
+
+    invariant every slot in site.slots {
+      slot.view.fits(@view)
+        and slot.source.fits(@original)
+        and @is_source_of(slot.source, span)
+        and slot.source.end <= source_start
+    }
+
+    invariant every i in 1..site.slots.size {
+      site.slots[i - 1].source.end <= site.slots[i].source.start
+    }
+
+    invariant @is_locked(span) or every slot in site.slots { @spares_markup(slot.source) }
+
+    mark = @marks[index]
     :hidden(role) = mark.kind else continue
     site.roles.push(role)
     site.slots.push(Slot {
@@ -137,10 +200,17 @@ pub fn Layout.site(self, span: Span) -> Site {
   site
 }
 
-pub fn Site.source(self) -> Span { @slots[0].source.through(@slots[@slots.size - 1].source) }
+pub fn Site.source(self) -> Span {
+  proved require @slots.size > 0 and @slots[0].source.start <= @slots[@slots.size - 1].source.end
+
+  @slots[0].source.through(@slots[@slots.size - 1].source)
+}
 
 // The indexes of the hidden pieces at an offset of the view that isn't inside a piece's text.
 fn Layout.hidden_at(self, at: Size) -> Span {
+  proved require @is_edge(at)
+  claim result.start == @marks_before(at) and result.end == @marks_through(at)
+
   Span {
     start: @marks.partition_point(mark => mark.view.start < at),
     end: @marks.partition_point(mark => mark.view.end <= at),
@@ -149,6 +219,9 @@ fn Layout.hidden_at(self, at: Size) -> Span {
 
 // Turns an offset of the view into one of the original, given how many marks come before it.
 fn Layout.source_offset(self, at: Size, marks_before: Size) -> Size {
+  proved require @is_in_gap(at, marks_before)
+  claim result == @offset(at, marks_before)
+
   if marks_before == 0 { return at }
 
   mark = @marks[marks_before - 1]
@@ -234,9 +307,63 @@ spec fn view_past(marks: [Mark], count: Int) -> Int {
 
 spec fn sources(markup: [Markup]) -> [[u8]] { markup.map(piece => piece.source.bytes) }
 
-proof fn source_starts_with(pieces: [Piece], count: Int) {
-  require 0 <= count <= pieces.size
-  claim source_of(pieces[..count]).is_prefix_of(source_of(pieces))
+// Whether an offset of the view is between two characters, and not inside a piece's text.
+pub spec fn Layout.is_edge(self, at: Int) -> Bool {
+  @view.bytes.is_boundary(at)
+    and every mark in @marks { at <= mark.view.start or mark.view.end <= at }
+}
 
-  if count < pieces.size { source_starts_with(pieces[..pieces.size - 1], count) }
+// The nearest edge on each side.
+pub spec fn Layout.edge_before(self, at: Int) -> Int {
+  claim result <= at and if @view.bytes.is_boundary(at) { @is_edge(result) }
+
+  if @marks.get(@marks_through(at)) is some(mark) { min(at, mark.view.start) } else { at }
+}
+
+pub spec fn Layout.edge_after(self, at: Int) -> Int {
+  claim result >= at and if @view.bytes.is_boundary(at) { @is_edge(result) }
+
+  max(at, view_past(@marks, @marks_before(at)))
+}
+
+// Where a span of the view is in the original. That leaves out the hidden pieces at its ends, but
+// if the span is empty, it's all the hidden pieces at that point.
+pub spec fn Layout.source_start(self, span: Span) -> Int {
+  @offset(
+    span.start,
+    if span.start == span.end { @marks_before(span.start) } else { @marks_through(span.start) },
+  )
+}
+
+pub spec fn Layout.source_end(self, span: Span) -> Int {
+  @offset(
+    span.end,
+    if span.start == span.end { @marks_through(span.end) } else { @marks_before(span.end) },
+  )
+}
+
+pub spec fn Layout.is_source_of(self, source: Span, span: Span) -> Bool {
+  @source_start(span) <= source.start and source.end <= @source_end(span)
+}
+
+// Whether a span of the original is clear of every hidden and locked piece.
+pub spec fn Layout.spares_markup(self, source: Span) -> Bool {
+  every mark in @marks {
+    mark.kind is :decoded or mark.source.end <= source.start or source.end <= mark.source.start
+  }
+}
+
+// How many marks come before an offset of the view, without and with the hidden ones that are at
+// it.
+spec fn Layout.marks_before(self, at: Int) -> Int {
+  @marks.find_where(mark => mark.view.start >= at) else @marks.size
+}
+
+spec fn Layout.marks_through(self, at: Int) -> Int {
+  @marks.find_where(mark => mark.view.end > at) else @marks.size
+}
+
+// Where an offset of the view is in the original, if `count` marks come before it.
+spec fn Layout.offset(self, at: Int, count: Int) -> Int {
+  source_past(@marks, count) + at - view_past(@marks, count)
 }

@@ -1,4 +1,7 @@
 // Decides which side of a hidden piece new text goes on.
+
+must only panic explicitly
+
 import unicode
 import ./changes { Change, Views }
 import ./layout { Site }
@@ -9,13 +12,19 @@ import ./tokens { Class }
 // The neighbor that inserted text belongs with, if it can't be next to both.
 type Lean = left | right | neither
 
-// Shares a change's new text out among its site's slots, and returns the size of each one's share.
-pub fn shares(views: Views, change: Change, site: Site) -> List<Size> {
-  text = change.after.text_in(views.after)
-  if site.slots.size == 1 { return [text.size] }
+// Shares a change's new text out among its site's slots, and returns each one's span of the edited
+// view.
+pub fn shares(views: Views, change: Change, site: Site) -> List<Span> {
+  require views.has(change)
+  proved require site.slots.size == site.roles.size + 1
+  proved require every slot in site.slots { slot.view.fits(views.before) }
+  claim result.size == site.slots.size and every share in result { share.fits(views.after) }
+  claim tokens.leave_no_gap(result, change.after.start, change.after.end)
+
+  if site.slots.size == 1 { return [change.after] }
 
   removed = site.slots.map(slot => slot.view.text_in(views.before))
-  if letter_for_letter(removed, text) is some(sizes) { return sizes }
+  if letter_for_letter(removed, views.after, change.after) is some(spans) { return spans }
 
   // Letters that extend a word stay with it, and the rest of the text is placed as a whole.
   middle = without_joined_letters(views.after, change.after)
@@ -25,31 +34,48 @@ pub fn shares(views: Views, change: Change, site: Site) -> List<Size> {
     removed.find_where(part => tokens.has_word(part)) else 0
   }
 
-  var sizes = List.filled(site.slots.size, Size(0))
-  sizes[0] += middle.start - change.after.start
-  sizes[middle_slot] += middle.size()
-  sizes[sizes.size - 1] += change.after.end - middle.end
-  sizes
+  var spans = List.filled_by(site.slots.size, i => Span {
+    start: if i <= middle_slot { middle.start } else { middle.end },
+    end: if i < middle_slot { middle.start } else { middle.end },
+  })
+
+  spans[0].start = change.after.start
+  spans[spans.size - 1].end = change.after.end
+  spans
 }
 
 // If the text has as many graphemes as were removed, as after a change of case, each one takes the
 // place of its counterpart.
-fn letter_for_letter(removed: [Str], text: Str) -> List<Size>? {
-  counts = removed.map(part => unicode.grapheme_count(part))
-  if counts.sum() != unicode.grapheme_count(text) { return none }
-
-  var sizes = List<Size>(), rest = text
-  for count in counts {
-    size = unicode.first_graphemes(rest, count).size
-    sizes.push(size)
-    rest = rest[size..]
+fn letter_for_letter(removed: [Str], edited: Str, added: Span) -> List<Span>? {
+  require added.fits(edited)
+  claim if result is some(spans) {
+    spans.size == removed.size
+      and tokens.leave_no_gap(spans, added.start, added.end)
+      and every span in spans { span.fits(edited) }
   }
 
-  sizes
+  var spans = List<Span>(), at = added.start
+  for part in removed {
+    invariant tokens.leave_no_gap(spans, added.start, at)
+      and every span in spans { span.fits(edited) }
+
+    count = unicode.grapheme_count(part)
+    share = unicode.first_graphemes(edited[at..added.end], count)
+    if unicode.grapheme_count(share) < count { return none }
+
+    proof utf8_match(edited, share, at)
+    spans.push(Span { start: at, end: at + share.size })
+    at += share.size
+  }
+
+  if at == added.end { spans } else { none }
 }
 
 // Letters that are in the middle of one word belong to neither end of it, so those are left in.
 fn without_joined_letters(edited: Str, added: Span) -> Span {
+  require added.fits(edited)
+  claim result.fits(edited) and added.start <= result.start and result.end <= added.end
+
   text = added.text_in(edited)
   joins_left = tokens.last_class(edited[..added.start]) == :word
   joins_right = tokens.first_class(edited[added.end..]) == :word
@@ -59,6 +85,8 @@ fn without_joined_letters(edited: Str, added: Span) -> Span {
 }
 
 fn lean(edited: Str, added: Span) -> Lean {
+  require added.fits(edited)
+
   text = added.text_in(edited)
   has_left = is_visible(tokens.last_class(edited[..added.start]))
   has_right = is_visible(tokens.first_class(edited[added.end..]))
@@ -79,6 +107,8 @@ fn is_visible(class: Class?) -> Bool { class is not none and class != :space }
 // stays in its neighbor's block, or with no neighbor goes in the innermost one. Within that block,
 // it's outside as many inline pairs as it can be, and then as near to its neighbor as it can be.
 fn insertion_slot(roles: [Role], leaning: Lean) -> Size {
+  claim result <= roles.size
+
   first = if leaning is :right and roles.find_last_where(is_block) is some(i) { i + 1 } else { 0 }
   last = if leaning is :left and roles.find_where(is_block) is some(i) { i } else { roles.size }
 

@@ -88,3 +88,18 @@ pub proof fn differ_by_sizes(views: Views, changes: [Change], start: Point, end:
     differ_by_sizes(views, changes[..changes.size - 1], start, last.start())
   }
 }
+
+// The first few changes hold for a text that has those made, and then the rest of the view.
+pub proof fn differ_by_prefix(views: Views, changes: [Change], count: Int, text: Str) {
+  require views.differ_by(changes, views.whole().start(), views.whole().end()),
+    0 < count <= changes.size
+
+  spec last = changes[count - 1]
+  spec partly = Views { before: views.before, after: text }
+
+  require text.bytes == views.after.bytes[..last.after.end] + views.before.bytes[last.before.end..]
+
+  claim partly.differ_by(changes[..count], partly.whole().start(), partly.whole().end())
+
+  prove every i in 0..count { changes[i].after.end <= last.after.end }
+}
