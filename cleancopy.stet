@@ -74,6 +74,9 @@ pub fn Document.apply(self, edited: Str) -> Update fails Refusal {
   // Only the stretches that changed are edited, and no markup in them.
   claim if succeeds { @stays_within(result.edits, @stretches(edited)) }
 
+  // A refusal names a change that's at fault, and says where it is.
+  claim if fails Refusal(refusal) { @blames_rightly(refusal, @stretches(edited), edited) }
+
   // A view that comes back unchanged gives the original.
   claim if edited == @view() {
     succeeds and result.text == @layout.original and result.edits.is_empty()
@@ -101,16 +104,21 @@ fn Document.refusal(self, found: [Change], edited: Str, last_reason: Reason) -> 
   proved require found.size > 0
     and carry.are_stretches(@layout, Views { before: @layout.view, after: edited }, found)
 
+  proved require @fault(found, edited, found.size) == last_reason
+  claim @blames_rightly(result, found, edited)
+
   var working = 0, failing = found.size, reason = last_reason
   while failing - working > 1 {
+    invariant 0 <= working < failing <= found.size
+    invariant @fault(found, edited, working) is none and @fault(found, edited, failing) == reason
+
     count = working + (failing - working) / 2
-    _ = @attempt(found[..count], @partly_edited(found, edited, count)) catch why {
+    if @fault(found, edited, count) is some(why) {
       failing = count
       reason = why
-      continue
+    } else {
+      working = count
     }
-
-    working = count
   }
 
   culprit = found[failing - 1]
@@ -118,11 +126,23 @@ fn Document.refusal(self, found: [Change], edited: Str, last_reason: Reason) -> 
   Refusal { reason, view: culprit.before, edited: culprit.after, original }
 }
 
+// Why the first `count` of the changes can't be made, or none if they can.
+fn Document.fault(self, found: [Change], edited: Str, count: Size) -> Reason? {
+  proved require count <= found.size
+    and carry.are_stretches(@layout, Views { before: @layout.view, after: edited }, found)
+
+  if count == 0 { return none }
+  _ = @attempt(found[..count], @partly_edited(found, edited, count)) catch reason { return reason }
+  none
+}
+
 // The view with only the first `count` of the changes made.
 fn Document.partly_edited(self, found: [Change], edited: Str, count: Size) -> Text {
   proved require 0 < count <= found.size
     and carry.are_stretches(@layout, Views { before: @layout.view, after: edited }, found)
   claim carry.are_stretches(@layout, Views { before: @layout.view, after: result }, found[..count])
+
+  claim count < found.size or result == edited
 
   last = found[count - 1]
   text = edited[..last.after.end] + @view()[last.before.end..]
@@ -161,6 +181,20 @@ fn Document.attempt(self, changes: [Change], edited: Str) -> Update fails Reason
   if reread.markup != @layout.markup { fail :changes_markup }
   if reread.view != edited { fail :changes_view }
   Update { text, edits: made }
+}
+
+// Whether the refusal has the spans of one of the changes, which fails for the refusal's reason
+// when it's made after all those before it, although they work without it.
+spec fn Document.blames_rightly(self, refusal: Refusal, found: [Change], edited: Str) -> Bool {
+  carry.are_stretches(@layout, Views { before: @layout.view, after: edited }, found)
+    and any index, change in found {
+      refusal.view == change.before
+        and refusal.edited == change.after
+        and refusal.original.start == @layout.source_start(change.before)
+        and refusal.original.end == @layout.source_end(change.before)
+        and @fault(found, edited, index) is none
+        and @fault(found, edited, index + 1) == refusal.reason
+    }
 }
 
 // Whether each edit is inside the part of the original that one of the changes' text came from, and
