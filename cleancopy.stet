@@ -3,6 +3,9 @@
 
 pub module
 
+// No text or format may cause a panic, so every index, range and sum in the package is proved.
+must only panic explicitly
+
 import ./core/carry
 import ./core/changes { Change, Views }
 import ./core/compare

@@ -143,10 +143,22 @@ pub fn Views.trimmed(self, change: Change) -> Change {
   (head, tail) = matching.shared_ends(texts(@before, removed), texts(@after, added))
   var rest = change
   for i in 0..head {
+    invariant @has(rest) and rest.end() == change.end() and @agree(change.start(), rest.start())
+    invariant rest.before.start
+      == if i < removed.size { removed[i].start } else { change.before.end }
+    invariant rest.after.start == if i < added.size { added[i].start } else { change.after.end }
+
     rest = rest.past(Change { before: removed[i], after: added[i] })
   }
 
+  spec start = rest.start()
   for back in 1..tail + 1 {
+    invariant @has(rest) and rest.start() == start and @agree(rest.end(), change.end())
+    invariant rest.before.end
+      == if back <= removed.size { removed[removed.size - back].end } else { change.before.start }
+    invariant rest.after.end
+      == if back <= added.size { added[added.size - back].end } else { change.after.start }
+
     rest =
       rest.up_to(Change { before: removed[removed.size - back], after: added[added.size - back] })
   }
@@ -166,15 +178,21 @@ pub fn Change.shifted(self, distance: Int) -> Change {
 
 // The change that runs from the start of this one to the end of a later one.
 pub fn Change.through(self, last: Change) -> Change {
+  proved require @before.start <= last.before.end, @after.start <= last.after.end
+
   Change { before: @before.through(last.before), after: @after.through(last.after) }
 }
 
 // The parts of the change on each side of one that's inside it.
 fn Change.up_to(self, inner: Change) -> Change {
+  proved require @before.start <= inner.before.start, @after.start <= inner.after.start
+
   Change { before: @before.up_to(inner.before), after: @after.up_to(inner.after) }
 }
 
 fn Change.past(self, inner: Change) -> Change {
+  proved require inner.before.end <= @before.end, inner.after.end <= @after.end
+
   Change { before: @before.past(inner.before), after: @after.past(inner.after) }
 }
 

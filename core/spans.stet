@@ -18,14 +18,31 @@ pub fn Span.text_in(self, text: Str) -> Str {
 
 // The span without its first `head` and last `tail` bytes. It grows if they're negative.
 pub fn Span.inset(self, head: Int, tail: Int) -> Span {
+  require -@start <= head
+    and @end - Size.max_items() <= tail <= @end
+    and head <= @end - tail - @start
+
   Span { start: @start + head, end: @end - tail }
 }
 
-pub fn Span.through(self, last: Span) -> Span { Span { start: @start, end: last.end } }
+pub fn Span.through(self, last: Span) -> Span {
+  require @start <= last.end
+
+  Span { start: @start, end: last.end }
+}
 
 // The parts of the span on each side of one that's inside it.
-pub fn Span.up_to(self, inner: Span) -> Span { Span { start: @start, end: inner.start } }
-pub fn Span.past(self, inner: Span) -> Span { Span { start: inner.end, end: @end } }
+pub fn Span.up_to(self, inner: Span) -> Span {
+  require @start <= inner.start
+
+  Span { start: @start, end: inner.start }
+}
+
+pub fn Span.past(self, inner: Span) -> Span {
+  require inner.end <= @end
+
+  Span { start: inner.end, end: @end }
+}
 
 // Whether one text has the same bytes from `start` to `end` as another has from `other_start` to
 // `other_end`.

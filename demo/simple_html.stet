@@ -1,5 +1,8 @@
 // A format for everyday HTML, to copy and adapt. It isn't a full parser: it knows nothing of
 // `<pre>`, or of a `>` inside an attribute.
+
+must only panic explicitly
+
 import html
 import ../cleancopy { Format, Piece }
 
@@ -32,6 +35,8 @@ fn split(page: Str) -> List<Piece> {
 
 // Returns none at a tag that never ends.
 fn first_piece(rest: Str, line_has_text: Bool) -> Piece? {
+  require not rest.is_empty()
+
   if rest.starts_with("<!--") { return :hidden(try through(rest, "-->"), :other) }
   if rest[0] == '<' and rest.get(1) is some('a'..='z' | 'A'..='Z' | '/' | '!') {
     return tag(rest, line_has_text)
@@ -50,8 +55,8 @@ fn first_piece(rest: Str, line_has_text: Bool) -> Piece? {
 fn tag(rest: Str, line_has_text: Bool) -> Piece? {
   source = try through(rest, ">")
   is_end = source.starts_with("</")
-  name_start = if is_end { 2 } else { 1 }
-  name = source[name_start..source.skip(name_start, name_bytes)].lower_ascii()
+  inside = source.trim_prefix(if is_end { "</" } else { "<" })
+  name = inside[..inside.skip(0, name_bytes)].lower_ascii()
 
   is_block = paragraphs.has(name) or containers.has(name)
 
