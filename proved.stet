@@ -1,0 +1,26 @@
+// This file is only here for its proofs. The demo has one format, but here the format is a
+// parameter, so the package's claims and guards are proved for any `split` and `escape`.
+import ./cleancopy { Document, Format, Update }
+import ./core/edits { is_edited }
+import ./core/pieces { markup_of, source_of, view_of }
+
+pub fn carry_back(original: Str, format: Format, edited: Str) -> Update {
+  spec before = format.split(original)
+
+  // The updated original is read whole, shows the edited view and has the same markup.
+  claim if succeeds {
+    after = format.split(result.text)
+    source_of(after) == result.text.bytes
+      and view_of(after) == edited.bytes
+      and markup_of(after) == markup_of(before)
+  }
+
+  claim if succeeds { is_edited(original, result.edits, result.text) }
+
+  // A view that comes back unchanged gives the original.
+  claim if source_of(before) == original.bytes and view_of(before) == edited.bytes {
+    succeeds and result.text == original
+  }
+
+  Document(original, format).apply(edited)
+}
