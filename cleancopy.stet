@@ -134,6 +134,15 @@ fn Document.fault(self, found: [Change], edited: Str, count: Size) -> Reason? {
   proved require count <= found.size
     and carry.are_stretches(@layout, Views { before: @layout.view, after: edited }, found)
 
+  claim if count == 0 {
+    result is none
+  } else if result is some(reason) {
+    @attempt(found[..count], @partly_edited(found, edited, count)) fails Reason(why)
+      and why == reason
+  } else {
+    @attempt(found[..count], @partly_edited(found, edited, count)) succeeds
+  }
+
   if count == 0 { return none }
   _ = @attempt(found[..count], @partly_edited(found, edited, count)) catch reason { return reason }
   none

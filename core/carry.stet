@@ -29,6 +29,8 @@ pub fn widened(layout: Layout, views: Views, changes: [Change]) -> List<Change> 
     }
 
     before = layout.widened(group.before)
+    prove group.before.start - before.start <= group.after.start
+    prove group.after.end + before.end - group.before.end <= views.after.size
     after = group.after.inset(before.start - group.before.start, group.before.end - before.end)
     change = Change { before, after }
     prove views.has(change)

@@ -22,6 +22,8 @@ pub fn Views.has(self, change: Change) -> Bool {
 
 // A change that replaces all of the view.
 pub fn Views.whole(self) -> Change {
+  claim result.before.text_in(@before) == @before and result.after.text_in(@after) == @after
+
   Change {
     before: Span { start: 0, end: @before.size },
     after: Span { start: 0, end: @after.size },
