@@ -7,9 +7,10 @@ import ./spans { Span }
 // Puts text in place of a span of the original.
 pub data Edit { span: Span, text: Text }
 
+// allow(slow-guard): it goes through the edits anyway.
 pub fn splice(original: Str, edits: [Edit]) -> Text {
-  proved require every change in edits { change.span.fits(original) }
-  proved require every i in 1..edits.size { edits[i - 1].span.end <= edits[i].span.start }
+  require edits.all(change => change.span.fits(original))
+  require every i in 1..edits.size { edits[i - 1].span.end <= edits[i].span.start }
   claim is_edited(original, edits, result)
 
   var updated = "", at = 0
