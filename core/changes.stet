@@ -30,6 +30,23 @@ pub fn Views.whole(self) -> Change {
   }
 }
 
+// A change from the first word that differs to the last. Outside it, a word that repeats could be
+// matched with the wrong copy of itself, and all the spacing between the copies would be rewritten.
+pub fn Views.differing(self) -> Change {
+  claim @differ_by([result], @whole().start(), @whole().end())
+
+  head = @before.bytes.common_prefix(@after).size
+  tail = @before.bytes[head..].common_suffix(@after.bytes[head..]).size
+  var start = max(head - 1, 0)
+  while start > 0 and not tokens.starts_word(@before, start) { start -= 1 }
+  var kept = max(tail - 1, 0)
+  while kept > 0 and not tokens.starts_word(@before, @before.size - kept) { kept -= 1 }
+  Change {
+    before: Span { start, end: @before.size - kept },
+    after: Span { start, end: @after.size - kept },
+  }
+}
+
 // Splits a change into smaller ones, around the units that its two sides have in common.
 pub fn Views.split(self, change: Change, unit: Unit) -> List<Change> {
   require @has(change)

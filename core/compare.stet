@@ -15,7 +15,7 @@ pub fn find_changes(layout: Layout, views: Views) -> List<Change> {
   spec end = views.whole().end()
   claim views.differ_by(result, start, end)
 
-  by_word = sliding.split_and_joined(views, views.whole())
+  by_word = sliding.split_and_joined(views, views.differing())
   var found = lines.kept_apart(layout, views, by_word)
   sliding.settle(layout, views, edit found)
 

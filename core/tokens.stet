@@ -63,6 +63,21 @@ pub fn has_word(text: Str) -> Bool {
   unicode.graphemes(text).any(grapheme => first_class(grapheme) is some(:word | :unspaced))
 }
 
+// Whether a word starts at this offset, after a space or an ASCII punctuation mark. There's no need
+// to look further back, as there is for the edge of a token.
+pub fn starts_word(text: Str, at: Int) -> Bool {
+  require 0 < at < text.size
+  claim if result { text.is_boundary(at) }
+  claim if text[at - 1] == ' ' and text[at].is_letter() { result }
+
+  previous = text[at - 1]
+  if previous is not ' '..='~' or previous.is_letter() or previous.is_digit() or previous == '_' {
+    return false
+  }
+
+  text[at].is_letter() or first_class(text[at..]) is some(:word | :unspaced)
+}
+
 // What a text is compared by. Its tokens are its words and each grapheme between them.
 pub type Unit = word | token | grapheme
 

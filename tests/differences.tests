@@ -129,3 +129,7 @@ test "a word that's split or joined isn't taken for one of its halves" {
   expect in_html("<b>alot</b>", "a lot") == "<b>a lot</b>"
   expect in_html("<b>to</b> gether", "together") == "<b>to</b>gether"
 }
+
+test "a word that's added before others like it leaves the escapes between them" {
+  expect in_html("a&#46;a&#45;a&#45;", "a,a.a-a-") == "a,a&#46;a&#45;a&#45;"
+}

@@ -163,6 +163,28 @@ test "deleting some words leaves the others with their tags and escapes" (are_ke
   expect survivors.all(source => text.contains(source))
 }
 
+type Answer = yes | no
+type Separator = Part where it is :comma | :ampersand | :space
+type Answers = List<(Answer, Separator)>
+
+fn sources(answers: Answers) -> Text {
+  answers.map(((answer, separator)) => answer.name + separator.source).join("")
+}
+
+// It can't be told which copies of the words were replaced, but no more of them may be rewritten.
+test "in repetitive text, an edit rewrites no more than it replaced" (
+  start: Answers,
+  was: Answers,
+  now: Answers,
+  end: Answers,
+) {
+  page = sources(start + was + end)
+  edited = plainly_read(sources(start + now + end)).0
+  update = Document(page, simple_html.format).apply(edited)
+  removed = update.edits.map(change => page[change.span.start..change.span.end]).join("")
+  expect plainly_read(removed.replace(" ", ",")).0.size <= plainly_read(sources(was)).0.size
+}
+
 test "any cells of a column can be changed" (cells: List<(Bool, Bool)>) {
   var page = "", edited = "", expected = ""
   for index, (was, now) in cells {
