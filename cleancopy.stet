@@ -97,6 +97,14 @@ fn Document.stretches(self, edited: Str) -> List<Change> {
   claim carry.are_stretches(@layout, views, result)
   claim every change in result { not views.agree(change.start(), change.end()) }
 
+  // In all, the comparison counts no more text as changed than lies from the first word that
+  // differs to the last. The stretches add only the rest of each piece that it cuts into.
+  spec changes_found = compare.find_changes(@layout, views)
+  claim changes.replaced_size(changes_found) <= views.differing().before.size()
+  claim every stretch in result {
+    carry.is_covered(@layout, stretch.before.start, stretch.before.end, changes_found)
+  }
+
   both = Views { before: @view(), after: edited }
   carry.widened(@layout, both, compare.find_changes(@layout, both))
 }
@@ -106,7 +114,6 @@ fn Document.stretches(self, edited: Str) -> List<Change> {
 fn Document.refusal(self, found: [Change], edited: Str, last_reason: Reason) -> Refusal {
   proved require found.size > 0
     and carry.are_stretches(@layout, Views { before: @layout.view, after: edited }, found)
-
   proved require @fault(found, edited, found.size) == last_reason
   claim @blames_rightly(result, found, edited)
 
@@ -153,7 +160,6 @@ fn Document.partly_edited(self, found: [Change], edited: Str, count: Size) -> Te
   proved require 0 < count <= found.size
     and carry.are_stretches(@layout, Views { before: @layout.view, after: edited }, found)
   claim carry.are_stretches(@layout, Views { before: @layout.view, after: result }, found[..count])
-
   claim count < found.size or result == edited
 
   last = found[count - 1]

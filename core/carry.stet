@@ -15,6 +15,9 @@ pub fn widened(layout: Layout, views: Views, changes: [Change]) -> List<Change> 
   proved require views.before == layout.view, views.differ_by(changes, start, end)
   claim are_stretches(layout, views, result)
   claim every change in result { not views.agree(change.start(), change.end()) }
+  claim every stretch in result {
+    is_covered(layout, stretch.before.start, stretch.before.end, changes)
+  }
 
   groups = joined(layout, views, changes)
   var found = List<Change>()
@@ -48,6 +51,14 @@ fn joined(layout: Layout, _views: Views, changes: [Change]) -> List<Change> {
   spec end = _views.whole().end()
   proved require _views.before == layout.view, _views.differ_by(changes, start, end)
   claim _views.differ_by(result, start, end) and are_apart(layout, result)
+  claim every group in result {
+    is_covered(
+      layout,
+      layout.edge_before(group.before.start),
+      layout.edge_after(group.before.end),
+      changes,
+    )
+  }
 
   var groups = List<Change>()
   for index, change in changes {
@@ -119,6 +130,16 @@ pub spec fn are_stretches(layout: Layout, views: Views, changes: [Change]) -> Bo
       layout.is_edge(change.before.start) and layout.is_edge(change.before.end)
     })
     and every i in 1..changes.size { changes[i - 1].before.start < changes[i].before.end }
+}
+
+// Whether each byte of the view from start to end is in one of the changes, or in a piece whose
+// text one of them cuts into.
+pub spec fn is_covered(layout: Layout, start: Int, end: Int, changes: [Change]) -> Bool {
+  every at in start..end {
+    any change in changes {
+      layout.edge_before(change.before.start) <= at < layout.edge_after(change.before.end)
+    }
+  }
 }
 
 spec fn are_apart(layout: Layout, changes: [Change]) -> Bool {

@@ -35,6 +35,17 @@ pub fn Views.whole(self) -> Change {
 pub fn Views.differing(self) -> Change {
   claim @differ_by([result], @whole().start(), @whole().end())
 
+  // It has no whole word of those that the two texts start with, or of those that they then end
+  // with.
+  spec same_start = @before.bytes.common_prefix(@after).size
+  spec same_end = @before.bytes[same_start..].common_suffix(@after.bytes[same_start..]).size
+  claim every at in 1..@before.size {
+    if @before[at - 1] == ' ' and @before[at].is_letter() {
+      (at >= same_start or at <= result.before.start)
+        and (at <= @before.size - same_end or at >= result.before.end)
+    }
+  }
+
   head = @before.bytes.common_prefix(@after).size
   tail = @before.bytes[head..].common_suffix(@after.bytes[head..]).size
   var start = max(head - 1, 0)
@@ -115,9 +126,6 @@ fn Views.split_by_tokens(self, change: Change) -> List<Change> {
   pairs = respellings.pairs(texts(@before, removed), texts(@after, added))
   var parts = List<Change>(), rest = change
   for (i, j) in pairs {
-    invariant @has(rest) and rest.end() == change.end()
-    invariant @differ_by(parts, change.start(), rest.start())
-
     word = Change { before: removed[i], after: added[j] }
     parts.extend([rest.up_to(word), word])
     rest = rest.past(word)
@@ -126,8 +134,6 @@ fn Views.split_by_tokens(self, change: Change) -> List<Change> {
   parts.push(rest)
   var found = List<Change>()
   for index, part in parts {
-    invariant @differ_by(found, change.start(), next_start(parts, index, change.end()))
-
     smaller = if @differ_in(part) { @split(part, :token) } else { [] }
     proof differ_by_parts(self, parts, index, found, smaller, change.start(), change.end())
     found.append(smaller)
@@ -213,6 +219,11 @@ fn Change.past(self, inner: Change) -> Change {
   proved require inner.before.end <= @before.end, inner.after.end <= @after.end
 
   Change { before: @before.past(inner.before), after: @after.past(inner.after) }
+}
+
+// How many bytes of the view the changes replace.
+pub spec fn replaced_size(changes: [Change]) -> Int {
+  changes.sum(change => change.before.end - change.before.start)
 }
 
 // An offset of the view, and one of the edited view.

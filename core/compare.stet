@@ -3,7 +3,7 @@
 
 must only panic explicitly
 
-import ./changes { Change, Views, differ_by_parts, next_start, differ_by_sizes }
+import ./changes { Change, Views, differ_by_parts, differ_by_sizes, next_start, replaced_size }
 import ./layout { Layout }
 import ./lines
 import ./sliding
@@ -14,16 +14,19 @@ pub fn find_changes(layout: Layout, views: Views) -> List<Change> {
   spec start = views.whole().start()
   spec end = views.whole().end()
   claim views.differ_by(result, start, end)
+  claim replaced_size(result) <= views.differing().before.size()
 
-  by_word = sliding.split_and_joined(views, views.differing())
-  var found = lines.kept_apart(layout, views, by_word)
+  differing = views.differing()
+  var found = lines.kept_apart(layout, views, sliding.split_and_joined(views, differing), differing)
+  proof differ_by_sizes(views, found, differing.start(), differing.end())
   sliding.settle(layout, views, edit found)
 
   var narrowed = List<Change>()
   for index, change in found {
-    invariant views.differ_by(narrowed, start, next_start(found, index, end))
+    invariant replaced_size(narrowed) <= replaced_size(found[..index])
 
     parts = refined(layout, views, change)
+    proof differ_by_sizes(views, parts, change.start(), change.end())
     proof differ_by_parts(views, found, index, narrowed, parts, start, end)
     narrowed.append(parts)
   }

@@ -42,7 +42,6 @@ pub fn Layout.new(original: Str, pieces: [Piece]) -> Layout fails Misread {
     invariant 0 <= at <= original.size and source_of(pieces[..index]) == original.bytes[..at]
     invariant original.is_boundary(at) and are_laid_out(marks, original, view, at, view.size)
 
-    proof source_starts_with(pieces, index + 1)
     if not original.bytes[at..].starts_with(piece.source()) { fail Misread { at } }
 
     proof utf8_match(original, piece.source(), at)

@@ -7,17 +7,17 @@ part proofs/lines
 must only panic explicitly
 
 import ./changes {
-  Change, Point, Views, next_start, differ_by_slice, differ_by_join, differ_by_skip,
-  differ_by_sizes,
+  Change, Point, Views, differ_by_join, differ_by_sizes, differ_by_skip, differ_by_slice,
+  next_start,
 }
 import ./layout { Layout }
 import ./sliding
 import ./spans { Span }
 import ./tokens
 
-pub fn kept_apart(layout: Layout, views: Views, changes: [Change]) -> List<Change> {
-  spec first = views.whole().start()
-  spec last = views.whole().end()
+pub fn kept_apart(layout: Layout, views: Views, changes: [Change], _whole: Change) -> List<Change> {
+  spec first = _whole.start()
+  spec last = _whole.end()
   proved require views.differ_by(changes, first, last)
   claim views.differ_by(result, first, last)
 
@@ -34,7 +34,6 @@ pub fn kept_apart(layout: Layout, views: Views, changes: [Change]) -> List<Chang
         - surplus_at(views, next_start(changes, start, last))
 
     if not has_same_lines and start < index and has_whole_line(views, changes[index - 1], change) {
-      proof differ_by_slice(views, changes, first, last, start, index)
       proof differ_by_join(
         views,
         done,
@@ -63,7 +62,6 @@ pub fn kept_apart(layout: Layout, views: Views, changes: [Change]) -> List<Chang
     }
   }
 
-  proof differ_by_slice(views, changes, first, last, start, changes.size)
   proof differ_by_join(views, done, changes[start..], first, next_start(changes, start, last), last)
   done.extend(changes[start..])
   done

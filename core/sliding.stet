@@ -3,7 +3,7 @@
 
 must only panic explicitly
 
-import ./changes { Change, Point, Views, next_start }
+import ./changes { Change, Point, Views, next_start, replaced_size }
 import ./layout { Layout }
 import ./tokens
 
@@ -82,6 +82,7 @@ fn has_whole_tokens(views: Views, change: Change) -> Bool {
 pub fn settle(layout: Layout, views: Views, edit changes: List<Change>) {
   proved require views.differ_by(changes, views.whole().start(), views.whole().end())
   claim views.differ_by(changes, views.whole().start(), views.whole().end())
+  claim replaced_size(changes) == replaced_size(old changes)
 
   for index in 0..changes.size {
     invariant views.differ_by(changes, views.whole().start(), views.whole().end())
@@ -101,6 +102,7 @@ fn best_position(layout: Layout, views: Views, change: Change, low: Size, high: 
     views.agree(start, change.start()),
     views.agree(change.end(), end)
   claim views.has(result), views.agree(start, result.start()), views.agree(result.end(), end)
+  claim result.before.size() == change.before.size()
 
   var best = change, best_cost = disturbance(layout, change), moved = change
   if best_cost == (0, 0) { return change }

@@ -80,8 +80,7 @@ pub proof fn differ_by_slice(
 // The changes are in order, and take up no more room than there is.
 pub proof fn differ_by_sizes(views: Views, changes: [Change], start: Point, end: Point) {
   require views.differ_by(changes, start, end)
-  claim changes.sum(change => change.before.end - change.before.start) <= end.before - start.before
-  claim changes.sum(change => change.after.end - change.after.start) <= end.after - start.after
+  claim replaced_size(changes) <= end.before - start.before
   claim start.before <= end.before and start.after <= end.after
 
   if changes.last() is some(last) {

@@ -2,13 +2,6 @@
 
 part of layout
 
-proof fn source_starts_with(pieces: [Piece], count: Int) {
-  require 0 <= count <= pieces.size
-  claim source_of(pieces[..count]).is_prefix_of(source_of(pieces))
-
-  if count < pieces.size { source_starts_with(pieces[..pieces.size - 1], count) }
-}
-
 // Whether an offset of the view is in the shown text that follows the first `count` marks.
 spec fn Layout.is_in_gap(self, at: Int, count: Int) -> Bool {
   0 <= count <= @marks.size
