@@ -1,5 +1,6 @@
 // Inputs that are large enough for a quadratic step to run out of time.
-import ./formats { in_html, refusal_in_html }
+import random
+import ./formats { in_html, quoted, refusal_in_html, updated }
 
 const count = 20_000
 
@@ -24,4 +25,15 @@ test "one very long word is replaced by many short ones" {
   set_time_limit(120s)
   edited = "xyz ".repeat(5 * count)
   expect in_html("ab".repeat(5 * count), edited) == edited
+}
+
+// Past 500 changed words, `diff` matches them another way, which the short tests never reach.
+test "a long text can be cut up, rearranged and rewritten" (seed: u64, has_few_words: Bool) {
+  var rng = random.new(seed)
+  vocabulary = if has_few_words { 20 } else { 2_000 }
+  var runs = List.filled_by(12, _ => List.filled_by(50, _ => "w{rng.below(vocabulary)} ").join(""))
+  original = runs.join("")
+  rng.shuffle(edit runs)
+  edited = runs.join("").replace("1 ", ", x ")
+  expect updated(original, quoted, edited) == edited
 }
