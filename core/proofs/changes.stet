@@ -93,6 +93,8 @@ pub proof fn differ_by_prefix(views: Views, changes: [Change], count: Int, text:
   require views.differ_by(changes, views.whole().start(), views.whole().end()),
     0 < count <= changes.size
 
+  require text.size <= Size.max_items()
+
   spec last = changes[count - 1]
   spec partly = Views { before: views.before, after: text }
 
