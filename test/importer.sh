@@ -1,0 +1,21 @@
+#!/bin/sh
+# Adds the package to a new project, whose program is the one in README.md. That project proves some
+# of the package's claims again for its own format, which can fail even though they pass here.
+set -eu
+
+package=$PWD
+project=$(mktemp -d)
+trap 'rm -rf "$project"' EXIT
+
+stet new "$project" tool empty
+cd "$project"
+stet add "$package" local/cleancopy
+rm -f src/main.tests
+sed -n '/^```stet$/,/^```$/p' "$package/README.md" | grep -v '^```' > src/main.stet
+
+stet prove --thorough
+stet run src/main.stet > printed.txt
+diff - printed.txt <<'END'
+Teh cat & I
+The <b>cats</b> &amp; I &lt;3 fish
+END
