@@ -12,11 +12,12 @@
 3. What I didn't change stays byte for byte as it was, with its escapes and spacing.
 4. None of my tags is lost, added or put out of order.
 5. A view that comes back unchanged gives me my original.
+6. No text of mine, and nothing that my format returns, causes a panic.
 
 ## Other rules
 - Originals and views are UTF-8, and a grapheme is compared as a whole.
 - A decoded or locked piece that shows nothing counts as hidden. A piece with no bytes and no text is ignored.
-- Editing part of a decoded piece's text rewrites the rest of that text through `escape`.
+- Editing part of a decoded piece's text rewrites the rest of that text through `escape`. If the changes inside it cancel out, it's left alone.
 - A respelled word keeps the escapes and tags among its unchanged letters. If most of its letters changed, those between the first and last change are rewritten too.
 - Text next to a change is never escaped afresh to make the change fit. The change is refused instead.
 - Where a deletion could be either of two copies of some text, as with the space on each side of a word, it's the one that disturbs the fewest pieces.

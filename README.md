@@ -95,27 +95,32 @@ An edit can be refused as `:locked` even though the format could hold it, since 
 | `x % y z` | `x and \| z` | Words came and went on each side of it, and it shows no word to match. |
 | `x$y` | `abcAnndef` | It's in the middle of a word that's mostly rewritten. |
 
-Each of these works if it's made in two steps, one on each side of the locked piece.
+Each of these works if it's made in two steps, one on each side of the locked piece. The other reasons can refuse a good edit too, since only one way of making each change is tried.
 
 A 10 MB page with 200,000 fixes takes about 1.5 seconds and 500 MB. Refusing it takes about 10 seconds, since the page is read again at each step of the search for the bad change.
 
 ## What's proved
 
-The proofs take your `split` as the truth about the format. Here they're checked with the demo's.
+These hold for any format, and take your `split` as the truth about it. Your project's first `stet prove` checks some of them again, which takes about half a minute.
 
 - The view is exactly the pieces' text, and an original is accepted exactly when its pieces spell it out.
-- An updated original differs from the old one only in the spans of the edits that are listed.
 - A view that comes back unchanged gives the original, with no edits.
+- An updated original differs from the old one only in the spans of the edits that are listed. No edit touches a hidden or locked piece, and each is inside the part of the original that a changed stretch of the view came from.
+- Each changed stretch really has different text in the edited view, and all the text around the stretches is the same.
+- In all, no more of the view counts as changed than lies from the first word that differs to the last, plus the rest of any piece that's cut into. Here a word is only sure to start at an ASCII letter after a space. Between two changes that are far apart, leaving the text alone is only tested.
+- A refusal has the spans of one changed stretch, in all three texts. That change fails for the given reason when it's made after those before it, and they work without it.
+- No index, range or sum in the package can fail, whatever the texts are and whatever pieces or escapes your format returns. The same goes for the demo's format.
 
-**Checked on every call,** by reading the updated original again. It's proved that no update is returned without passing:
+**Checked on every call.** It's proved that no update is returned without passing these, when the updated original is read again:
 
 - It shows exactly the edited view.
 - It has the same hidden and locked pieces, in the same order.
 
-**Only tested,** by examples, and on generated pages against a separate reader:
+The package has two calls of `panic`, which check Stet's own libraries: that `diff` matches equal items in order, and that `unicode.graphemes` covers the whole text. Only a bug there could reach one. A panic inside those libraries or in your own `split` or `escape`, running out of memory and never finishing are outside the proofs.
 
-- That the edits are small, and leave the escapes and spacing of unchanged words alone.
-- Which side of a tag new text goes on. Where text repeats or is rewritten, what changed is a guess, and a wrong guess can leave a tag on other words.
-- That a good edit isn't refused. That's tested for any edit where there are no locked pieces. Around those it's only tested for respelling words, for rewriting the cells of a column, and for adding and deleting words beside a placeholder that shows as a word. Others [may be refused](#refusals).
-- That a refusal points to the right change.
-- That nothing panics.
+**Only tested,** by examples, on generated pages against a separate reader, and with generated formats:
+
+- That the changed stretches are small, and so leave the escapes and spacing of unchanged words alone. Where text repeats or is rewritten, what changed is a guess. A wrong guess can respell an escape that you didn't touch, or leave a tag on other words.
+- Which side of a tag new text goes on.
+- That a good edit isn't refused. That's tested with any edit if there are no locked pieces, and no text that can combine with its neighbors, as spaces or a stray `<` can. Around locked pieces it's only tested for respelling words, for rewriting the cells of a column, and for adding and deleting words beside a placeholder that shows as a word. Others [may be refused](#refusals).
+- That each `reason` is given for the kind of fault that it names.
