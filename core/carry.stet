@@ -33,10 +33,12 @@ pub fn widened(layout: Layout, views: Views, changes: [Change]) -> List<Change> 
 
     before = layout.widened(group.before)
 
-    // What it grew by is unchanged text, so the edited view has room for that too.
+    // What it grew by is unchanged text.
     prove views.agree(if index == 0 { start } else { groups[index - 1].end() }, group.start())
     prove views.agree(group.end(), next_start(groups, index + 1, end))
     prove reached <= before.start and before.end <= next_start(groups, index + 1, end).before
+
+    // So the span of the edited view can grow as far, at each end.
     prove group.before.start - before.start <= group.after.start
     prove group.after.end + before.end - group.before.end <= views.after.size
     after = group.after.inset(before.start - group.before.start, group.before.end - before.end)

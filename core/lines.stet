@@ -53,7 +53,6 @@ pub fn kept_apart(layout: Layout, views: Views, changes: [Change], _whole: Chang
     surplus += line_breaks(change.after.text_in(views.after))
     surplus -= line_breaks(change.before.text_in(views.before))
     if surplus == 0 {
-      proof differ_by_slice(views, changes, first, last, start, index + 1)
       best = best_for_group(layout, views, changes[start..index + 1])
       proof differ_by_join(views, done, best, first, changes[start].start(), change.end())
       proof differ_by_skip(views, done + best, first, change.end(), next)
