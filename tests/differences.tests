@@ -79,6 +79,14 @@ test "a new line break elsewhere doesn't stop that" {
     == "<p>q<br>r</p><p>s</p><p>w</p><p>x y z</p>"
 }
 
+test "the cells between a line break that's deleted and one that's added stay in place" {
+  cells = "<td>Ann</td><td>10</td><td>Bob</td><td>20</td>"
+  expect in_html(
+    "<p>Sale ends<br>today</p>{cells}<p>Thank you</p>",
+    "Sale ends\nAnn\n10\nBob\n20\nThank\nyou\n",
+  ) == "<p>Sale ends</p>{cells}<p>Thank<br>you</p>"
+}
+
 test "cells that trade values stay in place" {
   expect in_html("<td>yes</td><td>no</td><td>yes</td><td>no</td>", "yes\nyes\nno\nno\n")
     == "<td>yes</td><td>yes</td><td>no</td><td>no</td>"
