@@ -95,11 +95,11 @@ pub fn Layout.is_locked(self, span: Span) -> Bool {
   next is some(lock) and lock.start < span.end
 }
 
-// Whether a locked piece, or a block's start or end, is in this span of the view or next to it.
-pub fn Layout.touches_block_edge(self, span: Span) -> Bool {
-  start = @marks.partition_point(mark => mark.view.end < span.start)
-  end = @marks.partition_point(mark => mark.view.start <= span.end)
-  @marks[start..end].any(mark => mark.kind is :locked | :hidden(:block_start | :block_end))
+// Whether a block starts or ends right before or after the byte at this offset of the view.
+pub fn Layout.is_beside_block_edge(self, at: Size) -> Bool {
+  start = @marks.partition_point(mark => mark.view.end < at)
+  end = @marks.partition_point(mark => mark.view.start <= at + 1)
+  @marks[start..end].any(mark => mark.kind is :hidden(:block_start | :block_end))
 }
 
 // Widens a span of the view so that it doesn't start or end in the middle of a piece's text.

@@ -19,6 +19,7 @@ pub fn kept_apart(layout: Layout, views: Views, changes: [Change], _whole: Chang
   spec first = _whole.start()
   spec last = _whole.end()
   proved require views.differ_by(changes, first, last)
+  proved require views.differ_by(changes, views.whole().start(), views.whole().end())
   claim views.differ_by(result, first, last)
 
   has_same_lines = views.before.count("\n") == views.after.count("\n")
@@ -53,7 +54,8 @@ pub fn kept_apart(layout: Layout, views: Views, changes: [Change], _whole: Chang
     surplus += line_breaks(change.after.text_in(views.after))
     surplus -= line_breaks(change.before.text_in(views.before))
     if surplus == 0 {
-      best = best_for_group(layout, views, changes[start..index + 1])
+      is_across_blocks = any i in start..index + 1 { joins_blocks(layout, views, changes, i) }
+      best = best_for_group(views, changes[start..index + 1], is_across_blocks)
       proof differ_by_join(views, done, best, first, changes[start].start(), change.end())
       proof differ_by_skip(views, done + best, first, change.end(), next)
       done.append(best)
@@ -75,7 +77,27 @@ fn has_whole_line(views: Views, first: Change, second: Change) -> Bool {
 
 fn line_breaks(text: [u8]) -> Size { text.count(byte => byte == '\n') }
 
-fn best_for_group(layout: Layout, views: Views, group: [Change]) -> List<Change> {
+// Whether one of the changes removes a line break that's between two blocks, or takes a locked
+// piece with it. Deleting a block's last line doesn't, since that can take the break before it.
+fn joins_blocks(layout: Layout, views: Views, changes: [Change], index: Size) -> Bool {
+  proved require views.differ_by(changes, views.whole().start(), views.whole().end())
+  proved require index < changes.size
+
+  if not removes_line_break(views, changes[index]) { return false }
+
+  removed = sliding.settled(layout, views, changes, index).before
+  layout.is_locked(removed) or any at in removed.start..removed.end {
+    views.before[at] == '\n' and layout.is_beside_block_edge(at)
+  }
+}
+
+fn removes_line_break(views: Views, change: Change) -> Bool {
+  proved require views.has(change)
+
+  change.before.text_in(views.before).has('\n')
+}
+
+fn best_for_group(views: Views, group: [Change], is_across_blocks: Bool) -> List<Change> {
   proved require group.size > 0
   spec first = group[0].start()
   spec last = group[group.size - 1].end()
@@ -83,8 +105,7 @@ fn best_for_group(layout: Layout, views: Views, group: [Change]) -> List<Change>
     surplus_at(views, first) == surplus_at(views, last)
   claim views.differ_by(result, first, last)
 
-  joining = group.filter(change => change.before.text_in(views.before).has('\n'))
-  if joining.is_empty() { return group }
+  if not group.any(change => removes_line_break(views, change)) { return group }
 
   proof differ_by_sizes(views, group, first, last)
   proof surplus_grows(views, first, last)
@@ -113,7 +134,6 @@ fn best_for_group(layout: Layout, views: Views, group: [Change]) -> List<Change>
   // usual when a paragraph is wrapped again, but seldom crosses a block's edge. There, replacing a
   // word in each line isn't counted, since a column of short values often lines up by chance.
   cost = words_rewritten(views, group)
-  is_across_blocks = joining.any(change => layout.touches_block_edge(change.before))
   limit = if is_across_blocks { 2 * cost + 2 * removed.size } else { cost + cost / 4 }
   if words_rewritten(views, by_line) <= limit { by_line } else { group }
 }

@@ -87,12 +87,20 @@ pub fn settle(layout: Layout, views: Views, edit changes: List<Change>) {
   for index in 0..changes.size {
     invariant views.differ_by(changes, views.whole().start(), views.whole().end())
 
-    if not changes[index].is_one_sided() { continue }
-
-    low = if index == 0 { 0 } else { changes[index - 1].before.end }
-    high = changes.get(index + 1)?.before.start else views.before.size
-    changes[index] = best_position(layout, views, changes[index], low, high)
+    changes[index] = settled(layout, views, changes, index)
   }
+}
+
+// Where one of the changes belongs, between its neighbors.
+pub fn settled(layout: Layout, views: Views, changes: [Change], index: Size) -> Change {
+  proved require views.differ_by(changes, views.whole().start(), views.whole().end())
+  proved require index < changes.size
+
+  if not changes[index].is_one_sided() { return changes[index] }
+
+  low = if index == 0 { 0 } else { changes[index - 1].before.end }
+  high = changes.get(index + 1)?.before.start else views.before.size
+  best_position(layout, views, changes[index], low, high)
 }
 
 fn best_position(layout: Layout, views: Views, change: Change, low: Size, high: Size) -> Change {
