@@ -1,4 +1,5 @@
 // Finding what changed, so that markup stays with its words.
+import cleancopy { Refusal }
 import random
 import ./formats { in_html, refusal_in_html, stars, updated }
 
@@ -97,6 +98,24 @@ test "cells that trade values stay in place" {
 test "a paragraph that moves is refused, and not poured into the others' tags" {
   page = "<h1>Hi</h1><p>The <b>first</b> paragraph</p><p>And now for another</p>"
   expect refusal_in_html(page, "The first paragraph\nAnd now for another\nHi\n").reason == :locked
+}
+
+test "paragraphs of one size that trade places are refused" {
+  page = "<h1>Welcome to our shop</h1><p>See <a>this link</a> please</p>"
+  expect in_html(page, "See this link please\nWelcome to our shop\n") fails Refusal {
+    reason: :locked,
+    ..,
+  }
+}
+
+test "a list that loses its first item and gains a last is refused, and its links aren't shifted" {
+  page = ["Home", "News", "Shop", "Help"].map(name => "<li><a href={name}>{name}</a></li>").join("")
+  expect in_html(page, "News\nShop\nHelp\nBlog\n") fails Refusal { reason: :locked, .. }
+}
+
+test "lines that have no words keep their markup when lines come and go around them" {
+  expect in_html("x<br><a>★</a><br><b>☆</b><br><i>♥</i><br>", "★\n☆\n♥\ny\n")
+    == "<a>★</a><br><b>☆</b><br><i>♥</i><br>y<br>"
 }
 
 test "wrapping the lines differently leaves the markup on its words" {
