@@ -1,5 +1,5 @@
 // Generated pages of several blocks. Text has to stay in the block that it was in.
-import cleancopy { Format, Piece }
+import cleancopy { Format, Piece, Refusal }
 import ../demo/simple_html
 import ./formats { unescaped, updated }
 
@@ -73,5 +73,49 @@ test "lines can come and go inside blocks, and the blocks between them are left 
     edited.append([fate.now.replace("#", "{index}")] + untouched)
   }
 
+  expect syntax.updated(blocks, edited) == syntax.page(edited)
+}
+
+type Length = Int where 3 <= it <= 6
+
+// A line that may start and end as the others do. The rest of its words are its own.
+data Line { has_article: Bool, length: Length, has_period: Bool }
+
+fn Line.text(self, number: Size) -> Text {
+  words = List.filled_by(@length, i => "w".repeat(number + 1) + "z".repeat(i)).join(" ")
+  (if @has_article { "The " } else { "" }) + words + (if @has_period { "." } else { "" })
+}
+
+test "a paragraph that's moved past others is refused" (lines: List<Line>, source: u8, target: u8) {
+  if lines.is_empty() { return }
+
+  blocks = List.filled_by(lines.size, i => lines[i].text(i))
+  var edited = copy blocks
+  moved = edited.remove(Int(source) % lines.size)
+  edited.insert(Int(target) % lines.size, moved)
+  if edited != blocks {
+    expect Syntax.html.updated(blocks, edited) fails Refusal { reason: :locked, .. }
+  }
+}
+
+// The line that's added makes up for the one that's lost, so every cell could move up by one.
+test "a deleted block is refused, however short the lines after it" (
+  count: u8,
+  are_numbers: Bool,
+  is_repeated: Bool,
+) {
+  cells = List.filled_by(Int(count) + 3, i => if are_numbers { "{i}" } else { "w".repeat(i + 1) })
+  footer = if is_repeated { cells } else { [] }
+  blocks = ["gone"] + cells + ["left right"] + footer
+  expect Syntax.html.updated(blocks, cells + ["left\nright"] + footer) fails Refusal {
+    reason: :locked,
+    ..,
+  }
+}
+
+test "any cells can be renumbered" (syntax: Syntax, count: u8, step: i8, has_label: Bool) {
+  label = if has_label { "Step number " } else { "" }
+  blocks = List.filled_by(count, i => "{label}{200 + i}")
+  edited = List.filled_by(count, i => "{label}{200 + i + step % 4}")
   expect syntax.updated(blocks, edited) == syntax.page(edited)
 }
