@@ -11,6 +11,7 @@ import ./changes {
   next_start,
 }
 import ./layout { Layout }
+import ./moves
 import ./sliding
 import ./spans { Span }
 import ./tokens
@@ -23,6 +24,7 @@ pub fn kept_apart(layout: Layout, views: Views, changes: [Change], _whole: Chang
   claim views.differ_by(result, first, last)
 
   has_same_lines = views.before.count("\n") == views.after.count("\n")
+  common = moves.common_lines(views.before)
   var done = List<Change>(), start = 0, surplus = 0
 
   // Each group runs from a change that adds or removes line breaks to the one that makes up for it.
@@ -55,7 +57,7 @@ pub fn kept_apart(layout: Layout, views: Views, changes: [Change], _whole: Chang
     surplus -= line_breaks(change.before.text_in(views.before))
     if surplus == 0 {
       is_across_blocks = any i in start..index + 1 { joins_blocks(layout, views, changes, i) }
-      best = best_for_group(views, changes[start..index + 1], is_across_blocks)
+      best = best_for_group(views, changes[start..index + 1], is_across_blocks, common)
       proof differ_by_join(views, done, best, first, changes[start].start(), change.end())
       proof differ_by_skip(views, done + best, first, change.end(), next)
       done.append(best)
@@ -97,7 +99,12 @@ fn removes_line_break(views: Views, change: Change) -> Bool {
   change.before.text_in(views.before).has('\n')
 }
 
-fn best_for_group(views: Views, group: [Change], is_across_blocks: Bool) -> List<Change> {
+fn best_for_group(
+  views: Views,
+  group: [Change],
+  is_across_blocks: Bool,
+  common: Set<Str>,
+) -> List<Change> {
   proved require group.size > 0
   spec first = group[0].start()
   spec last = group[group.size - 1].end()
@@ -110,6 +117,8 @@ fn best_for_group(views: Views, group: [Change], is_across_blocks: Bool) -> List
   proof differ_by_sizes(views, group, first, last)
   proof surplus_grows(views, first, last)
   whole = group[0].through(group[group.size - 1])
+  if moves.has_moved_lines(views, whole, common) { return group }
+
   removed = line_spans(views.before, whole.before)
   added = line_spans(views.after, whole.after)
   var by_line = List<Change>()
