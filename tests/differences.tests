@@ -80,6 +80,13 @@ test "a new line break elsewhere doesn't stop that" {
     == "<p>q<br>r</p><p>s</p><p>w</p><p>x y z</p>"
 }
 
+test "nor does a line break that's added on one side of them, and deleted on the other" {
+  expect in_html(
+    "<p>q r</p><p>It stays put</p><p>a b c</p><p>d</p><p>So does this</p><p>t<br>u</p>",
+    "q\nr\nIt stays put\nw\nx y z\nSo does this\nt u\n",
+  ) == "<p>q<br>r</p><p>It stays put</p><p>w</p><p>x y z</p><p>So does this</p><p>t u</p>"
+}
+
 test "the cells between a line break that's deleted and one that's added stay in place" {
   cells = "<td>Ann</td><td>10</td><td>Bob</td><td>20</td>"
   expect in_html(
