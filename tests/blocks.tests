@@ -76,6 +76,33 @@ test "lines can come and go inside blocks, and the blocks between them are left 
   expect syntax.updated(blocks, edited) == syntax.page(edited)
 }
 
+type Word = the | cat | saw | dog
+
+// The words of two paragraphs, before and after, often match across the break between them. The
+// new ones get a period, since two that only traded places would be refused.
+data Rewrite { was: (List<Word>, List<Word>), now: (List<Word>, List<Word>) }
+
+fn sentence(words: [Word]) -> Text { words.first_items(2).map(word => word.name).join(" ") }
+
+test "paragraphs can be rewritten between two blocks whose lines come and go" (
+  rewrites: List<Rewrite>,
+) {
+  (first, last) = (each(Fate.all), each(Fate.all))
+  var blocks: List<Text> = [first.was.replace("#", "1")]
+  var edited: List<Text> = [first.now.replace("#", "1")]
+  for index, Rewrite { was, now } in rewrites.first_items(4) {
+    // It takes an untouched line, with a line break on each side, to keep two edits apart.
+    above = "a{index} b{index}\nc{index} d{index}"
+    below = "e{index} f{index}\ng{index} h{index}"
+    blocks.append([above, sentence(was.0), sentence(was.1), below])
+    edited.append([above, sentence(now.0) + ".", sentence(now.1) + ".", below])
+  }
+
+  blocks.append(["total", last.was.replace("#", "2")])
+  edited.append(["total", last.now.replace("#", "2")])
+  expect Syntax.html.updated(blocks, edited) == Syntax.html.page(edited)
+}
+
 type Length = Int where 3 <= it <= 6
 
 // A line that may start and end as the others do. The rest of its words are its own.
