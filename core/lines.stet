@@ -16,27 +16,53 @@ import ./sliding
 import ./spans { Span }
 import ./tokens
 
-pub fn kept_apart(layout: Layout, views: Views, changes: [Change], _whole: Change) -> List<Change> {
+pub fn kept_apart(layout: Layout, views: Views, changes: [Change], whole: Change) -> List<Change> {
+  proved require views.differ_by(changes, whole.start(), whole.end())
+  proved require views.differ_by([whole], views.whole().start(), views.whole().end())
+  claim views.differ_by(result, whole.start(), whole.end())
+
+  common = moves.common_lines(views.before)
+  if views.before.count("\n") != views.after.count("\n") {
+    return by_groups(layout, views, changes, whole, common, :to_untouched_line)
+  }
+
+  // Each line probably stands for its counterpart. But one may have been added and another deleted,
+  // so the groups that are left get a second try.
+  tried = by_groups(layout, views, changes, whole, common, :far)
+  by_groups(layout, views, tried, whole, common, :to_untouched_line)
+}
+
+// How far a group of changes may run.
+type Reach = far | to_untouched_line
+
+fn by_groups(
+  layout: Layout,
+  views: Views,
+  changes: [Change],
+  _whole: Change,
+  common: Set<Str>,
+  reach: Reach,
+) -> List<Change> {
   spec first = _whole.start()
   spec last = _whole.end()
   proved require views.differ_by(changes, first, last)
   proved require views.differ_by(changes, views.whole().start(), views.whole().end())
   claim views.differ_by(result, first, last)
 
-  has_same_lines = views.before.count("\n") == views.after.count("\n")
-  common = moves.common_lines(views.before)
   var done = List<Change>(), start = 0, surplus = 0
 
   // Each group runs from a change that adds or removes line breaks to the one that makes up for it.
-  // If lines were really added or removed, there may be no such change, so an untouched line ends
-  // it.
+  // If lines were really added or removed, there may be no such change, so an untouched line can
+  // end it.
   for index, change in changes {
     invariant 0 <= start <= index and views.differ_by(done, first, next_start(changes, start, last))
     invariant surplus
       == surplus_at(views, next_start(changes, index, last))
         - surplus_at(views, next_start(changes, start, last))
 
-    if not has_same_lines and start < index and has_whole_line(views, changes[index - 1], change) {
+    if reach is :to_untouched_line
+        and start < index
+        and has_whole_line(views, changes[index - 1], change) {
       proof differ_by_join(
         views,
         done,
