@@ -32,6 +32,22 @@ test "a respelled word keeps the escapes and tags inside it" {
   expect in_html("<b>in</b> <i>to</i>", "Into") == "<b>In</b><i>to</i>"
 }
 
+test "a word whose case changes isn't taken for another that already had that case" {
+  expect in_html(
+    "So the <a>cat</a> ran. The <b>dog</b> ran to the park",
+    "So The Cat Ran. The Dog Ran To The Park",
+  ) == "So The <a>Cat</a> Ran. The <b>Dog</b> Ran To The Park"
+  expect in_html(
+    "Take a <a>map</a>. A bus is a way. A car too",
+    "TAKE A MAP. A BUS IS A WAY. A CAR TOO",
+  ) == "TAKE A <a>MAP</a>. A BUS IS A WAY. A CAR TOO"
+}
+
+test "a word that's still there isn't taken for a deleted one in another case" {
+  expect in_html("The <b>the</b> cat", "the cat") == "<b>the</b> cat"
+  expect in_html("x the cat. <b>The</b> dog y", "z The dog w") == "z <b>The</b> dog w"
+}
+
 test "a word keeps its tags when the punctuation around it changes too" {
   expect in_html(`"<b>teh</b>"`, "“the”") == "“<b>the</b>”"
   expect in_html("<b>Hello</b>, you", "Hi; you") == "<b>Hi</b>; you"
