@@ -163,6 +163,35 @@ test "deleting some words leaves the others with their tags and escapes" (are_ke
   expect survivors.all(source => text.contains(source))
 }
 
+table Casing | article: Str | pronoun: Str | noun: Str {
+  lower      | "the"        | "i"          | "été"
+  title      | "The"        | "I"          | "Été"
+  upper      | "THE"        | "I"          | "ÉTÉ"
+}
+
+type Speech = article | pronoun | noun
+data Recased { speech: Speech, was: Casing, now: Casing, has_period: Bool }
+
+fn Recased.text(self, casing: Casing) -> Str {
+  match @speech {
+    :article => casing.article
+    :pronoun => casing.pronoun
+    :noun => casing.noun
+  }
+}
+
+test "the case of any words can be changed, and each keeps its tags" (words: List<Recased>) {
+  var page = "", edited = "", expected = ""
+  for index, word in words {
+    period = if word.has_period { "." } else { "" }
+    page.add("<a id={index}>{word.text(word.was)}</a>{period}\n")
+    expected.add("<a id={index}>{word.text(word.now)}</a>{period}\n")
+    edited.add("{word.text(word.now)}{period} ")
+  }
+
+  expect Document(page, simple_html.format).apply(edited).text == expected
+}
+
 type Answer = yes | no
 type Separator = Part where it is :comma | :ampersand | :space
 type Answers = List<(Answer, Separator)>
