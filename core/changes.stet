@@ -67,7 +67,13 @@ pub fn Views.split(self, change: Change, unit: Unit) -> List<Change> {
 
   removed = tokens.units(@before, change.before, unit)
   added = tokens.units(@after, change.after, unit)
-  pairs = matching.pairs(texts(@before, removed), texts(@after, added))
+  (before, after) = (texts(@before, removed), texts(@after, added))
+  pairs = if unit is :word {
+    matching.word_pairs(before, after)
+  } else {
+    matching.pairs(before, after)
+  }
+
   var found = List<Change>(), rest = change
   for index, (i, j) in pairs {
     invariant @has(rest) and rest.end() == change.end()

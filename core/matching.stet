@@ -1,8 +1,12 @@
 // Matches up the items that two lists have in common.
 
+part proofs/matching
+
 must only panic explicitly
 
 import diff
+import fnv
+import unicode
 
 // An item's index in the first list and in the second.
 pub type Pair = (Size, Size)
@@ -15,7 +19,7 @@ const run_size = 8
 
 // Returns the pairs in order. What the lists start and end with is always matched, which `diff`
 // doesn't promise. Otherwise the space after a rewritten phrase could match one inside it.
-pub fn pairs(before: [Str], after: [Str]) -> List<Pair> {
+pub fn pairs<T: Key>(before: [T], after: [T]) -> List<Pair> {
   claim are_matches(result, before, after)
 
   (head, tail) = shared_ends(before, after)
@@ -26,8 +30,79 @@ pub fn pairs(before: [Str], after: [Str]) -> List<Pair> {
   found
 }
 
+// Returns pairs of equal words, but lines the lists up whatever their case. Otherwise a "The" could
+// match the wrong one of many that used to be "the".
+pub fn word_pairs(before: [Str], after: [Str]) -> List<Pair> {
+  claim are_matches(result, before, after)
+
+  loose = pairs(before.map(caseless), after.map(caseless))
+  if loose.all(((i, j)) => before[i] == after[j]) { return loose }
+
+  // Between two pairs that both ways agree on, the case is only ignored if more words then match.
+  exact = pairs(before, after)
+  proof all_in_order(exact, before.size, after.size)
+  proof all_in_order(loose, before.size, after.size)
+  var found = List<Pair>(), exact_start = 0, loose_start = 0
+  for loose_end in 0..loose.size + 1 {
+    invariant 0 <= loose_start <= min(loose_end, loose.size) and 0 <= exact_start <= exact.size
+    invariant are_matches(found, before, after)
+    invariant loose_end > loose.size
+      or (exact_start == 0 and loose_start == 0 and found.size == 0)
+      or (loose_start < loose_end
+        and exact.get(exact_start) == loose[loose_start]
+        and can_follow(found, loose[loose_start]))
+
+    exact_end = if loose.get(loose_end) is some(pair) {
+      position(exact, pair) else continue
+    } else {
+      exact.size
+    }
+
+    prove exact_start <= exact_end
+    (as_is, recased) = (exact[exact_start..exact_end], loose[loose_start..loose_end])
+    push_equal(edit found, if recased.size > as_is.size { recased } else { as_is }, before, after)
+    exact_start = exact_end
+    loose_start = loose_end
+  }
+
+  found
+}
+
+// Adds those of the pairs whose words are equal.
+fn push_equal(edit found: List<Pair>, more: [Pair], before: [Str], after: [Str]) {
+  proved require are_matches(found, before, after), are_in_order(more, before.size, after.size)
+  proved require more.size == 0 or can_follow(found, more[0])
+  claim are_matches(found, before, after)
+  claim if more.last() is some(last) {
+    can_follow(found, (last.0 + 1, last.1 + 1))
+  } else {
+    found == old found
+  }
+
+  for index, (i, j) in more {
+    invariant are_matches(found, before, after)
+    invariant if index == 0 {
+      found == old found
+    } else {
+      can_follow(found, (more[index - 1].0 + 1, more[index - 1].1 + 1))
+    }
+
+    if before[i] == after[j] { found.push((i, j)) }
+  }
+}
+
+fn position(sorted: [Pair], pair: Pair) -> Size? {
+  claim if result is some(at) { at < sorted.size and sorted[at] == pair }
+
+  at = sorted.partition_point(other => other.0 < pair.0)
+  if sorted.get(at) == pair { at } else { none }
+}
+
+// A hash takes less memory than a copy. If two words share one, they're only lined up.
+fn caseless(word: Str) -> u64 { fnv.hash_64(unicode.fold_full(word)) }
+
 // How many items the lists have in common at their start, and how many of the rest at their end.
-pub fn shared_ends(before: [Str], after: [Str]) -> (Size, Size) {
+pub fn shared_ends<T: Key>(before: [T], after: [T]) -> (Size, Size) {
   claim result.0 + result.1 <= min(before.size, after.size)
   claim every i in 0..result.0 { before[i] == after[i] }
   claim every i in before.size - result.1..before.size {
@@ -47,7 +122,7 @@ pub fn shared_ends(before: [Str], after: [Str]) -> (Size, Size) {
 // Past its limit, `diff` steers by the items that occur only once. With none of those, it never
 // finds its place again after a long deletion, and all the markup after that would be misplaced.
 // Runs of items are far likelier to be unique, so those get a try too.
-fn best_pairs(before: [Str], after: [Str]) -> List<Pair> {
+fn best_pairs<T: Key>(before: [T], after: [T]) -> List<Pair> {
   claim are_matches(result, before, after)
 
   by_item = diff_pairs(before, after)
@@ -69,7 +144,7 @@ fn best_pairs(before: [Str], after: [Str]) -> List<Pair> {
 }
 
 // The run that starts at each item, apart from the last few.
-fn runs(items: [Str]) -> List<[Str]> {
+fn runs<T: Key>(items: [T]) -> List<[T]> {
   List.filled_by(max(items.size - run_size + 1, 0), i => items[i..i + run_size])
 }
 
