@@ -14,6 +14,12 @@ test view {
   "a < b, AT&T<script>if (a<b) go()</script>" => "a < b, AT&T"
 }
 
+test "the demo's format finds where each tag and script ends" {
+  expect view(`<a title="a > b">x</a>`) == "x"
+  expect view("<SCRIPT>a</SCRIPT>b<script>c</script>") == "b"
+  expect view("<script-box>a</script-box><p-icon></p-icon>") == "a"
+}
+
 test "a malformed original is refused where its pieces stop" {
   expect view("one <b two") fails Misread { at: 4 }
   expect "{Misread { at: 4 }}" == "the pieces don't match the original from byte 4"
