@@ -34,3 +34,35 @@ test "the pieces have to spell out the original" {
   expect Document("onetwa", format) fails Misread { at: 3 }
   expect Document("on", format) fails Misread { at: 0 }
 }
+
+table Element | name: Str    | is_code: Bool {
+  link        | "a"          | false
+  script      | "script"     | true
+  style       | "style"      | true
+  // These only start as a name that the format knows does.
+  custom      | "script-box" | false
+  icon        | "p-icon"     | false
+}
+
+table Attribute | source: Str {
+  flag          | " hidden"
+  unquoted      | " id=it's"
+  double_quoted | ` title="it's > </script>"`
+  single_quoted | ` title = '">'`
+}
+
+data Tagged { element: Element, attributes: List<Attribute>, is_upper: Bool, has_space: Bool }
+
+test "the demo's format shows a page's text, however its tags are written" (parts: List<Tagged>) {
+  var page = "", expected = ""
+  for index, Tagged { element, attributes, is_upper, has_space } in parts {
+    name: Text = if is_upper { element.name.upper_ascii() } else { element.name }
+    space = if has_space { " " } else { "" }
+    content = if element.is_code { "a<b; '</{name}s>'" } else { "in{index}," }
+    page.add("<{name}{attributes.map(attribute => attribute.source).join("")}{space}>")
+    page.add("{content}</{name}{space}>after{index},")
+    expected.add(if element.is_code { "after{index}," } else { "in{index},after{index}," })
+  }
+
+  expect view(page) == expected
+}
