@@ -1,5 +1,5 @@
 // A format for everyday HTML, to copy and adapt. It isn't a full parser: it knows nothing of
-// `<pre>`, or of a `>` inside an attribute.
+// `<pre>`, and takes any tag that isn't listed here to be inline.
 
 must only panic explicitly
 
@@ -15,7 +15,8 @@ const containers: List<Text> = ["html", "head", "body", "div", "ul", "ol", "tabl
 
 const spaces = ascii_set(" \t\r\n")
 const text_ends = ascii_set("<& \t\r\n")
-const name_bytes = ascii_set_where(c => c.is_letter() or c.is_digit() or c == '#')
+const name_ends = ascii_set("/> \t\r\n")
+const entity_bytes = ascii_set_where(c => c.is_letter() or c.is_digit() or c == '#')
 
 fn escape(text: Str, _before: Str) -> Text? {
   text.replace("&", "&amp;").replace("<", "&lt;").replace("\n", "<br>")
@@ -44,7 +45,7 @@ fn first_piece(rest: Str, line_has_text: Bool) -> Piece? {
 
   if spaces.has(rest[0]) { return :decoded(rest[..rest.skip(0, spaces)], " ") }
   if rest[0] == '&' {
-    name_end = rest.skip(1, name_bytes)
+    name_end = rest.skip(1, entity_bytes)
     entity = rest[..if rest.get(name_end) == ';' { name_end + 1 } else { name_end }]
     return :decoded(entity, html.unescape(entity))
   }
@@ -53,17 +54,18 @@ fn first_piece(rest: Str, line_has_text: Bool) -> Piece? {
 }
 
 fn tag(rest: Str, line_has_text: Bool) -> Piece? {
-  source = try through(rest, ">")
+  source = try through_tag(rest)
   is_end = source.starts_with("</")
-  inside = source.trim_prefix(if is_end { "</" } else { "<" })
-  name = inside[..inside.skip(0, name_bytes)].lower_ascii()
+  name = first_name(source.trim_prefix(if is_end { "</" } else { "<" }))
 
   is_block = paragraphs.has(name) or containers.has(name)
 
   // A browser ignores the spaces at the start of a line.
   with_spaces = rest[..rest.skip(source.size, spaces)]
   match name {
-    "script" | "style" => :hidden(try through(rest, "</{name}>"), :other)
+    "script" | "style" if not is_end =>
+      :hidden(try through_end_tag(rest, source.size, name), :other)
+    _ if name.starts_with("!") => :hidden(source, :other)
     "br" => :decoded(with_spaces, "\n")
     "" | "hr" | "img" | "input" | "link" | "meta" => :hidden(source, :other)
     _ if paragraphs.has(name) and is_end => :locked(with_spaces, "\n")
@@ -71,6 +73,42 @@ fn tag(rest: Str, line_has_text: Bool) -> Piece? {
     _ if is_block => :hidden(with_spaces, if is_end { :block_end } else { :block_start })
     else => :hidden(source, if is_end { :inline_end } else { :inline_start })
   }
+}
+
+fn first_name(text: Str) -> Text { text[..text.find_in_or_end(name_ends)].lower_ascii() }
+
+// A `>` doesn't end the tag if it's in a quoted value.
+fn through_tag(rest: Str) -> Str? {
+  from rest
+  claim if result is some(source) { source.size > 0 and rest.is_boundary(source.size) }
+
+  var quote: u8? = none, is_after_equals = false
+  for at, byte in rest.bytes {
+    if quote is some(open) {
+      if byte == open { quote = none }
+    } else if byte == '>' {
+      return rest[..at + 1]
+    } else if not spaces.has(byte) {
+      if is_after_equals and byte is '"' | '\'' { quote = byte }
+      is_after_equals = byte == '='
+    }
+  }
+
+  none
+}
+
+fn through_end_tag(rest: Str, start: Size, name: Str) -> Str? {
+  from rest
+  claim if result is some(source) { source.size > 0 and rest.is_boundary(source.size) }
+
+  for at in start..rest.size {
+    if rest.bytes[at..].starts_with("</")
+        and first_name(rest[at + 2..].first_bytes(name.size + 1)) == name {
+      return rest[..at + (try through_tag(rest[at..])).size]
+    }
+  }
+
+  none
 }
 
 fn through(rest: Str, end: Str) -> Str? {
