@@ -22,5 +22,8 @@ pub fn carry_back(original: Str, format: Format, edited: Str) -> Update {
     succeeds and result.text == original
   }
 
+  // No call runs forever, unless the format's own functions do.
+  claim terminates
+
   Document(original, format).apply(edited)
 }
