@@ -46,7 +46,7 @@ fn main() {
 }
 ```
 
-demo/main.stet fixes the spelling of a web page, and handles a refusal. Its HTML format, demo/simple_html.stet, is there to copy.
+demo/main.stet fixes the spelling of a web page, and handles a refusal. Its HTML format, demo/simple_html.stet, is there to copy. It isn't a full parser: it knows nothing of `<pre>`, and only knows the commonest blocks.
 
 | Call | What it does |
 |-|-|
@@ -73,6 +73,7 @@ Give each tag a piece of its own. Don't use `:decoded` for a tag that has to sta
 
 - A replacement takes the place of what it replaces, and letters that extend a word stay with it: `<b>cats</b>`.
 - Other new text goes outside `:inline_start` and `:inline_end` (`<b>cat</b> food`), and inside `:block_start` and `:block_end`. A piece whose role is `:other` doesn't come between new text and the word next to it.
+- A new line between two blocks goes in the second. One at the very end goes after the last block.
 - If all the text between two tags is deleted, the tags stay: `<b></b>`. Text that's moved counts as deleted and inserted, so its tags stay behind.
 
 ### Refusals
@@ -93,11 +94,12 @@ An edit can be refused as `:locked` even though the format could hold it, since 
 |-|-|-|
 | `x $ y` | `y Ann x` | Words have crossed it. |
 | `x % y z` | `x and \| z` | Words came and went on each side of it, and it shows no word to match. |
+| `the cat%a dog` | `a cat\|the dog` | A word on one side was matched with one on the other. |
 | `x$y` | `abcAnndef` | It's in the middle of a word that's mostly rewritten. |
 
 Each of these works if it's made in two steps, one on each side of the locked piece. The other reasons can refuse a good edit too, since only one way of making each change is tried.
 
-A 10 MB page with 200,000 fixes takes about 1.5 seconds and 500 MB. Refusing it takes about 10 seconds, since the page is read again at each step of the search for the bad change.
+A 10 MB page with 200,000 fixes takes 2 to 4 seconds and 500 MB. Refusing it takes about 10 seconds, since the page is read again at each step of the search for the bad change.
 
 ## What's proved
 
@@ -110,17 +112,19 @@ These hold for any format, and take your `split` as the truth about it. Your pro
 - In all, no more of the view counts as changed than lies from the first word that differs to the last, plus the rest of any piece that's cut into. Here a word is only sure to start at an ASCII letter after a space. Between two changes that are far apart, leaving the text alone is only tested.
 - A refusal has the spans of one changed stretch, in all three texts. That change fails for the given reason when it's made after those before it, and they work without it.
 - No index, range or sum in the package can fail, whatever the texts are and whatever pieces or escapes your format returns. The same goes for the demo's format.
+- Every call ends, if your `split` and `escape` do. How long it takes is only tested.
 
 **Checked on every call.** It's proved that no update is returned without passing these, when the updated original is read again:
 
 - It shows exactly the edited view.
 - It has the same hidden and locked pieces, in the same order.
 
-The package has two calls of `panic`, which check Stet's own libraries: that `diff` matches equal items in order, and that `unicode.graphemes` covers the whole text. Only a bug there could reach one. A panic inside those libraries or in your own `split` or `escape`, running out of memory and never finishing are outside the proofs.
+The package has two calls of `panic`, which check Stet's own libraries: that `diff` matches equal items in order, and that `unicode.graphemes` covers the whole text. Only a bug there could reach one. A panic inside those libraries or in your own `split` or `escape`, and running out of memory, are outside the proofs.
 
 **Only tested,** by examples, on generated pages against a separate reader, and with generated formats:
 
 - That the changed stretches are small, and so leave the escapes and spacing of unchanged words alone. Where text repeats or is rewritten, what changed is a guess. A wrong guess can respell an escape that you didn't touch, or leave a tag on other words.
+- That text stays in its block when lines come and go elsewhere, and that a paragraph which moves is refused. Some moves look like rewrites, as when two words trade places or a column of numbers shifts. Those are accepted, and the tags stay behind.
 - Which side of a tag new text goes on.
-- That a good edit isn't refused. That's tested with any edit if there are no locked pieces, and no text that can combine with its neighbors, as spaces or a stray `<` can. Around locked pieces it's only tested for respelling words, for rewriting the cells of a column, and for adding and deleting words beside a placeholder that shows as a word. Others [may be refused](#refusals).
+- That a good edit isn't refused. That's tested with any edit if there are no locked pieces, and no text that can combine with its neighbors, as spaces or a stray `<` can. Around locked pieces it's only tested for respelling words, for rewriting the cells of a column, for adding and deleting lines inside blocks, and for adding and deleting words beside a placeholder that shows as a word. Others [may be refused](#refusals).
 - That each `reason` is given for the kind of fault that it names.

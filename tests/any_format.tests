@@ -240,6 +240,7 @@ test "some edits on both sides of a locked piece are refused, but work one side 
     ("x $ y", "y $ y", "y $ x"),
     ("x % y z", "x and % y z", "x and % z"),
     ("x$y", "abc$y", "abc$def"),
+    ("the cat%a dog", "a cat%a dog", "a cat%the dog"),
   )
 
   edited = view_of(placed(wanted, signs))

@@ -30,6 +30,10 @@ test "new text stays inside its block" {
   expect updated(`"a"`, quoted, "a!") == `"a!"`
 }
 
+test "a line that's added after the last block is outside it" {
+  expect in_html("<p>a</p>", "a\nb\n") == "<p>a</p>b<br>"
+}
+
 test "text with no neighbor goes in the innermost block" {
   expect updated(`""`, quoted, "a") == `"a"`
   expect in_html("<p>a</p><ul><li></li></ul>", "a\nb\n") == "<p>a</p><ul><li>b</li></ul>"
