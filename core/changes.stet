@@ -76,6 +76,7 @@ pub fn Views.split(self, change: Change, unit: Unit) -> List<Change> {
 
   var found = List<Change>(), rest = change
   for index, (i, j) in pairs {
+    // The rest starts after the last pair, and all that differs before it has been found.
     invariant @has(rest) and rest.end() == change.end()
     invariant if index == 0 {
       rest == change

@@ -40,12 +40,15 @@ pub fn word_pairs(before: [Str], after: [Str]) -> List<Pair> {
 
   // Between two pairs that both ways agree on, the case is only ignored if more words then match.
   exact = pairs(before, after)
+
+  // So the pairs that they share come in the same order in both.
   proof all_in_order(exact, before.size, after.size)
   proof all_in_order(loose, before.size, after.size)
   var found = List<Pair>(), exact_start = 0, loose_start = 0
   for loose_end in 0..loose.size + 1 {
-    invariant 0 <= loose_start <= min(loose_end, loose.size) and 0 <= exact_start <= exact.size
     invariant are_matches(found, before, after)
+
+    // Both starts are at the last shared pair, if there's been one.
     invariant loose_end > loose.size
       or (exact_start == 0 and loose_start == 0 and found.size == 0)
       or (loose_start < loose_end
@@ -58,7 +61,6 @@ pub fn word_pairs(before: [Str], after: [Str]) -> List<Pair> {
       exact.size
     }
 
-    prove exact_start <= exact_end
     (as_is, recased) = (exact[exact_start..exact_end], loose[loose_start..loose_end])
     push_equal(edit found, if recased.size > as_is.size { recased } else { as_is }, before, after)
     exact_start = exact_end
@@ -80,6 +82,7 @@ fn push_equal(edit found: List<Pair>, more: [Pair], before: [Str], after: [Str])
   }
 
   for index, (i, j) in more {
+    // What's found stays in order, and goes no further than the last pair that was looked at.
     invariant are_matches(found, before, after)
     invariant if index == 0 {
       found == old found
@@ -91,6 +94,7 @@ fn push_equal(edit found: List<Pair>, more: [Pair], before: [Str], after: [Str])
   }
 }
 
+// Where a pair is among some that are in order.
 fn position(sorted: [Pair], pair: Pair) -> Size? {
   claim if result is some(at) { at < sorted.size and sorted[at] == pair }
 

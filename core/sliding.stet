@@ -84,11 +84,7 @@ pub fn settle(layout: Layout, views: Views, edit changes: List<Change>) {
   claim views.differ_by(changes, views.whole().start(), views.whole().end())
   claim replaced_size(changes) == replaced_size(old changes)
 
-  for index in 0..changes.size {
-    invariant views.differ_by(changes, views.whole().start(), views.whole().end())
-
-    changes[index] = settled(layout, views, changes, index)
-  }
+  for index in 0..changes.size { changes[index] = settled(layout, views, changes, index) }
 }
 
 // Where one of the changes belongs, between its neighbors.
