@@ -10,6 +10,7 @@ import ./core/carry
 import ./core/changes { Change, Views }
 import ./core/compare
 import ./core/edits
+import ./core/excerpts { Excerpt }
 import ./core/layout { Layout }
 import ./core/pieces { markup_of, source_of, view_of }
 import ./core/spans
@@ -99,14 +100,14 @@ fn Document.stretches(self, edited: Str) -> List<Change> {
 
   // In all, the comparison counts no more text as changed than lies from the first word that
   // differs to the last. The stretches add only the rest of each piece that it cuts into.
-  spec changes_found = compare.find_changes(@layout, views)
+  spec changes_found = compare.find_changes(Excerpt { layout: @layout }, views)
   claim changes.replaced_size(changes_found) <= views.differing().before.size()
   claim every stretch in result {
     carry.is_covered(@layout, stretch.before.start, stretch.before.end, changes_found)
   }
 
   both = Views { before: @view(), after: edited }
-  carry.widened(@layout, both, compare.find_changes(@layout, both))
+  carry.widened(@layout, both, compare.find_changes(Excerpt { layout: @layout }, both))
 }
 
 // Given changes that failed together, finds one that fails although all those before it work. Where

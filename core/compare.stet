@@ -4,28 +4,29 @@
 must only panic explicitly
 
 import ./changes { Change, Views, differ_by_parts, differ_by_sizes, next_start, replaced_size }
-import ./layout { Layout }
+import ./excerpts { Excerpt }
 import ./lines
 import ./sliding
 import ./tokens
 
 // Returns the changes in order. Between them, the view and the edited view are the same.
-pub fn find_changes(layout: Layout, views: Views) -> List<Change> {
+pub fn find_changes(excerpt: Excerpt, views: Views) -> List<Change> {
   spec start = views.whole().start()
   spec end = views.whole().end()
   claim views.differ_by(result, start, end)
   claim replaced_size(result) <= views.differing().before.size()
 
   differing = views.differing()
-  var found = lines.kept_apart(layout, views, sliding.split_and_joined(views, differing), differing)
+  var found =
+    lines.kept_apart(excerpt, views, sliding.split_and_joined(views, differing), differing)
   proof differ_by_sizes(views, found, differing.start(), differing.end())
-  sliding.settle(layout, views, edit found)
+  sliding.settle(excerpt, views, edit found)
 
   var narrowed = List<Change>()
   for index, change in found {
     invariant replaced_size(narrowed) <= replaced_size(found[..index])
 
-    parts = refined(layout, views, change)
+    parts = refined(excerpt, views, change)
     proof differ_by_sizes(views, parts, change.start(), change.end())
     proof differ_by_parts(views, found, index, narrowed, parts, start, end)
     narrowed.append(parts)
@@ -36,12 +37,12 @@ pub fn find_changes(layout: Layout, views: Views) -> List<Change> {
 
 // Narrows a change to the letters that differ, so that the tags and escapes among the others stay
 // where they are.
-fn refined(layout: Layout, views: Views, change: Change) -> List<Change> {
+fn refined(excerpt: Excerpt, views: Views, change: Change) -> List<Change> {
   require views.has(change)
   claim views.differ_by(result, change.start(), change.end())
 
   trimmed = views.trimmed(change)
-  if change.is_one_sided() or layout.disturbed_by(change.before).is_empty() { return [trimmed] }
+  if change.is_one_sided() or excerpt.disturbed_count(change.before) == 0 { return [trimmed] }
 
   parts = token_for_token(views, change) else [change]
   var found = List<Change>()

@@ -10,33 +10,38 @@ import ./changes {
   Change, Point, Views, differ_by_join, differ_by_sizes, differ_by_skip, differ_by_slice,
   next_start,
 }
-import ./layout { Layout }
+import ./excerpts { Excerpt }
 import ./moves
 import ./sliding
 import ./spans { Span }
 import ./tokens
 
-pub fn kept_apart(layout: Layout, views: Views, changes: [Change], whole: Change) -> List<Change> {
+pub fn kept_apart(
+  excerpt: Excerpt,
+  views: Views,
+  changes: [Change],
+  whole: Change,
+) -> List<Change> {
   proved require views.differ_by(changes, whole.start(), whole.end())
   proved require views.differ_by([whole], views.whole().start(), views.whole().end())
   claim views.differ_by(result, whole.start(), whole.end())
 
   common = moves.common_lines(views.before)
   if views.before.count("\n") != views.after.count("\n") {
-    return by_groups(layout, views, changes, whole, common, :to_untouched_line)
+    return by_groups(excerpt, views, changes, whole, common, :to_untouched_line)
   }
 
   // Each line probably stands for its counterpart. But one may have been added and another deleted,
   // so the groups that are left get a second try.
-  tried = by_groups(layout, views, changes, whole, common, :far)
-  by_groups(layout, views, tried, whole, common, :to_untouched_line)
+  tried = by_groups(excerpt, views, changes, whole, common, :far)
+  by_groups(excerpt, views, tried, whole, common, :to_untouched_line)
 }
 
 // How far a group of changes may run.
 type Reach = far | to_untouched_line
 
 fn by_groups(
-  layout: Layout,
+  excerpt: Excerpt,
   views: Views,
   changes: [Change],
   _whole: Change,
@@ -82,7 +87,7 @@ fn by_groups(
     surplus += line_breaks(change.after.text_in(views.after))
     surplus -= line_breaks(change.before.text_in(views.before))
     if surplus == 0 {
-      is_across_blocks = any i in start..index + 1 { joins_blocks(layout, views, changes, i) }
+      is_across_blocks = any i in start..index + 1 { joins_blocks(excerpt, views, changes, i) }
       best = best_for_group(views, changes[start..index + 1], is_across_blocks, common)
       proof differ_by_join(views, done, best, first, changes[start].start(), change.end())
       proof differ_by_skip(views, done + best, first, change.end(), next)
@@ -107,15 +112,15 @@ fn line_breaks(text: [u8]) -> Size { text.count(byte => byte == '\n') }
 
 // Whether one of the changes removes a line break that's between two blocks, or takes a locked
 // piece with it. Deleting a block's last line doesn't, since that can take the break before it.
-fn joins_blocks(layout: Layout, views: Views, changes: [Change], index: Size) -> Bool {
+fn joins_blocks(excerpt: Excerpt, views: Views, changes: [Change], index: Size) -> Bool {
   proved require views.differ_by(changes, views.whole().start(), views.whole().end())
   proved require index < changes.size
 
   if not removes_line_break(views, changes[index]) { return false }
 
-  removed = sliding.settled(layout, views, changes, index).before
-  layout.is_locked(removed) or any at in removed.start..removed.end {
-    views.before[at] == '\n' and layout.is_beside_block_edge(at)
+  removed = sliding.settled(excerpt, views, changes, index).before
+  excerpt.is_locked(removed) or any at in removed.start..removed.end {
+    views.before[at] == '\n' and excerpt.is_beside_block_edge(at)
   }
 }
 

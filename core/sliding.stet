@@ -4,7 +4,7 @@
 must only panic explicitly
 
 import ./changes { Change, Point, Views, next_start, replaced_size }
-import ./layout { Layout }
+import ./excerpts { Excerpt }
 import ./tokens
 
 // Splits a change by its words, and joins each two parts that can slide until they meet. Without
@@ -79,16 +79,16 @@ fn has_whole_tokens(views: Views, change: Change) -> Bool {
 }
 
 // Slides each insertion and deletion to where it disturbs the fewest pieces.
-pub fn settle(layout: Layout, views: Views, edit changes: List<Change>) {
+pub fn settle(excerpt: Excerpt, views: Views, edit changes: List<Change>) {
   proved require views.differ_by(changes, views.whole().start(), views.whole().end())
   claim views.differ_by(changes, views.whole().start(), views.whole().end())
   claim replaced_size(changes) == replaced_size(old changes)
 
-  for index in 0..changes.size { changes[index] = settled(layout, views, changes, index) }
+  for index in 0..changes.size { changes[index] = settled(excerpt, views, changes, index) }
 }
 
 // Where one of the changes belongs, between its neighbors.
-pub fn settled(layout: Layout, views: Views, changes: [Change], index: Size) -> Change {
+pub fn settled(excerpt: Excerpt, views: Views, changes: [Change], index: Size) -> Change {
   proved require views.differ_by(changes, views.whole().start(), views.whole().end())
   proved require index < changes.size
 
@@ -96,10 +96,10 @@ pub fn settled(layout: Layout, views: Views, changes: [Change], index: Size) -> 
 
   low = if index == 0 { 0 } else { changes[index - 1].before.end }
   high = changes.get(index + 1)?.before.start else views.before.size
-  best_position(layout, views, changes[index], low, high)
+  best_position(excerpt, views, changes[index], low, high)
 }
 
-fn best_position(layout: Layout, views: Views, change: Change, low: Size, high: Size) -> Change {
+fn best_position(excerpt: Excerpt, views: Views, change: Change, low: Size, high: Size) -> Change {
   spec start = Point { before: low, after: low + change.after.start - change.before.start }
   spec end = Point { before: high, after: high + change.after.end - change.before.end }
   proved require views.has(change),
@@ -108,7 +108,7 @@ fn best_position(layout: Layout, views: Views, change: Change, low: Size, high: 
   claim views.has(result), views.agree(start, result.start()), views.agree(result.end(), end)
   claim result.before.size() == change.before.size()
 
-  var best = change, best_cost = disturbance(layout, change), moved = change
+  var best = change, best_cost = disturbance(excerpt, change), moved = change
   if best_cost == (0, 0) { return change }
 
   while moved.before.start > low
@@ -119,7 +119,7 @@ fn best_position(layout: Layout, views: Views, change: Change, low: Size, high: 
   loop {
     invariant views.agree(start, moved.start()) and views.agree(moved.end(), end)
 
-    cost = disturbance(layout, moved)
+    cost = disturbance(excerpt, moved)
     if cost < best_cost and has_whole_tokens(views, moved) {
       best = moved
       best_cost = cost
@@ -134,6 +134,8 @@ fn best_position(layout: Layout, views: Views, change: Change, low: Size, high: 
 }
 
 // A locked piece counts first, since changing one gets the edit refused.
-fn disturbance(layout: Layout, change: Change) -> (Int, Int) {
-  (if layout.is_locked(change.before) { 1 } else { 0 }, layout.disturbed_by(change.before).size())
+fn disturbance(excerpt: Excerpt, change: Change) -> (Int, Int) {
+  proved require change.before.end <= Size.max_items()
+
+  (if excerpt.is_locked(change.before) { 1 } else { 0 }, excerpt.disturbed_count(change.before))
 }
