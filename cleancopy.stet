@@ -3,6 +3,8 @@
 
 pub module
 
+part core/sifting
+
 // No text or format may cause a panic, so every index, range and sum in the package is proved.
 must only panic explicitly
 
@@ -13,6 +15,7 @@ import ./core/edits
 import ./core/excerpts { Excerpt }
 import ./core/layout { Layout }
 import ./core/pieces { markup_of, source_of, view_of }
+import ./core/plans { Plan, combined }
 import ./core/spans
 
 pub type Piece = pieces.Piece
@@ -41,12 +44,30 @@ pub data Update { text: Text, edits: List<Edit> }
 // A change that couldn't be carried back. Its spans say where it is in each of the three texts.
 pub data Refusal { reason: Reason, view: Span, edited: Span, original: Span }
 
+// Puts text in place of a span of the unedited view.
+pub data Fix { span: Span, text: Text }
+
+// What came of some fixes. `text` and `edits` are as in an Update, and `view` is what `text` shows.
+pub data Outcome<Place> {
+  text: Text,
+  edits: List<Edit>,
+  view: Text,
+  left_out: List<LeftOut<Place>>,
+}
+
+// A fix that wasn't made. It has no span in the original if its span in the view was bad. `place`
+// is its index in the caller's list.
+pub data LeftOut<Place> { reason: Reason, view: Span, original: Span?, place: Place }
+
 pub table Reason | message: Str {
   locked         | "it changes text that's locked"
   cannot_escape  | "the format can't spell its text"
   unreadable     | "the format couldn't read the result"
   changes_markup | "the result would have different markup"
   changes_view   | "the result would show different text"
+  // These are only for a fix that's left out, and never for a Refusal.
+  bad_span       | "its span runs outside the view or cuts a character"
+  overlaps       | "it overlaps an earlier fix"
 }
 
 Refusal is Shown {
@@ -90,6 +111,22 @@ pub fn Document.apply(self, edited: Str) -> Update fails Refusal {
 
   found = @stretches(edited)
   @attempt(found, edited) catch reason { fail @refusal(found, edited, reason) }
+}
+
+// Makes those of the fixes that can be made, each one whole, and lists the rest. They're taken in
+// order of start, then end, then place in the list.
+pub fn Document.apply_fixes(self, fixes: [Fix]) -> Outcome<Size> {
+  order = in_order(fixes)
+  plans =
+    order.map(index => Plan(@layout, Edit { span: fixes[index].span, text: fixes[index].text }))
+  @outcome(plans, order, @sift(plans))
+}
+
+// The indexes of the fixes, in the order that they're taken.
+fn in_order(fixes: [Fix]) -> List<Size> {
+  var order: List<Size> = List.filled_by(fixes.size, index => index)
+  order.sort_by(index => (fixes[index].span.start, fixes[index].span.end))
+  order
 }
 
 // The stretches of the view that changed, each with the text that took its place.

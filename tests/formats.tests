@@ -1,8 +1,9 @@
 // Small formats and helpers that the tests share.
-import cleancopy { Document, Format, Piece, Refusal, Span }
+import cleancopy { Document, Fix, Format, Piece, Refusal, Span }
 import ../demo/simple_html
 
 pub fn span(start: Size, end: Size) -> Span { Span { start, end } }
+pub fn fix(start: Size, end: Size, text: Str) -> Fix { Fix { span: span(start, end), text } }
 
 pub fn updated(original: Str, format: Format, edited: Str) -> Text {
   Document(original, format).apply(edited).text

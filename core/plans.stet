@@ -1,0 +1,44 @@
+// Fixes to a view, each with the small changes that make it.
+
+must only panic explicitly
+
+import ./changes { Change, Views }
+import ./compare
+import ./edits { Edit }
+import ./excerpts { Excerpt }
+import ./layout { Layout }
+
+// The fix is an edit to the view. Its changes have spans of the view, and of the fix's own text.
+pub data Plan { fix: Edit, changes: List<Change> }
+
+// Only the text in the fix's span is compared, so its changes can't slide out of there.
+pub fn Plan.new(layout: Layout, fix: Edit) -> Plan {
+  if not fix.span.fits(layout.view) { return Plan { fix, changes: [] } }
+
+  views = Views { before: fix.span.text_in(layout.view), after: fix.text }
+  if views.before == views.after { return Plan { fix, changes: [] } }
+
+  found = compare.find_changes(Excerpt { layout, start: fix.span.start }, views)
+  Plan { fix, changes: moved(found, fix.span.start, 0) }
+}
+
+// Returns the view with the fixes made, and all their changes, with spans of that text.
+pub fn combined(view: Str, plans: [Plan]) -> (Text, List<Change>) {
+  var text = "", found = List<Change>(), at = 0
+  for plan in plans {
+    text.add(view[at..plan.fix.span.start])
+    found.append(moved(plan.changes, 0, text.size))
+    text.add(plan.fix.text)
+    at = plan.fix.span.end
+  }
+
+  text.add(view[at..])
+  (text, found)
+}
+
+fn moved(changes: [Change], before_distance: Int, after_distance: Int) -> List<Change> {
+  changes.map(change => Change {
+    before: change.before.inset(before_distance, -before_distance),
+    after: change.after.inset(after_distance, -after_distance),
+  })
+}

@@ -1,0 +1,120 @@
+// Decides which of some fixes are made.
+
+part of cleancopy
+
+// Why a fix is left out, or none if it's made. A list of these is for the first so many fixes.
+type Verdict = Reason?
+
+// A verdict for each fix, and the result of making those that passed.
+data Selection { verdicts: List<Verdict>, update: Update, view: Text }
+
+// Makes as many of the fixes as it can. Each round tries all that are left, and if they fail, finds
+// one to leave out. That settles it and those before it.
+fn Document.sift(self, plans: [Plan]) -> Selection {
+  var settled = List<Verdict>()
+  loop {
+    verdicts = presumed(@view(), plans, settled)
+    return @select(plans, verdicts) catch reason {
+      settled = @through_culprit(plans, verdicts, settled.size, reason)
+      continue
+    }
+  }
+}
+
+// Adds verdicts for the rest of the fixes, supposing that each will work if it's tried.
+fn presumed(view: Str, plans: [Plan], settled: [Verdict]) -> List<Verdict> {
+  var verdicts = List<Verdict>(), reach = 0
+  for index, plan in plans {
+    verdict = if index < settled.size { settled[index] } else { obstacle(view, plan, reach) }
+    if verdict is none { reach = plan.fix.span.end }
+    verdicts.push(verdict)
+  }
+
+  verdicts
+}
+
+// Why a fix can't even be tried. `reach` is where the last fix that's made ends. An insertion comes
+// before any other fix that starts at its point, so only the starts need comparing.
+fn obstacle(view: Str, plan: Plan, reach: Size) -> Verdict {
+  if not plan.fix.span.fits(view) { return :bad_span }
+  if plan.fix.span.start < reach { :overlaps } else { none }
+}
+
+// The first `settled` verdicts work, and all of them together don't. This finds a fix that fails
+// although those before it work, and returns the verdicts up to its own.
+fn Document.through_culprit(
+  self,
+  plans: [Plan],
+  verdicts: [Verdict],
+  settled: Size,
+  last_reason: Reason,
+) -> List<Verdict> {
+  var working = settled, failing = verdicts.size, reason = last_reason
+  while failing - working > 1 {
+    count = working + (failing - working) / 2
+    if @trouble(made(plans, verdicts[..count])) is some(why) {
+      failing = count
+      reason = why
+    } else {
+      working = count
+    }
+  }
+
+  var found = copy verdicts[..working]
+  found.push(reason)
+  found
+}
+
+fn made(plans: [Plan], verdicts: [Verdict]) -> List<Plan> {
+  var found = List<Plan>()
+  for index, verdict in verdicts {
+    if verdict is none { found.push(plans[index]) }
+  }
+
+  found
+}
+
+fn Document.select(self, plans: [Plan], verdicts: [Verdict]) -> Selection fails Reason {
+  (update, view) = @make(made(plans, verdicts))
+  Selection { verdicts, update, view }
+}
+
+// Why the fixes can't be made together, or none if they can.
+fn Document.trouble(self, chosen: [Plan]) -> Reason? {
+  _ = @make(chosen) catch reason { return reason }
+  none
+}
+
+// Makes all of the fixes, and returns the view that results too.
+fn Document.make(self, chosen: [Plan]) -> (Update, Text) fails Reason {
+  if chosen.is_empty() {
+    return (Update { text: @layout.original, edits: [] }, @view())
+  }
+
+  (view, found) = combined(@view(), chosen)
+  stretches = carry.widened(@layout, Views { before: @view(), after: view }, found)
+  (@attempt(stretches, view), view)
+}
+
+// `places` says where the caller can find each fix.
+fn Document.outcome<Place: Plain>(
+  self,
+  plans: [Plan],
+  places: [Place],
+  take selection: Selection,
+) -> Outcome<Place> {
+  Selection { verdicts, update, view } = take selection
+  var left_out = List<LeftOut<Place>>()
+  for index, verdict in verdicts {
+    reason = verdict else continue
+    span = plans[index].fix.span
+    left_out.push(LeftOut { reason, view: span, original: @source(span), place: places[index] })
+  }
+
+  Outcome { text: update.text, edits: update.edits, view, left_out }
+}
+
+// Where a span of the view is in the original, with the whole of any piece that it cuts into.
+fn Document.source(self, span: Span) -> Span? {
+  if span.fits(@view()) { @layout.site(@layout.widened(span)).source() } else { none }
+}
