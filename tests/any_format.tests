@@ -3,22 +3,22 @@
 import cleancopy { Document, Format, Piece, Refusal, Role, Span, Update }
 import ./formats { retyped, span, updated }
 
-table Shows  | text: Str {
-  nothing    | ""
-  letter     | "a"
-  person     | "Ann"
-  phrase     | "a cat a"
-  dots       | "..."
-  bar        | "|"
-  space      | " "
-  line_break | "\n"
-  accent     | "\u{301}"
-  half_flag  | "🇫"
+pub table Shows | text: Str {
+  nothing       | ""
+  letter        | "a"
+  person        | "Ann"
+  phrase        | "a cat a"
+  dots          | "..."
+  bar           | "|"
+  space         | " "
+  line_break    | "\n"
+  accent        | "\u{301}"
+  half_flag     | "🇫"
 }
 
-type Meaning = shown | hidden(Role) | decoded(Shows) | locked(Shows)
-data Sign { meaning: Meaning, then: Meaning? }
-data Signs { dollar: Sign, percent: Sign, section: Sign }
+pub type Meaning = shown | hidden(Role) | decoded(Shows) | locked(Shows)
+pub data Sign { meaning: Meaning, then: Meaning? }
+pub data Signs { dollar: Sign, percent: Sign, section: Sign }
 
 fn Meaning.piece(self, source: Str) -> Piece {
   from source
@@ -58,32 +58,32 @@ fn escape(text: Str, _before: Str) -> Text? {
   if text.has('!') { none } else { text }
 }
 
-fn Signs.format(self) -> Format { Format { split: split(_, self), escape } }
+pub fn Signs.format(self) -> Format { Format { split: split(_, self), escape } }
 
-table Part   | text: Str {
-  dollar     | "$"
-  percent    | "%"
-  section    | "§"
-  a          | "a"
-  cat        | "cat"
-  person     | "Ann"
-  dot        | "."
-  space      | " "
-  line_break | "\n"
-  crlf       | "\r\n"
-  accented   | "é"
-  accent     | "\u{301}"
-  half_flag  | "🇫"
-  han        | "猫"
-  bang       | "!"
-  query      | "?"
+pub table Part | text: Str {
+  dollar       | "$"
+  percent      | "%"
+  section      | "§"
+  a            | "a"
+  cat          | "cat"
+  person       | "Ann"
+  dot          | "."
+  space        | " "
+  line_break   | "\n"
+  crlf         | "\r\n"
+  accented     | "é"
+  accent       | "\u{301}"
+  half_flag    | "🇫"
+  han          | "猫"
+  bang         | "!"
+  query        | "?"
 }
 
-fn joined(parts: [Part]) -> Text { parts.map(part => part.text).join("") }
+pub fn joined(parts: [Part]) -> Text { parts.map(part => part.text).join("") }
 
-data Keystrokes { at: u8, removed: u8, typed: List<Part> }
+pub data Keystrokes { at: u8, removed: u8, typed: List<Part> }
 
-fn edited_by(view: Str, strokes: [Keystrokes]) -> Text {
+pub fn edited_by(view: Str, strokes: [Keystrokes]) -> Text {
   var text: Text = view
   for stroke in strokes {
     text = retyped(text, stroke.at, stroke.removed, joined(stroke.typed.first_items(3)))
@@ -93,9 +93,9 @@ fn edited_by(view: Str, strokes: [Keystrokes]) -> Text {
 }
 
 // A piece, with where it is in the original and in the view.
-data Placed { source: Span, view: Span, bytes: Text, text: Text, is_markup: Bool }
+pub data Placed { source: Span, view: Span, bytes: Text, text: Text, is_markup: Bool }
 
-fn placed(original: Str, signs: Signs) -> List<Placed> {
+pub fn placed(original: Str, signs: Signs) -> List<Placed> {
   var found = List<Placed>(), source = span(0, 0), view = span(0, 0)
   for piece in split(original, signs) {
     (bytes, text) = (piece.source(), piece.text())
@@ -110,15 +110,15 @@ fn placed(original: Str, signs: Signs) -> List<Placed> {
   found
 }
 
-fn view_of(pieces: [Placed]) -> Text { pieces.map(piece => piece.text).join("") }
+pub fn view_of(pieces: [Placed]) -> Text { pieces.map(piece => piece.text).join("") }
 
 fn markup_of(pieces: [Placed]) -> List<Text> {
   pieces.filter(piece => piece.is_markup).map(piece => piece.bytes)
 }
 
-fn overlap(a: Span, b: Span) -> Bool { a.start < b.end and b.start < a.end }
+pub fn overlap(a: Span, b: Span) -> Bool { a.start < b.end and b.start < a.end }
 
-fn expect_faithful(original: Str, signs: Signs, edited: Str, update: Update) {
+pub fn expect_faithful(original: Str, signs: Signs, edited: Str, update: Update) {
   (before, after) = (placed(original, signs), placed(update.text, signs))
   expect view_of(after) == edited and markup_of(after) == markup_of(before)
 

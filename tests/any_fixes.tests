@@ -1,0 +1,175 @@
+// Generated fixes, checked against the ticket's rules as they're worded.
+import cleancopy { Document, Fix, Format, Outcome, Piece, Span, Update }
+import ./any_format {
+  Keystrokes, Part, Placed, Signs, edited_by, expect_faithful, joined, overlap, placed, view_of,
+}
+import ./formats { fix, span, unescaped }
+
+// A fix near the view, whose span may be past its end or inside a character.
+data Guess { at: u8, removed: u8, typed: List<Part> }
+
+fn Guess.fix_for(self, view: Str) -> Fix {
+  start = Int(@at) % (view.size + 2)
+  fix(start, start + Int(@removed) % 6, joined(@typed.first_items(2)))
+}
+
+fn readable(parts: [Part]) -> Text { joined(parts).replace("\n?", "\n.") }
+
+fn is_good(view: Str, span: Span) -> Bool {
+  span.end <= view.size
+    and view.bytes[..span.start].utf8() is not none
+    and view.bytes[span.end..].utf8() is not none
+}
+
+fn clash(a: Span, b: Span) -> Bool {
+  max(a.start, b.start) < min(a.end, b.end)
+    or (a.is_empty() and b.start < a.start < b.end)
+    or (b.is_empty() and a.start < b.start < a.end)
+}
+
+fn with_fixes(view: Str, fixes: [Fix]) -> Text {
+  var text: Text = view
+  for one in reverse fixes {
+    text = text[..one.span.start] + one.text + text[one.span.end..]
+  }
+
+  text
+}
+
+fn places_in_order(fixes: [Fix]) -> List<Int> {
+  List
+    .filled_by(fixes.size, i => (fixes[i].span.start, fixes[i].span.end, i))
+    .sorted()
+    .map(key => key.2)
+}
+
+// Checks which fixes were left out and why, and returns the others in order.
+fn expect_sifted(
+  view: Str,
+  fixes: [Fix],
+  outcome: Outcome<Size>,
+  work_together: fn([Fix]) -> Bool,
+) -> List<Fix> {
+  var made = List<Fix>(), rest = List<Fix>(), count = 0
+  for place in places_in_order(fixes) {
+    one = fixes[place]
+    if is_good(view, one.span) and not rest.any(other => clash(other.span, one.span)) {
+      rest.push(one)
+    }
+
+    reason = outcome.left_out.first_where(left => left.place == place)?.reason
+    if not is_good(view, one.span) {
+      expect reason == :bad_span
+    } else if made.any(other => clash(other.span, one.span)) {
+      expect reason == :overlaps
+    } else if reason is none {
+      made.push(one)
+    } else {
+      expect reason is not some(:bad_span | :overlaps) and not work_together(made + [one])
+    }
+
+    if reason is not none {
+      expect outcome.left_out[count].place == place and outcome.left_out[count].view == one.span
+      count += 1
+    }
+  }
+
+  expect count == outcome.left_out.size and outcome.view == with_fixes(view, made)
+  if work_together(rest) { expect made == rest }
+  made
+}
+
+// From the first piece that shows some of the span to the last. For an insertion between two
+// pieces, it's the hidden ones there.
+fn source_of(pieces: [Placed], within: Span) -> Span {
+  showing = pieces.filter(piece => not piece.text.is_empty())
+  inside = showing.filter(piece => overlap(piece.view, within))
+  if inside.size > 0 {
+    return inside[0].source.through(inside[inside.size - 1].source)
+  }
+
+  before = showing.last_where(piece => piece.view.end <= within.start)
+  after = showing.first_where(piece => piece.view.end > within.start)
+  span(before?.source.end else 0, after?.source.start else pieces.sum(piece => piece.bytes.size))
+}
+
+fn expect_no_harm<Place>(original: Str, signs: Signs, made: [Fix], outcome: Outcome<Place>) {
+  expect_faithful(original, signs, outcome.view, Update {
+    text: outcome.text,
+    edits: outcome.edits,
+  })
+
+  // A piece's bytes are only rewritten if one of the fixes that were made reaches its text.
+  pieces = placed(original, signs)
+  for piece in pieces {
+    if outcome.edits.any(change => overlap(change.span, piece.source)) {
+      expect made.any(one => overlap(one.span, piece.view))
+    }
+  }
+
+  for left in outcome.left_out {
+    expect left.original
+      == if left.reason is :bad_span { none } else { source_of(pieces, left.view) }
+  }
+}
+
+test "in any format, each fix is made whole, or left out with no trace" (
+  signs: Signs,
+  parts: List<Part>,
+  guesses: List<Guess>,
+) {
+  original = readable(parts)
+  document = Document(original, signs.format())
+  fixes = guesses.first_items(12).map(guess => guess.fix_for(document.view()))
+  outcome = document.apply_fixes(fixes)
+  made = expect_sifted(view_of(placed(original, signs)), fixes, outcome, together => {
+    document.apply_fixes(together).left_out.is_empty()
+  })
+
+  expect_no_harm(original, signs, made, outcome)
+  expect document.apply_fixes(made) == Outcome { ..outcome, left_out: [] }
+}
+
+test "in any format, a fix of the whole view is made just as that edit is" (
+  signs: Signs,
+  parts: List<Part>,
+  strokes: List<Keystrokes>,
+) {
+  document = Document(readable(parts), signs.format())
+  edited = edited_by(document.view(), strokes.first_items(4))
+  outcome = document.apply_fixes([fix(0, document.view().size, edited)])
+  update = document.apply(edited) catch _ {
+    expect outcome.left_out.size == 1 and outcome.edits.is_empty()
+    return
+  }
+
+  expect outcome.edits == update.edits and outcome.left_out.is_empty()
+}
+
+// Whether fixes work in this format is plain from their text, and may depend on far-off ones.
+fn is_balanced(text: Str) -> Bool {
+  text.count("$") == text.count("%") and not text.contains("aa")
+}
+
+fn split_balanced(text: Str) -> List<Piece> {
+  if is_balanced(text) { [:shown(text)] } else { [] }
+}
+
+type Sign = Part where it is :dollar | :percent | :a | :dot
+
+test "a fix is only left out if it fails after the earlier ones that are made" (
+  guesses: List<(u8, u8, Sign?)>,
+) {
+  view = "a.$.a.%.a.é.$.a.%"
+  fixes = guesses.map(((at, removed, typed)) => {
+    Guess {
+      at,
+      removed: removed % 3,
+      typed: if typed is some(sign) { [sign] } else { [] },
+    }.fix_for(view)
+  })
+
+  outcome = Document(view, Format { split: split_balanced, escape: unescaped }).apply_fixes(fixes)
+  _ = expect_sifted(view, fixes, outcome, together => is_balanced(with_fixes(view, together)))
+  expect outcome.text == outcome.view and is_balanced(outcome.text)
+}
