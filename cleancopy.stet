@@ -119,7 +119,11 @@ pub fn Document.apply_fixes(self, fixes: [Fix]) -> Outcome<Size> {
   order = in_order(fixes)
   plans =
     order.map(index => Plan(@layout, Edit { span: fixes[index].span, text: fixes[index].text }))
-  @outcome(plans, order, @sift(plans))
+
+  // None is barred at first, since two fixes inside a locked piece can cancel out.
+  hoped = presumed(@view(), plans, List.filled(plans.size, none), [])
+  selection = @select(plans, hoped) catch _ { @sift(plans, @locks(plans)) }
+  @outcome(plans, order, selection)
 }
 
 // The indexes of the fixes, in the order that they're taken.

@@ -19,7 +19,7 @@ pub fn widened(layout: Layout, views: Views, changes: [Change]) -> List<Change> 
     is_covered(layout, stretch.before.start, stretch.before.end, changes)
   }
 
-  groups = joined(layout, views, changes)
+  groups = joined(layout, views, changes, views.whole())
   var found = List<Change>()
   for index, group in groups {
     spec reached = if index == 0 { 0 } else { layout.edge_after(groups[index - 1].before.end) }
@@ -53,9 +53,23 @@ pub fn widened(layout: Layout, views: Views, changes: [Change]) -> List<Change> 
   found
 }
 
-fn joined(layout: Layout, _views: Views, changes: [Change]) -> List<Change> {
-  spec start = _views.whole().start()
-  spec end = _views.whole().end()
+// Whether some changes, which are all that differs within `whole`, are sure to leave a locked
+// piece's text different. As in any piece, they can cancel out. If they start inside a decoded
+// piece, they could also cancel out with earlier changes to it.
+pub fn alter_locked_text(layout: Layout, views: Views, changes: [Change], whole: Change) -> Bool {
+  proved require views.before == layout.view, views.differ_by(changes, whole.start(), whole.end())
+
+  groups = joined(layout, views, changes, whole)
+  groups.any(group => {
+    layout.is_locked(group.before)
+      and views.differ_in(group)
+      and not layout.is_inside_decoded(group.before.start)
+  })
+}
+
+fn joined(layout: Layout, _views: Views, changes: [Change], _whole: Change) -> List<Change> {
+  spec start = _whole.start()
+  spec end = _whole.end()
   proved require _views.before == layout.view, _views.differ_by(changes, start, end)
   claim _views.differ_by(result, start, end) and are_apart(layout, result)
   claim every group in result {

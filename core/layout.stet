@@ -95,6 +95,12 @@ pub fn Layout.is_locked(self, span: Span) -> Bool {
   next is some(lock) and lock.start < span.end
 }
 
+// Whether an offset of the view is strictly inside a decoded piece's text.
+pub fn Layout.is_inside_decoded(self, at: Size) -> Bool {
+  cut = @disturbed_by(Span { start: at, end: at })
+  not cut.is_empty() and @marks[cut.start].kind is :decoded
+}
+
 // Whether a block starts or ends right before or after the byte at this offset of the view.
 pub fn Layout.is_beside_block_edge(self, at: Size) -> Bool {
   start = @marks.partition_point(mark => mark.view.end < at)

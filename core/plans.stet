@@ -2,11 +2,13 @@
 
 must only panic explicitly
 
+import ./carry
 import ./changes { Change, Views }
 import ./compare
 import ./edits { Edit }
 import ./excerpts { Excerpt }
 import ./layout { Layout }
+import ./spans { Span }
 
 // The fix is an edit to the view. Its changes have spans of the view, and of the fix's own text.
 pub data Plan { fix: Edit, changes: List<Change> }
@@ -20,6 +22,17 @@ pub fn Plan.new(layout: Layout, fix: Edit) -> Plan {
 
   found = compare.find_changes(Excerpt { layout, start: fix.span.start }, views)
   Plan { fix, changes: moved(found, fix.span.start, 0) }
+}
+
+// Whether the fix is sure to change a locked piece's text.
+pub fn Plan.is_locked(self, layout: Layout) -> Bool {
+  views = Views { before: layout.view, after: @fix.text }
+  @fix.span.fits(layout.view) and carry.alter_locked_text(layout, views, @changes, @whole())
+}
+
+// A change that replaces all of the fix's span with all of its text.
+fn Plan.whole(self) -> Change {
+  Change { before: @fix.span, after: Span { start: 0, end: @fix.text.size } }
 }
 
 // Returns the view with the fixes made, and all their changes, with spans of that text.

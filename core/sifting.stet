@@ -9,11 +9,11 @@ type Verdict = Reason?
 data Selection { verdicts: List<Verdict>, update: Update, view: Text }
 
 // Makes as many of the fixes as it can. Each round tries all that are left, and if they fail, finds
-// one to leave out. That settles it and those before it.
-fn Document.sift(self, plans: [Plan]) -> Selection {
+// one to leave out. That settles it and those before it. A fix that's `barred` isn't tried.
+fn Document.sift(self, plans: [Plan], barred: [Verdict]) -> Selection {
   var settled = List<Verdict>()
   loop {
-    verdicts = presumed(@view(), plans, settled)
+    verdicts = presumed(@view(), plans, barred, settled)
     return @select(plans, verdicts) catch reason {
       settled = @through_culprit(plans, verdicts, settled.size, reason)
       continue
@@ -21,11 +21,21 @@ fn Document.sift(self, plans: [Plan]) -> Selection {
   }
 }
 
+// Bars the fixes that change locked text. Finding each of them by a search would be far slower.
+fn Document.locks(self, plans: [Plan]) -> List<Verdict> {
+  plans.map(plan => if plan.is_locked(@layout) { :locked } else { none })
+}
+
 // Adds verdicts for the rest of the fixes, supposing that each will work if it's tried.
-fn presumed(view: Str, plans: [Plan], settled: [Verdict]) -> List<Verdict> {
+fn presumed(view: Str, plans: [Plan], barred: [Verdict], settled: [Verdict]) -> List<Verdict> {
   var verdicts = List<Verdict>(), reach = 0
   for index, plan in plans {
-    verdict = if index < settled.size { settled[index] } else { obstacle(view, plan, reach) }
+    verdict = if index < settled.size {
+      settled[index]
+    } else {
+      obstacle(view, plan, reach) else barred[index]
+    }
+
     if verdict is none { reach = plan.fix.span.end }
     verdicts.push(verdict)
   }

@@ -1,7 +1,8 @@
 // Generated fixes, checked against the ticket's rules as they're worded.
 import cleancopy { Document, Fix, Format, Outcome, Piece, Span, Update }
 import ./any_format {
-  Keystrokes, Part, Placed, Signs, edited_by, expect_faithful, joined, overlap, placed, view_of,
+  Keystrokes, Part, Placed, Sign, Signs, edited_by, expect_faithful, joined, overlap, placed,
+  view_of,
 }
 import ./formats { fix, span, unescaped }
 
@@ -155,10 +156,10 @@ fn split_balanced(text: Str) -> List<Piece> {
   if is_balanced(text) { [:shown(text)] } else { [] }
 }
 
-type Sign = Part where it is :dollar | :percent | :a | :dot
+type Typed = Part where it is :dollar | :percent | :a | :dot
 
 test "a fix is only left out if it fails after the earlier ones that are made" (
-  guesses: List<(u8, u8, Sign?)>,
+  guesses: List<(u8, u8, Typed?)>,
 ) {
   view = "a.$.a.%.a.é.$.a.%"
   fixes = guesses.map(((at, removed, typed)) => {
@@ -172,4 +173,13 @@ test "a fix is only left out if it fails after the earlier ones that are made" (
   outcome = Document(view, Format { split: split_balanced, escape: unescaped }).apply_fixes(fixes)
   _ = expect_sifted(view, fixes, outcome, together => is_balanced(with_fixes(view, together)))
   expect outcome.text == outcome.view and is_balanced(outcome.text)
+}
+
+test "a fix that runs from a decoded piece into a locked one is judged with the fixes before it" {
+  dots = Sign { meaning: :decoded(:dots), then: :locked(:dots) }
+  document = Document("a$", Signs { dollar: dots, percent: dots, section: dots }.format())
+  expect document.apply_fixes([fix(3, 5, "")]).left_out[0].reason == :locked
+
+  outcome = document.apply_fixes([fix(0, 1, "!"), fix(2, 2, ".."), fix(3, 5, "")])
+  expect outcome.text == "a$" and outcome.left_out.map(one => one.place) == [0]
 }

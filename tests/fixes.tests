@@ -1,7 +1,8 @@
 // Making those of a list of fixes that can be made.
 import cleancopy { Document, Fix, Format, LeftOut, Outcome, Reason }
 import ../demo/simple_html
-import ./formats { fix, quoted, span }
+import ./formats { fix, quoted, span, unescaped }
+import ./refusals { greeting }
 
 fn fixed(page: Str, fixes: [Fix]) -> Outcome<Size> {
   Document(page, simple_html.format).apply_fixes(fixes)
@@ -97,6 +98,19 @@ test "a fix that's left out of a decoded piece is located at all of it, and leav
   expect outcome.text == `"b\e"`
   expect outcome.left_out
     == [LeftOut { reason: :cannot_escape, view: span(2, 3), original: span(2, 4), place: 1 }]
+}
+
+test "a placeholder can be inside a fix, but can't be left different" {
+  format = Format { split: greeting, escape: unescaped }
+  expect all_made("Hi $name!", [fix(0, 7, "Dear Ann,")], format) == "Dear $name,"
+  expect all_made("Hi $name!", [fix(4, 4, "n"), fix(5, 6, "")], format) == "Hi $name!"
+
+  outcome = Document("Hi $name!", format)
+    .apply_fixes([fix(0, 6, "Dear Ann"), fix(6, 7, "?"), fix(5, 5, "-")])
+  expect outcome.text == "Dear $name?" and reasons(outcome) == [(2, :overlaps)]
+
+  inside = Document("Hi $name!", format).apply_fixes([fix(5, 5, "-"), fix(6, 7, "?")])
+  expect inside.text == "Hi $name?" and reasons(inside) == [(0, :locked)]
 }
 
 test "a span may be as far out as a Span can be" {

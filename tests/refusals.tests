@@ -42,7 +42,7 @@ test "paragraphs can't be joined, since their tags are locked" {
     == Refusal { reason: :locked, view: span(1, 2), edited: span(1, 2), original: span(4, 8) }
 }
 
-fn greeting(letter: Str) -> List<Piece> {
+pub fn greeting(letter: Str) -> List<Piece> {
   (before, after) = letter.cut_text("$name")
   rest = after else return [:shown(letter)]
   [:shown(before), :locked("$name", "Ann"), :shown(rest)]

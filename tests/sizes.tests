@@ -1,6 +1,8 @@
 // Inputs that are large enough for a quadratic step to run out of time.
+import cleancopy { Document, Fix }
 import random
-import ./formats { in_html, quoted, refusal_in_html, updated }
+import ../demo/simple_html
+import ./formats { fix, in_html, quoted, refusal_in_html, updated }
 
 const count = 20_000
 
@@ -14,6 +16,18 @@ test "one faulty change is found among thousands" {
   set_time_limit(120s)
   refusal = refusal_in_html("teh ".repeat(count), "the ".repeat(count - 1) + " the ")
   expect refusal.reason == :changes_view and refusal.view.start >= 4 * (count - 1) - 1
+}
+
+test "thousands of fixes to locked text are left out" {
+  set_time_limit(120s)
+  var fixes = List<Fix>()
+  for at in 0..4 * count by 4 {
+    fixes.append([fix(at, at + 3, "the"), fix(at + 3, at + 4, " ")])
+  }
+
+  outcome = Document("<p>teh</p>".repeat(count), simple_html.format).apply_fixes(fixes)
+  expect outcome.text == "<p>the</p>".repeat(count)
+  expect outcome.left_out.size == count and outcome.left_out.all(one => one.reason is :locked)
 }
 
 test "text is inserted next to every tag of a long line" {
