@@ -15,7 +15,7 @@ import ./core/edits
 import ./core/excerpts { Excerpt }
 import ./core/layout { Layout }
 import ./core/pieces { markup_of, source_of, view_of }
-import ./core/plans { Plan, combined }
+import ./core/plans { Plan, by_word, combined }
 import ./core/spans
 
 pub type Piece = pieces.Piece
@@ -56,7 +56,7 @@ pub data Outcome<Place> {
 }
 
 // A fix that wasn't made. It has no span in the original if its span in the view was bad. `place`
-// is its index in the caller's list.
+// is its index in the caller's list, or its span in the edited view.
 pub data LeftOut<Place> { reason: Reason, view: Span, original: Span?, place: Place }
 
 pub table Reason | message: Str {
@@ -124,6 +124,23 @@ pub fn Document.apply_fixes(self, fixes: [Fix]) -> Outcome<Size> {
   hoped = presumed(@view(), plans, List.filled(plans.size, none), [])
   selection = @select(plans, hoped) catch _ { @sift(plans, @locks(plans)) }
   @outcome(plans, order, selection)
+}
+
+// Finds the fixes that turn the view into `edited`, makes those that can be made, and lists the
+// rest.
+pub fn Document.apply_partly(self, edited: Str) -> Outcome<Span> {
+  if edited == @view() {
+    return Outcome { text: @layout.original, edits: [], view: edited, left_out: [] }
+  }
+
+  views = Views { before: @view(), after: edited }
+  found = compare.find_changes(Excerpt { layout: @layout }, views)
+  update = @attempt(carry.widened(@layout, views, found), edited) catch _ {
+    (plans, places) = by_word(views, found)
+    return @outcome(plans, places, @sift(plans, @locks(plans)))
+  }
+
+  Outcome { text: update.text, edits: update.edits, view: edited, left_out: [] }
 }
 
 // The indexes of the fixes, in the order that they're taken.

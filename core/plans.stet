@@ -9,6 +9,7 @@ import ./edits { Edit }
 import ./excerpts { Excerpt }
 import ./layout { Layout }
 import ./spans { Span }
+import ./tokens
 
 // The fix is an edit to the view. Its changes have spans of the view, and of the fix's own text.
 pub data Plan { fix: Edit, changes: List<Change> }
@@ -22,6 +23,32 @@ pub fn Plan.new(layout: Layout, fix: Edit) -> Plan {
 
   found = compare.find_changes(Excerpt { layout, start: fix.span.start }, views)
   Plan { fix, changes: moved(found, fix.span.start, 0) }
+}
+
+// Makes a fix of each change, or of all those that are within one word. Returns each fix's span of
+// the edited view too.
+pub fn by_word(views: Views, changes: [Change]) -> (List<Plan>, List<Span>) {
+  var found = List<Plan>(), places = List<Span>(), start = 0
+  for index, change in changes {
+    if changes.get(index + 1) is some(next) and share_a_word(views, change, next) { continue }
+
+    whole = changes[start].through(change)
+    fix = Edit { span: whole.before, text: whole.after.text_in(views.after) }
+    found.push(Plan { fix, changes: moved(changes[start..index + 1], 0, -whole.after.start) })
+    places.push(whole.after)
+    start = index + 1
+  }
+
+  (found, places)
+}
+
+// The word may be in either view, since a change can split one or join two.
+fn share_a_word(views: Views, first: Change, second: Change) -> Bool {
+  (tokens.is_inside_word(views.before, first.before.end)
+      or tokens.is_inside_word(views.after, first.after.end))
+    and (tokens.is_inside_word(views.before, second.before.start)
+      or tokens.is_inside_word(views.after, second.after.start))
+    and tokens.is_part_of_word(views.before[first.before.end..second.before.start])
 }
 
 // Whether the fix is sure to change a locked piece's text.

@@ -78,6 +78,26 @@ pub fn starts_word(text: Str, at: Int) -> Bool {
   text[at].is_letter() or first_class(text[at..]) is some(:word | :unspaced)
 }
 
+// Whether a word runs across this offset. Unlike a token, it may have apostrophes in it.
+pub fn is_inside_word(text: Str, at: Size) -> Bool {
+  require text.is_boundary(at)
+
+  var left = text[..at], right = text[at..]
+  if left.next_back() is some(c) and not is_connector(c) { left = text[..at] }
+  if right.chars.first() is some(c) and is_connector(c) { right = right[c.utf8_size()..] }
+  last_class(left) == :word and first_class(right) == :word
+}
+
+// Whether all of the text could be the middle of such a word.
+pub fn is_part_of_word(text: Str) -> Bool {
+  unicode.graphemes(text).all(grapheme => {
+    first_class(grapheme) == :word or (grapheme.chars.first() is some(c) and is_connector(c))
+  })
+}
+
+// The invisible ones include the soft hyphen, and the joiners of Persian and Hindi.
+fn is_connector(c: Char) -> Bool { c is '\'' | '’' or unicode.category(c) is :format }
+
 // What a text is compared by. Its tokens are its words and each grapheme between them.
 pub type Unit = word | token | grapheme
 

@@ -1,0 +1,72 @@
+// Making as much of an edited view as can be made.
+import cleancopy { Document, Format, LeftOut, Outcome, Reason, Span }
+import ../demo/simple_html
+import ./formats { span }
+
+fn escape_plainly(text: Str, before: Str) -> Text? {
+  if text.contains("é") or text.contains("“") {
+    none
+  } else {
+    simple_html.format.escape(text, before)
+  }
+}
+
+// The demo's format, except that it can't spell `é` or `“`.
+fn partly(page: Str, edited: Str) -> Outcome<Span> {
+  Document(page, Format { ..simple_html.format, escape: escape_plainly }).apply_partly(edited)
+}
+
+fn reasons(outcome: Outcome<Span>) -> List<Reason> { outcome.left_out.map(one => one.reason) }
+
+test "an edit that works is made whole" {
+  outcome = partly("<p>Teh <b>cat</b></p>", "The cats\n")
+  expect outcome.text == "<p>The <b>cats</b></p>"
+  expect outcome.view == "The cats\n" and outcome.left_out.is_empty()
+  expect partly("a  b", "a b") == Outcome { text: "a  b", edits: [], view: "a b", left_out: [] }
+}
+
+test "the good changes are made, and the others are listed in order" {
+  outcome = partly(
+    "<h1>Teh menu</h1><p>We sell fish.</p><p>Teh end</p>",
+    "The menu\nWe sell  fish.\nThe end",
+  )
+  expect outcome.text == "<h1>The menu</h1><p>We sell fish.</p><p>The end</p>"
+  expect outcome.view == "The menu\nWe sell fish.\nThe end\n"
+  expect outcome.left_out == [
+    LeftOut {
+      reason: :changes_view,
+      view: span(17, 17),
+      original: span(28, 28),
+      place: span(17, 18),
+    },
+    LeftOut { reason: :locked, view: span(30, 31), original: span(47, 51), place: span(31, 31) },
+  ]
+}
+
+test "no word is half corrected" {
+  outcome = partly("<p><b>f</b>iancee of teh king</p>", "Fiancée of the king\n")
+  expect outcome.text == "<p><b>f</b>iancee of the king</p>"
+  expect outcome.left_out == [
+    LeftOut { reason: :cannot_escape, view: span(0, 6), original: span(6, 16), place: span(0, 7) },
+  ]
+}
+
+test "nor is a word that's split or joined, or has an apostrophe or a soft hyphen" {
+  (word, edited) = each(
+    ("<b>a</b>lacarte", "A lacarté"),
+    ("<b>f</b>ian cee", "Fiancée"),
+    ("<b>x</b>protege", "protegeé"),
+    ("<b>d</b>'ete", "D'été"),
+    ("<b>f</b>ian&shy;cee", "Fian\u{ad}cée"),
+  )
+
+  outcome = partly("{word} teh", "{edited} the")
+  expect outcome.text == "{word} the" and reasons(outcome) == [:cannot_escape]
+}
+
+test "a word is corrected even if a change right beside it is left out" {
+  expect partly("Teh cat", "The  cat").text == "The cat"
+  expect partly("<p>a teh</p>", "a the").text == "<p>a the</p>"
+  expect partly(`a "<b>teh</b>`, "a “the").text == `a "<b>the</b>`
+  expect partly("teh-cafe", "the-café").text == "the-cafe"
+}
