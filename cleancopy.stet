@@ -68,6 +68,7 @@ pub table Reason | message: Str {
   // These are only for a fix that's left out, and never for a Refusal.
   bad_span       | "its span runs outside the view or cuts a character"
   overlaps       | "it overlaps an earlier fix"
+  may_be_move    | "it may be half of a move whose other half was left out"
 }
 
 Refusal is Shown {
@@ -137,7 +138,7 @@ pub fn Document.apply_partly(self, edited: Str) -> Outcome<Span> {
   found = compare.find_changes(Excerpt { layout: @layout }, views)
   update = @attempt(carry.widened(@layout, views, found), edited) catch _ {
     (plans, places) = by_word(views, found)
-    return @outcome(plans, places, @sift(plans, @locks(plans)))
+    return @outcome(plans, places, @sift_keeping_lines(plans))
   }
 
   Outcome { text: update.text, edits: update.edits, view: edited, left_out: [] }

@@ -57,6 +57,11 @@ pub fn Plan.is_locked(self, layout: Layout) -> Bool {
   @fix.span.fits(layout.view) and carry.alter_locked_text(layout, views, @changes, @whole())
 }
 
+// Whether the fix adds or removes a line break, given that it has none that's unchanged.
+pub fn Plan.has_line_break(self, view: Str) -> Bool {
+  @fix.text.has('\n') or @fix.span.text_in(view).has('\n')
+}
+
 // A change that replaces all of the fix's span with all of its text.
 fn Plan.whole(self) -> Change {
   Change { before: @fix.span, after: Span { start: 0, end: @fix.text.size } }

@@ -21,6 +21,35 @@ fn Document.sift(self, plans: [Plan], barred: [Verdict]) -> Selection {
   }
 }
 
+// Sifts the fixes, but makes either all those that add or remove a line break, or none. A line that
+// moved is found as a deletion and an insertion, and making only one would lose it or double it.
+fn Document.sift_keeping_lines(self, plans: [Plan]) -> Selection {
+  locks = @locks(plans)
+  lines = plans.map(plan => plan.has_line_break(@view()))
+  if is_half_made(lines, locks) { return @sift(plans, barring_lines(lines, locks, locks)) }
+
+  tried = @sift(plans, locks)
+  if not is_half_made(lines, tried.verdicts) { return tried }
+
+  // The other fixes may fare differently without these, so they're judged again.
+  @sift(plans, barring_lines(lines, tried.verdicts, locks))
+}
+
+// Whether some of the fixes that have line breaks are made, and some aren't.
+fn is_half_made(lines: [Bool], verdicts: [Verdict]) -> Bool {
+  (any index, is_line in lines { is_line and verdicts[index] is none })
+    and any index, is_line in lines { is_line and verdicts[index] is not none }
+}
+
+// Bars every fix that has a line break too. One that's already left out keeps its reason.
+fn barring_lines(lines: [Bool], verdicts: [Verdict], barred: [Verdict]) -> List<Verdict> {
+  List.filled_by(lines.size, index => if lines[index] {
+    verdicts[index] else Reason.may_be_move
+  } else {
+    barred[index]
+  })
+}
+
 // Bars the fixes that change locked text. Finding each of them by a search would be far slower.
 fn Document.locks(self, plans: [Plan]) -> List<Verdict> {
   plans.map(plan => if plan.is_locked(@layout) { :locked } else { none })

@@ -123,3 +123,8 @@ test "a span may be as far out as a Span can be" {
 test "no fixes give the original" {
   expect all_made("<p>a</p>", []) == "<p>a</p>" and all_made("", []) == ""
 }
+
+test "a line break that's left out doesn't hold back the caller's other ones" {
+  outcome = fixed("<p>a b</p>", [fix(1, 2, "\n"), fix(3, 4, "")])
+  expect outcome.text == "<p>a<br>b</p>" and reasons(outcome) == [(1, :locked)]
+}

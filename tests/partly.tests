@@ -1,7 +1,7 @@
 // Making as much of an edited view as can be made.
-import cleancopy { Document, Format, LeftOut, Outcome, Reason, Span }
+import cleancopy { Document, Format, LeftOut, Outcome, Piece, Reason, Span }
 import ../demo/simple_html
-import ./formats { span }
+import ./formats { span, unescaped }
 
 fn escape_plainly(text: Str, before: Str) -> Text? {
   if text.contains("é") or text.contains("“") {
@@ -69,4 +69,48 @@ test "a word is corrected even if a change right beside it is left out" {
   expect partly("<p>a teh</p>", "a the").text == "<p>a the</p>"
   expect partly(`a "<b>teh</b>`, "a “the").text == `a "<b>the</b>`
   expect partly("teh-cafe", "the-café").text == "the-cafe"
+}
+
+test "neither half of a paragraph's move is made" {
+  page = `<p>Read <a href="/t">our terms</a> before you buy.</p>`
+    + `<p>Write to <a href="/m">the shop</a> with any question.</p><p>That is teh end.</p>`
+  outcome = partly(
+    page,
+    "Write to the shop with any question.\nRead our terms before you buy.\nThat is the end.\n",
+  )
+  expect outcome.text == page.replace("teh", "the")
+  expect reasons(outcome) == [:locked, :may_be_move]
+}
+
+test "line breaks come and go if none of them is left out" {
+  outcome = partly("a b<br>c d e f g", "a b c  d e f\ng")
+  expect outcome.text == "a b c d e f<br>g" and reasons(outcome) == [:changes_view]
+}
+
+test "a line break that's left out for any reason takes the earlier and later ones with it" {
+  outcome = partly("a b teh c d e f<br>g", "a\nb the c\né d e f g")
+  expect outcome.text == "a b the c d e f<br>g"
+  expect reasons(outcome) == [:may_be_move, :cannot_escape, :may_be_move]
+}
+
+test "each line break that's locked is listed as that" {
+  expect reasons(partly("<p>a</p><p>b</p><p>c</p>", "a b c\n")) == [:locked, :locked]
+}
+
+// No line may be longer than eight bytes.
+fn split_narrow(text: Str) -> List<Piece> {
+  if text.lines().all(line => line.size <= 8) { [:shown(text)] } else { [] }
+}
+
+test "a fix that only works after a line break is left out when that is" {
+  document = Document("a b c\nd e\nf g h i", Format { split: split_narrow, escape: unescaped })
+  outcome = document.apply_partly("a\nb cccccc\nD e f g h i")
+  expect outcome.text == "a b c\nD e\nf g h i"
+  expect reasons(outcome) == [:may_be_move, :unreadable, :unreadable]
+}
+
+// README.md gives this limit.
+test "a move within a line may be half made" {
+  outcome = partly("caf&eacute; is a good word", "is a good word café")
+  expect outcome.text == "is a good word" and reasons(outcome) == [:cannot_escape]
 }
