@@ -14,7 +14,7 @@ fn Guess.fix_for(self, view: Str) -> Fix {
   fix(start, start + Int(@removed) % 6, joined(@typed.first_items(2)))
 }
 
-fn readable(parts: [Part]) -> Text { joined(parts).replace("\n?", "\n.") }
+pub fn readable(parts: [Part]) -> Text { joined(parts).replace("\n?", "\n.") }
 
 fn is_good(view: Str, span: Span) -> Bool {
   span.end <= view.size
@@ -28,7 +28,7 @@ fn clash(a: Span, b: Span) -> Bool {
     or (b.is_empty() and a.start < b.start < a.end)
 }
 
-fn with_fixes(view: Str, fixes: [Fix]) -> Text {
+pub fn with_fixes(view: Str, fixes: [Fix]) -> Text {
   var text: Text = view
   for one in reverse fixes {
     text = text[..one.span.start] + one.text + text[one.span.end..]
@@ -82,7 +82,7 @@ fn expect_sifted(
 
 // From the first piece that shows some of the span to the last. For an insertion between two
 // pieces, it's the hidden ones there.
-fn source_of(pieces: [Placed], within: Span) -> Span {
+pub fn source_of(pieces: [Placed], within: Span) -> Span {
   showing = pieces.filter(piece => not piece.text.is_empty())
   inside = showing.filter(piece => overlap(piece.view, within))
   if inside.size > 0 {

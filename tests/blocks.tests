@@ -1,5 +1,5 @@
 // Generated pages of several blocks. Text has to stay in the block that it was in.
-import cleancopy { Format, Piece, Refusal }
+import cleancopy { Document, Format, Piece, Refusal }
 import ../demo/simple_html
 import ./formats { unescaped, updated }
 
@@ -138,6 +138,22 @@ test "a deleted block is refused, however short the lines after it" (
     reason: :locked,
     ..,
   }
+}
+
+test "a paragraph that's moved stays where it was, and the other fixes are made" (
+  lines: List<Line>,
+  source: u8,
+  target: u8,
+) {
+  if lines.is_empty() { return }
+
+  blocks = List.filled_by(lines.size, i => lines[i].text(i))
+  var edited = copy blocks
+  moved = edited.remove(Int(source) % lines.size)
+  edited.insert(Int(target) % lines.size, moved)
+  document = Document(Syntax.html.page(blocks + ["That is teh end"]), simple_html.format)
+  outcome = document.apply_partly(edited.join("\n") + "\nThat is the end\n")
+  expect outcome.text == Syntax.html.page(blocks + ["That is the end"])
 }
 
 test "any cells can be renumbered" (syntax: Syntax, count: u8, step: i8, has_label: Bool) {

@@ -110,7 +110,11 @@ test "a fix that only works after a line break is left out when that is" {
 }
 
 // README.md gives this limit.
-test "a move within a line may be half made" {
+test "a move that takes no line break with it may be half made" {
   outcome = partly("caf&eacute; is a good word", "is a good word café")
   expect outcome.text == "is a good word" and reasons(outcome) == [:cannot_escape]
+
+  // A paragraph's end that moves by a word or two is found as those words moving past it.
+  shifted = partly("<p>a b</p><p>c</p>", "a\n b c\n")
+  expect shifted.text == "<p>a</p><p>c</p>" and reasons(shifted) == [:changes_markup]
 }
