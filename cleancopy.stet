@@ -14,7 +14,7 @@ import ./core/compare
 import ./core/edits
 import ./core/excerpts { Excerpt }
 import ./core/layout { Layout }
-import ./core/pieces { markup_of, source_of, view_of }
+import ./core/pieces { markup_of, shown_size, source_of, view_of }
 import ./core/plans { Plan, by_word, combined }
 import ./core/spans
 
@@ -111,7 +111,7 @@ pub fn Document.apply(self, edited: Str) -> Update fails Refusal {
   if edited == @view() { return Update { text: @layout.original, edits: [] } }
 
   found = @stretches(edited)
-  @attempt(found, edited) catch reason { fail @refusal(found, edited, reason) }
+  @attempt(found, edited) catch setback { fail @refusal(found, edited, setback.reason) }
 }
 
 // Makes those of the fixes that can be made, each one whole, and lists the rest. They're taken in
@@ -204,14 +204,17 @@ fn Document.fault(self, found: [Change], edited: Str, count: Size) -> Reason? {
   claim if count == 0 {
     result is none
   } else if result is some(reason) {
-    @attempt(found[..count], @partly_edited(found, edited, count)) fails Reason(why)
-      and why == reason
+    @attempt(found[..count], @partly_edited(found, edited, count)) fails Setback(setback)
+      and setback.reason == reason
   } else {
     @attempt(found[..count], @partly_edited(found, edited, count)) succeeds
   }
 
   if count == 0 { return none }
-  _ = @attempt(found[..count], @partly_edited(found, edited, count)) catch reason { return reason }
+  _ = @attempt(found[..count], @partly_edited(found, edited, count)) catch setback {
+    return setback.reason
+  }
+
   none
 }
 
@@ -228,9 +231,13 @@ fn Document.partly_edited(self, found: [Change], edited: Str, count: Size) -> Te
   text
 }
 
+// Why an attempt failed. `at` is where in the edited view it first went wrong, which is often near
+// the change that's at fault.
+data Setback { reason: Reason, at: Size }
+
 // Makes the changes, and reads the result again. Text that's well escaped can still combine with
 // what's next to it, as when `a < b` loses a space, and only the format can tell.
-fn Document.attempt(self, changes: [Change], edited: Str) -> Update fails Reason {
+fn Document.attempt(self, changes: [Change], edited: Str) -> Update fails Setback {
   proved require carry.are_stretches(
     @layout,
     Views { before: @layout.view, after: edited },
@@ -250,14 +257,21 @@ fn Document.attempt(self, changes: [Change], edited: Str) -> Update fails Reason
       layout.sources_in_order(@layout, changes[index - 1].before, change.before)
     }
 
-    if @layout.is_locked(change.before) { fail :locked }
-    made.append(carry.edits_for(@layout, edited, change, @format.escape) else fail :cannot_escape)
+    at = change.after.start
+    if @layout.is_locked(change.before) { fail Setback { reason: :locked, at } }
+    more = carry.edits_for(@layout, edited, change, @format.escape)
+    made.append(more else fail Setback { reason: :cannot_escape, at })
   }
 
   text = edits.splice(@layout.original, made)
-  reread = Layout(text, @format.split(text)) catch _ { fail :unreadable }
-  if reread.markup != @layout.markup { fail :changes_markup }
-  if reread.view != edited { fail :changes_view }
+  parts = @format.split(text)
+  reread = Layout(text, parts) catch _ {
+    fail Setback { reason: :unreadable, at: shown_size(parts, edited) }
+  }
+
+  at = reread.view.bytes.common_prefix(edited).size
+  if reread.markup != @layout.markup { fail Setback { reason: :changes_markup, at } }
+  if reread.view != edited { fail Setback { reason: :changes_view, at } }
   Update { text, edits: made }
 }
 

@@ -39,6 +39,18 @@ pub fn Piece.text(self) -> Str {
   }
 }
 
+// How much of the start of a view the pieces show.
+pub fn shown_size(pieces: [Piece], view: [u8]) -> Size {
+  var size = 0
+  for piece in pieces {
+    same = view[size..].common_prefix(piece.text()).size
+    size += same
+    if same < piece.text().size { break }
+  }
+
+  size
+}
+
 // The claims are written in terms of these definitions, which are never compiled.
 
 pub spec fn source_of(pieces: [Piece]) -> [u8] {

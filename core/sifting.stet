@@ -14,8 +14,8 @@ fn Document.sift(self, plans: [Plan], barred: [Verdict]) -> Selection {
   var settled = List<Verdict>()
   loop {
     verdicts = presumed(@view(), plans, barred, settled)
-    return @select(plans, verdicts) catch reason {
-      settled = @through_culprit(plans, verdicts, settled.size, reason)
+    return @select(plans, verdicts) catch setback {
+      settled = @through_culprit(plans, verdicts, settled.size, setback)
       continue
     }
   }
@@ -86,11 +86,13 @@ fn Document.through_culprit(
   plans: [Plan],
   verdicts: [Verdict],
   settled: Size,
-  last_reason: Reason,
+  setback: Setback,
 ) -> List<Verdict> {
-  var working = settled, failing = verdicts.size, reason = last_reason
+  likely = likely_counts(plans, verdicts, setback.at)
+  var working = settled, failing = verdicts.size, reason = setback.reason
   while failing - working > 1 {
-    count = working + (failing - working) / 2
+    count = likely.first_where(guess => working < guess < failing)
+      else (working + (failing - working) / 2)
     if @trouble(made(plans, verdicts[..count])) is some(why) {
       failing = count
       reason = why
@@ -104,6 +106,22 @@ fn Document.through_culprit(
   found
 }
 
+// Each try reads the whole original again, so the search starts around the last fix before `at`, in
+// the view that the fixes give. If the fault is somewhere else, that only wastes a few tries.
+fn likely_counts(plans: [Plan], verdicts: [Verdict], at: Size) -> [Int; 4] {
+  var suspect = 0, growth = 0
+  for index, verdict in verdicts {
+    if verdict is not none { continue }
+
+    fix = plans[index].fix
+    if fix.span.start + growth > at { break }
+    suspect = index
+    growth += fix.text.size - fix.span.size()
+  }
+
+  [suspect + 1, suspect, suspect + 2, suspect - 1]
+}
+
 fn made(plans: [Plan], verdicts: [Verdict]) -> List<Plan> {
   var found = List<Plan>()
   for index, verdict in verdicts {
@@ -113,19 +131,19 @@ fn made(plans: [Plan], verdicts: [Verdict]) -> List<Plan> {
   found
 }
 
-fn Document.select(self, plans: [Plan], verdicts: [Verdict]) -> Selection fails Reason {
+fn Document.select(self, plans: [Plan], verdicts: [Verdict]) -> Selection fails Setback {
   (update, view) = @make(made(plans, verdicts))
   Selection { verdicts, update, view }
 }
 
 // Why the fixes can't be made together, or none if they can.
 fn Document.trouble(self, chosen: [Plan]) -> Reason? {
-  _ = @make(chosen) catch reason { return reason }
+  _ = @make(chosen) catch setback { return setback.reason }
   none
 }
 
 // Makes all of the fixes, and returns the view that results too.
-fn Document.make(self, chosen: [Plan]) -> (Update, Text) fails Reason {
+fn Document.make(self, chosen: [Plan]) -> (Update, Text) fails Setback {
   if chosen.is_empty() {
     return (Update { text: @layout.original, edits: [] }, @view())
   }

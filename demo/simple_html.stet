@@ -22,7 +22,7 @@ fn escape(text: Str, _before: Str) -> Text? {
   text.replace("&", "&amp;").replace("<", "&lt;").replace("\n", "<br>")
 }
 
-fn split(page: Str) -> List<Piece> {
+pub fn split(page: Str) -> List<Piece> {
   var pieces = List<Piece>(), rest = page, line_has_text = false
   while not rest.is_empty() {
     piece = first_piece(rest, line_has_text) else break

@@ -1,0 +1,99 @@
+// A 1 MB page with 10,000 fixes, of which 1,000 change locked text and five fail otherwise, takes
+// under 10 seconds by either call.
+import cleancopy { Document, Fix, Format, Outcome, Piece, Span }
+import ../demo/simple_html
+
+const sections = 1_000
+const time_limit = 10s
+
+const filler =
+  " <b>caf&eacute;</b> is open &amp; warm, and we sell <i>fish</i> to all who come by\n  here at "
+
+const filler_text = " café is open & warm, and we sell fish to all who come by here at "
+
+// The demo's format, with a placeholder.
+fn split(page: Str) -> List<Piece> {
+  var pieces = simple_html.split(page)
+  for edit piece in pieces {
+    if piece is :hidden("<hr>", _) { piece = :locked("<hr>", "Ann") }
+  }
+
+  pieces
+}
+
+// A page, what's done to its view, and what should come of that.
+data Job {
+  page: Text = "",
+  view: Text = "",
+  edited: Text = "",
+  fixes: List<Fix> = [],
+  expected: Text = "",
+}
+
+fn Job.keep(edit self, source: Str, text: Str) {
+  @page.add(source)
+  @expected.add(source)
+  @view.add(text)
+  @edited.add(text)
+}
+
+fn Job.change(edit self, source: Str, text: Str, edited: Str, is_made: Bool) {
+  @fixes.push(Fix { span: Span { start: @view.size, end: @view.size + text.size }, text: edited })
+  @page.add(source)
+  @expected.add(if is_made { edited.replace("\n", "<br>") } else { source })
+  @view.add(text)
+  @edited.add(edited)
+}
+
+// If the locked text isn't line breaks, the last fault is one. That's the slowest case, since a
+// good line break is then left out too, and the other fixes are judged again.
+fn job(locks_lines: Bool) -> Job {
+  var job = Job {}
+  for section in 0..sections {
+    job.keep("<p>", "")
+    for sentence in 0..9 {
+      match (section, sentence) {
+        (100 | 300 | 500, 4) => job.change("-", "-", " ", false)
+        (700, 4) => job.change("< i>", "< i>", "<i>", false)
+        (900, 4) => job.change("-", "-", if locks_lines { " " } else { "\n" }, false)
+        (0, 4) => job.change(",", ",", "\n,", true)
+        else => job.change("Teh", "Teh", "The", true)
+      }
+
+      job.keep("{filler}{section} past {sentence}. ", "{filler_text}{section} past {sentence}. ")
+    }
+
+    job.keep("Yours sincerely, from ", "Yours sincerely, from ")
+    if locks_lines { job.keep("<hr>", "Ann") } else { job.change("<hr>", "Ann", "Bob", false) }
+    job.keep(".", ".")
+    if locks_lines { job.change("</p>", "\n", " ", false) } else { job.keep("</p>", "\n") }
+  }
+
+  job
+}
+
+fn is_met<Place>(name: Str, expected: Str, call: fn() -> Outcome<Place>) -> Bool {
+  start = Clock.monotonic()
+  outcome = call()
+  taken = Clock.monotonic() - start
+  locked = outcome.left_out.count(one => one.reason is :locked)
+  others = outcome.left_out.count(one => one.reason is not (:locked | :may_be_move))
+  is_right = outcome.text == expected
+  Console.print("{name} took {taken}, for {locked} locked and {others} others. Right: {is_right}")
+  taken < time_limit and locked == sections and others == 5 and is_right
+}
+
+fn main() -> u8 {
+  var results = List<Bool>()
+  for locks_lines in [true, false] {
+    work = job(locks_lines)
+    document = Document(work.page, Format { ..simple_html.format, split })
+    results.push(work.page.size >= 1_000_000 and work.fixes.size == 10_000)
+    results.push(is_met("apply_fixes", work.expected, () => document.apply_fixes(work.fixes)))
+
+    unbroken = work.expected.replace("<br>", "")
+    results.push(is_met("apply_partly", unbroken, () => document.apply_partly(work.edited)))
+  }
+
+  if results.has(false) { 1 } else { 0 }
+}
