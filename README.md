@@ -11,10 +11,10 @@ A spelling fixer wants plain words, but a real document is full of tags and esca
 
 ## Using it
 
-Add it to a Stet project with `stet add PATH/TO/THIS/FOLDER local/cleancopy`. This is a whole program, for a format that has `<b>`, `</b>`, `&lt;` and `&amp;`:
+Add it to a Stet project with `stet add PATH/TO/THIS/FOLDER local/cleancopy`. This is a whole program, for a format that has `<b>`, `</b>`, `&lt;` and `&amp;`, and can't hold a tab:
 
 ```stet
-import local/cleancopy { Document, Format, Piece }
+import local/cleancopy { Document, Fix, Format, Piece, Span }
 
 fn first_piece(rest: Str) -> Piece {
   if rest.starts_with("<b>") { return :hidden("<b>", :inline_start) }
@@ -35,7 +35,9 @@ fn split(original: Str) -> List<Piece> {
   pieces
 }
 
-fn escape(text: Str, _before: Str) -> Text? { text.replace("&", "&amp;").replace("<", "&lt;") }
+fn escape(text: Str, _before: Str) -> Text? {
+  if text.has('\t') { none } else { text.replace("&", "&amp;").replace("<", "&lt;") }
+}
 
 fn main() {
   document = Document("Teh <b>cat</b> &amp; I", Format { split, escape })
@@ -43,18 +45,38 @@ fn main() {
 
   update = document.apply("The cats & I <3 fish")
   Console.print(update.text)  // The <b>cats</b> &amp; I &lt;3 fish
+
+  // One bad change would make `apply` refuse this edit. `apply_partly` makes the others.
+  partly = document.apply_partly("The cats &\tI")
+  Console.print(partly.text)  // The <b>cats</b> &amp; I
+  for fix in partly.left_out {
+    Console.print("byte {fix.place.start}: {fix.reason.message}")  // byte 10: the format can't…
+  }
+
+  // If you know your own fixes, hand them over.
+  fixed = document.apply_fixes([
+    Fix { span: Span { start: 4, end: 7 }, text: "dog" },
+    Fix { span: Span { start: 10, end: 99 }, text: "you" },
+  ])
+
+  Console.print(fixed.text)  // Teh <b>dog</b> &amp; I
+  for fix in fixed.left_out {
+    Console.print("fix {fix.place}: {fix.reason.message}")  // fix 1: its span runs outside…
+  }
 }
 ```
 
-demo/main.stet fixes the spelling of a web page, and handles a refusal. Its HTML format, demo/simple_html.stet, is there to copy. It isn't a full parser: it knows nothing of `<pre>`, and only knows the commonest blocks.
+demo/main.stet fixes the spelling of a web page, handles a refusal, and shows both ways of making only some fixes. Its HTML format, demo/simple_html.stet, is there to copy. It isn't a full parser: it knows nothing of `<pre>`, and only knows the commonest blocks.
 
 | Call | What it does |
 |-|-|
 | `Document(original, format)` | Reads the original. It fails with `Misread` if the pieces don't spell it out. |
 | `document.view()` | Returns the plain view. |
-| `document.apply(edited)` | Returns an `Update`, with the updated original as `text` and the `edits` that made it, or fails with a `Refusal`. The document doesn't change. |
+| `document.apply(edited)` | Returns an `Update`, with the updated original as `text` and the `edits` that made it, or fails with a `Refusal`. |
+| `document.apply_fixes(fixes)` | Makes those of the fixes that can be made, and returns an `Outcome` that [lists the rest](#making-the-fixes-that-can-be-made). It never fails. |
+| `document.apply_partly(edited)` | Finds the fixes in an edited view, and goes on as `apply_fixes` does. |
 
-All spans and offsets count bytes.
+No call changes the document. All spans and offsets count bytes.
 
 ### Pieces
 
@@ -78,7 +100,7 @@ Give each tag a piece of its own. Don't use `:decoded` for a tag that has to sta
 
 ### Refusals
 
-One bad change refuses the whole edit. The `Refusal` has that change's span in the `view`, the `edited` view and the `original`, so you can show it, or undo it and try again.
+With `apply`, one bad change refuses the whole edit. The `Refusal` has that change's span in the `view`, the `edited` view and the `original`, so you can show it.
 
 | Its `reason` | For example |
 |-|-|
@@ -100,6 +122,28 @@ An edit can be refused as `:locked` even though the format could hold it, since 
 Each of these works if it's made in two steps, one on each side of the locked piece. The other reasons can refuse a good edit too, since only one way of making each change is tried.
 
 A 10 MB page with 200,000 fixes takes 2 to 4 seconds and 500 MB. Refusing it takes about 10 seconds, since the page is read again at each step of the search for the bad change.
+
+### Making the fixes that can be made
+
+A `Fix` is a `span` of the unedited view, and its new `text`. It's made whole or not at all, and one that changes nothing counts as made.
+
+- Inside its span, unchanged words and letters keep their tags and escapes, and new text takes its side of a tag as above. It never slides to another copy of its text. Nothing outside its span is rewritten, except the rest of a decoded piece that it cuts into.
+- Fixes are taken in order of start, then end, then place in your list. Insertions at one point appear in that order.
+- If those that have good spans and don't overlap all work together, they're all made. Otherwise one is only left out if it fails when it's added to the earlier ones that are made.
+
+`apply_partly` gives the same original as `apply` whenever that accepts the edit. Otherwise each change that it finds is a fix, except that the changes within one word are one fix, so no word is half corrected.
+
+An `Outcome` has the updated original as `text`, its `edits`, the `view` that it now shows, and the fixes that were `left_out`, in order. Each of those has its `reason`, its span in the `view`, its span in the `original` (none if its span was bad) and its `place`. That's its index in your list, or for `apply_partly` its span in the edited view. The reason is one of a refusal's, or one of these:
+
+| Its `reason` | When |
+|-|-|
+| `:bad_span` | Its span runs outside the view, or cuts a character. |
+| `:overlaps` | It shares a byte with an earlier fix that's made, or is an insertion strictly inside one. |
+| `:may_be_move` | It adds or removes a line break, and `apply_partly` left out another fix that does. Making just one of them could double or lose a paragraph that was moved. |
+
+**Other moves may be half made.** `apply_partly` finds a move as a deletion and an insertion. If they have no line break in them and one is left out, the other is still made, so the text is lost or doubled. That can happen to words that move within a line, to a word or two that a line break moves past, and to parts of two similar paragraphs that trade places. Look at `left_out` before you save the result.
+
+A 1 MB page with 10,000 fixes, of which 1,000 change locked text and five fail otherwise, takes about a second by either call. A fix to locked text costs almost nothing. Each other one that fails has the page read again, usually three times, so 100 of them on that page take about 8 seconds.
 
 ## What's proved
 

@@ -18,4 +18,8 @@ stet run src/main.stet > printed.txt
 diff - printed.txt <<'END'
 Teh cat & I
 The <b>cats</b> &amp; I &lt;3 fish
+The <b>cats</b> &amp; I
+byte 10: the format can't spell its text
+Teh <b>dog</b> &amp; I
+fix 1: its span runs outside the view or cuts a character
 END
