@@ -15,7 +15,7 @@ import ./core/edits
 import ./core/excerpts { Excerpt }
 import ./core/layout { Layout }
 import ./core/pieces { markup_of, shown_size, source_of, view_of }
-import ./core/plans { Plan, by_word, combined }
+import ./core/plans { Plan, by_word, can_combine, combined }
 import ./core/spans
 
 pub type Piece = pieces.Piece
@@ -117,9 +117,10 @@ pub fn Document.apply(self, edited: Str) -> Update fails Refusal {
 // Makes those of the fixes that can be made, each one whole, and lists the rest. They're taken in
 // order of start, then end, then place in the list.
 pub fn Document.apply_fixes(self, fixes: [Fix]) -> Outcome<Size> {
+  claim @is_faithful(Update { text: result.text, edits: result.edits }, result.view)
+
   order = in_order(fixes)
-  plans =
-    order.map(index => Plan(@layout, Edit { span: fixes[index].span, text: fixes[index].text }))
+  plans = @plans(fixes, order)
 
   // None is barred at first, since two fixes inside a locked piece can cancel out.
   hoped = presumed(@view(), plans, List.filled(plans.size, none), [])
@@ -130,6 +131,8 @@ pub fn Document.apply_fixes(self, fixes: [Fix]) -> Outcome<Size> {
 // Finds the fixes that turn the view into `edited`, makes those that can be made, and lists the
 // rest.
 pub fn Document.apply_partly(self, edited: Str) -> Outcome<Span> {
+  claim @is_faithful(Update { text: result.text, edits: result.edits }, result.view)
+
   if edited == @view() {
     return Outcome { text: @layout.original, edits: [], view: edited, left_out: [] }
   }
@@ -146,9 +149,23 @@ pub fn Document.apply_partly(self, edited: Str) -> Outcome<Span> {
 
 // The indexes of the fixes, in the order that they're taken.
 fn in_order(fixes: [Fix]) -> List<Size> {
+  claim every index in result { index < fixes.size }
+
   var order: List<Size> = List.filled_by(fixes.size, index => index)
   order.sort_by(index => (fixes[index].span.start, fixes[index].span.end))
   order
+}
+
+fn Document.plans(self, fixes: [Fix], order: [Size]) -> List<Plan> {
+  proved require every index in order { index < fixes.size }
+  claim result.size == order.size and are_for(@layout.view, result)
+
+  var found = List<Plan>()
+  for index in order {
+    found.push(Plan(@layout, Edit { span: fixes[index].span, text: fixes[index].text }))
+  }
+
+  found
 }
 
 // The stretches of the view that changed, each with the text that took its place.

@@ -1,9 +1,13 @@
 // Fixes to a view, each with the small changes that make it.
 
+part proofs/plans
+
 must only panic explicitly
 
 import ./carry
-import ./changes { Change, Views }
+import ./changes {
+  Change, Point, Views, differ_by_join, differ_by_sizes, differ_by_skip, differ_by_slice,
+}
 import ./compare
 import ./edits { Edit }
 import ./excerpts { Excerpt }
@@ -16,25 +20,53 @@ pub data Plan { fix: Edit, changes: List<Change> }
 
 // Only the text in the fix's span is compared, so its changes can't slide out of there.
 pub fn Plan.new(layout: Layout, fix: Edit) -> Plan {
+  claim result.fix == fix and result.is_for(layout.view)
+
   if not fix.span.fits(layout.view) { return Plan { fix, changes: [] } }
 
   views = Views { before: fix.span.text_in(layout.view), after: fix.text }
   if views.before == views.after { return Plan { fix, changes: [] } }
 
   found = compare.find_changes(Excerpt { layout, start: fix.span.start }, views)
-  Plan { fix, changes: moved(found, fix.span.start, 0) }
+  Plan {
+    fix,
+    changes: moved(
+      found,
+      views,
+      views.whole(),
+      Views { ..views, before: layout.view },
+      whole_of(fix),
+    ),
+  }
 }
 
 // Makes a fix of each change, or of all those that are within one word. Returns each fix's span of
 // the edited view too.
 pub fn by_word(views: Views, changes: [Change]) -> (List<Plan>, List<Span>) {
+  spec first = views.whole().start()
+  spec last = views.whole().end()
+  proved require views.differ_by(changes, first, last)
+  claim result.0.size == result.1.size
+  claim every plan in result.0 {
+    plan.fix.span.fits(views.before) and plan.is_for(views.before)
+  }
+
   var found = List<Plan>(), places = List<Span>(), start = 0
   for index, change in changes {
+    invariant 0 <= start <= index and found.size == places.size
+    invariant every plan in found {
+      plan.fix.span.fits(views.before) and plan.is_for(views.before)
+    }
+
     if changes.get(index + 1) is some(next) and share_a_word(views, change, next) { continue }
 
+    word = changes[start..index + 1]
+    proof differ_by_slice(views, changes, first, last, start, index + 1)
+    proof differ_by_sizes(views, word, changes[start].start(), change.end())
     whole = changes[start].through(change)
     fix = Edit { span: whole.before, text: whole.after.text_in(views.after) }
-    found.push(Plan { fix, changes: moved(changes[start..index + 1], 0, -whole.after.start) })
+    own = moved(word, views, whole, Views { ..views, after: fix.text }, whole_of(fix))
+    found.push(Plan { fix, changes: own })
     places.push(whole.after)
     start = index + 1
   }
@@ -44,46 +76,118 @@ pub fn by_word(views: Views, changes: [Change]) -> (List<Plan>, List<Span>) {
 
 // The word may be in either view, since a change can split one or join two.
 fn share_a_word(views: Views, first: Change, second: Change) -> Bool {
-  (tokens.is_inside_word(views.before, first.before.end)
-      or tokens.is_inside_word(views.after, first.after.end))
-    and (tokens.is_inside_word(views.before, second.before.start)
-      or tokens.is_inside_word(views.after, second.after.start))
+  proved require views.has(first), views.has(second), first.before.end <= second.before.start
+
+  is_in_word(views, first.before.end, first.after.end)
+    and is_in_word(views, second.before.start, second.after.start)
     and tokens.is_part_of_word(views.before[first.before.end..second.before.start])
+}
+
+fn is_in_word(views: Views, before_at: Size, after_at: Size) -> Bool {
+  proved require views.before.is_boundary(before_at), views.after.is_boundary(after_at)
+
+  tokens.is_inside_word(views.before, before_at) or tokens.is_inside_word(views.after, after_at)
 }
 
 // Whether the fix is sure to change a locked piece's text.
 pub fn Plan.is_locked(self, layout: Layout) -> Bool {
+  proved require @is_for(layout.view)
+
   views = Views { before: layout.view, after: @fix.text }
-  @fix.span.fits(layout.view) and carry.alter_locked_text(layout, views, @changes, @whole())
+  @fix.span.fits(layout.view) and carry.alter_locked_text(layout, views, @changes, whole_of(@fix))
 }
 
 // Whether the fix adds or removes a line break, given that it has none that's unchanged.
 pub fn Plan.has_line_break(self, view: Str) -> Bool {
+  proved require @fix.span.fits(view)
+
   @fix.text.has('\n') or @fix.span.text_in(view).has('\n')
 }
 
 // A change that replaces all of the fix's span with all of its text.
-fn Plan.whole(self) -> Change {
-  Change { before: @fix.span, after: Span { start: 0, end: @fix.text.size } }
+fn whole_of(fix: Edit) -> Change {
+  Change { before: fix.span, after: Span { start: 0, end: fix.text.size } }
 }
 
 // Returns the view with the fixes made, and all their changes, with spans of that text.
 pub fn combined(view: Str, plans: [Plan]) -> (Text, List<Change>) {
+  proved require can_combine(view, plans)
+  claim Views { before: view, after: result.0 }.differ_by(
+    result.1,
+    Point { before: 0, after: 0 },
+    Point { before: view.size, after: result.0.size },
+  )
+
+  spec origin = Point { before: 0, after: 0 }
   var text = "", found = List<Change>(), at = 0
-  for plan in plans {
+  for index, plan in plans {
+    invariant at == if index == 0 { 0 } else { plans[index - 1].fix.span.end }
+    invariant Views { before: view, after: text }.differ_by(found, origin, Point {
+      before: at,
+      after: text.size,
+    })
+
+    spec earlier = text
     text.add(view[at..plan.fix.span.start])
-    found.append(moved(plan.changes, 0, text.size))
+    start = text.size
     text.add(plan.fix.text)
+    views = Views { before: view, after: text }
+    place = Change { before: plan.fix.span, after: Span { start, end: text.size } }
+    more =
+      moved(plan.changes, Views { ..views, after: plan.fix.text }, whole_of(plan.fix), views, place)
+    proof differ_by_longer(view, earlier, text, found, Point { before: at, after: earlier.size })
+    proof differ_by_skip(
+      views,
+      found,
+      origin,
+      Point { before: at, after: earlier.size },
+      place.start(),
+    )
+    proof differ_by_join(views, found, more, origin, place.start(), place.end())
+    found.append(more)
     at = plan.fix.span.end
   }
 
+  spec earlier = text
   text.add(view[at..])
+  proof differ_by_longer(view, earlier, text, found, Point { before: at, after: earlier.size })
   (text, found)
 }
 
-fn moved(changes: [Change], before_distance: Int, after_distance: Int) -> List<Change> {
-  changes.map(change => Change {
-    before: change.before.inset(before_distance, -before_distance),
-    after: change.after.inset(after_distance, -after_distance),
+// Moves the changes within `source` to `target`, which has the same texts in some other views.
+fn moved(
+  changes: [Change],
+  _source_views: Views,
+  source: Change,
+  _target_views: Views,
+  target: Change,
+) -> List<Change> {
+  proved require _source_views.differ_by(changes, source.start(), source.end())
+  proved require are_copies(_source_views, source, _target_views, target)
+  claim _target_views.differ_by(result, target.start(), target.end())
+
+  proof differ_by_inside(_source_views, changes, source.start(), source.end())
+  before = target.before.start - source.before.start
+  after = target.after.start - source.after.start
+  found = changes.map(change => Change {
+    before: change.before.inset(before, -before),
+    after: change.after.inset(after, -after),
   })
+
+  proof differ_by_moved(changes, _source_views, source, found, _target_views, target)
+  found
+}
+
+// Whether the changes are all that differs between the fix's span and its text, if it has a good
+// span.
+pub spec fn Plan.is_for(self, view: Str) -> Bool {
+  views = Views { before: view, after: @fix.text }
+  not @fix.span.fits(view)
+    or views.differ_by(@changes, whole_of(@fix).start(), whole_of(@fix).end())
+}
+
+// Whether the fixes have good spans, are in order and don't overlap.
+pub spec fn can_combine(view: Str, plans: [Plan]) -> Bool {
+  (every plan in plans { plan.fix.span.fits(view) and plan.is_for(view) })
+    and every i in 1..plans.size { plans[i - 1].fix.span.end <= plans[i].fix.span.start }
 }

@@ -11,8 +11,14 @@ data Selection { verdicts: List<Verdict>, update: Update, view: Text }
 // Makes as many of the fixes as it can. Each round tries all that are left, and if they fail, finds
 // one to leave out. That settles it and those before it. A fix that's `barred` isn't tried.
 fn Document.sift(self, plans: [Plan], barred: [Verdict]) -> Selection {
+  proved require are_for(@layout.view, plans), barred.size == plans.size
+  claim result.verdicts.size == plans.size and @is_faithful(result.update, result.view)
+
   var settled = List<Verdict>()
   loop {
+    invariant are_allowed(@layout.view, plans, settled) and @trouble(made(plans, settled)) is none
+    decreases plans.size - settled.size
+
     verdicts = presumed(@view(), plans, barred, settled)
     return @select(plans, verdicts) catch setback {
       settled = @through_culprit(plans, verdicts, settled.size, setback)
@@ -24,6 +30,10 @@ fn Document.sift(self, plans: [Plan], barred: [Verdict]) -> Selection {
 // Sifts the fixes, but makes either all those that add or remove a line break, or none. A line that
 // moved is found as a deletion and an insertion, and making only one would lose it or double it.
 fn Document.sift_keeping_lines(self, plans: [Plan]) -> Selection {
+  proved require are_for(@layout.view, plans),
+    every plan in plans { plan.fix.span.fits(@layout.view) }
+  claim result.verdicts.size == plans.size and @is_faithful(result.update, result.view)
+
   locks = @locks(plans)
   lines = plans.map(plan => plan.has_line_break(@view()))
   if is_half_made(lines, locks) { return @sift(plans, barring_lines(lines, locks, locks)) }
@@ -37,12 +47,16 @@ fn Document.sift_keeping_lines(self, plans: [Plan]) -> Selection {
 
 // Whether some of the fixes that have line breaks are made, and some aren't.
 fn is_half_made(lines: [Bool], verdicts: [Verdict]) -> Bool {
+  proved require verdicts.size == lines.size
+
   (any index, is_line in lines { is_line and verdicts[index] is none })
     and any index, is_line in lines { is_line and verdicts[index] is not none }
 }
 
 // Bars every fix that has a line break too. One that's already left out keeps its reason.
 fn barring_lines(lines: [Bool], verdicts: [Verdict], barred: [Verdict]) -> List<Verdict> {
+  proved require verdicts.size == lines.size, barred.size == lines.size
+
   List.filled_by(lines.size, index => if lines[index] {
     verdicts[index] else Reason.may_be_move
   } else {
@@ -52,13 +66,25 @@ fn barring_lines(lines: [Bool], verdicts: [Verdict], barred: [Verdict]) -> List<
 
 // Bars the fixes that change locked text. Finding each of them by a search would be far slower.
 fn Document.locks(self, plans: [Plan]) -> List<Verdict> {
+  proved require are_for(@layout.view, plans)
+
   plans.map(plan => if plan.is_locked(@layout) { :locked } else { none })
 }
 
 // Adds verdicts for the rest of the fixes, supposing that each will work if it's tried.
 fn presumed(view: Str, plans: [Plan], barred: [Verdict], settled: [Verdict]) -> List<Verdict> {
+  proved require are_for(view, plans), barred.size == plans.size, are_allowed(view, plans, settled)
+  claim result.size == plans.size and result[..settled.size] == settled
+  claim are_allowed(view, plans, result)
+
   var verdicts = List<Verdict>(), reach = 0
   for index, plan in plans {
+    invariant verdicts.size == index and reach == reach_of(plans, verdicts)
+    invariant every i in 0..min(index, settled.size) { verdicts[i] == settled[i] }
+    invariant are_allowed(view, plans, verdicts)
+
+    proof if index < settled.size { prefix_is_allowed(view, plans, settled, index + 1) }
+    prove index >= settled.size or verdicts == settled[..index]
     verdict = if index < settled.size {
       settled[index]
     } else {
@@ -88,11 +114,26 @@ fn Document.through_culprit(
   settled: Size,
   setback: Setback,
 ) -> List<Verdict> {
+  proved require are_allowed(@layout.view, plans, verdicts),
+    settled <= verdicts.size,
+    are_allowed(@layout.view, plans, verdicts[..settled])
+  proved require @trouble(made(plans, verdicts[..settled])) is none
+  proved require @trouble(made(plans, verdicts)) == setback.reason
+  claim settled < result.size and are_allowed(@layout.view, plans, result)
+  claim @trouble(made(plans, result)) is none
+
   likely = likely_counts(plans, verdicts, setback.at)
   var working = settled, failing = verdicts.size, reason = setback.reason
   while failing - working > 1 {
+    invariant settled <= working < failing <= verdicts.size
+    invariant are_allowed(@layout.view, plans, verdicts[..working])
+      and are_allowed(@layout.view, plans, verdicts[..failing])
+    invariant @trouble(made(plans, verdicts[..working])) is none
+    invariant @trouble(made(plans, verdicts[..failing])) == reason
+
     count = likely.first_where(guess => working < guess < failing)
       else (working + (failing - working) / 2)
+    proof prefix_is_allowed(@layout.view, plans, verdicts, count)
     if @trouble(made(plans, verdicts[..count])) is some(why) {
       failing = count
       reason = why
@@ -103,13 +144,16 @@ fn Document.through_culprit(
 
   var found = copy verdicts[..working]
   found.push(reason)
+  prove passed(plans, found) == passed(plans, verdicts[..working])
   found
 }
 
 // Each try reads the whole original again, so the search starts around the last fix before `at`, in
 // the view that the fixes give. If the fault is somewhere else, that only wastes a few tries.
 fn likely_counts(plans: [Plan], verdicts: [Verdict], at: Size) -> [Int; 4] {
-  var suspect = 0, growth = 0
+  proved require verdicts.size <= plans.size
+
+  var suspect = 0, growth: i128 = 0
   for index, verdict in verdicts {
     if verdict is not none { continue }
 
@@ -123,6 +167,9 @@ fn likely_counts(plans: [Plan], verdicts: [Verdict], at: Size) -> [Int; 4] {
 }
 
 fn made(plans: [Plan], verdicts: [Verdict]) -> List<Plan> {
+  proved require verdicts.size <= plans.size
+  claim result == passed(plans, verdicts)
+
   var found = List<Plan>()
   for index, verdict in verdicts {
     if verdict is none { found.push(plans[index]) }
@@ -132,18 +179,30 @@ fn made(plans: [Plan], verdicts: [Verdict]) -> List<Plan> {
 }
 
 fn Document.select(self, plans: [Plan], verdicts: [Verdict]) -> Selection fails Setback {
+  proved require are_allowed(@layout.view, plans, verdicts)
+  claim if succeeds {
+    result.verdicts == verdicts and @is_faithful(result.update, result.view)
+  }
+
+  claim if fails Setback(setback) { @trouble(made(plans, verdicts)) == setback.reason }
+
   (update, view) = @make(made(plans, verdicts))
   Selection { verdicts, update, view }
 }
 
 // Why the fixes can't be made together, or none if they can.
 fn Document.trouble(self, chosen: [Plan]) -> Reason? {
+  proved require can_combine(@layout.view, chosen)
+
   _ = @make(chosen) catch setback { return setback.reason }
   none
 }
 
 // Makes all of the fixes, and returns the view that results too.
 fn Document.make(self, chosen: [Plan]) -> (Update, Text) fails Setback {
+  proved require can_combine(@layout.view, chosen)
+  claim if succeeds { @is_faithful(result.0, result.1) }
+
   if chosen.is_empty() {
     return (Update { text: @layout.original, edits: [] }, @view())
   }
@@ -160,6 +219,8 @@ fn Document.outcome<Place: Plain>(
   places: [Place],
   take selection: Selection,
 ) -> Outcome<Place> {
+  proved require places.size == plans.size, selection.verdicts.size == plans.size
+
   Selection { verdicts, update, view } = take selection
   var left_out = List<LeftOut<Place>>()
   for index, verdict in verdicts {
@@ -174,4 +235,38 @@ fn Document.outcome<Place: Plain>(
 // Where a span of the view is in the original, with the whole of any piece that it cuts into.
 fn Document.source(self, span: Span) -> Span? {
   if span.fits(@view()) { @layout.site(@layout.widened(span)).source() } else { none }
+}
+
+// The fixes that are made.
+spec fn passed(plans: [Plan], verdicts: [Verdict]) -> [Plan] {
+  claim result.size <= verdicts.size
+
+  if verdicts.size == 0 or verdicts.size > plans.size { return [] }
+
+  last = verdicts.size - 1
+  earlier = passed(plans, verdicts[..last])
+  if verdicts[last] is none { earlier + [plans[last]] } else { earlier }
+}
+
+// Where the last fix that's made ends.
+spec fn reach_of(plans: [Plan], verdicts: [Verdict]) -> Int {
+  passed(plans, verdicts).last()?.fix.span.end else 0
+}
+
+spec fn are_for(view: Str, plans: [Plan]) -> Bool {
+  every plan in plans { plan.is_for(view) }
+}
+
+// Whether the fixes that are made can be tried together.
+spec fn are_allowed(view: Str, plans: [Plan], verdicts: [Verdict]) -> Bool {
+  verdicts.size <= plans.size and can_combine(view, passed(plans, verdicts))
+}
+
+proof fn prefix_is_allowed(view: Str, plans: [Plan], verdicts: [Verdict], count: Int) {
+  require are_allowed(view, plans, verdicts), 0 <= count <= verdicts.size
+  claim are_allowed(view, plans, verdicts[..count])
+
+  if count < verdicts.size {
+    prefix_is_allowed(view, plans, verdicts[..verdicts.size - 1], count)
+  }
 }
