@@ -3,7 +3,7 @@
 
 pub module
 
-part core/sifting
+part core/sifting, core/proofs/sifting
 
 // No text or format may cause a panic, so every index, range and sum in the package is proved.
 must only panic explicitly
@@ -13,9 +13,9 @@ import ./core/changes { Change, Views }
 import ./core/compare
 import ./core/edits
 import ./core/excerpts { Excerpt }
-import ./core/layout { Layout }
+import ./core/layout { Layout, edges_in_order }
 import ./core/pieces { markup_of, shown_size, source_of, view_of }
-import ./core/plans { Plan, by_word, can_combine, combined }
+import ./core/plans { Plan, by_word, can_combine, combined, fixes_of, is_within }
 import ./core/spans
 
 pub type Piece = pieces.Piece
@@ -117,7 +117,12 @@ pub fn Document.apply(self, edited: Str) -> Update fails Refusal {
 // Makes those of the fixes that can be made, each one whole, and lists the rest. They're taken in
 // order of start, then end, then place in the list.
 pub fn Document.apply_fixes(self, fixes: [Fix]) -> Outcome<Size> {
-  claim @is_faithful(Update { text: result.text, edits: result.edits }, result.view)
+  // The fixes that aren't listed are made, and nothing else is.
+  claim @makes_just(
+    unlisted(fixes, in_order(fixes), result.left_out),
+    Update { text: result.text, edits: result.edits },
+    result.view,
+  )
 
   order = in_order(fixes)
   plans = @plans(fixes, order)
@@ -125,7 +130,11 @@ pub fn Document.apply_fixes(self, fixes: [Fix]) -> Outcome<Size> {
   // None is barred at first, since two fixes inside a locked piece can cancel out.
   hoped = presumed(@view(), plans, List.filled(plans.size, none), [])
   selection = @select(plans, hoped) catch _ { @sift(plans, @locks(plans)) }
-  @outcome(plans, order, selection)
+  spec verdicts = selection.verdicts
+  outcome = @outcome(plans, order, selection)
+  proof listed_places(outcome.left_out, plans, order, verdicts)
+  proof unlisted_are_passed(fixes, order, plans, verdicts, outcome.left_out, order.size)
+  outcome
 }
 
 // Finds the fixes that turn the view into `edited`, makes those that can be made, and lists the
@@ -149,7 +158,10 @@ pub fn Document.apply_partly(self, edited: Str) -> Outcome<Span> {
 
 // The indexes of the fixes, in the order that they're taken.
 fn in_order(fixes: [Fix]) -> List<Size> {
-  claim every index in result { index < fixes.size }
+  claim result.size == fixes.size and every index in result { index < fixes.size }
+  claim every j in 0..result.size {
+    every i in 0..j { is_earlier(fixes, result[i], result[j]) }
+  }
 
   var order: List<Size> = List.filled_by(fixes.size, index => index)
   order.sort_by(index => (fixes[index].span.start, fixes[index].span.end))
@@ -159,6 +171,9 @@ fn in_order(fixes: [Fix]) -> List<Size> {
 fn Document.plans(self, fixes: [Fix], order: [Size]) -> List<Plan> {
   proved require every index in order { index < fixes.size }
   claim result.size == order.size and are_for(@layout.view, result)
+  claim every i, plan in result {
+    plan.fix.span == fixes[order[i]].span and plan.fix.text == fixes[order[i]].text
+  }
 
   var found = List<Plan>()
   for index in order {
@@ -312,6 +327,55 @@ spec fn Document.stays_within(self, made: [Edit], changes: [Change]) -> Bool {
   every one in made {
     @layout.spares_markup(one.span)
       and any change in changes { @layout.is_source_of(one.span, change.before) }
+  }
+}
+
+// Whether the update shows the view with just these fixes made, and rewrites nothing else.
+spec fn Document.makes_just(self, fixes: [Edit], update: Update, view: Str) -> Bool {
+  edits.is_edited(@layout.view, fixes, view)
+    and @is_faithful(update, view)
+    and @stays_near(update.edits, fixes)
+}
+
+// Whether each edit is clear of every hidden and locked piece, and is inside the part of the
+// original that some stretch of the view came from. All of that stretch is in the fixes' spans, or
+// in pieces that they cut into.
+spec fn Document.stays_near(self, made: [Edit], fixes: [Edit]) -> Bool {
+  every one in made {
+    @layout.spares_markup(one.span) and any stretch: Span {
+      @layout.is_edge(stretch.start)
+        and @layout.is_edge(stretch.end)
+        and @layout.is_source_of(one.span, stretch)
+        and @is_fixed(stretch, fixes)
+    }
+  }
+}
+
+spec fn Document.is_fixed(self, stretch: Span, fixes: [Edit]) -> Bool {
+  every at in stretch.start..stretch.end {
+    any fix in fixes {
+      @layout.edge_before(fix.span.start) <= at < @layout.edge_after(fix.span.end)
+    }
+  }
+}
+
+// The fixes that aren't listed as left out, in the given order, as edits to the view.
+spec fn unlisted(fixes: [Fix], order: [Size], left_out: [LeftOut<Size>]) -> [Edit] {
+  place = order.last() else return []
+  earlier = unlisted(fixes, order[..order.size - 1], left_out)
+  fix = fixes.get(place) else return earlier
+  if any one in left_out { one.place == place } {
+    earlier
+  } else {
+    earlier + [Edit { span: fix.span, text: fix.text }]
+  }
+}
+
+spec fn is_earlier(fixes: [Fix], first: Size, second: Size) -> Bool {
+  first < fixes.size and second < fixes.size and {
+    (a, b) = (fixes[first].span, fixes[second].span)
+    a.start < b.start
+      or (a.start == b.start and (a.end < b.end or (a.end == b.end and first < second)))
   }
 }
 

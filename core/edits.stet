@@ -33,7 +33,7 @@ pub spec fn is_edited(original: [u8], edits: [Edit], updated: [u8]) -> Bool {
 }
 
 // The updated text, up to the end of the last edit.
-spec fn edited_start(original: [u8], edits: [Edit]) -> [u8] {
+pub spec fn edited_start(original: [u8], edits: [Edit]) -> [u8] {
   last = edits.last() else return []
   earlier = edits[..edits.size - 1]
   edited_start(original, earlier)
@@ -41,10 +41,10 @@ spec fn edited_start(original: [u8], edits: [Edit]) -> [u8] {
     + last.text.bytes
 }
 
-spec fn end_of(edits: [Edit]) -> Int {
+pub spec fn end_of(edits: [Edit]) -> Int {
   if edits.size == 0 { 0 } else { edits[edits.size - 1].span.end }
 }
 
-spec fn between(bytes: [u8], start: Int, end: Int) -> [u8] {
+pub spec fn between(bytes: [u8], start: Int, end: Int) -> [u8] {
   if 0 <= start <= end <= bytes.size { bytes[start..end] } else { [] }
 }

@@ -112,6 +112,11 @@ fn whole_of(fix: Edit) -> Change {
 // Returns the view with the fixes made, and all their changes, with spans of that text.
 pub fn combined(view: Str, plans: [Plan]) -> (Text, List<Change>) {
   proved require can_combine(view, plans)
+  claim edits.is_edited(view, fixes_of(plans), result.0)
+  claim every change in result.1 {
+    any plan in plans { is_within(change.before, plan.fix.span) }
+  }
+
   claim Views { before: view, after: result.0 }.differ_by(
     result.1,
     Point { before: 0, after: 0 },
@@ -121,6 +126,11 @@ pub fn combined(view: Str, plans: [Plan]) -> (Text, List<Change>) {
   spec origin = Point { before: 0, after: 0 }
   var text = "", found = List<Change>(), at = 0
   for index, plan in plans {
+    invariant text.bytes == edits.edited_start(view, fixes_of(plans[..index]))
+    invariant every change in found {
+      any one in plans { is_within(change.before, one.fix.span) }
+    }
+
     invariant at == if index == 0 { 0 } else { plans[index - 1].fix.span.end }
     invariant Views { before: view, after: text }.differ_by(found, origin, Point {
       before: at,
@@ -144,6 +154,8 @@ pub fn combined(view: Str, plans: [Plan]) -> (Text, List<Change>) {
       place.start(),
     )
     proof differ_by_join(views, found, more, origin, place.start(), place.end())
+    proof differ_by_inside(views, more, place.start(), place.end())
+    prove fixes_of(plans[..index + 1])[..index] == fixes_of(plans[..index])
     found.append(more)
     at = plan.fix.span.end
   }
@@ -184,6 +196,12 @@ pub spec fn Plan.is_for(self, view: Str) -> Bool {
   views = Views { before: view, after: @fix.text }
   not @fix.span.fits(view)
     or views.differ_by(@changes, whole_of(@fix).start(), whole_of(@fix).end())
+}
+
+pub spec fn fixes_of(plans: [Plan]) -> [Edit] { plans.map(plan => plan.fix) }
+
+pub spec fn is_within(span: Span, outer: Span) -> Bool {
+  outer.start <= span.start and span.end <= outer.end
 }
 
 // Whether the fixes have good spans, are in order and don't overlap.

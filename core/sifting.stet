@@ -12,7 +12,7 @@ data Selection { verdicts: List<Verdict>, update: Update, view: Text }
 // one to leave out. That settles it and those before it. A fix that's `barred` isn't tried.
 fn Document.sift(self, plans: [Plan], barred: [Verdict]) -> Selection {
   proved require are_for(@layout.view, plans), barred.size == plans.size
-  claim result.verdicts.size == plans.size and @is_faithful(result.update, result.view)
+  claim result.verdicts.size == plans.size and @is_result(result, plans)
 
   var settled = List<Verdict>()
   loop {
@@ -32,7 +32,7 @@ fn Document.sift(self, plans: [Plan], barred: [Verdict]) -> Selection {
 fn Document.sift_keeping_lines(self, plans: [Plan]) -> Selection {
   proved require are_for(@layout.view, plans),
     every plan in plans { plan.fix.span.fits(@layout.view) }
-  claim result.verdicts.size == plans.size and @is_faithful(result.update, result.view)
+  claim result.verdicts.size == plans.size and @is_result(result, plans)
 
   locks = @locks(plans)
   lines = plans.map(plan => plan.has_line_break(@view()))
@@ -180,9 +180,7 @@ fn made(plans: [Plan], verdicts: [Verdict]) -> List<Plan> {
 
 fn Document.select(self, plans: [Plan], verdicts: [Verdict]) -> Selection fails Setback {
   proved require are_allowed(@layout.view, plans, verdicts)
-  claim if succeeds {
-    result.verdicts == verdicts and @is_faithful(result.update, result.view)
-  }
+  claim if succeeds { result.verdicts == verdicts and @is_result(result, plans) }
 
   claim if fails Setback(setback) { @trouble(made(plans, verdicts)) == setback.reason }
 
@@ -201,7 +199,7 @@ fn Document.trouble(self, chosen: [Plan]) -> Reason? {
 // Makes all of the fixes, and returns the view that results too.
 fn Document.make(self, chosen: [Plan]) -> (Update, Text) fails Setback {
   proved require can_combine(@layout.view, chosen)
-  claim if succeeds { @is_faithful(result.0, result.1) }
+  claim if succeeds { @makes_just(fixes_of(chosen), result.0, result.1) }
 
   if chosen.is_empty() {
     return (Update { text: @layout.original, edits: [] }, @view())
@@ -209,6 +207,7 @@ fn Document.make(self, chosen: [Plan]) -> (Update, Text) fails Setback {
 
   (view, found) = combined(@view(), chosen)
   stretches = carry.widened(@layout, Views { before: @view(), after: view }, found)
+  proof stretches_are_fixed(self, chosen, found, stretches)
   (@attempt(stretches, view), view)
 }
 
@@ -220,10 +219,17 @@ fn Document.outcome<Place: Plain>(
   take selection: Selection,
 ) -> Outcome<Place> {
   proved require places.size == plans.size, selection.verdicts.size == plans.size
+  spec given = old selection
+  claim result.text == given.update.text
+    and result.edits == given.update.edits
+    and result.view == given.view
+  claim lists(result.left_out, plans, places, given.verdicts)
 
   Selection { verdicts, update, view } = take selection
   var left_out = List<LeftOut<Place>>()
   for index, verdict in verdicts {
+    invariant lists(left_out, plans, places, verdicts[..index])
+
     reason = verdict else continue
     span = plans[index].fix.span
     left_out.push(LeftOut { reason, view: span, original: @source(span), place: places[index] })
@@ -235,6 +241,30 @@ fn Document.outcome<Place: Plain>(
 // Where a span of the view is in the original, with the whole of any piece that it cuts into.
 fn Document.source(self, span: Span) -> Span? {
   if span.fits(@view()) { @layout.site(@layout.widened(span)).source() } else { none }
+}
+
+// Whether the selection has the result of making just the fixes that passed.
+spec fn Document.is_result(self, selection: Selection, plans: [Plan]) -> Bool {
+  @makes_just(fixes_of(passed(plans, selection.verdicts)), selection.update, selection.view)
+}
+
+// Whether there's an entry for each fix that's left out, in order, and no other.
+spec fn lists<Place: Plain>(
+  left_out: [LeftOut<Place>],
+  plans: [Plan],
+  places: [Place],
+  verdicts: [Verdict],
+) -> Bool {
+  if verdicts.size == 0 { return left_out.size == 0 }
+
+  last = verdicts.size - 1
+  if last >= plans.size or last >= places.size { return false }
+  reason = verdicts[last] else return lists(left_out, plans, places, verdicts[..last])
+  one = left_out.last() else return false
+  one.reason == reason
+    and one.view == plans[last].fix.span
+    and identical(one.place, places[last])
+    and lists(left_out[..left_out.size - 1], plans, places, verdicts[..last])
 }
 
 // The fixes that are made.
@@ -260,13 +290,4 @@ spec fn are_for(view: Str, plans: [Plan]) -> Bool {
 // Whether the fixes that are made can be tried together.
 spec fn are_allowed(view: Str, plans: [Plan], verdicts: [Verdict]) -> Bool {
   verdicts.size <= plans.size and can_combine(view, passed(plans, verdicts))
-}
-
-proof fn prefix_is_allowed(view: Str, plans: [Plan], verdicts: [Verdict], count: Int) {
-  require are_allowed(view, plans, verdicts), 0 <= count <= verdicts.size
-  claim are_allowed(view, plans, verdicts[..count])
-
-  if count < verdicts.size {
-    prefix_is_allowed(view, plans, verdicts[..verdicts.size - 1], count)
-  }
 }

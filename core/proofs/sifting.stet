@@ -1,0 +1,99 @@
+// Lemmas about the fixes that are made, and those that are listed.
+
+part of cleancopy
+
+proof fn prefix_is_allowed(view: Str, plans: [Plan], verdicts: [Verdict], count: Int) {
+  require are_allowed(view, plans, verdicts), 0 <= count <= verdicts.size
+  claim are_allowed(view, plans, verdicts[..count])
+
+  if count < verdicts.size {
+    prefix_is_allowed(view, plans, verdicts[..verdicts.size - 1], count)
+  }
+}
+
+proof fn stretches_are_fixed(
+  document: Document,
+  chosen: [Plan],
+  found: [Change],
+  stretches: [Change],
+) {
+  spec layout = document.layout
+
+  require every change in found {
+    any plan in chosen { is_within(change.before, plan.fix.span) }
+  }
+
+  require every stretch in stretches {
+    carry.is_covered(layout, stretch.before.start, stretch.before.end, found)
+  }
+
+  claim every stretch in stretches { document.is_fixed(stretch.before, fixes_of(chosen)) }
+
+  prove every stretch in stretches { document.is_fixed(stretch.before, fixes_of(chosen)) } by {
+    prove every at in stretch.before.start..stretch.before.end {
+      any fix in fixes_of(chosen) {
+        layout.edge_before(fix.span.start) <= at < layout.edge_after(fix.span.end)
+      }
+    } by {
+      if found.first_where(
+        change => layout.edge_before(change.before.start)
+          <= at
+          < layout.edge_after(change.before.end)
+      ) is some(change)
+          and chosen.find_where(plan => is_within(change.before, plan.fix.span)) is some(i) {
+        edges_in_order(layout, fixes_of(chosen)[i].span.start, change.before.start)
+        edges_in_order(layout, change.before.end, fixes_of(chosen)[i].span.end)
+      }
+    }
+  }
+}
+
+// A place is listed just if its fix is left out.
+proof fn listed_places(
+  left_out: [LeftOut<Size>],
+  plans: [Plan],
+  order: [Size],
+  verdicts: [Verdict],
+) {
+  require lists(left_out, plans, order, verdicts), verdicts.size <= order.size
+  decreases verdicts.size
+  claim every one in left_out {
+    any i in 0..verdicts.size { order[i] == one.place and verdicts[i] == one.reason }
+  }
+
+  claim every i, verdict in verdicts {
+    verdict is none or any one in left_out { one.place == order[i] }
+  }
+
+  if verdicts.last() is some(verdict) {
+    rest = if verdict is none { left_out } else { left_out[..left_out.size - 1] }
+    listed_places(rest, plans, order, verdicts[..verdicts.size - 1])
+  }
+}
+
+// It holds for the first `count` fixes in the order.
+proof fn unlisted_are_passed(
+  fixes: [Fix],
+  order: [Size],
+  plans: [Plan],
+  verdicts: [Verdict],
+  left_out: [LeftOut<Size>],
+  count: Int,
+) {
+  require order.size == plans.size, verdicts.size == plans.size, 0 <= count <= order.size
+  require every i, verdict in verdicts {
+    (verdict is not none) == any one in left_out { one.place == order[i] }
+  }
+
+  require every i, plan in plans {
+    order[i] < fixes.size
+      and plan.fix.span == fixes[order[i]].span
+      and plan.fix.text == fixes[order[i]].text
+  }
+
+  claim unlisted(fixes, order[..count], left_out) == fixes_of(passed(plans, verdicts[..count]))
+
+  if count > 0 {
+    unlisted_are_passed(fixes, order, plans, verdicts, left_out, count - 1)
+  }
+}
