@@ -9,13 +9,13 @@ part core/sifting, core/proofs/sifting
 must only panic explicitly
 
 import ./core/carry
-import ./core/changes { Change, Views }
+import ./core/changes { Change, Point, Views }
 import ./core/compare
-import ./core/edits
+import ./core/edits { between, edited_start, end_of }
 import ./core/excerpts { Excerpt }
 import ./core/layout { Layout, edges_in_order }
 import ./core/pieces { markup_of, shown_size, source_of, view_of }
-import ./core/plans { Plan, by_word, can_combine, combined, fixes_of, is_within }
+import ./core/plans { Plan, are_fixes_for, by_word, can_combine, combined, fixes_of, is_within }
 import ./core/spans
 
 pub type Piece = pieces.Piece
@@ -118,11 +118,7 @@ pub fn Document.apply(self, edited: Str) -> Update fails Refusal {
 // order of start, then end, then place in the list.
 pub fn Document.apply_fixes(self, fixes: [Fix]) -> Outcome<Size> {
   // The fixes that aren't listed are made, and nothing else is.
-  claim @makes_just(
-    unlisted(fixes, in_order(fixes), result.left_out),
-    Update { text: result.text, edits: result.edits },
-    result.view,
-  )
+  claim @makes_just(unlisted(fixes, in_order(fixes), result.left_out), result.update(), result.view)
 
   order = in_order(fixes)
   plans = @plans(fixes, order)
@@ -140,7 +136,12 @@ pub fn Document.apply_fixes(self, fixes: [Fix]) -> Outcome<Size> {
 // Finds the fixes that turn the view into `edited`, makes those that can be made, and lists the
 // rest.
 pub fn Document.apply_partly(self, edited: Str) -> Outcome<Span> {
-  claim @is_faithful(Update { text: result.text, edits: result.edits }, result.view)
+  claim @is_faithful(result.update(), result.view)
+
+  // The view that's shown is the edited one, with just the fixes that are listed undone.
+  claim result.view.bytes == undone(@layout.view, edited, result.left_out, edited.size)
+
+  claim if @apply(edited) returns whole { result.update() == whole and result.left_out.is_empty() }
 
   if edited == @view() {
     return Outcome { text: @layout.original, edits: [], view: edited, left_out: [] }
@@ -149,11 +150,27 @@ pub fn Document.apply_partly(self, edited: Str) -> Outcome<Span> {
   views = Views { before: @view(), after: edited }
   found = compare.find_changes(Excerpt { layout: @layout }, views)
   update = @attempt(carry.widened(@layout, views, found), edited) catch _ {
-    (plans, places) = by_word(views, found)
-    return @outcome(plans, places, @sift_keeping_lines(plans))
+    (plans, words) = by_word(views, found)
+    return @make_some(views, plans, words)
   }
 
   Outcome { text: update.text, edits: update.edits, view: edited, left_out: [] }
+}
+
+// `words` has each fix's spans of the two views.
+fn Document.make_some(self, _views: Views, plans: [Plan], words: [Change]) -> Outcome<Span> {
+  proved require _views.before == @layout.view,
+    _views.differ_by(words, _views.whole().start(), _views.whole().end())
+  proved require are_for(@layout.view, plans), are_fixes_for(_views, plans, words)
+  claim @is_faithful(result.update(), result.view)
+  claim result.view.bytes == undone(@layout.view, _views.after, result.left_out, _views.after.size)
+
+  selection = @sift_keeping_lines(plans)
+  spec verdicts = selection.verdicts
+  places = words.map(word => word.after)
+  outcome = @outcome(plans, places, selection)
+  proof undoing_gives_view(_views, plans, words, verdicts, outcome.left_out, _views.whole().end())
+  outcome
 }
 
 // The indexes of the fixes, in the order that they're taken.
@@ -370,6 +387,17 @@ spec fn unlisted(fixes: [Fix], order: [Size], left_out: [LeftOut<Size>]) -> [Edi
     earlier + [Edit { span: fix.span, text: fix.text }]
   }
 }
+
+// The edited view up to `end`, with the view's own text back in the place of each fix that's
+// listed.
+spec fn undone(view: [u8], edited: [u8], left_out: [LeftOut<Span>], end: Int) -> [u8] {
+  last = left_out.last() else return between(edited, 0, end)
+  undone(view, edited, left_out[..left_out.size - 1], last.place.start)
+    + between(view, last.view.start, last.view.end)
+    + between(edited, last.place.end, end)
+}
+
+spec fn Outcome.update(self) -> Update { Update { text: @text, edits: @edits } }
 
 spec fn is_earlier(fixes: [Fix], first: Size, second: Size) -> Bool {
   first < fixes.size and second < fixes.size and {

@@ -6,7 +6,8 @@ must only panic explicitly
 
 import ./carry
 import ./changes {
-  Change, Point, Views, differ_by_join, differ_by_sizes, differ_by_skip, differ_by_slice,
+  Change, Point, Views, differ_by_join, differ_by_push, differ_by_sizes, differ_by_skip,
+  differ_by_slice, next_start,
 }
 import ./compare
 import ./edits { Edit }
@@ -40,20 +41,22 @@ pub fn Plan.new(layout: Layout, fix: Edit) -> Plan {
   }
 }
 
-// Makes a fix of each change, or of all those that are within one word. Returns each fix's span of
-// the edited view too.
-pub fn by_word(views: Views, changes: [Change]) -> (List<Plan>, List<Span>) {
+// Makes a fix of each change, or of all those that are within one word. Returns each fix's spans
+// of the two views too.
+pub fn by_word(views: Views, changes: [Change]) -> (List<Plan>, List<Change>) {
   spec first = views.whole().start()
   spec last = views.whole().end()
   proved require views.differ_by(changes, first, last)
-  claim result.0.size == result.1.size
+  claim views.differ_by(result.1, first, last) and are_fixes_for(views, result.0, result.1)
   claim every plan in result.0 {
     plan.fix.span.fits(views.before) and plan.is_for(views.before)
   }
 
-  var found = List<Plan>(), places = List<Span>(), start = 0
+  var found = List<Plan>(), wholes = List<Change>(), start = 0
   for index, change in changes {
-    invariant 0 <= start <= index and found.size == places.size
+    invariant 0 <= start <= index and (start == index or index < changes.size)
+    invariant views.differ_by(wholes, first, next_start(changes, start, last))
+    invariant are_fixes_for(views, found, wholes)
     invariant every plan in found {
       plan.fix.span.fits(views.before) and plan.is_for(views.before)
     }
@@ -67,11 +70,19 @@ pub fn by_word(views: Views, changes: [Change]) -> (List<Plan>, List<Span>) {
     fix = Edit { span: whole.before, text: whole.after.text_in(views.after) }
     own = moved(word, views, whole, Views { ..views, after: fix.text }, whole_of(fix))
     found.push(Plan { fix, changes: own })
-    places.push(whole.after)
+    proof differ_by_push(views, wholes, first, whole)
+    proof differ_by_skip(
+      views,
+      wholes + [whole],
+      first,
+      whole.end(),
+      next_start(changes, index + 1, last),
+    )
+    wholes.push(whole)
     start = index + 1
   }
 
-  (found, places)
+  (found, wholes)
 }
 
 // The word may be in either view, since a change can split one or join two.
@@ -196,6 +207,15 @@ pub spec fn Plan.is_for(self, view: Str) -> Bool {
   views = Views { before: view, after: @fix.text }
   not @fix.span.fits(view)
     or views.differ_by(@changes, whole_of(@fix).start(), whole_of(@fix).end())
+}
+
+// Whether each fix makes one of the changes.
+pub spec fn are_fixes_for(views: Views, plans: [Plan], changes: [Change]) -> Bool {
+  plans.size == changes.size and every i, change in changes {
+    plans[i].fix.span == change.before
+      and plans[i].fix.text.bytes
+        == edits.between(views.after, change.after.start, change.after.end)
+  }
 }
 
 pub spec fn fixes_of(plans: [Plan]) -> [Edit] { plans.map(plan => plan.fix) }

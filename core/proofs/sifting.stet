@@ -97,3 +97,42 @@ proof fn unlisted_are_passed(
     unlisted_are_passed(fixes, order, plans, verdicts, left_out, count - 1)
   }
 }
+
+// Up to a point after the fixes that have verdicts, making those that passed gives the same text as
+// undoing the others.
+proof fn undoing_gives_view(
+  views: Views,
+  plans: [Plan],
+  words: [Change],
+  verdicts: [Verdict],
+  left_out: [LeftOut<Span>],
+  end: Point,
+) {
+  spec count = verdicts.size
+  spec made = fixes_of(passed(plans, verdicts))
+
+  require are_fixes_for(views, plans, words), count <= words.size
+  require lists(left_out, plans, words.map(word => word.after), verdicts)
+  require views.differ_by(words[..count], Point { before: 0, after: 0 }, end)
+  decreases count
+
+  claim end_of(made) <= end.before
+    and (left_out.last() is not some(last) or last.place.end <= end.after)
+  claim undone(views.before, views.after, left_out, end.after)
+    == edited_start(views.before, made) + between(views.before, end_of(made), end.before)
+
+  if count > 0 {
+    word = words[count - 1]
+    earlier = verdicts[..count - 1]
+    rest = if verdicts[count - 1] is none { left_out } else { left_out[..left_out.size - 1] }
+    undoing_gives_view(views, plans, words, earlier, rest, word.start())
+    prove views.agree(word.end(), end)
+    prove if verdicts[count - 1] is none {
+      made[..made.size - 1] == fixes_of(passed(plans, earlier))
+        and undone(views.before, views.after, left_out, end.after)
+          == undone(views.before, views.after, left_out, word.after.start)
+            + between(views.after, word.after.start, word.after.end)
+            + between(views.after, word.after.end, end.after)
+    }
+  }
+}
