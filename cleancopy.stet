@@ -120,11 +120,21 @@ pub fn Document.apply_fixes(self, fixes: [Fix]) -> Outcome<Size> {
   // The fixes that aren't listed are made, and nothing else is.
   claim @makes_just(unlisted(fixes, in_order(fixes), result.left_out), result.update(), result.view)
 
+  // If those that have good spans and don't overlap work together, only the others are listed.
+  // Otherwise each one that's listed deserves it.
+  spec all = @plans(fixes, in_order(fixes))
+  spec rest = @presumed(all, List.filled(all.size, none), [])
+  claim if @trouble(made(all, rest)) is none {
+    lists(result.left_out, all, in_order(fixes), rest)
+  } else {
+    lists(result.left_out, all, in_order(fixes), @sift(all, @locks(all)).verdicts)
+  }
+
   order = in_order(fixes)
   plans = @plans(fixes, order)
 
   // None is barred at first, since two fixes inside a locked piece can cancel out.
-  hoped = presumed(@view(), plans, List.filled(plans.size, none), [])
+  hoped = @presumed(plans, List.filled(plans.size, none), [])
   selection = @select(plans, hoped) catch _ { @sift(plans, @locks(plans)) }
   spec verdicts = selection.verdicts
   outcome = @outcome(plans, order, selection)
@@ -142,6 +152,11 @@ pub fn Document.apply_partly(self, edited: Str) -> Outcome<Span> {
   claim result.view.bytes == undone(@layout.view, edited, result.left_out, edited.size)
 
   claim if @apply(edited) returns whole { result.update() == whole and result.left_out.is_empty() }
+
+  // Otherwise the fixes that were found are sifted.
+  spec both = Views { before: @layout.view, after: edited }
+  spec by_words = by_word(both, compare.find_changes(Excerpt { layout: @layout }, both))
+  claim @apply(edited) succeeds or result == @make_some(both, by_words.0, by_words.1)
 
   if edited == @view() {
     return Outcome { text: @layout.original, edits: [], view: edited, left_out: [] }
@@ -162,14 +177,15 @@ fn Document.make_some(self, _views: Views, plans: [Plan], words: [Change]) -> Ou
   proved require _views.before == @layout.view,
     _views.differ_by(words, _views.whole().start(), _views.whole().end())
   proved require are_for(@layout.view, plans), are_fixes_for(_views, plans, words)
-  claim @is_faithful(result.update(), result.view)
+  spec sifted = @sift_keeping_lines(plans).verdicts
+  claim @makes_just(fixes_of(passed(plans, sifted)), result.update(), result.view)
+  claim lists(result.left_out, plans, words.map(word => word.after), sifted)
   claim result.view.bytes == undone(@layout.view, _views.after, result.left_out, _views.after.size)
 
   selection = @sift_keeping_lines(plans)
-  spec verdicts = selection.verdicts
   places = words.map(word => word.after)
   outcome = @outcome(plans, places, selection)
-  proof undoing_gives_view(_views, plans, words, verdicts, outcome.left_out, _views.whole().end())
+  proof undoing_gives_view(_views, plans, words, sifted, outcome.left_out, _views.whole().end())
   outcome
 }
 

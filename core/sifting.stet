@@ -13,15 +13,18 @@ data Selection { verdicts: List<Verdict>, update: Update, view: Text }
 fn Document.sift(self, plans: [Plan], barred: [Verdict]) -> Selection {
   proved require are_for(@layout.view, plans), barred.size == plans.size
   claim result.verdicts.size == plans.size and @is_result(result, plans)
+  claim @are_fair(plans, barred, result.verdicts)
+  claim every i, bar in barred { bar is none or result.verdicts[i] is not none }
 
   var settled = List<Verdict>()
   loop {
     invariant are_allowed(@layout.view, plans, settled) and @trouble(made(plans, settled)) is none
+    invariant @are_fair(plans, barred, settled)
     decreases plans.size - settled.size
 
-    verdicts = presumed(@view(), plans, barred, settled)
+    verdicts = @presumed(plans, barred, settled)
     return @select(plans, verdicts) catch setback {
-      settled = @through_culprit(plans, verdicts, settled.size, setback)
+      settled = @through_culprit(plans, barred, verdicts, settled.size, setback)
       continue
     }
   }
@@ -34,8 +37,24 @@ fn Document.sift_keeping_lines(self, plans: [Plan]) -> Selection {
     every plan in plans { plan.fix.span.fits(@layout.view) }
   claim result.verdicts.size == plans.size and @is_result(result, plans)
 
+  // The fixes that have line breaks are all made, or all left out.
+  claim every i, plan in plans {
+    every j, other in plans {
+      if plan.has_line_break(@layout.view) and other.has_line_break(@layout.view) {
+        (result.verdicts[i] is none) == (result.verdicts[j] is none)
+      }
+    }
+  }
+
+  // Any other fix is only left out for a fault of its own.
+  claim every i, plan in plans {
+    plan.has_line_break(@layout.view)
+      or @is_fair(plans, @locks(plans)[i], result.verdicts[..i], result.verdicts[i])
+  }
+
   locks = @locks(plans)
   lines = plans.map(plan => plan.has_line_break(@view()))
+  prove every i, plan in plans { lines[i] == plan.has_line_break(@layout.view) }
   if is_half_made(lines, locks) { return @sift(plans, barring_lines(lines, locks, locks)) }
 
   tried = @sift(plans, locks)
@@ -48,6 +67,11 @@ fn Document.sift_keeping_lines(self, plans: [Plan]) -> Selection {
 // Whether some of the fixes that have line breaks are made, and some aren't.
 fn is_half_made(lines: [Bool], verdicts: [Verdict]) -> Bool {
   proved require verdicts.size == lines.size
+  claim result or every i, is_line in lines {
+    every j, is_other in lines {
+      not (is_line and is_other) or (verdicts[i] is none) == (verdicts[j] is none)
+    }
+  }
 
   (any index, is_line in lines { is_line and verdicts[index] is none })
     and any index, is_line in lines { is_line and verdicts[index] is not none }
@@ -56,6 +80,10 @@ fn is_half_made(lines: [Bool], verdicts: [Verdict]) -> Bool {
 // Bars every fix that has a line break too. One that's already left out keeps its reason.
 fn barring_lines(lines: [Bool], verdicts: [Verdict], barred: [Verdict]) -> List<Verdict> {
   proved require verdicts.size == lines.size, barred.size == lines.size
+  claim result.size == lines.size
+  claim every i, is_line in lines {
+    if is_line { result[i] is not none } else { result[i] == barred[i] }
+  }
 
   List.filled_by(lines.size, index => if lines[index] {
     verdicts[index] else Reason.may_be_move
@@ -72,26 +100,35 @@ fn Document.locks(self, plans: [Plan]) -> List<Verdict> {
 }
 
 // Adds verdicts for the rest of the fixes, supposing that each will work if it's tried.
-fn presumed(view: Str, plans: [Plan], barred: [Verdict], settled: [Verdict]) -> List<Verdict> {
+fn Document.presumed(self, plans: [Plan], barred: [Verdict], settled: [Verdict]) -> List<Verdict> {
+  spec view = @layout.view
   proved require are_for(view, plans), barred.size == plans.size, are_allowed(view, plans, settled)
+  proved require @are_fair(plans, barred, settled)
   claim result.size == plans.size and result[..settled.size] == settled
-  claim are_allowed(view, plans, result)
+  claim are_allowed(view, plans, result) and @are_fair(plans, barred, result)
+  claim every i in settled.size..result.size {
+    result[i] is none or result[i] == barred[i] or result[i] is some(:bad_span | :overlaps)
+  }
 
   var verdicts = List<Verdict>(), reach = 0
   for index, plan in plans {
     invariant verdicts.size == index and reach == reach_of(plans, verdicts)
     invariant every i in 0..min(index, settled.size) { verdicts[i] == settled[i] }
-    invariant are_allowed(view, plans, verdicts)
+    invariant are_allowed(view, plans, verdicts) and @are_fair(plans, barred, verdicts)
+    invariant every i in settled.size..index {
+      verdicts[i] is none or verdicts[i] == barred[i] or verdicts[i] is some(:bad_span | :overlaps)
+    }
 
     proof if index < settled.size { prefix_is_allowed(view, plans, settled, index + 1) }
     prove index >= settled.size or verdicts == settled[..index]
     verdict = if index < settled.size {
       settled[index]
     } else {
-      obstacle(view, plan, reach) else barred[index]
+      obstacle(@view(), plan, reach) else barred[index]
     }
 
     if verdict is none { reach = plan.fix.span.end }
+    proof fair_push(self, plans, barred, verdicts, verdict)
     verdicts.push(verdict)
   }
 
@@ -110,6 +147,7 @@ fn obstacle(view: Str, plan: Plan, reach: Size) -> Verdict {
 fn Document.through_culprit(
   self,
   plans: [Plan],
+  _barred: [Verdict],
   verdicts: [Verdict],
   settled: Size,
   setback: Setback,
@@ -119,6 +157,8 @@ fn Document.through_culprit(
     are_allowed(@layout.view, plans, verdicts[..settled])
   proved require @trouble(made(plans, verdicts[..settled])) is none
   proved require @trouble(made(plans, verdicts)) == setback.reason
+  proved require @are_fair(plans, _barred, verdicts)
+  claim @are_fair(plans, _barred, result)
   claim settled < result.size and are_allowed(@layout.view, plans, result)
   claim @trouble(made(plans, result)) is none
 
@@ -143,6 +183,10 @@ fn Document.through_culprit(
   }
 
   var found = copy verdicts[..working]
+  prove verdicts[..failing][..working] == found and verdicts[working] is none
+  prove passed(plans, verdicts[..failing]) == passed(plans, found) + [plans[working]]
+  prove @are_fair(plans, _barred, found)
+  proof fair_push(self, plans, _barred, found, reason)
   found.push(reason)
   prove passed(plans, found) == passed(plans, verdicts[..working])
   found
@@ -182,7 +226,11 @@ fn Document.select(self, plans: [Plan], verdicts: [Verdict]) -> Selection fails 
   proved require are_allowed(@layout.view, plans, verdicts)
   claim if succeeds { result.verdicts == verdicts and @is_result(result, plans) }
 
-  claim if fails Setback(setback) { @trouble(made(plans, verdicts)) == setback.reason }
+  claim if fails Setback(setback) {
+    @trouble(made(plans, verdicts)) == setback.reason
+  } else {
+    @trouble(made(plans, verdicts)) is none
+  }
 
   (update, view) = @make(made(plans, verdicts))
   Selection { verdicts, update, view }
@@ -224,6 +272,7 @@ fn Document.outcome<Place: Plain>(
     and result.edits == given.update.edits
     and result.view == given.view
   claim lists(result.left_out, plans, places, given.verdicts)
+  claim every one in result.left_out { one.original == @source(one.view) }
 
   Selection { verdicts, update, view } = take selection
   var left_out = List<LeftOut<Place>>()
@@ -240,12 +289,45 @@ fn Document.outcome<Place: Plain>(
 
 // Where a span of the view is in the original, with the whole of any piece that it cuts into.
 fn Document.source(self, span: Span) -> Span? {
+  claim (result is not none) == span.fits(@layout.view)
+  claim if result is some(source) {
+    whole = @layout.widened(span)
+    source.start == @layout.source_start(whole) and source.end == @layout.source_end(whole)
+  }
+
   if span.fits(@view()) { @layout.site(@layout.widened(span)).source() } else { none }
 }
 
 // Whether the selection has the result of making just the fixes that passed.
 spec fn Document.is_result(self, selection: Selection, plans: [Plan]) -> Bool {
   @makes_just(fixes_of(passed(plans, selection.verdicts)), selection.update, selection.view)
+}
+
+spec fn Document.are_fair(self, plans: [Plan], barred: [Verdict], verdicts: [Verdict]) -> Bool {
+  verdicts.size <= barred.size
+    and every i, verdict in verdicts { @is_fair(plans, barred[i], verdicts[..i], verdict) }
+}
+
+// Whether the next fix deserves this verdict. It's left out if its span is bad, if it starts before
+// the last one that's made ends, or if it's barred. Otherwise it's only left out for the reason
+// that it fails for, when it's added to the earlier ones that are made.
+spec fn Document.is_fair(
+  self,
+  plans: [Plan],
+  barred: Verdict,
+  earlier: [Verdict],
+  verdict: Verdict,
+) -> Bool {
+  plan = plans.get(earlier.size) else return false
+  if not plan.fix.span.fits(@layout.view) { return verdict == :bad_span }
+  if plan.fix.span.start < reach_of(plans, earlier) { return verdict == :overlaps }
+  if barred is not none { return verdict == barred }
+
+  added = passed(plans, earlier) + [plan]
+  verdict is none
+    or (added.size <= Size.max_items()
+      and can_combine(@layout.view, added)
+      and @trouble(added) == verdict)
 }
 
 // Whether there's an entry for each fix that's left out, in order, and no other.

@@ -3,6 +3,7 @@
 part of cleancopy
 
 proof fn prefix_is_allowed(view: Str, plans: [Plan], verdicts: [Verdict], count: Int) {
+  require view.size <= Size.max_items()
   require are_allowed(view, plans, verdicts), 0 <= count <= verdicts.size
   claim are_allowed(view, plans, verdicts[..count])
 
@@ -135,4 +136,16 @@ proof fn undoing_gives_view(
             + between(views.after, word.after.end, end.after)
     }
   }
+}
+
+proof fn fair_push(
+  document: Document,
+  plans: [Plan],
+  barred: [Verdict],
+  verdicts: [Verdict],
+  next: Verdict,
+) {
+  require document.are_fair(plans, barred, verdicts), verdicts.size < barred.size
+  require document.is_fair(plans, barred[verdicts.size], verdicts, next)
+  claim document.are_fair(plans, barred, verdicts + [next])
 }
