@@ -3,7 +3,7 @@
 
 pub module
 
-part core/sifting, core/proofs/sifting
+part core/outcomes, core/sifting, core/proofs/sifting
 
 // No text or format may cause a panic, so every index, range and sum in the package is proved.
 must only panic explicitly
@@ -121,7 +121,7 @@ pub fn Document.apply_fixes(self, fixes: [Fix]) -> Outcome<Size> {
   claim @makes_just(unlisted(fixes, in_order(fixes), result.left_out), result.update(), result.view)
 
   // If those that have good spans and don't overlap work together, only the others are listed.
-  // Otherwise each one that's listed deserves it.
+  // Otherwise they're sifted, and `sift` claims that each one that's listed deserves it.
   spec all = @plans(fixes, in_order(fixes))
   spec rest = @presumed(all, List.filled(all.size, none), [])
   claim if @trouble(made(all, rest)) is none {
@@ -170,50 +170,6 @@ pub fn Document.apply_partly(self, edited: Str) -> Outcome<Span> {
   }
 
   Outcome { text: update.text, edits: update.edits, view: edited, left_out: [] }
-}
-
-// `words` has each fix's spans of the two views.
-fn Document.make_some(self, _views: Views, plans: [Plan], words: [Change]) -> Outcome<Span> {
-  proved require _views.before == @layout.view,
-    _views.differ_by(words, _views.whole().start(), _views.whole().end())
-  proved require are_for(@layout.view, plans), are_fixes_for(_views, plans, words)
-  spec sifted = @sift_keeping_lines(plans).verdicts
-  claim @makes_just(fixes_of(passed(plans, sifted)), result.update(), result.view)
-  claim lists(result.left_out, plans, words.map(word => word.after), sifted)
-  claim result.view.bytes == undone(@layout.view, _views.after, result.left_out, _views.after.size)
-
-  selection = @sift_keeping_lines(plans)
-  places = words.map(word => word.after)
-  outcome = @outcome(plans, places, selection)
-  proof undoing_gives_view(_views, plans, words, sifted, outcome.left_out, _views.whole().end())
-  outcome
-}
-
-// The indexes of the fixes, in the order that they're taken.
-fn in_order(fixes: [Fix]) -> List<Size> {
-  claim result.size == fixes.size and every index in result { index < fixes.size }
-  claim every j in 0..result.size {
-    every i in 0..j { is_earlier(fixes, result[i], result[j]) }
-  }
-
-  var order: List<Size> = List.filled_by(fixes.size, index => index)
-  order.sort_by(index => (fixes[index].span.start, fixes[index].span.end))
-  order
-}
-
-fn Document.plans(self, fixes: [Fix], order: [Size]) -> List<Plan> {
-  proved require every index in order { index < fixes.size }
-  claim result.size == order.size and are_for(@layout.view, result)
-  claim every i, plan in result {
-    plan.fix.span == fixes[order[i]].span and plan.fix.text == fixes[order[i]].text
-  }
-
-  var found = List<Plan>()
-  for index in order {
-    found.push(Plan(@layout, Edit { span: fixes[index].span, text: fixes[index].text }))
-  }
-
-  found
 }
 
 // The stretches of the view that changed, each with the text that took its place.
@@ -389,37 +345,6 @@ spec fn Document.is_fixed(self, stretch: Span, fixes: [Edit]) -> Bool {
     any fix in fixes {
       @layout.edge_before(fix.span.start) <= at < @layout.edge_after(fix.span.end)
     }
-  }
-}
-
-// The fixes that aren't listed as left out, in the given order, as edits to the view.
-spec fn unlisted(fixes: [Fix], order: [Size], left_out: [LeftOut<Size>]) -> [Edit] {
-  place = order.last() else return []
-  earlier = unlisted(fixes, order[..order.size - 1], left_out)
-  fix = fixes.get(place) else return earlier
-  if any one in left_out { one.place == place } {
-    earlier
-  } else {
-    earlier + [Edit { span: fix.span, text: fix.text }]
-  }
-}
-
-// The edited view up to `end`, with the view's own text back in the place of each fix that's
-// listed.
-spec fn undone(view: [u8], edited: [u8], left_out: [LeftOut<Span>], end: Int) -> [u8] {
-  last = left_out.last() else return between(edited, 0, end)
-  undone(view, edited, left_out[..left_out.size - 1], last.place.start)
-    + between(view, last.view.start, last.view.end)
-    + between(edited, last.place.end, end)
-}
-
-spec fn Outcome.update(self) -> Update { Update { text: @text, edits: @edits } }
-
-spec fn is_earlier(fixes: [Fix], first: Size, second: Size) -> Bool {
-  first < fixes.size and second < fixes.size and {
-    (a, b) = (fixes[first].span, fixes[second].span)
-    a.start < b.start
-      or (a.start == b.start and (a.end < b.end or (a.end == b.end and first < second)))
   }
 }
 

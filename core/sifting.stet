@@ -259,45 +259,6 @@ fn Document.make(self, chosen: [Plan]) -> (Update, Text) fails Setback {
   (@attempt(stretches, view), view)
 }
 
-// `places` says where the caller can find each fix.
-fn Document.outcome<Place: Plain>(
-  self,
-  plans: [Plan],
-  places: [Place],
-  take selection: Selection,
-) -> Outcome<Place> {
-  proved require places.size == plans.size, selection.verdicts.size == plans.size
-  spec given = old selection
-  claim result.text == given.update.text
-    and result.edits == given.update.edits
-    and result.view == given.view
-  claim lists(result.left_out, plans, places, given.verdicts)
-  claim every one in result.left_out { one.original == @source(one.view) }
-
-  Selection { verdicts, update, view } = take selection
-  var left_out = List<LeftOut<Place>>()
-  for index, verdict in verdicts {
-    invariant lists(left_out, plans, places, verdicts[..index])
-
-    reason = verdict else continue
-    span = plans[index].fix.span
-    left_out.push(LeftOut { reason, view: span, original: @source(span), place: places[index] })
-  }
-
-  Outcome { text: update.text, edits: update.edits, view, left_out }
-}
-
-// Where a span of the view is in the original, with the whole of any piece that it cuts into.
-fn Document.source(self, span: Span) -> Span? {
-  claim (result is not none) == span.fits(@layout.view)
-  claim if result is some(source) {
-    whole = @layout.widened(span)
-    source.start == @layout.source_start(whole) and source.end == @layout.source_end(whole)
-  }
-
-  if span.fits(@view()) { @layout.site(@layout.widened(span)).source() } else { none }
-}
-
 // Whether the selection has the result of making just the fixes that passed.
 spec fn Document.is_result(self, selection: Selection, plans: [Plan]) -> Bool {
   @makes_just(fixes_of(passed(plans, selection.verdicts)), selection.update, selection.view)
@@ -328,25 +289,6 @@ spec fn Document.is_fair(
     or (added.size <= Size.max_items()
       and can_combine(@layout.view, added)
       and @trouble(added) == verdict)
-}
-
-// Whether there's an entry for each fix that's left out, in order, and no other.
-spec fn lists<Place: Plain>(
-  left_out: [LeftOut<Place>],
-  plans: [Plan],
-  places: [Place],
-  verdicts: [Verdict],
-) -> Bool {
-  if verdicts.size == 0 { return left_out.size == 0 }
-
-  last = verdicts.size - 1
-  if last >= plans.size or last >= places.size { return false }
-  reason = verdicts[last] else return lists(left_out, plans, places, verdicts[..last])
-  one = left_out.last() else return false
-  one.reason == reason
-    and one.view == plans[last].fix.span
-    and identical(one.place, places[last])
-    and lists(left_out[..left_out.size - 1], plans, places, verdicts[..last])
 }
 
 // The fixes that are made.
