@@ -13,7 +13,7 @@ import ./core/changes { Change, Point, Views }
 import ./core/compare
 import ./core/edits { between, edited_start, end_of }
 import ./core/excerpts { Excerpt }
-import ./core/layout { Layout, edges_in_order }
+import ./core/layout { Layout }
 import ./core/pieces { markup_of, shown_size, source_of, view_of }
 import ./core/plans { Plan, are_fixes_for, by_word, can_combine, combined, fixes_of, is_within }
 import ./core/spans

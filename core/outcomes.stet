@@ -64,8 +64,6 @@ fn Document.outcome<Place: Plain>(
   Selection { verdicts, update, view } = take selection
   var left_out = List<LeftOut<Place>>()
   for index, verdict in verdicts {
-    invariant lists(left_out, plans, places, verdicts[..index])
-
     reason = verdict else continue
     span = plans[index].fix.span
     left_out.push(LeftOut { reason, view: span, original: @source(span), place: places[index] })

@@ -5,10 +5,7 @@ part proofs/plans
 must only panic explicitly
 
 import ./carry
-import ./changes {
-  Change, Point, Views, differ_by_join, differ_by_push, differ_by_sizes, differ_by_skip,
-  differ_by_slice, next_start,
-}
+import ./changes { Change, Point, Views, differ_by_sizes, differ_by_skip, next_start }
 import ./compare
 import ./edits { Edit }
 import ./excerpts { Excerpt }
@@ -56,28 +53,15 @@ pub fn by_word(views: Views, changes: [Change]) -> (List<Plan>, List<Change>) {
   for index, change in changes {
     invariant 0 <= start <= index and (start == index or index < changes.size)
     invariant views.differ_by(wholes, first, next_start(changes, start, last))
-    invariant are_fixes_for(views, found, wholes)
-    invariant every plan in found {
-      plan.fix.span.fits(views.before) and plan.is_for(views.before)
-    }
 
     if changes.get(index + 1) is some(next) and share_a_word(views, change, next) { continue }
 
     word = changes[start..index + 1]
-    proof differ_by_slice(views, changes, first, last, start, index + 1)
     proof differ_by_sizes(views, word, changes[start].start(), change.end())
     whole = changes[start].through(change)
     fix = Edit { span: whole.before, text: whole.after.text_in(views.after) }
     own = moved(word, views, whole, Views { ..views, after: fix.text }, whole_of(fix))
     found.push(Plan { fix, changes: own })
-    proof differ_by_push(views, wholes, first, whole)
-    proof differ_by_skip(
-      views,
-      wholes + [whole],
-      first,
-      whole.end(),
-      next_start(changes, index + 1, last),
-    )
     wholes.push(whole)
     start = index + 1
   }
@@ -122,49 +106,37 @@ fn whole_of(fix: Edit) -> Change {
 
 // Returns the view with the fixes made, and all their changes, with spans of that text.
 pub fn combined(view: Str, plans: [Plan]) -> (Text, List<Change>) {
+  spec origin = Point { before: 0, after: 0 }
   proved require can_combine(view, plans)
   claim edits.is_edited(view, fixes_of(plans), result.0)
   claim every change in result.1 {
     any plan in plans { is_within(change.before, plan.fix.span) }
   }
 
-  claim Views { before: view, after: result.0 }.differ_by(
-    result.1,
-    Point { before: 0, after: 0 },
-    Point { before: view.size, after: result.0.size },
-  )
+  claim {
+    both = Views { before: view, after: result.0 }
+    both.differ_by(result.1, origin, both.whole().end())
+  }
 
-  spec origin = Point { before: 0, after: 0 }
   var text = "", found = List<Change>(), at = 0
   for index, plan in plans {
-    invariant text.bytes == edits.edited_start(view, fixes_of(plans[..index]))
-    invariant every change in found {
-      any one in plans { is_within(change.before, one.fix.span) }
-    }
+    spec reached = Point { before: at, after: text.size }
 
     invariant at == if index == 0 { 0 } else { plans[index - 1].fix.span.end }
-    invariant Views { before: view, after: text }.differ_by(found, origin, Point {
-      before: at,
-      after: text.size,
-    })
+    invariant text.bytes == edits.edited_start(view, fixes_of(plans[..index]))
+    invariant Views { before: view, after: text }.differ_by(found, origin, reached)
 
     spec earlier = text
     text.add(view[at..plan.fix.span.start])
     start = text.size
     text.add(plan.fix.text)
-    views = Views { before: view, after: text }
+
+    (own, views) =
+      (Views { before: view, after: plan.fix.text }, Views { before: view, after: text })
     place = Change { before: plan.fix.span, after: Span { start, end: text.size } }
-    more =
-      moved(plan.changes, Views { ..views, after: plan.fix.text }, whole_of(plan.fix), views, place)
-    proof differ_by_longer(view, earlier, text, found, Point { before: at, after: earlier.size })
-    proof differ_by_skip(
-      views,
-      found,
-      origin,
-      Point { before: at, after: earlier.size },
-      place.start(),
-    )
-    proof differ_by_join(views, found, more, origin, place.start(), place.end())
+    more = moved(plan.changes, own, whole_of(plan.fix), views, place)
+    proof differ_by_longer(view, earlier, text, found, reached)
+    proof differ_by_skip(views, found, origin, reached, place.start())
     proof differ_by_inside(views, more, place.start(), place.end())
     prove fixes_of(plans[..index + 1])[..index] == fixes_of(plans[..index])
     found.append(more)

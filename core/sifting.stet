@@ -18,6 +18,8 @@ fn Document.sift(self, plans: [Plan], barred: [Verdict]) -> Selection {
 
   var settled = List<Verdict>()
   loop {
+    // The settled fixes that are made work together, and the other settled ones deserve to be left
+    // out.
     invariant are_allowed(@layout.view, plans, settled) and @trouble(made(plans, settled)) is none
     invariant @are_fair(plans, barred, settled)
     decreases plans.size - settled.size
@@ -113,13 +115,8 @@ fn Document.presumed(self, plans: [Plan], barred: [Verdict], settled: [Verdict])
   var verdicts = List<Verdict>(), reach = 0
   for index, plan in plans {
     invariant verdicts.size == index and reach == reach_of(plans, verdicts)
-    invariant every i in 0..min(index, settled.size) { verdicts[i] == settled[i] }
     invariant are_allowed(view, plans, verdicts) and @are_fair(plans, barred, verdicts)
-    invariant every i in settled.size..index {
-      verdicts[i] is none or verdicts[i] == barred[i] or verdicts[i] is some(:bad_span | :overlaps)
-    }
 
-    proof if index < settled.size { prefix_is_allowed(view, plans, settled, index + 1) }
     prove index >= settled.size or verdicts == settled[..index]
     verdict = if index < settled.size {
       settled[index]
@@ -165,9 +162,8 @@ fn Document.through_culprit(
   likely = likely_counts(plans, verdicts, setback.at)
   var working = settled, failing = verdicts.size, reason = setback.reason
   while failing - working > 1 {
+    // The culprit is between a count that works and one that fails.
     invariant settled <= working < failing <= verdicts.size
-    invariant are_allowed(@layout.view, plans, verdicts[..working])
-      and are_allowed(@layout.view, plans, verdicts[..failing])
     invariant @trouble(made(plans, verdicts[..working])) is none
     invariant @trouble(made(plans, verdicts[..failing])) == reason
 
@@ -183,10 +179,7 @@ fn Document.through_culprit(
   }
 
   var found = copy verdicts[..working]
-  prove verdicts[..failing][..working] == found and verdicts[working] is none
   prove passed(plans, verdicts[..failing]) == passed(plans, found) + [plans[working]]
-  prove @are_fair(plans, _barred, found)
-  proof fair_push(self, plans, _barred, found, reason)
   found.push(reason)
   prove passed(plans, found) == passed(plans, verdicts[..working])
   found

@@ -49,9 +49,3 @@ pub proof fn sources_in_order(layout: Layout, first: Span, second: Span) {
   claim layout.source_end(first) <= layout.source_start(second)
   claim layout.source_start(second) <= layout.source_end(second)
 }
-
-pub proof fn edges_in_order(layout: Layout, first: Int, second: Int) {
-  require first <= second
-  claim layout.edge_before(first) <= layout.edge_before(second)
-  claim layout.edge_after(first) <= layout.edge_after(second)
-}

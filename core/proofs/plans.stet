@@ -17,7 +17,7 @@ spec fn are_copies(views: Views, change: Change, other_views: Views, other: Chan
 }
 
 // Every change lies between the two points.
-pub proof fn differ_by_inside(views: Views, changes: [Change], start: Point, end: Point) {
+proof fn differ_by_inside(views: Views, changes: [Change], start: Point, end: Point) {
   require views.differ_by(changes, start, end)
   claim start.before <= end.before and start.after <= end.after
   claim every change in changes {
@@ -56,8 +56,6 @@ proof fn differ_by_moved(
   claim other_views.differ_by(copies, other.start(), other.end())
 
   differ_by_inside(views, changes, whole.start(), whole.end())
-  prove every i in 0..copies.size { other_views.has(copies[i]) }
-  prove every i in 1..copies.size { other_views.agree(copies[i - 1].end(), copies[i].start()) }
 }
 
 // The changes still hold if more is added to the edited view.

@@ -29,24 +29,6 @@ proof fn stretches_are_fixed(
   }
 
   claim every stretch in stretches { document.is_fixed(stretch.before, fixes_of(chosen)) }
-
-  prove every stretch in stretches { document.is_fixed(stretch.before, fixes_of(chosen)) } by {
-    prove every at in stretch.before.start..stretch.before.end {
-      any fix in fixes_of(chosen) {
-        layout.edge_before(fix.span.start) <= at < layout.edge_after(fix.span.end)
-      }
-    } by {
-      if found.first_where(
-        change => layout.edge_before(change.before.start)
-          <= at
-          < layout.edge_after(change.before.end)
-      ) is some(change)
-          and chosen.find_where(plan => is_within(change.before, plan.fix.span)) is some(i) {
-        edges_in_order(layout, fixes_of(chosen)[i].span.start, change.before.start)
-        edges_in_order(layout, change.before.end, fixes_of(chosen)[i].span.end)
-      }
-    }
-  }
 }
 
 // A place is listed just if its fix is left out.
