@@ -147,28 +147,39 @@ A 1 MB page with 10,000 fixes, of which 1,000 change locked text and five fail o
 
 ## What's proved
 
-These hold for any format, and take your `split` as the truth about it. Your project's first `stet prove` checks some of them again, which takes about half a minute.
+These hold for any format, and take your `split` as the truth about it. Your project's first `stet prove` checks some of them again, which takes about half a minute, or a minute if you call `apply_fixes` or `apply_partly`.
 
 - The view is exactly the pieces' text, and an original is accepted exactly when its pieces spell it out.
 - A view that comes back unchanged gives the original, with no edits.
-- An updated original differs from the old one only in the spans of the edits that are listed. No edit touches a hidden or locked piece, and each is inside the part of the original that a changed stretch of the view came from.
+- An updated original differs from the old one only in the spans of the edits that are listed. No edit touches a hidden or locked piece, and each of `apply`'s is inside the part of the original that a changed stretch of the view came from.
 - Each changed stretch really has different text in the edited view, and all the text around the stretches is the same.
 - In all, no more of the view counts as changed than lies from the first word that differs to the last, plus the rest of any piece that's cut into. Here a word is only sure to start at an ASCII letter after a space. Between two changes that are far apart, leaving the text alone is only tested.
 - A refusal has the spans of one changed stretch, in all three texts. That change fails for the given reason when it's made after those before it, and they work without it.
-- No index, range or sum in the package can fail, whatever the texts are and whatever pieces or escapes your format returns. The same goes for the demo's format.
+- No index, range or sum in the package can fail, whatever the texts and fixes are and whatever pieces or escapes your format returns. The same goes for the demo's format.
 - Every call ends, if your `split` and `escape` do. How long it takes is only tested.
 
-**Checked on every call.** It's proved that no update is returned without passing these, when the updated original is read again:
+For `apply_fixes` and `apply_partly`:
 
-- It shows exactly the edited view.
+- The `view` that `apply_fixes` returns is the old one with exactly the fixes that aren't listed as left out, each one whole and in the order above. The one that `apply_partly` returns is the edited view with exactly the listed fixes undone.
+- Each edit is inside the part of the original that a stretch of the view came from, and all the text of that stretch is in fixes that were made, or in pieces that they cut into.
+- If `apply` accepts an edited view, `apply_partly` gives the same text and edits, and leaves nothing out.
+- A listed fix has the spans that it should. If the fixes that have good spans and don't overlap work together, `apply_fixes` lists only the others.
+- A fix is only left out if its span is bad, if it starts before the end of the last one that's made, if it's taken to change locked text, or if it fails for the given reason when it's added to the earlier ones that are made. The exception is a fix to a line break that `apply_partly` found. Those are all made or all left out.
+
+**Checked on every call.** It's proved that no update or outcome is returned without passing these, when the updated original is read again:
+
+- It shows exactly the edited view, or the outcome's `view`.
 - It has the same hidden and locked pieces, in the same order.
 
-The package has two calls of `panic`, which check Stet's own libraries: that `diff` matches equal items in order, and that `unicode.graphemes` covers the whole text. Only a bug there could reach one. A panic inside those libraries or in your own `split` or `escape`, and running out of memory, are outside the proofs.
+The package has two calls of `panic`, which check Stet's own libraries: that `diff` matches equal items in order, and that `unicode.graphemes` covers the whole text. Only a bug there could reach one. The proofs take Stet's sort and other library code at their word. A panic inside those libraries or in your own `split` or `escape`, and running out of memory, are outside the proofs.
 
 **Only tested,** by examples, on generated pages against a separate reader, and with generated formats:
 
 - That the changed stretches are small, and so leave the escapes and spacing of unchanged words alone. Where text repeats or is rewritten, what changed is a guess. A wrong guess can respell an escape that you didn't touch, or leave a tag on other words.
 - That text stays in its block when lines come and go elsewhere, and that a paragraph which moves is refused. Some moves look like rewrites, as when two words trade places or a column of numbers shifts. Those are accepted, and the tags stay behind.
 - Which side of a tag new text goes on.
-- That a good edit isn't refused. That's tested with any edit if there are no locked pieces, and no text that can combine with its neighbors, as spaces or a stray `<` can. Around locked pieces it's only tested for respelling words, for rewriting the cells of a column, for adding and deleting lines inside blocks, and for adding and deleting words beside a placeholder that shows as a word. Others [may be refused](#refusals).
+- That a good edit isn't refused, or a good fix left out. That's tested with any edit if there are no locked pieces, and no text that can combine with its neighbors, as spaces or a stray `<` can. Around locked pieces it's only tested for respelling words, for rewriting the cells of a column, for adding and deleting lines inside blocks, and for adding and deleting words beside a placeholder that shows as a word. Others [may be refused](#refusals).
+- That a fix which is taken to change locked text really would fail, and that a fix which changes nothing makes no edit.
+- That the changes within a word are one fix, and that a paragraph which moves stays where it was.
+- Which reason a fix to a line break gets, and that those are only left out if one of them fails.
 - That each `reason` is given for the kind of fault that it names.

@@ -119,6 +119,7 @@ pub fn Document.apply(self, edited: Str) -> Update fails Refusal {
 pub fn Document.apply_fixes(self, fixes: [Fix]) -> Outcome<Size> {
   // The fixes that aren't listed are made, and nothing else is.
   claim @makes_just(unlisted(fixes, in_order(fixes), result.left_out), result.update(), result.view)
+  claim every one in result.left_out { one.original == @source(one.view) }
 
   // If those that have good spans and don't overlap work together, only the others are listed.
   // Otherwise they're sifted, and `sift` claims that each one that's listed deserves it.

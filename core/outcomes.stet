@@ -37,6 +37,7 @@ fn Document.make_some(self, _views: Views, plans: [Plan], words: [Change]) -> Ou
   spec sifted = @sift_keeping_lines(plans).verdicts
   claim @makes_just(fixes_of(passed(plans, sifted)), result.update(), result.view)
   claim lists(result.left_out, plans, words.map(word => word.after), sifted)
+  claim every one in result.left_out { one.original == @source(one.view) }
   claim result.view.bytes == undone(@layout.view, _views.after, result.left_out, _views.after.size)
 
   selection = @sift_keeping_lines(plans)
