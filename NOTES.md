@@ -43,5 +43,5 @@ With every call:
 - A fix that changes nothing is still made, so a later one that overlaps it is left out.
 - Fixes that only work together may be left out when some other fix fails.
 - The span in the original of a fix that's left out covers the whole of any piece that it cuts into.
-- For `apply_partly`, a word is a run of letters, digits and `_` in either view, with any apostrophes between them. In a script with no spaces, each letter is a word. A fix runs from the word's first change to its last.
+- For `apply_partly`, a word is a run of letters, digits and `_` in either view, with any apostrophes or invisible joiners, such as soft hyphens, between them. In a script with no spaces, each letter is a word. A fix runs from the word's first change to its last.
 - A line break is `\n`. The rule about line breaks is only for `apply_partly`, since the caller of `apply_fixes` knows its own fixes.
