@@ -12,11 +12,11 @@ fn escape_plainly(text: Str, before: Str) -> Text? {
 }
 
 // The demo's format, except that it can't spell `é` or `“`.
-fn partly(page: Str, edited: Str) -> Outcome<Span> {
+pub fn partly(page: Str, edited: Str) -> Outcome<Span> {
   Document(page, Format { ..simple_html.format, escape: escape_plainly }).apply_partly(edited)
 }
 
-fn reasons(outcome: Outcome<Span>) -> List<Reason> { outcome.left_out.map(one => one.reason) }
+pub fn reasons(outcome: Outcome<Span>) -> List<Reason> { outcome.left_out.map(one => one.reason) }
 
 test "an edit that works is made whole" {
   outcome = partly("<p>Teh <b>cat</b></p>", "The cats\n")
