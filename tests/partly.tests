@@ -3,7 +3,7 @@ import cleancopy { Document, Format, LeftOut, Outcome, Piece, Reason, Span }
 import ../demo/simple_html
 import ./formats { span, unescaped }
 
-fn escape_plainly(text: Str, before: Str) -> Text? {
+pub fn escape_plainly(text: Str, before: Str) -> Text? {
   if text.contains("é") or text.contains("“") {
     none
   } else {

@@ -1,0 +1,77 @@
+// Generated phrases that are reworded, some in ways that can't be made.
+import cleancopy { Document, Format, Piece }
+import ../demo/simple_html
+import ./partly { escape_plainly }
+
+// What becomes of one word. Each copy gets its own number in place of `#`, so no changed word is
+// the same as another.
+table Word  | source: Str  | edited: Str  | is_faulty: Bool {
+  replaced  | "ten#"       | "forty#"     | false
+  respelled | "teh#"       | "the#"       | false
+  recased   | "<b>w</b>e#" | "We#"        | false
+  shortened | "it#'is#"    | "it#'s#"     | false
+  parted    | "a#lot#"     | "a# lot#"    | false
+  added     | ""           | "big#"       | false
+  deleted   | "very#"      | ""           | false
+  accented  | "cafe#"      | "café#"      | true
+  spaced    | "in#fact#"   | "in#  fact#" | true
+  locked    | "<hr>"       | "Bob#"       | true
+}
+
+// What comes after a word.
+table Gap | was: Str | now: Str | is_faulty: Bool {
+  space   | " "      | " "      | false
+  hyphen  | "-"      | "-"      | false
+  comma   | " "      | ", "     | false
+  doubled | " "      | "  "     | true
+  quoted  | " \""    | " “"     | true
+}
+
+type Phrase = List<(Word, Gap)> where it.size <= 5
+
+fn split(page: Str) -> List<Piece> {
+  var pieces = simple_html.split(page)
+  for edit piece in pieces {
+    if piece is :hidden("<hr>", _) { piece = :locked("<hr>", "Ann") }
+  }
+
+  pieces
+}
+
+fn spelled(word: Str, gap: Str, number: Str) -> Text {
+  if word.is_empty() { "" } else { word.replace("#", number) + gap }
+}
+
+fn words(text: Str) -> List<Text> {
+  text.split_in(ascii_set(" -,\"\n")).map(word => word.replace("“", "")).filter(word => word != "")
+}
+
+// An unchanged word follows each phrase.
+fn phrase_in(view: Str, index: Size) -> Text {
+  view.split_text("kept").list()[index].trim_prefix("{index - 1}_")
+}
+
+test "where neighboring words change, all of the new ones are there or all of the old" (
+  phrases: List<Phrase>,
+) {
+  var page = "<p>", edited = ""
+  for index, phrase in phrases {
+    for place, (word, gap) in phrase {
+      page.add(spelled(word.source, gap.was, "{index}x{place}"))
+      edited.add(spelled(word.edited, gap.now, "{index}x{place}"))
+    }
+
+    page.add("kept{index}_ ")
+    edited.add("kept{index}_ ")
+  }
+
+  document = Document("{page}</p>", Format { split, escape: escape_plainly })
+  outcome = document.apply_partly("{edited}\n")
+  for index, phrase in phrases {
+    (now, got) = (phrase_in(edited, index), phrase_in(outcome.view, index))
+    expect words(got) == words(now) or words(got) == words(phrase_in(document.view(), index))
+
+    // The trouble in one phrase doesn't spread to the next.
+    if phrase.all(((word, gap)) => not word.is_faulty and not gap.is_faulty) { expect got == now }
+  }
+}
