@@ -14,6 +14,7 @@ import ./core/compare
 import ./core/edits { between, edited_start, end_of }
 import ./core/excerpts { Excerpt }
 import ./core/layout { Layout }
+import ./core/neighbors
 import ./core/pieces { markup_of, shown_size, source_of, view_of }
 import ./core/plans { Plan, are_fixes_for, by_word, can_combine, combined, fixes_of, is_within }
 import ./core/spans
@@ -69,6 +70,7 @@ pub table Reason | message: Str {
   bad_span       | "its span runs outside the view or cuts a character"
   overlaps       | "it overlaps an earlier fix"
   may_be_move    | "it may be half of a move whose other half was left out"
+  taken_along    | "it goes with a nearby change that was left out"
 }
 
 Refusal is Shown {

@@ -163,6 +163,22 @@ pub fn Views.differ_in(self, change: Change) -> Bool {
   change.before.text_in(@before) != change.after.text_in(@after)
 }
 
+// Whether a word runs across the change's start. It may be in either view, since a change can split
+// a word or join two.
+pub fn Views.starts_in_word(self, change: Change) -> Bool {
+  proved require @has(change)
+
+  tokens.is_inside_word(@before, change.before.start)
+    or tokens.is_inside_word(@after, change.after.start)
+}
+
+pub fn Views.ends_in_word(self, change: Change) -> Bool {
+  proved require @has(change)
+
+  tokens.is_inside_word(@before, change.before.end)
+    or tokens.is_inside_word(@after, change.after.end)
+}
+
 // Leaves out what the two sides of a change start and end with, in whole graphemes.
 pub fn Views.trimmed(self, change: Change) -> Change {
   require @has(change)

@@ -30,20 +30,20 @@ fn Document.plans(self, fixes: [Fix], order: [Size]) -> List<Plan> {
 }
 
 // Makes what it can of the fixes that were found. `words` has each one's spans of the two views.
-fn Document.make_some(self, _views: Views, plans: [Plan], words: [Change]) -> Outcome<Span> {
-  proved require _views.before == @layout.view,
-    _views.differ_by(words, _views.whole().start(), _views.whole().end())
-  proved require are_for(@layout.view, plans), are_fixes_for(_views, plans, words)
-  spec sifted = @sift_keeping_lines(plans).verdicts
+fn Document.make_some(self, views: Views, plans: [Plan], words: [Change]) -> Outcome<Span> {
+  proved require views.before == @layout.view,
+    views.differ_by(words, views.whole().start(), views.whole().end())
+  proved require are_for(@layout.view, plans), are_fixes_for(views, plans, words)
+  spec sifted = @sift_together(plans, neighbors.taken_by(views, words)).verdicts
   claim @makes_just(fixes_of(passed(plans, sifted)), result.update(), result.view)
   claim lists(result.left_out, plans, words.map(word => word.after), sifted)
   claim every one in result.left_out { one.original == @source(one.view) }
-  claim result.view.bytes == undone(@layout.view, _views.after, result.left_out, _views.after.size)
+  claim result.view.bytes == undone(@layout.view, views.after, result.left_out, views.after.size)
 
-  selection = @sift_keeping_lines(plans)
+  selection = @sift_together(plans, neighbors.taken_by(views, words))
   places = words.map(word => word.after)
   outcome = @outcome(plans, places, selection)
-  proof undoing_gives_view(_views, plans, words, sifted, outcome.left_out, _views.whole().end())
+  proof undoing_gives_view(views, plans, words, sifted, outcome.left_out, views.whole().end())
   outcome
 }
 

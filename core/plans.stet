@@ -69,19 +69,12 @@ pub fn by_word(views: Views, changes: [Change]) -> (List<Plan>, List<Change>) {
   (found, wholes)
 }
 
-// The word may be in either view, since a change can split one or join two.
 fn share_a_word(views: Views, first: Change, second: Change) -> Bool {
   proved require views.has(first), views.has(second), first.before.end <= second.before.start
 
-  is_in_word(views, first.before.end, first.after.end)
-    and is_in_word(views, second.before.start, second.after.start)
+  views.ends_in_word(first)
+    and views.starts_in_word(second)
     and tokens.is_part_of_word(views.before[first.before.end..second.before.start])
-}
-
-fn is_in_word(views: Views, before_at: Size, after_at: Size) -> Bool {
-  proved require views.before.is_boundary(before_at), views.after.is_boundary(after_at)
-
-  tokens.is_inside_word(views.before, before_at) or tokens.is_inside_word(views.after, after_at)
 }
 
 // Whether the fix is sure to change a locked piece's text.

@@ -32,11 +32,14 @@ fn Document.sift(self, plans: [Plan], barred: [Verdict]) -> Selection {
   }
 }
 
-// Sifts the fixes, but makes either all those that add or remove a line break, or none. A line that
-// moved is found as a deletion and an insertion, and making only one would lose it or double it.
-fn Document.sift_keeping_lines(self, plans: [Plan]) -> Selection {
+// Sifts the fixes, but makes none that a left-out one takes with it. `taken` has the indexes of
+// those that each would take. It also makes either all those that add or remove a line break, or
+// none. A line that moved is found as a deletion and an insertion, and making only one would lose
+// it or double it.
+fn Document.sift_together(self, plans: [Plan], taken: [Span]) -> Selection {
   proved require are_for(@layout.view, plans),
     every plan in plans { plan.fix.span.fits(@layout.view) }
+  proved require taken.size == plans.size, every span in taken { span.end <= plans.size }
   claim result.verdicts.size == plans.size and @is_result(result, plans)
 
   // The fixes that have line breaks are all made, or all left out.
@@ -57,13 +60,17 @@ fn Document.sift_keeping_lines(self, plans: [Plan]) -> Selection {
   locks = @locks(plans)
   lines = plans.map(plan => plan.has_line_break(@view()))
   prove every i, plan in plans { lines[i] == plan.has_line_break(@layout.view) }
-  if is_half_made(lines, locks) { return @sift(plans, barring_lines(lines, locks, locks)) }
+  var barred = if is_half_made(lines, locks) { barring_lines(lines, locks, locks) } else { locks }
 
-  tried = @sift(plans, locks)
-  if not is_half_made(lines, tried.verdicts) { return tried }
-
-  // The other fixes may fare differently without these, so they're judged again.
-  @sift(plans, barring_lines(lines, tried.verdicts, locks))
+  // Each round bars more fixes. The others may fare differently then, so they're judged again.
+  loop {
+    tried = @sift(plans, barred)
+    if is_half_made(lines, tried.verdicts) {
+      barred = barring_lines(lines, tried.verdicts, barred)
+    } else {
+      barred = barring_taken(taken, tried.verdicts, barred) else return tried
+    }
+  }
 }
 
 // Whether some of the fixes that have line breaks are made, and some aren't.
@@ -92,6 +99,27 @@ fn barring_lines(lines: [Bool], verdicts: [Verdict], barred: [Verdict]) -> List<
   } else {
     barred[index]
   })
+}
+
+// Bars all that a left-out fix takes with it too, or returns none if none of that was made. One
+// that's already left out keeps its reason.
+fn barring_taken(taken: [Span], verdicts: [Verdict], barred: [Verdict]) -> List<Verdict>? {
+  proved require taken.size == verdicts.size, barred.size == verdicts.size
+  proved require every span in taken { span.end <= verdicts.size }
+
+  var more = copy barred, is_needed = false, seen = Span { start: 0, end: 0 }
+  for index, span in taken {
+    // Many fixes in a row can take the same long run, which is only gone through once.
+    if verdicts[index] is none or (seen.start <= span.start and span.end <= seen.end) { continue }
+
+    seen = span
+    if any i in span.start..span.end { verdicts[i] is none } {
+      for i in span.start..span.end { more[i] = verdicts[i] else Reason.taken_along }
+      is_needed = true
+    }
+  }
+
+  if is_needed { more } else { none }
 }
 
 // Bars the fixes that change locked text. Finding each of them by a search would be far slower.

@@ -89,10 +89,26 @@ pub fn is_inside_word(text: Str, at: Size) -> Bool {
 }
 
 // Whether all of the text could be the middle of such a word.
-pub fn is_part_of_word(text: Str) -> Bool {
-  unicode.graphemes(text).all(grapheme => {
-    first_class(grapheme) == :word or (grapheme.chars.first() is some(c) and is_connector(c))
-  })
+pub fn is_part_of_word(text: Str) -> Bool { unicode.graphemes(text).all(can_be_in_word) }
+
+// Whether the text has all of some word, given whether a word runs across each of its ends.
+pub fn has_whole_word(text: Str, starts_in_word: Bool, ends_in_word: Bool) -> Bool {
+  var is_cut = starts_in_word, has_letter = false
+  for grapheme in unicode.graphemes(text) {
+    if can_be_in_word(grapheme) {
+      if not is_cut and first_class(grapheme) == :word { has_letter = true }
+    } else if has_letter or first_class(grapheme) == :unspaced {
+      return true
+    } else {
+      is_cut = false
+    }
+  }
+
+  has_letter and not ends_in_word
+}
+
+fn can_be_in_word(grapheme: Str) -> Bool {
+  first_class(grapheme) == :word or (grapheme.chars.first() is some(c) and is_connector(c))
 }
 
 // The invisible ones include the soft hyphen, and the joiners of Persian and Hindi.

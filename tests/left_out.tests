@@ -1,4 +1,6 @@
 // What a fix that's left out takes with it, so that it doesn't garble the text around it.
+import cleancopy { LeftOut }
+import ./formats { span }
 import ./partly { partly, reasons }
 
 test "a stray space doesn't double a word" {
@@ -16,6 +18,45 @@ test "a stray space doesn't leave half of a new phrase" {
 test "a word that's left out takes its neighbors, as far as an unchanged word" {
   outcome = partly("<p>Meet at teh cafe by teh park.</p>", "Meet at the café by the park.\n")
   expect outcome.text == "<p>Meet at teh cafe by the park.</p>"
+  expect outcome.left_out == [
+    LeftOut { reason: :taken_along, view: span(9, 11), original: span(12, 14), place: span(9, 11) },
+    LeftOut {
+      reason: :cannot_escape,
+      view: span(15, 16),
+      original: span(18, 19),
+      place: span(15, 17),
+    },
+  ]
+}
+
+test "it takes the signs beside it too, and the words past a hyphen" {
+  expect partly("teh-cafe", "the-café").text == "teh-cafe"
+  expect partly("teh-big-cafe", "the-big-café").text == "the-big-cafe"
+  expect partly("a b cafe teh c, teh", "a b, café; the c the").text == "a b cafe teh c the"
+}
+
+test "what's left of a changed word isn't an unchanged word" {
+  expect partly("cafe dont teh", "café don't the").text == "cafe dont teh"
+  expect partly("cafe we'll teh", "café We'll the").text == "cafe we'll teh"
+  expect partly("teh alot", "the a  lot").text == "teh alot"
+  expect partly("cafe we'll teh", "café we'll the").text == "cafe we'll the"
+  expect partly("cafe猫teh", "café猫the").text == "cafe猫the"
+}
+
+test "it takes nothing from another line" {
+  expect partly("teh<br>cafe<br>teh", "the\ncafé\nthe").text == "the<br>cafe<br>the"
+  expect partly("Dogs must wait<br>le cafe", "Le café").text == "le cafe"
+}
+
+test "each neighbor that has a fault of its own keeps that reason" {
+  outcome = partly("cafe teh ete", "café the été")
+  expect reasons(outcome) == [:cannot_escape, :taken_along, :cannot_escape]
+}
+
+test "a line break that's taken along may be half of a move" {
+  outcome = partly("a cafe b c d e<br>f g h", "a café\nb c d e f g h")
+  expect outcome.edits.is_empty()
+  expect reasons(outcome) == [:cannot_escape, :taken_along, :may_be_move]
 }
 
 test "a lone space takes nothing with it" {

@@ -60,15 +60,14 @@ test "nor is a word that's split or joined, or has an apostrophe or a soft hyphe
     ("<b>f</b>ian&shy;cee", "Fian\u{ad}cée"),
   )
 
-  outcome = partly("{word} teh", "{edited} the")
-  expect outcome.text == "{word} the" and reasons(outcome) == [:cannot_escape]
+  outcome = partly("{word} of teh", "{edited} of the")
+  expect outcome.text == "{word} of the" and reasons(outcome) == [:cannot_escape]
 }
 
-test "a word is corrected even if a change right beside it is left out" {
+test "a word is corrected even if a space or a sign right beside it is left out" {
   expect partly("Teh cat", "The  cat").text == "The cat"
   expect partly("<p>a teh</p>", "a the").text == "<p>a the</p>"
   expect partly(`a "<b>teh</b>`, "a “the").text == `a "<b>the</b>`
-  expect partly("teh-cafe", "the-café").text == "the-cafe"
 }
 
 test "neither half of a paragraph's move is made" {
