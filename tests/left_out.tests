@@ -1,5 +1,5 @@
 // What a fix that's left out takes with it, so that it doesn't garble the text around it.
-import cleancopy { LeftOut }
+import cleancopy { LeftOut, Reason }
 import ./formats { span }
 import ./partly { partly, reasons }
 
@@ -63,4 +63,26 @@ test "a lone space takes nothing with it" {
   outcome = partly("<p>We sell fish. Teh prise is low.</p>", "We sell fish.  The price is low.\n")
   expect outcome.text == "<p>We sell fish. The price is low.</p>"
   expect reasons(outcome) == [:changes_view]
+}
+
+test "a paragraph that can't be deleted isn't overwritten" {
+  page = "<p>Come in by teh gate.</p><p>Dogs must wait in the yard.</p><p>We close at six.</p>"
+  expect partly(page, "Come in by the gate.\nWe close at six.\n").text == page
+}
+
+test "nor is it cut short" {
+  page = "<p>We open on Mondy.</p><p>Dogs are not allowed in the shop.</p><p>Teh end.</p>"
+  expect partly(page, "We open on Monday.\nThe end.\n").text == page.replace("Mondy", "Monday")
+}
+
+test "whole lines take nothing with them" {
+  outcome =
+    partly("<p>Dogs must wait outside.</p><p>Teh shop is small.</p>", "The shop is small.\n")
+  expect outcome.text == "<p>Dogs must wait outside.</p><p>The shop is small.</p>"
+  expect outcome.left_out.map(one => (one.reason, one.view)) == [(Reason.locked, span(0, 24))]
+}
+
+test "a paragraph isn't overwritten past a word that it has in common with the next" {
+  page = "<p>Go by teh odl gate.</p><p>Dogs wait in the big old yard.</p>"
+  expect partly(page, "Go by the old gate.\n").text == page
 }
