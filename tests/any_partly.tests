@@ -32,7 +32,8 @@ fn expect_made_or_listed(original: Str, signs: Signs, edited: Str) {
   }
 
   update = document.apply(edited) catch _ {
-    expect outcome.left_out.size > 0
+    // At least one of them has a fault of its own.
+    expect outcome.left_out.any(one => one.reason is not (:may_be_move | :taken_along))
     return
   }
 

@@ -1,7 +1,7 @@
 // What a fix that's left out takes with it, so that it doesn't garble the text around it.
-import cleancopy { LeftOut, Reason }
+import cleancopy { Document, Format, LeftOut, Piece, Reason }
 import ./formats { span }
-import ./partly { partly, reasons }
+import ./partly { escape_plainly, partly, reasons }
 
 test "a stray space doesn't double a word" {
   outcome =
@@ -85,4 +85,58 @@ test "whole lines take nothing with them" {
 test "a paragraph isn't overwritten past a word that it has in common with the next" {
   page = "<p>Go by teh odl gate.</p><p>Dogs wait in the big old yard.</p>"
   expect partly(page, "Go by the old gate.\n").text == page
+}
+
+test "a word with a line break takes the changes in its own lines, and no others" {
+  page = "<p>Teh one.</p><p>Teh two is big.</p><p>It is teh three.</p><p>Teh four.</p>"
+  outcome = partly(page, "The one.\nThe two is big and is the three.\nThe four.\n")
+  expect outcome.view == "The one.\nTeh two is big.\nIt is teh three.\nThe four.\n"
+  expect reasons(outcome) == [:taken_along, :locked, :taken_along]
+}
+
+test "it does so if it's only left out as half of a move" {
+  page = "<p>a b</p><p>c d</p><p>Keep this</p><p>teh e f g</p>"
+  outcome = partly(page, "a b c d\nKeep this\nthe e f\nand\nso g\n")
+  expect outcome.text == page and reasons(outcome) == [:locked, :taken_along, :may_be_move]
+}
+
+test "its lines run on past a lone line break, but end once they have in both views" {
+  outcome =
+    partly("<p>a b.</p><p>It c d</p><p>e teh f g h teh</p>", "a b and c d e the f g\nh the\n")
+  expect outcome.view == "a b.\nIt c d\ne teh f g h the\n"
+}
+
+test "a lone line break takes nothing with it" {
+  outcome = partly("<p>It is teh</p><p>odl one</p>", "It is the old one\n")
+  expect outcome.text == "<p>It is the</p><p>old one</p>" and reasons(outcome) == [:locked]
+}
+
+test "one that joins two words takes only their neighbors" {
+  outcome =
+    partly("<p>Teh big odl menu</p><p>We sell teh fish</p>", "The big old menuWe sell the fish\n")
+  expect outcome.view == "The big odl menu\nWe sell the fish\n"
+}
+
+fn split_plainly(text: Str) -> List<Piece> { [:shown(text)] }
+
+test "whole lines take nothing at the end of the text, where their line break comes first" {
+  line_break = each("\n", "\r\n")
+  document = Document("a teh", Format { split: split_plainly, escape: escape_plainly })
+  expect document.apply_partly("a the{line_break}Le café").text == "a the"
+}
+
+// README.md gives these limits.
+test "a paragraph can still be changed where the guess is wrong" {
+  // It's taken to be the second paragraph that was deleted.
+  alike =
+    partly("<p>Dogs wait in the yard.</p><p>Cats wait ni teh yard.</p>", "Cats wait in the yard.\n")
+  expect alike.view == "Cats wait in the yard.\nCats wait ni teh yard.\n"
+
+  // The deletion is taken for a join, and then the deletion of some words.
+  joined = partly("<p>Go to teh the.</p><p>The dogs wait.</p>", "Go to the the.\n")
+  expect joined.view == "Go to the.\nthe.\n"
+
+  // A paragraph that moves into another has no line break there.
+  doubled = partly("<p>Dogs wait.</p><p>We close at six.</p>", "We close at six. Dogs wait.\n")
+  expect doubled.view == "Dogs wait.\nWe close at six. Dogs wait.\n"
 }

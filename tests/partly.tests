@@ -88,8 +88,8 @@ test "line breaks come and go if none of them is left out" {
 
 test "a line break that's left out for any reason takes the earlier and later ones with it" {
   outcome = partly("a b teh c d e f<br>g", "a\nb the c\né d e f g")
-  expect outcome.text == "a b the c d e f<br>g"
-  expect reasons(outcome) == [:may_be_move, :cannot_escape, :may_be_move]
+  expect outcome.text == "a b teh c d e f<br>g"
+  expect reasons(outcome) == [:may_be_move, :taken_along, :cannot_escape, :may_be_move]
 }
 
 test "each line break that's locked is listed as that" {
