@@ -1,5 +1,5 @@
 // A 1 MB page with 10,000 fixes, of which 1,000 change locked text and five fail otherwise, takes
-// under 10 seconds by either call.
+// under 10 seconds by either call. So does one where a great many fixes are taken along.
 import cleancopy { Document, Fix, Format, Outcome, Piece, Span }
 import ../demo/simple_html
 
@@ -83,6 +83,26 @@ fn is_met<Place>(name: Str, expected: Str, call: fn() -> Outcome<Place>) -> Bool
   taken < time_limit and locked == sections and others == 5 and is_right
 }
 
+// Each paragraph's typo is fixed, and a new word joins it to the next. So there's one
+// long line, and every join takes all of the fixes with it.
+fn takes_all_along() -> Bool {
+  var job = Job {}
+  for number in 0..30_000 {
+    job.keep("<p>", "")
+    job.change("Teh", "Teh", "The", false)
+    job.keep(" shop has {number} in stock", " shop has {number} in stock")
+    job.change("</p>", "\n", " and ", false)
+  }
+
+  document = Document(job.page, simple_html.format)
+  start = Clock.monotonic()
+  outcome = document.apply_partly(job.edited)
+  taken = Clock.monotonic() - start
+  along = outcome.left_out.count(one => one.reason is :taken_along)
+  Console.print("apply_partly took {taken}, for {along} taken along")
+  job.page.size >= 1_000_000 and taken < time_limit and along == 30_000 and outcome.text == job.page
+}
+
 fn main() -> u8 {
   var results = List<Bool>()
   for locks_lines in [true, false] {
@@ -95,5 +115,6 @@ fn main() -> u8 {
     results.push(is_met("apply_partly", unbroken, () => document.apply_partly(work.edited)))
   }
 
+  results.push(takes_all_along())
   if results.has(false) { 1 } else { 0 }
 }
