@@ -10,7 +10,19 @@ import ./tokens
 // For each fix, the indexes of those that it takes with it, and its own.
 pub fn taken_by(views: Views, fixes: [Change]) -> List<Span> {
   proved require views.differ_by(fixes, views.whole().start(), views.whole().end())
-  claim result.size == fixes.size and every span in result { span.end <= fixes.size }
+  claim are_groups(result, fixes.size)
+
+  // A fix that touches no word takes nothing. Any other takes every neighbor in a row with it.
+  claim every i, group in result {
+    if extent(views, fixes[i]) is :nothing {
+      group.size() == 1
+    } else {
+      (any k in group.start..i + 1 { k == 0 or not are_neighbors(views, fixes[k - 1], fixes[k]) })
+        and any k in i + 1..group.end + 1 {
+          k == fixes.size or not are_neighbors(views, fixes[k - 1], fixes[k])
+        }
+    }
+  }
 
   phrases = reaches(
     List.filled_by(fixes.size, i => i > 0 and are_neighbors(views, fixes[i - 1], fixes[i])),
@@ -52,17 +64,31 @@ fn extent(views: Views, fix: Change) -> Extent {
 // to the one before, and as far as the nearest stop.
 fn reaches(is_linked: [Bool], is_stop: [Bool]) -> List<Span> {
   proved require is_stop.size == is_linked.size
-  claim result.size == is_linked.size
-  claim every i, span in result { span.start <= i < span.end <= result.size }
+  claim are_groups(result, is_linked.size)
+  claim every span in result {
+    can_start(is_linked, is_stop, span.start) and can_end(is_linked, is_stop, span.end)
+  }
 
   var found: List<Span> = List.filled_by(is_linked.size, i => Span { start: i, end: i + 1 })
   for i in 1..found.size {
+    invariant are_groups(found, is_linked.size)
+    invariant every j, span in found {
+      span.end == j + 1
+        and if j < i { can_start(is_linked, is_stop, span.start) } else { span.start == j }
+    }
+
     if is_linked[i] {
       found[i].start = if is_stop[i - 1] { i - 1 } else { found[i - 1].start }
     }
   }
 
   for i in reverse 1..found.size {
+    invariant are_groups(found, is_linked.size)
+    invariant every j, span in found {
+      can_start(is_linked, is_stop, span.start)
+        and if j >= i - 1 { can_end(is_linked, is_stop, span.end) } else { span.end == j + 1 }
+    }
+
     if is_linked[i] {
       found[i - 1].end = if is_stop[i] { i + 1 } else { found[i].end }
     }
@@ -104,4 +130,17 @@ fn ends_line(text: Str, at: Size) -> Bool {
   proved require at <= text.size
 
   at == text.size or text[at] == '\n' or text.bytes[at..].starts_with("\r\n")
+}
+
+// Whether each of some items has a span of their indexes that has its own in it.
+pub spec fn are_groups(groups: [Span], count: Int) -> Bool {
+  groups.size == count and every i, group in groups { group.start <= i < group.end <= count }
+}
+
+spec fn can_start(is_linked: [Bool], is_stop: [Bool], at: Int) -> Bool {
+  at == 0 or is_linked.get(at) == false or is_stop.get(at) == true
+}
+
+spec fn can_end(is_linked: [Bool], is_stop: [Bool], at: Int) -> Bool {
+  at == is_linked.size or is_linked.get(at) == false or is_stop.get(at - 1) == true
 }

@@ -131,3 +131,21 @@ proof fn fair_push(
   require document.is_fair(plans, barred[verdicts.size], verdicts, next)
   claim document.are_fair(plans, barred, verdicts + [next])
 }
+
+// If a fix that was made is barred too, fewer are free to be tried.
+proof fn fewer_are_free(barred: [Verdict], verdicts: [Verdict], more: [Verdict]) {
+  require more.size == barred.size, verdicts.size == barred.size
+  require every i, bar in barred {
+    bar is none or (verdicts[i] is not none and more[i] is not none)
+  }
+
+  claim more.count(bar => bar is none) <= barred.count(bar => bar is none)
+  claim if bars_a_made_one(verdicts, more) {
+    more.count(bar => bar is none) < barred.count(bar => bar is none)
+  }
+
+  last = barred.size - 1
+  if last >= 0 {
+    fewer_are_free(barred[..last], verdicts[..last], more[..last])
+  }
+}
