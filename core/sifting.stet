@@ -51,6 +51,7 @@ fn Document.sift_together(self, plans: [Plan], taken: [Span]) -> Selection {
     }
   }
 
+  // No fix is made that a left-out one takes with it.
   claim are_taken_along(taken, result.verdicts)
 
   // Any other fix is only left out for a fault of its own, or in a group that a left-out one takes.
@@ -75,6 +76,7 @@ fn Document.sift_together(self, plans: [Plan], taken: [Span]) -> Selection {
 
   // Each round bars more fixes. The others may fare differently then, so they're judged again.
   loop {
+    // Apart from the line breaks, a fix is only barred if it's locked or in a group that's lost.
     invariant barred.size == plans.size
     invariant every i, is_line in lines {
       is_line or barred[i] == locks[i] or is_in_lost_group(taken, barred, i)
@@ -97,6 +99,7 @@ fn Document.sift_together(self, plans: [Plan], taken: [Span]) -> Selection {
       barred = barring_taken(taken, tried.verdicts, barred) else return tried
     }
 
+    // A fix that was made is barred now, and none that was barred is free, so the rounds end.
     prove bars_a_made_one(tried.verdicts, barred)
     proof fewer_are_free(earlier, tried.verdicts, barred)
     prove barred.count(bar => bar is none) < earlier.count(bar => bar is none)
@@ -127,17 +130,11 @@ fn barring_lines(lines: [Bool], verdicts: [Verdict], barred: [Verdict]) -> List<
 
   claim if has_made_line(lines, verdicts) { bars_a_made_one(verdicts, result) }
 
-  more: List<Verdict> = List.filled_by(lines.size, index => if lines[index] {
+  List.filled_by(lines.size, index => if lines[index] {
     verdicts[index] else Reason.may_be_move
   } else {
     barred[index]
   })
-
-  prove every i, is_line in lines {
-    if is_line and verdicts[i] is none { more[i] is not none and bars_a_made_one(verdicts, more) }
-  }
-
-  more
 }
 
 // Bars all that a left-out fix takes with it too, or returns none if none of that was made. One
@@ -152,7 +149,7 @@ fn barring_taken(taken: [Span], verdicts: [Verdict], barred: [Verdict]) -> List<
 
   var more = copy barred, is_needed = false, seen = Span { start: 0, end: 0 }
   for index, span in taken {
-    invariant bars_only_taken(taken, verdicts, barred, more) and seen.end <= verdicts.size
+    // Until it finds a fix to bar, all that the left-out ones so far take is left out already.
     invariant if is_needed {
       bars_a_made_one(verdicts, more)
     } else {
