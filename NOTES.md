@@ -1,7 +1,9 @@
 # Notes
 
 ## Open questions
-- **Which reason does a line-break fix get, if it has a fault of its own?** The ticket gives "every other such fix" the new reason, but two of them may each be locked. Every locked one is listed as `:locked`. If none is locked, they're all tried, and each that fails keeps the reason that it failed for, even if it only failed beside another that's then left out too. The rest get `:may_be_move`. The alternative is to name only the first fault, which would hide the others until it's mended.
+- **Should a lone line break take the changed words beside it?** The ticket says that it takes nothing, and so it doesn't. But a paragraph's deletion is sometimes found as a lone line break and some deleted words, and the words then go. That was 2 of 5,000 drawn pages. Taking them would stop that, and would also leave out the typos that are fixed right beside a real join.
+- **Does a space or a line break touch a word if it splits one or joins two?** It's taken to, as in `alot` to `a lot`, or `menu⏎We` to `menuWe`. So it takes its neighbors, but not the rest of its lines.
+- **Is an unchanged word between two hyphens an unchanged word?** It's taken to be, so if `é` can't be spelled, `teh-big-cafe` edited to `the-big-café` gives `the-big-cafe`.
 
 ## Rules that must always hold
 With `apply`:
@@ -12,15 +14,21 @@ With `apply_fixes` and `apply_partly`:
 
 3. When I view my updated document, I see my old view with exactly the fixes that aren't listed as left out, each one whole.
 4. A fix that's left out leaves no trace.
-5. If the fixes that have good spans and don't overlap all work together, they're all made. Otherwise one is only left out if it fails when added to the earlier ones that are made, or may be half of a move.
-6. If `apply` accepts my edited view, `apply_partly` gives the same original and leaves nothing out.
+5. If the fixes that have good spans and don't overlap all work together, they're all made. Otherwise one is only left out if it fails when added to the earlier ones that are made, may be half of a move, or goes with another that's left out.
+
+With `apply_partly`:
+
+6. If `apply` accepts my edited view, I get the same original and nothing is left out.
+7. Where I changed neighboring words, I get all of my new words there or all of the old ones.
+8. When a paragraph's deletion, move or join is left out, that doesn't splice the words of one paragraph into another, within the limit that README.md gives.
+9. I see my edited view with exactly the listed fixes undone.
 
 With every call:
 
-7. What I didn't change stays byte for byte as it was, with its escapes and spacing.
-8. None of my tags is lost, added or put out of order.
-9. A view that comes back unchanged gives me my original.
-10. No text of mine, no list of fixes, and nothing that my format returns, causes a panic.
+10. What I didn't change stays byte for byte as it was, with its escapes and spacing.
+11. None of my tags is lost, added or put out of order.
+12. A view that comes back unchanged gives me my original.
+13. No text of mine, no list of fixes, and nothing that my format returns, causes a panic.
 
 ## Other rules
 - The updated original is viewed by reading it again with the caller's `split`.
@@ -44,4 +52,8 @@ With every call:
 - Fixes that only work together may be left out when some other fix fails.
 - The span in the original of a fix that's left out covers the whole of any piece that it cuts into.
 - For `apply_partly`, a word is a run of letters, digits and `_` in either view, with any apostrophes or invisible joiners, such as soft hyphens, between them. In a script with no spaces, each letter is a word. A fix runs from the word's first change to its last.
-- A line break is `\n`. The rule about line breaks is only for `apply_partly`, since the caller of `apply_fixes` knows its own fixes.
+- A line break is `\n`. The rules about line breaks and about taking fixes along are only for `apply_partly`, since the caller of `apply_fixes` knows its own fixes.
+- A fix to a line break that has a fault of its own keeps that reason. Every locked one is listed as `:locked`. If none is locked, they're all tried, and each that fails keeps the reason that it failed for. The rest get `:may_be_move`, or `:taken_along` if a neighbor took them first.
+- Each fix that's taken along is listed by itself. One that had already failed keeps its own reason.
+- A fix to a line break, or one that takes others along, stays out even if it only failed beside a fix that's then left out too.
+- A fix is only whole lines if each of its ends is at the start of a line in both views, or at the end of one in both. The deletion of a paragraph that starts with the same word as the next may be found as parts of both.

@@ -131,7 +131,11 @@ A `Fix` is a `span` of the unedited view, and its new `text`. It's made whole or
 - Fixes are taken in order of start, then end, then place in your list. Insertions at one point appear in that order.
 - If those that have good spans and don't overlap all work together, they're all made. Otherwise one is only left out if it fails when it's added to the earlier ones that are made.
 
-`apply_partly` gives the same original as `apply` whenever that accepts the edit. Otherwise each change that it finds is a fix, except that the changes within one word are one fix, so no word is half corrected.
+`apply_partly` gives the same original as `apply` whenever that accepts the edit. Otherwise each change that it finds is a fix, except that the changes within one word are one fix, so no word is half corrected. Which old word became which new one is a guess, so a fix that it leaves out, for whatever reason, takes others with it:
+
+- One that adds, removes or changes a word takes the changes next to it on its line, as far as an unchanged word on each side. That goes for words joined by a hyphen too. So if `é` can't be spelled, editing `at teh cafe by teh park` to `at the café by the park` gives `at teh cafe by the park`.
+- If it has both a word and a line break in it, it also takes every change in each line that it covers only part of or falls inside, in either view.
+- One that's only whole lines takes nothing. Nor does one that touches no word, such as a lone space, quotation mark or line break.
 
 An `Outcome` has the updated original as `text`, its `edits`, the `view` that it now shows, and the fixes that were `left_out`, in order. Each of those has its `reason`, its span in the `view`, its span in the `original` (none if its span was bad) and its `place`. That's its index in your list, or for `apply_partly` its span in the edited view. The reason is one of a refusal's, or one of these:
 
@@ -140,14 +144,20 @@ An `Outcome` has the updated original as `text`, its `edits`, the `view` that it
 | `:bad_span` | Its span runs outside the view, or cuts a character. |
 | `:overlaps` | It shares a byte with an earlier fix that's made, or is an insertion strictly inside one. |
 | `:may_be_move` | It adds or removes a line break, and `apply_partly` left out another fix that does. Making just one of them could double or lose a paragraph that was moved. |
+| `:taken_along` | `apply_partly` left out a nearby fix, which took this one with it. Making it alone could garble the text. |
 
-**Other moves may be half made.** `apply_partly` finds a move as a deletion and an insertion. If they have no line break in them and one is left out, the other is still made, so the text is lost or doubled. That can happen to words that move within a line, to a word or two that a line break moves past, and to parts of two similar paragraphs that trade places. Look at `left_out` before you save the result.
+**Where the guess is wrong, `apply_partly` can still save text that you didn't mean.** The rules go by the changes that it finds, which may not be the ones that you made. If anything is in `left_out`, look at the result before you save it.
 
-A 1 MB page with 10,000 fixes, of which 1,000 change locked text and five fail otherwise, takes about a second by either call. A fix to locked text costs almost nothing. Each other one that fails has the page read again, usually three times, so 100 of them on that page take about 8 seconds.
+- If you delete a paragraph and edit a similar one beside it, the wrong one may be taken as deleted. The other is then overwritten: `Dogs wait in the yard.⏎Cats wait ni teh yard.⏎` edited to `Cats wait in the yard.⏎` gives the cats twice and loses the dogs.
+- If the words on each side of a line break match by chance, a deletion may be taken for a join and a rewrite. Only the lone line break is left out: `Go to teh the.⏎The dogs wait.⏎` edited to `Go to the the.⏎` gives `Go to the.⏎the.⏎`.
+- A word that's in both the old phrase and the new one counts as unchanged, even if it's there by chance. One side of it may be new and the other old.
+- Other moves may be half made. A move is found as a deletion and an insertion. Unless both have a line break in them, one may be left out and the other made, so the text is lost or doubled. That can happen to words that move within a line, to a paragraph that moves into another, to a word or two that a line break moves past, and to parts of two similar paragraphs that trade places.
+
+A 1 MB page with 10,000 fixes, of which 1,000 change locked text and five fail otherwise, takes about a second by either call. A fix to locked text costs almost nothing. Each other one that fails has the page read again, usually three times, so 100 of them on that page take about 8 seconds. When `apply_partly` takes fixes along, it judges the rest again, which can double that.
 
 ## What's proved
 
-These hold for any format, and take your `split` as the truth about it. Your project's first `stet prove` checks some of them again, which takes about half a minute, or a minute if you call `apply_fixes` or `apply_partly`.
+These hold for any format, and take your `split` as the truth about it. Your project's first `stet prove` checks some of them again, which takes about half a minute, or one to two minutes if you call `apply_fixes` or `apply_partly`.
 
 - The view is exactly the pieces' text, and an original is accepted exactly when its pieces spell it out.
 - A view that comes back unchanged gives the original, with no edits.
@@ -164,7 +174,8 @@ For `apply_fixes` and `apply_partly`:
 - Each edit is inside the part of the original that a stretch of the view came from, and all the text of that stretch is in fixes that were made, or in pieces that they cut into.
 - If `apply` accepts an edited view, `apply_partly` gives the same text and edits, and leaves nothing out.
 - A listed fix has the spans that it should. If the fixes that have good spans and don't overlap work together, `apply_fixes` lists only the others.
-- A fix is only left out if its span is bad, if it starts before the end of the last one that's made, if it's taken to change locked text, or if it fails for the given reason when it's added to the earlier ones that are made. The exception is a fix to a line break that `apply_partly` found. Those are all made or all left out.
+- A fix is only left out if its span is bad, if it starts before the end of the last one that's made, if it's taken to change locked text, or if it fails for the given reason when it's added to the earlier ones that are made. There are two exceptions, both for `apply_partly`. Its fixes to line breaks are all made or all left out. And a fix may be left out with all the rest of a group that one of them takes with it.
+- `apply_partly` makes no fix that a left-out one takes with it. A fix that changes a word takes every neighbor in a row with it, and one that touches no word takes nothing. Telling which fixes change a word, which are neighbors and which share a line is only tested.
 
 **Checked on every call.** It's proved that no update or outcome is returned without passing these, when the updated original is read again:
 
@@ -181,5 +192,7 @@ The package has two calls of `panic`, which check Stet's own libraries: that `di
 - That a good edit isn't refused, or a good fix left out. That's tested with any edit if there are no locked pieces, and no text that can combine with its neighbors, as spaces or a stray `<` can. Around locked pieces it's only tested for respelling words, for rewriting the cells of a column, for adding and deleting lines inside blocks, and for adding and deleting words beside a placeholder that shows as a word. Others [may be refused](#refusals).
 - That a fix which is taken to change locked text really would fail, and that a fix which changes nothing makes no edit.
 - That the changes within a word are one fix, and that a paragraph which moves stays where it was.
-- Which reason a fix to a line break gets, and that those are only left out if one of them fails.
+- That neighboring words come out all new or all old, and that a paragraph keeps its own words when a deletion, move or join is left out. That's tested on phrases whose changed words are all different, and on paragraphs with more words of their own than typos.
+- That a fix takes no more with it than the rules above say, and that fixes are only taken along if one has a fault of its own.
+- Which reason a fix to a line break gets, and that those are only left out if one of them fails or is taken along.
 - That each `reason` is given for the kind of fault that it names.

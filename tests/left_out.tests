@@ -140,3 +140,8 @@ test "a paragraph can still be changed where the guess is wrong" {
   doubled = partly("<p>Dogs wait.</p><p>We close at six.</p>", "We close at six. Dogs wait.\n")
   expect doubled.view == "Dogs wait.\nWe close at six. Dogs wait.\n"
 }
+
+// README.md gives this limit too.
+test "a word that's in both the old phrase and the new one counts as unchanged" {
+  expect partly("a red green hat", "a green café hat").text == "a green hat"
+}
