@@ -1,9 +1,8 @@
 # Notes
 
 ## Open questions
-- **Should a lone line break take the changed words beside it?** The ticket says that it takes nothing, and so it doesn't. But a paragraph's deletion is sometimes found as a lone line break and some deleted words, and the words then go. That was 2 of 5,000 drawn pages. Taking them would stop that, and would also leave out the typos that are fixed right beside a real join.
-- **Does a space or a line break touch a word if it splits one or joins two?** It's taken to, as in `alot` to `a lot`, or `menu⏎We` to `menuWe`. So it takes its neighbors, but not the rest of its lines.
-- **Is an unchanged word between two hyphens an unchanged word?** It's taken to be, so if `é` can't be spelled, `teh-big-cafe` edited to `the-big-café` gives `the-big-cafe`.
+- **What should happen when two words with different tags of their own trade places,** as in `<b>red</b> <i>big</i>`? Keeping each in its tags would reorder the tags, which SPEC.md and rule 11 forbid, and leaving the tags in place would break rule 14. So that swap is refused, or left out, as `:changes_markup`.
+- **Is a swap inside one of my fixes still a swap if another of my fixes changes the word beside it?** It's taken to be, since each fix is compared with the unedited view by itself. The same edit in an edited view is no swap.
 
 ## Rules that must always hold
 With `apply`:
@@ -29,13 +28,15 @@ With every call:
 11. None of my tags is lost, added or put out of order.
 12. A view that comes back unchanged gives me my original.
 13. No text of mine, no list of fixes, and nothing that my format returns, causes a panic.
+14. When a swap is made, each word is still inside its own tags.
+15. Tags that were around both words of a swap are still around both.
 
 ## Other rules
 - The updated original is viewed by reading it again with the caller's `split`.
 - No edit may add a hidden or locked piece, so none can add a paragraph.
 - Besides the spec's three kinds of piece there's `:locked`, which shows text and is kept as a hidden piece is.
 - An edit may be refused though the format could hold it, when a locked piece is taken to have moved or changed. README.md lists the known cases.
-- Some moves are taken for rewrites, so the text lands in other tags with no refusal: two words that trade places, two paragraphs that trade places around others, and a column of numbers or repeated values that shifts.
+- Some moves are taken for rewrites, so the text lands in other tags with no refusal: two words that trade places but aren't a swap, two paragraphs that trade places around others, and a column of numbers or repeated values that shifts.
 - A line that's added at the very end goes after the last block, as in `<p>a</p>b<br>`. The demo's format refuses it if `</body>` follows.
 - Originals and views are UTF-8, and a grapheme is compared as a whole.
 - A decoded or locked piece that shows nothing counts as hidden. A piece with no bytes and no text is ignored.
@@ -51,9 +52,14 @@ With every call:
 - A fix that changes nothing is still made, so a later one that overlaps it is left out.
 - Fixes that only work together may be left out when some other fix fails.
 - The span in the original of a fix that's left out covers the whole of any piece that it cuts into.
-- For `apply_partly`, a word is a run of letters, digits and `_` in either view, with any apostrophes or invisible joiners, such as soft hyphens, between them. In a script with no spaces, each letter is a word. A fix runs from the word's first change to its last.
+- For a swap and for `apply_partly`, a word is a run of letters, digits and `_` in either view, with any apostrophes or invisible joiners, such as soft hyphens, between them. In a script with no spaces, each letter is a word. A fix runs from the word's first change to its last.
 - A line break is `\n`. The rules about line breaks and about taking fixes along are only for `apply_partly`, since the caller of `apply_fixes` knows its own fixes.
 - A fix to a line break that has a fault of its own keeps that reason. Every locked one is listed as `:locked`. If none is locked, they're all tried, and each that fails keeps the reason that it failed for. The rest get `:may_be_move`, or `:taken_along` if a neighbor took them first.
 - Each fix that's taken along is listed by itself. One that had already failed keeps its own reason.
 - A fix to a line break, or one that takes others along, stays out even if it only failed beside a fix that's then left out too.
 - A fix is only whole lines if each of its ends is at the start of a line in both views, or at the end of one in both. The deletion of a paragraph that starts with the same word as the next may be found as parts of both.
+- A lone line break that's left out takes nothing with it. A space or line break that splits a word or joins two touches a word, so it takes its neighbors, but not the rest of its lines.
+- An unchanged word between hyphens is an unchanged word, so a left-out fix takes nothing past it.
+- The space in a swap is U+0020. The word before and the word after must be unchanged too, even in case. Two words that differ only in case aren't different words.
+- Inline tags are paired by how they nest, and not by their names. Other hidden pieces, such as a picture, may come between a word and its own tags.
+- A swap is only inside a fix if the fix's span has all of both words.
