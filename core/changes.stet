@@ -217,6 +217,10 @@ pub fn Views.trimmed(self, change: Change) -> Change {
 // Whether the change only inserts, or only deletes.
 pub fn Change.is_one_sided(self) -> Bool { @before.is_empty() or @after.is_empty() }
 
+pub fn Change.contains(self, inner: Change) -> Bool {
+  @before.contains(inner.before) and @after.contains(inner.after)
+}
+
 pub fn Change.shifted(self, distance: Int) -> Change {
   proved require distance + min(@before.start, @after.start) >= 0
   proved require distance + max(@before.end, @after.end) <= Size.max_items()
@@ -238,7 +242,7 @@ fn Change.up_to(self, inner: Change) -> Change {
   Change { before: @before.up_to(inner.before), after: @after.up_to(inner.after) }
 }
 
-fn Change.past(self, inner: Change) -> Change {
+pub fn Change.past(self, inner: Change) -> Change {
   proved require inner.before.end <= @before.end, inner.after.end <= @after.end
 
   Change { before: @before.past(inner.before), after: @after.past(inner.after) }

@@ -179,7 +179,7 @@ fn best_for_group(
 }
 
 // The parts of a span between its line breaks.
-fn line_spans(text: Str, within: Span) -> List<Span> {
+pub fn line_spans(text: Str, within: Span) -> List<Span> {
   require within.fits(text)
   claim result.size == breaks_in(text, within.start, within.end) + 1
   claim result[0].start == within.start and result[result.size - 1].end == within.end

@@ -5,6 +5,7 @@ pub data Span { start: Size, end: Size } where start <= end
 
 pub fn Span.size(self) -> Size { @end - @start }
 pub fn Span.is_empty(self) -> Bool { @start == @end }
+pub fn Span.contains(self, inner: Span) -> Bool { @start <= inner.start and inner.end <= @end }
 
 // Whether the span is inside the text, and cuts no character in two.
 pub fn Span.fits(self, text: Str) -> Bool { text.is_boundary(@start) and text.is_boundary(@end) }

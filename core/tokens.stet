@@ -150,6 +150,23 @@ pub fn units(text: Str, within: Span, unit: Unit) -> List<Span> {
   found
 }
 
+// Where each word is, within a span of the text. Unlike a unit, it may have apostrophes in it.
+pub fn whole_words(text: Str, within: Span) -> List<Span> {
+  require within.fits(text)
+  claim are_in_order(result, text, within.start, within.end)
+
+  var found = List<Span>()
+  for part in units(text, within, :word) {
+    if found.last() is some(last) and text[last.end] != ' ' and is_inside_word(text, last.end) {
+      found[found.size - 1].end = part.end
+    } else {
+      found.push(part)
+    }
+  }
+
+  found
+}
+
 // Whether the spans are of the text from start to end, in order, and none is empty.
 pub spec fn are_in_order(spans: [Span], text: Str, start: Int, end: Int) -> Bool {
   (every span in spans { span.fits(text) and start <= span.start < span.end <= end })

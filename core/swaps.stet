@@ -1,0 +1,124 @@
+// Finds the swaps in an edit. A swap is two different words, with one space between them, that come
+// back in the other order, while nothing else changes from the word before them to the word after.
+
+must only panic explicitly
+
+import unicode
+import ./changes { Change, Views }
+import ./lines
+import ./spans { Span }
+import ./tokens
+
+// Returns a change for each swap within `whole`, which replaces both of its words. The changes that
+// a comparison found only say where to look, since they can cut a swap up in many ways.
+pub fn find(views: Views, whole: Change, changes: [Change]) -> List<Change> {
+  proved require views.has(whole), views.differ_by(changes, whole.start(), whole.end())
+  claim every swap in result { whole.contains(swap) and trades_words(views, swap) }
+  claim every i in 1..result.size {
+    result[i - 1].before.end <= result[i].before.start
+      and result[i - 1].after.end <= result[i].after.start
+  }
+
+  (was, now) = (whole.before.text_in(views.before), whole.after.text_in(views.after))
+  if not (was.has(' ') and now.has(' ')) { return [] }
+
+  (head, tail) = margins(views.before, whole.before)
+  (before, after) = ("{head}{was}{tail}", "{head}{now}{tail}")
+  removed = pairs(before, whole.before.start - head.size, changes.map(change => change.before))
+  added = pairs(after, whole.after.start - head.size, changes.map(change => change.after))
+
+  var found = List<Change>(), rest = whole
+  for pair in removed {
+    for other in in_place_of(pair, added, changes) {
+      swap = Change { before: pair.span, after: other.span }
+      if pair.lead == other.lead
+          and pair.trail == other.trail
+          and rest.contains(swap)
+          and trades_words(views, swap) {
+        found.push(swap)
+        rest = rest.past(swap)
+      }
+    }
+  }
+
+  found
+}
+
+// Whether the change puts what's on each side of a space on the other side, apart from case.
+pub fn trades_words(views: Views, change: Change) -> Bool {
+  if not views.has(change) { return false }
+
+  (first, some(second)) = change.before.text_in(views.before).cut(' ') else return false
+  (new_first, some(new_second)) = change.after.text_in(views.after).cut(' ') else return false
+  is_same_word(first, new_second)
+    and is_same_word(second, new_first)
+    and not is_same_word(first, second)
+}
+
+fn is_same_word(a: Str, b: Str) -> Bool { unicode.fold_full(a) == unicode.fold_full(b) }
+
+// The two graphemes on each side of a span. They show whether it starts or ends in a line, or in a
+// word, even at an apostrophe.
+fn margins(text: Str, span: Span) -> (Str, Str) {
+  from text
+  proved require span.fits(text)
+
+  last = unicode.grapheme_start(text, max(span.start - 1, 0))
+  start = unicode.grapheme_start(text, max(last - 1, 0))
+  (text[start..span.start], unicode.first_graphemes(text[span.end..], 2))
+}
+
+// Two words with one space between them. `lead` and `trail` are the text on each side, through the
+// next word or else to the line's edge.
+data Pair { span: Span, lead: Str, trail: Str }
+
+// The pairs that the changed spans cut into. Like those, their spans are of a longer text, in which
+// this one starts at `offset`.
+fn pairs(text: Str, offset: Int, changed: [Span]) -> List<Pair> {
+  from text
+  proved require offset.abs() <= Size.max_items()
+
+  cuts = changed.filter(span => not span.is_empty())
+  var found = List<Pair>()
+  for line in lines.line_spans(text, Span { start: 0, end: text.size }) {
+    if not is_cut(offset + line.start, offset + line.end, cuts) { continue }
+
+    words = tokens.whole_words(text, line)
+    for i in 1..words.size {
+      (first, second) = (words[i - 1], words[i])
+      (start, end) = (offset + first.start, offset + second.end)
+      if start >= 0 and text[first.end..second.start] == " " and is_cut(start, end, cuts) {
+        lead_start = if i >= 2 { words[i - 2].start } else { line.start }
+        trail_end = words.get(i + 1)?.end else line.end
+        found.push(Pair {
+          span: Span { start, end },
+          lead: text[lead_start..first.start],
+          trail: text[second.end..trail_end],
+        })
+      }
+    }
+  }
+
+  found
+}
+
+// Whether some of the text from start to end changed. It doesn't count if it's in the middle of one
+// change, where nothing says what took its place.
+fn is_cut(start: Int, end: Int, cuts: [Span]) -> Bool {
+  cut = cuts.get(cuts.partition_point(span => span.end <= start)) else return false
+  cut.start < end and (start <= cut.start or cut.end <= end)
+}
+
+// Those of the edited view's pairs that overlap the text which took a pair's place.
+fn in_place_of(pair: Pair, added: [Pair], changes: [Change]) -> [Pair] {
+  from added
+
+  later = changes[changes.partition_point(change => change.before.end < pair.span.start)..]
+  touching = later[..later.partition_point(change => change.before.start <= pair.span.end)]
+  (some(first), some(last)) = (touching.first(), touching.last()) else return added[..0]
+  start = first.after.start - max(first.before.start - pair.span.start, 0)
+  end = last.after.end + max(pair.span.end - last.before.end, 0)
+
+  rest = added[added.partition_point(other => other.span.end <= start)..]
+  rest[..rest.partition_point(other => other.span.start < end)]
+}

@@ -1,0 +1,43 @@
+import ./compare
+import ./excerpts { Excerpt }
+import ./layout { Layout }
+
+// The old text of each swap.
+fn swapped(before: Str, after: Str) -> List<Text> {
+  (layout, views) = (Layout(before, [:shown(before)]), Views { before, after })
+  found = find(views, views.whole(), compare.find_changes(Excerpt { layout }, views))
+  found.map(swap => "{swap.before.text_in(before)}")
+}
+
+test "two words that trade places are a swap, whatever their case" {
+  expect swapped("We sell only fish.", "We only sell fish.") == ["sell only"]
+  expect swapped("Only we", "We only") == ["Only we"]
+  expect swapped("die Straße alte", "die ALTE STRASSE") == ["Straße alte"]
+}
+
+test "the words may be alike, or have apostrophes" {
+  expect swapped("x form from y", "x from form y") == ["form from"]
+  expect swapped("x a an y", "x an a y") == ["a an"]
+  expect swapped("x Ann's Bob's y", "x Bob's Ann's y") == ["Ann's Bob's"]
+}
+
+test "one unchanged word or a line's edge is enough between a swap and another change" {
+  expect swapped("a b x c d", "b a x d c") == ["a b", "c d"]
+  expect swapped("a b\nc d", "b a\nd c") == ["a b", "c d"]
+  expect swapped("teh x, a b. y teh", "the x, b a. y the") == ["a b"]
+  expect swapped("x\nit goes\na b\ny", "x\nb a\nnew line\ny") == ["a b"]
+}
+
+test "it's no swap if anything else changes from the word before to the word after" {
+  after =
+    each("X b a y", "x b a z", "x, b a y", "x b a  y", "b a y", "x b a", "x b as y", "x\nb a y")
+  expect swapped("x a b y", after).is_empty()
+}
+
+test "it's no swap unless the words differ and have just one space between them" {
+  expect swapped("x The the y", "x the The y").is_empty()
+
+  gap = each("  ", ", ", "-", "\n", "\t", " and ")
+  expect swapped("x a{gap}b y", "x b{gap}a y").is_empty()
+  expect swapped("x a b y", "x b{gap}a y").is_empty()
+}
