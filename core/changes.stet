@@ -30,6 +30,13 @@ pub fn Views.whole(self) -> Change {
   }
 }
 
+// The two sides of a change.
+pub fn Views.within(self, change: Change) -> Views {
+  proved require @has(change)
+
+  Views { before: change.before.text_in(@before), after: change.after.text_in(@after) }
+}
+
 // A change from the first word that differs to the last. Outside it, a word that repeats could be
 // matched with the wrong copy of itself, and all the spacing between the copies would be rewritten.
 pub fn Views.differing(self) -> Change {
@@ -246,6 +253,30 @@ pub fn Change.past(self, inner: Change) -> Change {
   proved require inner.before.end <= @before.end, inner.after.end <= @after.end
 
   Change { before: @before.past(inner.before), after: @after.past(inner.after) }
+}
+
+// Moves the changes within `source` to `target`, which has the same texts in some other views.
+pub fn moved(
+  changes: [Change],
+  _source_views: Views,
+  source: Change,
+  _target_views: Views,
+  target: Change,
+) -> List<Change> {
+  proved require _source_views.differ_by(changes, source.start(), source.end())
+  proved require are_copies(_source_views, source, _target_views, target)
+  claim _target_views.differ_by(result, target.start(), target.end())
+
+  proof differ_by_inside(_source_views, changes, source.start(), source.end())
+  before = target.before.start - source.before.start
+  after = target.after.start - source.after.start
+  found = changes.map(change => Change {
+    before: change.before.inset(before, -before),
+    after: change.after.inset(after, -after),
+  })
+
+  proof differ_by_moved(changes, _source_views, source, found, _target_views, target)
+  found
 }
 
 // How many bytes of the view the changes replace.

@@ -3,8 +3,11 @@
 
 must only panic explicitly
 
-import ./changes { Change, Views, differ_by_parts, differ_by_sizes, next_start, replaced_size }
+import ./changes {
+  Change, Views, differ_by_parts, differ_by_sizes, moved, next_start, replaced_size,
+}
 import ./excerpts { Excerpt }
+import ./layout { Layout }
 import ./lines
 import ./sliding
 import ./tokens
@@ -33,6 +36,18 @@ pub fn find_changes(excerpt: Excerpt, views: Views) -> List<Change> {
   }
 
   narrowed
+}
+
+// Compares only the text in `whole`, so no change can slide out of there.
+pub fn changes_within(layout: Layout, views: Views, whole: Change) -> List<Change> {
+  proved require views.has(whole)
+  claim views.differ_by(result, whole.start(), whole.end())
+
+  if not views.differ_in(whole) { return [] }
+
+  part = views.within(whole)
+  found = find_changes(Excerpt { layout, start: whole.before.start }, part)
+  moved(found, part, part.whole(), views, whole)
 }
 
 // Narrows a change to the letters that differ, so that the tags and escapes among the others stay

@@ -5,10 +5,11 @@ part proofs/plans
 must only panic explicitly
 
 import ./carry
-import ./changes { Change, Point, Views, differ_by_sizes, differ_by_skip, next_start }
+import ./changes {
+  Change, Point, Views, differ_by_inside, differ_by_sizes, differ_by_skip, moved, next_start,
+}
 import ./compare
 import ./edits { Edit }
-import ./excerpts { Excerpt }
 import ./layout { Layout }
 import ./spans { Span }
 import ./tokens
@@ -22,20 +23,8 @@ pub fn Plan.new(layout: Layout, fix: Edit) -> Plan {
 
   if not fix.span.fits(layout.view) { return Plan { fix, changes: [] } }
 
-  views = Views { before: fix.span.text_in(layout.view), after: fix.text }
-  if views.before == views.after { return Plan { fix, changes: [] } }
-
-  found = compare.find_changes(Excerpt { layout, start: fix.span.start }, views)
-  Plan {
-    fix,
-    changes: moved(
-      found,
-      views,
-      views.whole(),
-      Views { ..views, before: layout.view },
-      whole_of(fix),
-    ),
-  }
+  views = Views { before: layout.view, after: fix.text }
+  Plan { fix, changes: compare.changes_within(layout, views, whole_of(fix)) }
 }
 
 // Makes a fix of each change, or of all those that are within one word. Returns each fix's spans
@@ -140,30 +129,6 @@ pub fn combined(view: Str, plans: [Plan]) -> (Text, List<Change>) {
   text.add(view[at..])
   proof differ_by_longer(view, earlier, text, found, Point { before: at, after: earlier.size })
   (text, found)
-}
-
-// Moves the changes within `source` to `target`, which has the same texts in some other views.
-fn moved(
-  changes: [Change],
-  _source_views: Views,
-  source: Change,
-  _target_views: Views,
-  target: Change,
-) -> List<Change> {
-  proved require _source_views.differ_by(changes, source.start(), source.end())
-  proved require are_copies(_source_views, source, _target_views, target)
-  claim _target_views.differ_by(result, target.start(), target.end())
-
-  proof differ_by_inside(_source_views, changes, source.start(), source.end())
-  before = target.before.start - source.before.start
-  after = target.after.start - source.after.start
-  found = changes.map(change => Change {
-    before: change.before.inset(before, -before),
-    after: change.after.inset(after, -after),
-  })
-
-  proof differ_by_moved(changes, _source_views, source, found, _target_views, target)
-  found
 }
 
 // Whether the changes are all that differs between the fix's span and its text, if it has a good
