@@ -10,9 +10,9 @@ must only panic explicitly
 
 import ./core/carry
 import ./core/changes { Change, Point, Views }
-import ./core/compare
+import ./core/differences { Differences }
 import ./core/edits { between, edited_start, end_of }
-import ./core/excerpts { Excerpt }
+import ./core/landings { Landing }
 import ./core/layout { Layout }
 import ./core/neighbors
 import ./core/pieces { markup_of, shown_size, source_of, view_of }
@@ -100,7 +100,7 @@ pub fn Document.apply(self, edited: Str) -> Update fails Refusal {
   claim if succeeds { @is_faithful(result, edited) }
 
   // Only the stretches that changed are edited, and no markup in them.
-  claim if succeeds { @stays_within(result.edits, @stretches(edited)) }
+  claim if succeeds { @stays_within(result.edits, @stretches(edited).changes) }
 
   // A refusal names a change that's at fault, and says where it is.
   claim if fails Refusal(refusal) { @blames_rightly(refusal, @stretches(edited), edited) }
@@ -113,7 +113,9 @@ pub fn Document.apply(self, edited: Str) -> Update fails Refusal {
   if edited == @view() { return Update { text: @layout.original, edits: [] } }
 
   found = @stretches(edited)
-  @attempt(found, edited) catch setback { fail @refusal(found, edited, setback.reason) }
+  @attempt(found.changes, found.landings, edited) catch setback {
+    fail @refusal(found, edited, setback.reason)
+  }
 }
 
 // Makes those of the fixes that can be made, each one whole, and lists the rest. They're taken in
@@ -158,7 +160,7 @@ pub fn Document.apply_partly(self, edited: Str) -> Outcome<Span> {
 
   // Otherwise the fixes that were found are sifted.
   spec both = Views { before: @layout.view, after: edited }
-  spec by_words = by_word(both, compare.find_changes(Excerpt { layout: @layout }, both))
+  spec by_words = by_word(both, Differences(@layout, both, both.whole()))
   claim @apply(edited) succeeds or result == @make_some(both, by_words.0, by_words.1)
 
   if edited == @view() {
@@ -166,8 +168,8 @@ pub fn Document.apply_partly(self, edited: Str) -> Outcome<Span> {
   }
 
   views = Views { before: @view(), after: edited }
-  found = compare.find_changes(Excerpt { layout: @layout }, views)
-  update = @attempt(carry.widened(@layout, views, found), edited) catch _ {
+  found = Differences(@layout, views, views.whole())
+  update = @attempt(carry.widened(@layout, views, found.changes), found.landings, edited) catch _ {
     (plans, words) = by_word(views, found)
     return @make_some(views, plans, words)
   }
@@ -175,35 +177,36 @@ pub fn Document.apply_partly(self, edited: Str) -> Outcome<Span> {
   Outcome { text: update.text, edits: update.edits, view: edited, left_out: [] }
 }
 
-// The stretches of the view that changed, each with the text that took its place.
-fn Document.stretches(self, edited: Str) -> List<Change> {
+// The differences, with each change widened to a stretch of whole pieces.
+fn Document.stretches(self, edited: Str) -> Differences {
   spec views = Views { before: @layout.view, after: edited }
-  claim carry.are_stretches(@layout, views, result)
-  claim every change in result { not views.agree(change.start(), change.end()) }
+  claim carry.are_stretches(@layout, views, result.changes)
+  claim every change in result.changes { not views.agree(change.start(), change.end()) }
 
   // In all, the comparison counts no more text as changed than lies from the first word that
   // differs to the last. The stretches add only the rest of each piece that it cuts into.
-  spec changes_found = compare.find_changes(Excerpt { layout: @layout }, views)
+  spec changes_found = Differences(@layout, views, views.whole()).changes
   claim changes.replaced_size(changes_found) <= views.differing().before.size()
-  claim every stretch in result {
+  claim every stretch in result.changes {
     carry.is_covered(@layout, stretch.before.start, stretch.before.end, changes_found)
   }
 
   both = Views { before: @view(), after: edited }
-  carry.widened(@layout, both, compare.find_changes(Excerpt { layout: @layout }, both))
+  found = Differences(@layout, both, both.whole())
+  Differences { ..found, changes: carry.widened(@layout, both, found.changes) }
 }
 
 // Given changes that failed together, finds one that fails although all those before it work. Where
 // the result first goes wrong is no guide, since a change can alter how far-off text is read.
-fn Document.refusal(self, found: [Change], edited: Str, last_reason: Reason) -> Refusal {
-  proved require found.size > 0
-    and carry.are_stretches(@layout, Views { before: @layout.view, after: edited }, found)
-  proved require @fault(found, edited, found.size) == last_reason
+fn Document.refusal(self, found: Differences, edited: Str, last_reason: Reason) -> Refusal {
+  proved require found.changes.size > 0
+    and carry.are_stretches(@layout, Views { before: @layout.view, after: edited }, found.changes)
+  proved require @fault(found, edited, found.changes.size) == last_reason
   claim @blames_rightly(result, found, edited)
 
-  var working = 0, failing = found.size, reason = last_reason
+  var working = 0, failing = found.changes.size, reason = last_reason
   while failing - working > 1 {
-    invariant 0 <= working < failing <= found.size
+    invariant 0 <= working < failing <= found.changes.size
     invariant @fault(found, edited, working) is none and @fault(found, edited, failing) == reason
 
     count = working + (failing - working) / 2
@@ -215,27 +218,34 @@ fn Document.refusal(self, found: [Change], edited: Str, last_reason: Reason) -> 
     }
   }
 
-  culprit = found[failing - 1]
+  culprit = found.changes[failing - 1]
   original = @layout.site(culprit.before).source()
   Refusal { reason, view: culprit.before, edited: culprit.after, original }
 }
 
 // Why the first `count` of the changes can't be made, or none if they can.
-fn Document.fault(self, found: [Change], edited: Str, count: Size) -> Reason? {
-  proved require count <= found.size
-    and carry.are_stretches(@layout, Views { before: @layout.view, after: edited }, found)
+fn Document.fault(self, found: Differences, edited: Str, count: Size) -> Reason? {
+  proved require count <= found.changes.size
+    and carry.are_stretches(@layout, Views { before: @layout.view, after: edited }, found.changes)
 
   claim if count == 0 {
     result is none
   } else if result is some(reason) {
-    @attempt(found[..count], @partly_edited(found, edited, count)) fails Setback(setback)
-      and setback.reason == reason
+    @attempt(
+      found.changes[..count],
+      found.landings,
+      @partly_edited(found, edited, count),
+    ) fails Setback(setback) and setback.reason == reason
   } else {
-    @attempt(found[..count], @partly_edited(found, edited, count)) succeeds
+    @attempt(found.changes[..count], found.landings, @partly_edited(found, edited, count)) succeeds
   }
 
   if count == 0 { return none }
-  _ = @attempt(found[..count], @partly_edited(found, edited, count)) catch setback {
+  _ = @attempt(
+    found.changes[..count],
+    found.landings,
+    @partly_edited(found, edited, count),
+  ) catch setback {
     return setback.reason
   }
 
@@ -243,15 +253,24 @@ fn Document.fault(self, found: [Change], edited: Str, count: Size) -> Reason? {
 }
 
 // The view with only the first `count` of the changes made.
-fn Document.partly_edited(self, found: [Change], edited: Str, count: Size) -> Text {
-  proved require 0 < count <= found.size
-    and carry.are_stretches(@layout, Views { before: @layout.view, after: edited }, found)
-  claim carry.are_stretches(@layout, Views { before: @layout.view, after: result }, found[..count])
-  claim count < found.size or result == edited
+fn Document.partly_edited(self, found: Differences, edited: Str, count: Size) -> Text {
+  proved require 0 < count <= found.changes.size
+    and carry.are_stretches(@layout, Views { before: @layout.view, after: edited }, found.changes)
+  claim carry.are_stretches(
+    @layout,
+    Views { before: @layout.view, after: result },
+    found.changes[..count],
+  )
+  claim count < found.changes.size or result == edited
 
-  last = found[count - 1]
+  last = found.changes[count - 1]
   text = edited[..last.after.end] + @view()[last.before.end..]
-  proof changes.differ_by_prefix(Views { before: @layout.view, after: edited }, found, count, text)
+  proof changes.differ_by_prefix(
+    Views { before: @layout.view, after: edited },
+    found.changes,
+    count,
+    text,
+  )
   text
 }
 
@@ -261,7 +280,8 @@ data Setback { reason: Reason, at: Size }
 
 // Makes the changes, and reads the result again. Text that's well escaped can still combine with
 // what's next to it, as when `a < b` loses a space, and only the format can tell.
-fn Document.attempt(self, changes: [Change], edited: Str) -> Update fails Setback {
+fn Document.attempt(self, changes: [Change], landed: [Landing], edited: Str) -> Update
+    fails Setback {
   proved require carry.are_stretches(
     @layout,
     Views { before: @layout.view, after: edited },
@@ -283,7 +303,7 @@ fn Document.attempt(self, changes: [Change], edited: Str) -> Update fails Setbac
 
     at = change.after.start
     if @layout.is_locked(change.before) { fail Setback { reason: :locked, at } }
-    more = carry.edits_for(@layout, edited, change, @format.escape)
+    more = carry.edits_for(@layout, edited, change, landed, @format.escape)
     made.append(more else fail Setback { reason: :cannot_escape, at })
   }
 
@@ -301,9 +321,9 @@ fn Document.attempt(self, changes: [Change], edited: Str) -> Update fails Setbac
 
 // Whether the refusal has the spans of one of the changes, which fails for the refusal's reason
 // when it's made after all those before it, although they work without it.
-spec fn Document.blames_rightly(self, refusal: Refusal, found: [Change], edited: Str) -> Bool {
-  carry.are_stretches(@layout, Views { before: @layout.view, after: edited }, found)
-    and any index, change in found {
+spec fn Document.blames_rightly(self, refusal: Refusal, found: Differences, edited: Str) -> Bool {
+  carry.are_stretches(@layout, Views { before: @layout.view, after: edited }, found.changes)
+    and any index, change in found.changes {
       refusal.view == change.before
         and refusal.edited == change.after
         and refusal.original.start == @layout.source_start(change.before)

@@ -4,6 +4,7 @@ must only panic explicitly
 
 import ./changes { Change, Views, next_start }
 import ./edits { Edit }
+import ./landings { Landing }
 import ./layout { Layout }
 import ./sides
 
@@ -110,6 +111,7 @@ pub fn edits_for(
   layout: Layout,
   edited: Str,
   change: Change,
+  landed: [Landing],
   escape: fn(Str, Str) -> Text?,
 ) -> List<Edit>? {
   proved require layout.is_edge(change.before.start),
@@ -125,8 +127,15 @@ pub fn edits_for(
   }
 
   site = layout.site(change.before)
+  var shares = sides.shares(Views { before: layout.view, after: edited }, change, site)
+  if landings.find(landed, change.before) is some(landing)
+      and landing.place(edited, change.after) is some(moved) {
+    nearest = site.slots.find_last_where(slot => slot.source.start <= landing.at) else 0
+    shares = sides.gathered(shares, moved, nearest)
+  }
+
   var edits = List<Edit>()
-  for index, share in sides.shares(Views { before: layout.view, after: edited }, change, site) {
+  for index, share in shares {
     invariant if edits.last() is some(last) {
       index > 0 and last.span.end <= site.slots[index - 1].source.end
     }

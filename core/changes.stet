@@ -243,7 +243,7 @@ pub fn Change.through(self, last: Change) -> Change {
 }
 
 // The parts of the change on each side of one that's inside it.
-fn Change.up_to(self, inner: Change) -> Change {
+pub fn Change.up_to(self, inner: Change) -> Change {
   proved require @before.start <= inner.before.start, @after.start <= inner.after.start
 
   Change { before: @before.up_to(inner.before), after: @after.up_to(inner.after) }

@@ -85,6 +85,12 @@ pub fn Layout.disturbed_by(self, span: Span) -> Span {
   Span { start, end: max(start, end) }
 }
 
+// The marks inside a span of the view, and the hidden ones at its ends.
+pub fn Layout.marks_within(self, span: Span) -> [Mark] {
+  later = @marks[@marks.partition_point(mark => mark.view.start < span.start)..]
+  later[..later.partition_point(mark => mark.view.end <= span.end)]
+}
+
 // Whether a change to this span of the view would change a locked piece's text.
 pub fn Layout.is_locked(self, span: Span) -> Bool {
   claim result == any mark in @marks {
@@ -209,6 +215,13 @@ pub fn Site.source(self) -> Span {
   proved require @slots.size > 0 and @slots[0].source.start <= @slots[@slots.size - 1].source.end
 
   @slots[0].source.through(@slots[@slots.size - 1].source)
+}
+
+// Where a span of the view is in the original, with the whole of any piece that it cuts into.
+pub fn Layout.source(self, span: Span) -> Span {
+  proved require span.fits(@view)
+
+  @site(@widened(span)).source()
 }
 
 // The indexes of the hidden pieces at an offset of the view that isn't inside a piece's text.

@@ -40,7 +40,7 @@ pub fn taken_by(views: Views, fixes: [Change]) -> List<Span> {
   List.filled_by(fixes.size, i => match extent(views, fixes[i]) {
     :nothing => Span { start: i, end: i + 1 }
     :phrase => phrases[i]
-    :lines => around(phrases[i], around(old_lines[i], new_lines[i]))
+    :lines => phrases[i].around(old_lines[i].around(new_lines[i]))
   })
 }
 
@@ -95,10 +95,6 @@ fn reaches(is_linked: [Bool], is_stop: [Bool]) -> List<Span> {
   }
 
   found
-}
-
-fn around(a: Span, b: Span) -> Span {
-  Span { start: min(a.start, b.start), end: max(a.end, b.end) }
 }
 
 // Whether two changes are on one line, with no unchanged word between them.

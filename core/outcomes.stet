@@ -81,7 +81,7 @@ fn Document.source(self, span: Span) -> Span? {
     source.start == @layout.source_start(whole) and source.end == @layout.source_end(whole)
   }
 
-  if span.fits(@view()) { @layout.site(@layout.widened(span)).source() } else { none }
+  if span.fits(@view()) { @layout.source(span) } else { none }
 }
 
 // Whether there's an entry for each fix that's left out, in order, and no other.

@@ -8,14 +8,15 @@ import ./carry
 import ./changes {
   Change, Point, Views, differ_by_inside, differ_by_sizes, differ_by_skip, moved, next_start,
 }
-import ./compare
+import ./differences { Differences }
 import ./edits { Edit }
+import ./landings { Landing }
 import ./layout { Layout }
 import ./spans { Span }
 import ./tokens
 
 // The fix is an edit to the view. Its changes have spans of the view, and of the fix's own text.
-pub data Plan { fix: Edit, changes: List<Change> }
+pub data Plan { fix: Edit, changes: List<Change>, landings: List<Landing> = [] }
 
 // Only the text in the fix's span is compared, so its changes can't slide out of there.
 pub fn Plan.new(layout: Layout, fix: Edit) -> Plan {
@@ -23,34 +24,40 @@ pub fn Plan.new(layout: Layout, fix: Edit) -> Plan {
 
   if not fix.span.fits(layout.view) { return Plan { fix, changes: [] } }
 
-  views = Views { before: layout.view, after: fix.text }
-  Plan { fix, changes: compare.changes_within(layout, views, whole_of(fix)) }
+  found = Differences(layout, Views { before: layout.view, after: fix.text }, whole_of(fix))
+  Plan { fix, changes: found.changes, landings: found.landings }
 }
 
-// Makes a fix of each change, or of all those that are within one word. Returns each fix's spans
-// of the two views too.
-pub fn by_word(views: Views, changes: [Change]) -> (List<Plan>, List<Change>) {
+// Makes a fix of each change, or of all those that are within one word or one swap. Returns each
+// fix's spans of the two views too.
+pub fn by_word(views: Views, all: Differences) -> (List<Plan>, List<Change>) {
   spec first = views.whole().start()
   spec last = views.whole().end()
-  proved require views.differ_by(changes, first, last)
+  proved require views.differ_by(all.changes, first, last)
   claim views.differ_by(result.1, first, last) and are_fixes_for(views, result.0, result.1)
   claim every plan in result.0 {
     plan.fix.span.fits(views.before) and plan.is_for(views.before)
   }
 
+  changes = all.changes
   var found = List<Plan>(), wholes = List<Change>(), start = 0
   for index, change in changes {
     invariant 0 <= start <= index and (start == index or index < changes.size)
     invariant views.differ_by(wholes, first, next_start(changes, start, last))
 
-    if changes.get(index + 1) is some(next) and share_a_word(views, change, next) { continue }
+    swap = all.swap_with(change)
+    if changes.get(index + 1) is some(next)
+        and (share_a_word(views, change, next) or (swap is some(both) and both.contains(next))) {
+      continue
+    }
 
     word = changes[start..index + 1]
     proof differ_by_sizes(views, word, changes[start].start(), change.end())
     whole = changes[start].through(change)
     fix = Edit { span: whole.before, text: whole.after.text_in(views.after) }
     own = moved(word, views, whole, Views { ..views, after: fix.text }, whole_of(fix))
-    found.push(Plan { fix, changes: own })
+    landed = if swap is some(both) { all.landings_in(both) } else { [] }
+    found.push(Plan { fix, changes: own, landings: landed })
     wholes.push(whole)
     start = index + 1
   }

@@ -44,6 +44,18 @@ pub fn shares(views: Views, change: Change, site: Site) -> List<Span> {
   spans
 }
 
+// Gives all of the `moved` text to one slot. The text on each side of it only changes its slot if
+// it has to.
+pub fn gathered(shares: [Span], moved: Span, slot: Size) -> List<Span> {
+  List.filled_by(shares.size, i => if i < slot {
+    Span { start: min(shares[i].start, moved.start), end: min(shares[i].end, moved.start) }
+  } else if i > slot {
+    Span { start: max(shares[i].start, moved.end), end: max(shares[i].end, moved.end) }
+  } else {
+    shares[i].around(moved)
+  })
+}
+
 // If the text has as many graphemes as were removed, as after a change of case, each one takes the
 // place of its counterpart.
 fn letter_for_letter(removed: [Str], edited: Str, added: Span) -> List<Span>? {

@@ -325,7 +325,7 @@ fn Document.make(self, chosen: [Plan]) -> (Update, Text) fails Setback {
   (view, found) = combined(@view(), chosen)
   stretches = carry.widened(@layout, Views { before: @view(), after: view }, found)
   proof stretches_are_fixed(self, chosen, found, stretches)
-  (@attempt(stretches, view), view)
+  (@attempt(stretches, chosen.flat_map(plan => plan.landings), view), view)
 }
 
 // Whether the selection has the result of making just the fixes that passed.

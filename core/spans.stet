@@ -6,6 +6,7 @@ pub data Span { start: Size, end: Size } where start <= end
 pub fn Span.size(self) -> Size { @end - @start }
 pub fn Span.is_empty(self) -> Bool { @start == @end }
 pub fn Span.contains(self, inner: Span) -> Bool { @start <= inner.start and inner.end <= @end }
+pub fn Span.overlaps(self, other: Span) -> Bool { @start < other.end and other.start < @end }
 
 // Whether the span is inside the text, and cuts no character in two.
 pub fn Span.fits(self, text: Str) -> Bool { text.is_boundary(@start) and text.is_boundary(@end) }
@@ -30,6 +31,11 @@ pub fn Span.through(self, last: Span) -> Span {
   require @start <= last.end
 
   Span { start: @start, end: last.end }
+}
+
+// The smallest span that contains both.
+pub fn Span.around(self, other: Span) -> Span {
+  Span { start: min(@start, other.start), end: max(@end, other.end) }
 }
 
 // The parts of the span on each side of one that's inside it.

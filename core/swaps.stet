@@ -20,7 +20,7 @@ pub fn find(views: Views, whole: Change, changes: [Change]) -> List<Change> {
   }
 
   (was, now) = (whole.before.text_in(views.before), whole.after.text_in(views.after))
-  if not (was.has(' ') and now.has(' ')) { return [] }
+  if changes.is_empty() or not (was.has(' ') and now.has(' ')) { return [] }
 
   (head, tail) = margins(views.before, whole.before)
   (before, after) = ("{head}{was}{tail}", "{head}{now}{tail}")
@@ -34,7 +34,8 @@ pub fn find(views: Views, whole: Change, changes: [Change]) -> List<Change> {
       if pair.lead == other.lead
           and pair.trail == other.trail
           and rest.contains(swap)
-          and trades_words(views, swap) {
+          and trades_words(views, swap)
+          and is_lined_up(pair, other, changes) {
         found.push(swap)
         rest = rest.past(swap)
       }
@@ -56,6 +57,52 @@ pub fn trades_words(views: Views, change: Change) -> Bool {
 }
 
 fn is_same_word(a: Str, b: Str) -> Bool { unicode.fold_full(a) == unicode.fold_full(b) }
+
+// The old and new spans of the word that was first, of the space, and of the word that was second.
+pub fn parts(views: Views, swap: Change) -> (Change, Change, Change) {
+  proved require trades_words(views, swap)
+
+  space = Change {
+    before: space_in(views.before, swap.before),
+    after: space_in(views.after, swap.after),
+  }
+
+  (left, right) = (swap.up_to(space), swap.past(space))
+  (Change { ..left, after: right.after }, space, Change { ..right, after: left.after })
+}
+
+fn space_in(text: Str, words: Span) -> Span {
+  proved require words.fits(text), words.text_in(text).has(' ')
+
+  start = words.start + words.text_in(text).find_or_end(' ')
+  Span { start, end: start + 1 }
+}
+
+// A change for each letter of a word whose case changed. One letter may become two, as `ß` does.
+pub fn recased(views: Views, word: Change) -> List<Change> {
+  proved require views.has(word)
+  claim views.differ_by(result, word.start(), word.end())
+
+  if not views.differ_in(word) { return [] }
+
+  removed = tokens.units(views.before, word.before, :grapheme)
+  added = tokens.units(views.after, word.after, :grapheme)
+  var found = List<Change>(), rest = word, i = 0, j = 0
+  while i < removed.size and j < added.size {
+    letter = rest.through(Change { before: removed[i], after: added[j] })
+    was = unicode.fold_full(letter.before.text_in(views.before)).size
+    now = unicode.fold_full(letter.after.text_in(views.after)).size
+    if was <= now { i += 1 }
+    if now <= was { j += 1 }
+    if was == now {
+      if views.differ_in(letter) { found.push(letter) }
+      rest = rest.past(letter)
+    }
+  }
+
+  if views.differ_in(rest) { found.push(rest) }
+  found
+}
 
 // The two graphemes on each side of a span. They show whether it starts or ends in a line, or in a
 // word, even at an apostrophe.
@@ -112,13 +159,32 @@ fn is_cut(start: Int, end: Int, cuts: [Span]) -> Bool {
 // Those of the edited view's pairs that overlap the text which took a pair's place.
 fn in_place_of(pair: Pair, added: [Pair], changes: [Change]) -> [Pair] {
   from added
+  proved require changes.size > 0
 
-  later = changes[changes.partition_point(change => change.before.end < pair.span.start)..]
-  touching = later[..later.partition_point(change => change.before.start <= pair.span.end)]
-  (some(first), some(last)) = (touching.first(), touching.last()) else return added[..0]
-  start = first.after.start - max(first.before.start - pair.span.start, 0)
-  end = last.after.end + max(pair.span.end - last.before.end, 0)
+  (start, end) = image(pair.span.start, pair.span.end, changes)
+  later = added[added.partition_point(other => other.span.end <= start)..]
+  later[..later.partition_point(other => other.span.start < end)]
+}
 
-  rest = added[added.partition_point(other => other.span.end <= start)..]
-  rest[..rest.partition_point(other => other.span.start < end)]
+// Whether the words beside the `other` pair are in the place of those beside this one. If they're
+// just more copies of them, a swap would need further changes to put them there.
+fn is_lined_up(pair: Pair, other: Pair, changes: [Change]) -> Bool {
+  proved require changes.size > 0
+
+  (start, end) = image(pair.span.start - pair.lead.size, pair.span.end + pair.trail.size, changes)
+  (start <= other.span.start - other.lead.size or not tokens.has_word(other.lead))
+    and (other.span.end + other.trail.size <= end or not tokens.has_word(other.trail))
+}
+
+// The offsets of the edited view between which the view's text from start to end now lies, with all
+// of any change that it touches.
+fn image(start: Int, end: Int, changes: [Change]) -> (i128, i128) {
+  proved require changes.size > 0
+
+  first = changes[changes[..changes.size - 1].partition_point(change => change.before.end < start)]
+  last = changes[changes[1..].partition_point(change => change.before.start <= end)]
+  (
+    first.after.start - max(i128(first.before.start) - start, 0),
+    last.after.end + max(i128(end) - last.before.end, 0),
+  )
 }

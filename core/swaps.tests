@@ -41,3 +41,8 @@ test "it's no swap unless the words differ and have just one space between them"
   expect swapped("x a{gap}b y", "x b{gap}a y").is_empty()
   expect swapped("x a b y", "x b{gap}a y").is_empty()
 }
+
+test "where words repeat, changes that are in place aren't taken for a swap of other copies" {
+  expect swapped("the the I the the", "the the i the the").is_empty()
+  expect swapped("x a b y y", "x x b a y").is_empty()
+}

@@ -9,7 +9,7 @@ fn fixed(page: Str, fixes: [Fix]) -> Outcome<Size> {
 }
 
 // The updated original, when every fix should be made.
-fn all_made(original: Str, fixes: [Fix], format: Format = simple_html.format) -> Text {
+pub fn all_made(original: Str, fixes: [Fix], format: Format = simple_html.format) -> Text {
   outcome = Document(original, format).apply_fixes(fixes)
   expect outcome.left_out.is_empty()
   outcome.text

@@ -1,0 +1,92 @@
+// Decides how a swap is made. No tag can move, so a word that has tags stays where it is, and the
+// other word lands on its far side.
+
+must only panic explicitly
+
+import ./changes { Change, Views }
+import ./layout { Layout }
+import ./spans { Span }
+import ./swaps
+import ./tags { Tags }
+
+// Some text that a swap moves. It replaces the `view` span, and goes in the slot there that's
+// nearest to the offset `at` of the original.
+pub data Landing { view: Span, at: Size, text: Text }
+
+// Returns the changes that make a swap, and a landing for each one that has a moved word.
+pub fn for_swap(layout: Layout, views: Views, swap: Change) -> (List<Change>, List<Landing>) {
+  proved require views.before == layout.view, swaps.trades_words(views, swap)
+  claim views.differ_by(result.0, swap.start(), swap.end())
+
+  (first, space, second) = swaps.parts(views, swap)
+
+  // The rest are around both words, or neither.
+  uneven = tags.paired(layout, swap.before)
+    .filter(pair => pair.text.overlaps(swap.before) and pair.text != swap.before)
+
+  (first_hold, second_hold) =
+    (Int(hold(layout, uneven, first.before)), Int(hold(layout, uneven, second.before)))
+  staying = if first_hold > second_hold {
+    first
+  } else if first_hold < second_hold {
+    second
+  } else {
+    space
+  }
+
+  (left, right) = (swap.up_to(staying), swap.past(staying))
+  outer = with_tags(layout.source(swap.before), uneven)
+  var found = List<Landing>()
+  for (side, at) in [(left, outer.start), (right, outer.end)] {
+    if not side.after.is_empty() {
+      found.push(Landing { view: side.before, at, text: side.after.text_in(views.after) })
+    }
+  }
+
+  ([left] + swaps.recased(views, staying) + [right], found)
+}
+
+// What keeps a word in its place, from the weakest to the strongest.
+type Hold = nothing | other_tags | locked_text | own_tags
+
+fn hold(layout: Layout, uneven: [Tags], word: Span) -> Hold {
+  if uneven.any(pair => pair.belong_to(word)) { return :own_tags }
+  if layout.is_locked(word) { return :locked_text }
+  if uneven.any(pair => pair.text.overlaps(word)) { :other_tags } else { :nothing }
+}
+
+// Widens a span of the original to take in some tags.
+fn with_tags(source: Span, pairs: [Tags]) -> Span {
+  claim result.contains(source)
+  claim every pair in pairs {
+    (pair.open is not some(open) or result.contains(open))
+      and (pair.close is not some(close) or result.contains(close))
+  }
+
+  var outer = source
+  for pair in pairs {
+    if pair.open is some(open) { outer = outer.around(open) }
+    if pair.close is some(close) { outer = outer.around(close) }
+  }
+
+  outer
+}
+
+// The landing that replaces a span of the view, among some that are in order.
+pub fn find(landings: [Landing], view: Span) -> read Landing? {
+  from landings
+
+  later = landings[landings.partition_point(landing => landing.view.start < view.start)..]
+  later.first_items(1).first_where(landing => landing.view == view)
+}
+
+// Where its text is in the edited view. That's all of `added`, unless something else is inserted at
+// the same point.
+pub fn Landing.place(self, edited: Str, added: Span) -> Span? {
+  proved require added.fits(edited)
+  claim if result is some(place) { place.fits(edited) and added.contains(place) }
+
+  text = added.text_in(edited)
+  if text.strip_prefix(@text) is some(rest) { return added.inset(0, rest.size) }
+  added.inset((try text.strip_suffix(@text)).size, 0)
+}

@@ -1,0 +1,132 @@
+// Two words that trade places.
+import cleancopy { Document, Fix, Format, Piece }
+import ../demo/simple_html
+import ./fixes { all_made }
+import ./formats { fix, in_html, span, stars }
+import ./partly { partly, reasons }
+
+// The updated original, which all three calls should agree on.
+pub fn swapped(original: Str, edited: Str, format: Format = simple_html.format) -> Text {
+  document = Document(original, format)
+  (text, outcome) = (document.apply(edited).text, document.apply_partly(edited))
+  expect outcome.text == text and outcome.left_out.is_empty()
+  expect all_made(original, [fix(0, document.view().size, edited)], format) == text
+  text
+}
+
+// The demo's format, with a placeholder and an escape for two words.
+const with_names = Format { ..simple_html.format, split: split_names }
+
+fn split_names(page: Str) -> List<Piece> {
+  var pieces = simple_html.split(page)
+  for edit piece in pieces {
+    if piece is :hidden("<hr>", _) { piece = :locked("<hr>", "Ann") }
+    if piece is :decoded("&ny;", _) { piece = :decoded("&ny;", "New York") }
+  }
+
+  pieces
+}
+
+test "a word keeps its own tags, whether it was first or second" {
+  expect swapped(
+    `<p>Read the <a href="r.pdf">report</a> annual today.</p>`,
+    "Read the annual report today.\n",
+  ) == `<p>Read the annual <a href="r.pdf">report</a> today.</p>`
+  expect swapped(
+    "<p>We sell <em>only</em> fish.</p><p>It is <b><i>now</i></b> here</p>",
+    "We only sell fish.\nIt is here now\n",
+  ) == "<p>We <em>only</em> sell fish.</p><p>It is here <b><i>now</i></b></p>"
+  expect swapped("a *red* big ball", "a big red ball", stars) == "a big *red* ball"
+}
+
+test "it keeps them when its case changes" {
+  expect swapped("<p><em>Only</em> we sell fish.</p>", "We only sell fish.\n")
+    == "<p>We <em>only</em> sell fish.</p>"
+  expect swapped("der <b>Fuß</b>", "FUSS DER") == "<b>FUSS</b> DER"
+}
+
+test "it keeps its escapes, apart from those of letters whose case changes" {
+  expect swapped("<p>Teh very <i>caf&eacute;</i> old is shut.</p>", "The very old café is shut.\n")
+    == "<p>The very old <i>caf&eacute;</i> is shut.</p>"
+  expect swapped("bel <i>&eacute;t&eacute;</i>", "Été bel") == "<i>Ét&eacute;</i> bel"
+  expect swapped("<i>Strauß&rsquo;s</i> by", "BY STRAUSS’S") == "BY <i>STRAUSS&rsquo;S</i>"
+}
+
+test "tags that are around both words stay around both" {
+  expect swapped("<p>A <b>red big</b> ball.</p>", "A big red ball.\n")
+    == "<p>A <b>big red</b> ball.</p>"
+  expect swapped("<b><i>red</i> big</b>", "big red") == "<b>big <i>red</i></b>"
+  expect swapped("<b>red <i>big</i></b>", "big red") == "<b><i>big</i> red</b>"
+  expect swapped("a <b><i>red</i> big ball</b>", "a big red ball") == "a <b>big <i>red</i> ball</b>"
+  expect swapped("<b>a red <i>big</i></b> ball", "a big red ball") == "<b>a <i>big</i> red</b> ball"
+}
+
+test "hidden pieces beside the words stay beside them, and those in a word's tags stay in them" {
+  expect swapped("<i></i><img><a><img>red</a> big", "big red") == "<i></i><img>big <a><img>red</a>"
+  expect swapped("red <a>big<img></a><img><i>.</i>", "big red.")
+    == "<a>big<img></a> red<img><i>.</i>"
+}
+
+test "a word stays in tags that are around a part of it, or a phrase that it's in" {
+  expect swapped("<a>Ann</a>'s old", "old Ann's") == "old <a>Ann</a>'s"
+  expect swapped("annual <a>report.</a>", "report annual.") == "<a>report annual.</a>"
+}
+
+test "unless the other word has tags too" {
+  expect swapped("<b>a red</b> <i>big one</i>", "a big red one") == "<b>a big</b> <i>red one</i>"
+  expect swapped("<a>Ann</a>'s <b>old</b>", "old Ann's") == "<a></a><b>old</b> Ann's"
+}
+
+test "a word can trade places with a placeholder, or with a part of an escape" {
+  expect swapped("<hr> dear", "dear Ann", with_names) == "dear <hr>"
+  expect swapped("dear <b><hr></b>", "Ann dear", with_names) == "<b><hr></b> dear"
+  expect swapped("<b>old</b> &ny;", "New old York", with_names) == "New <b>old</b> York"
+}
+
+test "a swap is made when another change is left out" {
+  outcome = partly("<p>We <em>only</em> sell fish. Come in.</p>", "We sell only fish.  Come in.\n")
+  expect outcome.text == "<p>We sell <em>only</em> fish. Come in.</p>"
+  expect outcome.left_out.map(one => one.place) == [span(19, 20)]
+}
+
+test "a swap is made when the lines beside it come and go" {
+  expect swapped("<b><i>red</i> big</b>", "new\nbig red") == "new<br><b>big <i>red</i></b>"
+  expect swapped("it goes<br><i>red</i> big one", "big red one") == "big <i>red</i> one"
+
+  outcome = partly("<p>It goes</p><p><i>red</i> big one</p>", "big red one\n")
+  expect outcome.text == "<p>It goes</p><p>big <i>red</i> one</p>" and reasons(outcome) == [:locked]
+}
+
+test "a swap that fails is left out whole" {
+  failed = partly("teh x <b>bel</b> Été y", "the x été bel y")
+  expect failed.text == "the x <b>bel</b> Été y" and reasons(failed) == [:cannot_escape]
+  expect failed.left_out[0].view == span(6, 15)
+}
+
+const shop = "<p>We <em>only</em> sell fish.</p>"
+
+test "a swap inside one fix is made, and two fixes that each replace a word are made in place" {
+  expect all_made(shop, [fix(3, 12, "sell only")]) == "<p>We sell <em>only</em> fish.</p>"
+  expect all_made(shop, [fix(3, 7, "sell"), fix(8, 12, "only")])
+    == "<p>We <em>sell</em> only fish.</p>"
+}
+
+test "a fix is a swap whatever the fixes beside it do" {
+  expect all_made(shop, [fix(0, 2, "I"), fix(3, 12, "sell only")])
+    == "<p>I sell <em>only</em> fish.</p>"
+
+  fixes = [fix(0, 0, "a "), fix(0, 7, "big red"), fix(7, 7, " ball")]
+  expect all_made("<b><i>red</i> big</b>", fixes) == "a <b>big <i>red</i></b> ball"
+  expect all_made("<b>red <i>big</i></b>", fixes) == "a <b><i>big</i> red</b> ball"
+}
+
+test "a fix that trades parts of words is no swap" {
+  start = each("un", "l'")
+  expect all_made("{start}<b>do</b> it", [fix(2, 7, "it do")]) == "{start}<b></b>it do"
+  expect all_made("<b>do</b> it's", [fix(0, 5, "it do")]) == "<b></b>it do's"
+}
+
+test "the tags stay behind if a word moves further, or the word beside the two changes" {
+  expect in_html("<b>one</b> two six", "two six one") == "<b></b>two six one"
+  expect in_html("teh <b>red</b> big one", "the big red one") == "the<b></b> big red one"
+}
