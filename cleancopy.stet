@@ -132,7 +132,7 @@ pub fn Document.apply_fixes(self, fixes: [Fix]) -> Outcome<Size> {
   claim if @trouble(made(all, rest)) is none {
     lists(result.left_out, all, in_order(fixes), rest)
   } else {
-    lists(result.left_out, all, in_order(fixes), @sift(all, @locks(all)).verdicts)
+    lists(result.left_out, all, in_order(fixes), @sift(all, @bars(all)).verdicts)
   }
 
   order = in_order(fixes)
@@ -140,7 +140,7 @@ pub fn Document.apply_fixes(self, fixes: [Fix]) -> Outcome<Size> {
 
   // None is barred at first, since two fixes inside a locked piece can cancel out.
   hoped = @presumed(plans, List.filled(plans.size, none), [])
-  selection = @select(plans, hoped) catch _ { @sift(plans, @locks(plans)) }
+  selection = @select(plans, hoped) catch _ { @sift(plans, @bars(plans)) }
   spec verdicts = selection.verdicts
   outcome = @outcome(plans, order, selection)
   proof listed_places(outcome.left_out, plans, order, verdicts)
@@ -303,6 +303,10 @@ fn Document.attempt(self, changes: [Change], landed: [Landing], edited: Str) -> 
 
     at = change.after.start
     if @layout.is_locked(change.before) { fail Setback { reason: :locked, at } }
+    if landings.find(landed, change.before) is some(landing) and landing.is_impossible() {
+      fail Setback { reason: :changes_markup, at }
+    }
+
     more = carry.edits_for(@layout, edited, change, landed, @format.escape)
     made.append(more else fail Setback { reason: :cannot_escape, at })
   }

@@ -129,8 +129,9 @@ pub fn edits_for(
   site = layout.site(change.before)
   var shares = sides.shares(Views { before: layout.view, after: edited }, change, site)
   if landings.find(landed, change.before) is some(landing)
+      and landing.at is some(at)
       and landing.place(edited, change.after) is some(moved) {
-    nearest = site.slots.find_last_where(slot => slot.source.start <= landing.at) else 0
+    nearest = site.slots.find_last_where(slot => slot.source.start <= at) else 0
     shares = sides.gathered(shares, moved, nearest)
   }
 

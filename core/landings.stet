@@ -10,8 +10,8 @@ import ./swaps
 import ./tags { Tags }
 
 // Some text that a swap moves. It replaces the `view` span, and goes in the slot there that's
-// nearest to the offset `at` of the original.
-pub data Landing { view: Span, at: Size, text: Text }
+// nearest to the offset `at` of the original. That's none if the tags would have to move too.
+pub data Landing { view: Span, at: Size?, text: Text }
 
 // Returns the changes that make a swap, and a landing for each one that has a moved word.
 pub fn for_swap(layout: Layout, views: Views, swap: Change) -> (List<Change>, List<Landing>) {
@@ -23,6 +23,13 @@ pub fn for_swap(layout: Layout, views: Views, swap: Change) -> (List<Change>, Li
   // The rest are around both words, or neither.
   uneven = tags.paired(layout, swap.before)
     .filter(pair => pair.text.overlaps(swap.before) and pair.text != swap.before)
+
+  if tags.would_cross(layout.original, uneven, first.before, second.before) {
+    return (
+      [swap],
+      [Landing { view: swap.before, at: none, text: swap.after.text_in(views.after) }],
+    )
+  }
 
   (first_hold, second_hold) =
     (Int(hold(layout, uneven, first.before)), Int(hold(layout, uneven, second.before)))
@@ -79,6 +86,8 @@ pub fn find(landings: [Landing], view: Span) -> read Landing? {
   later = landings[landings.partition_point(landing => landing.view.start < view.start)..]
   later.first_items(1).first_where(landing => landing.view == view)
 }
+
+pub fn Landing.is_impossible(self) -> Bool { @at is none }
 
 // Where its text is in the edited view. That's all of `added`, unless something else is inserted at
 // the same point.

@@ -57,7 +57,7 @@ fn Document.sift_together(self, plans: [Plan], taken: [Span]) -> Selection {
   // Any other fix is only left out for a fault of its own, or in a group that a left-out one takes.
   claim every i, plan in plans {
     plan.has_line_break(@layout.view)
-      or @is_fair(plans, @locks(plans)[i], result.verdicts[..i], result.verdicts[i])
+      or @is_fair(plans, @bars(plans)[i], result.verdicts[..i], result.verdicts[i])
       or is_in_lost_group(taken, result.verdicts, i)
   }
 
@@ -65,28 +65,29 @@ fn Document.sift_together(self, plans: [Plan], taken: [Span]) -> Selection {
   claim every i, plan in plans {
     plan.has_line_break(@layout.view)
       or result.verdicts[i] == :taken_along
-      or @was_fair(plans, @locks(plans)[i], i, result.verdicts[i])
+      or @was_fair(plans, @bars(plans)[i], i, result.verdicts[i])
   }
 
-  var barred = @locks(plans)
-  spec locks = barred
+  var barred = @bars(plans)
+  spec bars = barred
   lines = plans.map(plan => plan.has_line_break(@view()))
   prove every i, plan in plans { lines[i] == plan.has_line_break(@layout.view) }
   if is_half_made(lines, barred) { barred = barring_lines(lines, barred, barred) }
 
   // Each round bars more fixes. The others may fare differently then, so they're judged again.
   loop {
-    // Apart from the line breaks, a fix is only barred if it's locked or in a group that's lost.
+    // Apart from the line breaks, a fix is only barred if it must fail or is in a group that's
+    // lost.
     invariant barred.size == plans.size
     invariant every i, is_line in lines {
-      is_line or barred[i] == locks[i] or is_in_lost_group(taken, barred, i)
+      is_line or barred[i] == bars[i] or is_in_lost_group(taken, barred, i)
     }
 
     invariant every i, is_line in lines {
       is_line
-        or barred[i] == locks[i]
+        or barred[i] == bars[i]
         or barred[i] == :taken_along
-        or (barred[i] is not none and @was_fair(plans, locks[i], i, barred[i]))
+        or (barred[i] is not none and @was_fair(plans, bars[i], i, barred[i]))
     }
 
     decreases barred.count(bar => bar is none)
@@ -170,11 +171,18 @@ fn barring_taken(taken: [Span], verdicts: [Verdict], barred: [Verdict]) -> List<
   if is_needed { more } else { none }
 }
 
-// Bars the fixes that change locked text. Finding each of them by a search would be far slower.
-fn Document.locks(self, plans: [Plan]) -> List<Verdict> {
+// Bars the fixes that change locked text, or have a swap that would reorder tags. Finding each of
+// them by a search would be far slower.
+fn Document.bars(self, plans: [Plan]) -> List<Verdict> {
   proved require are_for(@layout.view, plans)
 
-  plans.map(plan => if plan.is_locked(@layout) { :locked } else { none })
+  plans.map(plan => if plan.is_locked(@layout) {
+    :locked
+  } else if plan.landings.any(landing => landing.is_impossible()) {
+    :changes_markup
+  } else {
+    none
+  })
 }
 
 // Adds verdicts for the rest of the fixes, supposing that each will work if it's tried.

@@ -28,3 +28,22 @@ pub fn paired(layout: Layout, within: Span) -> List<Tags> {
 pub fn Tags.belong_to(self, word: Span) -> Bool {
   @text == word and @open is not none and @close is not none
 }
+
+// Whether two words can only trade places in their own tags by putting those in another order.
+pub fn would_cross(original: Str, pairs: [Tags], first: Span, second: Span) -> Bool {
+  (a, b) = (own_sources(original, pairs, first), own_sources(original, pairs, second))
+  a.size > 0 and b.size > 0 and a != b
+}
+
+fn own_sources(original: Str, pairs: [Tags], word: Span) -> List<Str> {
+  from original
+
+  var found = List<Str>()
+  for pair in pairs {
+    if pair.belong_to(word) and (pair.open, pair.close) is (some(open), some(close)) {
+      found.extend([open.text_in(original), close.text_in(original)])
+    }
+  }
+
+  found
+}

@@ -1,8 +1,8 @@
 // Two words that trade places.
-import cleancopy { Document, Fix, Format, Piece }
+import cleancopy { Document, Fix, Format, Piece, Refusal }
 import ../demo/simple_html
 import ./fixes { all_made }
-import ./formats { fix, in_html, span, stars }
+import ./formats { fix, in_html, refusal_in_html, span, stars }
 import ./partly { partly, reasons }
 
 // The updated original, which all three calls should agree on.
@@ -101,6 +101,35 @@ test "a swap that fails is left out whole" {
   failed = partly("teh x <b>bel</b> Été y", "the x été bel y")
   expect failed.text == "the x <b>bel</b> Été y" and reasons(failed) == [:cannot_escape]
   expect failed.left_out[0].view == span(6, 15)
+}
+
+test "words that have the same tags of their own trade places inside them" {
+  expect swapped("<b><i>red</i></b> <b><i>large</i></b>", "large red")
+    == "<b><i>large</i></b> <b><i>red</i></b>"
+}
+
+test "a swap that would put tags in another order is refused, or left out" {
+  words =
+    each("<b>red</b> <i>big</i>", "<a id=1>red</a> <a id=2>big</a>", "<b>red</b> <b><i>big</i></b>")
+  (page, edited) = ("teh very {words} one", "the very big red one")
+  refusal = refusal_in_html(page, edited)
+  expect refusal.reason == :changes_markup
+    and refusal.view == span(9, 16)
+    and refusal.edited == span(9, 16)
+
+  outcome = partly(page, edited)
+  expect outcome.text == "the very {words} one" and reasons(outcome) == [:changes_markup]
+
+  fixed = Document(page, simple_html.format).apply_fixes([fix(0, 3, "the"), fix(9, 16, "big red")])
+  expect fixed.text == outcome.text
+  expect fixed.left_out.map(one => (one.place, one.reason)) == [(1, :changes_markup)]
+}
+
+test "a word can't take its own tags past a placeholder" {
+  expect Document("<b>dear</b> <hr>", with_names).apply("Ann dear") fails Refusal {
+    reason: :locked,
+    ..,
+  }
 }
 
 const shop = "<p>We <em>only</em> sell fish.</p>"
