@@ -7,6 +7,7 @@ import ./edits { Edit }
 import ./landings { Landing }
 import ./layout { Layout }
 import ./sides
+import ./spellings
 
 // Widens the changes to whole decoded pieces, since half of an escape can't be rewritten, and joins
 // those that then overlap. Changes inside one piece can cancel out, and then it's left alone.
@@ -128,7 +129,8 @@ pub fn edits_for(
 
   site = layout.site(change.before)
   var shares = sides.shares(Views { before: layout.view, after: edited }, change, site)
-  if landings.find(landed, change.before) is some(landing)
+  arriving = landings.find(landed, change.before)
+  if arriving is some(landing)
       and landing.at is some(at)
       and landing.place(edited, change.after) is some(moved) {
     nearest = site.slots.find_last_where(slot => slot.source.start <= at) else 0
@@ -143,8 +145,14 @@ pub fn edits_for(
 
     slot = site.slots[index]
     if not share.is_empty() {
-      text = try escape(share.text_in(edited), layout.original[..slot.source.start])
-      edits.push(Edit { span: slot.source, text })
+      (text, before) = (share.text_in(edited), layout.original[..slot.source.start])
+      source = if arriving is some(landing) {
+        spellings.written(landing.runs_for(text), before, escape)
+      } else {
+        escape(text, before)
+      }
+
+      edits.push(Edit { span: slot.source, text: try source })
     } else if not slot.source.is_empty() {
       edits.push(Edit { span: slot.source, text: "" })
     }

@@ -6,12 +6,13 @@ must only panic explicitly
 import ./changes { Change, Views }
 import ./layout { Layout }
 import ./spans { Span }
+import ./spellings { Run }
 import ./swaps
 import ./tags { Tags }
 
 // Some text that a swap moves. It replaces the `view` span, and goes in the slot there that's
 // nearest to the offset `at` of the original. That's none if the tags would have to move too.
-pub data Landing { view: Span, at: Size?, text: Text }
+pub data Landing { view: Span, at: Size?, text: Text, spelling: List<Run> = [] }
 
 // Returns the changes that make a swap, and a landing for each one that has a moved word.
 pub fn for_swap(layout: Layout, views: Views, swap: Change) -> (List<Change>, List<Landing>) {
@@ -32,25 +33,36 @@ pub fn for_swap(layout: Layout, views: Views, swap: Change) -> (List<Change>, Li
   }
 
   (first_hold, second_hold) =
-    (Int(hold(layout, uneven, first.before)), Int(hold(layout, uneven, second.before)))
-  staying = if first_hold > second_hold {
+    (hold(layout, uneven, first.before), hold(layout, uneven, second.before))
+  staying = if Int(first_hold) > Int(second_hold) {
     first
-  } else if first_hold < second_hold {
+  } else if Int(first_hold) < Int(second_hold) {
     second
   } else {
     space
   }
 
   (left, right) = (swap.up_to(staying), swap.past(staying))
+
+  // If neither can stay in its tags, each is an ordinary replacement.
+  if first_hold is :other_tags and second_hold is :other_tags { return ([left, right], []) }
+
   outer = with_tags(layout.source(swap.before), uneven)
   var found = List<Landing>()
   for (side, at) in [(left, outer.start), (right, outer.end)] {
-    if not side.after.is_empty() {
-      found.push(Landing { view: side.before, at, text: side.after.text_in(views.after) })
+    if side.after.is_empty() { continue }
+
+    var landing = Landing { view: side.before, at, text: side.after.text_in(views.after) }
+    for part in [second, space, first] {
+      if side.after.contains(part.after) {
+        landing.spelling.append(spelling(layout, views, uneven, part))
+      }
     }
+
+    found.push(landing)
   }
 
-  ([left] + swaps.recased(views, staying) + [right], found)
+  ([left] + spellings.recased(views, staying) + [right], found)
 }
 
 // What keeps a word in its place, from the weakest to the strongest.
@@ -60,6 +72,20 @@ fn hold(layout: Layout, uneven: [Tags], word: Span) -> Hold {
   if uneven.any(pair => pair.belong_to(word)) { return :own_tags }
   if layout.is_locked(word) { return :locked_text }
   if uneven.any(pair => pair.text.overlaps(word)) { :other_tags } else { :nothing }
+}
+
+// Text that goes into or out of some tags is escaped afresh, since it may be spelled another way
+// there.
+fn spelling(layout: Layout, views: Views, uneven: [Tags], part: Change) -> List<Run> {
+  proved require views.before == layout.view, views.has(part)
+
+  changes_tags =
+    uneven.any(pair => pair.text.overlaps(part.before) or pair.open is none or pair.close is none)
+  if changes_tags and hold(layout, uneven, part.before) is not :own_tags {
+    return [:typed(part.after.text_in(views.after))]
+  }
+
+  spellings.runs(layout, views, part)
 }
 
 // Widens a span of the original to take in some tags.
@@ -98,4 +124,11 @@ pub fn Landing.place(self, edited: Str, added: Span) -> Span? {
   text = added.text_in(edited)
   if text.strip_prefix(@text) is some(rest) { return added.inset(0, rest.size) }
   added.inset((try text.strip_suffix(@text)).size, 0)
+}
+
+// How to spell some text that has the landing's at one end.
+pub fn Landing.runs_for(self, text: Str) -> List<Run> {
+  if text.strip_prefix(@text) is some(rest) { return @spelling + [Run.typed(rest)] }
+  if text.strip_suffix(@text) is some(rest) { return [Run.typed(rest)] + @spelling }
+  [:typed(text)]
 }

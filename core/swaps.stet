@@ -78,32 +78,6 @@ fn space_in(text: Str, words: Span) -> Span {
   Span { start, end: start + 1 }
 }
 
-// A change for each letter of a word whose case changed. One letter may become two, as `ß` does.
-pub fn recased(views: Views, word: Change) -> List<Change> {
-  proved require views.has(word)
-  claim views.differ_by(result, word.start(), word.end())
-
-  if not views.differ_in(word) { return [] }
-
-  removed = tokens.units(views.before, word.before, :grapheme)
-  added = tokens.units(views.after, word.after, :grapheme)
-  var found = List<Change>(), rest = word, i = 0, j = 0
-  while i < removed.size and j < added.size {
-    letter = rest.through(Change { before: removed[i], after: added[j] })
-    was = unicode.fold_full(letter.before.text_in(views.before)).size
-    now = unicode.fold_full(letter.after.text_in(views.after)).size
-    if was <= now { i += 1 }
-    if now <= was { j += 1 }
-    if was == now {
-      if views.differ_in(letter) { found.push(letter) }
-      rest = rest.past(letter)
-    }
-  }
-
-  if views.differ_in(rest) { found.push(rest) }
-  found
-}
-
 // The two graphemes on each side of a span. They show whether it starts or ends in a line, or in a
 // word, even at an apostrophe.
 fn margins(text: Str, span: Span) -> (Str, Str) {

@@ -108,6 +108,23 @@ test "words that have the same tags of their own trade places inside them" {
     == "<b><i>large</i></b> <b><i>red</i></b>"
 }
 
+test "words that have the same tags each keep their escapes" {
+  page = "<b>&eacute;t&eacute;</b> <b>&fjlig;ord</b>"
+  expect swapped(page, "fjord été") == "<b>&fjlig;ord</b> <b>&eacute;t&eacute;</b>"
+  expect swapped(page, "fjorD Été") == "<b>&fjlig;orD</b> <b>Ét&eacute;</b>"
+  expect swapped(page, "Fjord été") == "<b>Fjord</b> <b>&eacute;t&eacute;</b>"
+}
+
+test "a word with no tags keeps its spelling too, and so does the space" {
+  expect swapped("<b>old</b>\n  caf&eacute;", "café old") == "caf&eacute;\n  <b>old</b>"
+  expect swapped("old\n  caf&eacute;", "Café old") == "Caf&eacute;\n  old"
+  expect partly("café <b>old</b>", "old café").text == "<b>old</b> café"
+}
+
+test "a word that lands in other tags is escaped afresh" {
+  expect swapped("<b>an old</b> caf&eacute;", "an café old") == "<b>an café old</b>"
+}
+
 test "a swap that would put tags in another order is refused, or left out" {
   words =
     each("<b>red</b> <i>big</i>", "<a id=1>red</a> <a id=2>big</a>", "<b>red</b> <b><i>big</i></b>")
