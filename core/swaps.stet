@@ -29,16 +29,12 @@ pub fn find(views: Views, whole: Change, changes: [Change]) -> List<Change> {
 
   var found = List<Change>(), rest = whole
   for pair in removed {
-    for other in in_place_of(pair, added, changes) {
-      swap = Change { before: pair.span, after: other.span }
-      if pair.lead == other.lead
-          and pair.trail == other.trail
-          and rest.contains(swap)
-          and trades_words(views, swap)
-          and is_lined_up(pair, other, changes) {
-        found.push(swap)
-        rest = rest.past(swap)
-      }
+    swap = next_swap(views, rest, pair, added)
+      else swap_in_place(views, pair, added, changes)
+      else continue
+    if rest.contains(swap) {
+      found.push(swap)
+      rest = rest.past(swap)
     }
   }
 
@@ -95,11 +91,10 @@ data Pair { span: Span, lead: Str, trail: Str }
 
 // The pairs that the changed spans cut into. Like those, their spans are of a longer text, in which
 // this one starts at `offset`.
-fn pairs(text: Str, offset: Int, changed: [Span]) -> List<Pair> {
+fn pairs(text: Str, offset: Int, cuts: [Span]) -> List<Pair> {
   from text
   proved require offset.abs() <= Size.max_items()
 
-  cuts = changed.filter(span => not span.is_empty())
   var found = List<Pair>()
   for line in lines.line_spans(text, Span { start: 0, end: text.size }) {
     if not is_cut(offset + line.start, offset + line.end, cuts) { continue }
@@ -130,14 +125,44 @@ fn is_cut(start: Int, end: Int, cuts: [Span]) -> Bool {
   cut.start < end and (start <= cut.start or cut.end <= end)
 }
 
-// Those of the edited view's pairs that overlap the text which took a pair's place.
-fn in_place_of(pair: Pair, added: [Pair], changes: [Change]) -> [Pair] {
-  from added
+// The swap that turns one pair into another, if there is one.
+fn swap_of(views: Views, pair: Pair, other: Pair) -> Change? {
+  claim if result is some(swap) { trades_words(views, swap) }
+
+  swap = Change { before: pair.span, after: other.span }
+  if pair.lead == other.lead and pair.trail == other.trail and trades_words(views, swap) {
+    swap
+  } else {
+    none
+  }
+}
+
+// The pair's swap, if that's the first thing to differ in `rest`. A comparison can lose its place
+// among swaps that are close together, if they share words or endings such as `'s`.
+fn next_swap(views: Views, rest: Change, pair: Pair, added: [Pair]) -> Change? {
+  proved require views.has(rest)
+  claim if result is some(swap) { trades_words(views, swap) }
+
+  start = rest.after.start + pair.span.start - rest.before.start
+  other = try added.get(added.partition_point(one => one.span.start < start))
+  swap = try swap_of(views, pair, other)
+  if rest.contains(swap) and not views.differ_in(rest.up_to(swap)) { swap } else { none }
+}
+
+// The pair's swap, if there's one in the text that the changes put in its place.
+fn swap_in_place(views: Views, pair: Pair, added: [Pair], changes: [Change]) -> Change? {
   proved require changes.size > 0
+  claim if result is some(swap) { trades_words(views, swap) }
 
   (start, end) = image(pair.span.start, pair.span.end, changes)
-  later = added[added.partition_point(other => other.span.end <= start)..]
-  later[..later.partition_point(other => other.span.start < end)]
+  for other in added[added.partition_point(one => one.span.end <= start)..] {
+    if other.span.start >= end { break }
+    if swap_of(views, pair, other) is some(swap) and is_lined_up(pair, other, changes) {
+      return swap
+    }
+  }
+
+  none
 }
 
 // Whether the words beside the `other` pair are in the place of those beside this one. If they're
@@ -146,8 +171,11 @@ fn is_lined_up(pair: Pair, other: Pair, changes: [Change]) -> Bool {
   proved require changes.size > 0
 
   (start, end) = image(pair.span.start - pair.lead.size, pair.span.end + pair.trail.size, changes)
-  (start <= other.span.start - other.lead.size or not tokens.has_word(other.lead))
-    and (other.span.end + other.trail.size <= end or not tokens.has_word(other.trail))
+  (lead_start, trail_end) = (other.span.start - other.lead.size, other.span.end + other.trail.size)
+  if start == lead_start or end == trail_end { return true }
+
+  (start < lead_start or not tokens.has_word(other.lead))
+    and (trail_end < end or not tokens.has_word(other.trail))
 }
 
 // The offsets of the edited view between which the view's text from start to end now lies, with all
