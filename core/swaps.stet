@@ -5,9 +5,9 @@ must only panic explicitly
 
 import unicode
 import ./changes { Change, Views }
-import ./lines
 import ./spans { Span }
 import ./tokens
+import ./word_pairs { Pair, Side }
 
 // Returns a change for each swap within `whole`, which replaces both of its words. The changes that
 // a comparison found only say where to look, since they can cut a swap up in many ways.
@@ -23,18 +23,26 @@ pub fn find(views: Views, whole: Change, changes: [Change]) -> List<Change> {
   if changes.is_empty() or not (was.has(' ') and now.has(' ')) { return [] }
 
   (head, tail) = margins(views.before, whole.before)
-  (before, after) = ("{head}{was}{tail}", "{head}{now}{tail}")
-  removed = pairs(before, whole.before.start - head.size, changes.map(change => change.before))
-  added = pairs(after, whole.after.start - head.size, changes.map(change => change.after))
+  before =
+    Side("{head}{was}{tail}", whole.before.start - head.size, changes.map(change => change.before))
+  after =
+    Side("{head}{now}{tail}", whole.after.start - head.size, changes.map(change => change.after))
 
-  var found = List<Change>(), rest = whole
-  for pair in removed {
-    swap = next_swap(views, rest, pair, added)
-      else swap_in_place(views, pair, added, changes)
-      else continue
-    if rest.contains(swap) {
+  // A comparison can lose its place among swaps that share words, or endings such as `'s`. So where
+  // more swaps are likely, the next byte that differs is looked at too, whatever the changes say.
+  var found = List<Change>(), rest = whole, next: Size? = none
+  if was.size == now.size { next = first_difference(views, whole) }
+  for index in 1..before.words.size {
+    pair = before.pair(index) else continue
+    if next is some(at) and pair.space_at < at { continue }
+
+    is_next = next is some(at) and pair.span.start <= at
+    direct = if is_next { swap_at(views, pair, after, rest) } else { none }
+    if (direct else swap_in_place(views, pair, after, changes)) is some(swap)
+        and rest.contains(swap) {
       found.push(swap)
       rest = rest.past(swap)
+      next = first_difference(views, rest)
     }
   }
 
@@ -85,44 +93,11 @@ fn margins(text: Str, span: Span) -> (Str, Str) {
   (text[start..span.start], unicode.first_graphemes(text[span.end..], 2))
 }
 
-// Two words with one space between them. `lead` and `trail` are the text on each side, through the
-// next word or else to the line's edge.
-data Pair { span: Span, lead: Str, trail: Str }
+fn first_difference(views: Views, within: Change) -> Size {
+  proved require views.has(within)
 
-// The pairs that the changed spans cut into. Like those, their spans are of a longer text, in which
-// this one starts at `offset`.
-fn pairs(text: Str, offset: Int, cuts: [Span]) -> List<Pair> {
-  from text
-  proved require offset.abs() <= Size.max_items()
-
-  var found = List<Pair>()
-  for line in lines.line_spans(text, Span { start: 0, end: text.size }) {
-    if not is_cut(offset + line.start, offset + line.end, cuts) { continue }
-
-    words = tokens.whole_words(text, line)
-    for i in 1..words.size {
-      (first, second) = (words[i - 1], words[i])
-      (start, end) = (offset + first.start, offset + second.end)
-      if start >= 0 and text[first.end..second.start] == " " and is_cut(start, end, cuts) {
-        lead_start = if i >= 2 { words[i - 2].start } else { line.start }
-        trail_end = words.get(i + 1)?.end else line.end
-        found.push(Pair {
-          span: Span { start, end },
-          lead: text[lead_start..first.start],
-          trail: text[second.end..trail_end],
-        })
-      }
-    }
-  }
-
-  found
-}
-
-// Whether some of the text from start to end changed. It doesn't count if it's in the middle of one
-// change, where nothing says what took its place.
-fn is_cut(start: Int, end: Int, cuts: [Span]) -> Bool {
-  cut = cuts.get(cuts.partition_point(span => span.end <= start)) else return false
-  cut.start < end and (start <= cut.start or cut.end <= end)
+  part = views.within(within)
+  within.before.start + part.before.bytes.common_prefix(part.after).size
 }
 
 // The swap that turns one pair into another, if there is one.
@@ -130,34 +105,31 @@ fn swap_of(views: Views, pair: Pair, other: Pair) -> Change? {
   claim if result is some(swap) { trades_words(views, swap) }
 
   swap = Change { before: pair.span, after: other.span }
-  if pair.lead == other.lead and pair.trail == other.trail and trades_words(views, swap) {
-    swap
-  } else {
-    none
-  }
+  is_alone = pair.lead == other.lead and pair.trail == other.trail
+  if is_alone and trades_words(views, swap) { swap } else { none }
 }
 
-// The pair's swap, if that's the first thing to differ in `rest`. A comparison can lose its place
-// among swaps that are close together, if they share words or endings such as `'s`.
-fn next_swap(views: Views, rest: Change, pair: Pair, added: [Pair]) -> Change? {
-  proved require views.has(rest)
+// The pair's swap, if there's one that's as far into each side of `rest`.
+fn swap_at(views: Views, pair: Pair, after: Side, rest: Change) -> Change? {
   claim if result is some(swap) { trades_words(views, swap) }
 
   start = rest.after.start + pair.span.start - rest.before.start
-  other = try added.get(added.partition_point(one => one.span.start < start))
-  swap = try swap_of(views, pair, other)
-  if rest.contains(swap) and not views.differ_in(rest.up_to(swap)) { swap } else { none }
+  swap_of(views, pair, try after.pair(after.words_before(start) + 1))
 }
 
 // The pair's swap, if there's one in the text that the changes put in its place.
-fn swap_in_place(views: Views, pair: Pair, added: [Pair], changes: [Change]) -> Change? {
+fn swap_in_place(views: Views, pair: Pair, after: Side, changes: [Change]) -> Change? {
   proved require changes.size > 0
   claim if result is some(swap) { trades_words(views, swap) }
 
+  if not pair.is_at_change { return none }
+
   (start, end) = image(pair.span.start, pair.span.end, changes)
-  for other in added[added.partition_point(one => one.span.end <= start)..] {
-    if other.span.start >= end { break }
-    if swap_of(views, pair, other) is some(swap) and is_lined_up(pair, other, changes) {
+  for index in after.words_before(start)..after.words_before(end) + 1 {
+    if after.pair(index) is some(other)
+        and other.is_at_change
+        and swap_of(views, pair, other) is some(swap)
+        and is_lined_up(pair, other, changes) {
       return swap
     }
   }

@@ -45,9 +45,12 @@ test "it's no swap unless the words differ and have just one space between them"
 test "where words repeat, changes that are in place aren't taken for a swap of other copies" {
   expect swapped("the the I the the", "the the i the the").is_empty()
   expect swapped("x a b y y", "x x b a y").is_empty()
+  expect swapped("We only sell fish. We sell only fish.", "We sell only fish.").is_empty()
 }
 
 test "swaps that are close together are all found, even if they share words or endings" {
   expect swapped("x a's b's y c's d's z", "x b's a's y d's c's z") == ["a's b's", "c's d's"]
   expect swapped("a b x a b x a b", "b a x b a x b a") == ["a b", "a b", "a b"]
+  expect swapped("teh x a b a c d", "these x b a a d c") == ["a b", "c d"]
+  expect swapped("red big ball ".repeat(1_000), "big red ball ".repeat(1_000)).size == 1_000
 }
