@@ -184,9 +184,15 @@ fn Document.stretches(self, edited: Str) -> Differences {
   claim every change in result.changes { not views.agree(change.start(), change.end()) }
 
   // In all, the comparison counts no more text as changed than lies from the first word that
-  // differs to the last. The stretches add only the rest of each piece that it cuts into.
+  // differs to the last. If there are swaps, that goes for the text on each side of each one. The
+  // stretches add only the rest of each piece that it cuts into.
   spec changes_found = Differences(@layout, views, views.whole()).changes
-  claim changes.replaced_size(changes_found) <= views.differing().before.size()
+  claim if result.swaps.is_empty() {
+    changes.replaced_size(changes_found) <= views.differing().before.size()
+  }
+
+  claim changes.replaced_size(changes_found)
+    <= differences.allowance(views, views.whole(), result.swaps)
   claim every stretch in result.changes {
     carry.is_covered(@layout, stretch.before.start, stretch.before.end, changes_found)
   }

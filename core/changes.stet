@@ -266,6 +266,7 @@ pub fn moved(
   proved require _source_views.differ_by(changes, source.start(), source.end())
   proved require are_copies(_source_views, source, _target_views, target)
   claim _target_views.differ_by(result, target.start(), target.end())
+  claim replaced_size(result) == replaced_size(changes)
 
   proof differ_by_inside(_source_views, changes, source.start(), source.end())
   before = target.before.start - source.before.start

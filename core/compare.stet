@@ -42,6 +42,7 @@ pub fn find_changes(excerpt: Excerpt, views: Views) -> List<Change> {
 pub fn changes_within(layout: Layout, views: Views, whole: Change) -> List<Change> {
   proved require views.has(whole)
   claim views.differ_by(result, whole.start(), whole.end())
+  claim replaced_size(result) <= views.within(whole).differing().before.size()
 
   if not views.differ_in(whole) { return [] }
 

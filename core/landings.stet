@@ -19,6 +19,22 @@ pub fn for_swap(layout: Layout, views: Views, swap: Change) -> (List<Change>, Li
   proved require views.before == layout.view, swaps.trades_words(views, swap)
   claim views.differ_by(result.0, swap.start(), swap.end())
 
+  // If just one word has tags of its own, the other lands outside them.
+  spec words = swaps.parts(views, swap)
+  spec pairs = tags.paired(layout, swap.before)
+  claim every pair in pairs {
+    if pair.belong_to(words.0.before) and not pairs.any(other => other.belong_to(words.2.before)) {
+      every landing in result.1 {
+        landing.at is some(at) and pair.open is some(open) and at <= open.start
+      }
+    } else if pair.belong_to(words.2.before)
+        and not pairs.any(other => other.belong_to(words.0.before)) {
+      every landing in result.1 {
+        landing.at is some(at) and pair.close is some(close) and at >= close.end
+      }
+    }
+  }
+
   (first, space, second) = swaps.parts(views, swap)
 
   // The rest are around both words, or neither.
@@ -50,6 +66,11 @@ pub fn for_swap(layout: Layout, views: Views, swap: Change) -> (List<Change>, Li
   outer = with_tags(layout.source(swap.before), uneven)
   var found = List<Landing>()
   for (side, at) in [(left, outer.start), (right, outer.end)] {
+    invariant every landing in found {
+      (landing.at == outer.start and not left.after.is_empty())
+        or (landing.at == outer.end and not right.after.is_empty())
+    }
+
     if side.after.is_empty() { continue }
 
     var landing = Landing { view: side.before, at, text: side.after.text_in(views.after) }

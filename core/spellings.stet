@@ -3,7 +3,7 @@
 must only panic explicitly
 
 import unicode
-import ./changes { Change, Views, next_start }
+import ./changes { Change, Views, differ_by_inside, next_start }
 import ./layout { Layout }
 import ./tokens
 
@@ -14,8 +14,15 @@ pub type Run = kept(Text) | typed(Text)
 pub fn runs(layout: Layout, views: Views, word: Change) -> List<Run> {
   proved require views.before == layout.view, views.has(word)
 
+  all = letters(views, word)
+  proof differ_by_inside(views, all, word.start(), word.end())
   var found = List<Run>(), rest = word
-  for letter in letters(views, word) {
+  for index, letter in all {
+    spec next = next_start(all, index, word.end())
+
+    invariant views.has(rest) and rest.end() == word.end()
+    invariant rest.before.start <= next.before and rest.after.start <= next.after
+
     if letter.before.end < word.before.end and layout.is_inside_decoded(letter.before.end) {
       continue
     }

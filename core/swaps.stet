@@ -14,10 +14,7 @@ import ./word_pairs { Pair, Side }
 pub fn find(views: Views, whole: Change, changes: [Change]) -> List<Change> {
   proved require views.has(whole), views.differ_by(changes, whole.start(), whole.end())
   claim every swap in result { whole.contains(swap) and trades_words(views, swap) }
-  claim every i in 1..result.size {
-    result[i - 1].before.end <= result[i].before.start
-      and result[i - 1].after.end <= result[i].after.start
-  }
+  claim every i in 1..result.size { is_before(result[i - 1], result[i]) }
 
   (was, now) = (whole.before.text_in(views.before), whole.after.text_in(views.after))
   if changes.is_empty() or not (was.has(' ') and now.has(' ')) { return [] }
@@ -33,6 +30,11 @@ pub fn find(views: Views, whole: Change, changes: [Change]) -> List<Change> {
   var found = List<Change>(), rest = whole, next: Size? = none
   if was.size == now.size { next = first_difference(views, whole) }
   for index in 1..before.words.size {
+    invariant views.has(rest) and whole.contains(rest)
+    invariant every swap in found { whole.contains(swap) and trades_words(views, swap) }
+    invariant found.last() is not some(last) or is_before(last, rest)
+    invariant every i in 1..found.size { is_before(found[i - 1], found[i]) }
+
     pair = before.pair(index) else continue
     if next is some(at) and pair.space_at < at { continue }
 
@@ -49,13 +51,14 @@ pub fn find(views: Views, whole: Change, changes: [Change]) -> List<Change> {
   found
 }
 
-// Whether the change puts what's on each side of a space on the other side, apart from case.
+// Whether the change puts two different words, which have a space between them, in the other order.
 pub fn trades_words(views: Views, change: Change) -> Bool {
   if not views.has(change) { return false }
 
   (first, some(second)) = change.before.text_in(views.before).cut(' ') else return false
   (new_first, some(new_second)) = change.after.text_in(views.after).cut(' ') else return false
-  is_same_word(first, new_second)
+  min(first.size, second.size) > 0
+    and is_same_word(first, new_second)
     and is_same_word(second, new_first)
     and not is_same_word(first, second)
 }
@@ -161,4 +164,8 @@ fn image(start: Int, end: Int, changes: [Change]) -> (i128, i128) {
     first.after.start - max(i128(first.before.start) - start, 0),
     last.after.end + max(i128(end) - last.before.end, 0),
   )
+}
+
+spec fn is_before(first: Change, second: Change) -> Bool {
+  first.before.end <= second.before.start and first.after.end <= second.after.start
 }

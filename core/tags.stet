@@ -11,8 +11,16 @@ pub data Tags { text: Span, open: Span?, close: Span? }
 
 // The tags that open or close in a span of the view or at its ends, in the order that they close.
 pub fn paired(layout: Layout, within: Span) -> List<Tags> {
+  claim every pair in result { pair.fit(layout.original) }
+
+  marks = layout.marks_within(within)
   var found = List<Tags>(), unclosed = List<Tags>()
-  for mark in layout.marks_within(within) {
+  for index, mark in marks {
+    invariant every pair in found { pair.fit(layout.original) }
+    invariant every pair in unclosed {
+      pair.fit(layout.original) and index > 0 and pair.text.start <= marks[index - 1].view.end
+    }
+
     if mark.kind is :hidden(:inline_start) {
       unclosed.push(Tags { text: mark.view.through(within), open: mark.source, close: none })
     } else if mark.kind is :hidden(:inline_end) {
@@ -31,12 +39,16 @@ pub fn Tags.belong_to(self, word: Span) -> Bool {
 
 // Whether two words can only trade places in their own tags by putting those in another order.
 pub fn would_cross(original: Str, pairs: [Tags], first: Span, second: Span) -> Bool {
+  proved require every pair in pairs { pair.fit(original) }
+
   (a, b) = (own_sources(original, pairs, first), own_sources(original, pairs, second))
   a.size > 0 and b.size > 0 and a != b
 }
 
 fn own_sources(original: Str, pairs: [Tags], word: Span) -> List<Str> {
   from original
+  proved require every pair in pairs { pair.fit(original) }
+  claim (result.size > 0) == pairs.any(pair => pair.belong_to(word))
 
   var found = List<Str>()
   for pair in pairs {
@@ -46,4 +58,9 @@ fn own_sources(original: Str, pairs: [Tags], word: Span) -> List<Str> {
   }
 
   found
+}
+
+pub spec fn Tags.fit(self, original: Str) -> Bool {
+  (@open is not some(open) or open.fits(original))
+    and (@close is not some(close) or close.fits(original))
 }

@@ -32,8 +32,11 @@ pub fn Side.new(take text: Text, offset: Int, spans: [Span]) -> Side {
   proved require offset.abs() <= Size.max_items()
 
   changed = spans.filter(span => not span.is_empty())
+  all = lines.line_spans(text, Span { start: 0, end: text.size })
   var words = List<Span>()
-  for line in lines.line_spans(text, Span { start: 0, end: text.size }) {
+  for index, line in all {
+    invariant tokens.are_in_order(words, text, 0, if index == 0 { 0 } else { all[index - 1].end })
+
     if first_reaching(changed, offset + line.start) is some(span)
         and span.start <= offset + line.end {
       words.append(tokens.whole_words(text, line))
