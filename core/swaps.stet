@@ -27,8 +27,7 @@ pub fn find(views: Views, whole: Change, changes: [Change]) -> List<Change> {
 
   // A comparison can lose its place among swaps that share words, or endings such as `'s`. So where
   // more swaps are likely, the next byte that differs is looked at too, whatever the changes say.
-  var found = List<Change>(), rest = whole, next: Size? = none
-  if was.size == now.size { next = first_difference(views, whole) }
+  var found = List<Change>(), rest = whole, next = first_difference(views, whole)
   for index in 1..before.words.size {
     invariant views.has(rest) and whole.contains(rest)
     invariant every swap in found { whole.contains(swap) and trades_words(views, swap) }
@@ -36,12 +35,13 @@ pub fn find(views: Views, whole: Change, changes: [Change]) -> List<Change> {
     invariant every i in 1..found.size { is_before(found[i - 1], found[i]) }
 
     pair = before.pair(index) else continue
-    if next is some(at) and pair.space_at < at { continue }
+    if pair.space_at < next { continue }
 
-    is_next = next is some(at) and pair.span.start <= at
+    is_next = pair.span.start <= next and (found.size > 0 or was.size == now.size)
     direct = if is_next { swap_at(views, pair, after, rest) } else { none }
     if (direct else swap_in_place(views, pair, after, changes)) is some(swap)
-        and rest.contains(swap) {
+        and rest.contains(swap)
+        and not is_in_shared_end(views, swap, whole) {
       found.push(swap)
       rest = rest.past(swap)
       next = first_difference(views, rest)
@@ -103,6 +103,18 @@ fn first_difference(views: Views, within: Change) -> Size {
   within.before.start + part.before.bytes.common_prefix(part.after).size
 }
 
+// Whether both sides of `whole` end with the swap's second word and all that follows it. That word
+// has more likely stayed where it was.
+fn is_in_shared_end(views: Views, swap: Change, whole: Change) -> Bool {
+  proved require trades_words(views, swap), views.has(whole), whole.contains(swap)
+
+  ending = whole.before.past(space_in(views.before, swap.before)).text_in(views.before)
+  edited = whole.after.text_in(views.after)
+  whole.before.end - swap.before.end != whole.after.end - swap.after.end
+    and edited.strip_suffix(ending) is some(start)
+    and not tokens.is_inside_word(edited, start.size)
+}
+
 // The swap that turns one pair into another, if there is one.
 fn swap_of(views: Views, pair: Pair, other: Pair) -> Change? {
   claim if result is some(swap) { trades_words(views, swap) }
@@ -117,7 +129,8 @@ fn swap_at(views: Views, pair: Pair, after: Side, rest: Change) -> Change? {
   claim if result is some(swap) { trades_words(views, swap) }
 
   start = rest.after.start + pair.span.start - rest.before.start
-  swap_of(views, pair, try after.pair(after.words_before(start) + 1))
+  other = try after.pair(after.words_before(start) + 1)
+  if other.span.start == start { swap_of(views, pair, other) } else { none }
 }
 
 // The pair's swap, if there's one in the text that the changes put in its place.

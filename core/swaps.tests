@@ -45,6 +45,7 @@ test "it's no swap unless the words differ and have just one space between them"
 test "where words repeat, changes that are in place aren't taken for a swap of other copies" {
   expect swapped("the the I the the", "the the i the the").is_empty()
   expect swapped("x a b y y", "x x b a y").is_empty()
+  expect swapped("no yes no ", "yes no no&yes no ").is_empty()
   expect swapped("We only sell fish. We sell only fish.", "We sell only fish.").is_empty()
 }
 

@@ -122,3 +122,21 @@ test "each swap moves its words with their tags and escapes, unless the tags wou
     expect document.apply(job.edited) fails Refusal(refusal) and refusal.view == faulty[0]
   }
 }
+
+type Color = red | green | blue
+
+test "an edit that's all swaps is read so, however its words repeat" (
+  rows: List<(Color, Color, Color)>,
+) {
+  var job = Job {}
+  for i, (first, second, next) in rows {
+    (a, b, link) = (first.name, second.name, "<a id={i}>{first.name}</a>")
+    if first != second {
+      job.add("{link} {b} ", "{a} {b} ", "{b} {a} ", "{b} {link} ")
+    }
+
+    job.keep("{next.name} ", "{next.name} ")
+  }
+
+  expect Document(job.page, simple_html.format).apply(job.edited).text == job.expected
+}

@@ -176,3 +176,11 @@ test "the tags stay behind if a word moves further, or the word beside the two c
   expect in_html("<b>one</b> two six", "two six one") == "<b></b>two six one"
   expect in_html("teh <b>red</b> big one", "the big red one") == "the<b></b> big red one"
 }
+
+// README.md gives these limits.
+test "a swap may be read as something else, if words repeat or its line has shifted" {
+  expect in_html("it <b>very</b> so very very god", "it so very very very good")
+    == "it <b></b>so very very very good"
+  expect in_html("<p>red <b>big</b></p><p>one two</p>", "six ten\nbig red\n")
+    == "<p>six <b>ten</b></p><p>big red</p>"
+}
