@@ -16,9 +16,9 @@ pub fn find(views: Views, whole: Change, changes: [Change]) -> List<Change> {
   claim every swap in result { whole.contains(swap) and trades_words(views, swap) }
   claim every i in 1..result.size { is_before(result[i - 1], result[i]) }
 
-  (was, now) = (whole.before.text_in(views.before), whole.after.text_in(views.after))
-  if changes.is_empty() or not (was.has(' ') and now.has(' ')) { return [] }
+  if not may_have_swap(views, changes, whole) { return [] }
 
+  (was, now) = (whole.before.text_in(views.before), whole.after.text_in(views.after))
   (head, tail) = margins(views.before, whole.before)
   before =
     Side("{head}{was}{tail}", whole.before.start - head.size, changes.map(change => change.before))
@@ -49,6 +49,19 @@ pub fn find(views: Views, whole: Change, changes: [Change]) -> List<Change> {
   }
 
   found
+}
+
+// A swap either moves a space, or changes the words on both sides of one. Many edits only fix
+// scattered typos, and this saves cutting their lines into words again.
+fn may_have_swap(views: Views, changes: [Change], _whole: Change) -> Bool {
+  proved require views.differ_by(changes, _whole.start(), _whole.end())
+
+  (changes.any(change => {
+    change.before.text_in(views.before).has(' ') or change.after.text_in(views.after).has(' ')
+  }))
+    or any i in 1..changes.size {
+      views.before[changes[i - 1].before.end..changes[i].before.start].count(" ") == 1
+    }
 }
 
 // Whether the change puts two different words, which have a space between them, in the other order.
