@@ -63,3 +63,7 @@ With every call:
 - The space in a swap is U+0020. The word before and the word after must be unchanged too, even in case. Two words that differ only in case aren't different words.
 - Inline tags are paired by how they nest, and not by their names. Other hidden pieces, such as a picture, may come between a word and its own tags.
 - A swap is only inside a fix if the fix's span has all of both words.
+- If neither word of a swap has tags of its own, and one is in tags that the other isn't, it stays in them and the other lands beside it: `annual <a>report.</a>` gives `<a>report annual.</a>`. If both are, each is replaced in place.
+- A word that's swapped past one with tags of its own leaves any other tags behind, even if they're then empty: `<a>Ann</a>'s <b>old</b>` gives `<a></a><b>old</b> Ann's`.
+- A swapped word with no tags of its own keeps its escapes too, and the space keeps its spelling, unless they go into or out of some tags.
+- A word can be swapped with a placeholder, unless it has tags of its own. That's refused as `:locked`.

@@ -96,7 +96,25 @@ Give each tag a piece of its own. Don't use `:decoded` for a tag that has to sta
 - A replacement takes the place of what it replaces, and letters that extend a word stay with it: `<b>cats</b>`.
 - Other new text goes outside `:inline_start` and `:inline_end` (`<b>cat</b> food`), and inside `:block_start` and `:block_end`. A piece whose role is `:other` doesn't come between new text and the word next to it.
 - A new line between two blocks goes in the second. One at the very end goes after the last block.
-- If all the text between two tags is deleted, the tags stay: `<b></b>`. Text that's moved counts as deleted and inserted, so its tags stay behind.
+- If all the text between two tags is deleted, the tags stay: `<b></b>`. Text that's moved counts as deleted and inserted, so its tags stay behind, unless it's a swap.
+
+### Two words that trade places
+
+A *swap* is two different words, with one space between them in the view, that come back in the other order. Their case may change, but nothing else does, from the word before them through the word after, or to the line's edge if there's no such word. All three calls find swaps. For `apply_fixes` both words must be inside one fix, and two fixes that each replace a word are made in place.
+
+A word's *own tags* are the inline ones that open right before it and close right after it.
+
+| Rule | Original | Updated |
+|-|-|-|
+| A word keeps its own tags, and its escapes with them. | `<i>caf&eacute;</i> old` | `old <i>caf&eacute;</i>` |
+| Only a letter whose case changes is escaped afresh. | `bel <i>&eacute;t&eacute;</i>` | `<i>Ét&eacute;</i> bel` |
+| Tags around both words stay around both. | `<b><i>red</i> big</b>` | `<b>big <i>red</i></b>` |
+| Both words may have tags of their own, if those are the same. | `<b>red</b> <b>big</b>` | `<b>big</b> <b>red</b>` |
+| If they differ, the swap can't be made, since tags are never reordered. | `<b>red</b> <i>big</i>` | Refused or left out, as `:changes_markup` |
+
+**Where repeated words mean that an edit could be read as a swap or as something else, it may be read either way.** The tags can then stay behind with no warning: `it <b>very</b> so very very god` edited to `it so very very very good` gives `it <b></b>so very very very good`. And if a short line shifts, because a line comes on one side of it and another goes on the other, the lines may be taken as rewritten one for one, and a swap in it missed.
+
+A 1 MB page with 10,000 swaps takes under a second by any call, even if the tags of every one would have to be reordered.
 
 ### Refusals
 
@@ -107,7 +125,7 @@ With `apply`, one bad change refuses the whole edit. The `Refusal` has that chan
 | `:locked` | Two paragraphs were joined. |
 | `:cannot_escape` | `escape` returned none. |
 | `:unreadable` | `a < b` lost a space, and now has a tag that never ends. |
-| `:changes_markup` | `a < b >` lost a space, and now has a new tag. |
+| `:changes_markup` | `a < b >` lost a space, and now has a new tag. Or two words with different tags of their own were swapped. |
 | `:changes_view` | Two spaces were typed, and the format shows them as one. |
 
 An edit can be refused as `:locked` even though the format could hold it, since the comparison may take the locked text to have changed or moved. With `$` locked and shown as `Ann`, and `%` as `|`, these are all refused:
@@ -131,7 +149,7 @@ A `Fix` is a `span` of the unedited view, and its new `text`. It's made whole or
 - Fixes are taken in order of start, then end, then place in your list. Insertions at one point appear in that order.
 - If those that have good spans and don't overlap all work together, they're all made. Otherwise one is only left out if it fails when it's added to the earlier ones that are made.
 
-`apply_partly` gives the same original as `apply` whenever that accepts the edit. Otherwise each change that it finds is a fix, except that the changes within one word are one fix, so no word is half corrected. Which old word became which new one is a guess, so a fix that it leaves out, for whatever reason, takes others with it:
+`apply_partly` gives the same original as `apply` whenever that accepts the edit. Otherwise each change that it finds is a fix, except that the changes within one word or one swap are one fix, so neither is half made. Which old word became which new one is a guess, so a fix that it leaves out, for whatever reason, takes others with it:
 
 - One that adds, removes or changes a word takes the changes next to it on its line, as far as an unchanged word on each side. That goes for words joined by a hyphen too. So if `é` can't be spelled, editing `at teh cafe by teh park` to `at the café by the park` gives `at teh cafe by the park`.
 - If it has both a word and a line break in it, it also takes every change in each line that it covers only part of or falls inside, in either view.
@@ -163,7 +181,7 @@ These hold for any format, and take your `split` as the truth about it. Your pro
 - A view that comes back unchanged gives the original, with no edits.
 - An updated original differs from the old one only in the spans of the edits that are listed. No edit touches a hidden or locked piece, and each of `apply`'s is inside the part of the original that a changed stretch of the view came from.
 - Each changed stretch really has different text in the edited view, and all the text around the stretches is the same.
-- In all, no more of the view counts as changed than lies from the first word that differs to the last, plus the rest of any piece that's cut into. Here a word is only sure to start at an ASCII letter after a space. Between two changes that are far apart, leaving the text alone is only tested.
+- In all, no more of the view counts as changed than lies from the first word that differs to the last, plus the rest of any piece that's cut into. If there are swaps, their words count, and that bound holds for the text before, between and after them. Here a word is only sure to start at an ASCII letter after a space. Between two changes that are far apart, leaving the text alone is only tested.
 - A refusal has the spans of one changed stretch, in all three texts. That change fails for the given reason when it's made after those before it, and they work without it.
 - No index, range or sum in the package can fail, whatever the texts and fixes are and whatever pieces or escapes your format returns. The same goes for the demo's format.
 - Every call ends, if your `split` and `escape` do. How long it takes is only tested.
@@ -174,7 +192,7 @@ For `apply_fixes` and `apply_partly`:
 - Each edit is inside the part of the original that a stretch of the view came from, and all the text of that stretch is in fixes that were made, or in pieces that they cut into.
 - If `apply` accepts an edited view, `apply_partly` gives the same text and edits, and leaves nothing out.
 - A listed fix has the spans that it should. If the fixes that have good spans and don't overlap work together, `apply_fixes` lists only the others.
-- A fix is only left out if its span is bad, if it starts before the end of the last one that's made, if it's taken to change locked text, or if it fails for the given reason when it's added to the earlier ones that are made. There are two exceptions, both for `apply_partly`. Its fixes to line breaks are all made or all left out. And a fix may be left out with all the rest of a group that one of them takes with it.
+- A fix is only left out if its span is bad, if it starts before the end of the last one that's made, if it's taken to change locked text or to have a swap that would reorder tags, or if it fails for the given reason when it's added to the earlier ones that are made. There are two exceptions, both for `apply_partly`. Its fixes to line breaks are all made or all left out. And a fix may be left out with all the rest of a group that one of them takes with it.
 - `apply_partly` makes no fix that a left-out one takes with it. A fix that changes a word takes every neighbor in a row with it, and one that touches no word takes nothing. Telling which fixes change a word, which are neighbors and which share a line is only tested.
 
 **Checked on every call.** It's proved that no update or outcome is returned without passing these, when the updated original is read again:
@@ -187,11 +205,12 @@ The package has two calls of `panic`, which check Stet's own libraries: that `di
 **Only tested,** by examples, on generated pages against a separate reader, and with generated formats:
 
 - That the changed stretches are small, and so leave the escapes and spacing of unchanged words alone. Where text repeats or is rewritten, what changed is a guess. A wrong guess can respell an escape that you didn't touch, or leave a tag on other words.
-- That text stays in its block when lines come and go elsewhere, and that a paragraph which moves is refused. Some moves look like rewrites, as when two words trade places or a column of numbers shifts. Those are accepted, and the tags stay behind.
+- That text stays in its block when lines come and go elsewhere, and that a paragraph which moves is refused. Some moves look like rewrites, as when two one-word paragraphs trade places or a column of numbers shifts. Those are accepted, and the tags stay behind.
 - Which side of a tag new text goes on.
+- That swaps are found, that each word then keeps its own tags and its escapes, and that tags around both stay around both. Only two steps of that are proved: what's taken for a swap does put two different words in the other order, and if just one has tags of its own, the place that's chosen for the other is outside them.
 - That a good edit isn't refused, or a good fix left out. That's tested with any edit if there are no locked pieces, and no text that can combine with its neighbors, as spaces or a stray `<` can. Around locked pieces it's only tested for respelling words, for rewriting the cells of a column, for adding and deleting lines inside blocks, and for adding and deleting words beside a placeholder that shows as a word. Others [may be refused](#refusals).
-- That a fix which is taken to change locked text really would fail, and that a fix which changes nothing makes no edit.
-- That the changes within a word are one fix, and that a paragraph which moves stays where it was.
+- That a fix which is taken to change locked text or reorder tags really would fail, and that a fix which changes nothing makes no edit.
+- That the changes within a word or a swap are one fix, and that a paragraph which moves stays where it was.
 - That neighboring words come out all new or all old, and that a paragraph keeps its own words when a deletion, move or join is left out. That's tested on phrases whose changed words are all different, and on paragraphs with more words of their own than typos.
 - That a fix takes no more with it than the rules above say, and that fixes are only taken along if one has a fault of its own.
 - Which reason a fix to a line break gets, and that those are only left out if one of them fails or is taken along.
