@@ -20,6 +20,7 @@ pub fn runs(layout: Layout, views: Views, word: Change) -> List<Run> {
   for index, letter in all {
     spec next = next_start(all, index, word.end())
 
+    // The rest runs to the end of the word, from no later than the next letter.
     invariant views.has(rest) and rest.end() == word.end()
     invariant rest.before.start <= next.before and rest.after.start <= next.after
 
