@@ -207,7 +207,7 @@ The package has two calls of `panic`, which check Stet's own libraries: that `di
 - That the changed stretches are small, and so leave the escapes and spacing of unchanged words alone. Where text repeats or is rewritten, what changed is a guess. A wrong guess can respell an escape that you didn't touch, or leave a tag on other words.
 - That text stays in its block when lines come and go elsewhere, and that a paragraph which moves is refused. Some moves look like rewrites, as when two one-word paragraphs trade places or a column of numbers shifts. Those are accepted, and the tags stay behind.
 - Which side of a tag new text goes on.
-- That swaps are found, that each word then keeps its own tags and its escapes, and that tags around both stay around both. Only two steps of that are proved: what's taken for a swap does put two different words in the other order, and if just one has tags of its own, the place that's chosen for the other is outside them.
+- That swaps are found, that each word then keeps its own tags and its escapes, and that tags around both stay around both. One step of that is proved: if just one word is found to have tags of its own, the place that's chosen for the other is outside them.
 - That a good edit isn't refused, or a good fix left out. That's tested with any edit if there are no locked pieces, and no text that can combine with its neighbors, as spaces or a stray `<` can. Around locked pieces it's only tested for respelling words, for rewriting the cells of a column, for adding and deleting lines inside blocks, and for adding and deleting words beside a placeholder that shows as a word. Others [may be refused](#refusals).
 - That a fix which is taken to change locked text or reorder tags really would fail, and that a fix which changes nothing makes no edit.
 - That the changes within a word or a swap are one fix, and that a paragraph which moves stays where it was.
