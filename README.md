@@ -177,22 +177,31 @@ A 1 MB page with 10,000 fixes, of which 1,000 change locked text and five fail o
 
 These hold for any format, and take your `split` as the truth about it. Your project's first `stet prove` checks some of them again, which takes about half a minute, or one to two minutes if you call `apply_fixes` or `apply_partly`.
 
+No proof says that a tag stays on the right words. That's only tested, and so is whether the changes that the package finds are the ones that you made.
+
+For every call:
+
 - The view is exactly the pieces' text, and an original is accepted exactly when its pieces spell it out.
 - A view that comes back unchanged gives the original, with no edits.
-- An updated original differs from the old one only in the spans of the edits that are listed. No edit touches a hidden or locked piece, and each of `apply`'s is inside the part of the original that a changed stretch of the view came from.
-- Each changed stretch really has different text in the edited view, and all the text around the stretches is the same.
-- In all, no more of the view counts as changed than lies from the first word that differs to the last, plus the rest of any piece that's cut into. If there are swaps, their words count, and that bound holds for the text before, between and after them. Here a word is only sure to start at an ASCII letter after a space. Between two changes that are far apart, leaving the text alone is only tested.
-- A refusal has the spans of one changed stretch, in all three texts. That change fails for the given reason when it's made after those before it, and they work without it.
+- An updated original differs from the old one only in the spans of the edits that are listed. No edit touches a hidden or locked piece.
 - No index, range or sum in the package can fail, whatever the texts and fixes are and whatever pieces or escapes your format returns. The same goes for the demo's format.
 - Every call ends, if your `split` and `escape` do. How long it takes is only tested.
+
+For `apply`, which finds the stretches of the view that changed:
+
+- Each stretch really has different text in the edited view, and all the text around the stretches is the same.
+- Each edit is inside the part of the original that one of the stretches came from.
+- In all, the stretches are no longer than the text from the first word that differs to the last, plus the rest of any piece that's cut into. With swaps, that text is measured on each side of each swap, and the swapped words are added. Here a word is only sure to start at an ASCII letter after a space. Between two changes that are far apart, leaving the text alone is only tested.
+- A refusal has the spans of one stretch, in all three texts. That change fails for the given reason when it's made after those before it, and they work without it.
 
 For `apply_fixes` and `apply_partly`:
 
 - The `view` that `apply_fixes` returns is the old one with exactly the fixes that aren't listed as left out, each one whole and in the order above. The one that `apply_partly` returns is the edited view with exactly the listed fixes undone.
-- Each edit is inside the part of the original that a stretch of the view came from, and all the text of that stretch is in fixes that were made, or in pieces that they cut into.
 - If `apply` accepts an edited view, `apply_partly` gives the same text and edits, and leaves nothing out.
+- Each edit stays in the part of the original behind the fixes that were made, or in a piece that they cut into. Inside a fix, leaving unchanged text alone is only tested, and so is that the fixes which `apply_partly` finds are small.
 - A listed fix has the spans that it should. If the fixes that have good spans and don't overlap work together, `apply_fixes` lists only the others.
-- A fix is only left out if its span is bad, if it starts before the end of the last one that's made, if it's taken to change locked text or to have a swap that would reorder tags, or if it fails for the given reason when it's added to the earlier ones that are made. There are two exceptions, both for `apply_partly`. Its fixes to line breaks are all made or all left out. And a fix may be left out with all the rest of a group that one of them takes with it.
+- `apply_fixes` only leaves a fix out if its span is bad, if it starts before the end of the last one that's made, if it's taken to change locked text or to reorder tags by a swap, or if it fails for the given reason when it's added to the earlier ones that are made.
+- So does `apply_partly`, with two exceptions. Its fixes to line breaks are all made or all left out. And where one fix takes others with it, they may all be left out together.
 - `apply_partly` makes no fix that a left-out one takes with it. A fix that changes a word takes every neighbor in a row with it, and one that touches no word takes nothing. Telling which fixes change a word, which are neighbors and which share a line is only tested.
 
 **Checked on every call.** It's proved that no update or outcome is returned without passing these, when the updated original is read again:
@@ -207,7 +216,7 @@ The package has two calls of `panic`, which check Stet's own libraries: that `di
 - That the changed stretches are small, and so leave the escapes and spacing of unchanged words alone. Where text repeats or is rewritten, what changed is a guess. A wrong guess can respell an escape that you didn't touch, or leave a tag on other words.
 - That text stays in its block when lines come and go elsewhere, and that a paragraph which moves is refused. Some moves look like rewrites, as when two one-word paragraphs trade places or a column of numbers shifts. Those are accepted, and the tags stay behind.
 - Which side of a tag new text goes on.
-- That swaps are found, that each word then keeps its own tags and its escapes, and that tags around both stay around both. One step of that is proved: if just one word is found to have tags of its own, the place that's chosen for the other is outside them.
+- That swaps are found, that each word then keeps its own tags and its escapes, and that tags around both stay around both. One small step is proved: if just one word is found to have tags of its own, any place that's chosen for the other is outside them. That a place is chosen, and that the word goes there, is only tested.
 - That a good edit isn't refused, or a good fix left out. That's tested with any edit if there are no locked pieces, and no text that can combine with its neighbors, as spaces or a stray `<` can. Around locked pieces it's only tested for respelling words, for rewriting the cells of a column, for adding and deleting lines inside blocks, and for adding and deleting words beside a placeholder that shows as a word. Others [may be refused](#refusals).
 - That a fix which is taken to change locked text or reorder tags really would fail, and that a fix which changes nothing makes no edit.
 - That the changes within a word or a swap are one fix, and that a paragraph which moves stays where it was.
