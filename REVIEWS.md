@@ -66,3 +66,48 @@ README.md or NOTES.md allows each of these, and I saw each.
 - The demo's format takes `<wbr>` for an opening tag, so `<a>re<wbr>port</a> annual` swaps to `<a>annual re<wbr>port</a>`.
 
 **A swap of two words with different tags of their own is refused,** which is NOTES.md's first open question. Nothing is lost.
+
+## 2027-01-07, a second review, at 53cea2a
+
+The first review was mostly about swaps, so this one looked at edits that have none. The code hasn't changed, and its six bugs are still open. I read the code, and drove all three calls from a caller that isn't committed.
+
+**Tried:** over 400,000 edits to real prose with known answers: typos, case, replaced words and punctuation, in and beside links and footnote marks; untouched spacing and escapes; deleting one of several similar links; table cells; pages of 3,000 paragraphs; fixes that touch or repeat; a format with placeholders, hidden block edges and escapes that depend on their place; and 32 kinds of 1 MB input. Nothing panicked. Every phrase with one or two typos, or only a change of case, kept its links. Each 1 MB input took under half a second, except for thousands of fixes in one unbroken row of flag emoji (5 s for 200 KB, over a minute for 1 MB), which no real page has.
+
+### Bugs, worst first
+
+None of these is refused or listed as left out. "All three calls" means that `apply_fixes` got the whole view as one fix.
+
+1. **Deleting or adding the word before a footnote mark takes the mark out of its tags, which can change a price.**
+   - Original: `<p>Tickets cost $50 each<sup><a href="#n1">1</a></sup> at the door.</p>`
+   - Edited: its view with ` each` deleted, which is `Tickets cost $501 at the door.⏎`
+   - Right: `<p>Tickets cost $50<sup><a href="#n1">1</a></sup> at the door.</p>`, which a fix that deletes bytes 16 to 21 gives. The `1` wasn't touched, and SPEC.md says that such bytes stay. Nothing repeats or is rewritten, so README.md's limit doesn't apply.
+   - Got, by all three calls: `<p>Tickets cost $501<sup><a href="#n1"></a></sup> at the door.</p>`
+   - Adding ` sharply` to `Sales rose<sup>1</sup> in May.` gives `Sales rose<sup></sup> sharply1 in May.`, and adding it to `Sales are up<sup>1</sup> in May.` gives `Sales are up <sup>sharply1</sup> in May.` Of 10,634 such deletions and additions, 10,487 came out wrong. A mark that follows a full stop was fine.
+
+2. **A short word whose typo is fixed takes the link of a word that's deleted before it.**
+   - Original: `<p>Ask <a href="/ann">Ann</a> or <a href="/tom">Tpm</a>.</p>`
+   - Edited: `Ask Tom.⏎`
+   - Right: `<p>Ask <a href="/ann"></a><a href="/tom">Tom</a>.</p>`, which it gives if the typo is `Tmo`. NOTES.md says that a respelled word keeps its tags, and only one letter of three changed.
+   - Got, by all three calls: `<p>Ask <a href="/ann">Tom</a><a href="/tom"></a>.</p>`, so Tom links to Ann's page.
+   - Likewise `See our online <a>mep</a> now.` edited to `See our map now.` gives `See our map<a></a> now.`
+
+3. **A link ends in the middle of a word, when the word is replaced and the punctuation beside it goes.**
+   - Original: `<p>Read the <a href="r.pdf">report</a>, and vote.</p>`
+   - Edited: `Read the minutes and vote.⏎`
+   - Right: `<p>Read the <a href="r.pdf">minutes</a> and vote.</p>`, as it is with `agenda`. README.md says that a replacement takes the place of what it replaces, and that letters which extend a word stay with it.
+   - Got, by all three calls, and by one fix for bytes 9 to 16: `<p>Read the <a href="r.pdf">minute</a>s and vote.</p>`
+   - Likewise `the (<a>notes</a>) and` edited to `the summary and` gives `the s<a>ummar</a>y and`. About one in ten such replacements came out wrong.
+
+### Known gaps that could hurt, for the owner to decide
+
+README.md or NOTES.md allows each of these, and I saw each. The first review doesn't list them.
+
+**Text can land in the wrong tags, with no warning.**
+- One word that replaces two takes the first one's place. `Price: <del>$20</del> <ins>$15</ins>` edited to `Price: $12` gives `Price: <del>$12</del><ins></ins>`, so the new price is struck out. `the annual <a>report</a>` edited to `the minutes` gives `the minutes<a></a>`. Links are emptied too when `Le <a>lycée</a>` becomes `L'école`, and when `请看<a>报告</a>。` becomes `请阅读文件。`
+- Three typo fixes in a row can empty a link. `We have to <a>optoins</a> too choose from.` gives `We have two options to <a></a>choose from.` Links were misplaced in 10 of 98,000 phrases with up to three typos.
+- An item that's added to the end of a list goes into the next heading. Adding `Sugar⏎` after `Milk⏎` in `<ul><li>Tea</li><li>Milk</li></ul><h2>Opening hours</h2>` gives `<h2>Sugar<br>Opening hours</h2>`.
+- A footnote mark or a no-break space makes two words that trade places no swap. `<a>report</a> annual<sup>1</sup>` gives `<a>annual</a> report<sup>1</sup>`, and `<a>report</a>&nbsp;annual` loses its link.
+
+**A placeholder can be respelled without a refusal, if letters are only added at its ends.** With `$` locked and shown as `Ann`, `Dear $,` edited to `Dear Anne,` gives `Dear $e,`, so every other name gets an `e` too.
+
+**Rewriting a column can be refused.** `<td>29 May</td><td>30 May</td><td>31 May</td>` edited to `30 May⏎31 May⏎1 June⏎` is taken for a move, and refused as `:locked`, though `4 May` to `6 May` can each be made a day later. Nothing is lost.
