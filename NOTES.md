@@ -1,8 +1,7 @@
 # Notes
 
 ## Open questions
-- **What should happen when two words with different tags of their own trade places,** as in `<b>red</b> <i>big</i>`? Keeping each in its tags would reorder the tags, which SPEC.md and rule 11 forbid, and leaving the tags in place would break rule 14. So that swap is refused, or left out, as `:changes_markup`.
-- **Is a swap inside one of my fixes still a swap if another of my fixes changes the word beside it?** It's taken to be, since each fix is compared with the unedited view by itself. The same edit in an edited view is no swap.
+None.
 
 ## Rules that must always hold
 With `apply`:
@@ -62,7 +61,7 @@ With every call:
 - An unchanged word between hyphens is an unchanged word, so a left-out fix takes nothing past it.
 - The space in a swap is U+0020. The word before and the word after must be unchanged too, even in case. Two words that differ only in case aren't different words.
 - Inline tags are paired by how they nest, and not by their names. Other hidden pieces, such as a picture, may come between a word and its own tags.
-- A swap is only inside a fix if the fix's span has all of both words.
+- A swap is only inside a fix if the fix's span has all of both words. It still counts when another fix changes the word beside it, though the same edit in an edited view is no swap.
 - If neither word of a swap has tags of its own, and one is in tags that the other isn't, it stays in them and the other lands beside it: `annual <a>report.</a>` gives `<a>report annual.</a>`. If both are, each is replaced in place.
 - A word that's swapped past one with tags of its own leaves any other tags behind, even if they're then empty: `<a>Ann</a>'s <b>old</b>` gives `<a></a><b>old</b> Ann's`.
 - A swapped word with no tags of its own keeps its escapes too, and the space keeps its spelling, unless they go into or out of some tags.
