@@ -15,6 +15,15 @@ pub fn all_made(original: Str, fixes: [Fix], format: Format = simple_html.format
   outcome.text
 }
 
+// The updated original, which all three calls should agree on.
+pub fn by_each_call(original: Str, edited: Str, format: Format = simple_html.format) -> Text {
+  document = Document(original, format)
+  (text, outcome) = (document.apply(edited).text, document.apply_partly(edited))
+  expect outcome.text == text and outcome.left_out.is_empty()
+  expect all_made(original, [fix(0, document.view().size, edited)], format) == text
+  text
+}
+
 fn reasons(outcome: Outcome<Size>) -> List<(Size, Reason)> {
   outcome.left_out.map(one => (one.place, one.reason))
 }

@@ -1,18 +1,9 @@
 // Two words that trade places.
 import cleancopy { Document, Fix, Format, Piece, Refusal }
 import ../demo/simple_html
-import ./fixes { all_made }
+import ./fixes { all_made, by_each_call }
 import ./formats { fix, in_html, refusal_in_html, span, stars }
 import ./partly { partly, reasons }
-
-// The updated original, which all three calls should agree on.
-pub fn swapped(original: Str, edited: Str, format: Format = simple_html.format) -> Text {
-  document = Document(original, format)
-  (text, outcome) = (document.apply(edited).text, document.apply_partly(edited))
-  expect outcome.text == text and outcome.left_out.is_empty()
-  expect all_made(original, [fix(0, document.view().size, edited)], format) == text
-  text
-}
 
 // The demo's format, with a placeholder and an escape for two words.
 const with_names = Format { ..simple_html.format, split: split_names }
@@ -28,59 +19,65 @@ fn split_names(page: Str) -> List<Piece> {
 }
 
 test "a word keeps its own tags, whether it was first or second" {
-  expect swapped(
+  expect by_each_call(
     `<p>Read the <a href="r.pdf">report</a> annual today.</p>`,
     "Read the annual report today.\n",
   ) == `<p>Read the annual <a href="r.pdf">report</a> today.</p>`
-  expect swapped(
+  expect by_each_call(
     "<p>We sell <em>only</em> fish.</p><p>It is <b><i>now</i></b> here</p>",
     "We only sell fish.\nIt is here now\n",
   ) == "<p>We <em>only</em> sell fish.</p><p>It is here <b><i>now</i></b></p>"
-  expect swapped("a *red* big ball", "a big red ball", stars) == "a big *red* ball"
+  expect by_each_call("a *red* big ball", "a big red ball", stars) == "a big *red* ball"
 }
 
 test "it keeps them when its case changes" {
-  expect swapped("<p><em>Only</em> we sell fish.</p>", "We only sell fish.\n")
+  expect by_each_call("<p><em>Only</em> we sell fish.</p>", "We only sell fish.\n")
     == "<p>We <em>only</em> sell fish.</p>"
-  expect swapped("der <b>Fuß</b>", "FUSS DER") == "<b>FUSS</b> DER"
+  expect by_each_call("der <b>Fuß</b>", "FUSS DER") == "<b>FUSS</b> DER"
 }
 
 test "it keeps its escapes, apart from those of letters whose case changes" {
-  expect swapped("<p>Teh very <i>caf&eacute;</i> old is shut.</p>", "The very old café is shut.\n")
-    == "<p>The very old <i>caf&eacute;</i> is shut.</p>"
-  expect swapped("bel <i>&eacute;t&eacute;</i>", "Été bel") == "<i>Ét&eacute;</i> bel"
-  expect swapped("<i>Strauß&rsquo;s</i> by", "BY STRAUSS’S") == "BY <i>STRAUSS&rsquo;S</i>"
+  expect by_each_call(
+    "<p>Teh very <i>caf&eacute;</i> old is shut.</p>",
+    "The very old café is shut.\n",
+  ) == "<p>The very old <i>caf&eacute;</i> is shut.</p>"
+  expect by_each_call("bel <i>&eacute;t&eacute;</i>", "Été bel") == "<i>Ét&eacute;</i> bel"
+  expect by_each_call("<i>Strauß&rsquo;s</i> by", "BY STRAUSS’S") == "BY <i>STRAUSS&rsquo;S</i>"
 }
 
 test "tags that are around both words stay around both" {
-  expect swapped("<p>A <b>red big</b> ball.</p>", "A big red ball.\n")
+  expect by_each_call("<p>A <b>red big</b> ball.</p>", "A big red ball.\n")
     == "<p>A <b>big red</b> ball.</p>"
-  expect swapped("<b><i>red</i> big</b>", "big red") == "<b>big <i>red</i></b>"
-  expect swapped("<b>red <i>big</i></b>", "big red") == "<b><i>big</i> red</b>"
-  expect swapped("a <b><i>red</i> big ball</b>", "a big red ball") == "a <b>big <i>red</i> ball</b>"
-  expect swapped("<b>a red <i>big</i></b> ball", "a big red ball") == "<b>a <i>big</i> red</b> ball"
+  expect by_each_call("<b><i>red</i> big</b>", "big red") == "<b>big <i>red</i></b>"
+  expect by_each_call("<b>red <i>big</i></b>", "big red") == "<b><i>big</i> red</b>"
+  expect by_each_call("a <b><i>red</i> big ball</b>", "a big red ball")
+    == "a <b>big <i>red</i> ball</b>"
+  expect by_each_call("<b>a red <i>big</i></b> ball", "a big red ball")
+    == "<b>a <i>big</i> red</b> ball"
 }
 
 test "hidden pieces beside the words stay beside them, and those in a word's tags stay in them" {
-  expect swapped("<i></i><img><a><img>red</a> big", "big red") == "<i></i><img>big <a><img>red</a>"
-  expect swapped("red <a>big<img></a><img><i>.</i>", "big red.")
+  expect by_each_call("<i></i><img><a><img>red</a> big", "big red")
+    == "<i></i><img>big <a><img>red</a>"
+  expect by_each_call("red <a>big<img></a><img><i>.</i>", "big red.")
     == "<a>big<img></a> red<img><i>.</i>"
 }
 
 test "a word stays in tags that are around a part of it, or a phrase that it's in" {
-  expect swapped("<a>Ann</a>'s old", "old Ann's") == "old <a>Ann</a>'s"
-  expect swapped("annual <a>report.</a>", "report annual.") == "<a>report annual.</a>"
+  expect by_each_call("<a>Ann</a>'s old", "old Ann's") == "old <a>Ann</a>'s"
+  expect by_each_call("annual <a>report.</a>", "report annual.") == "<a>report annual.</a>"
 }
 
 test "unless the other word has tags too" {
-  expect swapped("<b>a red</b> <i>big one</i>", "a big red one") == "<b>a big</b> <i>red one</i>"
-  expect swapped("<a>Ann</a>'s <b>old</b>", "old Ann's") == "<a></a><b>old</b> Ann's"
+  expect by_each_call("<b>a red</b> <i>big one</i>", "a big red one")
+    == "<b>a big</b> <i>red one</i>"
+  expect by_each_call("<a>Ann</a>'s <b>old</b>", "old Ann's") == "<a></a><b>old</b> Ann's"
 }
 
 test "a word can trade places with a placeholder, or with a part of an escape" {
-  expect swapped("<hr> dear", "dear Ann", with_names) == "dear <hr>"
-  expect swapped("dear <b><hr></b>", "Ann dear", with_names) == "<b><hr></b> dear"
-  expect swapped("<b>old</b> &ny;", "New old York", with_names) == "New <b>old</b> York"
+  expect by_each_call("<hr> dear", "dear Ann", with_names) == "dear <hr>"
+  expect by_each_call("dear <b><hr></b>", "Ann dear", with_names) == "<b><hr></b> dear"
+  expect by_each_call("<b>old</b> &ny;", "New old York", with_names) == "New <b>old</b> York"
 }
 
 test "a swap is made when another change is left out" {
@@ -90,8 +87,8 @@ test "a swap is made when another change is left out" {
 }
 
 test "a swap is made when the lines beside it come and go" {
-  expect swapped("<b><i>red</i> big</b>", "new\nbig red") == "new<br><b>big <i>red</i></b>"
-  expect swapped("it goes<br><i>red</i> big one", "big red one") == "big <i>red</i> one"
+  expect by_each_call("<b><i>red</i> big</b>", "new\nbig red") == "new<br><b>big <i>red</i></b>"
+  expect by_each_call("it goes<br><i>red</i> big one", "big red one") == "big <i>red</i> one"
 
   outcome = partly("<p>It goes</p><p><i>red</i> big one</p>", "big red one\n")
   expect outcome.text == "<p>It goes</p><p>big <i>red</i> one</p>" and reasons(outcome) == [:locked]
@@ -104,25 +101,25 @@ test "a swap that fails is left out whole" {
 }
 
 test "words that have the same tags of their own trade places inside them" {
-  expect swapped("<b><i>red</i></b> <b><i>large</i></b>", "large red")
+  expect by_each_call("<b><i>red</i></b> <b><i>large</i></b>", "large red")
     == "<b><i>large</i></b> <b><i>red</i></b>"
 }
 
 test "words that have the same tags each keep their escapes" {
   page = "<b>&eacute;t&eacute;</b> <b>&fjlig;ord</b>"
-  expect swapped(page, "fjord été") == "<b>&fjlig;ord</b> <b>&eacute;t&eacute;</b>"
-  expect swapped(page, "fjorD Été") == "<b>&fjlig;orD</b> <b>Ét&eacute;</b>"
-  expect swapped(page, "Fjord été") == "<b>Fjord</b> <b>&eacute;t&eacute;</b>"
+  expect by_each_call(page, "fjord été") == "<b>&fjlig;ord</b> <b>&eacute;t&eacute;</b>"
+  expect by_each_call(page, "fjorD Été") == "<b>&fjlig;orD</b> <b>Ét&eacute;</b>"
+  expect by_each_call(page, "Fjord été") == "<b>Fjord</b> <b>&eacute;t&eacute;</b>"
 }
 
 test "a word with no tags keeps its spelling too, and so does the space" {
-  expect swapped("<b>old</b>\n  caf&eacute;", "café old") == "caf&eacute;\n  <b>old</b>"
-  expect swapped("old\n  caf&eacute;", "Café old") == "Caf&eacute;\n  old"
+  expect by_each_call("<b>old</b>\n  caf&eacute;", "café old") == "caf&eacute;\n  <b>old</b>"
+  expect by_each_call("old\n  caf&eacute;", "Café old") == "Caf&eacute;\n  old"
   expect partly("café <b>old</b>", "old café").text == "<b>old</b> café"
 }
 
 test "a word that lands in other tags is escaped afresh" {
-  expect swapped("<b>an old</b> caf&eacute;", "an café old") == "<b>an café old</b>"
+  expect by_each_call("<b>an old</b> caf&eacute;", "an café old") == "<b>an café old</b>"
 }
 
 test "a swap that would put tags in another order is refused, or left out" {
