@@ -29,6 +29,7 @@ With every call:
 13. No text of mine, no list of fixes, and nothing that my format returns, causes a panic.
 14. When a swap is made, each word is still inside its own tags.
 15. Tags that were around both words of a swap are still around both.
+16. A footnote mark that I didn't touch stays in its tags, alone, when words come or go before it.
 
 ## Other rules
 - The updated original is viewed by reading it again with the caller's `split`.
@@ -52,6 +53,7 @@ With every call:
 - Fixes that only work together may be left out when some other fix fails.
 - The span in the original of a fix that's left out covers the whole of any piece that it cuts into.
 - For a swap and for `apply_partly`, a word is a run of letters, digits and `_` in either view, with any apostrophes or invisible joiners, such as soft hyphens, between them. In a script with no spaces, each letter is a word. A fix runs from the word's first change to its last.
+- A footnote mark may be in any inline tags, and have the digits of any script, so the `2` of `H<sub>2</sub>O` is one. Digits that are added at its end go in its tags.
 - A line break is `\n`. The rules about line breaks and about taking fixes along are only for `apply_partly`, since the caller of `apply_fixes` knows its own fixes.
 - A fix to a line break that has a fault of its own keeps that reason. Every locked one is listed as `:locked`. If none is locked, they're all tried, and each that fails keeps the reason that it failed for. The rest get `:may_be_move`, or `:taken_along` if a neighbor took them first.
 - Each fix that's taken along is listed by itself. One that had already failed keeps its own reason.

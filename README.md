@@ -98,6 +98,12 @@ Give each tag a piece of its own. Don't use `:decoded` for a tag that has to sta
 - A new line between two blocks goes in the second. One at the very end goes after the last block.
 - If all the text between two tags is deleted, the tags stay: `<b></b>`. Text that's moved counts as deleted and inserted, so its tags stay behind, unless it's a swap.
 
+### Footnote marks
+
+A *mark* is digits in inline tags of their own, straight after a word or a number. When whole words come or go before it, it stays in its tags, alone: `$50 each<sup>1</sup>` edited to `$501` gives `$50<sup>1</sup>`.
+
+**The view doesn't show where a mark starts, so some edits can be read two ways.** Digits that are typed in front of a mark go outside its tags. A mark can still be lost or misplaced if a changed word near it ends with the same digit, or if you add a number before it and also add or delete words right after it. Digits after punctuation, as in `rose.<sup>1</sup>`, are no mark, so a word that's typed against them joins them in their tags.
+
 ### Two words that trade places
 
 A *swap* is two different words, with one space between them in the view, that come back in the other order. Their case may change, but nothing else does, from the word before them through the word after, or to the line's edge if there's no such word. All three calls find swaps. For `apply_fixes` both words must be inside one fix, and two fixes that each replace a word are made in place.

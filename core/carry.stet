@@ -8,6 +8,7 @@ import ./landings { Landing }
 import ./layout { Layout }
 import ./sides
 import ./spellings
+import ./tags
 
 // Widens the changes to whole decoded pieces, since half of an escape can't be rewritten, and joins
 // those that then overlap. Changes inside one piece can cancel out, and then it's left alone.
@@ -128,7 +129,9 @@ pub fn edits_for(
   }
 
   site = layout.site(change.before)
-  var shares = sides.shares(Views { before: layout.view, after: edited }, change, site)
+  is_before_footnote = site.roles.size > 0 and tags.starts_footnote(layout, change.before.end)
+  var shares =
+    sides.shares(Views { before: layout.view, after: edited }, change, site, is_before_footnote)
   arriving = landings.find(landed, change.before)
   if arriving is some(landing)
       and landing.at is some(at)

@@ -4,6 +4,8 @@ part proofs/changes
 
 must only panic explicitly
 
+import ./excerpts { Excerpt }
+import ./footnotes
 import ./matching
 import ./respellings
 import ./spans { Span }
@@ -65,8 +67,9 @@ pub fn Views.differing(self) -> Change {
   }
 }
 
-// Splits a change into smaller ones, around the units that its two sides have in common.
-pub fn Views.split(self, change: Change, unit: Unit) -> List<Change> {
+// Splits a change into smaller ones, around the units that its two sides have in common. `marks`
+// has the start of each footnote mark, if the words are to be lined up by those too.
+pub fn Views.split(self, change: Change, unit: Unit, marks: [Size] = []) -> List<Change> {
   require @has(change)
   claim @differ_by(result, change.start(), change.end())
 
@@ -75,10 +78,12 @@ pub fn Views.split(self, change: Change, unit: Unit) -> List<Change> {
   removed = tokens.units(@before, change.before, unit)
   added = tokens.units(@after, change.after, unit)
   (before, after) = (texts(@before, removed), texts(@after, added))
-  pairs = if unit is :word {
+  pairs = if unit is not :word {
+    matching.pairs(before, after)
+  } else if marks.is_empty() {
     matching.word_pairs(before, after)
   } else {
-    matching.pairs(before, after)
+    footnotes.word_pairs(before, after, footnotes.unmarked(@before, removed, marks))
   }
 
   var found = List<Change>(), rest = change
@@ -106,22 +111,47 @@ pub fn Views.split(self, change: Change, unit: Unit) -> List<Change> {
 }
 
 // Words are matched first, or a few spaces that happen to line up would outweigh one.
-pub fn Views.split_by_words(self, change: Change) -> List<Change> {
+pub fn Views.split_by_words(self, excerpt: Excerpt, change: Change) -> List<Change> {
   require @has(change)
   claim @differ_by(result, change.start(), change.end())
 
-  @each_by_tokens(@split(change, :word), change)
+  var parts = @split(change, :word)
+  if parts.any(part => footnotes.starts(excerpt, self, part).size > 0) {
+    parts = @split(change, :word, footnotes.starts(excerpt, self, change))
+  }
+
+  @each_by_tokens(excerpt, parts, change)
 }
 
-// Splits each of a change's parts by its tokens.
-pub fn Views.each_by_tokens(self, parts: [Change], _whole: Change) -> List<Change> {
+// Splits each of a change's parts at its footnote marks, and then by its tokens.
+pub fn Views.each_by_tokens(
+  self,
+  excerpt: Excerpt,
+  parts: [Change],
+  _whole: Change,
+) -> List<Change> {
   proved require @differ_by(parts, _whole.start(), _whole.end())
   claim @differ_by(result, _whole.start(), _whole.end())
 
   var found = List<Change>()
   for index, part in parts {
-    smaller = @split_by_tokens(part)
+    smaller = @split_at_footnotes(excerpt, part)
     proof differ_by_parts(self, parts, index, found, smaller, _whole.start(), _whole.end())
+    found.append(smaller)
+  }
+
+  found
+}
+
+fn Views.split_at_footnotes(self, excerpt: Excerpt, change: Change) -> List<Change> {
+  require @has(change)
+  claim @differ_by(result, change.start(), change.end())
+
+  parts = footnotes.cut(excerpt, self, change) else return @split_by_tokens(change)
+  var found = List<Change>()
+  for index, part in parts {
+    smaller = if @differ_in(part) { @split_by_tokens(part) } else { [] }
+    proof differ_by_parts(self, parts, index, found, smaller, change.start(), change.end())
     found.append(smaller)
   }
 

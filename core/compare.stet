@@ -21,7 +21,7 @@ pub fn find_changes(excerpt: Excerpt, views: Views) -> List<Change> {
 
   differing = views.differing()
   var found =
-    lines.kept_apart(excerpt, views, sliding.split_and_joined(views, differing), differing)
+    lines.kept_apart(excerpt, views, sliding.split_and_joined(excerpt, views, differing), differing)
   proof differ_by_sizes(views, found, differing.start(), differing.end())
   sliding.settle(excerpt, views, edit found)
 

@@ -4,6 +4,7 @@ must only panic explicitly
 
 import ./layout { Layout }
 import ./spans { Span }
+import ./tags
 
 // A part of a layout's view. The offsets that its methods take count from `start`.
 pub data Excerpt { layout: read Layout, start: Size = 0 } where start <= Size.max_items()
@@ -25,6 +26,22 @@ pub fn Excerpt.is_beside_block_edge(self, at: Size) -> Bool {
   proved require at <= Size.max_items()
 
   @layout.is_beside_block_edge(@start + at)
+}
+
+pub fn Excerpt.starts_footnote(self, at: Size) -> Bool {
+  proved require at <= Size.max_items()
+
+  tags.starts_footnote(@layout, @start + at)
+}
+
+// Where each footnote mark starts, within a span.
+pub fn Excerpt.footnote_starts(self, span: Span) -> List<Size> {
+  proved require span.end <= Size.max_items()
+
+  var places =
+    @layout.marks_within(@in_view(span)).filter_map(mark => Size.of(mark.view.start - @start))
+  places.dedup()
+  places.filter(at => at < span.end and @starts_footnote(at))
 }
 
 fn Excerpt.in_view(self, span: Span) -> Span {

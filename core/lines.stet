@@ -88,7 +88,7 @@ fn by_groups(
     surplus -= line_breaks(change.before.text_in(views.before))
     if surplus == 0 {
       is_across_blocks = any i in start..index + 1 { joins_blocks(excerpt, views, changes, i) }
-      best = best_for_group(views, changes[start..index + 1], is_across_blocks, common)
+      best = best_for_group(excerpt, views, changes[start..index + 1], is_across_blocks, common)
       proof differ_by_join(views, done, best, first, changes[start].start(), change.end())
       proof differ_by_skip(views, done + best, first, change.end(), next)
       done.append(best)
@@ -131,6 +131,7 @@ fn removes_line_break(views: Views, change: Change) -> Bool {
 }
 
 fn best_for_group(
+  excerpt: Excerpt,
   views: Views,
   group: [Change],
   is_across_blocks: Bool,
@@ -165,7 +166,12 @@ fn best_for_group(
     )
 
     change = Change { before: line, after: added[i] }
-    parts = if views.differ_in(change) { sliding.split_and_joined(views, change) } else { [] }
+    parts = if views.differ_in(change) {
+      sliding.split_and_joined(excerpt, views, change)
+    } else {
+      []
+    }
+
     proof differ_by_join(views, by_line, parts, first, change.start(), change.end())
     by_line.append(parts)
   }

@@ -14,7 +14,7 @@ type Lean = left | right | neither
 
 // Shares a change's new text out among its site's slots, and returns each one's span of the edited
 // view.
-pub fn shares(views: Views, change: Change, site: Site) -> List<Span> {
+pub fn shares(views: Views, change: Change, site: Site, is_before_footnote: Bool) -> List<Span> {
   require views.has(change)
   proved require site.slots.size == site.roles.size + 1
   proved require every slot in site.slots { slot.view.fits(views.before) }
@@ -27,7 +27,7 @@ pub fn shares(views: Views, change: Change, site: Site) -> List<Span> {
   if letter_for_letter(removed, views.after, change.after) is some(spans) { return spans }
 
   // Letters that extend a word stay with it, and the rest of the text is placed as a whole.
-  middle = without_joined_letters(views.after, change.after)
+  middle = without_joined_letters(views.after, change.after, is_before_footnote)
   middle_slot = if change.before.is_empty() {
     insertion_slot(site.roles, lean(views.after, middle))
   } else {
@@ -83,14 +83,15 @@ fn letter_for_letter(removed: [Str], edited: Str, added: Span) -> List<Span>? {
   if at == added.end { spans } else { none }
 }
 
-// Letters that are in the middle of one word belong to neither end of it, so those are left in.
-fn without_joined_letters(edited: Str, added: Span) -> Span {
+// Letters that are in the middle of one word belong to neither end of it, so those are left in. A
+// footnote mark isn't a word that they could extend.
+fn without_joined_letters(edited: Str, added: Span, is_before_footnote: Bool) -> Span {
   require added.fits(edited)
   claim result.fits(edited) and added.start <= result.start and result.end <= added.end
 
   text = added.text_in(edited)
   joins_left = tokens.last_class(edited[..added.start]) == :word
-  joins_right = tokens.first_class(edited[added.end..]) == :word
+  joins_right = tokens.first_class(edited[added.end..]) == :word and not is_before_footnote
   head = if joins_left { tokens.first_word_size(text) } else { 0 }
   tail = if joins_right { tokens.last_word_size(text) } else { 0 }
   if head + tail > text.size { added } else { added.inset(head, tail) }

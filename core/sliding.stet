@@ -10,18 +10,19 @@ import ./tokens
 // Splits a change by its words, and joins each two parts that can slide until they meet. Without
 // that, fixing "teh the" could be taken for deleting the first word and adding a third, which would
 // move the second one's markup.
-pub fn split_and_joined(views: Views, whole: Change) -> List<Change> {
+pub fn split_and_joined(excerpt: Excerpt, views: Views, whole: Change) -> List<Change> {
   require views.has(whole)
   claim views.differ_by(result, whole.start(), whole.end())
 
-  parts = views.split_by_words(whole)
+  parts = views.split_by_words(excerpt, whole)
   var done = List<Change>()
   for index, change in parts {
     invariant views.differ_by(done, whole.start(), next_start(parts, index, whole.end()))
 
     spec next = next_start(parts, index + 1, whole.end())
     var current = change
-    while done.last() is some(previous) and meeting(views, previous, current) is some(both) {
+    while done.last() is some(previous)
+        and meeting(excerpt, views, previous, current) is some(both) {
       invariant views.differ_by(done, whole.start(), current.start())
       invariant views.has(current) and views.agree(current.end(), next)
 
@@ -33,22 +34,23 @@ pub fn split_and_joined(views: Views, whole: Change) -> List<Change> {
   }
 
   // Two changes that were joined may have tokens in common.
-  views.each_by_tokens(done, whole)
+  views.each_by_tokens(excerpt, done, whole)
 }
 
 // The change that two make up, if one of them can slide over all the text between them.
-fn meeting(views: Views, first: Change, second: Change) -> Change? {
+fn meeting(excerpt: Excerpt, views: Views, first: Change, second: Change) -> Change? {
   proved require views.has(first), views.has(second), views.agree(first.end(), second.start())
   claim if result is some(both) { views.differ_by([both], first.start(), second.end()) }
 
   gap = second.before.start - first.before.end
-  if can_slide(views, second, -gap) { return first.through(second.shifted(-gap)) }
-  if can_slide(views, first, gap) { return first.shifted(gap).through(second) }
+  if can_slide(excerpt, views, second, -gap) { return first.through(second.shifted(-gap)) }
+  if can_slide(excerpt, views, first, gap) { return first.shifted(gap).through(second) }
   none
 }
 
-// The text that it slides over must be unchanged, and it can't end up in the middle of a word.
-fn can_slide(views: Views, change: Change, distance: Int) -> Bool {
+// The text that it slides over must be unchanged, and it can't end up in the middle of a word,
+// unless that's at a footnote mark.
+fn can_slide(excerpt: Excerpt, views: Views, change: Change, distance: Int) -> Bool {
   proved require views.has(change)
   proved require distance + min(change.before.start, change.after.start) >= 0
   proved require change.before.end + distance <= views.before.size
@@ -71,7 +73,9 @@ fn can_slide(views: Views, change: Change, distance: Int) -> Bool {
   }
 
   uncovered = views.before.bytes[before_at..before_at + distance.abs()]
-  views.after.bytes[after_at..].starts_with(uncovered) and has_whole_tokens(views, moved)
+  views.after.bytes[after_at..].starts_with(uncovered)
+    and (has_whole_tokens(views, moved)
+      or (distance < 0 and views.has(moved) and excerpt.starts_footnote(moved.before.end)))
 }
 
 fn has_whole_tokens(views: Views, change: Change) -> Bool {

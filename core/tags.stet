@@ -4,6 +4,7 @@ must only panic explicitly
 
 import ./layout { Layout }
 import ./spans { Span }
+import ./tokens
 
 // A tag and its partner. `text` is the part of the words that's between them, and `open` and
 // `close` are their spans of the original, or none for one that's further off.
@@ -35,6 +36,23 @@ pub fn paired(layout: Layout, within: Span) -> List<Tags> {
 // Whether they open right before the word, and close right after it.
 pub fn Tags.belong_to(self, word: Span) -> Bool {
   @text == word and @open is not none and @close is not none
+}
+
+// Whether a footnote mark starts at this offset of the view. That's digits in tags of their own,
+// straight after a word or a number.
+pub fn starts_footnote(layout: Layout, at: Size) -> Bool {
+  if at > layout.view.size or layout.marks_within(Span { start: at, end: at }).is_empty() {
+    return false
+  }
+
+  later = layout.marks_within(Span { start: at, end: layout.view.size })
+  tag = later.first_where(mark => mark.kind is :hidden(_) and mark.view.start > at)
+    else return false
+  digits = Span { start: at, end: tag.view.start }
+  digits.fits(layout.view)
+    and tokens.is_number(digits.text_in(layout.view))
+    and tokens.last_class(layout.view[..at]) is some(:word | :unspaced)
+    and paired(layout, digits).any(pair => pair.belong_to(digits))
 }
 
 // Whether two words can only trade places in their own tags by putting those in another order.

@@ -63,6 +63,8 @@ pub fn has_word(text: Str) -> Bool {
   unicode.graphemes(text).any(grapheme => first_class(grapheme) is some(:word | :unspaced))
 }
 
+pub fn is_number(text: Str) -> Bool { not text.is_empty() and text.chars.all(unicode.is_digit) }
+
 // Whether a word starts at this offset, after a space or an ASCII punctuation mark. There's no need
 // to look further back, as there is for the edge of a token.
 pub fn starts_word(text: Str, at: Int) -> Bool {

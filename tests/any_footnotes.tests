@@ -39,8 +39,9 @@ test "whatever words come or go before a mark, it stays in its tags, alone" (
 ) {
   var page = "", view = "", edited = "", expected = "", fixes = List<Fix>()
   for index, Clause { kept, gone, added, mark, ending } in clauses.first_items(6) {
-    // These words are the clause's own, so no change can be taken for another clause's.
-    lead = ["a", "b", "c", "d"].map(letter => "{letter}{index}x").join(" ") + phrase(kept)
+    // These words are the clause's own, and outnumber the rest, so none is taken to have moved
+    // here.
+    lead = List.filled_by(12, i => "w{i}c{index}x").join(" ") + phrase(kept)
     (was, now) = (phrase(gone), phrase(added))
     start = view.size + lead.size
     fixes.push(fix(start, start + was.size, now))

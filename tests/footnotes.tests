@@ -26,3 +26,53 @@ test "so does one that a fix adds, however much of the text its span has" {
 
   expect all_made("up<sup>12</sup>", [one]) == "up again<sup>12</sup>"
 }
+
+test "a mark stays if words come or go after it too" {
+  expect by_each_call("It rose<sup>1</sup> a lot.", "It rose again1.")
+    == "It rose again<sup>1</sup>."
+  expect by_each_call("It cost 50 each<sup>1</sup>.", "It cost 501. Pay at the door.")
+    == "It cost 50<sup>1</sup>. Pay at the door."
+}
+
+test "marks stay when the words between them come or go" {
+  expect by_each_call("Tea<sup>1</sup> too<sup>2</sup>", "Tea12") == "Tea<sup>1</sup><sup>2</sup>"
+  expect by_each_call("Tea<sup>1</sup><sup>2</sup>", "Tea1 too2")
+    == "Tea<sup>1</sup> too<sup>2</sup>"
+}
+
+test "the word before a mark keeps its own tags" {
+  page = "The <a>report</a><sup>1</sup>"
+  expect by_each_call(page, "The report itself1") == "The <a>report</a> itself<sup>1</sup>"
+  expect by_each_call(page, "The reports1") == "The <a>reports</a><sup>1</sup>"
+}
+
+test "a mark's digits aren't matched with those of a number beside it" {
+  expect by_each_call("报告<sup>21</sup>", "报告 202121") == "报告 2021<sup>21</sup>"
+  expect by_each_call("报告 2021<sup>21</sup>", "报告21") == "报告<sup>21</sup>"
+  expect by_each_call("Teh tax<sup>21</sup> is teh", "The tax 2021 is 202121 is the")
+    == "The tax 2021 is 2021<sup>21</sup> is the"
+  expect by_each_call("in 2021 the year<sup>1</sup> teh", "in1 the") == "in<sup>1</sup> the"
+}
+
+test "a mark can be renumbered" {
+  expect by_each_call("$50<sup>1</sup>", "$5011") == "$50<sup>11</sup>"
+  expect by_each_call("A note<sup>1</sup>", "A long note11") == "A long note<sup>11</sup>"
+  expect by_each_call("Paris<sup>1</sup> Rome<sup>2</sup>", "Paris2 Rome3")
+    == "Paris<sup>2</sup> Rome<sup>3</sup>"
+}
+
+// README.md gives this limit.
+test "digits that are typed in front of a mark are taken for other text" {
+  expect by_each_call("note<sup>2</sup>", "note12") == "note1<sup>2</sup>"
+  expect by_each_call("增长了<sup>2</sup>", "增长了502") == "增长了50<sup>2</sup>"
+}
+
+test "a mark that's deleted doesn't take the end of a new number" {
+  expect by_each_call("It rose<sup>1</sup> today.", "It rose in 2021.")
+    == "It rose<sup></sup> in 2021."
+}
+
+test "digits that aren't straight after a word or a number are no mark" {
+  expect by_each_call("Room <b>1</b>", "Room A1") == "Room <b>A1</b>"
+  expect by_each_call("$<b>50</b>", "about $150") == "about $<b>150</b>"
+}
