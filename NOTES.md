@@ -46,6 +46,8 @@ With every call:
 - Where a deletion could be either of two copies of some text, as with the space on each side of a word, it's the one that disturbs the fewest pieces.
 - A word whose case changes keeps its tags, unless it could as well be a copy that was already in that case.
 - Neighboring lines that are rewritten are compared one for one, unless whole lines of more than two words in all turn up in each other's places. Those have moved, which is refused if they passed a locked piece. A line that occurs three times doesn't count, and nor does an edit that changes no letter.
+- Those two exceptions aren't made for a line that moves with a small edit, which goes by README.md's rule alone.
+- A new line that starts or ends as its neighbor does leaves the tags on those words with the neighbor.
 - The change that a refusal names is one that fails when it's made after all those before it, which work. There may be other bad ones.
 - A fix's span cuts a character if it cuts a code point. It may cut a grapheme. A `Span` can't run backwards or start below 0, so neither can a fix's.
 - If a fix has several faults, a bad span is named first, and then an overlap.

@@ -118,9 +118,17 @@ A word's *own tags* are the inline ones that open right before it and close righ
 | Both words may have tags of their own, if those are the same. | `<b>red</b> <b>big</b>` | `<b>big</b> <b>red</b>` |
 | If they differ, the swap can't be made, since tags are never reordered. | `<b>red</b> <i>big</i>` | Refused or left out, as `:changes_markup` |
 
-**Where repeated words mean that an edit could be read as a swap or as something else, it may be read either way.** The tags can then stay behind with no warning: `it <b>very</b> so very very god` edited to `it so very very very good` gives `it <b></b>so very very very good`. And if a short line shifts, because a line comes on one side of it and another goes on the other, the lines may be taken as rewritten one for one, and a swap in it missed.
+**Where repeated words mean that an edit could be read as a swap or as something else, it may be read either way.** The tags can then stay behind with no warning: `it <b>very</b> so very very god` edited to `it so very very very good` gives `it <b></b>so very very very good`. A swap may also be missed in a line of under four words [that moves](#lines-that-move).
 
 A 1 MB page with 10,000 swaps takes under a second by any call, even if the tags of every one would have to be reordered.
+
+### Lines that move
+
+If you add a line on one side of another and delete one on its other side, it moves to its neighbor's place. It keeps its tags if it can. A paragraph can't pass the locked end of another, so that's refused or left out.
+
+A line that's edited too still counts as moved if it has four words or more, at most one word was changed, added or deleted or two were swapped, and the line that's now in its place has under half of its words. Case and punctuation don't count.
+
+**Any other line that's edited as it moves may be taken as rewritten in place, and its tags then land on another line's words with no warning.** That goes for one that has under four words, has two typos fixed, moves more than one place, or leaves half of its words in its place. So it does for any line that's much like the one whose place it takes, since the edit could as well be to that one.
 
 ### Refusals
 

@@ -265,6 +265,20 @@ pub fn Change.shifted(self, distance: Int) -> Change {
   Change { before: @before.inset(distance, -distance), after: @after.inset(distance, -distance) }
 }
 
+// The change's place in a copy of `source` that starts where `target` does, if it's in there.
+pub fn Change.carried(self, source: Change, target: Change) -> Change? {
+  proved require max(source.before.end, source.after.end) <= Size.max_items()
+  proved require target.before.size() == source.before.size(),
+    target.after.size() == source.after.size()
+  proved require max(target.before.end, target.after.end) <= Size.max_items()
+
+  if not source.contains(self) { return none }
+
+  (before, after) =
+    (target.before.start - source.before.start, target.after.start - source.after.start)
+  Change { before: @before.inset(before, -before), after: @after.inset(after, -after) }
+}
+
 // The change that runs from the start of this one to the end of a later one.
 pub fn Change.through(self, last: Change) -> Change {
   proved require @before.start <= last.before.end, @after.start <= last.after.end

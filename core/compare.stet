@@ -12,17 +12,15 @@ import ./lines
 import ./sliding
 import ./tokens
 
-// Returns the changes in order. Between them, the view and the edited view are the same.
-pub fn find_changes(excerpt: Excerpt, views: Views) -> List<Change> {
+// Returns the changes in order. Between them, the view and the edited view are the same. `shifted`
+// has any lines that are known to have shifted, in order, and gets those that are found.
+pub fn find_changes(excerpt: Excerpt, views: Views, edit shifted: List<Change>) -> List<Change> {
   spec start = views.whole().start()
   spec end = views.whole().end()
   claim views.differ_by(result, start, end)
   claim replaced_size(result) <= views.differing().before.size()
 
-  differing = views.differing()
-  var found =
-    lines.kept_apart(excerpt, views, sliding.split_and_joined(excerpt, views, differing), differing)
-  proof differ_by_sizes(views, found, differing.start(), differing.end())
+  var found = by_lines(excerpt, views, edit shifted)
   sliding.settle(excerpt, views, edit found)
 
   var narrowed = List<Change>()
@@ -38,17 +36,79 @@ pub fn find_changes(excerpt: Excerpt, views: Views) -> List<Change> {
   narrowed
 }
 
-// Compares only the text in `whole`, so no change can slide out of there.
-pub fn changes_within(layout: Layout, views: Views, whole: Change) -> List<Change> {
-  proved require views.has(whole)
-  claim views.differ_by(result, whole.start(), whole.end())
-  claim replaced_size(result) <= views.within(whole).differing().before.size()
+// Some changes, and the old and new spans of the lines that shifted. Each list is in order.
+pub data Comparison { changes: List<Change> = [], shifted: List<Change> = [] }
 
-  if not views.differ_in(whole) { return [] }
+// Compares only the text in `whole`, so no change can slide out of there. Whether a line shifted
+// may not show in that text, so `known` has those that were found in a longer one.
+pub fn within(layout: Layout, views: Views, whole: Change, known: [Change] = []) -> Comparison {
+  proved require views.has(whole)
+  claim views.differ_by(result.changes, whole.start(), whole.end())
+  claim replaced_size(result.changes) <= views.within(whole).differing().before.size()
+
+  if not views.differ_in(whole) { return Comparison {} }
 
   part = views.within(whole)
-  found = find_changes(Excerpt { layout, start: whole.before.start }, part)
-  moved(found, part, part.whole(), views, whole)
+  later = known[known.partition_point(line => line.before.start < whole.before.start)..]
+  inside = later[..later.partition_point(line => line.before.end <= whole.before.end)]
+  var shifted = inside.filter_map(line => line.carried(whole, part.whole()))
+  found = find_changes(Excerpt { layout, start: whole.before.start }, part, edit shifted)
+  Comparison {
+    changes: moved(found, part, part.whole(), views, whole),
+    shifted: shifted.filter_map(line => line.carried(part.whole(), whole)),
+  }
+}
+
+// Finds the changes by words, but keeps each line's text together where it can.
+fn by_lines(excerpt: Excerpt, views: Views, edit shifted: List<Change>) -> List<Change> {
+  spec start = views.whole().start()
+  spec end = views.whole().end()
+  claim views.differ_by(result, start, end)
+  claim replaced_size(result) <= views.differing().before.size()
+
+  differing = views.differing()
+  guessed = sliding.split_and_joined(excerpt, views, differing)
+  found = lines.kept_apart(excerpt, views, guessed, differing, edit shifted)
+  proof differ_by_sizes(views, found, differing.start(), differing.end())
+  if shifted.is_empty() { return found }
+
+  // A word of a shifted line may have been matched with one of the line that's now in its place.
+  shifted.sort_by(line => line.before.start)
+  pinned = around_lines(excerpt, views, shifted)
+  var again = List<Change>()
+  better = lines.kept_apart(excerpt, views, pinned, views.whole(), edit again)
+  proof differ_by_sizes(views, better, start, end)
+  if better.sum(change => change.before.size()) <= differing.before.size() { better } else { found }
+}
+
+// Compares each of some lines with what it became, and the text between them by itself. Of two that
+// traded places, only the first is followed.
+fn around_lines(excerpt: Excerpt, views: Views, shifted: [Change]) -> List<Change> {
+  spec start = views.whole().start()
+  spec end = views.whole().end()
+  claim views.differ_by(result, start, end)
+
+  var parts = List<Change>(), rest = views.whole()
+  for line in shifted {
+    if not (views.has(line) and rest.contains(line)) { continue }
+    parts.extend([rest.up_to(line), line])
+    rest = rest.past(line)
+  }
+
+  parts.push(rest)
+  var found = List<Change>()
+  for index, part in parts {
+    smaller = if views.differ_in(part) {
+      sliding.split_and_joined(excerpt, views, part)
+    } else {
+      []
+    }
+
+    proof differ_by_parts(views, parts, index, found, smaller, start, end)
+    found.append(smaller)
+  }
+
+  found
 }
 
 // Narrows a change to the letters that differ, so that the tags and escapes among the others stay

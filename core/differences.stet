@@ -21,9 +21,9 @@ pub fn Differences.new(layout: Layout, views: Views, whole: Change) -> Differenc
   claim every swap in result.swaps { swaps.trades_words(views, swap) }
   claim replaced_size(result.changes) <= allowance(views, whole, result.swaps)
 
-  guessed = compare.changes_within(layout, views, whole)
-  swapped = swaps.find(views, whole, guessed)
-  if swapped.is_empty() { return Differences { changes: guessed } }
+  guessed = compare.within(layout, views, whole)
+  swapped = swaps.find(views, whole, guessed.changes, guessed.shifted)
+  if swapped.is_empty() { return Differences { changes: guessed.changes } }
 
   // One of those changes may run from a swap into the next line, so the rest is compared again.
   var found = List<Change>(), landed = List<Landing>(), rest = whole
@@ -32,7 +32,7 @@ pub fn Differences.new(layout: Layout, views: Views, whole: Change) -> Differenc
     invariant views.differ_by(found, whole.start(), rest.start())
     invariant replaced_size(found) <= allowance_through(views, whole, swapped[..index])
 
-    between = compare.changes_within(layout, views, rest.up_to(swap))
+    between = compare.within(layout, views, rest.up_to(swap), guessed.shifted).changes
     proof differ_by_join(views, found, between, whole.start(), rest.start(), swap.start())
     found.append(between)
 
@@ -44,7 +44,7 @@ pub fn Differences.new(layout: Layout, views: Views, whole: Change) -> Differenc
     rest = rest.past(swap)
   }
 
-  last = compare.changes_within(layout, views, rest)
+  last = compare.within(layout, views, rest, guessed.shifted).changes
   proof differ_by_join(views, found, last, whole.start(), rest.start(), whole.end())
   found.append(last)
   Differences { changes: found, swaps: swapped, landings: landed }

@@ -28,6 +28,14 @@ pub fn Excerpt.is_beside_block_edge(self, at: Size) -> Bool {
   @layout.is_beside_block_edge(@start + at)
 }
 
+// Whether an inline tag opens or closes in a span, or at its ends.
+pub fn Excerpt.has_inline_tag(self, span: Span) -> Bool {
+  proved require span.end <= Size.max_items()
+
+  @layout.marks_within(@in_view(span))
+    .any(mark => mark.kind is :hidden(:inline_start | :inline_end))
+}
+
 pub fn Excerpt.starts_footnote(self, at: Size) -> Bool {
   proved require at <= Size.max_items()
 

@@ -16,11 +16,13 @@ import ./sliding
 import ./spans { Span }
 import ./tokens
 
+// Adds any lines that have shifted to `shifted`.
 pub fn kept_apart(
   excerpt: Excerpt,
   views: Views,
   changes: [Change],
   whole: Change,
+  edit shifted: List<Change>,
 ) -> List<Change> {
   proved require views.differ_by(changes, whole.start(), whole.end())
   proved require views.differ_by([whole], views.whole().start(), views.whole().end())
@@ -28,13 +30,13 @@ pub fn kept_apart(
 
   common = moves.common_lines(views.before)
   if views.before.count("\n") != views.after.count("\n") {
-    return by_groups(excerpt, views, changes, whole, common, :to_untouched_line)
+    return by_groups(excerpt, views, changes, whole, common, :to_untouched_line, edit shifted)
   }
 
   // Each line probably stands for its counterpart. But one may have been added and another deleted,
   // so the groups that are left get a second try.
-  tried = by_groups(excerpt, views, changes, whole, common, :far)
-  by_groups(excerpt, views, tried, whole, common, :to_untouched_line)
+  tried = by_groups(excerpt, views, changes, whole, common, :far, edit shifted)
+  by_groups(excerpt, views, tried, whole, common, :to_untouched_line, edit shifted)
 }
 
 // How far a group of changes may run.
@@ -47,6 +49,7 @@ fn by_groups(
   _whole: Change,
   common: Set<Str>,
   reach: Reach,
+  edit shifted: List<Change>,
 ) -> List<Change> {
   spec first = _whole.start()
   spec last = _whole.end()
@@ -88,7 +91,14 @@ fn by_groups(
     surplus -= line_breaks(change.before.text_in(views.before))
     if surplus == 0 {
       is_across_blocks = any i in start..index + 1 { joins_blocks(excerpt, views, changes, i) }
-      best = best_for_group(excerpt, views, changes[start..index + 1], is_across_blocks, common)
+      best = best_for_group(
+        excerpt,
+        views,
+        changes[start..index + 1],
+        is_across_blocks,
+        common,
+        edit shifted,
+      )
       proof differ_by_join(views, done, best, first, changes[start].start(), change.end())
       proof differ_by_skip(views, done + best, first, change.end(), next)
       done.append(best)
@@ -136,6 +146,7 @@ fn best_for_group(
   group: [Change],
   is_across_blocks: Bool,
   common: Set<Str>,
+  edit shifted: List<Change>,
 ) -> List<Change> {
   proved require group.size > 0
   spec first = group[0].start()
@@ -149,7 +160,9 @@ fn best_for_group(
   proof differ_by_sizes(views, group, first, last)
   proof surplus_grows(views, first, last)
   whole = group[0].through(group[group.size - 1])
-  if moves.has_moved_lines(views, whole, common) { return group }
+  found = moves.shifted_lines(views, whole)
+  shifted.extend(found)
+  if found.size > 0 or moves.has_moved_lines(views, whole, common) { return group }
 
   removed = line_spans(views.before, whole.before)
   added = line_spans(views.after, whole.after)

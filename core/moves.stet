@@ -4,6 +4,8 @@ must only panic explicitly
 
 import unicode
 import ./changes { Change, Views }
+import ./lines
+import ./matching
 import ./spans { Span }
 import ./tokens
 
@@ -12,6 +14,9 @@ const common_count = 3
 
 // No more than this many words of other lines are taken to turn up in a new place by chance.
 const chance_words = 2
+
+// A shorter line that's edited is too like others to be told from them.
+const shifted_words = 4
 
 // The lines that are common in a text.
 pub fn common_lines(text: Str) -> Set<Str> {
@@ -30,8 +35,8 @@ pub fn common_lines(text: Str) -> Set<Str> {
 pub fn has_moved_lines(views: Views, change: Change, common: Set<Str>) -> Bool {
   require views.has(change)
 
-  before = whole_lines(views.before, change.before)
-  after = whole_lines(views.after, change.after)
+  before = whole_lines(views.before, change.before).text_in(views.before).split('\n').list()
+  after = whole_lines(views.after, change.after).text_in(views.after).split('\n').list()
 
   // When a list is renumbered, each number takes the place of another.
   if before.map(letters) == after.map(letters) { return false }
@@ -45,13 +50,79 @@ pub fn has_moved_lines(views: Views, change: Change, common: Set<Str>) -> Bool {
   moved.keys().flat_map(words).size > chance_words
 }
 
-fn whole_lines(text: Str, span: Span) -> List<Str> {
-  from text
+// The old and new spans of each line that a change touches and that has shifted.
+pub fn shifted_lines(views: Views, change: Change) -> List<Change> {
+  require views.has(change)
+  claim every line in result { views.has(line) }
+
+  before = lines.line_spans(views.before, whole_lines(views.before, change.before))
+  after = lines.line_spans(views.after, whole_lines(views.after, change.after))
+  var found = List<Change>()
+  for index in 0..min(before.size, after.size) {
+    if shifted(views, before, after, index) is some(line) { found.push(line) }
+  }
+
+  found
+}
+
+// A line has shifted if it comes back in a neighbor's place with a small edit, and the line that's
+// now in its own place has under half of its words.
+fn shifted(views: Views, before: [Span], after: [Span], index: Size) -> Change? {
+  proved require index < before.size, index < after.size
+  proved require every span in before { span.fits(views.before) }
+  proved require every span in after { span.fits(views.after) }
+  claim if result is some(both) { views.has(both) }
+
+  line = before[index]
+  if not views.differ_in(Change { before: line, after: after[index] }) { return none }
+
+  was = folded_words(views.before, line)
+  if was.size < shifted_words
+      or 2 * shared_count(was, folded_words(views.after, after[index])) >= was.size {
+    return none
+  }
+
+  for place in [index - 1, index + 1] {
+    neighbor = Change {
+      before: before.get(place) else continue,
+      after: after.get(place) else continue,
+    }
+
+    both = Change { ..neighbor, before: line }
+    if views.differ_in(neighbor)
+        and views.differ_in(both)
+        and is_small_edit(was, folded_words(views.after, both.after)) {
+      return both
+    }
+  }
+
+  none
+}
+
+// Whether at most one word was replaced, added or deleted, or two were swapped.
+fn is_small_edit(was: [Text], now: [Text]) -> Bool {
+  (head, tail) = matching.shared_ends(was, now)
+  (removed, added) = (was[head..was.size - tail], now[head..now.size - tail])
+  max(removed.size, added.size) <= 1 or (removed.size == 2 and removed.reversed() == added)
+}
+
+// How many of some words are among others, which are each counted once.
+fn shared_count(ours: [Text], others: [Text]) -> Size {
+  matching.pairs(ours.sorted(), others.sorted()).size
+}
+
+fn folded_words(text: Str, line: Span) -> List<Text> {
+  proved require line.fits(text)
+
+  tokens.whole_words(text, line).map(word => unicode.fold_full(word.text_in(text)))
+}
+
+fn whole_lines(text: Str, span: Span) -> Span {
   require span.fits(text)
 
   start = if text[..span.start].find_last('\n') is some(at) { at + 1 } else { 0 }
   end = span.end + text[span.end..].find_or_end('\n')
-  text[start..end].split('\n').list()
+  Span { start, end }
 }
 
 fn letters(line: Str) -> List<Char> { line.char_list().filter(unicode.is_letter) }

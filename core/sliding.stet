@@ -100,7 +100,46 @@ pub fn settled(excerpt: Excerpt, views: Views, changes: [Change], index: Size) -
 
   low = if index == 0 { 0 } else { changes[index - 1].before.end }
   high = changes.get(index + 1)?.before.start else views.before.size
-  best_position(excerpt, views, changes[index], low, high)
+  best = best_position(excerpt, views, changes[index], low, high)
+  if best.before.is_empty() { as_whole_lines(excerpt, views, best, low, high) } else { best }
+}
+
+// A new line that starts or ends as its neighbor does is found in the middle of that one. There it
+// would take the tags that are on those words, so it's moved to the neighbor's edge.
+fn as_whole_lines(excerpt: Excerpt, views: Views, change: Change, low: Size, high: Size) -> Change {
+  spec start = Point { before: low, after: low + change.after.start - change.before.start }
+  spec end = Point { before: high, after: high + change.after.end - change.before.end }
+  proved require views.has(change),
+    change.before.is_empty(),
+    views.agree(start, change.start()),
+    views.agree(change.end(), end)
+  claim views.has(result), views.agree(start, result.start()), views.agree(result.end(), end)
+  claim result.before.is_empty()
+
+  if not change.after.text_in(views.after).has('\n') or is_whole_lines(views, change) {
+    return change
+  }
+
+  (earlier, later) = (views.before[low..change.before.start], views.before[change.before.end..high])
+  for distance in [-(earlier.cut_last('\n').1 else earlier).size, later.find_or_end('\n')] {
+    moved = change.shifted(distance)
+    if can_slide(excerpt, views, change, distance)
+        and is_whole_lines(views, moved)
+        and excerpt.has_inline_tag(moved.before.around(change.before)) {
+      return moved
+    }
+  }
+
+  change
+}
+
+// Whether an insertion starts and ends at the start of a line, or at the end of one.
+fn is_whole_lines(views: Views, change: Change) -> Bool {
+  proved require views.has(change)
+
+  (text, at) = (change.after.text_in(views.after), change.before.start)
+  (text.ends_with("\n") and (at == 0 or views.before[at - 1] == '\n'))
+    or (text.starts_with("\n") and views.before.get(at) is none | some('\n'))
 }
 
 fn best_position(excerpt: Excerpt, views: Views, change: Change, low: Size, high: Size) -> Change {

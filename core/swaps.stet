@@ -11,7 +11,12 @@ import ./word_pairs { Pair, Side }
 
 // Returns a change for each swap within `whole`, which replaces both of its words. The changes that
 // a comparison found only say where to look, since they can cut a swap up in many ways.
-pub fn find(views: Views, whole: Change, changes: [Change]) -> List<Change> {
+pub fn find(
+  views: Views,
+  whole: Change,
+  changes: [Change],
+  shifted: [Change] = [],
+) -> List<Change> {
   proved require views.has(whole), views.differ_by(changes, whole.start(), whole.end())
   claim every swap in result { whole.contains(swap) and trades_words(views, swap) }
   claim every i in 1..result.size { is_before(result[i - 1], result[i]) }
@@ -35,13 +40,17 @@ pub fn find(views: Views, whole: Change, changes: [Change]) -> List<Change> {
     invariant every i in 1..found.size { is_before(found[i - 1], found[i]) }
 
     pair = before.pair(index) else continue
-    if pair.space_at < next { continue }
+
+    // Text that both views start or end with hasn't been swapped, unless its line has shifted.
+    line = shifted.get(shifted.partition_point(other => other.before.end < pair.span.end))
+    has_shifted = line is some(spans) and spans.before.contains(pair.span)
+    if pair.space_at < next and not has_shifted { continue }
 
     is_next = pair.span.start <= next and (found.size > 0 or was.size == now.size)
     direct = if is_next { swap_at(views, pair, after, rest) } else { none }
     if (direct else swap_in_place(views, pair, after, changes)) is some(swap)
         and rest.contains(swap)
-        and not is_in_shared_end(views, swap, whole) {
+        and (has_shifted or not is_in_shared_end(views, swap, whole)) {
       found.push(swap)
       rest = rest.past(swap)
       next = first_difference(views, rest)

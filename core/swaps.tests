@@ -1,11 +1,10 @@
 import ./compare
-import ./excerpts { Excerpt }
 import ./layout { Layout }
 
 // The old text of each swap.
 fn swapped(before: Str, after: Str) -> List<Text> {
   (layout, views) = (Layout(before, [:shown(before)]), Views { before, after })
-  found = find(views, views.whole(), compare.find_changes(Excerpt { layout }, views))
+  found = find(views, views.whole(), compare.within(layout, views, views.whole()).changes)
   found.map(swap => "{swap.before.text_in(before)}")
 }
 
