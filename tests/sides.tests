@@ -1,6 +1,7 @@
 // Which side of a hidden piece new text goes on.
 import cleancopy { Format, Piece }
 import ../demo/simple_html
+import ./fixes { by_each_call }
 import ./formats { in_html, quoted, updated }
 
 test "letters that extend a word stay with it" {
@@ -67,4 +68,19 @@ test "a replacement takes the place of what it replaces" {
 
 test "a letter with a separate accent still ends a word" {
   expect in_html("<b>cafe\u{301}</b>", "cafe\u{301}s") == "<b>cafe\u{301}s</b>"
+}
+
+test "a new sentence stays out of a link that starts with the same word" {
+  expect by_each_call(
+    `<p><a href="r.pdf">The report</a> is out.</p>`,
+    "The vote is on Friday.\nThe report is out.\n",
+  ) == `<p>The vote is on Friday.<br><a href="r.pdf">The report</a> is out.</p>`
+}
+
+test "new words only go in a link if they have to" {
+  page = `<p>Read <a href="r.pdf">the report</a> today.</p>`
+  expect by_each_call(page, "Read the minutes and the report today.\n")
+    == `<p>Read the minutes and <a href="r.pdf">the report</a> today.</p>`
+  expect by_each_call(page, "Read the annual report today.\n")
+    == `<p>Read <a href="r.pdf">the annual report</a> today.</p>`
 }
