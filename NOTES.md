@@ -30,6 +30,7 @@ With every call:
 14. When a swap is made, each word is still inside its own tags.
 15. Tags that were around both words of a swap are still around both.
 16. A footnote mark that I didn't touch stays in its tags, alone, when words come or go before it.
+17. Added words that could as well go outside my inline tags go outside them.
 
 ## Other rules
 - The updated original is viewed by reading it again with the caller's `split`.

@@ -3,6 +3,7 @@
 
 must only panic explicitly
 
+import ./additions
 import ./changes {
   Change, Views, differ_by_parts, differ_by_sizes, moved, next_start, replaced_size,
 }
@@ -22,6 +23,7 @@ pub fn find_changes(excerpt: Excerpt, views: Views, edit shifted: List<Change>) 
 
   var found = by_lines(excerpt, views, edit shifted)
   sliding.settle(excerpt, views, edit found)
+  found = additions.outside_tags(excerpt, views, found)
 
   var narrowed = List<Change>()
   for index, change in found {

@@ -4,7 +4,7 @@ must only panic explicitly
 
 import ./layout { Layout }
 import ./spans { Span }
-import ./tags
+import ./tags { Tags }
 
 // A part of a layout's view. The offsets that its methods take count from `start`.
 pub data Excerpt { layout: read Layout, start: Size = 0 } where start <= Size.max_items()
@@ -34,6 +34,14 @@ pub fn Excerpt.has_inline_tag(self, span: Span) -> Bool {
 
   @layout.marks_within(@in_view(span))
     .any(mark => mark.kind is :hidden(:inline_start | :inline_end))
+}
+
+// The tags that open or close in a span or at its ends, in the order that they close.
+pub fn Excerpt.paired(self, span: Span) -> List<Tags> {
+  proved require span.end <= Size.max_items()
+
+  tags.paired(@layout, @in_view(span))
+    .map(pair => Tags { ..pair, text: pair.text.inset(-@start, @start) })
 }
 
 pub fn Excerpt.starts_footnote(self, at: Size) -> Bool {

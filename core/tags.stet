@@ -38,6 +38,13 @@ pub fn Tags.belong_to(self, word: Span) -> Bool {
   @text == word and @open is not none and @close is not none
 }
 
+// Whether they open before the span's start, and close after its end.
+pub fn Tags.surround(self, span: Span) -> Bool {
+  @text.contains(span)
+    and (@open is none or @text.start < span.start)
+    and (@close is none or span.end < @text.end)
+}
+
 // Whether a footnote mark starts at this offset of the view. That's digits in tags of their own,
 // straight after a word or a number.
 pub fn starts_footnote(layout: Layout, at: Size) -> Bool {

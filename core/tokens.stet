@@ -192,7 +192,7 @@ pub fn are_whole(text: Str, span: Span) -> Bool {
   is_token_edge(text, span.start) and is_token_edge(text, span.end)
 }
 
-fn is_token_edge(text: Str, at: Size) -> Bool {
+pub fn is_token_edge(text: Str, at: Size) -> Bool {
   unicode.grapheme_start(text, at) == at
     and not (last_class(text[..at]) == :word and first_class(text[at..]) == :word)
 }

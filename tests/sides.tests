@@ -1,8 +1,8 @@
 // Which side of a hidden piece new text goes on.
 import cleancopy { Format, Piece }
 import ../demo/simple_html
-import ./fixes { by_each_call }
-import ./formats { in_html, quoted, updated }
+import ./fixes { all_made, by_each_call }
+import ./formats { fix, in_html, quoted, updated }
 
 test "letters that extend a word stay with it" {
   expect in_html("a <b>cat</b>.", "a cats.") == "a <b>cats</b>."
@@ -83,4 +83,25 @@ test "new words only go in a link if they have to" {
     == `<p>Read the minutes and <a href="r.pdf">the report</a> today.</p>`
   expect by_each_call(page, "Read the annual report today.\n")
     == `<p>Read <a href="r.pdf">the annual report</a> today.</p>`
+}
+
+test "they stay out at its end, and at both ends at once" {
+  expect by_each_call("Teh <a>new plan</a> x", "The new plan or old plan y")
+    == "The <a>new plan</a> or old plan y"
+  expect by_each_call("<a>It is out.</a>", "It is red.\nIt is out.\nWe are out.")
+    == "It is red.<br><a>It is out.</a><br>We are out."
+}
+
+test "they stay out of it if it has a change of its own, or is inside other tags" {
+  expect by_each_call("<a>the big reprot</a>", "the map and the big report")
+    == "the map and <a>the big report</a>"
+  expect by_each_call("<b>See <a>the plan</a> now</b>", "See the map and the plan now")
+    == "<b>See the map and <a>the plan</a> now</b>"
+}
+
+test "they don't go in the middle of a word, or outside the span of their fix" {
+  expect by_each_call("un<b>do it</b>", "undo that and undo it") == "un<b>do that and undo it</b>"
+  expect all_made("<a>the plan</a>", [fix(4, 4, "map and the ")]) == "<a>the map and the plan</a>"
+  expect all_made("<a>the plan</a>", [fix(0, 4, "the map and the ")])
+    == "the map and <a>the plan</a>"
 }
