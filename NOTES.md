@@ -31,6 +31,7 @@ With every call:
 15. Tags that were around both words of a swap are still around both.
 16. A footnote mark that I didn't touch stays in its tags, alone, when words come or go before it.
 17. Added words that could as well go outside my inline tags go outside them.
+18. Tags that were around a word never end up inside the word that replaces it.
 
 ## Other rules
 - The updated original is viewed by reading it again with the caller's `split`.
@@ -43,6 +44,7 @@ With every call:
 - A decoded or locked piece that shows nothing counts as hidden. A piece with no bytes and no text is ignored.
 - Editing part of a decoded piece's text rewrites the rest of that text through `escape`. If the changes inside it cancel out, it's left alone.
 - A respelled word keeps the escapes and tags among its unchanged letters. If most of its letters changed, those between the first and last change are rewritten too.
+- Two words that are joined keep their tags, as in `<b>to</b>gether`. So does a word that's extended past an apostrophe, as in `<a>Ann</a>'s` and `<a>don</a>'t`. Neither counts as replaced.
 - Text next to a change is never escaped afresh to make the change fit. The change is refused instead.
 - Where a deletion could be either of two copies of some text, as with the space on each side of a word, it's the one that disturbs the fewest pieces.
 - A word whose case changes keeps its tags, unless it could as well be a copy that was already in that case.

@@ -94,6 +94,7 @@ Give each tag a piece of its own. Don't use `:decoded` for a tag that has to sta
 ### Which side of a tag
 
 - A replacement takes the place of what it replaces, and letters that extend a word stay with it: `<b>cats</b>`.
+- If you replace a word, the tags that were around it are around all of the new one, whatever punctuation comes or goes beside it: `(<a>notes</a>)` edited to `summary` gives `<a>summary</a>`. New punctuation that touches the new word may go inside them too.
 - Other new text goes outside `:inline_start` and `:inline_end` (`<b>cat</b> food`), and inside `:block_start` and `:block_end`. A piece whose role is `:other` doesn't come between new text and the word next to it.
 - Whole words that you add go outside inline tags wherever that gives the same view: `<a>the report</a>` edited to `the minutes and the report` gives `the minutes and <a>the report</a>`. A fix of your own stays within its span. Words can still go inside if a tag is in the middle of a word, if the word that they repeat is changed too, or if several additions nearby repeat each other's words.
 - A new line between two blocks goes in the second. One at the very end goes after the last block.

@@ -7,6 +7,7 @@ must only panic explicitly
 import ./excerpts { Excerpt }
 import ./footnotes
 import ./matching
+import ./replacements
 import ./respellings
 import ./spans { Span }
 import ./tokens { Unit }
@@ -159,10 +160,10 @@ fn Views.split_at_footnotes(self, excerpt: Excerpt, change: Change) -> List<Chan
   require @has(change)
   claim @differ_by(result, change.start(), change.end())
 
-  parts = footnotes.cut(excerpt, self, change) else return @split_by_tokens(change)
+  parts = footnotes.cut(excerpt, self, change) else return @split_by_tokens(excerpt, change)
   var found = List<Change>()
   for index, part in parts {
-    smaller = if @differ_in(part) { @split_by_tokens(part) } else { [] }
+    smaller = if @differ_in(part) { @split_by_tokens(excerpt, part) } else { [] }
     proof differ_by_parts(self, parts, index, found, smaller, change.start(), change.end())
     found.append(smaller)
   }
@@ -171,7 +172,7 @@ fn Views.split_at_footnotes(self, excerpt: Excerpt, change: Change) -> List<Chan
 }
 
 // Gives each respelled word a change of its own, and splits what's between them by its tokens.
-fn Views.split_by_tokens(self, change: Change) -> List<Change> {
+fn Views.split_by_tokens(self, excerpt: Excerpt, change: Change) -> List<Change> {
   require @has(change)
   claim @differ_by(result, change.start(), change.end())
 
@@ -180,14 +181,25 @@ fn Views.split_by_tokens(self, change: Change) -> List<Change> {
   removed = tokens.units(@before, change.before, :word)
   added = tokens.units(@after, change.after, :word)
   pairs = respellings.pairs(texts(@before, removed), texts(@after, added))
-  var parts = List<Change>(), rest = change
-  for (i, j) in pairs {
-    word = Change { before: removed[i], after: added[j] }
-    parts.extend([rest.up_to(word), word])
-    rest = rest.past(word)
+  parts = @cut_at(change, pairs.map(((i, j)) => Change { before: removed[i], after: added[j] }))
+  var found = List<Change>()
+  for index, part in parts {
+    smaller = if @differ_in(part) { @split_by_signs(excerpt, part) } else { [] }
+    proof differ_by_parts(self, parts, index, found, smaller, change.start(), change.end())
+    found.append(smaller)
   }
 
-  parts.push(rest)
+  found
+}
+
+// Splits a change around the spaces and signs that stay, unless that parts a word from its tags.
+fn Views.split_by_signs(self, excerpt: Excerpt, change: Change) -> List<Change> {
+  require @has(change)
+  claim @differ_by(result, change.start(), change.end())
+
+  by_tokens = @split(change, :token)
+  words = replacements.word_for_word(excerpt, self, change, by_tokens) else return by_tokens
+  parts = @cut_at(change, words)
   var found = List<Change>()
   for index, part in parts {
     smaller = if @differ_in(part) { @split(part, :token) } else { [] }
@@ -196,6 +208,26 @@ fn Views.split_by_tokens(self, change: Change) -> List<Change> {
   }
 
   found
+}
+
+// Cuts a change into some that are inside it, and the parts around those. One that doesn't come
+// after the last is skipped.
+pub fn Views.cut_at(self, change: Change, inner: [Change]) -> List<Change> {
+  proved require @has(change)
+  claim @differ_by(result, change.start(), change.end())
+
+  var parts = List<Change>(), rest = change
+  for one in inner {
+    invariant @has(rest) and rest.end() == change.end()
+    invariant @differ_by(parts, change.start(), rest.start())
+
+    if not (@has(one) and rest.contains(one)) { continue }
+    parts.extend([rest.up_to(one), one])
+    rest = rest.past(one)
+  }
+
+  parts.push(rest)
+  parts
 }
 
 fn texts(text: Str, spans: [Span]) -> List<Str> {

@@ -10,6 +10,7 @@ import ./changes {
 import ./excerpts { Excerpt }
 import ./layout { Layout }
 import ./lines
+import ./replacements
 import ./sliding
 import ./tokens
 
@@ -90,14 +91,7 @@ fn around_lines(excerpt: Excerpt, views: Views, shifted: [Change]) -> List<Chang
   spec end = views.whole().end()
   claim views.differ_by(result, start, end)
 
-  var parts = List<Change>(), rest = views.whole()
-  for line in shifted {
-    if not (views.has(line) and rest.contains(line)) { continue }
-    parts.extend([rest.up_to(line), line])
-    rest = rest.past(line)
-  }
-
-  parts.push(rest)
+  parts = views.cut_at(views.whole(), shifted)
   var found = List<Change>()
   for index, part in parts {
     smaller = if views.differ_in(part) {
@@ -127,7 +121,7 @@ fn refined(excerpt: Excerpt, views: Views, change: Change) -> List<Change> {
   for index, part in parts {
     invariant views.differ_by(found, change.start(), next_start(parts, index, change.end()))
 
-    letters = if views.differ_in(part) { by_letter(views, part) } else { [] }
+    letters = if views.differ_in(part) { by_letter(excerpt, views, part) } else { [] }
     proof differ_by_parts(views, parts, index, found, letters, change.start(), change.end())
     found.append(letters)
   }
@@ -152,14 +146,23 @@ fn token_for_token(views: Views, change: Change) -> List<Change>? {
 
 // Unrelated phrases share letters by chance, and keeping those would leave tags in the middle of
 // words. So letters are only matched up if most of them survive.
-fn by_letter(views: Views, change: Change) -> List<Change> {
+fn by_letter(excerpt: Excerpt, views: Views, change: Change) -> List<Change> {
   require views.has(change)
   claim views.differ_by(result, change.start(), change.end())
 
   narrow = views.split(change, :grapheme)
   proof differ_by_sizes(views, narrow, change.start(), change.end())
   kept = change.before.size() - narrow.sum(part => part.before.size())
-  if 2 * kept > max(change.before.size(), change.after.size()) { return narrow }
+  if 2 * kept > max(change.before.size(), change.after.size()) {
+    var found = List<Change>()
+    for index, part in narrow {
+      smaller = replacements.with_extensions(excerpt, views, part)
+      proof differ_by_parts(views, narrow, index, found, smaller, change.start(), change.end())
+      found.append(smaller)
+    }
+
+    return found
+  }
 
   is_one_token = tokens.units(views.before, change.before, :token).size == 1
   [if is_one_token { views.trimmed(change) } else { change }]

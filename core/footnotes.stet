@@ -96,15 +96,14 @@ pub fn cut(excerpt: Excerpt, views: Views, change: Change) -> List<Change>? {
   search = Search { views, removed, added, old_words, has_one_mark: marks.size == 1 }
 
   // Any number of words may have come or gone before a mark, so this works from the end.
-  var parts = List<Change>(), rest = change
+  var found = List<Change>(), rest = change
   for at in reverse marks {
     mark = search.counterpart(at, rest) else continue
-    parts.extend([rest.past(mark), mark])
+    found.push(mark)
     rest = rest.up_to(mark)
   }
 
-  parts.push(rest)
-  parts.reversed()
+  views.cut_at(change, found.reversed())
 }
 
 // The words on each side of a change.

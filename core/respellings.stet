@@ -20,8 +20,8 @@ type Letters = List<Char>
 pub fn pairs(removed: [Str], added: [Str]) -> List<Pair> {
   claim matching.are_in_order(result, removed.size, added.size)
 
-  before = removed.map(word => unicode.lower(word).char_list().sorted())
-  after = added.map(word => unicode.lower(word).char_list().sorted())
+  before = removed.map(letters_of)
+  after = added.map(letters_of)
   var found = List<Pair>(), i = 0, j = 0
   while i < before.size and j < after.size {
     invariant 0 <= i
@@ -44,6 +44,10 @@ pub fn pairs(removed: [Str], added: [Str]) -> List<Pair> {
   // If the number of words is the same and few are alike, they were replaced one for one.
   if before.size == after.size and 2 * found.size <= before.size { [] } else { found }
 }
+
+pub fn are_alike(a: Str, b: Str) -> Bool { likeness(letters_of(a), letters_of(b)) > threshold }
+
+fn letters_of(word: Str) -> Letters { unicode.lower(word).char_list().sorted() }
 
 fn nearest_pair(before: [Letters], after: [Letters], from_i: Size, from_j: Size) -> Pair? {
   claim if result is some((i, j)) { from_i <= i < before.size and from_j <= j < after.size }

@@ -24,7 +24,10 @@ pub fn shares(views: Views, change: Change, site: Site, is_before_footnote: Bool
   if site.slots.size == 1 { return [change.after] }
 
   removed = site.slots.map(slot => slot.view.text_in(views.before))
-  if letter_for_letter(removed, views.after, change.after) is some(spans) { return spans }
+  if letter_for_letter(removed, views.after, change.after) is some(spans)
+      and keeps_word_edges(views, change, site, spans) {
+    return spans
+  }
 
   // Letters that extend a word stay with it, and the rest of the text is placed as a whole.
   middle = without_joined_letters(views.after, change.after, is_before_footnote)
@@ -81,6 +84,29 @@ fn letter_for_letter(removed: [Str], edited: Str, added: Span) -> List<Span>? {
   }
 
   if at == added.end { spans } else { none }
+}
+
+// Whether each hidden piece that's at the edge of a word would be at that edge of a new one, if
+// there are any.
+fn keeps_word_edges(views: Views, change: Change, site: Site, spans: [Span]) -> Bool {
+  proved require views.has(change), spans.size == site.slots.size
+  proved require every slot in site.slots { slot.view.fits(views.before) }
+  proved require every span in spans { span.fits(views.after) }
+
+  not tokens.has_word(change.after.text_in(views.after)) or every i in 1..spans.size {
+    was = letters_beside(views.before, site.slots[i].view.start)
+    was.0 == was.1 or was == letters_beside(views.after, spans[i].start)
+  }
+}
+
+// Whether there's a letter or a digit right before an offset, and whether there's one right after.
+fn letters_beside(text: Str, at: Size) -> (Bool, Bool) {
+  proved require text.is_boundary(at)
+
+  (
+    tokens.last_class(text[..at]) is some(:word | :unspaced),
+    tokens.first_class(text[at..]) is some(:word | :unspaced),
+  )
 }
 
 // Letters that are in the middle of one word belong to neither end of it, so those are left in. A

@@ -19,3 +19,20 @@ test "nor of one that has the old word's letters in it" {
 test "a sign that goes on one side of the word and comes on the other doesn't empty its link" {
   expect by_each_call(`the "<a>notes</a> say`, `the minutes" say`) == `the <a>minutes</a>" say`
 }
+
+test "nor if the word beside it is fixed too" {
+  expect by_each_call(`teh "<a>notes</a> say`, `the minutes" say`) == `the <a>minutes</a>" say`
+  expect by_each_call("See - <a>notes</a>, wtih me", "See it with me") == "See <a>it</a> with me"
+}
+
+test "a link doesn't end inside a word if words come or go beside it too" {
+  expect by_each_call("<a>report</a>, too", "a plans too") == "<a>a plans</a> too"
+  expect by_each_call("<a>report</a>, too", "reporting a too") == "<a>reporting</a> a too"
+  expect by_each_call("<a>report</a>, a too", "reporting too") == "<a>reporting</a> too"
+  expect by_each_call("<a>my</a> go too", "plans too") == "<a>plans</a> too"
+}
+
+test "a word that goes from one line isn't replaced by one that comes in another" {
+  expect by_each_call("<p>We go</p><p><a>Then</a> vote</p>", "We go now\nvote\n")
+    == "<p>We go now</p><p><a></a>vote</p>"
+}
