@@ -1,0 +1,43 @@
+// Generated pages on which the same fixes are made, or fail, many times.
+import cleancopy { Document, Fix, Format, Reason }
+import ../demo/simple_html
+import ./formats { fix }
+import ./partly { escape_plainly }
+
+// A fix puts `now` in place of `was`, which follows `lead`. Some that are alike fare differently.
+table Kind  | lead: Str | was: Str | now: Str | reason: Reason? {
+  respelled | "f"       | "e"      | "a"      | none
+  accented  | "f"       | "e"      | "é"      | :cannot_escape
+  other     | "f"       | "o"      | "é"      | :cannot_escape
+  doubled   | ", "      | ""       | " "      | :changes_view
+  spaced    | ","       | ""       | " "      | none
+  tagged    | "<"       | " "      | ""       | :changes_markup
+  closed    | ","       | " "      | ""       | none
+}
+
+type Count = Int where 1 <= it <= 12
+
+test "no more than ten fixes that are alike are tried in vain" (runs: List<(Kind, Count)>) {
+  kinds = runs.first_items(5).flat_map(((kind, count)) => List.filled(count, kind))
+  var page = "", edited = "", fixes = List<Fix>()
+  for index, kind in kinds {
+    (lead, trail) = ("x{index} y{index}{kind.lead}", "i> z{index} ")
+    fixes.push(fix(page.size + lead.size, page.size + lead.size + kind.was.size, kind.now))
+    page.add("{lead}{kind.was}{trail}")
+    edited.add("{lead}{kind.now}{trail}")
+  }
+
+  document = Document(page, Format { ..simple_html.format, escape: escape_plainly })
+  (fixed, partly) = (document.apply_fixes(fixes), document.apply_partly(edited))
+  expect partly.text == fixed.text
+  expect partly.left_out.map(one => one.reason) == fixed.left_out.map(one => one.reason)
+
+  // Each of these had the whole page read again.
+  var failures = Map<(Str, Str), Int>()
+  for one in fixed.left_out {
+    kind = kinds[one.place]
+    if one.reason == kind.reason { failures.increment((kind.was, kind.now)) }
+  }
+
+  expect failures.all((_, count) => count <= 10)
+}
