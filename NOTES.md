@@ -12,7 +12,7 @@ With `apply_fixes` and `apply_partly`:
 
 3. When I view my updated document, I see my old view with exactly the fixes that aren't listed as left out, each one whole.
 4. A fix that's left out leaves no trace.
-5. If the fixes that have good spans and don't overlap all work together, they're all made. Otherwise one is only left out if it fails when added to the earlier ones that are made, may be half of a move, or goes with another that's left out.
+5. If the fixes that have good spans and don't overlap all work together, they're all made. Otherwise one is only left out if it fails when added to the earlier ones that are made, comes after ten with the same old and new text that failed, may be half of a move, or goes with another that's left out.
 
 With `apply_partly`:
 
@@ -60,7 +60,8 @@ With every call:
 - For a swap and for `apply_partly`, a word is a run of letters, digits and `_` in either view, with any apostrophes or invisible joiners, such as soft hyphens, between them. In a script with no spaces, each letter is a word. A fix runs from the word's first change to its last.
 - A footnote mark may be in any inline tags, and have the digits of any script, so the `2` of `H<sub>2</sub>O` is one. Digits that are added at its end go in its tags.
 - A line break is `\n`. The rules about line breaks and about taking fixes along are only for `apply_partly`, since the caller of `apply_fixes` knows its own fixes.
-- A fix to a line break that has a fault of its own keeps that reason. Every locked one is listed as `:locked`. If none is locked, they're all tried, and each that fails keeps the reason that it failed for. The rest get `:may_be_move`, or `:taken_along` if a neighbor took them first.
+- A fix to a line break that has a fault of its own keeps that reason. Every locked one is listed as `:locked`. If none is locked, they're tried as other fixes are, and each that fails or is untried keeps that reason. The rest get `:may_be_move`, or `:taken_along` if a neighbor took them first.
+- A fix that's untried takes others with it, as one that failed does.
 - Each fix that's taken along is listed by itself. One that had already failed keeps its own reason.
 - A fix to a line break, or one that takes others along, stays out even if it only failed beside a fix that's then left out too.
 - A fix is only whole lines if each of its ends is at the start of a line in both views, or at the end of one in both. The deletion of a paragraph that starts with the same word as the next may be found as parts of both.

@@ -163,7 +163,8 @@ A `Fix` is a `span` of the unedited view, and its new `text`. It's made whole or
 
 - Inside its span, unchanged words and letters keep their tags and escapes, and new text takes its side of a tag as above. It never slides to another copy of its text. Nothing outside its span is rewritten, except the rest of a decoded piece that it cuts into.
 - Fixes are taken in order of start, then end, then place in your list. Insertions at one point appear in that order.
-- If those that have good spans and don't overlap all work together, they're all made. Otherwise one is only left out if it fails when it's added to the earlier ones that are made.
+- If those that have good spans and don't overlap all work together, they're all made. Otherwise one is only left out if it fails when it's added to the earlier ones that are made, or if ten like it have failed.
+- Once ten fixes with the same old text and the same new text have been tried and have failed, later ones like them are left out untried, even if they'd work. So after ten doubled spaces, the space that turns `alot` into `a lot` is left out too. Fixes to locked text and swaps that would reorder tags don't count toward the ten.
 
 `apply_partly` gives the same original as `apply` whenever that accepts the edit. Otherwise each change that it finds is a fix, except that the changes within one word or one swap are one fix, so neither is half made. Which old word became which new one is a guess, so a fix that it leaves out, for whatever reason, takes others with it:
 
@@ -179,6 +180,7 @@ An `Outcome` has the updated original as `text`, its `edits`, the `view` that it
 | `:overlaps` | It shares a byte with an earlier fix that's made, or is an insertion strictly inside one. |
 | `:may_be_move` | It adds or removes a line break, and `apply_partly` left out another fix that does. Making just one of them could double or lose a paragraph that was moved. |
 | `:taken_along` | `apply_partly` left out a nearby fix, which took this one with it. Making it alone could garble the text. |
+| `:untried` | Ten earlier fixes with the same old and new text failed. It may work if you hand it over again without them. |
 
 **Where the guess is wrong, `apply_partly` can still save text that you didn't mean.** The rules go by the changes that it finds, which may not be the ones that you made. If anything is in `left_out`, look at the result before you save it.
 
@@ -187,7 +189,9 @@ An `Outcome` has the updated original as `text`, its `edits`, the `view` that it
 - A word that's in both the old phrase and the new one counts as unchanged, even if it's there by chance. One side of it may be new and the other old.
 - Other moves may be half made. A move is found as a deletion and an insertion. Unless both have a line break in them, one may be left out and the other made, so the text is lost or doubled. That can happen to words that move within a line, to a paragraph that moves into another, to a word or two that a line break moves past, and to parts of two similar paragraphs that trade places.
 
-A 1 MB page with 10,000 fixes, of which 1,000 change locked text and five fail otherwise, takes about a second by either call. A fix to locked text costs almost nothing. Each other one that fails has the page read again, usually three times, so 100 of them on that page take about 8 seconds. When `apply_partly` takes fixes along, it judges the rest again, which can double that.
+A 1 MB page with 10,000 fixes, of which 1,000 change locked text and five fail otherwise, takes about a second by either call. So does one that comes back with `\r\n` for each of its 10,000 line breaks, or with two spaces after each comma, since only ten of those are tried.
+
+**Many failing fixes that differ from each other are still slow.** A fix to locked text costs almost nothing, and so does one that's untried. Each other one that fails has the page read again, usually three times, so 100 of them on that page take about 8 seconds, and thousands take minutes. That happens if you hand over each whole line as a fix with a `\r` in it, or if thousands of different words can't be spelled. When `apply_partly` takes fixes along, it judges the rest again, which can double the time.
 
 ## What's proved
 
@@ -216,7 +220,7 @@ For `apply_fixes` and `apply_partly`:
 - If `apply` accepts an edited view, `apply_partly` gives the same text and edits, and leaves nothing out.
 - Each edit stays in the part of the original behind the fixes that were made, or in a piece that they cut into. Inside a fix, leaving unchanged text alone is only tested, and so is that the fixes which `apply_partly` finds are small.
 - A listed fix has the spans that it should. If the fixes that have good spans and don't overlap work together, `apply_fixes` lists only the others.
-- `apply_fixes` only leaves a fix out if its span is bad, if it starts before the end of the last one that's made, if it's taken to change locked text or to reorder tags by a swap, or if it fails for the given reason when it's added to the earlier ones that are made.
+- `apply_fixes` only leaves a fix out if its span is bad, if it starts before the end of the last one that's made, if it's taken to change locked text or to reorder tags by a swap, if ten earlier ones with the same old and new text failed, or if it fails for the given reason when it's added to the earlier ones that are made. After those ten, it tries no more like them.
 - So does `apply_partly`, with two exceptions. Its fixes to line breaks are all made or all left out. And where one fix takes others with it, they may all be left out together.
 - `apply_partly` makes no fix that a left-out one takes with it. A fix that changes a word takes every neighbor in a row with it, and one that touches no word takes nothing. Telling which fixes change a word, which are neighbors and which share a line is only tested.
 

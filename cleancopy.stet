@@ -71,6 +71,7 @@ pub table Reason | message: Str {
   overlaps       | "it overlaps an earlier fix"
   may_be_move    | "it may be half of a move whose other half was left out"
   taken_along    | "it goes with a nearby change that was left out"
+  untried        | "it wasn't tried, since ten earlier fixes with the same old and new text failed"
 }
 
 Refusal is Shown {

@@ -81,6 +81,16 @@ pub fn Plan.is_locked(self, layout: Layout) -> Bool {
   @fix.span.fits(layout.view) and carry.alter_locked_text(layout, views, @changes, whole_of(@fix))
 }
 
+// Whether the fix has a swap that would put tags in another order.
+pub fn Plan.reorders_tags(self) -> Bool { @landings.any(landing => landing.is_impossible()) }
+
+// The fix's old text, and its new text.
+pub fn Plan.texts(self, view: Str) -> (Str, Str) {
+  proved require @fix.span.fits(view)
+
+  (@fix.span.text_in(view), @fix.text)
+}
+
 // Whether the fix adds or removes a line break, given that it has none that's unchanged.
 pub fn Plan.has_line_break(self, view: Str) -> Bool {
   proved require @fix.span.fits(view)

@@ -5,6 +5,10 @@ part of cleancopy
 // Why a fix is left out, or none if it's made. A list of these is for the first so many fixes.
 type Verdict = Reason?
 
+// Each fix that fails has the original read again. So once this many with the same old and new text
+// have, later ones like them aren't tried.
+const failure_limit = 10
+
 // A verdict for each fix, and the result of making those that passed.
 data Selection { verdicts: List<Verdict>, update: Update, view: Text }
 
@@ -178,7 +182,7 @@ fn Document.bars(self, plans: [Plan]) -> List<Verdict> {
 
   plans.map(plan => if plan.is_locked(@layout) {
     :locked
-  } else if plan.landings.any(landing => landing.is_impossible()) {
+  } else if plan.reorders_tags() {
     :changes_markup
   } else {
     none
@@ -193,27 +197,43 @@ fn Document.presumed(self, plans: [Plan], barred: [Verdict], settled: [Verdict])
   claim result.size == plans.size and result[..settled.size] == settled
   claim are_allowed(view, plans, result) and @are_fair(plans, barred, result)
   claim every i in settled.size..result.size {
-    result[i] is none or result[i] == barred[i] or result[i] is some(:bad_span | :overlaps)
+    result[i] is none
+      or result[i] == barred[i]
+      or result[i] is some(:bad_span | :overlaps | :untried)
   }
 
-  var verdicts = List<Verdict>(), reach = 0
+  var verdicts = List<Verdict>(), reach = 0, failures = Map<(Str, Str), Int>()
   for index, plan in plans {
     invariant verdicts.size == index and reach == reach_of(plans, verdicts)
     invariant are_allowed(view, plans, verdicts) and @are_fair(plans, barred, verdicts)
+    invariant every texts: (Str, Str) {
+      (failures.get(texts) else 0) == failure_count(view, plans, verdicts, texts)
+    }
 
     prove index >= settled.size or verdicts == settled[..index]
     verdict = if index < settled.size {
       settled[index]
+    } else if (obstacle(@view(), plan, reach) else barred[index]) is some(reason) {
+      reason
+    } else if failures.get(plan.texts(@view())) is some(count) and count >= failure_limit {
+      Reason.untried
     } else {
-      obstacle(@view(), plan, reach) else barred[index]
+      none
     }
 
     if verdict is none { reach = plan.fix.span.end }
+    if was_tried_in_vain(plan, verdict) { failures.increment(plan.texts(@view())) }
     proof fair_push(self, plans, barred, verdicts, verdict)
     verdicts.push(verdict)
   }
 
   verdicts
+}
+
+// A fix that's barred costs almost nothing, so it's no reason to give up on others.
+fn was_tried_in_vain(plan: Plan, verdict: Verdict) -> Bool {
+  verdict is some(:cannot_escape | :unreadable | :changes_markup | :changes_view)
+    and not plan.reorders_tags()
 }
 
 // Why a fix can't even be tried. `reach` is where the last fix that's made ends. An insertion comes
@@ -347,8 +367,8 @@ spec fn Document.are_fair(self, plans: [Plan], barred: [Verdict], verdicts: [Ver
 }
 
 // Whether the next fix deserves this verdict. It's left out if its span is bad, if it starts before
-// the last one that's made ends, or if it's barred. Otherwise it's only left out for the reason
-// that it fails for, when it's added to the earlier ones that are made.
+// the last one that's made ends, if it's barred, or if ten like it have failed. Otherwise it's only
+// left out for the reason that it fails for, when it's added to the earlier ones that are made.
 spec fn Document.is_fair(
   self,
   plans: [Plan],
@@ -360,12 +380,28 @@ spec fn Document.is_fair(
   if not plan.fix.span.fits(@layout.view) { return verdict == :bad_span }
   if plan.fix.span.start < reach_of(plans, earlier) { return verdict == :overlaps }
   if barred is not none { return verdict == barred }
+  if failure_count(@layout.view, plans, earlier, plan.texts(@layout.view)) >= 10 {
+    return verdict == :untried
+  }
 
   added = passed(plans, earlier) + [plan]
   verdict is none
     or (added.size <= Size.max_items()
       and can_combine(@layout.view, added)
       and @trouble(added) == verdict)
+}
+
+// How many fixes with this old and new text were tried, and failed.
+spec fn failure_count(view: Str, plans: [Plan], verdicts: [Verdict], texts: (Str, Str)) -> Int {
+  claim 0 <= result <= verdicts.size
+
+  if verdicts.size == 0 or verdicts.size > plans.size { return 0 }
+
+  last = verdicts.size - 1
+  fix = plans[last].fix
+  is_alike = fix.span.fits(view) and fix.span.text_in(view) == texts.0 and fix.text == texts.1
+  is_counted = is_alike and was_tried_in_vain(plans[last], verdicts[last])
+  failure_count(view, plans, verdicts[..last], texts) + if is_counted { 1 } else { 0 }
 }
 
 // Whether the fix at this index would deserve the verdict, after some verdicts for those before it.

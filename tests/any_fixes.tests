@@ -51,7 +51,7 @@ fn expect_sifted(
   outcome: Outcome<Size>,
   work_together: fn([Fix]) -> Bool,
 ) -> List<Fix> {
-  var made = List<Fix>(), rest = List<Fix>(), count = 0
+  var made = List<Fix>(), rest = List<Fix>(), failed = List<Fix>(), count = 0
   for place in places_in_order(fixes) {
     one = fixes[place]
     if is_good(view, one.span) and not rest.any(other => clash(other.span, one.span)) {
@@ -65,8 +65,12 @@ fn expect_sifted(
       expect reason == :overlaps
     } else if reason is none {
       made.push(one)
+    } else if reason == :untried {
+      was = one.span.text_in(view)
+      expect failed.count(other => other.text == one.text and other.span.text_in(view) == was) >= 10
     } else {
       expect reason is not some(:bad_span | :overlaps) and not work_together(made + [one])
+      failed.push(one)
     }
 
     if reason is not none {

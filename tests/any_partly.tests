@@ -84,7 +84,16 @@ test "among any changes, exactly the faulty ones are left out" (fates: List<Fate
   var page = "", edited = "", expected = "", reasons = List<Reason>()
   for index, fate in fates {
     is_held = (fate is :split and has_bad_line) or (fate is :broken and fates.has(:joined))
-    reason: Reason? = if is_held { :may_be_move } else { fate.reason }
+    is_untried = fate.reason is not (none | some(:locked))
+      and fates[..index].count(other => other == fate) >= 10
+    reason: Reason? = if is_held {
+      :may_be_move
+    } else if is_untried {
+      :untried
+    } else {
+      fate.reason
+    }
+
     page.add("<i>x</i>{index}[{fate.source}]z{index} y{index} w{index}\n  ")
     edited.add("x{index}[{fate.edited}]z{index} y{index} w{index} ")
     expected.add(

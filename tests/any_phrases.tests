@@ -54,7 +54,7 @@ fn phrase_in(view: Str, index: Size) -> Text {
 test "where neighboring words change, all of the new ones are there or all of the old" (
   phrases: List<Phrase>,
 ) {
-  var page = "<p>", edited = ""
+  var page = "<p>", edited = "", ends = List<Size>()
   for index, phrase in phrases {
     for place, (word, gap) in phrase {
       page.add(spelled(word.source, gap.was, "{index}x{place}"))
@@ -63,6 +63,7 @@ test "where neighboring words change, all of the new ones are there or all of th
 
     page.add("kept{index}_ ")
     edited.add("kept{index}_ ")
+    ends.push(edited.size)
   }
 
   document = Document("{page}</p>", Format { split, escape: escape_plainly })
@@ -71,7 +72,18 @@ test "where neighboring words change, all of the new ones are there or all of th
     (now, got) = (phrase_in(edited, index), phrase_in(outcome.view, index))
     expect words(got) == words(now) or words(got) == words(phrase_in(document.view(), index))
 
-    // The trouble in one phrase doesn't spread to the next.
-    if phrase.all(((word, gap)) => not word.is_faulty and not gap.is_faulty) { expect got == now }
+    // The trouble in one phrase doesn't spread to the next, unless ten spaces have failed and it
+    // has another.
+    has_untried_space = outcome.left_out.any(one => {
+      one.reason is :untried
+        and one.view.is_empty()
+        and edited[one.place.start..one.place.end] == " "
+        and (ends.get(index - 1) else 0) <= one.place.start < ends[index]
+    })
+
+    if phrase.all(((word, gap)) => not word.is_faulty and not gap.is_faulty)
+        and not has_untried_space {
+      expect got == now
+    }
   }
 }

@@ -32,12 +32,16 @@ test "no more than ten fixes that are alike are tried in vain" (runs: List<(Kind
   expect partly.text == fixed.text
   expect partly.left_out.map(one => one.reason) == fixed.left_out.map(one => one.reason)
 
-  // Each of these had the whole page read again.
-  var failures = Map<(Str, Str), Int>()
-  for one in fixed.left_out {
-    kind = kinds[one.place]
-    if one.reason == kind.reason { failures.increment((kind.was, kind.now)) }
+  // Each one that fails has the whole page read again.
+  var failures = Map<(Str, Str), Int>(), expected = List<(Int, Reason)>()
+  for index, kind in kinds {
+    if failures.get((kind.was, kind.now)) == 10 {
+      expected.push((index, :untried))
+    } else if kind.reason is some(reason) {
+      expected.push((index, reason))
+      failures.increment((kind.was, kind.now))
+    }
   }
 
-  expect failures.all((_, count) => count <= 10)
+  expect fixed.left_out.map(one => (Int(one.place), one.reason)) == expected
 }

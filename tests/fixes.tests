@@ -129,6 +129,19 @@ test "a span may be as far out as a Span can be" {
   expect reasons(outcome) == [(1, :bad_span), (2, :bad_span), (0, :bad_span)]
 }
 
+test "fixes that are left out with no search don't stop later ones like them" {
+  joins: List<Fix> = List.filled_by(12, i => fix(2 * i + 1, 2 * i + 2, " "))
+  expect fixed("<p>a</p>".repeat(11) + "b<br>c", joins).text.ends_with("</p>b c")
+
+  swaps: List<Fix> = List.filled_by(12, i => fix(5 * i, 5 * i + 3, "b a"))
+  expect fixed("<b>a</b> <i>b</i>, ".repeat(11) + "a b", swaps).text.ends_with(", b a")
+}
+
+test "fixes that work together are all made, however many like them would fail alone" {
+  fixes: List<Fix> = List.filled_by(24, i => fix(2 * i - i % 2 + 2, 2 * i - i % 2 + 3, ""))
+  expect all_made("a" + " b a".repeat(12), fixes) == "a" + " a".repeat(12)
+}
+
 test "no fixes give the original" {
   expect all_made("<p>a</p>", []) == "<p>a</p>" and all_made("", []) == ""
 }
