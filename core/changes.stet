@@ -129,7 +129,7 @@ pub fn Views.split_by_words(self, excerpt: Excerpt, change: Change) -> List<Chan
   claim @differ_by(result, change.start(), change.end())
 
   var parts = @split(change, :word)
-  if parts.any(part => footnotes.starts(excerpt, self, part).size > 0) {
+  if footnotes.may_be_cut_off(excerpt, self, parts) {
     parts = @split(change, :word, footnotes.starts(excerpt, self, change))
   }
 

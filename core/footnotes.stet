@@ -18,8 +18,26 @@ const reach = 100
 pub fn starts(excerpt: Excerpt, views: Views, change: Change) -> List<Size> {
   require views.has(change)
 
-  has_digit = change.before.text_in(views.before).chars.any(unicode.is_digit)
+  has_digit = tokens.has_digit(change.before.text_in(views.before))
   if has_digit { excerpt.footnote_starts(change.before) } else { [] }
+}
+
+// Whether some changes between equal words may have left a mark's new place on the far side of one.
+// They haven't if the marks were only deleted or renumbered, or their words replaced.
+pub fn may_be_cut_off(excerpt: Excerpt, views: Views, changes: [Change]) -> Bool {
+  proved require every change in changes { views.has(change) }
+
+  changes.any(change => {
+    starts(excerpt, views, change).size > 0
+      and digit_endings(views.before, change.before) != digit_endings(views.after, change.after)
+  }) and changes.any(change => tokens.has_digit(change.after.text_in(views.after)))
+}
+
+// Whether each word ends in a digit.
+fn digit_endings(text: Str, within: Span) -> List<Bool> {
+  proved require within.fits(text)
+
+  tokens.units(text, within, :word).map(word => not ends_in_letter(word.text_in(text)))
 }
 
 // The words of a text, without the marks that start at these offsets.

@@ -63,6 +63,7 @@ pub fn has_word(text: Str) -> Bool {
   unicode.graphemes(text).any(grapheme => first_class(grapheme) is some(:word | :unspaced))
 }
 
+pub fn has_digit(text: Str) -> Bool { text.chars.any(unicode.is_digit) }
 pub fn is_number(text: Str) -> Bool { not text.is_empty() and text.chars.all(unicode.is_digit) }
 
 // Whether a word starts at this offset, after a space or an ASCII punctuation mark. There's no need

@@ -55,6 +55,12 @@ test "a mark's digits aren't matched with those of a number beside it" {
 }
 
 test "a mark can be renumbered" {
+  expect by_each_call(
+    "to<sup>8</sup> the<sup>9</sup> end of the<sup>10</sup> x",
+    "to9 the10 end of the11 x",
+  ) == "to<sup>9</sup> the<sup>10</sup> end of the<sup>11</sup> x"
+  expect by_each_call("up<sup>2</sup> a<sup>6</sup> b or a<sup>8</sup> c", "up4 a8 b or a10 c")
+    == "up<sup>4</sup> a<sup>8</sup> b or a<sup>10</sup> c"
   expect by_each_call("$50<sup>1</sup>", "$5011") == "$50<sup>11</sup>"
   expect by_each_call("A note<sup>1</sup>", "A long note11") == "A long note<sup>11</sup>"
   expect by_each_call("Paris<sup>1</sup> Rome<sup>2</sup>", "Paris2 Rome3")
@@ -75,4 +81,9 @@ test "a mark that's deleted doesn't take the end of a new number" {
 test "digits that aren't straight after a word or a number are no mark" {
   expect by_each_call("Room <b>1</b>", "Room A1") == "Room <b>A1</b>"
   expect by_each_call("$<b>50</b>", "about $150") == "about $<b>150</b>"
+}
+
+test "a deleted line's mark doesn't keep its word from being deleted with it" {
+  expect by_each_call("the<sup>1</sup> old one<br><a>the</a> new one", "the new one")
+    == "<sup></sup><a>the</a> new one"
 }
