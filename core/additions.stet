@@ -3,7 +3,7 @@
 
 must only panic explicitly
 
-import ./changes { Change, Views, next_start, replaced_size }
+import ./changes { Change, Views, differ_by_inside, differ_by_join, next_start, replaced_size }
 import ./excerpts { Excerpt }
 import ./spans { Span }
 import ./tags { Tags }
@@ -20,43 +20,82 @@ pub fn outside_tags(excerpt: Excerpt, views: Views, changes: [Change]) -> List<C
   claim views.differ_by(result, start, end)
   claim replaced_size(result) <= replaced_size(changes)
 
+  are_inside = List.filled_by(changes.size, i => is_inside_tags(excerpt, views, changes, i))
+  if not are_inside.has(true) { return changes }
+
   var done = List<Change>(), index = 0
   while index < changes.size {
     invariant 0 <= index <= changes.size
     invariant views.differ_by(done, start, next_start(changes, index, end))
     invariant replaced_size(done) <= replaced_size(changes[..index])
 
-    (moved, count) =
-      moved_out(excerpt, views, done.last(), changes[index..]) else ([changes[index]], 1)
-    done.append(moved)
-    index += count
+    rest = if done.last() is some(last) { views.whole().past(last) } else { views.whole() }
+    near = changes[index..].first_items(reach + 1)
+    if are_inside[index..].first_items(reach).has(true)
+        and moved_out(excerpt, views, near, rest) is some((moved, count)) {
+      proof differ_by_join(
+        views,
+        done,
+        moved,
+        start,
+        rest.start(),
+        next_start(changes, index + count, end),
+      )
+      done.append(moved)
+      index += count
+    } else {
+      done.push(changes[index])
+      index += 1
+    }
   }
 
   done
 }
 
-// Returns some insertions that can stand for the first so many of the changes, and that count.
+// Whether one of the changes inserts words in some tags, of which one at least is nearer than the
+// next change on its side.
+fn is_inside_tags(excerpt: Excerpt, views: Views, changes: [Change], index: Size) -> Bool {
+  proved require views.differ_by(changes, views.whole().start(), views.whole().end())
+  proved require index < changes.size
+
+  change = changes[index]
+  if not change.before.is_empty() or not tokens.has_word(change.after.text_in(views.after)) {
+    return false
+  }
+
+  low = if index == 0 { 0 } else { changes[index - 1].before.end }
+  high = changes.get(index + 1)?.before.start else views.before.size
+  excerpt.paired(Span { start: low, end: high }).any(pair => pair.surround(change.before))
+}
+
+// Returns some insertions that can stand for the first so many of the changes in `rest`, and that
+// count. Unless they're all of those changes, the last only says how far the others may move.
 fn moved_out(
   excerpt: Excerpt,
   views: Views,
-  previous: Change?,
-  changes: [Change],
+  near: [Change],
+  rest: Change,
 ) -> (List<Change>, Size)? {
-  first = changes[0]
-  if not first.before.is_empty() or not tokens.has_word(first.after.text_in(views.after)) {
-    return none
+  proved require views.has(rest), near.size > 0
+  proved require views.differ_by(near, rest.start(), near[near.size - 1].end())
+  proved require near.size > reach or views.agree(near[near.size - 1].end(), rest.end())
+  proved require rest.contains(near[near.size - 1])
+  claim if result is some((moved, count)) {
+    0 < count <= min(near.size, reach)
+      and views.differ_by(moved, rest.start(), next_start(near, count, rest.end()))
+      and replaced_size(moved) == 0
   }
 
-  near = changes.first_items(reach)
-  for count in reverse 1
-      ..(near.find_where(change => not change.before.is_empty()) else near.size) + 1 {
-    room = views.between(previous, changes.get(count))
-    added = first.through(changes[count - 1])
+  insertions = near.find_where(change => not change.before.is_empty()) else near.size
+  for count in reverse 1..min(insertions, reach) + 1 {
+    room = if near.get(count) is some(next) { rest.up_to(next) } else { rest }
+    proof differ_by_inside(views, near[..count], near[0].start(), near[count - 1].end())
+    added = near[0].through(near[count - 1])
 
     // The outermost tags are the last to close.
     for pair in reverse excerpt.paired(room.before) {
-      if changes[..count].any(change => pair.surround(change.before))
-          and beside(excerpt, views, pair, added) is some(moved) {
+      if near[..count].any(change => pair.surround(change.before))
+          and beside(excerpt, views, pair, added, room) is some(moved) {
         return (moved, count)
       }
     }
@@ -66,16 +105,28 @@ fn moved_out(
 }
 
 // Returns an insertion for each side of some tags, if those can have the same effect as `added`.
-fn beside(excerpt: Excerpt, views: Views, pair: Tags, added: Change) -> List<Change>? {
+fn beside(
+  excerpt: Excerpt,
+  views: Views,
+  pair: Tags,
+  added: Change,
+  room: Change,
+) -> List<Change>? {
+  proved require views.has(room), views.differ_by([added], room.start(), room.end())
+  claim if result is some(moved) {
+    views.differ_by(moved, room.start(), room.end()) and replaced_size(moved) == 0
+  }
+
   text = pair.text
-  (head, tail) = (added.before.start - text.start, text.end - added.before.end)
+  if not room.before.contains(text) or added.after.size() < added.before.size() { return none }
 
   // This has the text that was in the tags, and all that was added.
-  now = added.after.inset(-head, -tail)
+  now = added.after.inset(text.start - added.before.start, added.before.end - text.end)
+  inside = Change { before: text, after: now }
   whole = Change { before: added.before.around(text), after: added.after.around(now) }
-  if not now.fits(views.after)
-      or views.differ_in(Change { before: whole.before.up_to(text), after: whole.after.up_to(now) })
-      or views.differ_in(Change { before: whole.before.past(text), after: whole.after.past(now) }) {
+  if not views.has(inside)
+      or views.differ_in(whole.up_to(inside))
+      or views.differ_in(whole.past(inside)) {
     return none
   }
 
@@ -83,25 +134,29 @@ fn beside(excerpt: Excerpt, views: Views, pair: Tags, added: Change) -> List<Cha
   has_left = pair.open is not none and tokens.is_token_edge(views.before, text.start)
   has_right = pair.close is not none
     and (tokens.is_token_edge(views.before, text.end) or excerpt.starts_footnote(text.end))
-  (left, right) =
-    try cut_out(now.text_in(views.after), text.text_in(views.before), has_left, has_right)
-  inside = Change { before: text, after: now }
-  kept = Change { before: text, after: now.inset(left, right) }
-  [inside.up_to(kept), inside.past(kept)].filter(part => not part.after.is_empty())
+  both = views.within(inside)
+  place = try find_tokens(both.after, both.before, has_left, has_right)
+  kept = Change { before: text, after: now.inset(place.start, now.size() - place.end) }
+
+  prove views.agree(room.start(), inside.start()) and views.agree(inside.end(), room.end())
+  prove views.agree(kept.start(), kept.end())
+  (left, right) = (inside.up_to(kept), inside.past(kept))
+  if left.after.is_empty() { return [right] }
+  if right.after.is_empty() { [left] } else { [left, right] }
 }
 
-// Finds a copy of some tokens in a text, and returns how many bytes are on each side of it. There
-// may only be some on a side that's allowed.
-fn cut_out(text: Str, part: Str, allows_left: Bool, allows_right: Bool) -> (Size, Size)? {
+// Finds a copy of some tokens in a text, with more text only on a side where that's allowed.
+fn find_tokens(text: Str, part: Str, allows_left: Bool, allows_right: Bool) -> Span? {
+  claim if result is some(place) { place.fits(text) and place.text_in(text) == part }
+
   spare = try Size.of(text.size - part.size)
   var start = if allows_right { 0 } else { spare }
   while start <= spare {
     start += try text.bytes[start..].find_bytes(part)
     if start > 0 and not allows_left { break }
-    if tokens.are_whole(text, Span { start, end: start + part.size }) {
-      return (start, spare - start)
-    }
 
+    place = Span { start, end: start + part.size }
+    if tokens.are_whole(text, place) { return place }
     start += 1
   }
 

@@ -33,18 +33,6 @@ pub fn Views.whole(self) -> Change {
   }
 }
 
-// A change from the end of one to the start of a later one. With none, it runs to the views' edge.
-pub fn Views.between(self, earlier: Change?, later: Change?) -> Change {
-  proved require earlier is not some(change) or @has(change)
-  proved require later is not some(change)
-    or (@has(change)
-      and (earlier is not some(other)
-        or (other.before.end <= change.before.start and other.after.end <= change.after.start)))
-
-  rest = if earlier is some(change) { @whole().past(change) } else { @whole() }
-  if later is some(change) { rest.up_to(change) } else { rest }
-}
-
 // The two sides of a change.
 pub fn Views.within(self, change: Change) -> Views {
   proved require @has(change)

@@ -12,6 +12,7 @@ pub type Class = word | unspaced | space | symbol
 // The class of the grapheme that the text starts with.
 pub fn first_class(text: Str) -> Class? {
   c = try text.chars.first()
+  if c is 'a'..='z' | 'A'..='Z' | '0'..='9' { return :word }
   if c.is_space() { return :space }
   if not (unicode.is_letter(c) or unicode.is_digit(c) or c == '_') { return :symbol }
 
