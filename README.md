@@ -220,7 +220,7 @@ For `apply_fixes` and `apply_partly`:
 - If `apply` accepts an edited view, `apply_partly` gives the same text and edits, and leaves nothing out.
 - Each edit stays in the part of the original behind the fixes that were made, or in a piece that they cut into. Inside a fix, leaving unchanged text alone is only tested, and so is that the fixes which `apply_partly` finds are small.
 - A listed fix has the spans that it should. If the fixes that have good spans and don't overlap work together, `apply_fixes` lists only the others.
-- `apply_fixes` only leaves a fix out if its span is bad, if it starts before the end of the last one that's made, if it's taken to change locked text or to reorder tags by a swap, if ten earlier ones with the same old and new text failed, or if it fails for the given reason when it's added to the earlier ones that are made. After those ten, it tries no more like them.
+- `apply_fixes` only leaves a fix out if its span is bad, if it starts before the end of the last one that's made, if it's taken to change locked text or to reorder tags by a swap, if ten earlier ones with the same old and new text failed, or if it fails for the given reason when it's added to the earlier ones that are made.
 - So does `apply_partly`, with two exceptions. Its fixes to line breaks are all made or all left out. And where one fix takes others with it, they may all be left out together.
 - `apply_partly` makes no fix that a left-out one takes with it. A fix that changes a word takes every neighbor in a row with it, and one that touches no word takes nothing. Telling which fixes change a word, which are neighbors and which share a line is only tested.
 

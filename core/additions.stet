@@ -3,7 +3,9 @@
 
 must only panic explicitly
 
-import ./changes { Change, Views, differ_by_inside, differ_by_join, next_start, replaced_size }
+import ./changes {
+  Change, Views, differ_by_inside, differ_by_join, differ_by_slice, next_start, replaced_size,
+}
 import ./excerpts { Excerpt }
 import ./spans { Span }
 import ./tags { Tags }
@@ -30,9 +32,10 @@ pub fn outside_tags(excerpt: Excerpt, views: Views, changes: [Change]) -> List<C
     invariant replaced_size(done) <= replaced_size(changes[..index])
 
     rest = if done.last() is some(last) { views.whole().past(last) } else { views.whole() }
-    near = changes[index..].first_items(reach + 1)
+    proof differ_by_slice(views, changes, start, end, index, changes.size)
+    prove views.differ_by(changes[index..], rest.start(), end)
     if are_inside[index..].first_items(reach).has(true)
-        and moved_out(excerpt, views, near, rest) is some((moved, count)) {
+        and moved_out(excerpt, views, changes[index..], rest) is some((moved, count)) {
       proof differ_by_join(
         views,
         done,
@@ -69,32 +72,31 @@ fn is_inside_tags(excerpt: Excerpt, views: Views, changes: [Change], index: Size
 }
 
 // Returns some insertions that can stand for the first so many of the changes in `rest`, and that
-// count. Unless they're all of those changes, the last only says how far the others may move.
+// count.
 fn moved_out(
   excerpt: Excerpt,
   views: Views,
-  near: [Change],
+  changes: [Change],
   rest: Change,
 ) -> (List<Change>, Size)? {
-  proved require views.has(rest), near.size > 0
-  proved require views.differ_by(near, rest.start(), near[near.size - 1].end())
-  proved require near.size > reach or views.agree(near[near.size - 1].end(), rest.end())
-  proved require rest.contains(near[near.size - 1])
+  proved require views.has(rest), views.differ_by(changes, rest.start(), rest.end())
   claim if result is some((moved, count)) {
-    0 < count <= min(near.size, reach)
-      and views.differ_by(moved, rest.start(), next_start(near, count, rest.end()))
+    0 < count <= changes.size
+      and views.differ_by(moved, rest.start(), next_start(changes, count, rest.end()))
       and replaced_size(moved) == 0
   }
 
+  proof differ_by_inside(views, changes, rest.start(), rest.end())
+  near = changes.first_items(reach)
   insertions = near.find_where(change => not change.before.is_empty()) else near.size
-  for count in reverse 1..min(insertions, reach) + 1 {
-    room = if near.get(count) is some(next) { rest.up_to(next) } else { rest }
-    proof differ_by_inside(views, near[..count], near[0].start(), near[count - 1].end())
-    added = near[0].through(near[count - 1])
+  for count in reverse 1..insertions + 1 {
+    room = if changes.get(count) is some(next) { rest.up_to(next) } else { rest }
+    proof differ_by_inside(views, changes[..count], changes[0].start(), changes[count - 1].end())
+    added = changes[0].through(changes[count - 1])
 
     // The outermost tags are the last to close.
     for pair in reverse excerpt.paired(room.before) {
-      if near[..count].any(change => pair.surround(change.before))
+      if changes[..count].any(change => pair.surround(change.before))
           and beside(excerpt, views, pair, added, room) is some(moved) {
         return (moved, count)
       }

@@ -99,7 +99,9 @@ pub fn with_extensions(excerpt: Excerpt, views: Views, change: Change) -> List<C
   }
 
   // Letters that join two words belong to neither.
-  if follows_word and precedes_word and max(head, tail) == now.size { return [change] }
+  if head + tail > now.size or (follows_word and precedes_word and max(head, tail) == now.size) {
+    return [change]
+  }
 
   middle = Change { ..change, after: change.after.inset(head, tail) }
   [change.up_to(middle), middle, change.past(middle)].filter(part => views.differ_in(part))

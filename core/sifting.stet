@@ -400,7 +400,10 @@ spec fn failure_count(view: Str, plans: [Plan], verdicts: [Verdict], texts: (Str
   last = verdicts.size - 1
   fix = plans[last].fix
   is_alike = fix.span.fits(view) and fix.span.text_in(view) == texts.0 and fix.text == texts.1
-  is_counted = is_alike and was_tried_in_vain(plans[last], verdicts[last])
+  has_failed = verdicts[last] is some(reason)
+    and reason is not (:bad_span | :overlaps | :may_be_move | :taken_along | :untried)
+  is_counted =
+    is_alike and has_failed and verdicts[last] != :locked and not plans[last].reorders_tags()
   failure_count(view, plans, verdicts[..last], texts) + if is_counted { 1 } else { 0 }
 }
 

@@ -120,7 +120,8 @@ fn as_whole_lines(excerpt: Excerpt, views: Views, change: Change, low: Size, hig
     return change
   }
 
-  (earlier, later) = (views.before[low..change.before.start], views.before[change.before.end..high])
+  earlier = views.before.bytes[low..change.before.start]
+  later = views.before.bytes[change.before.end..high]
   for distance in [-(earlier.cut_last('\n').1 else earlier).size, later.find_or_end('\n')] {
     moved = change.shifted(distance)
     if can_slide(excerpt, views, change, distance)

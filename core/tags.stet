@@ -12,14 +12,17 @@ pub data Tags { text: Span, open: Span?, close: Span? }
 
 // The tags that open or close in a span of the view or at its ends, in the order that they close.
 pub fn paired(layout: Layout, within: Span) -> List<Tags> {
-  claim every pair in result { pair.fit(layout.original) }
+  claim every pair in result { pair.fit(layout.original) and within.contains(pair.text) }
 
   marks = layout.marks_within(within)
   var found = List<Tags>(), unclosed = List<Tags>()
   for index, mark in marks {
-    invariant every pair in found { pair.fit(layout.original) }
+    invariant every pair in found { pair.fit(layout.original) and within.contains(pair.text) }
     invariant every pair in unclosed {
-      pair.fit(layout.original) and index > 0 and pair.text.start <= marks[index - 1].view.end
+      pair.fit(layout.original)
+        and within.contains(pair.text)
+        and index > 0
+        and pair.text.start <= marks[index - 1].view.end
     }
 
     if mark.kind is :hidden(:inline_start) {
