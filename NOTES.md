@@ -58,7 +58,7 @@ With every call:
 - Fixes that only work together may be left out when some other fix fails.
 - The span in the original of a fix that's left out covers the whole of any piece that it cuts into.
 - For a swap and for `apply_partly`, a word is a run of letters, digits and `_` in either view, with any apostrophes or invisible joiners, such as soft hyphens, between them. In a script with no spaces, each letter is a word. A fix runs from the word's first change to its last.
-- A footnote mark may be in any inline tags, and have the digits of any script, so the `2` of `H<sub>2</sub>O` is one. Digits that are added at its end go in its tags.
+- A footnote mark may be in any inline tags, and have the digits of any script, so the `2` of `H<sub>2</sub>O` is one. Digits that are added at its end go in its tags. It isn't followed through a word of over 500 bytes, or if over 100 words come or go right after it.
 - A line break is `\n`. The rules about line breaks and about taking fixes along are only for `apply_partly`, since the caller of `apply_fixes` knows its own fixes.
 - A fix to a line break that has a fault of its own keeps that reason. Every locked one is listed as `:locked`. If none is locked, they're tried as other fixes are, and each that fails or is untried keeps that reason. The rest get `:may_be_move`, or `:taken_along` if a neighbor took them first.
 - A fix that's untried takes others with it, as one that failed does.

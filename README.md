@@ -104,7 +104,7 @@ Give each tag a piece of its own. Don't use `:decoded` for a tag that has to sta
 
 A *mark* is digits in inline tags of their own, straight after a word or a number. When whole words come or go before it, it stays in its tags, alone: `$50 each<sup>1</sup>` edited to `$501` gives `$50<sup>1</sup>`.
 
-**The view doesn't show where a mark starts, so some edits can be read two ways.** Digits that are typed in front of a mark go outside its tags. A mark can still be lost or misplaced if a changed word near it ends with the same digit, or if you add a number before it and also add or delete words right after it. Digits after punctuation, as in `rose.<sup>1</sup>`, are no mark, so a word that's typed against them joins them in their tags.
+**The view doesn't show where a mark starts, so some edits can be read two ways.** Digits that are typed in front of a mark go outside its tags. A mark can still be lost or misplaced if a changed word near it ends with the same digit, or if you add a number before it and also add or delete words right after it. If you move a mark past a word or two, those words may be taken to have moved instead, and lose their tags. Digits after punctuation, as in `rose.<sup>1</sup>`, are no mark, so a word that's typed against them joins them in their tags.
 
 ### Two words that trade places
 
@@ -235,7 +235,8 @@ The package has two calls of `panic`, which check Stet's own libraries: that `di
 
 - That the changed stretches are small, and so leave the escapes and spacing of unchanged words alone. Where text repeats or is rewritten, what changed is a guess. A wrong guess can respell an escape that you didn't touch, or leave a tag on other words.
 - That text stays in its block when lines come and go elsewhere, and that a paragraph which moves is refused. Some moves look like rewrites, as when two one-word paragraphs trade places or a column of numbers shifts. Those are accepted, and the tags stay behind.
-- Which side of a tag new text goes on.
+- Which side of a tag new text goes on, that added words go outside tags where they can, and that a replaced word's tags are around all of the new one.
+- That a footnote mark stays in its tags, and that a line which moves with a small edit keeps its tags or is refused.
 - That swaps are found, that each word then keeps its own tags and its escapes, and that tags around both stay around both. One small step is proved: if just one word is found to have tags of its own, any place that's chosen for the other is outside them. That a place is chosen, and that the word goes there, is only tested.
 - That a good edit isn't refused, or a good fix left out. That's tested with any edit if there are no locked pieces, and no text that can combine with its neighbors, as spaces or a stray `<` can. Around locked pieces it's only tested for respelling words, for rewriting the cells of a column, for adding and deleting lines inside blocks, and for adding and deleting words beside a placeholder that shows as a word. Others [may be refused](#refusals).
 - That a fix which is taken to change locked text or reorder tags really would fail, and that a fix which changes nothing makes no edit.

@@ -14,6 +14,9 @@ import ./tokens
 // further would be slower, and would find other marks that have its digits.
 const reach = 100
 
+// No real word has more bytes than this. A longer one would be read again for each mark near it.
+const longest_word = 500
+
 // Where each mark starts, in the text that a change replaces.
 pub fn starts(excerpt: Excerpt, views: Views, change: Change) -> List<Size> {
   require views.has(change)
@@ -191,7 +194,7 @@ fn clipped(text: Str, words: [Span], index: Int, within: Span) -> Span? {
   claim if result is some(part) { part.fits(text) and within.contains(part) }
 
   word = try words.get(index)
-  if not (within.start <= word.start < within.end) { return none }
+  if not (within.start <= word.start < within.end) or word.size() > longest_word { return none }
 
   part = Span { ..word, end: min(word.end, within.end) }
   if part.fits(text) { part } else { none }

@@ -51,3 +51,11 @@ test "a long text can be cut up, rearranged and rewritten" (seed: u64, has_few_w
   edited = runs.join("").replace("1 ", ", x ")
   expect updated(original, quoted, edited) == edited
 }
+
+test "one very long number has a footnote mark at every other digit" {
+  set_time_limit(120s)
+  digits = "1".repeat(5 * count)
+  edited = "a {digits} b 2{digits}"
+  expect in_html("1<b>1</b>".repeat(5 * count), edited).replace("<b>", "").replace("</b>", "")
+    == edited
+}
