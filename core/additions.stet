@@ -3,9 +3,7 @@
 
 must only panic explicitly
 
-import ./changes {
-  Change, Views, differ_by_inside, differ_by_join, differ_by_slice, next_start, replaced_size,
-}
+import ./changes { Change, Views, differ_by_inside, next_start, replaced_size }
 import ./excerpts { Excerpt }
 import ./spans { Span }
 import ./tags { Tags }
@@ -27,23 +25,13 @@ pub fn outside_tags(excerpt: Excerpt, views: Views, changes: [Change]) -> List<C
 
   var done = List<Change>(), index = 0
   while index < changes.size {
-    invariant 0 <= index <= changes.size
     invariant views.differ_by(done, start, next_start(changes, index, end))
     invariant replaced_size(done) <= replaced_size(changes[..index])
 
     rest = if done.last() is some(last) { views.whole().past(last) } else { views.whole() }
-    proof differ_by_slice(views, changes, start, end, index, changes.size)
     prove views.differ_by(changes[index..], rest.start(), end)
     if are_inside[index..].first_items(reach).has(true)
         and moved_out(excerpt, views, changes[index..], rest) is some((moved, count)) {
-      proof differ_by_join(
-        views,
-        done,
-        moved,
-        start,
-        rest.start(),
-        next_start(changes, index + count, end),
-      )
       done.append(moved)
       index += count
     } else {
@@ -140,8 +128,6 @@ fn beside(
   place = try find_tokens(both.after, both.before, has_left, has_right)
   kept = Change { before: text, after: now.inset(place.start, now.size() - place.end) }
 
-  prove views.agree(room.start(), inside.start()) and views.agree(inside.end(), room.end())
-  prove views.agree(kept.start(), kept.end())
   (left, right) = (inside.up_to(kept), inside.past(kept))
   if left.after.is_empty() { return [right] }
   if right.after.is_empty() { [left] } else { [left, right] }

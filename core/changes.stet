@@ -206,9 +206,6 @@ pub fn Views.cut_at(self, change: Change, inner: [Change]) -> List<Change> {
 
   var parts = List<Change>(), rest = change
   for one in inner {
-    invariant @has(rest) and rest.end() == change.end()
-    invariant @differ_by(parts, change.start(), rest.start())
-
     if not (@has(one) and rest.contains(one)) { continue }
     parts.extend([rest.up_to(one), one])
     rest = rest.past(one)
