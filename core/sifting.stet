@@ -399,7 +399,7 @@ spec fn failure_count(view: Str, plans: [Plan], verdicts: [Verdict], texts: (Str
 
   last = verdicts.size - 1
   fix = plans[last].fix
-  is_alike = fix.span.fits(view) and fix.span.text_in(view) == texts.0 and fix.text == texts.1
+  is_alike = between(view, fix.span.start, fix.span.end) == texts.0.bytes and fix.text == texts.1
   has_failed = verdicts[last] is some(reason)
     and reason is not (:bad_span | :overlaps | :may_be_move | :taken_along | :untried)
   is_counted =
