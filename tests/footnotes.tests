@@ -27,6 +27,13 @@ test "so does one that a fix adds, however much of the text its span has" {
   expect all_made("up<sup>12</sup>", [one]) == "up again<sup>12</sup>"
 }
 
+test "a mark may have the digits of any script" {
+  expect by_each_call(
+    "<p>Sales rose<sup>\u{661}</sup> in May.</p>",
+    "Sales rose sharply\u{661} in May.\n",
+  ) == "<p>Sales rose sharply<sup>\u{661}</sup> in May.</p>"
+}
+
 test "a mark stays if words come or go after it too" {
   expect by_each_call("It rose<sup>1</sup> a lot.", "It rose again1.")
     == "It rose again<sup>1</sup>."
@@ -81,6 +88,15 @@ test "a mark that's deleted doesn't take the end of a new number" {
 test "digits that aren't straight after a word or a number are no mark" {
   expect by_each_call("Room <b>1</b>", "Room A1") == "Room <b>A1</b>"
   expect by_each_call("$<b>50</b>", "about $150") == "about $<b>150</b>"
+}
+
+// README.md gives this limit.
+test "digits after punctuation are no mark, so a word that's typed against them joins them" {
+  page = "<p>Sales rose.<sup>1</sup> Go.</p>"
+  expect by_each_call(page, "Sales rose sharply.1 Go.\n")
+    == "<p>Sales rose sharply.<sup>1</sup> Go.</p>"
+  expect by_each_call(page, "Sales rose. Again1 Go.\n")
+    == "<p>Sales rose. <sup>Again1</sup> Go.</p>"
 }
 
 test "a deleted line's mark doesn't keep its word from being deleted with it" {

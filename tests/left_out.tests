@@ -59,6 +59,20 @@ test "a line break that's taken along may be half of a move" {
   expect reasons(outcome) == [:cannot_escape, :taken_along, :may_be_move]
 }
 
+test "a fix that's untried after ten failures takes its neighbors too" {
+  (reply, spaced) = ("<p>Yes, sir.</p>", "Yes,  sir.\n")
+  (last, fixed) =
+    ("<p>We thnak alot of you for teh help.</p>", "We thank a lot of you for the help.\n")
+
+  ten = partly(reply.repeat(10) + last, spaced.repeat(10) + fixed)
+  expect ten.text == reply.repeat(10) + last.replace("teh", "the")
+  expect reasons(ten) == List.filled(10, Reason.changes_view) + [Reason.taken_along, Reason.untried]
+
+  nine = partly(reply.repeat(9) + last, spaced.repeat(9) + fixed)
+  expect nine.text == reply.repeat(9) + "<p>We thank a lot of you for the help.</p>"
+  expect reasons(nine) == List.filled(9, Reason.changes_view)
+}
+
 test "a lone space takes nothing with it" {
   outcome = partly("<p>We sell fish. Teh prise is low.</p>", "We sell fish.  The price is low.\n")
   expect outcome.text == "<p>We sell fish. The price is low.</p>"

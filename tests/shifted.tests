@@ -28,6 +28,20 @@ test "a line that can move keeps its tags, even on a word that's replaced" {
   ) == "Read all <a>it</a> now.<br>Then come and <a>go</a>.<br>Thank you."
 }
 
+test "a line that gains a word can move past a line break, but not past a paragraph's end" {
+  page = "<p>Please read the <a>report</a> today.<br>Doors open at nine.</p>"
+  moved = "Welcome to our meeting.\nPlease read the annual report today.\n"
+  expect by_each_call(page, moved)
+    == "<p>Welcome to our meeting.<br>Please read the annual <a>report</a> today.</p>"
+
+  paragraphs = page.replace("<br>", "</p><p>")
+  expect in_html(paragraphs, moved) fails Refusal { reason: :locked, .. }
+
+  outcome = partly(paragraphs, moved)
+  expect outcome.text == paragraphs.replace("<a>", "annual <a>")
+  expect reasons(outcome) == [:may_be_move, :locked]
+}
+
 test "a new line doesn't take the tags of a word that it shares with its neighbor" {
   expect by_each_call("<a>Ann</a> left.", "Ann came.\nAnn left.") == "Ann came.<br><a>Ann</a> left."
   expect by_each_call("Teh <a>end</a>.", "The end.\nA real end.")
