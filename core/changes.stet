@@ -124,78 +124,77 @@ pub fn Views.split_by_words(self, excerpt: Excerpt, change: Change) -> List<Chan
   @each_by_tokens(excerpt, parts, change)
 }
 
+// Puts what `step` makes of each of a change's parts in its place. A part that's unchanged is
+// dropped, and one that only inserts or deletes is kept, so `step` never gets either.
+pub fn split_each(
+  excerpt: Excerpt,
+  views: Views,
+  parts: [Change],
+  _whole: Change,
+  step: fn(Excerpt, Views, Change) -> List<Change>,
+) -> List<Change> {
+  spec start = _whole.start()
+  spec end = _whole.end()
+  proved require views.differ_by(parts, start, end)
+  claim views.differ_by(result, start, end)
+  claim replaced_size(result) <= replaced_size(parts)
+
+  var found = List<Change>()
+  for index, part in parts {
+    invariant views.differ_by(found, start, next_start(parts, index, end))
+    invariant replaced_size(found) <= replaced_size(parts[..index])
+
+    if not views.differ_in(part) { continue }
+
+    smaller = if part.is_one_sided() { [part] } else { step(excerpt, views, part) }
+    proof differ_by_sizes(views, smaller, part.start(), part.end())
+    proof differ_by_parts(views, parts, index, found, smaller, start, end)
+    found.append(smaller)
+  }
+
+  found
+}
+
 // Splits each of a change's parts at its footnote marks, and then by its tokens.
 pub fn Views.each_by_tokens(
   self,
   excerpt: Excerpt,
   parts: [Change],
-  _whole: Change,
+  whole: Change,
 ) -> List<Change> {
-  proved require @differ_by(parts, _whole.start(), _whole.end())
-  claim @differ_by(result, _whole.start(), _whole.end())
+  proved require @differ_by(parts, whole.start(), whole.end())
+  claim @differ_by(result, whole.start(), whole.end())
 
-  var found = List<Change>()
-  for index, part in parts {
-    smaller = @split_at_footnotes(excerpt, part)
-    proof differ_by_parts(self, parts, index, found, smaller, _whole.start(), _whole.end())
-    found.append(smaller)
-  }
-
-  found
+  var found = split_each(excerpt, self, parts, whole, footnotes.cut)
+  found = split_each(excerpt, self, found, whole, at_respelled_words)
+  split_each(excerpt, self, found, whole, around_same_signs)
 }
 
-fn Views.split_at_footnotes(self, excerpt: Excerpt, change: Change) -> List<Change> {
-  require @has(change)
-  claim @differ_by(result, change.start(), change.end())
+// Gives each respelled word a part of its own.
+fn at_respelled_words(_excerpt: Excerpt, views: Views, change: Change) -> List<Change> {
+  require views.has(change)
+  claim views.differ_by(result, change.start(), change.end())
 
-  parts = footnotes.cut(excerpt, self, change) else return @split_by_tokens(excerpt, change)
-  var found = List<Change>()
-  for index, part in parts {
-    smaller = if @differ_in(part) { @split_by_tokens(excerpt, part) } else { [] }
-    proof differ_by_parts(self, parts, index, found, smaller, change.start(), change.end())
-    found.append(smaller)
-  }
-
-  found
-}
-
-// Gives each respelled word a change of its own, and splits what's between them by its tokens.
-fn Views.split_by_tokens(self, excerpt: Excerpt, change: Change) -> List<Change> {
-  require @has(change)
-  claim @differ_by(result, change.start(), change.end())
-
-  if change.is_one_sided() { return [change] }
-
-  removed = tokens.units(@before, change.before, :word)
-  added = tokens.units(@after, change.after, :word)
-  pairs = respellings.pairs(texts(@before, removed), texts(@after, added))
-  parts = @cut_at(change, pairs.map(((i, j)) => Change { before: removed[i], after: added[j] }))
-  var found = List<Change>()
-  for index, part in parts {
-    smaller = if @differ_in(part) { @split_by_signs(excerpt, part) } else { [] }
-    proof differ_by_parts(self, parts, index, found, smaller, change.start(), change.end())
-    found.append(smaller)
-  }
-
-  found
+  removed = tokens.units(views.before, change.before, :word)
+  added = tokens.units(views.after, change.after, :word)
+  pairs = respellings.pairs(texts(views.before, removed), texts(views.after, added))
+  views.cut_at(change, pairs.map(((i, j)) => Change { before: removed[i], after: added[j] }))
 }
 
 // Splits a change around the spaces and signs that stay, unless that parts a word from its tags.
-fn Views.split_by_signs(self, excerpt: Excerpt, change: Change) -> List<Change> {
-  require @has(change)
-  claim @differ_by(result, change.start(), change.end())
+fn around_same_signs(excerpt: Excerpt, views: Views, change: Change) -> List<Change> {
+  require views.has(change)
+  claim views.differ_by(result, change.start(), change.end())
 
-  by_tokens = @split(change, :token)
-  words = replacements.word_for_word(excerpt, self, change, by_tokens) else return by_tokens
-  parts = @cut_at(change, words)
-  var found = List<Change>()
-  for index, part in parts {
-    smaller = if @differ_in(part) { @split(part, :token) } else { [] }
-    proof differ_by_parts(self, parts, index, found, smaller, change.start(), change.end())
-    found.append(smaller)
-  }
-
-  found
+  parts = views.split(change, :token)
+  words = replacements.word_for_word(excerpt, views, change, parts) else return parts
+  split_each(
+    excerpt,
+    views,
+    views.cut_at(change, words),
+    change,
+    (_, both, part) => both.split(part, :token),
+  )
 }
 
 // Cuts a change into some that are inside it, and the parts around those. One that doesn't come

@@ -4,9 +4,7 @@
 must only panic explicitly
 
 import ./additions
-import ./changes {
-  Change, Views, differ_by_parts, differ_by_sizes, moved, next_start, replaced_size,
-}
+import ./changes { Change, Views, differ_by_sizes, moved, replaced_size, split_each }
 import ./excerpts { Excerpt }
 import ./layout { Layout }
 import ./lines
@@ -25,18 +23,7 @@ pub fn find_changes(excerpt: Excerpt, views: Views, edit shifted: List<Change>) 
   var found = by_lines(excerpt, views, edit shifted)
   sliding.settle(excerpt, views, edit found)
   found = additions.outside_tags(excerpt, views, found)
-
-  var narrowed = List<Change>()
-  for index, change in found {
-    invariant replaced_size(narrowed) <= replaced_size(found[..index])
-
-    parts = refined(excerpt, views, change)
-    proof differ_by_sizes(views, parts, change.start(), change.end())
-    proof differ_by_parts(views, found, index, narrowed, parts, start, end)
-    narrowed.append(parts)
-  }
-
-  narrowed
+  split_each(excerpt, views, found, views.whole(), refined)
 }
 
 // Some changes, and the old and new spans of the lines that shifted. Each list is in order.
@@ -92,19 +79,7 @@ fn around_lines(excerpt: Excerpt, views: Views, shifted: [Change]) -> List<Chang
   claim views.differ_by(result, start, end)
 
   parts = views.cut_at(views.whole(), shifted)
-  var found = List<Change>()
-  for index, part in parts {
-    smaller = if views.differ_in(part) {
-      sliding.split_and_joined(excerpt, views, part)
-    } else {
-      []
-    }
-
-    proof differ_by_parts(views, parts, index, found, smaller, start, end)
-    found.append(smaller)
-  }
-
-  found
+  split_each(excerpt, views, parts, views.whole(), sliding.split_and_joined)
 }
 
 // Narrows a change to the letters that differ, so that the tags and escapes among the others stay
@@ -113,20 +88,10 @@ fn refined(excerpt: Excerpt, views: Views, change: Change) -> List<Change> {
   require views.has(change)
   claim views.differ_by(result, change.start(), change.end())
 
-  trimmed = views.trimmed(change)
-  if change.is_one_sided() or excerpt.disturbed_count(change.before) == 0 { return [trimmed] }
+  if excerpt.disturbed_count(change.before) == 0 { return [views.trimmed(change)] }
 
   parts = token_for_token(views, change) else [change]
-  var found = List<Change>()
-  for index, part in parts {
-    invariant views.differ_by(found, change.start(), next_start(parts, index, change.end()))
-
-    letters = if views.differ_in(part) { by_letter(excerpt, views, part) } else { [] }
-    proof differ_by_parts(views, parts, index, found, letters, change.start(), change.end())
-    found.append(letters)
-  }
-
-  found
+  split_each(excerpt, views, parts, change, by_letter)
 }
 
 // If the two sides have tokens of the same classes in the same order, as `"teh"` and `“the”` do,
@@ -154,14 +119,7 @@ fn by_letter(excerpt: Excerpt, views: Views, change: Change) -> List<Change> {
   proof differ_by_sizes(views, narrow, change.start(), change.end())
   kept = change.before.size() - narrow.sum(part => part.before.size())
   if 2 * kept > max(change.before.size(), change.after.size()) {
-    var found = List<Change>()
-    for index, part in narrow {
-      smaller = replacements.with_extensions(excerpt, views, part)
-      proof differ_by_parts(views, narrow, index, found, smaller, change.start(), change.end())
-      found.append(smaller)
-    }
-
-    return found
+    return split_each(excerpt, views, narrow, change, replacements.with_extensions)
   }
 
   is_one_token = tokens.units(views.before, change.before, :token).size == 1

@@ -102,14 +102,13 @@ fn without_last_digits(word: Str) -> Str {
   kept
 }
 
-// Cuts a change into parts, so that each mark that's still there has a part of its own. Returns
-// none if it has no marks.
-pub fn cut(excerpt: Excerpt, views: Views, change: Change) -> List<Change>? {
+// Cuts a change into parts, so that each mark that's still there has a part of its own.
+pub fn cut(excerpt: Excerpt, views: Views, change: Change) -> List<Change> {
   require views.has(change)
-  claim if result is some(parts) { views.differ_by(parts, change.start(), change.end()) }
+  claim views.differ_by(result, change.start(), change.end())
 
   marks = starts(excerpt, views, change)
-  if marks.is_empty() { return none }
+  if marks.is_empty() { return [change] }
 
   removed = tokens.units(views.before, change.before, :word)
   added = tokens.units(views.after, change.after, :word)

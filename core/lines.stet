@@ -8,7 +8,7 @@ must only panic explicitly
 
 import ./changes {
   Change, Point, Views, differ_by_join, differ_by_sizes, differ_by_skip, differ_by_slice,
-  next_start,
+  next_start, split_each,
 }
 import ./excerpts { Excerpt }
 import ./moves
@@ -166,28 +166,8 @@ fn best_for_group(
 
   removed = line_spans(views.before, whole.before)
   added = line_spans(views.after, whole.after)
-  var by_line = List<Change>()
-  for i, line in removed {
-    invariant views.differ_by(
-      by_line,
-      first,
-      if i < removed.size {
-        Point { before: removed[i].start, after: added[i].start }
-      } else {
-        last
-      },
-    )
-
-    change = Change { before: line, after: added[i] }
-    parts = if views.differ_in(change) {
-      sliding.split_and_joined(excerpt, views, change)
-    } else {
-      []
-    }
-
-    proof differ_by_join(views, by_line, parts, first, change.start(), change.end())
-    by_line.append(parts)
-  }
+  pairs = List.filled_by(removed.size, i => Change { before: removed[i], after: added[i] })
+  by_line = split_each(excerpt, views, pairs, whole, sliding.split_and_joined)
 
   // If this takes far more rewriting, the text really has moved from one line to another. That's
   // usual when a paragraph is wrapped again, but seldom crosses a block's edge. There, replacing a
