@@ -18,6 +18,7 @@ import ./core/neighbors
 import ./core/pieces { markup_of, shown_size, source_of, view_of }
 import ./core/plans { Plan, are_fixes_for, by_word, can_combine, combined, fixes_of, is_within }
 import ./core/spans
+import ./core/splitting
 
 pub type Piece = pieces.Piece
 pub type Role = pieces.Role
@@ -189,7 +190,7 @@ fn Document.stretches(self, edited: Str) -> Differences {
   // stretches add only the rest of each piece that it cuts into.
   spec changes_found = Differences(@layout, views, views.whole()).changes
   claim if result.swaps.is_empty() {
-    changes.replaced_size(changes_found) <= views.differing().before.size()
+    changes.replaced_size(changes_found) <= splitting.differing(views).before.size()
   }
 
   claim changes.replaced_size(changes_found)

@@ -1,16 +1,11 @@
-// The differences between a view and its edited version.
+// What a change between a view and its edited version is. compare.stet finds the changes.
 
 part proofs/changes
 
 must only panic explicitly
 
-import ./excerpts { Excerpt }
-import ./footnotes
-import ./matching
-import ./replacements
-import ./respellings
 import ./spans { Span }
-import ./tokens { Unit }
+import ./tokens
 
 // A span of the view, and the span of the edited view that took its place.
 pub data Change { before: Span, after: Span }
@@ -40,163 +35,6 @@ pub fn Views.within(self, change: Change) -> Views {
   Views { before: change.before.text_in(@before), after: change.after.text_in(@after) }
 }
 
-// A change from the first word that differs to the last. Outside it, a word that repeats could be
-// matched with the wrong copy of itself, and all the spacing between the copies would be rewritten.
-pub fn Views.differing(self) -> Change {
-  claim @differ_by([result], @whole().start(), @whole().end())
-
-  // It has no whole word of those that the two texts start with, or of those that they then end
-  // with.
-  spec same_start = @before.bytes.common_prefix(@after).size
-  spec same_end = @before.bytes[same_start..].common_suffix(@after.bytes[same_start..]).size
-  claim every at in 1..@before.size {
-    if @before[at - 1] == ' ' and @before[at].is_letter() {
-      (at >= same_start or at <= result.before.start)
-        and (at <= @before.size - same_end or at >= result.before.end)
-    }
-  }
-
-  head = @before.bytes.common_prefix(@after).size
-  tail = @before.bytes[head..].common_suffix(@after.bytes[head..]).size
-  var start = max(head - 1, 0)
-  while start > 0 and not tokens.starts_word(@before, start) { start -= 1 }
-  var kept = max(tail - 1, 0)
-  while kept > 0 and not tokens.starts_word(@before, @before.size - kept) { kept -= 1 }
-  Change {
-    before: Span { start, end: @before.size - kept },
-    after: Span { start, end: @after.size - kept },
-  }
-}
-
-// Splits a change into smaller ones, around the units that its two sides have in common. `marks`
-// has the start of each footnote mark, if the words are to be lined up by those too.
-pub fn Views.split(self, change: Change, unit: Unit, marks: [Size] = []) -> List<Change> {
-  require @has(change)
-  claim @differ_by(result, change.start(), change.end())
-
-  if change.is_one_sided() { return [change] }
-
-  removed = tokens.units(@before, change.before, unit)
-  added = tokens.units(@after, change.after, unit)
-  (before, after) = (texts(@before, removed), texts(@after, added))
-  pairs = if unit is not :word {
-    matching.pairs(before, after)
-  } else if marks.is_empty() {
-    matching.word_pairs(before, after)
-  } else {
-    footnotes.word_pairs(before, after, footnotes.unmarked(@before, removed, marks))
-  }
-
-  var found = List<Change>(), rest = change
-  for index, (i, j) in pairs {
-    // The rest starts after the last pair, and all that differs before it has been found.
-    invariant @has(rest) and rest.end() == change.end()
-    invariant if index == 0 {
-      rest == change
-    } else {
-      rest.before.start == removed[pairs[index - 1].0].end
-        and rest.after.start == added[pairs[index - 1].1].end
-    }
-
-    invariant @differ_by(found, change.start(), rest.start())
-
-    same = Change { before: removed[i], after: added[j] }
-    proof differ_by_push(self, found, change.start(), rest.up_to(same))
-    if @differ_in(rest.up_to(same)) { found.push(rest.up_to(same)) }
-    proof differ_by_skip(self, found, change.start(), same.start(), same.end())
-    rest = rest.past(same)
-  }
-
-  if @differ_in(rest) { found.push(rest) }
-  found
-}
-
-// Words are matched first, or a few spaces that happen to line up would outweigh one.
-pub fn Views.split_by_words(self, excerpt: Excerpt, change: Change) -> List<Change> {
-  require @has(change)
-  claim @differ_by(result, change.start(), change.end())
-
-  var parts = @split(change, :word)
-  if footnotes.may_be_cut_off(excerpt, self, parts) {
-    parts = @split(change, :word, footnotes.starts(excerpt, self, change))
-  }
-
-  @each_by_tokens(excerpt, parts, change)
-}
-
-// Puts what `step` makes of each of a change's parts in its place. A part that's unchanged is
-// dropped, and one that only inserts or deletes is kept, so `step` never gets either.
-pub fn split_each(
-  excerpt: Excerpt,
-  views: Views,
-  parts: [Change],
-  _whole: Change,
-  step: fn(Excerpt, Views, Change) -> List<Change>,
-) -> List<Change> {
-  spec start = _whole.start()
-  spec end = _whole.end()
-  proved require views.differ_by(parts, start, end)
-  claim views.differ_by(result, start, end)
-  claim replaced_size(result) <= replaced_size(parts)
-
-  var found = List<Change>()
-  for index, part in parts {
-    invariant views.differ_by(found, start, next_start(parts, index, end))
-    invariant replaced_size(found) <= replaced_size(parts[..index])
-
-    if not views.differ_in(part) { continue }
-
-    smaller = if part.is_one_sided() { [part] } else { step(excerpt, views, part) }
-    proof differ_by_sizes(views, smaller, part.start(), part.end())
-    proof differ_by_parts(views, parts, index, found, smaller, start, end)
-    found.append(smaller)
-  }
-
-  found
-}
-
-// Splits each of a change's parts at its footnote marks, and then by its tokens.
-pub fn Views.each_by_tokens(
-  self,
-  excerpt: Excerpt,
-  parts: [Change],
-  whole: Change,
-) -> List<Change> {
-  proved require @differ_by(parts, whole.start(), whole.end())
-  claim @differ_by(result, whole.start(), whole.end())
-
-  var found = split_each(excerpt, self, parts, whole, footnotes.cut)
-  found = split_each(excerpt, self, found, whole, at_respelled_words)
-  split_each(excerpt, self, found, whole, around_same_signs)
-}
-
-// Gives each respelled word a part of its own.
-fn at_respelled_words(_excerpt: Excerpt, views: Views, change: Change) -> List<Change> {
-  require views.has(change)
-  claim views.differ_by(result, change.start(), change.end())
-
-  removed = tokens.units(views.before, change.before, :word)
-  added = tokens.units(views.after, change.after, :word)
-  pairs = respellings.pairs(texts(views.before, removed), texts(views.after, added))
-  views.cut_at(change, pairs.map(((i, j)) => Change { before: removed[i], after: added[j] }))
-}
-
-// Splits a change around the spaces and signs that stay, unless that parts a word from its tags.
-fn around_same_signs(excerpt: Excerpt, views: Views, change: Change) -> List<Change> {
-  require views.has(change)
-  claim views.differ_by(result, change.start(), change.end())
-
-  parts = views.split(change, :token)
-  words = replacements.word_for_word(excerpt, views, change, parts) else return parts
-  split_each(
-    excerpt,
-    views,
-    views.cut_at(change, words),
-    change,
-    (_, both, part) => both.split(part, :token),
-  )
-}
-
 // Cuts a change into some that are inside it, and the parts around those. One that doesn't come
 // after the last is skipped.
 pub fn Views.cut_at(self, change: Change, inner: [Change]) -> List<Change> {
@@ -212,13 +50,6 @@ pub fn Views.cut_at(self, change: Change, inner: [Change]) -> List<Change> {
 
   parts.push(rest)
   parts
-}
-
-fn texts(text: Str, spans: [Span]) -> List<Str> {
-  from text
-  proved require every span in spans { span.fits(text) }
-
-  spans.map(span => span.text_in(text))
 }
 
 pub fn Views.differ_in(self, change: Change) -> Bool {
@@ -242,41 +73,6 @@ pub fn Views.ends_in_word(self, change: Change) -> Bool {
 
   tokens.is_inside_word(@before, change.before.end)
     or tokens.is_inside_word(@after, change.after.end)
-}
-
-// Leaves out what the two sides of a change start and end with, in whole graphemes.
-pub fn Views.trimmed(self, change: Change) -> Change {
-  require @has(change)
-  claim @differ_by([result], change.start(), change.end())
-
-  if change.is_one_sided() { return change }
-
-  removed = tokens.units(@before, change.before, :grapheme)
-  added = tokens.units(@after, change.after, :grapheme)
-  (head, tail) = matching.shared_ends(texts(@before, removed), texts(@after, added))
-  var rest = change
-  for i in 0..head {
-    invariant @has(rest) and rest.end() == change.end() and @agree(change.start(), rest.start())
-    invariant rest.before.start
-      == if i < removed.size { removed[i].start } else { change.before.end }
-    invariant rest.after.start == if i < added.size { added[i].start } else { change.after.end }
-
-    rest = rest.past(Change { before: removed[i], after: added[i] })
-  }
-
-  spec start = rest.start()
-  for back in 1..tail + 1 {
-    invariant @has(rest) and rest.start() == start and @agree(rest.end(), change.end())
-    invariant rest.before.end
-      == if back <= removed.size { removed[removed.size - back].end } else { change.before.start }
-    invariant rest.after.end
-      == if back <= added.size { added[added.size - back].end } else { change.after.start }
-
-    rest =
-      rest.up_to(Change { before: removed[removed.size - back], after: added[added.size - back] })
-  }
-
-  rest
 }
 
 // Whether the change only inserts, or only deletes.

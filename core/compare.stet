@@ -1,30 +1,26 @@
 // Finds the changes that were made to a view. There are often many ways to explain an edit, and
 // this looks for the one that leaves the markup with the text that it belongs to.
+//
+// The comparison's steps are all called from this file, in this order:
+// 1. `by_words` splits the text that differs around the words that stay.
+// 2. `between_words` splits what's left at footnote marks, then at respelled words, and then around
+//    the spaces and signs that stay.
+// 3. `by_lines` goes through those two steps again, for lines that they've mixed up.
+// 4. `find_changes` slides each insertion and deletion to its best place, and out of tags.
+// 5. `narrowed` and `by_letters` split each replacement around the letters that stay.
 
 must only panic explicitly
 
 import ./additions
-import ./changes { Change, Views, differ_by_sizes, moved, replaced_size, split_each }
+import ./changes { Change, Views, differ_by_sizes, moved, replaced_size }
 import ./excerpts { Excerpt }
+import ./footnotes
 import ./layout { Layout }
 import ./lines
 import ./replacements
 import ./sliding
+import ./splitting { around_same, split_each }
 import ./tokens
-
-// Returns the changes in order. Between them, the view and the edited view are the same. `shifted`
-// has any lines that are known to have shifted, in order, and gets those that are found.
-pub fn find_changes(excerpt: Excerpt, views: Views, edit shifted: List<Change>) -> List<Change> {
-  spec start = views.whole().start()
-  spec end = views.whole().end()
-  claim views.differ_by(result, start, end)
-  claim replaced_size(result) <= views.differing().before.size()
-
-  var found = by_lines(excerpt, views, edit shifted)
-  sliding.settle(excerpt, views, edit found)
-  found = additions.outside_tags(excerpt, views, found)
-  split_each(excerpt, views, found, views.whole(), refined)
-}
 
 // Some changes, and the old and new spans of the lines that shifted. Each list is in order.
 pub data Comparison { changes: List<Change> = [], shifted: List<Change> = [] }
@@ -34,7 +30,7 @@ pub data Comparison { changes: List<Change> = [], shifted: List<Change> = [] }
 pub fn within(layout: Layout, views: Views, whole: Change, known: [Change] = []) -> Comparison {
   proved require views.has(whole)
   claim views.differ_by(result.changes, whole.start(), whole.end())
-  claim replaced_size(result.changes) <= views.within(whole).differing().before.size()
+  claim replaced_size(result.changes) <= splitting.differing(views.within(whole)).before.size()
 
   if not views.differ_in(whole) { return Comparison {} }
 
@@ -49,16 +45,67 @@ pub fn within(layout: Layout, views: Views, whole: Change, known: [Change] = [])
   }
 }
 
+// Returns the changes in order. Between them, the view and the edited view are the same. `shifted`
+// has any lines that are known to have shifted, in order, and gets those that are found.
+fn find_changes(excerpt: Excerpt, views: Views, edit shifted: List<Change>) -> List<Change> {
+  claim views.differ_by(result, views.whole().start(), views.whole().end())
+  claim replaced_size(result) <= splitting.differing(views).before.size()
+
+  var found = by_lines(excerpt, views, edit shifted)
+  sliding.settle(excerpt, views, edit found)
+  found = additions.outside_tags(excerpt, views, found)
+  split_each(excerpt, views, found, views.whole(), narrowed)
+}
+
+// Words are matched first, or a few spaces that happen to line up would outweigh one.
+fn by_words(excerpt: Excerpt, views: Views, change: Change) -> List<Change> {
+  require views.has(change)
+  claim views.differ_by(result, change.start(), change.end())
+
+  var parts = around_same(views, change, :word)
+  if footnotes.may_be_cut_off(excerpt, views, parts) {
+    parts = around_same(views, change, :word, footnotes.starts(excerpt, views, change))
+  }
+
+  parts = between_words(excerpt, views, parts, change)
+  parts = sliding.joined(excerpt, views, parts, change)
+
+  // Two parts that were joined may have tokens in common.
+  between_words(excerpt, views, parts, change)
+}
+
+// Splits the parts of `whole` that lie between the words that stay.
+fn between_words(excerpt: Excerpt, views: Views, parts: [Change], whole: Change) -> List<Change> {
+  proved require views.differ_by(parts, whole.start(), whole.end())
+  claim views.differ_by(result, whole.start(), whole.end())
+
+  var found = split_each(excerpt, views, parts, whole, footnotes.cut)
+  found = split_each(excerpt, views, found, whole, splitting.at_respelled_words)
+  split_each(excerpt, views, found, whole, around_same_signs)
+}
+
+// Splits a change around the spaces and signs that stay, unless that parts a word from its tags.
+fn around_same_signs(excerpt: Excerpt, views: Views, change: Change) -> List<Change> {
+  require views.has(change)
+  claim views.differ_by(result, change.start(), change.end())
+
+  parts = around_same(views, change, :token)
+  words = replacements.word_for_word(excerpt, views, change, parts) else return parts
+  split_each(excerpt, views, views.cut_at(change, words), change, (_, both, part) => {
+    around_same(both, part, :token)
+  })
+}
+
 // Finds the changes by words, but keeps each line's text together where it can.
 fn by_lines(excerpt: Excerpt, views: Views, edit shifted: List<Change>) -> List<Change> {
   spec start = views.whole().start()
   spec end = views.whole().end()
   claim views.differ_by(result, start, end)
-  claim replaced_size(result) <= views.differing().before.size()
+  claim replaced_size(result) <= splitting.differing(views).before.size()
 
-  differing = views.differing()
-  guessed = sliding.split_and_joined(excerpt, views, differing)
-  found = lines.kept_apart(excerpt, views, guessed, differing, edit shifted)
+  differing = splitting.differing(views)
+  guessed = by_words(excerpt, views, differing)
+  found = lines.kept_apart(excerpt, views, guessed, differing, edit shifted, by_words)
   proof differ_by_sizes(views, found, differing.start(), differing.end())
   if shifted.is_empty() { return found }
 
@@ -66,7 +113,7 @@ fn by_lines(excerpt: Excerpt, views: Views, edit shifted: List<Change>) -> List<
   shifted.sort_by(line => line.before.start)
   pinned = around_lines(excerpt, views, shifted)
   var again = List<Change>()
-  better = lines.kept_apart(excerpt, views, pinned, views.whole(), edit again)
+  better = lines.kept_apart(excerpt, views, pinned, views.whole(), edit again, by_words)
   proof differ_by_sizes(views, better, start, end)
   if better.sum(change => change.before.size()) <= differing.before.size() { better } else { found }
 }
@@ -79,43 +126,28 @@ fn around_lines(excerpt: Excerpt, views: Views, shifted: [Change]) -> List<Chang
   claim views.differ_by(result, start, end)
 
   parts = views.cut_at(views.whole(), shifted)
-  split_each(excerpt, views, parts, views.whole(), sliding.split_and_joined)
+  split_each(excerpt, views, parts, views.whole(), by_words)
 }
 
 // Narrows a change to the letters that differ, so that the tags and escapes among the others stay
 // where they are.
-fn refined(excerpt: Excerpt, views: Views, change: Change) -> List<Change> {
+fn narrowed(excerpt: Excerpt, views: Views, change: Change) -> List<Change> {
   require views.has(change)
   claim views.differ_by(result, change.start(), change.end())
 
-  if excerpt.disturbed_count(change.before) == 0 { return [views.trimmed(change)] }
+  if excerpt.disturbed_count(change.before) == 0 { return [splitting.trimmed(views, change)] }
 
-  parts = token_for_token(views, change) else [change]
-  split_each(excerpt, views, parts, change, by_letter)
-}
-
-// If the two sides have tokens of the same classes in the same order, as `"teh"` and `“the”` do,
-// pairs each token with its counterpart.
-fn token_for_token(views: Views, change: Change) -> List<Change>? {
-  require views.has(change)
-  claim if result is some(parts) { views.differ_by(parts, change.start(), change.end()) }
-
-  removed = tokens.units(views.before, change.before, :token)
-  added = tokens.units(views.after, change.after, :token)
-  removed_classes = removed.map(span => tokens.first_class(span.text_in(views.before)))
-  added_classes = added.map(span => tokens.first_class(span.text_in(views.after)))
-  if removed_classes != added_classes { return none }
-
-  List.filled_by(removed.size, i => Change { before: removed[i], after: added[i] })
+  parts = splitting.token_for_token(views, change) else [change]
+  split_each(excerpt, views, parts, change, by_letters)
 }
 
 // Unrelated phrases share letters by chance, and keeping those would leave tags in the middle of
 // words. So letters are only matched up if most of them survive.
-fn by_letter(excerpt: Excerpt, views: Views, change: Change) -> List<Change> {
+fn by_letters(excerpt: Excerpt, views: Views, change: Change) -> List<Change> {
   require views.has(change)
   claim views.differ_by(result, change.start(), change.end())
 
-  narrow = views.split(change, :grapheme)
+  narrow = around_same(views, change, :grapheme)
   proof differ_by_sizes(views, narrow, change.start(), change.end())
   kept = change.before.size() - narrow.sum(part => part.before.size())
   if 2 * kept > max(change.before.size(), change.after.size()) {
@@ -123,5 +155,5 @@ fn by_letter(excerpt: Excerpt, views: Views, change: Change) -> List<Change> {
   }
 
   is_one_token = tokens.units(views.before, change.before, :token).size == 1
-  [if is_one_token { views.trimmed(change) } else { change }]
+  [if is_one_token { splitting.trimmed(views, change) } else { change }]
 }

@@ -6,6 +6,7 @@ import ./changes { Change, Views, differ_by_join, differ_by_sizes, replaced_size
 import ./compare
 import ./landings { Landing }
 import ./layout { Layout }
+import ./splitting
 import ./swaps
 
 // The changes include those that make the swaps. Each list is in order.
@@ -77,7 +78,7 @@ spec fn allowance_through(views: Views, whole: Change, swapped: [Change]) -> Int
 }
 
 spec fn differing_size(views: Views, part: Change) -> Int {
-  if views.has(part) { views.within(part).differing().before.size() } else { 0 }
+  if views.has(part) { splitting.differing(views.within(part)).before.size() } else { 0 }
 }
 
 // What comes after the last of the swaps.

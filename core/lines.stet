@@ -8,21 +8,23 @@ must only panic explicitly
 
 import ./changes {
   Change, Point, Views, differ_by_join, differ_by_sizes, differ_by_skip, differ_by_slice,
-  next_start, split_each,
+  next_start,
 }
 import ./excerpts { Excerpt }
 import ./moves
 import ./sliding
 import ./spans { Span }
+import ./splitting { split_each }
 import ./tokens
 
-// Adds any lines that have shifted to `shifted`.
+// Adds any lines that have shifted to `shifted`. `compare_line` finds the changes in one line.
 pub fn kept_apart(
   excerpt: Excerpt,
   views: Views,
   changes: [Change],
   whole: Change,
   edit shifted: List<Change>,
+  compare_line: fn(Excerpt, Views, Change) -> List<Change>,
 ) -> List<Change> {
   proved require views.differ_by(changes, whole.start(), whole.end())
   proved require views.differ_by([whole], views.whole().start(), views.whole().end())
@@ -30,13 +32,22 @@ pub fn kept_apart(
 
   common = moves.common_lines(views.before)
   if views.before.count("\n") != views.after.count("\n") {
-    return by_groups(excerpt, views, changes, whole, common, :to_untouched_line, edit shifted)
+    return by_groups(
+      excerpt,
+      views,
+      changes,
+      whole,
+      common,
+      :to_untouched_line,
+      edit shifted,
+      compare_line,
+    )
   }
 
   // Each line probably stands for its counterpart. But one may have been added and another deleted,
   // so the groups that are left get a second try.
-  tried = by_groups(excerpt, views, changes, whole, common, :far, edit shifted)
-  by_groups(excerpt, views, tried, whole, common, :to_untouched_line, edit shifted)
+  tried = by_groups(excerpt, views, changes, whole, common, :far, edit shifted, compare_line)
+  by_groups(excerpt, views, tried, whole, common, :to_untouched_line, edit shifted, compare_line)
 }
 
 // How far a group of changes may run.
@@ -50,6 +61,7 @@ fn by_groups(
   common: Set<Str>,
   reach: Reach,
   edit shifted: List<Change>,
+  compare_line: fn(Excerpt, Views, Change) -> List<Change>,
 ) -> List<Change> {
   spec first = _whole.start()
   spec last = _whole.end()
@@ -98,6 +110,7 @@ fn by_groups(
         is_across_blocks,
         common,
         edit shifted,
+        compare_line,
       )
       proof differ_by_join(views, done, best, first, changes[start].start(), change.end())
       proof differ_by_skip(views, done + best, first, change.end(), next)
@@ -147,6 +160,7 @@ fn best_for_group(
   is_across_blocks: Bool,
   common: Set<Str>,
   edit shifted: List<Change>,
+  compare_line: fn(Excerpt, Views, Change) -> List<Change>,
 ) -> List<Change> {
   proved require group.size > 0
   spec first = group[0].start()
@@ -167,7 +181,7 @@ fn best_for_group(
   removed = line_spans(views.before, whole.before)
   added = line_spans(views.after, whole.after)
   pairs = List.filled_by(removed.size, i => Change { before: removed[i], after: added[i] })
-  by_line = split_each(excerpt, views, pairs, whole, sliding.split_and_joined)
+  by_line = split_each(excerpt, views, pairs, whole, compare_line)
 
   // If this takes far more rewriting, the text really has moved from one line to another. That's
   // usual when a paragraph is wrapped again, but seldom crosses a block's edge. There, replacing a

@@ -7,23 +7,22 @@ import ./changes { Change, Point, Views, next_start, replaced_size }
 import ./excerpts { Excerpt }
 import ./tokens
 
-// Splits a change by its words, and joins each two parts that can slide until they meet. Without
-// that, fixing "teh the" could be taken for deleting the first word and adding a third, which would
-// move the second one's markup.
-pub fn split_and_joined(excerpt: Excerpt, views: Views, whole: Change) -> List<Change> {
-  require views.has(whole)
-  claim views.differ_by(result, whole.start(), whole.end())
+// Joins each two parts of a change that can slide until they meet. Without that, fixing "teh the"
+// could be taken for deleting the first word and adding a third, which would move the second one's
+// markup.
+pub fn joined(excerpt: Excerpt, views: Views, parts: [Change], _whole: Change) -> List<Change> {
+  proved require views.differ_by(parts, _whole.start(), _whole.end())
+  claim views.differ_by(result, _whole.start(), _whole.end())
 
-  parts = views.split_by_words(excerpt, whole)
   var done = List<Change>()
   for index, change in parts {
-    invariant views.differ_by(done, whole.start(), next_start(parts, index, whole.end()))
+    invariant views.differ_by(done, _whole.start(), next_start(parts, index, _whole.end()))
 
-    spec next = next_start(parts, index + 1, whole.end())
+    spec next = next_start(parts, index + 1, _whole.end())
     var current = change
     while done.last() is some(previous)
         and meeting(excerpt, views, previous, current) is some(both) {
-      invariant views.differ_by(done, whole.start(), current.start())
+      invariant views.differ_by(done, _whole.start(), current.start())
       invariant views.has(current) and views.agree(current.end(), next)
 
       current = both
@@ -33,8 +32,7 @@ pub fn split_and_joined(excerpt: Excerpt, views: Views, whole: Change) -> List<C
     done.push(current)
   }
 
-  // Two changes that were joined may have tokens in common.
-  views.each_by_tokens(excerpt, done, whole)
+  done
 }
 
 // The change that two make up, if one of them can slide over all the text between them.
