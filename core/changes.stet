@@ -10,6 +10,10 @@ import ./tokens
 // A span of the view, and the span of the edited view that took its place.
 pub data Change { before: Span, after: Span }
 
+// Some changes, and the old and new spans of the lines that were found to have shifted to a
+// neighbor's place.
+pub data Comparison { changes: List<Change> = [], shifted: List<Change> = [] }
+
 // The two texts that are being compared.
 pub data Views { before: Str, after: Str }
 

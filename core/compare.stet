@@ -12,7 +12,7 @@
 must only panic explicitly
 
 import ./additions
-import ./changes { Change, Views, differ_by_sizes, moved, replaced_size }
+import ./changes { Change, Comparison, Views, differ_by_sizes, moved, replaced_size }
 import ./excerpts { Excerpt }
 import ./footnotes
 import ./layout { Layout }
@@ -22,11 +22,9 @@ import ./sliding
 import ./splitting { around_same, split_each }
 import ./tokens
 
-// Some changes, and the old and new spans of the lines that shifted. Each list is in order.
-pub data Comparison { changes: List<Change> = [], shifted: List<Change> = [] }
-
 // Compares only the text in `whole`, so no change can slide out of there. Whether a line shifted
-// may not show in that text, so `known` has those that were found in a longer one.
+// may not show in that text, so `known` has those that were found in a longer one. All of
+// the lists are in order.
 pub fn within(layout: Layout, views: Views, whole: Change, known: [Change] = []) -> Comparison {
   proved require views.has(whole)
   claim views.differ_by(result.changes, whole.start(), whole.end())
@@ -37,24 +35,24 @@ pub fn within(layout: Layout, views: Views, whole: Change, known: [Change] = [])
   part = views.within(whole)
   later = known[known.partition_point(line => line.before.start < whole.before.start)..]
   inside = later[..later.partition_point(line => line.before.end <= whole.before.end)]
-  var shifted = inside.filter_map(line => line.carried(whole, part.whole()))
-  found = find_changes(Excerpt { layout, start: whole.before.start }, part, edit shifted)
+  shifted = inside.filter_map(line => line.carried(whole, part.whole()))
+  found = find_changes(Excerpt { layout, start: whole.before.start }, part, shifted)
   Comparison {
-    changes: moved(found, part, part.whole(), views, whole),
-    shifted: shifted.filter_map(line => line.carried(part.whole(), whole)),
+    changes: moved(found.changes, part, part.whole(), views, whole),
+    shifted: found.shifted.filter_map(line => line.carried(part.whole(), whole)),
   }
 }
 
-// Returns the changes in order. Between them, the view and the edited view are the same. `shifted`
-// has any lines that are known to have shifted, in order, and gets those that are found.
-fn find_changes(excerpt: Excerpt, views: Views, edit shifted: List<Change>) -> List<Change> {
-  claim views.differ_by(result, views.whole().start(), views.whole().end())
-  claim replaced_size(result) <= splitting.differing(views).before.size()
+// Between the changes, the view and the edited view are the same.
+fn find_changes(excerpt: Excerpt, views: Views, known: [Change]) -> Comparison {
+  claim views.differ_by(result.changes, views.whole().start(), views.whole().end())
+  claim replaced_size(result.changes) <= splitting.differing(views).before.size()
 
-  var found = by_lines(excerpt, views, edit shifted)
-  sliding.settle(excerpt, views, edit found)
-  found = additions.outside_tags(excerpt, views, found)
-  split_each(excerpt, views, found, views.whole(), narrowed)
+  var found = by_lines(excerpt, views, known)
+  sliding.settle(excerpt, views, edit found.changes)
+  found.changes = additions.outside_tags(excerpt, views, found.changes)
+  found.changes = split_each(excerpt, views, found.changes, views.whole(), narrowed)
+  found
 }
 
 // Words are matched first, or a few spaces that happen to line up would outweigh one.
@@ -96,37 +94,39 @@ fn around_same_signs(excerpt: Excerpt, views: Views, change: Change) -> List<Cha
   })
 }
 
-// Finds the changes by words, but keeps each line's text together where it can.
-fn by_lines(excerpt: Excerpt, views: Views, edit shifted: List<Change>) -> List<Change> {
+// Finds the changes by words, but keeps each line's text together where it can. `known` has any
+// lines that are already known to have shifted.
+fn by_lines(excerpt: Excerpt, views: Views, known: [Change]) -> Comparison {
   spec start = views.whole().start()
   spec end = views.whole().end()
-  claim views.differ_by(result, start, end)
-  claim replaced_size(result) <= splitting.differing(views).before.size()
+  claim views.differ_by(result.changes, start, end)
+  claim replaced_size(result.changes) <= splitting.differing(views).before.size()
 
   differing = splitting.differing(views)
   guessed = by_words(excerpt, views, differing)
-  found = lines.kept_apart(excerpt, views, guessed, differing, edit shifted, by_words)
-  proof differ_by_sizes(views, found, differing.start(), differing.end())
-  if shifted.is_empty() { return found }
+  found = lines.kept_apart(excerpt, views, guessed, differing, by_words)
+  proof differ_by_sizes(views, found.changes, differing.start(), differing.end())
+  if known.is_empty() and found.shifted.is_empty() { return found }
 
   // A word of a shifted line may have been matched with one of the line that's now in its place.
-  shifted.sort_by(line => line.before.start)
-  pinned = around_lines(excerpt, views, shifted)
-  var again = List<Change>()
-  better = lines.kept_apart(excerpt, views, pinned, views.whole(), edit again, by_words)
-  proof differ_by_sizes(views, better, start, end)
-  if better.sum(change => change.before.size()) <= differing.before.size() { better } else { found }
+  shifted = (known + found.shifted).sorted_by(line => line.before.start)
+  followed = around_shifted_lines(excerpt, views, shifted)
+  proof differ_by_sizes(views, followed, start, end)
+  is_small = followed.sum(change => change.before.size()) <= differing.before.size()
+  Comparison { changes: if is_small { followed } else { found.changes }, shifted }
 }
 
-// Compares each of some lines with what it became, and the text between them by itself. Of two that
+// Compares each shifted line with what it became, and the text between them by itself. Of two that
 // traded places, only the first is followed.
-fn around_lines(excerpt: Excerpt, views: Views, shifted: [Change]) -> List<Change> {
-  spec start = views.whole().start()
-  spec end = views.whole().end()
-  claim views.differ_by(result, start, end)
+fn around_shifted_lines(excerpt: Excerpt, views: Views, shifted: [Change]) -> List<Change> {
+  claim views.differ_by(result, views.whole().start(), views.whole().end())
 
   parts = views.cut_at(views.whole(), shifted)
-  split_each(excerpt, views, parts, views.whole(), by_words)
+  guessed = split_each(excerpt, views, parts, views.whole(), by_words)
+
+  // Only the changes are wanted. A shifted line that's found here is either one of those that were
+  // given, or one that `guessed` didn't follow, and there's no further round to follow it in.
+  lines.kept_apart(excerpt, views, guessed, views.whole(), by_words).changes
 }
 
 // Narrows a change to the letters that differ, so that the tags and escapes among the others stay

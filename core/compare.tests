@@ -12,8 +12,7 @@ test "a part of the view is compared with its own pieces" {
   ])
 
   // Deleting the second "a" would leave its stars empty.
-  var shifted = List<Change>()
   found =
-    find_changes(Excerpt { layout, start: 4 }, Views { before: "a a", after: "a" }, edit shifted)
+    find_changes(Excerpt { layout, start: 4 }, Views { before: "a a", after: "a" }, []).changes
   expect found == [Change { before: Span { start: 0, end: 2 }, after: Span { start: 0, end: 0 } }]
 }

@@ -7,8 +7,8 @@ part proofs/lines
 must only panic explicitly
 
 import ./changes {
-  Change, Point, Views, differ_by_join, differ_by_sizes, differ_by_skip, differ_by_slice,
-  next_start,
+  Change, Comparison, Point, Views, differ_by_join, differ_by_sizes, differ_by_skip,
+  differ_by_slice, next_start,
 }
 import ./excerpts { Excerpt }
 import ./moves
@@ -17,37 +17,30 @@ import ./spans { Span }
 import ./splitting { split_each }
 import ./tokens
 
-// Adds any lines that have shifted to `shifted`. `compare_line` finds the changes in one line.
+// Lines that have shifted aren't compared one for one. They're returned with the changes, in no
+// order and perhaps twice. `compare_line` finds the changes in one line.
 pub fn kept_apart(
   excerpt: Excerpt,
   views: Views,
   changes: [Change],
   whole: Change,
-  edit shifted: List<Change>,
   compare_line: fn(Excerpt, Views, Change) -> List<Change>,
-) -> List<Change> {
+) -> Comparison {
   proved require views.differ_by(changes, whole.start(), whole.end())
   proved require views.differ_by([whole], views.whole().start(), views.whole().end())
-  claim views.differ_by(result, whole.start(), whole.end())
+  claim views.differ_by(result.changes, whole.start(), whole.end())
 
   common = moves.common_lines(views.before)
   if views.before.count("\n") != views.after.count("\n") {
-    return by_groups(
-      excerpt,
-      views,
-      changes,
-      whole,
-      common,
-      :to_untouched_line,
-      edit shifted,
-      compare_line,
-    )
+    return by_groups(excerpt, views, changes, whole, common, :to_untouched_line, compare_line)
   }
 
   // Each line probably stands for its counterpart. But one may have been added and another deleted,
   // so the groups that are left get a second try.
-  tried = by_groups(excerpt, views, changes, whole, common, :far, edit shifted, compare_line)
-  by_groups(excerpt, views, tried, whole, common, :to_untouched_line, edit shifted, compare_line)
+  tried = by_groups(excerpt, views, changes, whole, common, :far, compare_line)
+  retried =
+    by_groups(excerpt, views, tried.changes, whole, common, :to_untouched_line, compare_line)
+  Comparison { changes: retried.changes, shifted: tried.shifted + retried.shifted }
 }
 
 // How far a group of changes may run.
@@ -60,16 +53,15 @@ fn by_groups(
   _whole: Change,
   common: Set<Str>,
   reach: Reach,
-  edit shifted: List<Change>,
   compare_line: fn(Excerpt, Views, Change) -> List<Change>,
-) -> List<Change> {
+) -> Comparison {
   spec first = _whole.start()
   spec last = _whole.end()
   proved require views.differ_by(changes, first, last)
   proved require views.differ_by(changes, views.whole().start(), views.whole().end())
-  claim views.differ_by(result, first, last)
+  claim views.differ_by(result.changes, first, last)
 
-  var done = List<Change>(), start = 0, surplus = 0
+  var done = List<Change>(), shifted = List<Change>(), start = 0, surplus = 0
 
   // Each group runs from a change that adds or removes line breaks to the one that makes up for it.
   // If lines were really added or removed, there may be no such change, so an untouched line can
@@ -109,19 +101,19 @@ fn by_groups(
         changes[start..index + 1],
         is_across_blocks,
         common,
-        edit shifted,
         compare_line,
       )
-      proof differ_by_join(views, done, best, first, changes[start].start(), change.end())
-      proof differ_by_skip(views, done + best, first, change.end(), next)
-      done.append(best)
+      proof differ_by_join(views, done, best.changes, first, changes[start].start(), change.end())
+      proof differ_by_skip(views, done + best.changes, first, change.end(), next)
+      done.append(best.changes)
+      shifted.append(best.shifted)
       start = index + 1
     }
   }
 
   proof differ_by_join(views, done, changes[start..], first, next_start(changes, start, last), last)
   done.extend(changes[start..])
-  done
+  Comparison { changes: done, shifted }
 }
 
 // Whether there's an untouched line between two changes.
@@ -159,24 +151,26 @@ fn best_for_group(
   group: [Change],
   is_across_blocks: Bool,
   common: Set<Str>,
-  edit shifted: List<Change>,
   compare_line: fn(Excerpt, Views, Change) -> List<Change>,
-) -> List<Change> {
+) -> Comparison {
   proved require group.size > 0
   spec first = group[0].start()
   spec last = group[group.size - 1].end()
   proved require views.differ_by(group, first, last),
     surplus_at(views, first) == surplus_at(views, last)
-  claim views.differ_by(result, first, last)
+  claim views.differ_by(result.changes, first, last)
 
-  if not group.any(change => removes_line_break(views, change)) { return group }
+  if not group.any(change => removes_line_break(views, change)) {
+    return Comparison { changes: group }
+  }
 
   proof differ_by_sizes(views, group, first, last)
   proof surplus_grows(views, first, last)
   whole = group[0].through(group[group.size - 1])
-  found = moves.shifted_lines(views, whole)
-  shifted.extend(found)
-  if found.size > 0 or moves.has_moved_lines(views, whole, common) { return group }
+  shifted = moves.shifted_lines(views, whole)
+  if shifted.size > 0 or moves.has_moved_lines(views, whole, common) {
+    return Comparison { changes: group, shifted }
+  }
 
   removed = line_spans(views.before, whole.before)
   added = line_spans(views.after, whole.after)
@@ -188,7 +182,7 @@ fn best_for_group(
   // word in each line isn't counted, since a column of short values often lines up by chance.
   cost = words_rewritten(views, group)
   limit = if is_across_blocks { 2 * cost + 2 * removed.size } else { cost + cost / 4 }
-  if words_rewritten(views, by_line) <= limit { by_line } else { group }
+  Comparison { changes: if words_rewritten(views, by_line) <= limit { by_line } else { group } }
 }
 
 // The parts of a span between its line breaks.
