@@ -93,14 +93,9 @@ pub fn Change.shifted(self, distance: Int) -> Change {
   Change { before: @before.inset(distance, -distance), after: @after.inset(distance, -distance) }
 }
 
-// The change's place in a copy of `source` that starts where `target` does, if it's in there.
-pub fn Change.carried(self, source: Change, target: Change) -> Change? {
-  proved require max(source.before.end, source.after.end) <= Size.max_items()
-  proved require target.before.size() == source.before.size(),
-    target.after.size() == source.after.size()
-  proved require max(target.before.end, target.after.end) <= Size.max_items()
-
-  if not source.contains(self) { return none }
+// The change's place in a copy of `source` that starts where `target` does.
+pub fn Change.relocated(self, source: Change, target: Change) -> Change {
+  proved require source.contains(self), have_same_sizes(source, target)
 
   (before, after) =
     (target.before.start - source.before.start, target.after.start - source.after.start)
@@ -128,7 +123,7 @@ pub fn Change.past(self, inner: Change) -> Change {
 }
 
 // Moves the changes within `source` to `target`, which has the same texts in some other views.
-pub fn moved(
+pub fn all_relocated(
   changes: [Change],
   _source_views: Views,
   source: Change,
@@ -141,15 +136,28 @@ pub fn moved(
   claim replaced_size(result) == replaced_size(changes)
 
   proof differ_by_inside(_source_views, changes, source.start(), source.end())
-  before = target.before.start - source.before.start
-  after = target.after.start - source.after.start
-  found = changes.map(change => Change {
-    before: change.before.inset(before, -before),
-    after: change.after.inset(after, -after),
-  })
-
-  proof differ_by_moved(changes, _source_views, source, found, _target_views, target)
+  found = changes.map(change => change.relocated(source, target))
+  proof differ_by_relocated(changes, _source_views, source, found, _target_views, target)
   found
+}
+
+// Moves those of the changes that are within `source` to `target`, and drops the rest.
+pub fn relocated_if_inside(changes: [Change], source: Change, target: Change) -> List<Change> {
+  proved require have_same_sizes(source, target)
+
+  changes.filter_map(change => if source.contains(change) {
+    change.relocated(source, target)
+  } else {
+    none
+  })
+}
+
+// Whether two changes are alike in size, and end where a text could.
+pub spec fn have_same_sizes(first: Change, second: Change) -> Bool {
+  first.before.size() == second.before.size()
+    and first.after.size() == second.after.size()
+    and max(first.before.end, first.after.end) <= Size.max_items()
+    and max(second.before.end, second.after.end) <= Size.max_items()
 }
 
 // How many bytes of the view the changes replace.

@@ -12,7 +12,9 @@
 must only panic explicitly
 
 import ./additions
-import ./changes { Change, Comparison, Views, differ_by_sizes, moved, replaced_size }
+import ./changes {
+  Change, Comparison, Views, all_relocated, differ_by_sizes, relocated_if_inside, replaced_size,
+}
 import ./excerpts { Excerpt }
 import ./footnotes
 import ./layout { Layout }
@@ -35,11 +37,11 @@ pub fn within(layout: Layout, views: Views, whole: Change, known: [Change] = [])
   part = views.within(whole)
   later = known[known.partition_point(line => line.before.start < whole.before.start)..]
   inside = later[..later.partition_point(line => line.before.end <= whole.before.end)]
-  shifted = inside.filter_map(line => line.carried(whole, part.whole()))
+  shifted = relocated_if_inside(inside, whole, part.whole())
   found = find_changes(Excerpt { layout, start: whole.before.start }, part, shifted)
   Comparison {
-    changes: moved(found.changes, part, part.whole(), views, whole),
-    shifted: found.shifted.filter_map(line => line.carried(part.whole(), whole)),
+    changes: all_relocated(found.changes, part, part.whole(), views, whole),
+    shifted: relocated_if_inside(found.shifted, part.whole(), whole),
   }
 }
 

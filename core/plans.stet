@@ -6,7 +6,8 @@ must only panic explicitly
 
 import ./carry
 import ./changes {
-  Change, Point, Views, differ_by_inside, differ_by_sizes, differ_by_skip, moved, next_start,
+  Change, Point, Views, all_relocated, differ_by_inside, differ_by_sizes, differ_by_skip,
+  next_start,
 }
 import ./differences { Differences }
 import ./edits { Edit }
@@ -55,7 +56,7 @@ pub fn by_word(views: Views, all: Differences) -> (List<Plan>, List<Change>) {
     proof differ_by_sizes(views, word, changes[start].start(), change.end())
     whole = changes[start].through(change)
     fix = Edit { span: whole.before, text: whole.after.text_in(views.after) }
-    own = moved(word, views, whole, Views { ..views, after: fix.text }, whole_of(fix))
+    own = all_relocated(word, views, whole, Views { ..views, after: fix.text }, whole_of(fix))
     landed = if swap is some(both) { all.landings_in(both) } else { [] }
     found.push(Plan { fix, changes: own, landings: landed })
     wholes.push(whole)
@@ -133,7 +134,7 @@ pub fn combined(view: Str, plans: [Plan]) -> (Text, List<Change>) {
     (own, views) =
       (Views { before: view, after: plan.fix.text }, Views { before: view, after: text })
     place = Change { before: plan.fix.span, after: Span { start, end: text.size } }
-    more = moved(plan.changes, own, whole_of(plan.fix), views, place)
+    more = all_relocated(plan.changes, own, whole_of(plan.fix), views, place)
     proof differ_by_longer(view, earlier, text, found, reached)
     proof differ_by_skip(views, found, origin, reached, place.start())
     proof differ_by_inside(views, more, place.start(), place.end())

@@ -135,7 +135,7 @@ pub proof fn differ_by_inside(views: Views, changes: [Change], start: Point, end
   }
 }
 
-proof fn differ_by_moved(
+proof fn differ_by_relocated(
   changes: [Change],
   views: Views,
   whole: Change,
