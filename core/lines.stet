@@ -11,9 +11,9 @@ import ./changes {
   differ_by_slice, next_start,
 }
 import ./excerpts { Excerpt }
+import ./line_edges { break_count, breaks_in, line_spans }
 import ./moves
 import ./sliding
-import ./spans { Span }
 import ./splitting { split_each }
 import ./tokens
 
@@ -91,8 +91,8 @@ fn by_groups(
     spec next = next_start(changes, index + 1, last)
     proof surplus_grows(views, change.start(), change.end())
     proof surplus_grows(views, change.end(), next)
-    surplus += line_breaks(change.after.text_in(views.after))
-    surplus -= line_breaks(change.before.text_in(views.before))
+    surplus += break_count(change.after.text_in(views.after))
+    surplus -= break_count(change.before.text_in(views.before))
     if surplus == 0 {
       is_across_blocks = any i in start..index + 1 { joins_blocks(excerpt, views, changes, i) }
       best = best_for_group(
@@ -122,8 +122,6 @@ fn has_whole_line(views: Views, first: Change, second: Change) -> Bool {
 
   views.before[first.before.end..second.before.start].count("\n") >= 2
 }
-
-fn line_breaks(text: [u8]) -> Size { text.count(byte => byte == '\n') }
 
 // Whether one of the changes removes a line break that's between two blocks, or takes a locked
 // piece with it. Deleting a block's last line doesn't, since that can take the break before it.
@@ -183,28 +181,6 @@ fn best_for_group(
   cost = words_rewritten(views, group)
   limit = if is_across_blocks { 2 * cost + 2 * removed.size } else { cost + cost / 4 }
   Comparison { changes: if words_rewritten(views, by_line) <= limit { by_line } else { group } }
-}
-
-// The parts of a span between its line breaks.
-pub fn line_spans(text: Str, within: Span) -> List<Span> {
-  require within.fits(text)
-  claim result.size == breaks_in(text, within.start, within.end) + 1
-  claim result[0].start == within.start and result[result.size - 1].end == within.end
-  claim every line in result { line.fits(text) }
-  claim every i in 1..result.size {
-    result[i].start == result[i - 1].end + 1 and text[result[i - 1].end] == '\n'
-  }
-
-  var lines = List<Span>(), start = within.start
-  for at in within.start..within.end {
-    if text[at] == '\n' {
-      lines.push(Span { start, end: at })
-      start = at + 1
-    }
-  }
-
-  lines.push(Span { start, end: within.end })
-  lines
 }
 
 fn words_rewritten(views: Views, changes: [Change]) -> Int {

@@ -4,7 +4,7 @@ must only panic explicitly
 
 import unicode
 import ./changes { Change, Views }
-import ./lines
+import ./line_edges { line_spans, whole_lines }
 import ./matching
 import ./spans { Span }
 import ./tokens
@@ -55,8 +55,8 @@ pub fn shifted_lines(views: Views, change: Change) -> List<Change> {
   require views.has(change)
   claim every line in result { views.has(line) }
 
-  before = lines.line_spans(views.before, whole_lines(views.before, change.before))
-  after = lines.line_spans(views.after, whole_lines(views.after, change.after))
+  before = line_spans(views.before, whole_lines(views.before, change.before))
+  after = line_spans(views.after, whole_lines(views.after, change.after))
   var found = List<Change>()
   for index in 0..min(before.size, after.size) {
     if shifted(views, before, after, index) is some(line) { found.push(line) }
@@ -115,14 +115,6 @@ fn folded_words(text: Str, line: Span) -> List<Text> {
   proved require line.fits(text)
 
   tokens.whole_words(text, line).map(word => unicode.fold_full(word.text_in(text)))
-}
-
-fn whole_lines(text: Str, span: Span) -> Span {
-  require span.fits(text)
-
-  start = if text[..span.start].find_last('\n') is some(at) { at + 1 } else { 0 }
-  end = span.end + text[span.end..].find_or_end('\n')
-  Span { start, end }
 }
 
 fn letters(line: Str) -> List<Char> { line.char_list().filter(unicode.is_letter) }

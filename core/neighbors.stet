@@ -4,6 +4,7 @@
 must only panic explicitly
 
 import ./changes { Change, Views }
+import ./line_edges { ends_line, starts_line }
 import ./spans { Span }
 import ./tokens
 
@@ -114,18 +115,6 @@ fn are_on_separate_lines(views: Views, first: Change, second: Change) -> Bool {
   views.before[first.before.end..second.before.start].has('\n')
     or (starts_line(views.before, first.before.end) and starts_line(views.after, first.after.end))
     or (ends_line(views.before, second.before.start) and ends_line(views.after, second.after.start))
-}
-
-fn starts_line(text: Str, at: Size) -> Bool {
-  proved require at <= text.size
-
-  at == 0 or text[at - 1] == '\n'
-}
-
-fn ends_line(text: Str, at: Size) -> Bool {
-  proved require at <= text.size
-
-  at == text.size or text[at] == '\n' or text.bytes[at..].starts_with("\r\n")
 }
 
 // Whether each of some items has a span of their indexes that has its own in it.

@@ -26,8 +26,8 @@ pub fn word_for_word(
   if removed.size != added.size { return none }
 
   // A word that goes from one line isn't replaced by one that comes in another.
-  if line_breaks(views.before, change.before, removed)
-      != line_breaks(views.after, change.after, added) {
+  if breaks_before_each(views.before, change.before, removed)
+      != breaks_before_each(views.after, change.after, added) {
     return none
   }
 
@@ -63,7 +63,7 @@ fn is_stranded(views: Views, words: [Change], index: Size, parts: [Change]) -> B
 }
 
 // How many line breaks there are between each word and the one before.
-fn line_breaks(text: Str, within: Span, words: [Span]) -> List<Int> {
+fn breaks_before_each(text: Str, within: Span, words: [Span]) -> List<Int> {
   proved require within.fits(text), tokens.are_in_order(words, text, within.start, within.end)
 
   List.filled_by(

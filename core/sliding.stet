@@ -5,6 +5,7 @@ must only panic explicitly
 
 import ./changes { Change, Point, Views, next_start, replaced_size }
 import ./excerpts { Excerpt }
+import ./line_edges { first_line_size, inserts_whole_lines, last_line_size }
 import ./tokens
 
 // Joins each two parts of a change that can slide until they meet. Without that, fixing "teh the"
@@ -114,31 +115,23 @@ fn as_whole_lines(excerpt: Excerpt, views: Views, change: Change, low: Size, hig
   claim views.has(result), views.agree(start, result.start()), views.agree(result.end(), end)
   claim result.before.is_empty()
 
-  if not change.after.text_in(views.after).has('\n') or is_whole_lines(views, change) {
+  inserted = change.after.text_in(views.after)
+  if not inserted.has('\n') or inserts_whole_lines(views.before, change.before.start, inserted) {
     return change
   }
 
   earlier = views.before.bytes[low..change.before.start]
   later = views.before.bytes[change.before.end..high]
-  for distance in [-(earlier.cut_last('\n').1 else earlier).size, later.find_or_end('\n')] {
+  for distance in [-last_line_size(earlier), first_line_size(later)] {
     moved = change.shifted(distance)
     if can_slide(excerpt, views, change, distance)
-        and is_whole_lines(views, moved)
+        and inserts_whole_lines(views.before, moved.before.start, moved.after.text_in(views.after))
         and excerpt.has_inline_tag(moved.before.around(change.before)) {
       return moved
     }
   }
 
   change
-}
-
-// Whether an insertion starts and ends at the start of a line, or at the end of one.
-fn is_whole_lines(views: Views, change: Change) -> Bool {
-  proved require views.has(change)
-
-  (text, at) = (change.after.text_in(views.after), change.before.start)
-  (text.ends_with("\n") and (at == 0 or views.before[at - 1] == '\n'))
-    or (text.starts_with("\n") and views.before.get(at) is none | some('\n'))
 }
 
 fn best_position(excerpt: Excerpt, views: Views, change: Change, low: Size, high: Size) -> Change {

@@ -2,7 +2,7 @@
 
 must only panic explicitly
 
-import ./lines
+import ./line_edges
 import ./spans { Span }
 import ./tokens
 
@@ -32,7 +32,7 @@ pub fn Side.new(take text: Text, offset: Int, spans: [Span]) -> Side {
   proved require offset.abs() <= Size.max_items()
 
   changed = spans.filter(span => not span.is_empty())
-  all = lines.line_spans(text, Span { start: 0, end: text.size })
+  all = line_edges.line_spans(text, Span { start: 0, end: text.size })
   var words = List<Span>()
   for index, line in all {
     invariant tokens.are_in_order(words, text, 0, if index == 0 { 0 } else { all[index - 1].end })

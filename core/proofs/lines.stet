@@ -2,12 +2,6 @@
 
 part of lines
 
-spec fn breaks_in(text: [u8], start: Int, end: Int) -> Int {
-  claim 0 <= result <= text.size
-
-  if 0 <= start <= end <= text.size { text[start..end].count(byte => byte == '\n') } else { 0 }
-}
-
 // How many more line breaks the edited view has than the view, up to a point.
 spec fn surplus_at(views: Views, point: Point) -> Int {
   breaks_in(views.after, 0, point.after) - breaks_in(views.before, 0, point.before)
