@@ -32,8 +32,8 @@ pub fn Excerpt.is_beside_block_edge(self, at: Size) -> Bool {
 pub fn Excerpt.has_inline_tag(self, span: Span) -> Bool {
   proved require span.end <= Size.max_items()
 
-  @layout.marks_within(@in_view(span))
-    .any(mark => mark.kind is :hidden(:inline_start | :inline_end))
+  @layout.mappings_within(@in_view(span))
+    .any(mapping => mapping.kind is :hidden(:inline_start | :inline_end))
 }
 
 // The tags that open or close in a span or at its ends, in the order that they close.
@@ -54,8 +54,8 @@ pub fn Excerpt.starts_footnote(self, at: Size) -> Bool {
 pub fn Excerpt.footnote_starts(self, span: Span) -> List<Size> {
   proved require span.end <= Size.max_items()
 
-  var places =
-    @layout.marks_within(@in_view(span)).filter_map(mark => Size.of(mark.view.start - @start))
+  var places = @layout.mappings_within(@in_view(span))
+    .filter_map(mapping => Size.of(mapping.view.start - @start))
   places.dedup()
   places.filter(at => at < span.end and @starts_footnote(at))
 }

@@ -9,8 +9,9 @@ import ./spans { Span }
 
 pub type Kind = hidden(Role) | decoded | locked
 
-// A piece that isn't just shown. All that lies between two marks is shown as it is.
-pub data Mark { kind: Kind, source: Span, view: Span }
+// Where a piece that isn't just shown is in the original, and in the view. All that lies between
+// two of these is shown as it is.
+pub data Mapping { kind: Kind, source: Span, view: Span }
 
 // A piece that has to be the same after an edit.
 pub data Markup { kind: Kind, source: Text }
@@ -18,13 +19,13 @@ pub data Markup { kind: Kind, source: Text }
 pub type Layout {
   pub readonly original: Text,
   pub readonly view: Text,
-  pub readonly marks: List<Mark>,
+  pub readonly mappings: List<Mapping>,
   pub readonly markup: List<Markup>,
   // Where the locked pieces are in the view.
   locks: List<Span>,
 }
-  claim are_laid_out(@marks, @original, @view, @original.size, @view.size)
-  claim @locks == @marks.filter(mark => mark.kind is :locked).map(mark => mark.view)
+  claim are_laid_out(@mappings, @original, @view, @original.size, @view.size)
+  claim @locks == @mappings.filter(mapping => mapping.kind is :locked).map(mapping => mapping.view)
 
 // The pieces don't spell out the original. `at` is where the first wrong or missing one starts.
 pub data Misread { at: Size }
@@ -37,18 +38,18 @@ pub fn Layout.new(original: Str, pieces: [Piece]) -> Layout fails Misread {
   claim succeeds == (source_of(pieces) == original.bytes)
   claim if succeeds { result.original == original and result.describes(pieces) }
 
-  var view = "", marks = List<Mark>(), markup = List<Markup>(), at = 0
+  var view = "", mappings = List<Mapping>(), markup = List<Markup>(), at = 0
   for index, piece in pieces {
     invariant 0 <= at <= original.size and source_of(pieces[..index]) == original.bytes[..at]
-    invariant original.is_boundary(at) and are_laid_out(marks, original, view, at, view.size)
+    invariant original.is_boundary(at) and are_laid_out(mappings, original, view, at, view.size)
 
     if not original.bytes[at..].starts_with(piece.source()) { fail Misread { at } }
 
     proof utf8_match(original, piece.source(), at)
     source = Span { start: at, end: at + piece.source().size }
     shown = Span { start: view.size, end: view.size + piece.text().size }
-    if mark_kind(piece) is some(kind) {
-      marks.push(Mark { kind, source, view: shown })
+    if mapping_kind(piece) is some(kind) {
+      mappings.push(Mapping { kind, source, view: shown })
       if kind is not :decoded { markup.push(Markup { kind, source: piece.source() }) }
     }
 
@@ -57,13 +58,13 @@ pub fn Layout.new(original: Str, pieces: [Piece]) -> Layout fails Misread {
   }
 
   if at < original.size { fail Misread { at } }
-  locks = marks.filter(mark => mark.kind is :locked).map(mark => mark.view)
-  Layout { original, view, marks, markup, locks }
+  locks = mappings.filter(mapping => mapping.kind is :locked).map(mapping => mapping.view)
+  Layout { original, view, mappings, markup, locks }
 }
 
 // Returns none if the piece is as good as shown. One that shows nothing is hidden, whatever it's
 // called, since no edit to the view could have been meant for it.
-fn mark_kind(piece: Piece) -> Kind? {
+fn mapping_kind(piece: Piece) -> Kind? {
   match piece {
     :shown(_) | :hidden("", _) | :locked("", "") => none
     :hidden(_, role) => :hidden(role)
@@ -74,27 +75,27 @@ fn mark_kind(piece: Piece) -> Kind? {
   }
 }
 
-// The indexes of the marks that a change to this span of the view would disturb: the hidden ones
+// The indexes of the mappings that a change to this span of the view would disturb: the hidden ones
 // that are strictly inside it, and the others that it overlaps.
 pub fn Layout.disturbed_by(self, span: Span) -> Span {
-  claim result.start == @marks_through(span.start)
-  claim result.end == max(result.start, @marks_before(span.end))
+  claim result.start == @mappings_through(span.start)
+  claim result.end == max(result.start, @mappings_before(span.end))
 
-  start = @marks.partition_point(mark => mark.view.end <= span.start)
-  end = @marks.partition_point(mark => mark.view.start < span.end)
+  start = @mappings.partition_point(mapping => mapping.view.end <= span.start)
+  end = @mappings.partition_point(mapping => mapping.view.start < span.end)
   Span { start, end: max(start, end) }
 }
 
-// The marks inside a span of the view, and the hidden ones at its ends.
-pub fn Layout.marks_within(self, span: Span) -> [Mark] {
-  later = @marks[@marks.partition_point(mark => mark.view.start < span.start)..]
-  later[..later.partition_point(mark => mark.view.end <= span.end)]
+// The mappings inside a span of the view, and the hidden ones at its ends.
+pub fn Layout.mappings_within(self, span: Span) -> [Mapping] {
+  later = @mappings[@mappings.partition_point(mapping => mapping.view.start < span.start)..]
+  later[..later.partition_point(mapping => mapping.view.end <= span.end)]
 }
 
 // Whether a change to this span of the view would change a locked piece's text.
 pub fn Layout.is_locked(self, span: Span) -> Bool {
-  claim result == any mark in @marks {
-    mark.kind is :locked and span.start < mark.view.end and mark.view.start < span.end
+  claim result == any mapping in @mappings {
+    mapping.kind is :locked and span.start < mapping.view.end and mapping.view.start < span.end
   }
 
   next = @locks.get(@locks.partition_point(lock => lock.end <= span.start))
@@ -104,14 +105,14 @@ pub fn Layout.is_locked(self, span: Span) -> Bool {
 // Whether an offset of the view is strictly inside a decoded piece's text.
 pub fn Layout.is_inside_decoded(self, at: Size) -> Bool {
   cut = @disturbed_by(Span { start: at, end: at })
-  not cut.is_empty() and @marks[cut.start].kind is :decoded
+  not cut.is_empty() and @mappings[cut.start].kind is :decoded
 }
 
 // Whether a block starts or ends right before or after the byte at this offset of the view.
 pub fn Layout.is_beside_block_edge(self, at: Size) -> Bool {
-  start = @marks.partition_point(mark => mark.view.end < at)
-  end = @marks.partition_point(mark => mark.view.start <= at + 1)
-  @marks[start..end].any(mark => mark.kind is :hidden(:block_start | :block_end))
+  start = @mappings.partition_point(mapping => mapping.view.end < at)
+  end = @mappings.partition_point(mapping => mapping.view.start <= at + 1)
+  @mappings[start..end].any(mapping => mapping.kind is :hidden(:block_start | :block_end))
 }
 
 // Widens a span of the view so that it doesn't start or end in the middle of a piece's text.
@@ -123,8 +124,8 @@ pub fn Layout.widened(self, span: Span) -> Span {
   if disturbed.is_empty() { return span }
 
   Span {
-    start: min(span.start, @marks[disturbed.start].view.start),
-    end: max(span.end, @marks[disturbed.end - 1].view.end),
+    start: min(span.start, @mappings[disturbed.start].view.start),
+    end: max(span.end, @mappings[disturbed.end - 1].view.end),
   }
 }
 
@@ -164,12 +165,12 @@ pub fn Layout.site(self, span: Span) -> Site {
     invariant @original.is_boundary(source_start) and @view.is_boundary(view_start)
     invariant @source_start(span) <= source_start <= @source_end(span) and view_start <= span.end
     invariant every i in index..indexes.end {
-      source_start <= @marks[i].source.start and view_start <= @marks[i].view.start
+      source_start <= @mappings[i].source.start and view_start <= @mappings[i].view.start
     }
 
     invariant every i in 0..index {
-      @marks[i].source.end <= source_start
-        or (i >= indexes.start and @marks[i].kind is not :hidden(_))
+      @mappings[i].source.end <= source_start
+        or (i >= indexes.start and @mappings[i].kind is not :hidden(_))
     }
 
     invariant if site.slots.size == 0 {
@@ -191,16 +192,16 @@ pub fn Layout.site(self, span: Span) -> Site {
 
     invariant @is_locked(span) or every slot in site.slots { @spares_markup(slot.source) }
 
-    mark = @marks[index]
-    :hidden(role) = mark.kind else continue
+    mapping = @mappings[index]
+    :hidden(role) = mapping.kind else continue
     site.roles.push(role)
     site.slots.push(Slot {
-      source: Span { start: source_start, end: mark.source.start },
-      view: Span { start: view_start, end: mark.view.start },
+      source: Span { start: source_start, end: mapping.source.start },
+      view: Span { start: view_start, end: mapping.view.start },
     })
 
-    source_start = mark.source.end
-    view_start = mark.view.end
+    source_start = mapping.source.end
+    view_start = mapping.view.end
   }
 
   site.slots.push(Slot {
@@ -227,23 +228,23 @@ pub fn Layout.source(self, span: Span) -> Span {
 // The indexes of the hidden pieces at an offset of the view that isn't inside a piece's text.
 fn Layout.hidden_at(self, at: Size) -> Span {
   proved require @is_edge(at)
-  claim result.start == @marks_before(at) and result.end == @marks_through(at)
+  claim result.start == @mappings_before(at) and result.end == @mappings_through(at)
 
   Span {
-    start: @marks.partition_point(mark => mark.view.start < at),
-    end: @marks.partition_point(mark => mark.view.end <= at),
+    start: @mappings.partition_point(mapping => mapping.view.start < at),
+    end: @mappings.partition_point(mapping => mapping.view.end <= at),
   }
 }
 
-// Turns an offset of the view into one of the original, given how many marks come before it.
-fn Layout.source_offset(self, at: Size, marks_before: Size) -> Size {
-  proved require @is_in_gap(at, marks_before)
-  claim result == @offset(at, marks_before)
+// Turns an offset of the view into one of the original, given how many mappings come before it.
+fn Layout.source_offset(self, at: Size, mappings_before: Size) -> Size {
+  proved require @is_in_gap(at, mappings_before)
+  claim result == @offset(at, mappings_before)
 
-  if marks_before == 0 { return at }
+  if mappings_before == 0 { return at }
 
-  mark = @marks[marks_before - 1]
-  mark.source.end + (at - mark.view.end)
+  mapping = @mappings[mappings_before - 1]
+  mapping.source.end + (at - mapping.view.end)
 }
 
 // Whether these pieces spell out the original, and give this view and this markup.
@@ -251,76 +252,77 @@ pub spec fn Layout.describes(self, pieces: [Piece]) -> Bool {
   @original.bytes == source_of(pieces)
     and @view.bytes == view_of(pieces)
     and sources(@markup) == markup_of(pieces)
-    and are_marks_of(@marks, pieces)
+    and are_mappings_of(@mappings, pieces)
 }
 
-// Whether there's a mark for each piece that isn't as good as shown, which says where that piece
+// Whether there's a mapping for each piece that isn't as good as shown, which says where that piece
 // is.
-spec fn are_marks_of(marks: [Mark], pieces: [Piece]) -> Bool {
-  piece = pieces.last() else return marks.size == 0
+spec fn are_mappings_of(mappings: [Mapping], pieces: [Piece]) -> Bool {
+  piece = pieces.last() else return mappings.size == 0
   earlier = pieces[..pieces.size - 1]
   is_markup = markup_of(pieces).size > markup_of(earlier).size
   is_respelled = piece is :decoded(source, text) and source != text
-  if not (is_markup or is_respelled) { return are_marks_of(marks, earlier) }
+  if not (is_markup or is_respelled) { return are_mappings_of(mappings, earlier) }
 
-  mark = marks.last() else return false
-  (mark.kind is not :decoded) == is_markup
-    and mark.source.start == source_of(earlier).size
-    and mark.source.end == source_of(pieces).size
-    and mark.view.start == view_of(earlier).size
-    and mark.view.end == view_of(pieces).size
-    and are_marks_of(marks[..marks.size - 1], earlier)
+  mapping = mappings.last() else return false
+  (mapping.kind is not :decoded) == is_markup
+    and mapping.source.start == source_of(earlier).size
+    and mapping.source.end == source_of(pieces).size
+    and mapping.view.start == view_of(earlier).size
+    and mapping.view.end == view_of(pieces).size
+    and are_mappings_of(mappings[..mappings.size - 1], earlier)
 }
 
-// Whether the marks are in order, and the two texts are the same around them.
+// Whether the mappings are in order, and the two texts are the same around them.
 spec fn are_laid_out(
-  marks: [Mark],
+  mappings: [Mapping],
   original: [u8],
   view: [u8],
   source_end: Int,
   view_end: Int,
 ) -> Bool {
-  (every mark in marks {
-    original.is_boundary(mark.source.start)
-      and original.is_boundary(mark.source.end)
-      and view.is_boundary(mark.view.start)
-      and view.is_boundary(mark.view.end)
-      and mark.source.end <= source_end
-      and mark.view.end <= view_end
-      and (mark.kind is :hidden(_)) == (mark.view.start == mark.view.end)
+  (every mapping in mappings {
+    original.is_boundary(mapping.source.start)
+      and original.is_boundary(mapping.source.end)
+      and view.is_boundary(mapping.view.start)
+      and view.is_boundary(mapping.view.end)
+      and mapping.source.end <= source_end
+      and mapping.view.end <= view_end
+      and (mapping.kind is :hidden(_)) == (mapping.view.start == mapping.view.end)
   })
-    and (every j in 0..marks.size {
+    and (every j in 0..mappings.size {
       every i in 0..j {
-        marks[i].view.end <= marks[j].view.start and marks[i].source.end <= marks[j].source.start
+        mappings[i].view.end <= mappings[j].view.start
+          and mappings[i].source.end <= mappings[j].source.start
       }
     })
-    and (every i in 0..marks.size {
+    and (every i in 0..mappings.size {
       spans.are_same(
         original,
-        source_past(marks, i),
-        marks[i].source.start,
+        source_past(mappings, i),
+        mappings[i].source.start,
         view,
-        view_past(marks, i),
-        marks[i].view.start,
+        view_past(mappings, i),
+        mappings[i].view.start,
       )
     })
     and spans.are_same(
       original,
-      source_past(marks, marks.size),
+      source_past(mappings, mappings.size),
       source_end,
       view,
-      view_past(marks, marks.size),
+      view_past(mappings, mappings.size),
       view_end,
     )
 }
 
-// Where the first `count` marks end.
-spec fn source_past(marks: [Mark], count: Int) -> Int {
-  if 0 < count <= marks.size { marks[count - 1].source.end } else { 0 }
+// Where the first `count` mappings end.
+spec fn source_past(mappings: [Mapping], count: Int) -> Int {
+  if 0 < count <= mappings.size { mappings[count - 1].source.end } else { 0 }
 }
 
-spec fn view_past(marks: [Mark], count: Int) -> Int {
-  if 0 < count <= marks.size { marks[count - 1].view.end } else { 0 }
+spec fn view_past(mappings: [Mapping], count: Int) -> Int {
+  if 0 < count <= mappings.size { mappings[count - 1].view.end } else { 0 }
 }
 
 spec fn sources(markup: [Markup]) -> [[u8]] { markup.map(piece => piece.source.bytes) }
@@ -328,20 +330,24 @@ spec fn sources(markup: [Markup]) -> [[u8]] { markup.map(piece => piece.source.b
 // Whether an offset of the view is between two characters, and not inside a piece's text.
 pub spec fn Layout.is_edge(self, at: Int) -> Bool {
   @view.bytes.is_boundary(at)
-    and every mark in @marks { at <= mark.view.start or mark.view.end <= at }
+    and every mapping in @mappings { at <= mapping.view.start or mapping.view.end <= at }
 }
 
 // The nearest edge on each side.
 pub spec fn Layout.edge_before(self, at: Int) -> Int {
   claim result <= at and if @view.bytes.is_boundary(at) { @is_edge(result) }
 
-  if @marks.get(@marks_through(at)) is some(mark) { min(at, mark.view.start) } else { at }
+  if @mappings.get(@mappings_through(at)) is some(mapping) {
+    min(at, mapping.view.start)
+  } else {
+    at
+  }
 }
 
 pub spec fn Layout.edge_after(self, at: Int) -> Int {
   claim result >= at and if @view.bytes.is_boundary(at) { @is_edge(result) }
 
-  max(at, view_past(@marks, @marks_before(at)))
+  max(at, view_past(@mappings, @mappings_before(at)))
 }
 
 // Where a span of the view is in the original. That leaves out the hidden pieces at its ends, but
@@ -349,14 +355,18 @@ pub spec fn Layout.edge_after(self, at: Int) -> Int {
 pub spec fn Layout.source_start(self, span: Span) -> Int {
   @offset(
     span.start,
-    if span.start == span.end { @marks_before(span.start) } else { @marks_through(span.start) },
+    if span.start == span.end {
+      @mappings_before(span.start)
+    } else {
+      @mappings_through(span.start)
+    },
   )
 }
 
 pub spec fn Layout.source_end(self, span: Span) -> Int {
   @offset(
     span.end,
-    if span.start == span.end { @marks_through(span.end) } else { @marks_before(span.end) },
+    if span.start == span.end { @mappings_through(span.end) } else { @mappings_before(span.end) },
   )
 }
 
@@ -366,22 +376,24 @@ pub spec fn Layout.is_source_of(self, source: Span, span: Span) -> Bool {
 
 // Whether a span of the original is clear of every hidden and locked piece.
 pub spec fn Layout.spares_markup(self, source: Span) -> Bool {
-  every mark in @marks {
-    mark.kind is :decoded or mark.source.end <= source.start or source.end <= mark.source.start
+  every mapping in @mappings {
+    mapping.kind is :decoded
+      or mapping.source.end <= source.start
+      or source.end <= mapping.source.start
   }
 }
 
-// How many marks come before an offset of the view, without and with the hidden ones that are at
+// How many mappings come before an offset of the view, without and with the hidden ones that are at
 // it.
-spec fn Layout.marks_before(self, at: Int) -> Int {
-  @marks.find_where(mark => mark.view.start >= at) else @marks.size
+spec fn Layout.mappings_before(self, at: Int) -> Int {
+  @mappings.find_where(mapping => mapping.view.start >= at) else @mappings.size
 }
 
-spec fn Layout.marks_through(self, at: Int) -> Int {
-  @marks.find_where(mark => mark.view.end > at) else @marks.size
+spec fn Layout.mappings_through(self, at: Int) -> Int {
+  @mappings.find_where(mapping => mapping.view.end > at) else @mappings.size
 }
 
-// Where an offset of the view is in the original, if `count` marks come before it.
+// Where an offset of the view is in the original, if `count` mappings come before it.
 spec fn Layout.offset(self, at: Int, count: Int) -> Int {
-  source_past(@marks, count) + at - view_past(@marks, count)
+  source_past(@mappings, count) + at - view_past(@mappings, count)
 }

@@ -14,22 +14,22 @@ pub data Tags { text: Span, open: Span?, close: Span? }
 pub fn paired(layout: Layout, within: Span) -> List<Tags> {
   claim every pair in result { pair.fit(layout.original) and within.contains(pair.text) }
 
-  marks = layout.marks_within(within)
+  mappings = layout.mappings_within(within)
   var found = List<Tags>(), unclosed = List<Tags>()
-  for index, mark in marks {
+  for index, mapping in mappings {
     invariant every pair in found { pair.fit(layout.original) and within.contains(pair.text) }
     invariant every pair in unclosed {
       pair.fit(layout.original)
         and within.contains(pair.text)
         and index > 0
-        and pair.text.start <= marks[index - 1].view.end
+        and pair.text.start <= mappings[index - 1].view.end
     }
 
-    if mark.kind is :hidden(:inline_start) {
-      unclosed.push(Tags { text: mark.view.through(within), open: mark.source, close: none })
-    } else if mark.kind is :hidden(:inline_end) {
+    if mapping.kind is :hidden(:inline_start) {
+      unclosed.push(Tags { text: mapping.view.through(within), open: mapping.source, close: none })
+    } else if mapping.kind is :hidden(:inline_end) {
       opened = unclosed.pop() else Tags { text: within, open: none, close: none }
-      found.push(Tags { ..opened, text: opened.text.through(mark.view), close: mark.source })
+      found.push(Tags { ..opened, text: opened.text.through(mapping.view), close: mapping.source })
     }
   }
 
@@ -51,12 +51,12 @@ pub fn Tags.surround(self, span: Span) -> Bool {
 // Whether a footnote mark starts at this offset of the view. That's digits in tags of their own,
 // straight after a word or a number.
 pub fn starts_footnote(layout: Layout, at: Size) -> Bool {
-  if at > layout.view.size or layout.marks_within(Span { start: at, end: at }).is_empty() {
+  if at > layout.view.size or layout.mappings_within(Span { start: at, end: at }).is_empty() {
     return false
   }
 
-  later = layout.marks_within(Span { start: at, end: layout.view.size })
-  tag = later.first_where(mark => mark.kind is :hidden(_) and mark.view.start > at)
+  later = layout.mappings_within(Span { start: at, end: layout.view.size })
+  tag = later.first_where(mapping => mapping.kind is :hidden(_) and mapping.view.start > at)
     else return false
   digits = Span { start: at, end: tag.view.start }
   digits.fits(layout.view)

@@ -27,13 +27,13 @@ pub fn first_class(text: Str) -> Class? {
 pub fn last_class(text: Str) -> Class? {
   var rest = text
   while rest.next_back() is some(c) {
-    if not is_mark(c) { return first_class(text[rest.size..]) }
+    if not is_accent(c) { return first_class(text[rest.size..]) }
   }
 
   first_class(text)
 }
 
-fn is_mark(c: Char) -> Bool {
+fn is_accent(c: Char) -> Bool {
   unicode.category(c) is :nonspacing_mark | :spacing_mark | :enclosing_mark
 }
 
@@ -67,7 +67,7 @@ pub fn has_word(text: Str) -> Bool {
 pub fn has_digit(text: Str) -> Bool { text.chars.any(unicode.is_digit) }
 pub fn is_number(text: Str) -> Bool { not text.is_empty() and text.chars.all(unicode.is_digit) }
 
-// Whether a word starts at this offset, after a space or an ASCII punctuation mark. There's no need
+// Whether a word starts at this offset, after a space or ASCII punctuation. There's no need
 // to look further back, as there is for the edge of a token.
 pub fn starts_word(text: Str, at: Int) -> Bool {
   require 0 < at < text.size

@@ -16,7 +16,7 @@ test "spaces that the format would collapse are refused" {
   expect in_html("a b", "a  b") fails Refusal { reason: :changes_view, .. }
 }
 
-test "a deletion can't fuse a pair of marks into another one" {
+test "a deletion can't fuse a pair of stars into another one" {
   expect updated("a *b* c", stars, "a  c") fails Refusal { reason: :changes_markup, .. }
 }
 

@@ -2,39 +2,39 @@
 
 part of layout
 
-// Whether an offset of the view is in the shown text that follows the first `count` marks.
+// Whether an offset of the view is in the shown text that follows the first `count` mappings.
 spec fn Layout.is_in_gap(self, at: Int, count: Int) -> Bool {
-  0 <= count <= @marks.size
-    and view_past(@marks, count) <= at
-    and at <= if count < @marks.size { @marks[count].view.start } else { @view.size }
+  0 <= count <= @mappings.size
+    and view_past(@mappings, count) <= at
+    and at <= if count < @mappings.size { @mappings[count].view.start } else { @view.size }
 }
 
 proof fn gap_has_source(layout: Layout, at: Int, count: Int) {
   require layout.is_in_gap(at, count), layout.view.bytes.is_boundary(at)
   claim layout.original.bytes.is_boundary(layout.offset(at, count))
-  claim every i in 0..count { layout.marks[i].source.end <= layout.offset(at, count) }
-  claim every i in count..layout.marks.size {
-    layout.offset(at, count) <= layout.marks[i].source.start
+  claim every i in 0..count { layout.mappings[i].source.end <= layout.offset(at, count) }
+  claim every i in count..layout.mappings.size {
+    layout.offset(at, count) <= layout.mappings[i].source.start
   }
 }
 
 proof fn edge_is_in_gaps(layout: Layout, at: Int) {
   require layout.is_edge(at)
-  claim layout.is_in_gap(at, layout.marks_before(at)),
-    layout.is_in_gap(at, layout.marks_through(at))
-  claim layout.marks_before(at) <= layout.marks_through(at)
+  claim layout.is_in_gap(at, layout.mappings_before(at)),
+    layout.is_in_gap(at, layout.mappings_through(at))
+  claim layout.mappings_before(at) <= layout.mappings_through(at)
 }
 
 proof fn offsets_in_order(layout: Layout, start: Int, end: Int) {
   require layout.is_edge(start), layout.is_edge(end), start <= end
-  claim layout.offset(start, layout.marks_before(start))
-    <= layout.offset(start, layout.marks_through(start))
-  claim layout.offset(end, layout.marks_before(end))
-    <= layout.offset(end, layout.marks_through(end))
-  claim start == end or layout.marks_through(start) <= layout.marks_before(end)
+  claim layout.offset(start, layout.mappings_before(start))
+    <= layout.offset(start, layout.mappings_through(start))
+  claim layout.offset(end, layout.mappings_before(end))
+    <= layout.offset(end, layout.mappings_through(end))
+  claim start == end or layout.mappings_through(start) <= layout.mappings_before(end)
   claim start == end
-    or layout.offset(start, layout.marks_through(start))
-      <= layout.offset(end, layout.marks_before(end))
+    or layout.offset(start, layout.mappings_through(start))
+      <= layout.offset(end, layout.mappings_before(end))
 
   edge_is_in_gaps(layout, start)
 }
