@@ -6,7 +6,7 @@ must only panic explicitly
 import unicode
 import ./changes { Change, Views }
 import ./excerpts { Excerpt }
-import ./matching { Pair }
+import ./matching { IndexPair }
 import ./spans { Span }
 import ./tokens
 
@@ -56,12 +56,12 @@ pub fn unmarked(text: Str, words: [Span], marks: [Size]) -> Set<Str> {
 
 // Returns pairs of equal words, but lines the lists up as if each word that isn't `plain` ended in
 // a mark. Otherwise a word that's equal by chance could come between a mark and its new place.
-pub fn word_pairs(before: [Str], after: [Str], plain: Set<Str>) -> List<Pair> {
+pub fn equal_words(before: [Str], after: [Str], plain: Set<Str>) -> List<IndexPair> {
   claim matching.are_matches(result, before, after)
 
   (was, now) = (fragments(before, plain), fragments(after, plain))
-  var found = List<Pair>()
-  for (a, b) in matching.word_pairs(was.map(part => part.text), now.map(part => part.text)) {
+  var found = List<IndexPair>()
+  for (a, b) in matching.equal_words(was.map(part => part.text), now.map(part => part.text)) {
     (i, j) = (was[a].word, now[b].word)
     is_next = found.last() is not some(last) or (last.0 < i and last.1 < j)
     if is_next and before[i] == after[j] { found.push((i, j)) }

@@ -9,7 +9,7 @@ import fnv
 import unicode
 
 // An item's index in the first list and in the second.
-pub type Pair = (Size, Size)
+pub type IndexPair = (Size, Size)
 
 // `diff` finds the best match if no more than this many items changed.
 const exact_limit = 500
@@ -19,11 +19,11 @@ const run_size = 8
 
 // Returns the pairs in order. What the lists start and end with is always matched, which `diff`
 // doesn't promise. Otherwise the space after a rewritten phrase could match one inside it.
-pub fn pairs<T: Key>(before: [T], after: [T]) -> List<Pair> {
+pub fn pairs<T: Key>(before: [T], after: [T]) -> List<IndexPair> {
   claim are_matches(result, before, after)
 
   (head, tail) = shared_ends(before, after)
-  var found: List<Pair> = List.filled_by(head, i => (i, i))
+  var found: List<IndexPair> = List.filled_by(head, i => (i, i))
   middle = best_pairs(before[head..before.size - tail], after[head..after.size - tail])
   found.append(middle.map(((i, j)) => (head + i, head + j)))
   found.append(List.filled_by(tail, i => (before.size - tail + i, after.size - tail + i)))
@@ -32,7 +32,7 @@ pub fn pairs<T: Key>(before: [T], after: [T]) -> List<Pair> {
 
 // Returns pairs of equal words, but lines the lists up whatever their case. Otherwise a "The" could
 // match the wrong one of many that used to be "the".
-pub fn word_pairs(before: [Str], after: [Str]) -> List<Pair> {
+pub fn equal_words(before: [Str], after: [Str]) -> List<IndexPair> {
   claim are_matches(result, before, after)
 
   loose = pairs(before.map(caseless), after.map(caseless))
@@ -44,7 +44,7 @@ pub fn word_pairs(before: [Str], after: [Str]) -> List<Pair> {
   // So the pairs that they share come in the same order in both.
   proof all_in_order(exact, before.size, after.size)
   proof all_in_order(loose, before.size, after.size)
-  var found = List<Pair>(), exact_start = 0, loose_start = 0
+  var found = List<IndexPair>(), exact_start = 0, loose_start = 0
   for loose_end in 0..loose.size + 1 {
     invariant are_matches(found, before, after)
 
@@ -71,7 +71,7 @@ pub fn word_pairs(before: [Str], after: [Str]) -> List<Pair> {
 }
 
 // Adds those of the pairs whose words are equal.
-fn push_equal(edit found: List<Pair>, more: [Pair], before: [Str], after: [Str]) {
+fn push_equal(edit found: List<IndexPair>, more: [IndexPair], before: [Str], after: [Str]) {
   proved require are_matches(found, before, after), are_in_order(more, before.size, after.size)
   proved require more.size == 0 or can_follow(found, more[0])
   claim are_matches(found, before, after)
@@ -95,7 +95,7 @@ fn push_equal(edit found: List<Pair>, more: [Pair], before: [Str], after: [Str])
 }
 
 // Where a pair is among some that are in order.
-fn position(sorted: [Pair], pair: Pair) -> Size? {
+fn position(sorted: [IndexPair], pair: IndexPair) -> Size? {
   claim if result is some(at) { at < sorted.size and sorted[at] == pair }
 
   at = sorted.partition_point(other => other.0 < pair.0)
@@ -126,13 +126,13 @@ pub fn shared_ends<T: Key>(before: [T], after: [T]) -> (Size, Size) {
 // Past its limit, `diff` steers by the items that occur only once. With none of those, it never
 // finds its place again after a long deletion, and all the markup after that would be misplaced.
 // Runs of items are far likelier to be unique, so those get a try too.
-fn best_pairs<T: Key>(before: [T], after: [T]) -> List<Pair> {
+fn best_pairs<T: Key>(before: [T], after: [T]) -> List<IndexPair> {
   claim are_matches(result, before, after)
 
   by_item = diff_pairs(before, after)
   if before.size + after.size - 2 * by_item.size <= exact_limit { return by_item }
 
-  var by_run = List<Pair>(), before_at = 0, after_at = 0
+  var by_run = List<IndexPair>(), before_at = 0, after_at = 0
   ends = diff_pairs(runs(before), runs(after)) + [(before.size, after.size)]
   for (before_end, after_end) in ends {
     invariant every pair in by_run { pair.0 < before_at and pair.1 < after_at }
@@ -152,12 +152,12 @@ fn runs<T: Key>(items: [T]) -> List<[T]> {
   List.filled_by(max(items.size - run_size + 1, 0), i => items[i..i + run_size])
 }
 
-fn diff_pairs<T: Key>(before: [T], after: [T]) -> List<Pair> {
+fn diff_pairs<T: Key>(before: [T], after: [T]) -> List<IndexPair> {
   claim are_matches(result, before, after)
 
   if before.is_empty() or after.is_empty() { return [] }
 
-  var found = List<Pair>()
+  var found = List<IndexPair>()
   for step in diff.items(before, after) {
     :same(i, j) = step else continue
 
@@ -174,12 +174,12 @@ fn diff_pairs<T: Key>(before: [T], after: [T]) -> List<Pair> {
 }
 
 // Whether the pairs are of items of both lists, and in the order of both.
-pub spec fn are_in_order(pairs: [Pair], before_size: Int, after_size: Int) -> Bool {
+pub spec fn are_in_order(pairs: [IndexPair], before_size: Int, after_size: Int) -> Bool {
   (every pair in pairs { pair.0 < before_size and pair.1 < after_size })
     and every k in 1..pairs.size { pairs[k - 1].0 < pairs[k].0 and pairs[k - 1].1 < pairs[k].1 }
 }
 
-pub spec fn are_matches<T: Exact>(pairs: [Pair], before: [T], after: [T]) -> Bool {
+pub spec fn are_matches<T: Exact>(pairs: [IndexPair], before: [T], after: [T]) -> Bool {
   are_in_order(pairs, before.size, after.size)
     and every pair in pairs { before[pair.0] == after[pair.1] }
 }

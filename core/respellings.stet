@@ -4,7 +4,7 @@
 must only panic explicitly
 
 import unicode
-import ./matching { Pair }
+import ./matching { IndexPair }
 
 // How many words in a row may have been added or deleted. Looking further would be slower, and
 // would find more words that are alike by chance.
@@ -17,12 +17,12 @@ const threshold = 2.0 / 3.0
 type Letters = List<Char>
 
 // Returns the pairs of words that are alike, in order.
-pub fn pairs(removed: [Str], added: [Str]) -> List<Pair> {
+pub fn pairs(removed: [Str], added: [Str]) -> List<IndexPair> {
   claim matching.are_in_order(result, removed.size, added.size)
 
   before = removed.map(letters_of)
   after = added.map(letters_of)
-  var found = List<Pair>(), i = 0, j = 0
+  var found = List<IndexPair>(), i = 0, j = 0
   while i < before.size and j < after.size {
     invariant 0 <= i
       and 0 <= j
@@ -49,7 +49,7 @@ pub fn are_alike(a: Str, b: Str) -> Bool { likeness(letters_of(a), letters_of(b)
 
 fn letters_of(word: Str) -> Letters { unicode.lower(word).char_list().sorted() }
 
-fn nearest_pair(before: [Letters], after: [Letters], from_i: Size, from_j: Size) -> Pair? {
+fn nearest_pair(before: [Letters], after: [Letters], from_i: Size, from_j: Size) -> IndexPair? {
   claim if result is some((i, j)) { from_i <= i < before.size and from_j <= j < after.size }
 
   for distance in 0..reach {

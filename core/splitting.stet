@@ -87,9 +87,9 @@ pub fn around_same(views: Views, change: Change, unit: Unit, marks: [Size] = [])
   pairs = if unit is not :word {
     matching.pairs(before, after)
   } else if marks.is_empty() {
-    matching.word_pairs(before, after)
+    matching.equal_words(before, after)
   } else {
-    footnotes.word_pairs(before, after, footnotes.unmarked(views.before, removed, marks))
+    footnotes.equal_words(before, after, footnotes.unmarked(views.before, removed, marks))
   }
 
   var found = List<Change>(), rest = change

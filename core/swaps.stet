@@ -7,7 +7,7 @@ import unicode
 import ./changes { Change, Views }
 import ./spans { Span }
 import ./tokens
-import ./word_pairs { Pair, Side }
+import ./word_pairs { Side, WordPair }
 
 // Returns a change for each swap within `whole`, which replaces both of its words. The changes that
 // a comparison found only say where to look, since they can cut a swap up in many ways.
@@ -138,7 +138,7 @@ fn is_in_shared_end(views: Views, swap: Change, whole: Change) -> Bool {
 }
 
 // The swap that turns one pair into another, if there is one.
-fn swap_of(views: Views, pair: Pair, other: Pair) -> Change? {
+fn swap_of(views: Views, pair: WordPair, other: WordPair) -> Change? {
   claim if result is some(swap) { trades_words(views, swap) }
 
   swap = Change { before: pair.span, after: other.span }
@@ -147,7 +147,7 @@ fn swap_of(views: Views, pair: Pair, other: Pair) -> Change? {
 }
 
 // The pair's swap, if there's one that's as far into each side of `rest`.
-fn swap_at(views: Views, pair: Pair, after: Side, rest: Change) -> Change? {
+fn swap_at(views: Views, pair: WordPair, after: Side, rest: Change) -> Change? {
   claim if result is some(swap) { trades_words(views, swap) }
 
   start = rest.after.start + pair.span.start - rest.before.start
@@ -156,7 +156,7 @@ fn swap_at(views: Views, pair: Pair, after: Side, rest: Change) -> Change? {
 }
 
 // The pair's swap, if there's one in the text that the changes put in its place.
-fn swap_in_place(views: Views, pair: Pair, after: Side, changes: [Change]) -> Change? {
+fn swap_in_place(views: Views, pair: WordPair, after: Side, changes: [Change]) -> Change? {
   proved require changes.size > 0
   claim if result is some(swap) { trades_words(views, swap) }
 
@@ -177,7 +177,7 @@ fn swap_in_place(views: Views, pair: Pair, after: Side, changes: [Change]) -> Ch
 
 // Whether the words beside the `other` pair are in the place of those beside this one. If they're
 // just more copies of them, a swap would need further changes to put them there.
-fn is_lined_up(pair: Pair, other: Pair, changes: [Change]) -> Bool {
+fn is_lined_up(pair: WordPair, other: WordPair, changes: [Change]) -> Bool {
   proved require changes.size > 0
 
   (start, end) = image(pair.span.start - pair.lead.size, pair.span.end + pair.trail.size, changes)

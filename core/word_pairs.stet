@@ -8,7 +8,7 @@ import ./tokens
 
 // Two words with one space between them. `lead` and `trail` are the text on each side, through the
 // next word or else to the line's edge.
-pub data Pair {
+pub data WordPair {
   span: Span,
   space_at: Int,
   lead: Str,
@@ -47,7 +47,7 @@ pub fn Side.new(take text: Text, offset: Int, spans: [Span]) -> Side {
 }
 
 // The pair that ends with the word at this index, if there is one. Its span is of the view.
-pub fn Side.pair(self, index: Int) -> Pair? {
+pub fn Side.pair(self, index: Int) -> WordPair? {
   if not (0 < index < @words.size) { return none }
 
   (first, second) = (@words[index - 1], @words[index])
@@ -61,7 +61,7 @@ pub fn Side.pair(self, index: Int) -> Pair? {
   (start, end) = (span.start - lead.size, span.end + trail.size)
   is_at_change =
     first_reaching(@changed, start) is some(cut) and (start <= cut.start <= end or cut.end <= end)
-  Pair { span, space_at: @offset + first.end, lead, trail, is_at_change }
+  WordPair { span, space_at: @offset + first.end, lead, trail, is_at_change }
 }
 
 // How many of the words start before an offset of the view.
