@@ -63,20 +63,20 @@ pub fn Views.differ_in(self, change: Change) -> Bool {
   change.before.text_in(@before) != change.after.text_in(@after)
 }
 
-// Whether a word runs across the change's start. It may be in either view, since a change can split
-// a word or join two.
-pub fn Views.starts_in_word(self, change: Change) -> Bool {
+// Whether a full word runs across the change's start. It may be in either view, since a change can
+// split a word or join two.
+pub fn Views.starts_in_full_word(self, change: Change) -> Bool {
   proved require @has(change)
 
-  tokens.is_inside_word(@before, change.before.start)
-    or tokens.is_inside_word(@after, change.after.start)
+  tokens.is_inside_full_word(@before, change.before.start)
+    or tokens.is_inside_full_word(@after, change.after.start)
 }
 
-pub fn Views.ends_in_word(self, change: Change) -> Bool {
+pub fn Views.ends_in_full_word(self, change: Change) -> Bool {
   proved require @has(change)
 
-  tokens.is_inside_word(@before, change.before.end)
-    or tokens.is_inside_word(@after, change.after.end)
+  tokens.is_inside_full_word(@before, change.before.end)
+    or tokens.is_inside_full_word(@after, change.after.end)
 }
 
 // Whether the change only inserts, or only deletes.

@@ -62,9 +62,9 @@ fn by_words(excerpt: Excerpt, views: Views, change: Change) -> List<Change> {
   require views.has(change)
   claim views.differ_by(result, change.start(), change.end())
 
-  var parts = around_same(views, change, :word)
+  var parts = around_same(views, change, :bare_word)
   if footnotes.may_be_cut_off(excerpt, views, parts) {
-    parts = around_same(views, change, :word, footnotes.starts(excerpt, views, change))
+    parts = around_same(views, change, :bare_word, footnotes.starts(excerpt, views, change))
   }
 
   parts = between_words(excerpt, views, parts, change)

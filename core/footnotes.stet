@@ -40,7 +40,7 @@ pub fn may_be_cut_off(excerpt: Excerpt, views: Views, changes: [Change]) -> Bool
 fn digit_endings(text: Str, within: Span) -> List<Bool> {
   proved require within.fits(text)
 
-  tokens.units(text, within, :word).map(word => not ends_in_letter(word.text_in(text)))
+  tokens.units(text, within, :bare_word).map(word => not ends_in_letter(word.text_in(text)))
 }
 
 // The words of a text, without the marks that start at these offsets.
@@ -110,8 +110,8 @@ pub fn cut(excerpt: Excerpt, views: Views, change: Change) -> List<Change> {
   marks = starts(excerpt, views, change)
   if marks.is_empty() { return [change] }
 
-  removed = tokens.units(views.before, change.before, :word)
-  added = tokens.units(views.after, change.after, :word)
+  removed = tokens.units(views.before, change.before, :bare_word)
+  added = tokens.units(views.after, change.after, :bare_word)
   old_words = Set.of(removed.map(word => word.text_in(views.before)))
   search = Search { views, removed, added, old_words, has_one_mark: marks.size == 1 }
 

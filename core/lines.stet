@@ -194,8 +194,8 @@ fn words_rewritten(views: Views, changes: [Change]) -> Int {
 
     invariant 0 <= count <= done.before + done.after
 
-    count += tokens.units(views.before, change.before, :word).size
-    count += tokens.units(views.after, change.after, :word).size
+    count += tokens.units(views.before, change.before, :bare_word).size
+    count += tokens.units(views.after, change.after, :bare_word).size
   }
 
   count

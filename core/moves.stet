@@ -114,7 +114,7 @@ fn shared_count(ours: [Text], others: [Text]) -> Size {
 fn folded_words(text: Str, line: Span) -> List<Text> {
   proved require line.fits(text)
 
-  tokens.whole_words(text, line).map(word => unicode.fold_full(word.text_in(text)))
+  tokens.full_words(text, line).map(word => unicode.fold_full(word.text_in(text)))
 }
 
 fn letters(line: Str) -> List<Char> { line.char_list().filter(unicode.is_letter) }
@@ -122,6 +122,6 @@ fn letters(line: Str) -> List<Char> { line.char_list().filter(unicode.is_letter)
 // A line that only has symbols counts as one word.
 fn words(line: Str) -> List<Span> {
   whole = Span { start: 0, end: line.size }
-  found = tokens.units(line, whole, :word)
+  found = tokens.units(line, whole, :bare_word)
   if found.is_empty() and not line.is_empty() { [whole] } else { found }
 }

@@ -58,7 +58,7 @@ fn extent(views: Views, fix: Change) -> Extent {
   }
 
   // Even a space changes a word if it splits one, or if two are joined without it.
-  if views.starts_in_word(fix) or views.ends_in_word(fix) { :phrase } else { :nothing }
+  if views.starts_in_full_word(fix) or views.ends_in_full_word(fix) { :phrase } else { :nothing }
 }
 
 // For each item of a row, the indexes that it reaches. It goes both ways while each item is linked
@@ -104,7 +104,11 @@ fn are_neighbors(views: Views, first: Change, second: Change) -> Bool {
 
   between = views.before[first.before.end..second.before.start]
   not are_on_separate_lines(views, first, second)
-    and not tokens.has_whole_word(between, views.ends_in_word(first), views.starts_in_word(second))
+    and not tokens.has_uncut_full_word(
+      between,
+      views.ends_in_full_word(first),
+      views.starts_in_full_word(second),
+    )
 }
 
 // Whether a line starts or ends between two changes, in both views. So it does on each side of a

@@ -69,9 +69,9 @@ pub fn by_word(views: Views, all: Differences) -> (List<Plan>, List<Change>) {
 fn share_a_word(views: Views, first: Change, second: Change) -> Bool {
   proved require views.has(first), views.has(second), first.before.end <= second.before.start
 
-  views.ends_in_word(first)
-    and views.starts_in_word(second)
-    and tokens.is_part_of_word(views.before[first.before.end..second.before.start])
+  views.ends_in_full_word(first)
+    and views.starts_in_full_word(second)
+    and tokens.is_part_of_full_word(views.before[first.before.end..second.before.start])
 }
 
 // Whether the fix is sure to change a locked piece's text.

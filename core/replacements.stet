@@ -21,8 +21,8 @@ pub fn word_for_word(
 
   if parts.size < 2 or not excerpt.has_inline_tag(change.before) { return none }
 
-  removed = tokens.whole_words(views.before, change.before)
-  added = tokens.whole_words(views.after, change.after)
+  removed = tokens.full_words(views.before, change.before)
+  added = tokens.full_words(views.after, change.after)
   if removed.size != added.size { return none }
 
   // A word that goes from one line isn't replaced by one that comes in another.
@@ -82,18 +82,18 @@ pub fn with_extensions(excerpt: Excerpt, views: Views, change: Change) -> List<C
 
   (was, now) = (change.before.text_in(views.before), change.after.text_in(views.after))
   (start, end) = (change.before.start, change.before.end)
-  follows_word =
-    tokens.last_class(views.before[..start]) == :word and tokens.first_class(was) != :word
-  precedes_word =
-    tokens.first_class(views.before[end..]) == :word and tokens.last_class(was) != :word
+  follows_word = tokens.last_class(views.before[..start]) == :alphanumeric
+    and tokens.first_class(was) != :alphanumeric
+  precedes_word = tokens.first_class(views.before[end..]) == :alphanumeric
+    and tokens.last_class(was) != :alphanumeric
   head = if follows_word and excerpt.has_inline_tag(Span { start, end: start }) {
-    tokens.first_word_size(now)
+    tokens.first_bare_word_size(now)
   } else {
     0
   }
 
   tail = if precedes_word and excerpt.has_inline_tag(Span { start: end, end }) {
-    tokens.last_word_size(now)
+    tokens.last_bare_word_size(now)
   } else {
     0
   }

@@ -104,8 +104,8 @@ fn letters_beside(text: Str, at: Size) -> (Bool, Bool) {
   proved require text.is_boundary(at)
 
   (
-    tokens.last_class(text[..at]) is some(:word | :unspaced),
-    tokens.first_class(text[at..]) is some(:word | :unspaced),
+    tokens.last_class(text[..at]) is some(:alphanumeric | :unspaced),
+    tokens.first_class(text[at..]) is some(:alphanumeric | :unspaced),
   )
 }
 
@@ -116,10 +116,10 @@ fn without_joined_letters(edited: Str, added: Span, is_before_footnote: Bool) ->
   claim result.fits(edited) and added.start <= result.start and result.end <= added.end
 
   text = added.text_in(edited)
-  joins_left = tokens.last_class(edited[..added.start]) == :word
-  joins_right = tokens.first_class(edited[added.end..]) == :word and not is_before_footnote
-  head = if joins_left { tokens.first_word_size(text) } else { 0 }
-  tail = if joins_right { tokens.last_word_size(text) } else { 0 }
+  joins_left = tokens.last_class(edited[..added.start]) == :alphanumeric
+  joins_right = tokens.first_class(edited[added.end..]) == :alphanumeric and not is_before_footnote
+  head = if joins_left { tokens.first_bare_word_size(text) } else { 0 }
+  tail = if joins_right { tokens.last_bare_word_size(text) } else { 0 }
   if head + tail > text.size { added } else { added.inset(head, tail) }
 }
 

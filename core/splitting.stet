@@ -64,9 +64,12 @@ pub fn differing(views: Views) -> Change {
   head = views.before.bytes.common_prefix(views.after).size
   tail = views.before.bytes[head..].common_suffix(views.after.bytes[head..]).size
   var start = max(head - 1, 0)
-  while start > 0 and not tokens.starts_word(views.before, start) { start -= 1 }
+  while start > 0 and not tokens.starts_bare_word(views.before, start) { start -= 1 }
   var kept = max(tail - 1, 0)
-  while kept > 0 and not tokens.starts_word(views.before, views.before.size - kept) { kept -= 1 }
+  while kept > 0 and not tokens.starts_bare_word(views.before, views.before.size - kept) {
+    kept -= 1
+  }
+
   Change {
     before: Span { start, end: views.before.size - kept },
     after: Span { start, end: views.after.size - kept },
@@ -84,7 +87,7 @@ pub fn around_same(views: Views, change: Change, unit: Unit, marks: [Size] = [])
   removed = tokens.units(views.before, change.before, unit)
   added = tokens.units(views.after, change.after, unit)
   (before, after) = (texts(views.before, removed), texts(views.after, added))
-  pairs = if unit is not :word {
+  pairs = if unit is not :bare_word {
     matching.pairs(before, after)
   } else if marks.is_empty() {
     matching.equal_words(before, after)
@@ -121,8 +124,8 @@ pub fn at_respelled_words(_excerpt: Excerpt, views: Views, change: Change) -> Li
   require views.has(change)
   claim views.differ_by(result, change.start(), change.end())
 
-  removed = tokens.units(views.before, change.before, :word)
-  added = tokens.units(views.after, change.after, :word)
+  removed = tokens.units(views.before, change.before, :bare_word)
+  added = tokens.units(views.after, change.after, :bare_word)
   pairs = respellings.pairs(texts(views.before, removed), texts(views.after, added))
   views.cut_at(change, pairs.map(((i, j)) => Change { before: removed[i], after: added[j] }))
 }

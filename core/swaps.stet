@@ -134,7 +134,7 @@ fn is_in_shared_end(views: Views, swap: Change, whole: Change) -> Bool {
   edited = whole.after.text_in(views.after)
   whole.before.end - swap.before.end != whole.after.end - swap.after.end
     and edited.strip_suffix(ending) is some(start)
-    and not tokens.is_inside_word(edited, start.size)
+    and not tokens.is_inside_full_word(edited, start.size)
 }
 
 // The swap that turns one pair into another, if there is one.

@@ -61,7 +61,7 @@ pub fn starts_footnote(layout: Layout, at: Size) -> Bool {
   digits = Span { start: at, end: tag.view.start }
   digits.fits(layout.view)
     and tokens.is_number(digits.text_in(layout.view))
-    and tokens.last_class(layout.view[..at]) is some(:word | :unspaced)
+    and tokens.last_class(layout.view[..at]) is some(:alphanumeric | :unspaced)
     and paired(layout, digits).any(pair => pair.belong_to(digits))
 }
 

@@ -39,7 +39,7 @@ pub fn Side.new(take text: Text, offset: Int, spans: [Span]) -> Side {
 
     if first_reaching(changed, offset + line.start) is some(span)
         and span.start <= offset + line.end {
-      words.append(tokens.whole_words(text, line))
+      words.append(tokens.full_words(text, line))
     }
   }
 
