@@ -12,6 +12,7 @@ import ./core/carry
 import ./core/changes { Change, Point, Views }
 import ./core/differences { Differences }
 import ./core/edits { between, edited_start, end_of }
+import ./core/index_ranges { IndexRange }
 import ./core/landings { Landing }
 import ./core/layout { Layout }
 import ./core/neighbors

@@ -4,6 +4,7 @@ part proofs/layout
 
 must only panic explicitly
 
+import ./index_ranges { IndexRange }
 import ./pieces { Piece, Role, markup_of, source_of, view_of }
 import ./spans { Span }
 
@@ -77,13 +78,13 @@ fn mapping_kind(piece: Piece) -> Kind? {
 
 // The indexes of the mappings that a change to this span of the view would disturb: the hidden ones
 // that are strictly inside it, and the others that it overlaps.
-pub fn Layout.disturbed_by(self, span: Span) -> Span {
+pub fn Layout.disturbed_by(self, span: Span) -> IndexRange {
   claim result.start == @mappings_through(span.start)
   claim result.end == max(result.start, @mappings_before(span.end))
 
   start = @mappings.partition_point(mapping => mapping.view.end <= span.start)
   end = @mappings.partition_point(mapping => mapping.view.start < span.end)
-  Span { start, end: max(start, end) }
+  IndexRange { start, end: max(start, end) }
 }
 
 // The mappings inside a span of the view, and the hidden ones at its ends.
@@ -226,11 +227,11 @@ pub fn Layout.source(self, span: Span) -> Span {
 }
 
 // The indexes of the hidden pieces at an offset of the view that isn't inside a piece's text.
-fn Layout.hidden_at(self, at: Size) -> Span {
+fn Layout.hidden_at(self, at: Size) -> IndexRange {
   proved require @is_edge(at)
   claim result.start == @mappings_before(at) and result.end == @mappings_through(at)
 
-  Span {
+  IndexRange {
     start: @mappings.partition_point(mapping => mapping.view.start < at),
     end: @mappings.partition_point(mapping => mapping.view.end <= at),
   }

@@ -4,12 +4,12 @@
 must only panic explicitly
 
 import ./changes { Change, Views }
+import ./index_ranges { IndexRange }
 import ./line_edges { ends_line, starts_line }
-import ./spans { Span }
 import ./tokens
 
 // For each fix, the indexes of those that it takes with it, and its own.
-pub fn taken_by(views: Views, fixes: [Change]) -> List<Span> {
+pub fn taken_by(views: Views, fixes: [Change]) -> List<IndexRange> {
   proved require views.differ_by(fixes, views.whole().start(), views.whole().end())
   claim are_groups(result, fixes.size)
 
@@ -39,7 +39,7 @@ pub fn taken_by(views: Views, fixes: [Change]) -> List<Span> {
   new_lines = reaches(shares_line, fixes.map(fix => fix.after.text_in(views.after).has('\n')))
 
   List.filled_by(fixes.size, i => match extent(views, fixes[i]) {
-    :nothing => Span { start: i, end: i + 1 }
+    :nothing => IndexRange { start: i, end: i + 1 }
     :phrase => phrases[i]
     :lines => phrases[i].around(old_lines[i].around(new_lines[i]))
   })
@@ -63,19 +63,20 @@ fn extent(views: Views, fix: Change) -> Extent {
 
 // For each item of a row, the indexes that it reaches. It goes both ways while each item is linked
 // to the one before, and as far as the nearest stop.
-fn reaches(is_linked: [Bool], is_stop: [Bool]) -> List<Span> {
+fn reaches(is_linked: [Bool], is_stop: [Bool]) -> List<IndexRange> {
   proved require is_stop.size == is_linked.size
   claim are_groups(result, is_linked.size)
-  claim every span in result {
-    can_start(is_linked, is_stop, span.start) and can_end(is_linked, is_stop, span.end)
+  claim every range in result {
+    can_start(is_linked, is_stop, range.start) and can_end(is_linked, is_stop, range.end)
   }
 
-  var found: List<Span> = List.filled_by(is_linked.size, i => Span { start: i, end: i + 1 })
+  var found: List<IndexRange> =
+    List.filled_by(is_linked.size, i => IndexRange { start: i, end: i + 1 })
   for i in 1..found.size {
     invariant are_groups(found, is_linked.size)
-    invariant every j, span in found {
-      span.end == j + 1
-        and if j < i { can_start(is_linked, is_stop, span.start) } else { span.start == j }
+    invariant every j, range in found {
+      range.end == j + 1
+        and if j < i { can_start(is_linked, is_stop, range.start) } else { range.start == j }
     }
 
     if is_linked[i] {
@@ -85,9 +86,9 @@ fn reaches(is_linked: [Bool], is_stop: [Bool]) -> List<Span> {
 
   for i in reverse 1..found.size {
     invariant are_groups(found, is_linked.size)
-    invariant every j, span in found {
-      can_start(is_linked, is_stop, span.start)
-        and if j >= i - 1 { can_end(is_linked, is_stop, span.end) } else { span.end == j + 1 }
+    invariant every j, range in found {
+      can_start(is_linked, is_stop, range.start)
+        and if j >= i - 1 { can_end(is_linked, is_stop, range.end) } else { range.end == j + 1 }
     }
 
     if is_linked[i] {
@@ -121,8 +122,8 @@ fn are_on_separate_lines(views: Views, first: Change, second: Change) -> Bool {
     or (ends_line(views.before, second.before.start) and ends_line(views.after, second.after.start))
 }
 
-// Whether each of some items has a span of their indexes that has its own in it.
-pub spec fn are_groups(groups: [Span], count: Int) -> Bool {
+// Whether each of some items has a range of their indexes that has its own in it.
+pub spec fn are_groups(groups: [IndexRange], count: Int) -> Bool {
   groups.size == count and every i, group in groups { group.start <= i < group.end <= count }
 }
 

@@ -40,7 +40,7 @@ fn Document.sift(self, plans: [Plan], barred: [Verdict]) -> Selection {
 // those that each would take. It also makes either all those that add or remove a line break, or
 // none. A line that moved is found as a deletion and an insertion, and making only one would lose
 // it or double it.
-fn Document.sift_together(self, plans: [Plan], taken: [Span]) -> Selection {
+fn Document.sift_together(self, plans: [Plan], taken: [IndexRange]) -> Selection {
   proved require are_for(@layout.view, plans),
     every plan in plans { plan.fix.span.fits(@layout.view) }
   proved require neighbors.are_groups(taken, plans.size)
@@ -144,7 +144,7 @@ fn barring_lines(lines: [Bool], verdicts: [Verdict], barred: [Verdict]) -> List<
 
 // Bars all that a left-out fix takes with it too, or returns none if none of that was made. One
 // that's already left out keeps its reason.
-fn barring_taken(taken: [Span], verdicts: [Verdict], barred: [Verdict]) -> List<Verdict>? {
+fn barring_taken(taken: [IndexRange], verdicts: [Verdict], barred: [Verdict]) -> List<Verdict>? {
   proved require neighbors.are_groups(taken, verdicts.size), barred.size == verdicts.size
   claim if result is some(more) {
     bars_only_taken(taken, verdicts, barred, more) and bars_a_made_one(verdicts, more)
@@ -152,8 +152,8 @@ fn barring_taken(taken: [Span], verdicts: [Verdict], barred: [Verdict]) -> List<
     are_taken_along(taken, verdicts)
   }
 
-  var more = copy barred, is_needed = false, seen = Span { start: 0, end: 0 }
-  for index, span in taken {
+  var more = copy barred, is_needed = false, seen = IndexRange { start: 0, end: 0 }
+  for index, group in taken {
     // Until it finds a fix to bar, all that the left-out ones so far take is left out already.
     invariant if is_needed {
       bars_a_made_one(verdicts, more)
@@ -163,11 +163,11 @@ fn barring_taken(taken: [Span], verdicts: [Verdict], barred: [Verdict]) -> List<
     }
 
     // Many fixes in a row can take the same long run, which is only gone through once.
-    if verdicts[index] is none or (seen.start <= span.start and span.end <= seen.end) { continue }
+    if verdicts[index] is none or (seen.start <= group.start and group.end <= seen.end) { continue }
 
-    seen = span
-    if any i in span.start..span.end { verdicts[i] is none } {
-      for i in span.start..span.end { more[i] = verdicts[i] else Reason.taken_along }
+    seen = group
+    if any i in group.start..group.end { verdicts[i] is none } {
+      for i in group.start..group.end { more[i] = verdicts[i] else Reason.taken_along }
       is_needed = true
     }
   }
@@ -421,18 +421,18 @@ spec fn Document.was_fair(
 }
 
 // Whether each fix that's left out has taken all that it should with it.
-spec fn are_taken_along(taken: [Span], verdicts: [Verdict]) -> Bool {
+spec fn are_taken_along(taken: [IndexRange], verdicts: [Verdict]) -> Bool {
   taken.size == verdicts.size
     and every j, verdict in verdicts { verdict is none or are_left_out(verdicts, taken[j]) }
 }
 
-spec fn are_left_out(verdicts: [Verdict], group: Span) -> Bool {
+spec fn are_left_out(verdicts: [Verdict], group: IndexRange) -> Bool {
   group.end <= verdicts.size and every i in group.start..group.end { verdicts[i] is not none }
 }
 
 // Whether the fix at this index is one of several that are all left out, and that one of them
 // takes.
-spec fn is_in_lost_group(taken: [Span], verdicts: [Verdict], index: Int) -> Bool {
+spec fn is_in_lost_group(taken: [IndexRange], verdicts: [Verdict], index: Int) -> Bool {
   any group in taken {
     group.start <= index < group.end
       and group.end - group.start > 1
@@ -441,7 +441,7 @@ spec fn is_in_lost_group(taken: [Span], verdicts: [Verdict], index: Int) -> Bool
 }
 
 spec fn bars_only_taken(
-  taken: [Span],
+  taken: [IndexRange],
   verdicts: [Verdict],
   barred: [Verdict],
   more: [Verdict],
