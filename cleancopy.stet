@@ -3,7 +3,7 @@
 
 pub module
 
-part core/outcomes, core/sifting, core/proofs/sifting
+part core/outcomes, core/sifting, core/tries, core/proofs/sifting
 
 // No text or format may cause a panic, so every index, range and sum in the package is proved.
 must only panic explicitly
@@ -116,7 +116,7 @@ pub fn Document.apply(self, edited: Str) -> Update fails Refusal {
   if edited == @view() { return Update { text: @layout.original, edits: [] } }
 
   found = @stretches(edited)
-  @attempt(found.changes, found.landings, edited) catch setback {
+  @try_changes(found.changes, found.landings, edited) catch setback {
     fail @refusal(found, edited, setback.reason)
   }
 }
@@ -132,10 +132,10 @@ pub fn Document.apply_fixes(self, fixes: [Fix]) -> Outcome<Size> {
   // Otherwise they're sifted, and `sift` claims that each one that's listed deserves it.
   spec all = @plans(fixes, in_order(fixes))
   spec rest = @presumed(all, List.filled(all.size, none), [])
-  claim if @trouble(made(all, rest)) is none {
+  claim if @why_plans_fail(chosen_plans(all, rest)) is none {
     lists(result.left_out, all, in_order(fixes), rest)
   } else {
-    lists(result.left_out, all, in_order(fixes), @sift(all, @bars(all)).verdicts)
+    lists(result.left_out, all, in_order(fixes), @sift(all, @sure_failures(all)).verdicts)
   }
 
   order = in_order(fixes)
@@ -143,7 +143,7 @@ pub fn Document.apply_fixes(self, fixes: [Fix]) -> Outcome<Size> {
 
   // None is barred at first, since two fixes inside a locked piece can cancel out.
   hoped = @presumed(plans, List.filled(plans.size, none), [])
-  selection = @select(plans, hoped) catch _ { @sift(plans, @bars(plans)) }
+  selection = @try_verdicts(plans, hoped) catch _ { @sift(plans, @sure_failures(plans)) }
   spec verdicts = selection.verdicts
   outcome = @outcome(plans, order, selection)
   proof listed_places(outcome.left_out, plans, order, verdicts)
@@ -164,7 +164,7 @@ pub fn Document.apply_partly(self, edited: Str) -> Outcome<Span> {
   // Otherwise the fixes that were found are sifted.
   spec both = Views { before: @layout.view, after: edited }
   spec by_words = by_word(both, Differences(@layout, both, both.whole()))
-  claim @apply(edited) succeeds or result == @make_some(both, by_words.0, by_words.1)
+  claim @apply(edited) succeeds or result == @apply_found_fixes(both, by_words.0, by_words.1)
 
   if edited == @view() {
     return Outcome { text: @layout.original, edits: [], view: edited, left_out: [] }
@@ -172,9 +172,13 @@ pub fn Document.apply_partly(self, edited: Str) -> Outcome<Span> {
 
   views = Views { before: @view(), after: edited }
   found = Differences(@layout, views, views.whole())
-  update = @attempt(carry.widened(@layout, views, found.changes), found.landings, edited) catch _ {
+  update = @try_changes(
+    carry.widened(@layout, views, found.changes),
+    found.landings,
+    edited,
+  ) catch _ {
     (plans, words) = by_word(views, found)
-    return @make_some(views, plans, words)
+    return @apply_found_fixes(views, plans, words)
   }
 
   Outcome { text: update.text, edits: update.edits, view: edited, left_out: [] }
@@ -206,20 +210,23 @@ fn Document.stretches(self, edited: Str) -> Differences {
 }
 
 // Given changes that failed together, finds one that fails although all those before it work. Where
-// the result first goes wrong is no guide, since a change can alter how far-off text is read.
+// the result first goes wrong is only a hint, since a change can alter how far-off text is read.
+// `through_culprit` starts from that hint, as it searches once for each bad fix. This searches once
+// in all, and just halves. With the hint it might name another change, if several are at fault.
 fn Document.refusal(self, found: Differences, edited: Str, last_reason: Reason) -> Refusal {
   proved require found.changes.size > 0
     and carry.are_stretches(@layout, Views { before: @layout.view, after: edited }, found.changes)
-  proved require @fault(found, edited, found.changes.size) == last_reason
+  proved require @why_changes_fail(found, edited, found.changes.size) == last_reason
   claim @blames_rightly(result, found, edited)
 
   var working = 0, failing = found.changes.size, reason = last_reason
   while failing - working > 1 {
     invariant 0 <= working < failing <= found.changes.size
-    invariant @fault(found, edited, working) is none and @fault(found, edited, failing) == reason
+    invariant @why_changes_fail(found, edited, working) is none
+      and @why_changes_fail(found, edited, failing) == reason
 
     count = working + (failing - working) / 2
-    if @fault(found, edited, count) is some(why) {
+    if @why_changes_fail(found, edited, count) is some(why) {
       failing = count
       reason = why
     } else {
@@ -232,106 +239,6 @@ fn Document.refusal(self, found: Differences, edited: Str, last_reason: Reason) 
   Refusal { reason, view: culprit.before, edited: culprit.after, original }
 }
 
-// Why the first `count` of the changes can't be made, or none if they can.
-fn Document.fault(self, found: Differences, edited: Str, count: Size) -> Reason? {
-  proved require count <= found.changes.size
-    and carry.are_stretches(@layout, Views { before: @layout.view, after: edited }, found.changes)
-
-  claim if count == 0 {
-    result is none
-  } else if result is some(reason) {
-    @attempt(
-      found.changes[..count],
-      found.landings,
-      @partly_edited(found, edited, count),
-    ) fails Setback(setback) and setback.reason == reason
-  } else {
-    @attempt(found.changes[..count], found.landings, @partly_edited(found, edited, count)) succeeds
-  }
-
-  if count == 0 { return none }
-  _ = @attempt(
-    found.changes[..count],
-    found.landings,
-    @partly_edited(found, edited, count),
-  ) catch setback {
-    return setback.reason
-  }
-
-  none
-}
-
-// The view with only the first `count` of the changes made.
-fn Document.partly_edited(self, found: Differences, edited: Str, count: Size) -> Text {
-  proved require 0 < count <= found.changes.size
-    and carry.are_stretches(@layout, Views { before: @layout.view, after: edited }, found.changes)
-  claim carry.are_stretches(
-    @layout,
-    Views { before: @layout.view, after: result },
-    found.changes[..count],
-  )
-  claim count < found.changes.size or result == edited
-
-  last = found.changes[count - 1]
-  text = edited[..last.after.end] + @view()[last.before.end..]
-  proof changes.differ_by_prefix(
-    Views { before: @layout.view, after: edited },
-    found.changes,
-    count,
-    text,
-  )
-  text
-}
-
-// Why an attempt failed. `at` is where in the edited view it first went wrong, which is often near
-// the change that's at fault.
-data Setback { reason: Reason, at: Size }
-
-// Makes the changes, and reads the result again. Text that's well escaped can still combine with
-// what's next to it, as when `a < b` loses a space, and only the format can tell.
-fn Document.attempt(self, changes: [Change], landed: [Landing], edited: Str) -> Update
-    fails Setback {
-  proved require carry.are_stretches(
-    @layout,
-    Views { before: @layout.view, after: edited },
-    changes,
-  )
-  claim if succeeds {
-    @is_faithful(result, edited) and @stays_within(result.edits, changes)
-  }
-
-  var made = List<Edit>()
-  for index, change in changes {
-    invariant if made.last() is some(last) {
-      index > 0 and last.span.end <= @layout.source_end(changes[index - 1].before)
-    }
-
-    proof if index > 0 {
-      layout.sources_in_order(@layout, changes[index - 1].before, change.before)
-    }
-
-    at = change.after.start
-    if @layout.is_locked(change.before) { fail Setback { reason: :locked, at } }
-    if landings.find(landed, change.before) is some(landing) and landing.is_impossible() {
-      fail Setback { reason: :changes_markup, at }
-    }
-
-    more = carry.edits_for(@layout, edited, change, landed, @format.escape)
-    made.append(more else fail Setback { reason: :cannot_escape, at })
-  }
-
-  text = edits.splice(@layout.original, made)
-  parts = @format.split(text)
-  reread = Layout(text, parts) catch _ {
-    fail Setback { reason: :unreadable, at: shown_size(parts, edited) }
-  }
-
-  at = reread.view.bytes.common_prefix(edited).size
-  if reread.markup != @layout.markup { fail Setback { reason: :changes_markup, at } }
-  if reread.view != edited { fail Setback { reason: :changes_view, at } }
-  Update { text, edits: made }
-}
-
 // Whether the refusal has the spans of one of the changes, which fails for the refusal's reason
 // when it's made after all those before it, although they work without it.
 spec fn Document.blames_rightly(self, refusal: Refusal, found: Differences, edited: Str) -> Bool {
@@ -341,8 +248,8 @@ spec fn Document.blames_rightly(self, refusal: Refusal, found: Differences, edit
         and refusal.edited == change.after
         and refusal.original.start == @layout.source_start(change.before)
         and refusal.original.end == @layout.source_end(change.before)
-        and @fault(found, edited, index) is none
-        and @fault(found, edited, index + 1) == refusal.reason
+        and @why_changes_fail(found, edited, index) is none
+        and @why_changes_fail(found, edited, index + 1) == refusal.reason
     }
 }
 

@@ -30,7 +30,7 @@ fn Document.plans(self, fixes: [Fix], order: [Size]) -> List<Plan> {
 }
 
 // Makes what it can of the fixes that were found. `words` has each one's spans of the two views.
-fn Document.make_some(self, views: Views, plans: [Plan], words: [Change]) -> Outcome<Span> {
+fn Document.apply_found_fixes(self, views: Views, plans: [Plan], words: [Change]) -> Outcome<Span> {
   proved require views.before == @layout.view,
     views.differ_by(words, views.whole().start(), views.whole().end())
   proved require are_for(@layout.view, plans), are_fixes_for(views, plans, words)

@@ -9,9 +9,6 @@ type Verdict = Reason?
 // have, later ones like them aren't tried.
 const failure_limit = 10
 
-// A verdict for each fix, and the result of making those that passed.
-data Selection { verdicts: List<Verdict>, update: Update, view: Text }
-
 // Makes as many of the fixes as it can. Each round tries all that are left, and if they fail, finds
 // one to leave out. That settles it and those before it. A fix that's `barred` isn't tried.
 fn Document.sift(self, plans: [Plan], barred: [Verdict]) -> Selection {
@@ -24,12 +21,13 @@ fn Document.sift(self, plans: [Plan], barred: [Verdict]) -> Selection {
   loop {
     // The settled fixes that are made work together, and the other settled ones deserve to be left
     // out.
-    invariant are_allowed(@layout.view, plans, settled) and @trouble(made(plans, settled)) is none
+    invariant are_allowed(@layout.view, plans, settled)
+      and @why_plans_fail(chosen_plans(plans, settled)) is none
     invariant @are_fair(plans, barred, settled)
     decreases plans.size - settled.size
 
     verdicts = @presumed(plans, barred, settled)
-    return @select(plans, verdicts) catch setback {
+    return @try_verdicts(plans, verdicts) catch setback {
       settled = @through_culprit(plans, barred, verdicts, settled.size, setback)
       continue
     }
@@ -61,7 +59,7 @@ fn Document.sift_together(self, plans: [Plan], taken: [IndexRange]) -> Selection
   // Any other fix is only left out for a fault of its own, or in a group that a left-out one takes.
   claim every i, plan in plans {
     plan.has_line_break(@layout.view)
-      or @is_fair(plans, @bars(plans)[i], result.verdicts[..i], result.verdicts[i])
+      or @is_fair(plans, @sure_failures(plans)[i], result.verdicts[..i], result.verdicts[i])
       or is_in_lost_group(taken, result.verdicts, i)
   }
 
@@ -69,11 +67,11 @@ fn Document.sift_together(self, plans: [Plan], taken: [IndexRange]) -> Selection
   claim every i, plan in plans {
     plan.has_line_break(@layout.view)
       or result.verdicts[i] == :taken_along
-      or @was_fair(plans, @bars(plans)[i], i, result.verdicts[i])
+      or @was_fair(plans, @sure_failures(plans)[i], i, result.verdicts[i])
   }
 
-  var barred = @bars(plans)
-  spec bars = barred
+  var barred = @sure_failures(plans)
+  spec at_first = barred
   lines = plans.map(plan => plan.has_line_break(@view()))
   prove every i, plan in plans { lines[i] == plan.has_line_break(@layout.view) }
   if is_half_made(lines, barred) { barred = barring_lines(lines, barred, barred) }
@@ -84,14 +82,14 @@ fn Document.sift_together(self, plans: [Plan], taken: [IndexRange]) -> Selection
     // lost.
     invariant barred.size == plans.size
     invariant every i, is_line in lines {
-      is_line or barred[i] == bars[i] or is_in_lost_group(taken, barred, i)
+      is_line or barred[i] == at_first[i] or is_in_lost_group(taken, barred, i)
     }
 
     invariant every i, is_line in lines {
       is_line
-        or barred[i] == bars[i]
+        or barred[i] == at_first[i]
         or barred[i] == :taken_along
-        or (barred[i] is not none and @was_fair(plans, bars[i], i, barred[i]))
+        or (barred[i] is not none and @was_fair(plans, at_first[i], i, barred[i]))
     }
 
     decreases barred.count(bar => bar is none)
@@ -177,7 +175,7 @@ fn barring_taken(taken: [IndexRange], verdicts: [Verdict], barred: [Verdict]) ->
 
 // Bars the fixes that change locked text, or have a swap that would reorder tags. Finding each of
 // them by a search would be far slower.
-fn Document.bars(self, plans: [Plan]) -> List<Verdict> {
+fn Document.sure_failures(self, plans: [Plan]) -> List<Verdict> {
   proved require are_for(@layout.view, plans)
 
   plans.map(plan => if plan.is_locked(@layout) {
@@ -213,7 +211,7 @@ fn Document.presumed(self, plans: [Plan], barred: [Verdict], settled: [Verdict])
     prove index >= settled.size or verdicts == settled[..index]
     verdict = if index < settled.size {
       settled[index]
-    } else if (obstacle(@view(), plan, reach) else barred[index]) is some(reason) {
+    } else if (why_span_fails(@view(), plan, reach) else barred[index]) is some(reason) {
       reason
     } else if failures.get(plan.texts(@view())) is some(count) and count >= failure_limit {
       Reason.untried
@@ -238,7 +236,7 @@ fn was_tried_in_vain(plan: Plan, verdict: Verdict) -> Bool {
 
 // Why a fix can't even be tried. `reach` is where the last fix that's made ends. An insertion comes
 // before any other fix that starts at its point, so only the starts need comparing.
-fn obstacle(view: Str, plan: Plan, reach: Size) -> Verdict {
+fn why_span_fails(view: Str, plan: Plan, reach: Size) -> Verdict {
   if not plan.fix.span.fits(view) { return :bad_span }
   if plan.fix.span.start < reach { :overlaps } else { none }
 }
@@ -256,25 +254,25 @@ fn Document.through_culprit(
   proved require are_allowed(@layout.view, plans, verdicts),
     settled <= verdicts.size,
     are_allowed(@layout.view, plans, verdicts[..settled])
-  proved require @trouble(made(plans, verdicts[..settled])) is none
-  proved require @trouble(made(plans, verdicts)) == setback.reason
+  proved require @why_plans_fail(chosen_plans(plans, verdicts[..settled])) is none
+  proved require @why_plans_fail(chosen_plans(plans, verdicts)) == setback.reason
   proved require @are_fair(plans, _barred, verdicts)
   claim @are_fair(plans, _barred, result)
   claim settled < result.size and are_allowed(@layout.view, plans, result)
-  claim @trouble(made(plans, result)) is none
+  claim @why_plans_fail(chosen_plans(plans, result)) is none
 
   likely = likely_counts(plans, verdicts, setback.at)
   var working = settled, failing = verdicts.size, reason = setback.reason
   while failing - working > 1 {
     // The culprit is between a count that works and one that fails.
     invariant settled <= working < failing <= verdicts.size
-    invariant @trouble(made(plans, verdicts[..working])) is none
-    invariant @trouble(made(plans, verdicts[..failing])) == reason
+    invariant @why_plans_fail(chosen_plans(plans, verdicts[..working])) is none
+    invariant @why_plans_fail(chosen_plans(plans, verdicts[..failing])) == reason
 
     count = likely.first_where(guess => working < guess < failing)
       else (working + (failing - working) / 2)
     proof prefix_is_allowed(@layout.view, plans, verdicts, count)
-    if @trouble(made(plans, verdicts[..count])) is some(why) {
+    if @why_plans_fail(chosen_plans(plans, verdicts[..count])) is some(why) {
       failing = count
       reason = why
     } else {
@@ -307,7 +305,8 @@ fn likely_counts(plans: [Plan], verdicts: [Verdict], at: Size) -> [Int; 4] {
   [suspect + 1, suspect, suspect + 2, suspect - 1]
 }
 
-fn made(plans: [Plan], verdicts: [Verdict]) -> List<Plan> {
+// The fixes that the verdicts don't leave out.
+fn chosen_plans(plans: [Plan], verdicts: [Verdict]) -> List<Plan> {
   proved require verdicts.size <= plans.size
   claim result == passed(plans, verdicts)
 
@@ -317,48 +316,6 @@ fn made(plans: [Plan], verdicts: [Verdict]) -> List<Plan> {
   }
 
   found
-}
-
-fn Document.select(self, plans: [Plan], verdicts: [Verdict]) -> Selection fails Setback {
-  proved require are_allowed(@layout.view, plans, verdicts)
-  claim if succeeds { result.verdicts == verdicts and @is_result(result, plans) }
-
-  claim if fails Setback(setback) {
-    @trouble(made(plans, verdicts)) == setback.reason
-  } else {
-    @trouble(made(plans, verdicts)) is none
-  }
-
-  (update, view) = @make(made(plans, verdicts))
-  Selection { verdicts, update, view }
-}
-
-// Why the fixes can't be made together, or none if they can.
-fn Document.trouble(self, chosen: [Plan]) -> Reason? {
-  proved require can_combine(@layout.view, chosen)
-
-  _ = @make(chosen) catch setback { return setback.reason }
-  none
-}
-
-// Makes all of the fixes, and returns the view that results too.
-fn Document.make(self, chosen: [Plan]) -> (Update, Text) fails Setback {
-  proved require can_combine(@layout.view, chosen)
-  claim if succeeds { @makes_just(fixes_of(chosen), result.0, result.1) }
-
-  if chosen.is_empty() {
-    return (Update { text: @layout.original, edits: [] }, @view())
-  }
-
-  (view, found) = combined(@view(), chosen)
-  stretches = carry.widened(@layout, Views { before: @view(), after: view }, found)
-  proof stretches_are_fixed(self, chosen, found, stretches)
-  (@attempt(stretches, chosen.flat_map(plan => plan.landings), view), view)
-}
-
-// Whether the selection has the result of making just the fixes that passed.
-spec fn Document.is_result(self, selection: Selection, plans: [Plan]) -> Bool {
-  @makes_just(fixes_of(passed(plans, selection.verdicts)), selection.update, selection.view)
 }
 
 spec fn Document.are_fair(self, plans: [Plan], barred: [Verdict], verdicts: [Verdict]) -> Bool {
@@ -388,7 +345,7 @@ spec fn Document.is_fair(
   verdict is none
     or (added.size <= Size.max_items()
       and can_combine(@layout.view, added)
-      and @trouble(added) == verdict)
+      and @why_plans_fail(added) == verdict)
 }
 
 // How many fixes with this old and new text were tried, and failed.
