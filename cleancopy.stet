@@ -3,7 +3,7 @@
 
 pub module
 
-part core/outcomes, core/sifting, core/tries, core/proofs/sifting
+part core/outcomes, core/sifting, core/taking_along, core/tries, core/verdicts, core/proofs/sifting
 
 // No text or format may cause a panic, so every index, range and sum in the package is proved.
 must only panic explicitly
