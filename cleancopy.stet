@@ -131,7 +131,7 @@ pub fn Document.apply_fixes(self, fixes: [Fix]) -> Outcome<Size> {
   // If those that have good spans and don't overlap work together, only the others are listed.
   // Otherwise they're sifted, and `sift` claims that each one that's listed deserves it.
   spec all = @plans(fixes, in_order(fixes))
-  spec rest = @presumed(all, List.filled(all.size, none), [])
+  spec rest = @screened(all, List.filled(all.size, none), [])
   claim if @why_plans_fail(chosen_plans(all, rest)) is none {
     lists(result.left_out, all, in_order(fixes), rest)
   } else {
@@ -142,7 +142,7 @@ pub fn Document.apply_fixes(self, fixes: [Fix]) -> Outcome<Size> {
   plans = @plans(fixes, order)
 
   // None is barred at first, since two fixes inside a locked piece can cancel out.
-  hoped = @presumed(plans, List.filled(plans.size, none), [])
+  hoped = @screened(plans, List.filled(plans.size, none), [])
   selection = @try_verdicts(plans, hoped) catch _ { @sift(plans, @sure_failures(plans)) }
   spec verdicts = selection.verdicts
   outcome = @outcome(plans, order, selection)

@@ -19,7 +19,7 @@ fn Document.sift(self, plans: [Plan], barred: [Verdict]) -> Selection {
     invariant @are_fair(plans, barred, settled)
     decreases plans.size - settled.size
 
-    verdicts = @presumed(plans, barred, settled)
+    verdicts = @screened(plans, barred, settled)
     return @try_verdicts(plans, verdicts) catch setback {
       settled = @through_culprit(plans, barred, verdicts, settled.size, setback)
       continue

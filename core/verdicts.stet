@@ -5,10 +5,6 @@ part of cleancopy
 // Why a fix is left out, or none if it's made. A list of these is for the first so many fixes.
 type Verdict = Reason?
 
-// Each fix that fails has the original read again. So once this many with the same old and new text
-// have, later ones like them aren't tried.
-const failure_limit = 10
-
 // The fixes that the verdicts don't leave out.
 fn chosen_plans(plans: [Plan], verdicts: [Verdict]) -> List<Plan> {
   proved require verdicts.size <= plans.size
@@ -22,8 +18,8 @@ fn chosen_plans(plans: [Plan], verdicts: [Verdict]) -> List<Plan> {
   found
 }
 
-// Bars the fixes that change locked text, or have a swap that would reorder tags. Finding each of
-// them by a search would be far slower.
+// A reason for each fix that changes locked text, or has a swap that would reorder tags. These are
+// barred from being tried, since finding each of them by a search would be far slower.
 fn Document.sure_failures(self, plans: [Plan]) -> List<Verdict> {
   proved require are_for(@layout.view, plans)
 
@@ -36,8 +32,9 @@ fn Document.sure_failures(self, plans: [Plan]) -> List<Verdict> {
   })
 }
 
-// Adds verdicts for the rest of the fixes, supposing that each will work if it's tried.
-fn Document.presumed(self, plans: [Plan], barred: [Verdict], settled: [Verdict]) -> List<Verdict> {
+// Adds verdicts for the rest of the fixes, without trying any. One is left out if its span fails,
+// if it's barred, or if ten like it have failed. The others are supposed to work.
+fn Document.screened(self, plans: [Plan], barred: [Verdict], settled: [Verdict]) -> List<Verdict> {
   spec view = @layout.view
   proved require are_for(view, plans), barred.size == plans.size, are_allowed(view, plans, settled)
   proved require @are_fair(plans, barred, settled)
@@ -49,12 +46,12 @@ fn Document.presumed(self, plans: [Plan], barred: [Verdict], settled: [Verdict])
       or result[i] is some(:bad_span | :overlaps | :untried)
   }
 
-  var verdicts = List<Verdict>(), reach = 0, failures = Map<(Str, Str), Int>()
+  var verdicts = List<Verdict>(), reach = 0, failures = Failures {}
   for index, plan in plans {
     invariant verdicts.size == index and reach == reach_of(plans, verdicts)
     invariant are_allowed(view, plans, verdicts) and @are_fair(plans, barred, verdicts)
     invariant every texts: (Str, Str) {
-      (failures.get(texts) else 0) == failure_count(view, plans, verdicts, texts)
+      (failures.counts.get(texts) else 0) == failure_count(view, plans, verdicts, texts)
     }
 
     prove index >= settled.size or verdicts == settled[..index]
@@ -62,14 +59,14 @@ fn Document.presumed(self, plans: [Plan], barred: [Verdict], settled: [Verdict])
       settled[index]
     } else if (why_span_fails(@view(), plan, reach) else barred[index]) is some(reason) {
       reason
-    } else if failures.get(plan.texts(@view())) is some(count) and count >= failure_limit {
+    } else if failures.are_at_limit(plan.texts(@view())) {
       Reason.untried
     } else {
       none
     }
 
     if verdict is none { reach = plan.fix.span.end }
-    if was_tried_in_vain(plan, verdict) { failures.increment(plan.texts(@view())) }
+    if was_tried_in_vain(plan, verdict) { failures.counts.increment(plan.texts(@view())) }
     proof fair_push(self, plans, barred, verdicts, verdict)
     verdicts.push(verdict)
   }
@@ -82,6 +79,17 @@ fn Document.presumed(self, plans: [Plan], barred: [Verdict], settled: [Verdict])
 fn why_span_fails(view: Str, plan: Plan, reach: Size) -> Verdict {
   if not plan.fix.span.fits(view) { return :bad_span }
   if plan.fix.span.start < reach { :overlaps } else { none }
+}
+
+// Each fix that fails has the original read again. So once this many with the same old and new text
+// have, later ones like them aren't tried.
+const failure_limit = 10
+
+// How many fixes with each old and new text were tried in vain.
+data Failures { counts: Map<(Str, Str), Int> = Map() }
+
+fn Failures.are_at_limit(self, texts: (Str, Str)) -> Bool {
+  @counts.get(texts) is some(count) and count >= failure_limit
 }
 
 // A fix that's barred costs almost nothing, so it's no reason to give up on others.
