@@ -35,7 +35,12 @@ pub fn split_each(
 
     if not views.differ_in(part) { continue }
 
-    smaller = if part.is_one_sided() { [part] } else { step(excerpt, views, part) }
+    if part.is_one_sided() {
+      found.push(part)
+      continue
+    }
+
+    smaller = step(excerpt, views, part)
     proof differ_by_sizes(views, smaller, part.start(), part.end())
     proof differ_by_parts(views, parts, index, found, smaller, start, end)
     found.append(smaller)
