@@ -163,24 +163,33 @@ fn best_for_group(
   }
 
   proof differ_by_sizes(views, group, first, last)
-  proof surplus_grows(views, first, last)
   whole = group[0].through(group[group.size - 1])
   shifted = moves.shifted_lines(views, whole)
   if shifted.size > 0 or moves.has_moved_lines(views, whole, common) {
     return Comparison { changes: group, shifted }
   }
 
-  removed = line_spans(views.before, whole.before)
-  added = line_spans(views.after, whole.after)
-  pairs = List.filled_by(removed.size, i => Change { before: removed[i], after: added[i] })
+  pairs = line_for_line(views, whole)
   by_line = split_each(excerpt, views, pairs, whole, compare_line)
 
   // If this takes far more rewriting, the text really has moved from one line to another. That's
   // usual when a paragraph is wrapped again, but seldom crosses a block's edge. There, replacing a
   // word in each line isn't counted, since a column of short values often lines up by chance.
   cost = words_rewritten(views, group)
-  limit = if is_across_blocks { 2 * cost + 2 * removed.size } else { cost + cost / 4 }
+  limit = if is_across_blocks { 2 * cost + 2 * pairs.size } else { cost + cost / 4 }
   Comparison { changes: if words_rewritten(views, by_line) <= limit { by_line } else { group } }
+}
+
+// Pairs each line of a change with its counterpart, given that its two sides have as many.
+fn line_for_line(views: Views, whole: Change) -> List<Change> {
+  proved require views.has(whole)
+  proved require surplus_at(views, whole.start()) == surplus_at(views, whole.end())
+  claim views.differ_by(result, whole.start(), whole.end())
+
+  proof surplus_grows(views, whole.start(), whole.end())
+  removed = line_spans(views.before, whole.before)
+  added = line_spans(views.after, whole.after)
+  List.filled_by(removed.size, i => Change { before: removed[i], after: added[i] })
 }
 
 fn words_rewritten(views: Views, changes: [Change]) -> Int {
