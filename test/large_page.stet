@@ -2,6 +2,7 @@
 // under 10 seconds by either call. So does one where a great many fixes are taken along.
 import cleancopy { Document, Fix, Format, Outcome, Piece, Span }
 import ../demo/simple_html
+import ../tests/helpers/formats { split_with_placeholder }
 
 const sections = 1_000
 const time_limit = 10s
@@ -10,16 +11,6 @@ const filler =
   " <b>caf&eacute;</b> is open &amp; warm, and we sell <i>fish</i> to all who come by\n  here at "
 
 const filler_text = " café is open & warm, and we sell fish to all who come by here at "
-
-// The demo's format, with a placeholder.
-fn split(page: Str) -> List<Piece> {
-  var pieces = simple_html.split(page)
-  for edit piece in pieces {
-    if piece is :hidden("<hr>", _) { piece = :locked("<hr>", "Ann") }
-  }
-
-  pieces
-}
 
 // A page, what's done to its view, and what should come of that.
 data Job {
@@ -107,7 +98,7 @@ fn main() -> u8 {
   var results = List<Bool>()
   for locks_lines in [true, false] {
     work = job(locks_lines)
-    document = Document(work.page, Format { ..simple_html.format, split })
+    document = Document(work.page, Format { ..simple_html.format, split: split_with_placeholder })
     results.push(work.page.size >= 1_000_000 and work.fixes.size == 10_000)
     results.push(is_met("apply_fixes", work.expected, () => document.apply_fixes(work.fixes)))
 

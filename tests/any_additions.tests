@@ -1,5 +1,5 @@
 // Generated phrases in tags, to which words are added that could be taken for their own.
-import ./fixes { by_each_call }
+import ./helpers/calls { by_each_call }
 
 type Word = the | report | vote
 

@@ -4,7 +4,8 @@ import ./any_format {
   Keystrokes, Part, Placed, Sign, Signs, edited_by, expect_faithful, joined, overlap, placed,
   view_of,
 }
-import ./formats { fix, span, unescaped }
+import ./helpers/calls { fix, span }
+import ./helpers/formats { unescaped }
 
 // A fix near the view, whose span may be past its end or inside a character.
 data Guess { at: u8, removed: u8, typed: List<Part> }

@@ -1,7 +1,6 @@
 // Generated pages on which words come and go before footnote marks.
 import cleancopy { Fix }
-import ./fixes { all_made, by_each_call }
-import ./formats { fix }
+import ./helpers/calls { all_made, by_each_call, fix }
 
 // Some of these are like each other, or end as a mark does.
 table Word | text: Str {

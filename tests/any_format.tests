@@ -1,7 +1,7 @@
 // Generated formats. Each gives its own meaning to a few signs, which may be any kind of piece,
 // anywhere in a line, and may have a piece with no bytes after them.
 import cleancopy { Document, Format, Piece, Refusal, Role, Span, Update }
-import ./formats { retyped, span, updated }
+import ./helpers/calls { retyped, span, updated }
 
 pub table Shows | text: Str {
   nothing       | ""

@@ -3,7 +3,8 @@ import cleancopy { Document, Format, Outcome, Reason, Span, Update }
 import ../demo/simple_html
 import ./any_fixes { readable, source_of, with_fixes }
 import ./any_format { Keystrokes, Part, Signs, edited_by, expect_faithful, joined, placed, view_of }
-import ./formats { fix }
+import ./helpers/calls { fix }
+import ./helpers/formats { plain_html }
 
 fn expect_made_or_listed(original: Str, signs: Signs, edited: Str) {
   document = Document(original, signs.format())
@@ -74,10 +75,6 @@ table Fate  | source: Str      | edited: Str | fixed: Str       | reason: Reason
   spaced    | "&#45; "         | "  "        | ""               | :changes_view
 }
 
-fn without_accents(text: Str, before: Str) -> Text? {
-  if text.contains("é") { none } else { simple_html.format.escape(text, before) }
-}
-
 // The whole answer is known, since too many words lie between two changes to be taken for a move.
 test "among any changes, exactly the faulty ones are left out" (fates: List<Fate>) {
   has_bad_line = fates.has(:joined) or fates.has(:broken)
@@ -102,7 +99,6 @@ test "among any changes, exactly the faulty ones are left out" (fates: List<Fate
     if reason is some(why) { reasons.push(why) }
   }
 
-  outcome =
-    Document(page, Format { ..simple_html.format, escape: without_accents }).apply_partly(edited)
+  outcome = Document(page, plain_html).apply_partly(edited)
   expect outcome.text == expected and outcome.left_out.map(one => one.reason) == reasons
 }

@@ -1,7 +1,7 @@
 // Generated phrases that are reworded, some in ways that can't be made.
 import cleancopy { Document, Format, Piece }
 import ../demo/simple_html
-import ./partly { escape_plainly }
+import ./helpers/formats { escape_plainly, split_with_placeholder }
 
 // What becomes of one word. Each copy gets its own number in place of `#`, so no changed word is
 // the same as another.
@@ -28,15 +28,6 @@ table Gap | was: Str | now: Str | is_faulty: Bool {
 }
 
 type Phrase = List<(Word, Gap)> where it.size <= 5
-
-fn split(page: Str) -> List<Piece> {
-  var pieces = simple_html.split(page)
-  for edit piece in pieces {
-    if piece is :hidden("<hr>", _) { piece = :locked("<hr>", "Ann") }
-  }
-
-  pieces
-}
 
 fn spelled(word: Str, gap: Str, number: Str) -> Text {
   if word.is_empty() { "" } else { word.replace("#", number) + gap }
@@ -66,7 +57,8 @@ test "where neighboring words change, all of the new ones are there or all of th
     ends.push(edited.size)
   }
 
-  document = Document("{page}</p>", Format { split, escape: escape_plainly })
+  document =
+    Document("{page}</p>", Format { split: split_with_placeholder, escape: escape_plainly })
   outcome = document.apply_partly("{edited}\n")
   for index, phrase in phrases {
     (now, got) = (phrase_in(edited, index), phrase_in(outcome.view, index))

@@ -1,8 +1,8 @@
 // Generated pages on which the same fixes are made, or fail, many times.
 import cleancopy { Document, Fix, Format, Reason }
 import ../demo/simple_html
-import ./formats { fix }
-import ./partly { escape_plainly }
+import ./helpers/calls { fix }
+import ./helpers/formats { plain_html }
 
 // A fix puts `now` in place of `was`, which follows `lead`. Some that are alike fare differently.
 table Kind  | lead: Str | was: Str | now: Str | reason: Reason? {
@@ -27,7 +27,7 @@ test "no more than ten fixes that are alike are tried in vain" (runs: List<(Kind
     edited.add("{lead}{kind.now}{trail}")
   }
 
-  document = Document(page, Format { ..simple_html.format, escape: escape_plainly })
+  document = Document(page, plain_html)
   (fixed, partly) = (document.apply_fixes(fixes), document.apply_partly(edited))
   expect partly.text == fixed.text
   expect partly.left_out.map(one => one.reason) == fixed.left_out.map(one => one.reason)

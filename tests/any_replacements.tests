@@ -1,6 +1,5 @@
 // Generated words in tags, which are replaced while the signs beside them come and go.
-import ./fixes { all_made, by_each_call }
-import ./formats { fix }
+import ./helpers/calls { all_made, by_each_call, fix }
 
 // With so few letters, two words often have some in common, or are as long as each other.
 type Letter = a | b | c

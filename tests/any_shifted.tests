@@ -1,7 +1,7 @@
 // Generated pages on which a few lines shift by one place, each with a small edit.
 import cleancopy { Document }
 import ../demo/simple_html
-import ./formats { fix }
+import ./helpers/calls { fix }
 
 type Length = Int where 4 <= it <= 9
 type Slip = nothing | typo | replaced | swapped

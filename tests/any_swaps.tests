@@ -2,7 +2,7 @@
 import cleancopy { Document, Fix, Refusal }
 import unicode
 import ../demo/simple_html
-import ./formats { fix }
+import ./helpers/calls { fix }
 
 // Each copy gets its own number in place of `#`. `capital` is its source once its first letter is
 // one.

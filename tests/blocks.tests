@@ -1,7 +1,8 @@
 // Generated pages of several blocks. Text has to stay in the block that it was in.
 import cleancopy { Document, Format, Piece, Refusal }
 import ../demo/simple_html
-import ./formats { unescaped, updated }
+import ./helpers/calls { updated }
+import ./helpers/formats { unescaped }
 
 // A block's end is locked in HTML. In this format it's hidden, and a plain line break follows it.
 fn split_brackets(original: Str) -> List<Piece> {

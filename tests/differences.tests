@@ -1,7 +1,8 @@
 // Finding what changed, so that markup stays with its words.
 import cleancopy { Refusal }
 import random
-import ./formats { in_html, refusal_in_html, stars, updated }
+import ./helpers/calls { in_html, refusal_in_html, updated }
+import ./helpers/formats { stars }
 
 test "what lies between two changes is kept" {
   expect in_html("Teh <b>caf&eacute;</b>\n  is clossed", "The café is closed")

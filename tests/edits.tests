@@ -1,7 +1,8 @@
 // Carrying a change back, around hidden pieces and through decoded ones.
 import cleancopy { Document, Edit, Format, Piece, Refusal, Span }
 import ../demo/simple_html
-import ./formats { in_html, quoted, span, unescaped, updated }
+import ./helpers/calls { in_html, span, updated }
+import ./helpers/formats { quoted, unescaped }
 
 test in_html {
   "", ""                                      => ""

@@ -1,30 +1,14 @@
 // Making those of a list of fixes that can be made.
 import cleancopy { Document, Fix, Format, LeftOut, Outcome, Reason }
 import ../demo/simple_html
-import ./formats { fix, quoted, span, unescaped }
-import ./refusals { greeting }
+import ./helpers/calls { all_made, fix, span }
+import ./helpers/formats { greeting, quoted, unescaped }
 
 fn fixed(page: Str, fixes: [Fix]) -> Outcome<Size> {
   Document(page, simple_html.format).apply_fixes(fixes)
 }
 
-// The updated original, when every fix should be made.
-pub fn all_made(original: Str, fixes: [Fix], format: Format = simple_html.format) -> Text {
-  outcome = Document(original, format).apply_fixes(fixes)
-  expect outcome.left_out.is_empty()
-  outcome.text
-}
-
-// The updated original, which all three calls should agree on.
-pub fn by_each_call(original: Str, edited: Str, format: Format = simple_html.format) -> Text {
-  document = Document(original, format)
-  (text, outcome) = (document.apply(edited).text, document.apply_partly(edited))
-  expect outcome.text == text and outcome.left_out.is_empty()
-  expect all_made(original, [fix(0, document.view().size, edited)], format) == text
-  text
-}
-
-fn reasons(outcome: Outcome<Size>) -> List<(Size, Reason)> {
+fn places_and_reasons(outcome: Outcome<Size>) -> List<(Size, Reason)> {
   outcome.left_out.map(one => (one.place, one.reason))
 }
 
@@ -70,10 +54,11 @@ test "fixes that only work together are made together" {
 
 test "a fix is left out whole, and then isn't in another's way" {
   outcome = fixed("<p>Teh cat</p><p>sat</p>", [fix(0, 11, "The cat sat"), fix(4, 7, "dog")])
-  expect outcome.text == "<p>Teh dog</p><p>sat</p>" and reasons(outcome) == [(0, :locked)]
+  expect outcome.text == "<p>Teh dog</p><p>sat</p>"
+    and places_and_reasons(outcome) == [(0, :locked)]
 
   spaced = fixed("Teh cat", [fix(0, 7, "The  cat"), fix(4, 7, "dog")])
-  expect spaced.text == "Teh dog" and reasons(spaced) == [(0, :changes_view)]
+  expect spaced.text == "Teh dog" and places_and_reasons(spaced) == [(0, :changes_view)]
 }
 
 test "inside a fix's span, what's unchanged keeps its tags and escapes" {
@@ -84,17 +69,17 @@ test "inside a fix's span, what's unchanged keeps its tags and escapes" {
 
 test "a fix that changes nothing is made with no edit, even in locked text" {
   outcome = fixed("<p>&#97;</p>b", [fix(0, 3, "a\nb"), fix(2, 3, "c"), fix(3, 3, "")])
-  expect outcome.edits.is_empty() and reasons(outcome) == [(1, :overlaps)]
+  expect outcome.edits.is_empty() and places_and_reasons(outcome) == [(1, :overlaps)]
 }
 
 test "an insertion only overlaps a fix if it's strictly inside it" {
   outcome = fixed("ab", [fix(2, 2, ")"), fix(1, 1, "-"), fix(0, 2, "cd"), fix(0, 0, "(")])
-  expect outcome.text == "(cd)" and reasons(outcome) == [(1, :overlaps)]
+  expect outcome.text == "(cd)" and places_and_reasons(outcome) == [(1, :overlaps)]
 }
 
 test "of two fixes with one span, the first in the list is made" {
   outcome = fixed("teh", [fix(0, 3, "the"), fix(0, 3, "ten")])
-  expect outcome.text == "the" and reasons(outcome) == [(1, :overlaps)]
+  expect outcome.text == "the" and places_and_reasons(outcome) == [(1, :overlaps)]
 }
 
 test "fixes inside one decoded piece rewrite the rest of it, unless they cancel out" {
@@ -116,17 +101,17 @@ test "a placeholder can be inside a fix, but can't be left different" {
 
   outcome = Document("Hi $name!", format)
     .apply_fixes([fix(0, 6, "Dear Ann"), fix(6, 7, "?"), fix(5, 5, "-")])
-  expect outcome.text == "Dear $name?" and reasons(outcome) == [(2, :overlaps)]
+  expect outcome.text == "Dear $name?" and places_and_reasons(outcome) == [(2, :overlaps)]
 
   inside = Document("Hi $name!", format).apply_fixes([fix(5, 5, "-"), fix(6, 7, "?")])
-  expect inside.text == "Hi $name?" and reasons(inside) == [(0, :locked)]
+  expect inside.text == "Hi $name?" and places_and_reasons(inside) == [(0, :locked)]
 }
 
 test "a span may be as far out as a Span can be" {
   far = Size.largest()
   outcome = fixed("ab", [fix(far, far, "x"), fix(0, far, ""), fix(3, 3, ""), fix(1, 2, "c")])
   expect outcome.text == "ac"
-  expect reasons(outcome) == [(1, :bad_span), (2, :bad_span), (0, :bad_span)]
+  expect places_and_reasons(outcome) == [(1, :bad_span), (2, :bad_span), (0, :bad_span)]
 }
 
 test "fixes that are left out with no search don't stop later ones like them" {
@@ -148,5 +133,5 @@ test "no fixes give the original" {
 
 test "a line break that's left out doesn't hold back the caller's other ones" {
   outcome = fixed("<p>a b</p>", [fix(1, 2, "\n"), fix(3, 4, "")])
-  expect outcome.text == "<p>a<br>b</p>" and reasons(outcome) == [(1, :locked)]
+  expect outcome.text == "<p>a<br>b</p>" and places_and_reasons(outcome) == [(1, :locked)]
 }

@@ -1,6 +1,5 @@
 // A footnote mark stays in its tags when words come or go before it.
-import ./fixes { all_made, by_each_call }
-import ./formats { fix }
+import ./helpers/calls { all_made, by_each_call, fix }
 
 test "a mark stays in its tags when the word before it is deleted" {
   expect by_each_call(

@@ -1,7 +1,8 @@
 // Generated pages and edits, checked against a plain reader that shares no code with the package.
 import cleancopy { Document, Update }
 import ../demo/simple_html
-import ./formats { quoted, retyped, updated }
+import ./helpers/calls { retyped, updated }
+import ./helpers/formats { quoted }
 
 // With so few parts, words repeat and edits often land on a tag or an escape.
 table Part      | source: Str | text: Str {

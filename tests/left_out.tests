@@ -1,7 +1,7 @@
 // What a fix that's left out takes with it, so that it doesn't garble the text around it.
 import cleancopy { Document, Format, LeftOut, Piece, Reason }
-import ./formats { span }
-import ./partly { escape_plainly, partly, reasons }
+import ./helpers/calls { partly, reasons, span }
+import ./helpers/formats { escape_plainly }
 
 test "a stray space doesn't double a word" {
   outcome =

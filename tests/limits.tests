@@ -2,8 +2,7 @@
 // too. Some other limits are tested beside the rules that they qualify.
 import cleancopy { Format, Refusal }
 import ./any_format { Sign, Signs }
-import ./fixes { by_each_call }
-import ./formats { in_html }
+import ./helpers/calls { by_each_call, in_html }
 
 test "an item that's added to the end of a list goes in the next block" {
   expect by_each_call("<ul><li>Tea</li></ul><h2>Hours</h2>", "Tea\nMilk\nHours\n")

@@ -1,22 +1,8 @@
 // Making as much of an edited view as can be made.
 import cleancopy { Document, Format, LeftOut, Outcome, Piece, Reason, Span }
 import ../demo/simple_html
-import ./formats { span, unescaped }
-
-pub fn escape_plainly(text: Str, before: Str) -> Text? {
-  if text.contains("é") or text.contains("“") {
-    none
-  } else {
-    simple_html.format.escape(text, before)
-  }
-}
-
-// The demo's format, except that it can't spell `é` or `“`.
-pub fn partly(page: Str, edited: Str) -> Outcome<Span> {
-  Document(page, Format { ..simple_html.format, escape: escape_plainly }).apply_partly(edited)
-}
-
-pub fn reasons(outcome: Outcome<Span>) -> List<Reason> { outcome.left_out.map(one => one.reason) }
+import ./helpers/calls { partly, reasons, span }
+import ./helpers/formats { unescaped }
 
 test "an edit that works is made whole" {
   outcome = partly("<p>Teh <b>cat</b></p>", "The cats\n")

@@ -1,7 +1,8 @@
 // Edits that are refused because the updated original wouldn't read back as it should.
 import cleancopy { Document, Format, Piece, Reason, Refusal, Span }
 import ../demo/simple_html
-import ./formats { in_html, refusal_in_html, span, stars, unescaped, updated }
+import ./helpers/calls { in_html, refusal_in_html, span, updated }
+import ./helpers/formats { greeting, stars, unescaped }
 
 test "a deletion can't make a tag out of text" {
   expect in_html("a < b > c", "a <b > c") fails Refusal { reason: :changes_markup, .. }
@@ -40,12 +41,6 @@ test "a refusal says where the change is" {
 test "paragraphs can't be joined, since their tags are locked" {
   expect refusal_in_html("<p>a</p><p>b</p>", "a b\n")
     == Refusal { reason: :locked, view: span(1, 2), edited: span(1, 2), original: span(4, 8) }
-}
-
-pub fn greeting(letter: Str) -> List<Piece> {
-  (before, after) = letter.cut_text("$name")
-  rest = after else return [:shown(letter)]
-  [:shown(before), :locked("$name", "Ann"), :shown(rest)]
 }
 
 test "a placeholder can be written around, but not changed" {

@@ -1,6 +1,5 @@
 // A word that's replaced keeps its tags, whatever happens to the punctuation beside it.
-import ./fixes { all_made, by_each_call }
-import ./formats { fix }
+import ./helpers/calls { all_made, by_each_call, fix }
 
 test "a link doesn't end in the middle of a word that's as long as the old one with its signs" {
   expect by_each_call(

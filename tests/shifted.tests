@@ -1,8 +1,6 @@
 // A line that moves to its neighbor's place, and is edited a little too.
 import cleancopy { Refusal }
-import ./fixes { by_each_call }
-import ./formats { in_html }
-import ./partly { partly, reasons }
+import ./helpers/calls { by_each_call, in_html, partly, reasons }
 
 const edited =
   "Welcome to this meeting of all our members.\nPlease read the annual report before you vote.\n"

@@ -1,8 +1,8 @@
 // Which side of a hidden piece new text goes on.
 import cleancopy { Format, Piece }
 import ../demo/simple_html
-import ./fixes { all_made, by_each_call }
-import ./formats { fix, in_html, quoted, updated }
+import ./helpers/calls { all_made, by_each_call, fix, in_html, updated }
+import ./helpers/formats { quoted }
 
 test "letters that extend a word stay with it" {
   expect in_html("a <b>cat</b>.", "a cats.") == "a <b>cats</b>."

@@ -2,7 +2,8 @@
 import cleancopy { Document, Fix }
 import random
 import ../demo/simple_html
-import ./formats { fix, in_html, quoted, refusal_in_html, updated }
+import ./helpers/calls { fix, in_html, refusal_in_html, updated }
+import ./helpers/formats { quoted }
 
 const count = 20_000
 

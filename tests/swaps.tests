@@ -1,17 +1,17 @@
 // Two words that trade places.
 import cleancopy { Document, Fix, Format, Piece, Refusal }
 import ../demo/simple_html
-import ./fixes { all_made, by_each_call }
-import ./formats { fix, in_html, refusal_in_html, span, stars }
-import ./partly { partly, reasons }
+import ./helpers/calls {
+  all_made, by_each_call, fix, in_html, partly, reasons, refusal_in_html, span,
+}
+import ./helpers/formats { split_with_placeholder, stars }
 
 // The demo's format, with a placeholder and an escape for two words.
 const with_names = Format { ..simple_html.format, split: split_names }
 
 fn split_names(page: Str) -> List<Piece> {
-  var pieces = simple_html.split(page)
+  var pieces = split_with_placeholder(page)
   for edit piece in pieces {
-    if piece is :hidden("<hr>", _) { piece = :locked("<hr>", "Ann") }
     if piece is :decoded("&ny;", _) { piece = :decoded("&ny;", "New York") }
   }
 

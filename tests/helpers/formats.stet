@@ -1,27 +1,6 @@
-// Small formats and helpers that the tests share.
-import cleancopy { Document, Fix, Format, Piece, Refusal, Span }
-import ../demo/simple_html
-
-pub fn span(start: Size, end: Size) -> Span { Span { start, end } }
-pub fn fix(start: Size, end: Size, text: Str) -> Fix { Fix { span: span(start, end), text } }
-
-pub fn updated(original: Str, format: Format, edited: Str) -> Text {
-  Document(original, format).apply(edited).text
-}
-
-pub fn in_html(page: Str, edited: Str) -> Text { updated(page, simple_html.format, edited) }
-
-pub fn refusal_in_html(page: Str, edited: Str) -> Refusal {
-  _ = Document(page, simple_html.format).apply(edited) catch Refusal(refusal) { return refusal }
-  panic("the edit wasn't refused")
-}
-
-// Removes a few characters somewhere in the text, and types some others there.
-pub fn retyped(text: Str, at: u8, removed: u8, typed: Str) -> Text {
-  start = text.first_chars(Int(at) % (text.char_count() + 1))
-  rest = text[start.size..]
-  start + typed + rest[rest.first_chars(Int(removed) % 5).size..]
-}
+// Small formats that the tests share.
+import cleancopy { Format, Piece }
+import ../../demo/simple_html
 
 pub fn unescaped(text: Str, _before: Str) -> Text? { text }
 
@@ -80,4 +59,32 @@ fn split_quoted(literal: Str) -> List<Piece> {
 fn escape_quoted(text: Str, _before: Str) -> Text? {
   if text.has('\t') { return none }
   text.replace(`\`, `\\`).replace(`"`, `\"`).replace("\n", `\n`)
+}
+
+// Shows the placeholder `$name` as `Ann`.
+pub fn greeting(letter: Str) -> List<Piece> {
+  (before, after) = letter.cut_text("$name")
+  rest = after else return [:shown(letter)]
+  [:shown(before), :locked("$name", "Ann"), :shown(rest)]
+}
+
+// The demo's format, except that it can't spell `é` or `“`.
+pub const plain_html = Format { ..simple_html.format, escape: escape_plainly }
+
+pub fn escape_plainly(text: Str, before: Str) -> Text? {
+  if text.contains("é") or text.contains("“") {
+    none
+  } else {
+    simple_html.format.escape(text, before)
+  }
+}
+
+// Splits as the demo's format does, except that `<hr>` is a placeholder that shows as `Ann`.
+pub fn split_with_placeholder(page: Str) -> List<Piece> {
+  var pieces = simple_html.split(page)
+  for edit piece in pieces {
+    if piece is :hidden("<hr>", _) { piece = :locked("<hr>", "Ann") }
+  }
+
+  pieces
 }
