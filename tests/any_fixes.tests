@@ -1,11 +1,11 @@
 // Generated fixes, checked against the ticket's rules as they're worded.
 import cleancopy { Document, Fix, Format, Outcome, Piece, Span, Update }
-import ./any_format {
-  Keystrokes, Part, Placed, Sign, Signs, edited_by, expect_faithful, joined, overlap, placed,
-  view_of,
-}
-import ./helpers/calls { fix, span }
+import ./helpers/calls { fix, span, with_fixes }
 import ./helpers/formats { unescaped }
+import ./helpers/keystrokes { Keystrokes, edited_by }
+import ./helpers/signs {
+  Part, Sign, Signs, expect_faithful, joined, overlap, placed, readable, source_of, view_of,
+}
 
 // A fix near the view, whose span may be past its end or inside a character.
 data Guess { at: u8, removed: u8, typed: List<Part> }
@@ -14,8 +14,6 @@ fn Guess.fix_for(self, view: Str) -> Fix {
   start = Int(@at) % (view.size + 2)
   fix(start, start + Int(@removed) % 6, joined(@typed.first_items(2)))
 }
-
-pub fn readable(parts: [Part]) -> Text { joined(parts).replace("\n?", "\n.") }
 
 fn is_good(view: Str, span: Span) -> Bool {
   span.end <= view.size
@@ -27,15 +25,6 @@ fn clash(a: Span, b: Span) -> Bool {
   max(a.start, b.start) < min(a.end, b.end)
     or (a.is_empty() and b.start < a.start < b.end)
     or (b.is_empty() and a.start < b.start < a.end)
-}
-
-pub fn with_fixes(view: Str, fixes: [Fix]) -> Text {
-  var text: Text = view
-  for one in reverse fixes {
-    text = text[..one.span.start] + one.text + text[one.span.end..]
-  }
-
-  text
 }
 
 fn places_in_order(fixes: [Fix]) -> List<Int> {
@@ -85,20 +74,6 @@ fn expect_sifted(
   made
 }
 
-// From the first piece that shows some of the span to the last. For an insertion between two
-// pieces, it's the hidden ones there.
-pub fn source_of(pieces: [Placed], within: Span) -> Span {
-  showing = pieces.filter(piece => not piece.text.is_empty())
-  inside = showing.filter(piece => overlap(piece.view, within))
-  if inside.size > 0 {
-    return inside[0].source.through(inside[inside.size - 1].source)
-  }
-
-  before = showing.last_where(piece => piece.view.end <= within.start)
-  after = showing.first_where(piece => piece.view.end > within.start)
-  span(before?.source.end else 0, after?.source.start else pieces.sum(piece => piece.bytes.size))
-}
-
 fn expect_no_harm<Place>(original: Str, signs: Signs, made: [Fix], outcome: Outcome<Place>) {
   expect_faithful(original, signs, outcome.view, Update {
     text: outcome.text,
@@ -139,7 +114,7 @@ test "in any format, each fix is made whole, or left out with no trace" (
 test "in any format, a fix of the whole view is made just as that edit is" (
   signs: Signs,
   parts: List<Part>,
-  strokes: List<Keystrokes>,
+  strokes: List<Keystrokes<Part>>,
 ) {
   document = Document(readable(parts), signs.format())
   edited = edited_by(document.view(), strokes.first_items(4))

@@ -1,134 +1,9 @@
-// Generated formats. Each gives its own meaning to a few signs, which may be any kind of piece,
-// anywhere in a line, and may have a piece with no bytes after them.
-import cleancopy { Document, Format, Piece, Refusal, Role, Span, Update }
-import ./helpers/calls { retyped, span, updated }
-
-pub table Shows | text: Str {
-  nothing       | ""
-  letter        | "a"
-  person        | "Ann"
-  phrase        | "a cat a"
-  dots          | "..."
-  bar           | "|"
-  space         | " "
-  line_break    | "\n"
-  accent        | "\u{301}"
-  half_flag     | "🇫"
-}
-
-pub type Meaning = shown | hidden(Role) | decoded(Shows) | locked(Shows)
-pub data Sign { meaning: Meaning, then: Meaning? }
-pub data Signs { dollar: Sign, percent: Sign, section: Sign }
-
-fn Meaning.piece(self, source: Str) -> Piece {
-  from source
-
-  match self {
-    :shown => :shown(source)
-    :hidden(role) => :hidden(source, role)
-    :decoded(shows) => :decoded(source, shows.text)
-    :locked(shows) => :locked(source, shows.text)
-  }
-}
-
-// The pieces stop at a `?` that starts a line, so an edit can make the original unreadable.
-fn split(original: Str, signs: Signs) -> List<Piece> {
-  from original
-
-  var pieces = List<Piece>(), rest = original.cut_text("\n?").0
-  while not rest.is_empty() {
-    source = rest.first_chars(1)
-    rest = rest[source.size..]
-    sign = match source {
-      "$" => signs.dollar
-      "%" => signs.percent
-      "§" => signs.section
-      else => Sign { meaning: :shown, then: none }
-    }
-
-    pieces.push(sign.meaning.piece(source))
-    if sign.then is some(meaning) { pieces.push(meaning.piece(source[..0])) }
-  }
-
-  pieces
-}
-
-// It can't spell `!`, and carelessly lets the signs through.
-fn escape(text: Str, _before: Str) -> Text? {
-  if text.has('!') { none } else { text }
-}
-
-pub fn Signs.format(self) -> Format { Format { split: split(_, self), escape } }
-
-pub table Part | text: Str {
-  dollar       | "$"
-  percent      | "%"
-  section      | "§"
-  a            | "a"
-  cat          | "cat"
-  person       | "Ann"
-  dot          | "."
-  space        | " "
-  line_break   | "\n"
-  crlf         | "\r\n"
-  accented     | "é"
-  accent       | "\u{301}"
-  half_flag    | "🇫"
-  han          | "猫"
-  bang         | "!"
-  query        | "?"
-}
-
-pub fn joined(parts: [Part]) -> Text { parts.map(part => part.text).join("") }
-
-pub data Keystrokes { at: u8, removed: u8, typed: List<Part> }
-
-pub fn edited_by(view: Str, strokes: [Keystrokes]) -> Text {
-  var text: Text = view
-  for stroke in strokes {
-    text = retyped(text, stroke.at, stroke.removed, joined(stroke.typed.first_items(3)))
-  }
-
-  text
-}
-
-// A piece, with where it is in the original and in the view.
-pub data Placed { source: Span, view: Span, bytes: Text, text: Text, is_markup: Bool }
-
-pub fn placed(original: Str, signs: Signs) -> List<Placed> {
-  var found = List<Placed>(), source = span(0, 0), view = span(0, 0)
-  for piece in split(original, signs) {
-    (bytes, text) = (piece.source(), piece.text())
-    if bytes.is_empty() and text.is_empty() { continue }
-
-    source = span(source.end, source.end + bytes.size)
-    view = span(view.end, view.end + text.size)
-    is_markup = text.is_empty() or piece is :locked(_, _)
-    found.push(Placed { source, view, bytes, text, is_markup })
-  }
-
-  found
-}
-
-pub fn view_of(pieces: [Placed]) -> Text { pieces.map(piece => piece.text).join("") }
-
-fn markup_of(pieces: [Placed]) -> List<Text> {
-  pieces.filter(piece => piece.is_markup).map(piece => piece.bytes)
-}
-
-pub fn overlap(a: Span, b: Span) -> Bool { a.start < b.end and b.start < a.end }
-
-pub fn expect_faithful(original: Str, signs: Signs, edited: Str, update: Update) {
-  (before, after) = (placed(original, signs), placed(update.text, signs))
-  expect view_of(after) == edited and markup_of(after) == markup_of(before)
-
-  var bytes = copy original.bytes
-  for change in reverse update.edits {
-    expect not before.any(piece => piece.is_markup and overlap(piece.source, change.span))
-    bytes = concat([bytes[..change.span.start], change.text, bytes[change.span.end..]])
-  }
-
-  expect bytes == update.text.bytes
+// Generated edits in generated formats, which `apply` has to make exactly or refuse.
+import cleancopy { Document, Refusal }
+import ./helpers/calls { updated }
+import ./helpers/keystrokes { Keystrokes, edited_by }
+import ./helpers/signs {
+  Part, Placed, Sign, Signs, expect_faithful, joined, overlap, placed, readable, view_of,
 }
 
 // The span of the original runs from the first piece that shows the removed text to the last. For
@@ -167,9 +42,9 @@ fn expect_carried_or_located(original: Str, signs: Signs, edited: Str) {
 test "in any format, an edit is carried back exactly, or refused with its location" (
   signs: Signs,
   parts: List<Part>,
-  strokes: List<Keystrokes>,
+  strokes: List<Keystrokes<Part>>,
 ) {
-  original = joined(parts).replace("\n?", "\n.")
+  original = readable(parts)
   view = view_of(placed(original, signs))
   expect Document(original, signs.format()).view() == view
   expect_carried_or_located(original, signs, edited_by(view, strokes.first_items(4)))
@@ -180,7 +55,7 @@ test "in any format, that holds for a view that's replaced by any other" (
   parts: List<Part>,
   others: List<Part>,
 ) {
-  expect_carried_or_located(joined(parts).replace("\n?", "\n."), signs, joined(others))
+  expect_carried_or_located(readable(parts), signs, joined(others))
 }
 
 // What happens to one word, which may have a sign after it.

@@ -1,10 +1,12 @@
 // Generated edits, of which some can't be made.
 import cleancopy { Document, Format, Outcome, Reason, Span, Update }
 import ../demo/simple_html
-import ./any_fixes { readable, source_of, with_fixes }
-import ./any_format { Keystrokes, Part, Signs, edited_by, expect_faithful, joined, placed, view_of }
-import ./helpers/calls { fix }
+import ./helpers/calls { fix, with_fixes }
 import ./helpers/formats { plain_html }
+import ./helpers/keystrokes { Keystrokes, edited_by }
+import ./helpers/signs {
+  Part, Signs, expect_faithful, joined, placed, readable, source_of, view_of,
+}
 
 fn expect_made_or_listed(original: Str, signs: Signs, edited: Str) {
   document = Document(original, signs.format())
@@ -44,7 +46,7 @@ fn expect_made_or_listed(original: Str, signs: Signs, edited: Str) {
 test "in any format, each fix in an edited view is made or listed" (
   signs: Signs,
   parts: List<Part>,
-  strokes: List<Keystrokes>,
+  strokes: List<Keystrokes<Part>>,
 ) {
   original = readable(parts)
   expect_made_or_listed(

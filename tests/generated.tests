@@ -1,8 +1,9 @@
 // Generated pages and edits, checked against a plain reader that shares no code with the package.
 import cleancopy { Document, Update }
 import ../demo/simple_html
-import ./helpers/calls { retyped, updated }
+import ./helpers/calls { updated }
 import ./helpers/formats { quoted }
+import ./helpers/keystrokes { Keystrokes, Typable, edited_by }
 
 // With so few parts, words repeat and edits often land on a tag or an escape.
 table Part      | source: Str | text: Str {
@@ -30,19 +31,11 @@ table Part      | source: Str | text: Str {
   end_paragraph | "</p>"      | "\n"
 }
 
-type SafePart = Part where it is not (:space | :spaces | :end_paragraph)
-
-data Keystrokes { at: u8, removed: u8, typed: List<Part> }
-
-fn edited_by(view: Str, strokes: [Keystrokes]) -> Text {
-  var text: Text = view
-  for stroke in strokes {
-    typed = stroke.typed.first_items(3).map(part => part.text).join("")
-    text = retyped(text, stroke.at, stroke.removed, typed)
-  }
-
-  text
+pub Part is Typable {
+  fn typed(self) -> Text { @text }
 }
+
+type SafePart = Part where it is not (:space | :spaces | :end_paragraph)
 
 // A page's text, and its tags other than `<br>`.
 fn plainly_read(page: Str) -> (Text, List<Text>) {
@@ -82,7 +75,10 @@ fn expect_faithful(page: Str, edited: Str, update: Update) {
   expect bytes == update.text.bytes
 }
 
-test "an edit is carried back exactly, or refused" (parts: List<Part>, strokes: List<Keystrokes>) {
+test "an edit is carried back exactly, or refused" (
+  parts: List<Part>,
+  strokes: List<Keystrokes<Part>>,
+) {
   page = parts.map(part => part.source).join("")
   document = Document(page, simple_html.format)
   expect document.view() == plainly_read(page).0
@@ -100,7 +96,7 @@ test "an edit is carried back exactly, or refused" (parts: List<Part>, strokes: 
 
 test "an edit that the format can hold is never refused" (
   parts: List<SafePart>,
-  strokes: List<Keystrokes>,
+  strokes: List<Keystrokes<Part>>,
 ) {
   page = parts.map(part => part.source).join("")
   document = Document(page, simple_html.format)

@@ -1,8 +1,8 @@
 // Answers that a user wouldn't want, which README.md gives as limits. If one changes, change that
 // too. Some other limits are tested beside the rules that they qualify.
 import cleancopy { Format, Refusal }
-import ./any_format { Sign, Signs }
 import ./helpers/calls { by_each_call, in_html }
+import ./helpers/signs { Sign, Signs }
 
 test "an item that's added to the end of a list goes in the next block" {
   expect by_each_call("<ul><li>Tea</li></ul><h2>Hours</h2>", "Tea\nMilk\nHours\n")

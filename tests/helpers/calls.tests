@@ -1,10 +1,20 @@
-// Short ways to call the package.
+// Short ways to write fixes, and to call the package.
 import cleancopy { Document, Fix, Format, Outcome, Reason, Refusal, Span }
 import ../../demo/simple_html
 import ./formats { plain_html }
 
 pub fn span(start: Size, end: Size) -> Span { Span { start, end } }
 pub fn fix(start: Size, end: Size, text: Str) -> Fix { Fix { span: span(start, end), text } }
+
+// The view with some fixes made, which are in order and don't overlap.
+pub fn with_fixes(view: Str, fixes: [Fix]) -> Text {
+  var text: Text = view
+  for one in reverse fixes {
+    text = text[..one.span.start] + one.text + text[one.span.end..]
+  }
+
+  text
+}
 
 pub fn updated(original: Str, format: Format, edited: Str) -> Text {
   Document(original, format).apply(edited).text
@@ -15,13 +25,6 @@ pub fn in_html(page: Str, edited: Str) -> Text { updated(page, simple_html.forma
 pub fn refusal_in_html(page: Str, edited: Str) -> Refusal {
   _ = Document(page, simple_html.format).apply(edited) catch Refusal(refusal) { return refusal }
   panic("the edit wasn't refused")
-}
-
-// Removes a few characters somewhere in the text, and types some others there.
-pub fn retyped(text: Str, at: u8, removed: u8, typed: Str) -> Text {
-  start = text.first_chars(Int(at) % (text.char_count() + 1))
-  rest = text[start.size..]
-  start + typed + rest[rest.first_chars(Int(removed) % 5).size..]
 }
 
 // The updated original, when every fix should be made.
