@@ -2,9 +2,9 @@
 // the same bad change in each of them.
 import cleancopy { Document, Fix, Outcome, Span }
 import ../demo/simple_html
+import ../tests/helpers/timing { is_met }
 
 const count = 10_000
-const time_limit = 10s
 
 const line =
   "Read the annual report today, and then tell all of those who come by here what you made of it.\n"
@@ -15,13 +15,8 @@ table Habit  | sign: Str | added: Str {
   two_spaces | "and"     | " "
 }
 
-fn is_met<Place>(name: Str, expected: Str, call: fn() -> Outcome<Place>) -> Bool {
-  start = Clock.monotonic()
-  outcome = call()
-  taken = Clock.monotonic() - start
-  is_right = outcome.text == expected and outcome.left_out.size == count
-  Console.print("  {name} took {taken}. Right: {is_right}")
-  taken < time_limit and is_right
+fn is_right<Place>(outcome: Outcome<Place>, expected: Str) -> Bool {
+  outcome.text == expected and outcome.left_out.size == count
 }
 
 fn main() -> u8 {
@@ -34,7 +29,7 @@ fn main() -> u8 {
   for habit in Habit.all {
     Console.print(habit.name)
     edited = line.replace(habit.sign, habit.added + habit.sign).repeat(count)
-    results.push(is_met("apply_partly", expected, () => document.apply_partly(edited)))
+    results.push(is_met("apply_partly", () => is_right(document.apply_partly(edited), expected)))
 
     offset = line.find_bytes(habit.sign) else panic("the line has each sign")
     var fixes: List<Fix> = List.filled_by(count, number => {
@@ -44,7 +39,7 @@ fn main() -> u8 {
 
     typo = (count - 1) * line.size + "Read ".size
     fixes.push(Fix { span: Span { start: typo, end: typo + 3 }, text: "the" })
-    results.push(is_met("apply_fixes", expected, () => document.apply_fixes(fixes)))
+    results.push(is_met("apply_fixes", () => is_right(document.apply_fixes(fixes), expected)))
   }
 
   if results.has(false) { 1 } else { 0 }

@@ -1,11 +1,12 @@
 // A 1 MB page with 10,000 swaps takes under 10 seconds by each call, however its words repeat, and
 // even if none of the swaps can be made.
-import cleancopy { Document, Fix, Span }
+import cleancopy { Document }
 import random
 import ../demo/simple_html
+import ../tests/helpers/jobs { Job }
+import ../tests/helpers/timing { is_met }
 
 const count = 10_000
-const time_limit = 10s
 
 const filler = "today, and then tell all of those who come by here what you made of it."
 
@@ -19,22 +20,11 @@ table Words | source: Str                        | swapped: Str {
 // What follows each swap.
 type Prose = numbered | same_paragraphs | one_line | few_words
 
-data Job { page: Text = "", edited: Text = "", fixes: List<Fix> = [], expected: Text = "" }
-
-fn Job.add(edit self, source: Str, edited: Str, expected: Str) {
-  @page.add(source)
-  @edited.add(edited)
-  @expected.add(expected)
-}
-
 fn job(words: Words, prose: Prose) -> Job {
   var job = Job {}, rng = random.new(1)
   for number in 0..count {
-    job.add("Read the ", "Read the ", "Read the ")
-
-    start = job.edited.size
-    job.add(words.source, "annual report", words.swapped)
-    job.fixes.push(Fix { span: Span { start, end: job.edited.size }, text: "annual report" })
+    job.keep("Read the ", "Read the ")
+    job.add(words.source, "report annual", "annual report", words.swapped)
 
     rest = match prose {
       :numbered => " {number} {filler}"
@@ -43,18 +33,15 @@ fn job(words: Words, prose: Prose) -> Job {
     }
 
     (end, end_text) = if prose is :one_line { (" ", " ") } else { ("</p><p>", "\n") }
-    job.add(rest + end, rest + end_text, rest + end)
+    job.keep(rest + end, rest + end_text)
   }
 
   job
 }
 
-fn is_met(name: Str, expected: Str, call: fn() -> Text) -> Bool {
-  start = Clock.monotonic()
-  is_right = call() == expected
-  taken = Clock.monotonic() - start
-  Console.print("  {name} took {taken}. Right: {is_right}")
-  taken < time_limit and is_right
+fn text_or_reason(document: Document, edited: Str) -> Text {
+  update = document.apply(edited) catch refusal { return refusal.reason.name }
+  update.text
 }
 
 fn main() -> u8 {
@@ -67,11 +54,9 @@ fn main() -> u8 {
       whole = if words is :crossing { "changes_markup" } else { work.expected[..] }
       results.extend([
         work.page.size >= 1_000_000,
-        is_met("apply", whole, () => (document.apply(work.edited).text) catch refusal {
-          "{refusal.reason.name}"
-        }),
-        is_met("apply_fixes", work.expected, () => document.apply_fixes(work.fixes).text),
-        is_met("apply_partly", work.expected, () => document.apply_partly(work.edited).text),
+        is_met("apply", () => text_or_reason(document, work.edited) == whole),
+        is_met("apply_fixes", () => document.apply_fixes(work.fixes).text == work.expected),
+        is_met("apply_partly", () => document.apply_partly(work.edited).text == work.expected),
       ])
     }
   }

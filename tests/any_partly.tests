@@ -1,5 +1,5 @@
 // Generated edits, of which some can't be made.
-import cleancopy { Document, Format, Outcome, Reason, Span, Update }
+import cleancopy { Document, Outcome, Reason, Update }
 import ../demo/simple_html
 import ./helpers/calls { fix, with_fixes }
 import ./helpers/formats { plain_html }

@@ -1,5 +1,5 @@
 // Generated phrases that are reworded, some in ways that can't be made.
-import cleancopy { Document, Format, Piece }
+import cleancopy { Document, Format }
 import ../demo/simple_html
 import ./helpers/formats { escape_plainly, split_with_placeholder }
 

@@ -1,5 +1,5 @@
 // Generated pages on which the same fixes are made, or fail, many times.
-import cleancopy { Document, Fix, Format, Reason }
+import cleancopy { Document, Fix, Reason }
 import ../demo/simple_html
 import ./helpers/calls { fix }
 import ./helpers/formats { plain_html }

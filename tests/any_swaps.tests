@@ -1,8 +1,8 @@
 // Generated pages with swaps, whose answers are built from the ticket's rules.
-import cleancopy { Document, Fix, Refusal }
+import cleancopy { Document, Refusal }
 import unicode
 import ../demo/simple_html
-import ./helpers/calls { fix }
+import ./helpers/jobs { Job }
 
 // Each copy gets its own number in place of `#`. `capital` is its source once its first letter is
 // one.
@@ -54,29 +54,6 @@ fn Placed.text(self, number: Size, is_edited: Bool) -> Text {
   initial = text.first_chars(1)
   if is_edited and @is_recased { unicode.upper(initial) + text[initial.size..] } else { text }
 }
-
-// A page, what's done to its view, and what should come of that.
-data Job {
-  page: Text = "",
-  view: Text = "",
-  edited: Text = "",
-  expected: Text = "",
-  fixes: List<Fix> = [],
-  faulty: List<Fix> = [],
-}
-
-// `made` is the new source, or none if the change should be left out.
-fn Job.add(edit self, source: Str, text: Str, edited: Str, made: Text?) {
-  change = fix(@view.size, @view.size + text.size, edited)
-  if text != edited { @fixes.push(change) }
-  if made is none { @faulty.push(change) }
-  @page.add(source)
-  @view.add(text)
-  @edited.add(edited)
-  @expected.add(made else source)
-}
-
-fn Job.keep(edit self, source: Str, text: Str) { @add(source, text, text, source) }
 
 fn job_for(swaps: [Swap]) -> Job {
   var job = Job {}

@@ -1,6 +1,6 @@
 // Answers that a user wouldn't want, which README.md gives as limits. If one changes, change that
 // too. Some other limits are tested beside the rules that they qualify.
-import cleancopy { Format, Refusal }
+import cleancopy { Refusal }
 import ./helpers/calls { by_each_call, in_html }
 import ./helpers/signs { Sign, Signs }
 

@@ -1,5 +1,5 @@
 // Making as much of an edited view as can be made.
-import cleancopy { Document, Format, LeftOut, Outcome, Piece, Reason, Span }
+import cleancopy { Document, Format, LeftOut, Outcome, Piece }
 import ../demo/simple_html
 import ./helpers/calls { partly, reasons, span }
 import ./helpers/formats { unescaped }

@@ -1,5 +1,5 @@
 // Edits that are refused because the updated original wouldn't read back as it should.
-import cleancopy { Document, Format, Piece, Reason, Refusal, Span }
+import cleancopy { Document, Format, Piece, Reason, Refusal }
 import ../demo/simple_html
 import ./helpers/calls { in_html, refusal_in_html, span, updated }
 import ./helpers/formats { greeting, stars, unescaped }

@@ -1,5 +1,5 @@
 // Two words that trade places.
-import cleancopy { Document, Fix, Format, Piece, Refusal }
+import cleancopy { Document, Format, Piece, Refusal }
 import ../demo/simple_html
 import ./helpers/calls {
   all_made, by_each_call, fix, in_html, partly, reasons, refusal_in_html, span,
