@@ -1,4 +1,4 @@
-// Generated fixes, checked against the ticket's rules as they're worded.
+// Generated fixes, checked against README.md's rules under "Making the fixes that can be made".
 import cleancopy { Document, Fix, Format, Outcome, Piece, Span, Update }
 import ./helpers/calls { fix, span, with_fixes }
 import ./helpers/formats { unescaped }

@@ -50,7 +50,7 @@ test "in any format, an edit is carried back exactly, or refused with its locati
   expect_carried_or_located(original, signs, edited_by(view, strokes.first_items(4)))
 }
 
-test "in any format, that holds for a view that's replaced by any other" (
+test "in any format, a wholly new view is carried back exactly, or refused with its location" (
   signs: Signs,
   parts: List<Part>,
   others: List<Part>,

@@ -56,7 +56,7 @@ test "in any format, each fix in an edited view is made or listed" (
   )
 }
 
-test "in any format, that holds for a view that's replaced by any other" (
+test "in any format, each fix in a wholly new view is made or listed" (
   signs: Signs,
   parts: List<Part>,
   others: List<Part>,

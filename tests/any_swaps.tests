@@ -1,4 +1,5 @@
-// Generated pages with swaps, whose answers are built from the ticket's rules.
+// Generated pages with swaps, whose answers are built from README.md's rules under "Two words that
+// trade places".
 import cleancopy { Document, Refusal }
 import unicode
 import ../demo/simple_html

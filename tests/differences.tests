@@ -137,7 +137,7 @@ test "a list that loses its first item and gains a last is refused, and its link
   expect in_html(page, "News\nShop\nHelp\nBlog\n") fails Refusal { reason: :locked, .. }
 }
 
-// NOTES.md asks the owner about these. If the answers change, change that too.
+// README.md gives these limits. If the answers change, change that too.
 test "some moves are taken for rewrites, and the tags stay in place" {
   expect in_html("<p><a>Ann</a></p><p>Bob</p>", "Bob\nAnn\n") == "<p><a>Bob</a></p><p>Ann</p>"
   expect in_html("<h1>a b c</h1><p>d e f g</p><p>h i j</p>", "h i j\nd e f g\na b c\n")

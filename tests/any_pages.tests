@@ -1,4 +1,5 @@
-// Generated pages and edits, checked against a plain reader that shares no code with the package.
+// Generated pages and edits for `apply`. Each answer is either known, or checked by a plain reader
+// that shares no code with the package.
 import cleancopy { Document, Update }
 import ../demo/simple_html
 import ./helpers/calls { updated }
