@@ -1,6 +1,6 @@
 #!/bin/sh
-# Adds the package to a new project, whose program is the one in README.md. That project proves some
-# of the package's claims again for its own format, which can fail even though they pass here.
+# Runs README.md's example as it's shown, from an empty folder. That project proves some of the
+# package's claims again for its own format, which can fail even though they pass here.
 #
 # Proving the calls that make only some fixes takes over a minute, so that's left to slow/importer.sh,
 # which passes `whole`.
@@ -10,21 +10,15 @@ package=$PWD
 project=$(mktemp -d)
 trap 'rm -rf "$project"' EXIT
 
-stet new "$project" tool empty
-cd "$project"
-stet add "$package" local/cleancopy
-rm -f src/main.tests
-sed -n '/^```stet$/,/^```$/p' "$package/README.md" | grep -v '^```' > src/main.stet
+# Prints README.md's block of code in the given language.
+block() { sed -n '/^```'"$1"'$/,/^```$/p' "$package/README.md" | grep -v '^```'; }
 
-stet run src/main.stet > printed.txt
-diff - printed.txt <<'END'
-Teh cat & I
-The <b>cats</b> &amp; I &lt;3 fish
-The <b>cats</b> &amp; I
-byte 10: the format can't spell its text
-Teh <b>dog</b> &amp; I
-fix 1: its span runs outside the view or cuts a character
-END
+cd "$project"
+commands=$(block sh)
+eval "$(echo "$commands" | sed 's|PATH/TO/cleancopy|"$package"|')"
+block stet > src/main.stet
+stet run > printed.txt
+block text | diff - printed.txt
 
 if [ "${1:-}" != whole ]; then
   sed -i -e 's/{ Document, Fix, Format, Piece, Span }/{ Document, Format, Piece }/' \

@@ -103,7 +103,7 @@ test "words can come and go around placeholders that show as words" (words: List
   expect_only_words_fixed(signs, words)
 }
 
-// README.md lists these. If the comparison learns to accept them, change that too.
+// README.md gives this limit. If the comparison learns to accept them, change that too.
 test "some edits on both sides of a locked piece are refused, but work one side at a time" {
   signs = Signs {
     dollar: Sign { meaning: :locked(:person), then: none },
