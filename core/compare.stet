@@ -4,7 +4,7 @@
 // The comparison's steps are all called from this file, in this order:
 // 1. `by_words` splits the text that differs around the words that stay.
 // 2. `between_words` splits what's left at footnote marks, then at respelled words, and then around
-//    the spaces and signs that stay.
+//    the spaces and signs that stay. Parts that can slide together are joined, and split again.
 // 3. `by_lines` goes through those two steps again, for lines that they've mixed up.
 // 4. `find_changes` slides each insertion and deletion to its best place, and out of tags.
 // 5. `narrowed` and `by_letters` split each replacement around the letters that stay.
@@ -25,8 +25,8 @@ import ./splitting { around_same, split_each }
 import ./tokens
 
 // Compares only the text in `whole`, so no change can slide out of there. Whether a line shifted
-// may not show in that text, so `known` has those that were found in a longer one. All of
-// the lists are in order.
+// may not show in that text, so `known` has those that were found in a longer one. All of the lists
+// are in order.
 pub fn within(layout: Layout, views: Views, whole: Change, known: [Change] = []) -> Comparison {
   proved require views.has(whole)
   claim views.differ_by(result.changes, whole.start(), whole.end())

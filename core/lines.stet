@@ -7,8 +7,7 @@ part proofs/lines
 must only panic explicitly
 
 import ./changes {
-  Change, Comparison, Point, Views, differ_by_join, differ_by_sizes, differ_by_skip,
-  differ_by_slice, next_start,
+  Change, Comparison, Point, Views, differ_by_join, differ_by_sizes, differ_by_skip, next_start,
 }
 import ./excerpts { Excerpt }
 import ./line_edges { break_count, breaks_in, line_spans }

@@ -54,8 +54,7 @@ pub fn split_each(
 pub fn differing(views: Views) -> Change {
   claim views.differ_by([result], views.whole().start(), views.whole().end())
 
-  // It has no whole word of those that the two texts start with, or of those that they then end
-  // with.
+  // It leaves out the words that the two texts start with, and those that they then end with.
   spec same_start = views.before.bytes.common_prefix(views.after).size
   spec same_end =
     views.before.bytes[same_start..].common_suffix(views.after.bytes[same_start..]).size

@@ -4,7 +4,7 @@
 
 part of cleancopy
 
-// Why an attempt failed. `at` is where in the edited view it first went wrong, which is often near
+// Why a try failed. `at` is where in the edited view it first went wrong, which is often near
 // the change that's at fault.
 data Setback { reason: Reason, at: Size }
 

@@ -33,7 +33,7 @@ fn Document.sure_failures(self, plans: [Plan]) -> List<Verdict> {
 }
 
 // Adds verdicts for the rest of the fixes, without trying any. One is left out if its span fails,
-// if it's barred, or if ten like it have failed. The others are supposed to work.
+// if it's barred, or if ten like it have failed. The others are presumed to work.
 fn Document.screened(self, plans: [Plan], barred: [Verdict], settled: [Verdict]) -> List<Verdict> {
   spec view = @layout.view
   proved require are_for(view, plans), barred.size == plans.size, are_allowed(view, plans, settled)
@@ -74,7 +74,7 @@ fn Document.screened(self, plans: [Plan], barred: [Verdict], settled: [Verdict])
   verdicts
 }
 
-// Why a fix can't even be tried. `reach` is where the last fix that's made ends. An insertion comes
+// Why a fix's span rules it out. `reach` is where the last fix that's made ends. An insertion comes
 // before any other fix that starts at its point, so only the starts need comparing.
 fn why_span_fails(view: Str, plan: Plan, reach: Size) -> Verdict {
   if not plan.fix.span.fits(view) { return :bad_span }
