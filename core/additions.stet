@@ -29,7 +29,6 @@ pub fn outside_tags(excerpt: Excerpt, views: Views, changes: [Change]) -> List<C
     invariant replaced_size(done) <= replaced_size(changes[..index])
 
     rest = if done.last() is some(last) { views.whole().past(last) } else { views.whole() }
-    prove views.differ_by(changes[index..], rest.start(), end)
     if are_inside[index..].first_items(reach).has(true)
         and moved_out(excerpt, views, changes[index..], rest) is some((moved, count)) {
       done.append(moved)

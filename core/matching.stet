@@ -41,11 +41,14 @@ pub fn equal_words(before: [Str], after: [Str]) -> List<IndexPair> {
   // Between two pairs that both ways agree on, the case is only ignored if more words then match.
   exact = pairs(before, after)
 
-  // So the pairs that they share come in the same order in both.
+  // Each list is in order.
   proof all_in_order(exact, before.size, after.size)
+
+  // So the pairs that they share come in the same order in both.
   proof all_in_order(loose, before.size, after.size)
   var found = List<IndexPair>(), exact_start = 0, loose_start = 0
   for loose_end in 0..loose.size + 1 {
+    // What's found is pairs of equal words, in order.
     invariant are_matches(found, before, after)
 
     // Both starts are at the last shared pair, if there's been one.

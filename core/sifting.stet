@@ -12,10 +12,11 @@ fn Document.sift(self, plans: [Plan], barred: [Verdict]) -> Selection {
 
   var settled = List<Verdict>()
   loop {
-    // The settled fixes that are made work together, and the other settled ones deserve to be left
-    // out.
+    // The settled fixes that are made work together.
     invariant are_allowed(@layout.view, plans, settled)
       and @why_plans_fail(chosen_plans(plans, settled)) is none
+
+    // The other settled ones deserve to be left out.
     invariant @are_fair(plans, barred, settled)
     decreases plans.size - settled.size
 
@@ -67,7 +68,6 @@ fn Document.through_culprit(
   }
 
   var found = copy verdicts[..working]
-  prove passed(plans, verdicts[..failing]) == passed(plans, found) + [plans[working]]
   found.push(reason)
   prove passed(plans, found) == passed(plans, verdicts[..working])
   found

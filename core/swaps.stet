@@ -35,8 +35,12 @@ pub fn find(
   var found = List<Change>(), rest = whole, next = first_difference(views, whole)
   for index in 1..before.words.size {
     invariant views.has(rest) and whole.contains(rest)
-    invariant every swap in found { whole.contains(swap) and trades_words(views, swap) }
     invariant found.last() is not some(last) or is_before(last, rest)
+
+    // All that's been found is swaps.
+    invariant every swap in found { whole.contains(swap) and trades_words(views, swap) }
+
+    // They're in order in both views.
     invariant every i in 1..found.size { is_before(found[i - 1], found[i]) }
 
     pair = before.pair(index) else continue
