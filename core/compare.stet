@@ -106,7 +106,7 @@ fn by_lines(excerpt: Excerpt, views: Views, known: [Change]) -> Comparison {
 
   differing = splitting.differing(views)
   guessed = by_words(excerpt, views, differing)
-  found = lines.kept_apart(excerpt, views, guessed, differing, by_words)
+  found = with_lines_apart(excerpt, views, guessed, differing)
   proof differ_by_sizes(views, found.changes, differing.start(), differing.end())
   if known.is_empty() and found.shifted.is_empty() { return found }
 
@@ -128,7 +128,22 @@ fn around_shifted_lines(excerpt: Excerpt, views: Views, shifted: [Change]) -> Li
 
   // Only the changes are wanted. A shifted line that's found here is either one of those that were
   // given, or one that `guessed` didn't follow, and there's no further round to follow it in.
-  lines.kept_apart(excerpt, views, guessed, views.whole(), by_words).changes
+  with_lines_apart(excerpt, views, guessed, views.whole()).changes
+}
+
+// Compares by words again, in lines that the changes mix up. lines.stet is proved once for each
+// call that passes it a function, so there's just this one.
+fn with_lines_apart(
+  excerpt: Excerpt,
+  views: Views,
+  guessed: [Change],
+  whole: Change,
+) -> Comparison {
+  proved require views.differ_by(guessed, whole.start(), whole.end())
+  proved require views.differ_by([whole], views.whole().start(), views.whole().end())
+  claim views.differ_by(result.changes, whole.start(), whole.end())
+
+  lines.kept_apart(excerpt, views, guessed, whole, by_words)
 }
 
 // Narrows a change to the letters that differ, so that the tags and escapes among the others stay
