@@ -21,7 +21,7 @@ No tag is ever lost or reordered. But the package has to guess which old word be
 
 ## Running an example
 
-In an empty folder, make a project and add the package. Put this folder's path in place of `PATH/TO/cleancopy`.
+In an empty folder, make a project and add the package. Put this folder's path in place of `PATH/TO/cleancopy`. The first time, adding it can take a couple of minutes.
 
 ```sh
 stet new . tool empty
