@@ -18,7 +18,7 @@ const text_ends = ascii_set("<& \t\r\n")
 const name_ends = ascii_set("/> \t\r\n")
 const entity_bytes = ascii_set_where(c => c.is_letter() or c.is_digit() or c == '#')
 
-fn escape(text: Str, _before: Str) -> Text? {
+pub fn escape(text: Str, _before: Str) -> Text? {
   text.replace("&", "&amp;").replace("<", "&lt;").replace("\n", "<br>")
 }
 

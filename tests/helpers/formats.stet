@@ -72,11 +72,7 @@ pub fn greeting(letter: Str) -> List<Piece> {
 pub const plain_html = Format { ..simple_html.format, escape: escape_plainly }
 
 pub fn escape_plainly(text: Str, before: Str) -> Text? {
-  if text.contains("é") or text.contains("“") {
-    none
-  } else {
-    simple_html.format.escape(text, before)
-  }
+  if text.contains("é") or text.contains("“") { none } else { simple_html.escape(text, before) }
 }
 
 // Splits as the demo's format does, except that `<hr>` is a placeholder that shows as `Ann`.
